@@ -15,3 +15,14 @@ fieldset[name=code] { display: contents }
 .me { color: inherit; text-decoration: none }
 .field { display: grid; gap: 0.25rem; align-content: start }
 .short-form { max-width: 28rem }
+.fields { display: grid; grid-template-columns: repeat(auto-fit, minmax(9rem, 1fr)); gap: 1rem }
+.beside-field { align-self: center }
+dialog.roomy { width: 42rem }
+
+/* Shouting has this color wherever it appears, and nothing else does. */
+:root { --shouting: light-dark(#b4430a, #fdad74) }
+.badge.shouted { color: var(--shouting); background: color-mix(in srgb, var(--shouting) 12%, transparent) }
+
+/* A line is set as it would be in a printed script. */
+.wording { font-family: Charter, "Bitstream Charter", Georgia, serif; font-size: 1.1em; white-space: pre-line; overflow-wrap: anywhere }
+.character { display: block; font-size: 0.75em; font-weight: 600; letter-spacing: 0.06em; text-transform: uppercase; color: var(--muted-foreground) }

@@ -2,12 +2,15 @@
 // test the user themselves.
 import calls
 import server/backend { User }
+import server/private_rows { Private }
 import ./roles { Role }
 import ./saved/actor { Actor }
+import ./saved/line { Line }
 import ./state { State }
 
 pub table Action | least_role: Role | refusal: Str {
   see_everything | :writer          | "Actors can only see their own sessions."
+  write_script   | :writer          | "Only a writer or a producer can change the script."
   keep_cast      | :producer        | "Only a producer can change the cast."
 }
 
@@ -21,6 +24,15 @@ pub fn permit(rank: Int, action: Action) {
   if rank < action.least_role.rank() { fail calls.forbidden(action.refusal) }
 }
 
+// This is the only way into a line or a session. It returns none if the user may not see the row.
+pub fn open<T>(user: User, stored: Private<T>) -> read T? {
+  from stored
+  claim (result is not none) == (user.role >= Role.writer.rank())
+
+  if user.role < Action.see_everything.least_role.rank() { return none }
+  stored.read(private_rows.read_as(stored.owner))
+}
+
 // ## The cast
 
 // The whole cast by id, in no useful order.
@@ -32,4 +44,16 @@ pub fn cast(db: State, user: User) -> Map<Text, Actor> {
 pub fn actor(db: State, user: User, id: Str) -> Actor {
   permit(user.role, :see_everything)
   db.actors.get(id) else fail calls.not_found("That actor isn't in the cast.")
+}
+
+// ## Lines
+
+// An actor's lines by number, in that order.
+pub fn lines_of(db: State, user: User, actor_id: Str) -> Map<Int, Line> {
+  var lines = Map<Int, Line>()
+  for row in db.lines.all_with_key(it => it.actor, actor_id) {
+    if open(user, row.value()) is some(line) { lines[row.key()] = line }
+  }
+
+  lines
 }

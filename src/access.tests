@@ -2,6 +2,7 @@ import server/access_test { Customer }
 import server/scenarios { anonymous }
 import server/two_worlds
 import ./account { joined, signed_in }
+import ./helpers { cast_actor, spoken, write }
 import ./main { play }
 import ./people { invited }
 
@@ -33,7 +34,7 @@ const not_for_actors = """
   """
 
 const not_for_writers = """
-  {not_for_actors} /_calls/cast/list
+  {not_for_actors} /_calls/cast/list /_calls/script/*
   """
 
 // This is called for each of two actors, on one server.
@@ -42,10 +43,12 @@ fn set_up_users(name: Str) -> Customer {
   expect signed_out.post("/_calls/sign_out", "").status() == 204
   ((writer, _), (leaver, leaver_id)) =
     (invited("writer-{name}", :writer), invited("left-{name}", :writer))
+  actor_id = cast_actor(producer, name)
+  _ = write(writer, spoken(actor_id, "Hello from {name}.", 10))
   Customer {
     people: [copy actor],
     staff: [copy producer, copy writer],  // They may see every actor's work.
-    staff_only: ["/_calls/people/*", "/_calls/cast/*"],
+    staff_only: ["/_calls/people/*", "/_calls/cast/*", "/_calls/script/*"],
     refused: [
       (signed_out, "/_calls/account/me"),
       (actor, not_for_actors),

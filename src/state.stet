@@ -1,14 +1,24 @@
 // What the server saves, and the rules that every change has to follow. The rows' types are in
 // saved/, and access.stet says who may see them.
 import server/members
+import server/private_rows { Private }
 import server/saved_state
 import server/store
 import ./roles { Role }
 import ./saved/actor { Actor, ActorIndexes, Name }
+import ./saved/line { Line }
 
+// A private row belongs to an actor, and its owner is their id in `actors`.
 pub type State {
   pub names: store.Table<Text, Name> = store.Table(),  // by account id
   pub actors: store.Table<Text, Actor, store.InMemory, ActorIndexes> = store.Table(),  // by id
+  pub lines: store.Table<Int, Private<Line>, store.InMemory, ByActor> = store.Table(),  // by number
+}
+
+pub data ByActor { actor: store.Index<Text> }
+
+pub ByActor is store.Indexes<Int, Private<Line>> {
+  fn add_keys(edit self, _number: Int, row: Private<Line>) { @actor.add(row.owner) }
 }
 
 pub State is store.Tables
@@ -32,7 +42,7 @@ pub State is saved_state.Stored {
   // This runs after every change, and nothing is saved if a rule is broken. `proved require` also
   // has `stet prove` show that no mutation can break it.
   fn rules(before: State, after: State, edit tx: saved_state.Tx) {
-    State { names, actors } = after
+    State { names, actors, lines } = after
     is_producer = tx.role >= Role.producer.rank()
 
     only_own_name = names.all_changes(before.names, (member_id, _, _) => member_id == tx.user_id)
@@ -43,5 +53,31 @@ pub State is saved_state.Stored {
       actors.all_changes(before.actors, (_, _, _) => is_producer),
     )
     proved require kept_cast
+
+    kept_writers = tx.keeps_rule(
+      "only a writer or a producer changes the script",
+      lines.all_changes(before.lines, (_, _, _) => tx.role >= Role.writer.rank()),
+    )
+    proved require kept_writers
   }
+
+  // These hold of all the rows, and a new release also tests them on those that it starts with.
+  fn invariants(before: State, after: State, edit checks: saved_state.Checks) {
+    State { actors, lines, .. } = after
+
+    lines_have_actors = lines.all_changes(before.lines, (_, _, row) => {
+      saved = row else return true
+      actors.has(saved.owner) and inside(saved).actor_id() == saved.owner
+    })
+
+    kept_line_actors = checks.keeps_rule("a line belongs to its actor", lines_have_actors)
+    proved require kept_line_actors
+  }
+}
+
+// The rules have to see every actor's rows. main.stet claims that nothing else reads one this way.
+fn inside<T>(row: Private<T>) -> read T {
+  from row
+
+  row.read(private_rows.read_as(row.owner)) else panic("a row's owner can read it")
 }

@@ -1,11 +1,18 @@
 // These tests break each rule on purpose. The mutations never do, so nothing else would notice if a
 // rule were weakened or removed.
 import ./saved/actor { Profile }
+import ./saved/line { Details, Revision, Wording }
 
 fn sample_state() -> State {
   var sample = State {}
   sample.actors.insert("mara", actor_called("Mara", 30))
+  sample.lines.insert(1, Private("mara", line_for("mara", "Run!")))
   sample
+}
+
+fn line_for(actor_id: Str, wording: Wording) -> Line {
+  details = Details { actor_id, wording, seconds: 20, is_shouted: true }
+  Line { current: Revision { details, author_id: "ann", at: Moment.epoch() } }
 }
 
 fn actor_called(name: Name, shouting_limit: Int) -> Actor {
@@ -33,4 +40,16 @@ test "only a producer changes the cast or a shouting limit" {
   expect broken_rule(:producer, db => db.actors.put("mara", louder)) is none
   expect broken_rule(each(:actor, :writer), db => db.actors.put("mara", louder))
     == "only a producer changes the cast or a shouting limit"
+}
+
+test "only a writer or a producer changes the script" {
+  line = Private("mara", line_for("mara", "Hide!"))
+  expect broken_rule(each(:writer, :producer), db => db.lines.put(2, line)) is none
+  expect broken_rule(:actor, db => db.lines.put(2, line))
+    == "only a writer or a producer changes the script"
+}
+
+test "a line belongs to its actor, who is in the cast" {
+  line = Private(each("mara", "nobody"), line_for("nobody", "Hide!"))
+  expect broken_rule(:writer, db => db.lines.put(2, line)) == "a line belongs to its actor"
 }

@@ -33,6 +33,9 @@ pub view Shell(children: view()) in Layout {
       <nav>
         if @me.allowed.has(:see_everything) {
           <a href="/" aria-current={current_at("")}><Icon name={icons.gauge}/>"Overview"</a>
+          <a href="/script" aria-current={current_at("script")}>
+            <Icon name={icons.scroll_text}/>"Script"
+          </a>
         }
         if @me.role is :producer {
           <a href="/people" aria-current={current_at("people")}>

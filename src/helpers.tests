@@ -1,0 +1,35 @@
+// What the scenes share.
+import server/scenarios { TestClient }
+import ./account { signed_in }
+import ./cast
+import ./people { invited }
+import ./saved/actor { Profile }
+import ./saved/line { Details }
+import ./script
+
+// Most scenes begin with a producer, a writer called Wren, and Mara, who shouts for up to 30
+// seconds.
+pub data Studio { producer: TestClient, writer: TestClient, mara: Text }
+
+pub fn Studio.new() -> Studio {
+  producer = signed_in("producer")
+  Studio { producer, writer: invited("wren", :writer).0, mara: cast_actor(producer, "Mara") }
+}
+
+// Returns the actor's id.
+pub fn cast_actor(producer: TestClient, name: Str, shouting_limit: Int = 30) -> Text {
+  producer.send(Server.cast.add(Profile { name, shouting_limit }))
+}
+
+pub fn spoken(actor_id: Str, wording: Str, seconds: Int) -> Details {
+  Details { actor_id, wording, seconds }
+}
+
+pub fn shouted(actor_id: Str, wording: Str, seconds: Int) -> Details {
+  Details { actor_id, wording, seconds, is_shouted: true }
+}
+
+// Returns the line's number.
+pub fn write(writer: TestClient, details: Details) -> Int {
+  writer.send(Server.script.add(details))
+}

@@ -1,0 +1,31 @@
+// A line of the script, with every version of it that has been saved.
+
+pub type Label = Text where it.char_count() <= 100, "Keep this to 100 characters."
+pub type Direction = Text where it.char_count() <= 500, "Keep the direction to 500 characters."
+
+pub type Wording = Text
+  where not it.is_blank() and it.char_count() <= 2_000, "Enter a line of up to 2,000 characters."
+
+// How long a line is expected to take in the booth.
+pub type Seconds = Int where 1 <= it <= 3_600, "Enter from 1 to 3,600 seconds."
+
+// All that a writer enters.
+pub data Details {
+  actor_id: Text,
+  wording: Wording,
+  seconds: Seconds,
+  is_shouted: Bool = false,
+  scene: Label = "",
+  character: Label = "",
+  direction: Direction = "",
+}
+
+pub data Revision { details: Details, author_id: Text, at: Moment }
+
+// A line is cut and never removed, since it may have been recorded and may come back.
+pub data Line { current: Revision, earlier: List<Revision> = [], is_cut: Bool = false }
+
+pub fn Line.actor_id(self) -> Str { @current.details.actor_id }
+
+// Oldest first.
+pub fn Line.revisions(self) -> List<Revision> { @earlier + [@current] }
