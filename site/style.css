@@ -26,3 +26,9 @@ dialog.roomy { width: 42rem }
 /* A line is set as it would be in a printed script. */
 .wording { font-family: Charter, "Bitstream Charter", Georgia, serif; font-size: 1.1em; white-space: pre-line; overflow-wrap: anywhere }
 .character { display: block; font-size: 0.75em; font-weight: 600; letter-spacing: 0.06em; text-transform: uppercase; color: var(--muted-foreground) }
+.wording.cut { text-decoration: line-through; color: var(--muted-foreground) }
+a.wording:not(.cut) { color: inherit; text-decoration: none }
+.direction { font-style: italic; color: var(--muted-foreground); overflow-wrap: anywhere }
+.line-card { --gap: 0.5rem }
+.line-card .wording { font-size: 1.6rem; line-height: 1.35 }
+.history > li > div { display: grid; gap: 0.25rem }

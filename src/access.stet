@@ -57,3 +57,9 @@ pub fn lines_of(db: State, user: User, actor_id: Str) -> Map<Int, Line> {
 
   lines
 }
+
+pub fn line(db: State, user: User, number: Int) -> Line {
+  permit(user.role, :see_everything)
+  stored = db.lines.get(number) else fail calls.not_found("There's no line {number}.")
+  open(user, stored) else fail calls.not_found()
+}

@@ -34,7 +34,7 @@ const not_for_actors = """
   """
 
 const not_for_writers = """
-  {not_for_actors} /_calls/cast/list /_calls/script/*
+  {not_for_actors} /_calls/cast/list /_calls/script/* /_calls/history/*
   """
 
 // This is called for each of two actors, on one server.
@@ -48,7 +48,7 @@ fn set_up_users(name: Str) -> Customer {
   Customer {
     people: [copy actor],
     staff: [copy producer, copy writer],  // They may see every actor's work.
-    staff_only: ["/_calls/people/*", "/_calls/cast/*", "/_calls/script/*"],
+    staff_only: ["/_calls/people/*", "/_calls/cast/*", "/_calls/script/*", "/_calls/history/*"],
     refused: [
       (signed_out, "/_calls/account/me"),
       (actor, not_for_actors),

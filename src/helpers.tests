@@ -1,7 +1,9 @@
 // What the scenes share.
+import calls { Edit, Seen }
 import server/scenarios { TestClient }
 import ./account { signed_in }
 import ./cast
+import ./history
 import ./people { invited }
 import ./saved/actor { Profile }
 import ./saved/line { Details }
@@ -32,4 +34,15 @@ pub fn shouted(actor_id: Str, wording: Str, seconds: Int) -> Details {
 // Returns the line's number.
 pub fn write(writer: TestClient, details: Details) -> Int {
   writer.send(Server.script.add(details))
+}
+
+// Saves new details for a line, from an up-to-date screen.
+pub fn revise(writer: TestClient, number: Int, details: Details) {
+  seen = writer.send(Server.history.of_line(number)).details
+  _ = writer.send(Server.script.revise(number, Edit.of(seen, details)))
+}
+
+pub fn cut(writer: TestClient, number: Int) {
+  seen = writer.send(Server.history.of_line(number)).details
+  writer.send(Server.script.set_cut(number, Seen.of(seen), true))
 }

@@ -1,5 +1,5 @@
 // The script as one table, and the changes that writers make to it.
-import calls
+import calls { Edit, Seen }
 import fields
 import text_search
 import unicode
@@ -20,6 +20,7 @@ pub data ScriptRow {
   actor: Text,
   seconds: Int,
   is_shouted: Bool,
+  is_cut: Bool,
 }
 
 pub ScriptRow is fields.Fields
@@ -38,6 +39,7 @@ export query list(user: User, db: State, query: Query) -> ServerPage<ScriptRow> 
         actor: actor.profile.name,
         seconds,
         is_shouted,
+        is_cut: line.is_cut,
       })
     }
   }
@@ -87,6 +89,41 @@ export mutation add(edit db: State, edit tx: Tx, details: Details) -> Int {
   first = Revision { details: trimmed(details), author_id: tx.user_id, at: tx.now }
   db.lines.insert(number, Private(details.actor_id, Line { current: first }))
   number
+}
+
+export mutation revise(
+  user: User,
+  edit db: State,
+  edit tx: Tx,
+  number: Int,
+  change: Edit<Details>,
+) -> Details {
+  access.permit(tx.role, :write_script)
+  var line = access.line(db, user, number)
+  details = trimmed(change.over(line.current.details))
+  if details == line.current.details { return details }
+
+  check_actor(db, details.actor_id)
+  line.revise(Revision { details, author_id: tx.user_id, at: tx.now })
+  db.lines.put(number, Private(details.actor_id, line))
+  details
+}
+
+// Cuts a line or brings it back. It's refused if the line has been rewritten since it was `seen`.
+export mutation set_cut(
+  user: User,
+  edit db: State,
+  edit tx: Tx,
+  number: Int,
+  seen: Seen<Details>,
+  is_cut: Bool,
+) {
+  access.permit(tx.role, :write_script)
+  var line = access.line(db, user, number)
+  seen.check_unchanged(line.current.details)
+  check_actor(db, line.actor_id())
+  line.is_cut = is_cut
+  db.lines.put(number, Private(line.current.details.actor_id, line))
 }
 
 fn check_actor(db: State, actor_id: Str) {

@@ -59,20 +59,32 @@ pub State is saved_state.Stored {
       lines.all_changes(before.lines, (_, _, _) => tx.role >= Role.writer.rank()),
     )
     proved require kept_writers
+
+    only_added_to = lines.all_changes(before.lines, (_, old_row, new_row) => {
+      was = old_row else return true
+      new_row is some(row) and keeps_history(inside(was), inside(row))
+    })
+
+    kept_history = tx.keeps_rule("a line's history is never lost or changed", only_added_to)
+    proved require kept_history
   }
 
   // These hold of all the rows, and a new release also tests them on those that it starts with.
   fn invariants(before: State, after: State, edit checks: saved_state.Checks) {
     State { actors, lines, .. } = after
 
-    lines_have_actors = lines.all_changes(before.lines, (_, _, row) => {
-      saved = row else return true
-      actors.has(saved.owner) and inside(saved).actor_id() == saved.owner
-    })
-
+    lines_have_actors = lines.all_new_values(
+      before.lines,
+      row => (row.owner, Text(inside(row).actor_id())),
+      ((owner, actor_id)) => owner == actor_id and actors.has(owner),
+    )
     kept_line_actors = checks.keeps_rule("a line belongs to its actor", lines_have_actors)
     proved require kept_line_actors
   }
+}
+
+fn keeps_history(was: Line, now: Line) -> Bool {
+  (now.earlier == was.earlier and now.current == was.current) or now.earlier == was.revisions()
 }
 
 // The rules have to see every actor's rows. main.stet claims that nothing else reads one this way.

@@ -53,3 +53,13 @@ test "a line belongs to its actor, who is in the cast" {
   line = Private(each("mara", "nobody"), line_for("nobody", "Hide!"))
   expect broken_rule(:writer, db => db.lines.put(2, line)) == "a line belongs to its actor"
 }
+
+test "a line's history is never lost or changed" {
+  (first, rewrite) = (line_for("mara", "Run!"), line_for("mara", "Hide!"))
+  revised = Line { ..rewrite, earlier: [first.current] }
+  expect broken_rule(:writer, db => db.lines.put(1, Private("mara", revised))) is none
+
+  rule = "a line's history is never lost or changed"
+  expect broken_rule(:writer, db => db.lines.put(1, Private("mara", rewrite))) == rule
+  expect broken_rule(:producer, db => db.lines.remove(1)) == rule
+}

@@ -4,7 +4,7 @@ import widgets/dialog
 import ../../src/cast { CastMember }
 import ../../src/saved/line { Details }
 import ../../src/script
-import ./layout { Field }
+import ./layout { Field, FormButtons }
 
 // Lines are written in runs, so this stays open, and keeps the scene and the speaker for the next.
 pub view AddLinesDialog(members: List<CastMember>, on.close) {
@@ -36,6 +36,25 @@ pub view AddLinesDialog(members: List<CastMember>, on.close) {
           if @last_number > 0 { "Added as line {@last_number}." }
         </span>
       </footer>
+    </form>
+  </dialog.Dialog>
+}
+
+pub view EditLineDialog(number: Int, details: Details, members: List<CastMember>, on.close) {
+  var draft = Draft.of(details)
+
+  <dialog.Dialog class="roomy" aria-label="Edit this line" on.close={on.close()}>
+    <form
+      edits={edit @draft}
+      key={number}
+      on.submit={
+        await Server.script.revise(number, form)
+        on.close()
+      }
+    >
+      <h2>"Edit line {number}"</h2>
+      <LineFields details={edit @draft} members={members}/>
+      <FormButtons label="Save" on.cancel={on.close()}/>
     </form>
   </dialog.Dialog>
 }

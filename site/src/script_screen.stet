@@ -84,7 +84,9 @@ view ScriptCell(row: ScriptRow, field: Str) {
   match field {
     "wording" => <div>
       if not row.character.is_empty() { <span class="character">{row.character}</span> }
-      <span class="wording">{row.wording}</span>
+      <a class="row-link wording" class.cut={row.is_cut} href="/script/{row.number}">
+        {row.wording}
+      </a>
     </div>
     "number" => "{row.number}"
     "scene" => "{row.scene}"

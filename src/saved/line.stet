@@ -29,3 +29,5 @@ pub fn Line.actor_id(self) -> Str { @current.details.actor_id }
 
 // Oldest first.
 pub fn Line.revisions(self) -> List<Revision> { @earlier + [@current] }
+
+pub fn Line.revise(edit self, take next: Revision) { @earlier.push(replace(edit @current, next)) }
