@@ -6,11 +6,13 @@ import server/private_rows { Private }
 import ./roles { Role }
 import ./saved/actor { Actor }
 import ./saved/line { Line }
+import ./saved/session { Session }
 import ./state { State }
 
 pub table Action | least_role: Role | refusal: Str {
   see_everything | :writer          | "Actors can only see their own sessions."
   write_script   | :writer          | "Only a writer or a producer can change the script."
+  run_sessions   | :producer        | "Only a producer can book sessions and tick off lines."
   keep_cast      | :producer        | "Only a producer can change the cast."
 }
 
@@ -62,4 +64,22 @@ pub fn line(db: State, user: User, number: Int) -> Line {
   permit(user.role, :see_everything)
   stored = db.lines.get(number) else fail calls.not_found("There's no line {number}.")
   open(user, stored) else fail calls.not_found()
+}
+
+// ## Sessions
+
+// An actor's sessions by id, in no useful order.
+pub fn sessions_of(db: State, user: User, actor_id: Str) -> Map<Text, Session> {
+  var sessions = Map<Text, Session>()
+  for row in db.sessions.all_with_key(it => it.actor, actor_id) {
+    if open(user, row.value()) is some(session) { sessions[row.key()] = session }
+  }
+
+  sessions
+}
+
+// Someone else's session gets the same answer as one that doesn't exist.
+pub fn session(db: State, user: User, id: Str) -> Session {
+  if db.sessions.get(id) is some(stored) and open(user, stored) is some(found) { return found }
+  fail calls.not_found("There's no such session. It may have been canceled.")
 }

@@ -2,7 +2,7 @@ import server/access_test { Customer }
 import server/scenarios { anonymous }
 import server/two_worlds
 import ./account { joined, signed_in }
-import ./helpers { cast_actor, spoken, write }
+import ./helpers { book, cast_actor, spoken, write }
 import ./main { play }
 import ./people { invited }
 
@@ -34,7 +34,7 @@ const not_for_actors = """
   """
 
 const not_for_writers = """
-  {not_for_actors} /_calls/cast/list /_calls/script/* /_calls/history/*
+  {not_for_actors} /_calls/cast/list /_calls/script/* /_calls/history/* /_calls/sessions/*
   """
 
 // This is called for each of two actors, on one server.
@@ -45,10 +45,14 @@ fn set_up_users(name: Str) -> Customer {
     (invited("writer-{name}", :writer), invited("left-{name}", :writer))
   actor_id = cast_actor(producer, name)
   _ = write(writer, spoken(actor_id, "Hello from {name}.", 10))
+  _ = book(producer, actor_id, 24h, 10)
   Customer {
     people: [copy actor],
     staff: [copy producer, copy writer],  // They may see every actor's work.
-    staff_only: ["/_calls/people/*", "/_calls/cast/*", "/_calls/script/*", "/_calls/history/*"],
+    staff_only: [
+      "/_calls/people/*", "/_calls/cast/*", "/_calls/script/*", "/_calls/history/*",
+      "/_calls/bookings/*", "/_calls/sessions/*",
+    ],
     refused: [
       (signed_out, "/_calls/account/me"),
       (actor, not_for_actors),

@@ -2,11 +2,13 @@
 import calls { Edit, Seen }
 import server/scenarios { TestClient }
 import ./account { signed_in }
+import ./bookings
 import ./cast
 import ./history
 import ./people { invited }
 import ./saved/actor { Profile }
 import ./saved/line { Details }
+import ./saved/session { Booking }
 import ./script
 
 // Most scenes begin with a producer, a writer called Wren, and Mara, who shouts for up to 30
@@ -45,4 +47,9 @@ pub fn revise(writer: TestClient, number: Int, details: Details) {
 pub fn cut(writer: TestClient, number: Int) {
   seen = writer.send(Server.history.of_line(number)).details
   writer.send(Server.script.set_cut(number, Seen.of(seen), true))
+}
+
+// Books a session that starts after `delay`, and returns its id.
+pub fn book(producer: TestClient, actor_id: Str, delay: Duration, minutes: Int) -> Text {
+  producer.send(Server.bookings.book(actor_id, Booking { starts: Clock.now() + delay, minutes }))
 }

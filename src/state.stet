@@ -7,18 +7,24 @@ import server/store
 import ./roles { Role }
 import ./saved/actor { Actor, ActorIndexes, Name }
 import ./saved/line { Line }
+import ./saved/session { Session }
 
 // A private row belongs to an actor, and its owner is their id in `actors`.
 pub type State {
   pub names: store.Table<Text, Name> = store.Table(),  // by account id
   pub actors: store.Table<Text, Actor, store.InMemory, ActorIndexes> = store.Table(),  // by id
   pub lines: store.Table<Int, Private<Line>, store.InMemory, ByActor> = store.Table(),  // by number
+  pub sessions: store.Table<Text, Private<Session>, store.InMemory, ByActor> = store.Table(),
 }
 
 pub data ByActor { actor: store.Index<Text> }
 
 pub ByActor is store.Indexes<Int, Private<Line>> {
   fn add_keys(edit self, _number: Int, row: Private<Line>) { @actor.add(row.owner) }
+}
+
+pub ByActor is store.Indexes<Text, Private<Session>> {
+  fn add_keys(edit self, _id: Text, row: Private<Session>) { @actor.add(row.owner) }
 }
 
 pub State is store.Tables
@@ -42,7 +48,7 @@ pub State is saved_state.Stored {
   // This runs after every change, and nothing is saved if a rule is broken. `proved require` also
   // has `stet prove` show that no mutation can break it.
   fn rules(before: State, after: State, edit tx: saved_state.Tx) {
-    State { names, actors, lines } = after
+    State { names, actors, lines, sessions } = after
     is_producer = tx.role >= Role.producer.rank()
 
     only_own_name = names.all_changes(before.names, (member_id, _, _) => member_id == tx.user_id)
@@ -67,11 +73,17 @@ pub State is saved_state.Stored {
 
     kept_history = tx.keeps_rule("a line's history is never lost or changed", only_added_to)
     proved require kept_history
+
+    kept_bookings = tx.keeps_rule(
+      "only a producer books a session or ticks a line",
+      sessions.all_changes(before.sessions, (_, _, _) => is_producer),
+    )
+    proved require kept_bookings
   }
 
   // These hold of all the rows, and a new release also tests them on those that it starts with.
   fn invariants(before: State, after: State, edit checks: saved_state.Checks) {
-    State { actors, lines, .. } = after
+    State { actors, lines, sessions, .. } = after
 
     lines_have_actors = lines.all_new_values(
       before.lines,
@@ -80,11 +92,32 @@ pub State is saved_state.Stored {
     )
     kept_line_actors = checks.keeps_rule("a line belongs to its actor", lines_have_actors)
     proved require kept_line_actors
+
+    sessions_have_actors = sessions.all_new_values(
+      before.sessions,
+      row => (row.owner, inside(row).actor_id),
+      ((owner, actor_id)) => owner == actor_id and actors.has(owner),
+    )
+    checks.guard_rule("a session belongs to its actor", sessions_have_actors)
+
+    no_clashes = sessions.all_changes(before.sessions, (id, _, row) => {
+      saved = row else return true
+      not after.has_clash(id, inside(saved))
+    })
+
+    checks.guard_rule("an actor is never in two sessions at once", no_clashes)
   }
 }
 
 fn keeps_history(was: Line, now: Line) -> Bool {
   (now.earlier == was.earlier and now.current == was.current) or now.earlier == was.revisions()
+}
+
+fn State.has_clash(self, id: Str, session: Session) -> Bool {
+  @sessions
+    .all_with_key(it => it.actor, session.actor_id)
+    .to_list()
+    .any(((other_id, other)) => other_id != id and inside(other).overlaps(session))
 }
 
 // The rules have to see every actor's rows. main.stet claims that nothing else reads one this way.

@@ -2,12 +2,19 @@
 // rule were weakened or removed.
 import ./saved/actor { Profile }
 import ./saved/line { Details, Revision, Wording }
+import ./saved/session { Booking }
 
 fn sample_state() -> State {
   var sample = State {}
   sample.actors.insert("mara", actor_called("Mara", 30))
   sample.lines.insert(1, Private("mara", line_for("mara", "Run!")))
+  sample.sessions.insert("first", Private("mara", session_after(0m)))
   sample
+}
+
+// It lasts for an hour.
+fn session_after(delay: Duration) -> Session {
+  Session { actor_id: "mara", booking: Booking { starts: Moment.epoch() + delay } }
 }
 
 fn line_for(actor_id: Str, wording: Wording) -> Line {
@@ -62,4 +69,22 @@ test "a line's history is never lost or changed" {
   rule = "a line's history is never lost or changed"
   expect broken_rule(:writer, db => db.lines.put(1, Private("mara", rewrite))) == rule
   expect broken_rule(:producer, db => db.lines.remove(1)) == rule
+}
+
+test "only a producer books a session or ticks a line" {
+  expect broken_rule(:producer, db => db.sessions.remove("first")) is none
+  expect broken_rule(each(:actor, :writer), db => db.sessions.remove("first"))
+    == "only a producer books a session or ticks a line"
+}
+
+test "a session belongs to its actor" {
+  expect broken_rule(:producer, db => db.sessions.put("next", Private("theo", session_after(2h))))
+    == "a session belongs to its actor"
+}
+
+test "an actor is never in two sessions at once" {
+  expect broken_rule(:producer, db => db.sessions.put("next", Private("mara", session_after(60m))))
+    is none
+  expect broken_rule(:producer, db => db.sessions.put("next", Private("mara", session_after(59m))))
+    == "an actor is never in two sessions at once"
 }

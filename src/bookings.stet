@@ -1,0 +1,86 @@
+// Booking a session, moving it, starting or finishing it early, and canceling it.
+import calls { Edit, Seen }
+import server/backend { Tx, User }
+import server/private_rows { Private }
+import ./access
+import ./saved/session { Booking, Session }
+import ./state { State }
+
+// Returns the new session's id.
+export mutation book(
+  user: User,
+  edit db: State,
+  edit tx: Tx,
+  actor_id: Text,
+  booking: Booking,
+) -> Text {
+  access.permit(tx.role, :run_sessions)
+  id = tx.new_id()
+  save_new_time(edit db, user, tx.now, id, Session { actor_id, booking })
+  id
+}
+
+// This also reopens a session that's over, if it now ends in the future.
+export mutation change(
+  user: User,
+  edit db: State,
+  edit tx: Tx,
+  id: Text,
+  booking: Edit<Booking>,
+) -> Booking {
+  access.permit(tx.role, :run_sessions)
+  var session = access.session(db, user, id)
+  session.booking = booking.over(session.booking)
+  session.finished_at = none
+  save_new_time(edit db, user, tx.now, id, session)
+  session.booking
+}
+
+// For an actor who is ready early. The session keeps its length.
+export mutation start_now(user: User, edit db: State, edit tx: Tx, id: Text, seen: Seen<Booking>) {
+  access.permit(tx.role, :run_sessions)
+  var session = access.session(db, user, id)
+  seen.check_unchanged(session.booking)
+  if session.phase(tx.now) is not :upcoming {
+    fail calls.invalid("This session has already started.")
+  }
+
+  session.booking.starts = tx.now
+  save_new_time(edit db, user, tx.now, id, session)
+}
+
+// Frees the lines that weren't reached for the actor's later sessions.
+export mutation finish(user: User, edit db: State, edit tx: Tx, id: Text, seen: Seen<Booking>) {
+  access.permit(tx.role, :run_sessions)
+  var session = access.session(db, user, id)
+  seen.check_unchanged(session.booking)
+  match session.phase(tx.now) {
+    :upcoming => fail calls.invalid("This session hasn't started yet.")
+    :under_way => session.finished_at = tx.now
+    :over => return
+  }
+
+  db.sessions.put(id, Private(session.actor_id, session))
+}
+
+export mutation cancel(user: User, edit db: State, edit tx: Tx, id: Text, seen: Seen<Booking>) {
+  access.permit(tx.role, :run_sessions)
+  session = access.session(db, user, id)
+  seen.check_unchanged(session.booking)
+  db.sessions.remove(id)
+}
+
+fn save_new_time(edit db: State, user: User, now: Moment, id: Str, session: Session) {
+  actor = access.actor(db, user, session.actor_id)
+  if session.phase(now) is :over {
+    fail calls.invalid("That session would already be over. Check the date and the length.")
+  }
+
+  for other_id, other in access.sessions_of(db, user, session.actor_id) {
+    if other_id != id and other.overlaps(session) {
+      fail calls.invalid("{actor.profile.name} has another session at that time.")
+    }
+  }
+
+  db.sessions.put(id, Private(session.actor_id, session))
+}
