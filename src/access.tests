@@ -2,7 +2,7 @@ import server/access_test { Customer }
 import server/scenarios { anonymous }
 import server/two_worlds
 import ./account { joined, signed_in }
-import ./helpers { book, cast_actor, spoken, write }
+import ./helpers { book, cast_actor, spoken, tick, write }
 import ./main { play }
 import ./people { invited }
 
@@ -44,14 +44,15 @@ fn set_up_users(name: Str) -> Customer {
   ((writer, _), (leaver, leaver_id)) =
     (invited("writer-{name}", :writer), invited("left-{name}", :writer))
   actor_id = cast_actor(producer, name)
-  _ = write(writer, spoken(actor_id, "Hello from {name}.", 10))
+  number = write(writer, spoken(actor_id, "Hello from {name}.", 10))
+  _ = tick(producer, book(producer, actor_id, 0m, 60), number)
   _ = book(producer, actor_id, 24h, 10)
   Customer {
     people: [copy actor],
     staff: [copy producer, copy writer],  // They may see every actor's work.
     staff_only: [
       "/_calls/people/*", "/_calls/cast/*", "/_calls/script/*", "/_calls/history/*",
-      "/_calls/bookings/*", "/_calls/sessions/*",
+      "/_calls/bookings/*", "/_calls/sessions/*", "/_calls/ticks/*",
     ],
     refused: [
       (signed_out, "/_calls/account/me"),

@@ -30,7 +30,12 @@ export mutation change(
 ) -> Booking {
   access.permit(tx.role, :run_sessions)
   var session = access.session(db, user, id)
-  session.booking = booking.over(session.booking)
+  new_booking = booking.over(session.booking)
+  if new_booking.starts != session.booking.starts and not session.recordings.is_empty() {
+    fail calls.invalid("Lines have been recorded in this session, so its start can't move.")
+  }
+
+  session.booking = new_booking
   session.finished_at = none
   save_new_time(edit db, user, tx.now, id, session)
   session.booking
@@ -67,6 +72,10 @@ export mutation cancel(user: User, edit db: State, edit tx: Tx, id: Text, seen: 
   access.permit(tx.role, :run_sessions)
   session = access.session(db, user, id)
   seen.check_unchanged(session.booking)
+  if not session.recordings.is_empty() {
+    fail calls.invalid("Lines have been recorded in this session, so it can't be canceled.")
+  }
+
   db.sessions.remove(id)
 }
 

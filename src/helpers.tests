@@ -10,6 +10,7 @@ import ./saved/actor { Profile }
 import ./saved/line { Details }
 import ./saved/session { Booking }
 import ./script
+import ./ticks { Outcome }
 
 // Most scenes begin with a producer, a writer called Wren, and Mara, who shouts for up to 30
 // seconds.
@@ -52,4 +53,10 @@ pub fn cut(writer: TestClient, number: Int) {
 // Books a session that starts after `delay`, and returns its id.
 pub fn book(producer: TestClient, actor_id: Str, delay: Duration, minutes: Int) -> Text {
   producer.send(Server.bookings.book(actor_id, Booking { starts: Clock.now() + delay, minutes }))
+}
+
+// Ticks a line from an up-to-date screen.
+pub fn tick(producer: TestClient, session_id: Str, number: Int) -> Outcome {
+  reading = producer.send(Server.history.of_line(number)).details.reading()
+  producer.send(Server.ticks.tick(session_id, number, Seen.of(reading)))
 }

@@ -79,6 +79,25 @@ pub State is saved_state.Stored {
       sessions.all_changes(before.sessions, (_, _, _) => is_producer),
     )
     proved require kept_bookings
+
+    // A limit may be lowered below what a session has had, so only a total that goes up is tested.
+    within_limits = sessions.all_changes(before.sessions, (_, old_row, new_row) => {
+      row = new_row else return true
+      was_shouted = if old_row is some(was) { inside(was).shouted_seconds() } else { 0 }
+      limit = actors.get(inside(row).actor_id)?.profile.shouting_limit else 0
+      inside(row).shouted_seconds() <= max(was_shouted, limit)
+    })
+
+    kept_limits = tx.keeps_rule("no tick takes a session over the shouting limit", within_limits)
+    proved require kept_limits
+
+    only_empty_ones_go = sessions.all_changes(before.sessions, (_, old_row, new_row) => {
+      was = old_row else return true
+      new_row is not none or inside(was).recordings.is_empty()
+    })
+
+    kept_recordings = tx.keeps_rule("a session that has recordings stays", only_empty_ones_go)
+    proved require kept_recordings
   }
 
   // These hold of all the rows, and a new release also tests them on those that it starts with.

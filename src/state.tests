@@ -2,19 +2,27 @@
 // rule were weakened or removed.
 import ./saved/actor { Profile }
 import ./saved/line { Details, Revision, Wording }
-import ./saved/session { Booking }
+import ./saved/session { Booking, Recording }
 
 fn sample_state() -> State {
   var sample = State {}
   sample.actors.insert("mara", actor_called("Mara", 30))
   sample.lines.insert(1, Private("mara", line_for("mara", "Run!")))
   sample.sessions.insert("first", Private("mara", session_after(0m)))
+  sample.sessions.insert("loud", with_shouts([20, 20]))  // from before the limit was lowered
   sample
 }
 
 // It lasts for an hour.
 fn session_after(delay: Duration) -> Session {
   Session { actor_id: "mara", booking: Booking { starts: Moment.epoch() + delay } }
+}
+
+fn with_shouts(lengths: [Int]) -> Private<Session> {
+  details = line_for("mara", "Run!").current.details
+  recordings =
+    lengths.map(seconds => Recording { number: 1, details: Details { ..details, seconds } })
+  Private("mara", Session { ..session_after(24h), recordings })
 }
 
 fn line_for(actor_id: Str, wording: Wording) -> Line {
@@ -87,4 +95,17 @@ test "an actor is never in two sessions at once" {
     is none
   expect broken_rule(:producer, db => db.sessions.put("next", Private("mara", session_after(59m))))
     == "an actor is never in two sessions at once"
+}
+
+test "no tick takes a session over the shouting limit" {
+  expect broken_rule(:producer, db => db.sessions.put("loud", with_shouts([20, 15]))) is none
+  expect broken_rule(:producer, db => db.sessions.put("loud", with_shouts([20, 20, 1])))
+    == "no tick takes a session over the shouting limit"
+  expect broken_rule(:producer, db => db.sessions.put("first", with_shouts([31])))
+    == "no tick takes a session over the shouting limit"
+}
+
+test "a session that has recordings stays" {
+  expect broken_rule(:producer, db => db.sessions.remove("loud"))
+    == "a session that has recordings stays"
 }

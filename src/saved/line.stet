@@ -20,6 +20,18 @@ pub data Details {
   direction: Direction = "",
 }
 
+// What can be heard in a recording. A change to any of this calls for a new one, and a change to a
+// line's other details doesn't.
+pub data Reading { actor_id: Text, wording: Text, is_shouted: Bool }
+
+pub fn Details.reading(self) -> Reading {
+  Reading { actor_id: @actor_id, wording: @wording, is_shouted: @is_shouted }
+}
+
+pub fn Details.shouted_seconds(self) -> Int {
+  if @is_shouted { @seconds } else { 0 }
+}
+
 pub data Revision { details: Details, author_id: Text, at: Moment }
 
 // A line is cut and never removed, since it may have been recorded and may come back.

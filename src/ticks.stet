@@ -1,0 +1,98 @@
+// Ticking off a line as it's recorded, and taking back a tick that was a mistake.
+import calls { Seen }
+import server/backend { Tx, User }
+import server/private_rows { Private }
+import ../share/lengths { length_text }
+import ./access
+import ./saved/actor { Profile }
+import ./saved/line { Line, Reading }
+import ./saved/session { Recording, Session }
+import ./state { State }
+
+// `outdated` means that the line has been rewritten, so what was ticked doesn't cover it.
+pub type Outcome = recorded | outdated
+
+// `heard` is the line as the producer's screen had it. If that's an old wording, the tick is still
+// saved, as a recording of the old wording, since the actor has spent their voice on it.
+export mutation tick(
+  user: User,
+  edit db: State,
+  edit tx: Tx,
+  session_id: Text,
+  number: Int,
+  heard: Seen<Reading>,
+) -> Outcome {
+  access.permit(tx.role, :run_sessions)
+  var session = access.session(db, user, session_id)
+  line = access.line(db, user, number)
+  for other_id, other in access.sessions_of(db, user, session.actor_id) {
+    if other_id != session_id and other.has_recorded(number, heard.value) {
+      fail calls.invalid("Line {number} has already been ticked in another session.")
+    }
+  }
+
+  if session.phase(tx.now) is :upcoming {
+    fail calls.invalid("This session hasn't started yet. Start it now if the actor is early.")
+  }
+
+  record(edit session, access.actor(db, user, session.actor_id).profile, number, line, heard.value)
+  db.sessions.put(session_id, Private(session.actor_id, session))
+  if heard.value == line.current.details.reading() { :recorded } else { :outdated }
+}
+
+export mutation untick(
+  user: User,
+  edit db: State,
+  edit tx: Tx,
+  session_id: Text,
+  number: Int,
+  reading: Reading,
+) {
+  access.permit(tx.role, :run_sessions)
+  var session = access.session(db, user, session_id)
+  position = session.recordings.find_where(it => it.is_of(number, reading)) else return
+  _ = session.recordings.remove(position)
+  db.sessions.put(session_id, Private(session.actor_id, session))
+}
+
+// Does nothing if the line is ticked already, as when two producers tick it at once.
+fn record(edit session: Session, actor: Profile, number: Int, line: Line, heard: Reading) {
+  claim if succeeds { session.has_recorded(number, heard) }
+  claim session.shouted_seconds() <= max(old session.shouted_seconds(), actor.shouting_limit)
+
+  // A tick covers nothing but what was heard, so one from an old screen never covers a rewrite.
+  claim every other_number: Int, other: Reading {
+    if other_number != number or other != heard {
+      session.has_recorded(other_number, other) == old session.has_recorded(other_number, other)
+    }
+  }
+
+  if session.has_recorded(number, heard) { return }
+  recording = recording_of(session, number, line, heard)
+  left = actor.shouting_limit - session.shouted_seconds()
+  if heard.is_shouted and recording.details.seconds > left {
+    fail calls.invalid(
+      "That's {length_text(recording.details.seconds)} of shouting, and {actor.name} has {length_text(max(0, left))} left in this session."
+    )
+  }
+
+  session.recordings.push(recording)
+}
+
+// The line's history gives the length, so that a screen can't understate it.
+fn recording_of(session: Session, number: Int, line: Line, heard: Reading) -> Recording {
+  claim if succeeds { result.is_of(number, heard) }
+
+  versions = line.revisions().filter(revision => revision.details.reading() == heard)
+  latest = versions.last() else fail calls.invalid("Line {number} has never read like that.")
+  if heard.actor_id != session.actor_id {
+    fail calls.invalid("Line {number} is for a different actor.")
+  }
+
+  // Otherwise a producer who catches up the next morning could tick a rewrite from overnight.
+  if versions[0].at > session.ends() {
+    fail calls.invalid("Line {number} was written this way after the session ended.")
+  }
+
+  Recording { number, details: latest.details }
+}
