@@ -12,7 +12,7 @@ pub data Cue { number: Int, details: Details }
 // There's one list for each session, in the order in which its lines are to be read.
 pub data Plan { lists: List<List<Cue>>, left_over: List<Cue> }
 
-pub fn plan(cues: [Cue], sessions: [Session], limit: ShoutingLimit) -> Plan {
+pub fn plan(cues: [Cue], sessions: [Session], limit: ShoutingLimit, now: Moment) -> Plan {
   claim result.lists.size == sessions.size
 
   // Each line is in exactly one place, and nothing else is planned.
@@ -21,15 +21,18 @@ pub fn plan(cues: [Cue], sessions: [Session], limit: ShoutingLimit) -> Plan {
   }
 
   claim every i in 0..sessions.size { suits(result.lists[i], sessions[i], limit) }
+  claim every i in 0..sessions.size { now < sessions[i].ends() or result.lists[i].is_empty() }
 
-  // A line is only left over if no session has room for it.
+  // A line is only left over if no session that's under way or to come has room for it.
   claim every i in 0..sessions.size {
-    is_full(result.lists[i], sessions[i], limit, result.left_over)
+    now >= sessions[i].ends() or is_full(result.lists[i], sessions[i], limit, result.left_over)
   }
 
   var lists = List<List<Cue>>(), waiting = List<Cue>()
   waiting.extend(cues)
-  for session in sessions { lists.push(fill(session, limit, edit waiting)) }
+  for session in sessions {
+    lists.push(if session.phase(now) is :over { [] } else { fill(session, limit, edit waiting) })
+  }
 
   Plan { lists, left_over: waiting }
 }

@@ -9,6 +9,7 @@ import ./history
 import ./people
 import ./reset
 import ./script
+import ./script_table
 import ./sessions
 import ./state { database }
 import ./ticks
@@ -29,6 +30,7 @@ pub fn add(edit router: backend.Router) {
   people.add_routes(edit router)
   reset.add_routes(edit router)
   script.add_routes(edit router)
+  script_table.add_routes(edit router)
   sessions.add_routes(edit router)
   ticks.add_routes(edit router)
   backend.add_sign_out(edit router, database)

@@ -1,85 +1,11 @@
-// The script as one table, and the changes that writers make to it.
+// The changes that writers make to the script.
 import calls { Edit, Seen }
-import fields
-import text_search
 import unicode
-import extra/data_table { Query, ServerPage }
-import extra/text_order
 import server/backend { Tx, User }
 import server/private_rows { Private }
 import ./access
 import ./saved/line { Details, Line, Revision, Wording }
 import ./state { State }
-
-pub data ScriptRow {
-  key number: Int,
-  scene: Text,
-  character: Text,
-  wording: Text,
-  actor_id: Text,
-  actor: Text,
-  seconds: Int,
-  is_shouted: Bool,
-  is_cut: Bool,
-}
-
-pub ScriptRow is fields.Fields
-
-export query list(user: User, db: State, query: Query) -> ServerPage<ScriptRow> {
-  var rows = List<ScriptRow>()
-  for actor_id, actor in access.cast(db, user) {
-    for number, line in access.lines_of(db, user, actor_id) {
-      Details { scene, character, wording, seconds, is_shouted, .. } = line.current.details
-      rows.push(ScriptRow {
-        number,
-        scene,
-        character,
-        wording,
-        actor_id,
-        actor: actor.profile.name,
-        seconds,
-        is_shouted,
-        is_cut: line.is_cut,
-      })
-    }
-  }
-
-  keep_matches(edit rows, query)
-  put_in_order(edit rows, query.order("number"))
-  query.page_of(rows)
-}
-
-fn keep_matches(edit rows: List<ScriptRow>, query: Query) {
-  keep_chosen(edit rows, query.filter_values("actor"), row => row.actor_id)
-  keep_chosen(edit rows, query.filter_values("is_shouted"), row => "{row.is_shouted}")
-  for word in query.search_words() {
-    rows.retain(row => {
-      text_search.contains(
-        "#{row.number} {row.scene} {row.character} {row.wording} {row.actor}",
-        word,
-      )
-    })
-  }
-}
-
-// A filter in which nothing is chosen lets every row through.
-fn keep_chosen(edit rows: List<ScriptRow>, chosen: [Text], value_of: fn(ScriptRow) -> Text) {
-  if not chosen.is_empty() { rows.retain(row => chosen.has(value_of(row))) }
-}
-
-// Rows that tie stay in the order of their numbers.
-fn put_in_order(edit rows: List<ScriptRow>, order: data_table.Sort) {
-  rows.sort_by(row => row.number)
-  match order.field {
-    "scene" => text_order.sort_by(edit rows, row => row.scene)
-    "actor" => text_order.sort_by(edit rows, row => row.actor)
-    "seconds" => rows.sort_by(row => row.seconds)
-    "is_shouted" => rows.sort_by(row => row.is_shouted)
-    else => {}
-  }
-
-  if order.is_descending { rows.reverse() }
-}
 
 // Returns the new line's number.
 export mutation add(edit db: State, edit tx: Tx, details: Details) -> Int {

@@ -1,6 +1,6 @@
 import test_tabs { css }
 import server/scenarios
-import ./helpers { Studio, cast_actor, shouted, spoken, write }
+import ./helpers { Studio, spoken }
 import ./main { play }
 
 with scenarios
@@ -31,26 +31,6 @@ test "a writer enters a run of lines, and keeps the actor and scene between them
     expect tab.texts(css("td.length")) == ["12s", "1m 15s"]
     expect tab.texts(css("td.delivery")) == ["Shouted", "Spoken"]
   })
-}
-
-test "the script can be searched, filtered, sorted and paged" {
-  play(() => {
-    Studio { producer, writer, mara } = Studio()
-    theo = cast_actor(producer, "Theo")
-    _ = write(writer, spoken(theo, "The tide is turning.", 9))
-    _ = write(writer, shouted(mara, "Mind the tide!", 4))
-    _ = write(writer, shouted(theo, "Row!", 6))
-
-    expect numbers(writer, Query {}) == [1, 2, 3]
-    expect numbers(writer, Query { search: "TIDE theo" }) == [1]
-    expect numbers(writer, Query { filter: "actor:{theo}" }) == [1, 3]
-    expect numbers(writer, Query { filter: "is_shouted:true", sort: "-seconds" }) == [3, 2]
-    expect numbers(writer, Query { sort: "actor", page: 2, page_size: 2 }) == [3]
-  })
-}
-
-fn numbers(reader: scenarios.TestClient, query: Query) -> List<Int> {
-  reader.send(Server.script.list(query)).rows.map(row => row.number)
 }
 
 test "a line needs an actor who is in the cast" {

@@ -1,9 +1,11 @@
 // The whole script, a page at a time. The search, the filters and the order are in the address.
+import locale
 import extra/data_table { FilterOption, Query }
 import ../../share/lengths { length_text }
+import ../../share/status { Status }
 import ../../src/cast { CastMember }
-import ../../src/script { ScriptRow }
-import ./badges { ShoutedBadge }
+import ../../src/script_table { ScriptRow }
+import ./badges { ShoutedBadge, StatusBadge }
 import ./layout { Shell }
 import ./line_forms { AddLinesDialog }
 
@@ -15,7 +17,7 @@ view ScriptScreen(
   edit page_size: Int = 25,
 ) at "/script" in Shell {
   live members = await Server.cast.list()
-  live found = await Server.script.list(Query {
+  live found = await Server.script_table.page(Query {
     search: @search,
     filter: @filter,
     sort: @sort,
@@ -65,6 +67,7 @@ view ScriptScreen(
 
 fn script_columns(members: [CastMember]) -> List<data_table.Column> {
   actors = members.map(member => FilterOption { value: member.id, label: member.profile.name })
+  statuses = Status.all.map(status => FilterOption { value: status.name, label: status.label })
   deliveries = [
     FilterOption { value: "false", label: "Spoken" },
     FilterOption { value: "true", label: "Shouted" },
@@ -77,6 +80,8 @@ fn script_columns(members: [CastMember]) -> List<data_table.Column> {
     data_table.column("actor", "Actor", options: actors),
     data_table.column("is_shouted", "Delivery", options: deliveries, cell_class: "delivery"),
     data_table.column("seconds", "Length", cell_class: "length"),
+    data_table.column("status", "Status", options: statuses, cell_class: "progress"),
+    data_table.column("session_starts", "Planned", sortable: false, cell_class: "planned"),
   ]
 }
 
@@ -84,7 +89,7 @@ view ScriptCell(row: ScriptRow, field: Str) {
   match field {
     "wording" => <div>
       if not row.character.is_empty() { <span class="character">{row.character}</span> }
-      <a class="row-link wording" class.cut={row.is_cut} href="/script/{row.number}">
+      <a class="row-link wording" class.cut={row.status is :cut} href="/script/{row.number}">
         {row.wording}
       </a>
     </div>
@@ -95,6 +100,12 @@ view ScriptCell(row: ScriptRow, field: Str) {
       <ShoutedBadge/>
     } else {
       <span class="muted">"Spoken"</span>
+    }
+    "status" => <StatusBadge status={row.status}/>
+    "session_starts" => if row.session_starts is some(starts) {
+      {locale.moment_date(starts, :month_and_day)}
+    } else if row.status.is_outstanding() {
+      <span class="danger">"Won't fit"</span>
     }
     else => "{length_text(row.seconds)}"
   }

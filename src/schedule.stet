@@ -1,0 +1,96 @@
+// All that's known of one actor's work at a moment. Every screen is drawn from this, so they agree.
+// It's worked out afresh each time, so no rewrite, booking or new limit can leave a plan behind.
+import server/backend { User }
+import ../share/status { Status }
+import ./access
+import ./planner { Cue, Plan, copies, suits }
+import ./progress { was_recorded }
+import ./saved/actor { Profile }
+import ./saved/line { Line }
+import ./saved/session { Session }
+import ./state { State }
+
+// A session, and the lines that are still to be read in it.
+pub data Slot { id: Text, session: Session, planned: List<Cue> }
+
+// `slots` has all of the actor's sessions, earliest first.
+pub data Schedule {
+  profile: Profile,
+  lines: Map<Int, Line>,
+  statuses: Map<Int, Status>,
+  slots: List<Slot>,
+  left_over: List<Cue>,
+}
+
+pub fn load(db: State, user: User, now: Moment, actor_id: Str) -> Schedule {
+  profile = access.actor(db, user, actor_id).profile
+  sessions = access.sessions_of(db, user, actor_id).map((id, session) => (id, session))
+  in_order = sessions.sorted_by(((_, session)) => session.booking.starts)
+  Schedule(profile, access.lines_of(db, user, actor_id), in_order, now)
+}
+
+// For each actor whose work the user may see, by id.
+pub fn load_all(db: State, user: User, now: Moment) -> Map<Text, Schedule> {
+  Map.of(access.cast(db, user).keys(), id => (id, load(db, user, now, id)))
+}
+
+pub fn Schedule.new(
+  profile: Profile,
+  take lines: Map<Int, Line>,
+  booked: [(Text, Session)],
+  now: Moment,
+) -> Schedule {
+  // A line that's outstanding is in exactly one place, as it reads now. No other line is in any.
+  claim every cue: Cue {
+    is_outstanding = result.lines.get(cue.number) is some(line)
+      and line.current.details == cue.details
+      and not line.is_cut
+      and not was_recorded(cue.number, line, booked.map(((_, session)) => session))
+    places = result.slots.sum(slot => copies(slot.planned, cue)) + copies(result.left_over, cue)
+    places == if is_outstanding { 1 } else { 0 }
+  }
+
+  claim identical(result.lines, old lines)
+  claim every slot in result.slots { suits(slot.planned, slot.session, profile.shouting_limit) }
+
+  sessions = booked.map(((_, session)) => session)
+  statuses = progress.statuses(lines, sessions)
+  Plan { lists, left_over } =
+    planner.plan(outstanding(lines, statuses), sessions, profile.shouting_limit, now)
+  slots = List.filled_by(booked.size, i => Slot {
+    id: booked[i].0,
+    session: booked[i].1,
+    planned: lists[i],
+  })
+
+  Schedule { profile, lines, statuses, slots, left_over }
+}
+
+pub fn Schedule.status(self, number: Int) -> Status {
+  @statuses.get(number) else panic("each of the actor's lines has a status")
+}
+
+fn outstanding(lines: Map<Int, Line>, statuses: Map<Int, Status>) -> List<Cue> {
+  claim every cue: Cue {
+    copies(result, cue) == if is_wanted(cue, lines, statuses) { 1 } else { 0 }
+  }
+
+  var cues = List<Cue>()
+  for number, line in lines {
+    invariant every cue: Cue {
+      is_found = is_wanted(cue, lines, statuses) and not _rest.has(cue.number)
+      copies(cues, cue) == if is_found { 1 } else { 0 }
+    }
+
+    if statuses.get(number) is some(status) and status.is_outstanding() {
+      cues.push(Cue { number, details: line.current.details })
+    }
+  }
+
+  cues
+}
+
+spec fn is_wanted(cue: Cue, lines: Map<Int, Line>, statuses: Map<Int, Status>) -> Bool {
+  lines.get(cue.number)?.current.details == cue.details
+    and statuses.get(cue.number)?.is_outstanding() == true
+}
