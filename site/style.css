@@ -32,3 +32,27 @@ a.wording:not(.cut) { color: inherit; text-decoration: none }
 .line-card { --gap: 0.5rem }
 .line-card .wording { font-size: 1.6rem; line-height: 1.35 }
 .history > li > div { display: grid; gap: 0.25rem }
+
+/* A bar is solid for what's done, and pale for what's planned. */
+.bar { --bar: var(--primary); display: flex; height: 0.5rem; border-radius: 1rem; overflow: hidden; background: var(--muted); print-color-adjust: exact }
+.loud .bar { --bar: var(--shouting) }
+.bar .done { background: var(--bar) }
+.bar .planned { background: color-mix(in srgb, var(--bar) 38%, transparent) }
+.meters { display: grid; grid-template-columns: 1fr 1fr; gap: 1.5rem }
+.meter { display: grid; gap: 0.375rem; align-content: start }
+.meter p { display: flex; flex-wrap: wrap; justify-content: space-between; column-gap: 0.5rem; font-size: 0.8125rem }
+.meter span { color: var(--muted-foreground) }
+.meter b { font-weight: 500; font-variant-numeric: tabular-nums }
+
+.agenda { display: grid; gap: 0.5rem }
+.agenda h3 { margin-top: 1rem; font-size: 0.875rem; color: var(--muted-foreground) }
+.agenda h3:first-child { margin-top: 0 }
+a.card { color: inherit; text-decoration: none }
+a.card:hover { border-color: var(--primary) }
+.session { display: grid; grid-template-columns: 11rem 1fr minmax(0, 28rem); gap: 0.75rem 1.5rem; align-items: center; padding: 0.875rem 1.25rem }
+.session.live { border-inline-start: 4px solid var(--destructive) }
+.session .when, .session .who { display: grid; align-self: start; overflow-wrap: anywhere }
+@media (width < 56rem) {
+  .session { grid-template-columns: 1fr 1fr }
+  .session .meters { grid-column: 1 / -1 }
+}

@@ -70,6 +70,11 @@ pub fn Schedule.status(self, number: Int) -> Status {
   @statuses.get(number) else panic("each of the actor's lines has a status")
 }
 
+pub fn Schedule.slot(self, session_id: Str) -> read Slot {
+  @slots.first_where(slot => slot.id == session_id)
+    else panic("each of the actor's sessions has a slot")
+}
+
 fn outstanding(lines: Map<Int, Line>, statuses: Map<Int, Status>) -> List<Cue> {
   claim every cue: Cue {
     copies(result, cue) == if is_wanted(cue, lines, statuses) { 1 } else { 0 }

@@ -1,9 +1,13 @@
-// The sessions, as the page shows them.
+// The sessions, and how full each one is.
 import server/backend { Now, User }
 import ./access
-import ./saved/actor { Actor }
-import ./saved/session { Booking, Phase, Session }
+import ./saved/actor { Profile }
+import ./saved/session { Booking, Phase }
+import ./schedule { Slot }
 import ./state { State }
+
+// Seconds of a session's time, or of its shouting.
+pub data Load { recorded: Int, planned: Int, most: Int }
 
 pub data Summary {
   key id: Text,
@@ -12,41 +16,56 @@ pub data Summary {
   booking: Booking,
   ends: Moment,
   phase: Phase,
+  recorded_count: Int,
+  planned_count: Int,
+  time: Load,
+  shouting: Load,
 }
 
 // Those that are under way or to come, soonest first.
 export query upcoming(user: User, now: Now, db: State) -> List<Summary> {
-  summaries(user, now, db).filter(summary => summary.phase is not :over)
+  summaries(db, user, now).filter(summary => summary.phase is not :over)
 }
 
 // Latest first.
 export query past(user: User, now: Now, db: State) -> List<Summary> {
-  summaries(user, now, db).filter(summary => summary.phase is :over).reversed()
+  summaries(db, user, now).filter(summary => summary.phase is :over).reversed()
 }
 
 export query one(user: User, now: Now, db: State, id: Text) -> Summary {
-  session = access.session(db, user, id)
-  summarize(id, session, access.actor(db, user, session.actor_id), now)
+  work = schedule.load(db, user, now, access.session(db, user, id).actor_id)
+  summarize(work.slot(id), work.profile, now)
 }
 
-fn summaries(user: User, now: Moment, db: State) -> List<Summary> {
+fn summaries(db: State, user: User, now: Moment) -> List<Summary> {
   var found = List<Summary>()
-  for actor_id, actor in access.cast(db, user) {
-    for id, session in access.sessions_of(db, user, actor_id) {
-      found.push(summarize(id, session, actor, now))
-    }
+  for _, work in schedule.load_all(db, user, now) {
+    for slot in work.slots { found.push(summarize(slot, work.profile, now)) }
   }
 
   found.sorted_by(summary => summary.booking.starts)
 }
 
-fn summarize(id: Str, session: Session, actor: Actor, now: Moment) -> Summary {
+pub fn summarize(slot: Slot, actor: Profile, now: Moment) -> Summary {
+  Slot { id, session, planned } = slot
   Summary {
     id,
     actor_id: session.actor_id,
-    actor: actor.profile.name,
+    actor: actor.name,
     booking: session.booking,
     ends: session.ends(),
     phase: session.phase(now),
+    recorded_count: session.recordings.size,
+    planned_count: planned.size,
+    time: Load {
+      recorded: session.recorded_seconds(),
+      planned: planned.sum(cue => cue.details.seconds),
+      most: session.booking.minutes * 60,
+    },
+    shouting: Load {
+      recorded: session.shouted_seconds(),
+      planned: planned.sum(cue => cue.details.shouted_seconds()),
+      most: actor.shouting_limit,
+    },
   }
 }

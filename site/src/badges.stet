@@ -1,6 +1,7 @@
-// The small marks that several screens put beside a line.
+// The small marks that several screens put beside a line or a session.
 import icons { Icon }
 import ../../share/status { Status }
+import ../../src/saved/session { Phase }
 
 pub view ShoutedBadge() {
   <span class="badge shouted"><Icon name={icons.megaphone}/>"Shouted"</span>
@@ -10,4 +11,12 @@ pub view StatusBadge(status: Status) {
   <span class="badge" class.success={status is :recorded} class.primary={status is :retake}>
     {status.label}
   </span>
+}
+
+pub view PhaseBadge(phase: Phase) {
+  match phase {
+    :upcoming => <span class="badge">"Upcoming"</span>
+    :under_way => <span class="status danger">"Recording now"</span>
+    :over => <span class="badge">"Over"</span>
+  }
 }

@@ -36,6 +36,9 @@ pub view Shell(children: view()) in Layout {
           <a href="/script" aria-current={current_at("script")}>
             <Icon name={icons.scroll_text}/>"Script"
           </a>
+          <a href="/sessions" aria-current={current_at("sessions")}>
+            <Icon name={icons.calendar_days}/>"Sessions"
+          </a>
         }
         if @me.role is :producer {
           <a href="/people" aria-current={current_at("people")}>
