@@ -56,3 +56,27 @@ a.card:hover { border-color: var(--primary) }
   .session { grid-template-columns: 1fr 1fr }
   .session .meters { grid-column: 1 / -1 }
 }
+
+/* The gauges stay in sight while the producer works down a long list. */
+.gauges { display: grid; grid-template-columns: 1fr minmax(0, 36rem); gap: 0.75rem 1.5rem; align-items: center; padding: 0.875rem 1.25rem }
+@media screen and (width >= 56rem) { .gauges { position: sticky; top: calc(var(--look-bars) + 0.5rem); z-index: 1 } }
+@media (width < 56rem) { .gauges { grid-template-columns: 1fr } }
+
+.sheet { list-style: none; padding: 0; margin: 0 }
+.sheet > li { display: grid; grid-template-columns: auto 1fr auto; gap: 0.25rem 1rem; align-items: start; margin: 0; padding-block: 0.875rem; break-inside: avoid }
+.sheet > li + li { border-top: 1px solid var(--border) }
+.sheet .text { display: grid; gap: 0.125rem; min-width: 0; max-width: 48rem }
+.sheet .read { font-size: 1.3rem; line-height: 1.4 }
+.sheet .ticked .read, .superseded .read { color: var(--muted-foreground) }
+.sheet .marks { display: flex; gap: 0.5rem; align-items: center; padding-top: 0.5rem }
+section.loud h2 { color: var(--shouting) }
+.tick { display: grid; place-items: center; width: 2.5rem; height: 2.5rem; margin-top: 0.25rem; padding: 0; border: 2px solid var(--border); border-radius: 50%; color: transparent; print-color-adjust: exact }
+.ticked .tick { border-color: var(--primary); background: var(--primary); color: var(--primary-foreground) }
+.superseded .tick { color: var(--muted-foreground) }
+.changed { display: grid; justify-items: start; gap: 0.125rem; margin-top: 0.375rem; padding-inline-start: 0.75rem; border-inline-start: 2px solid var(--primary) }
+.changed small { color: var(--primary-text); font-weight: 500 }
+@media screen and (width < 40rem) {
+  .sheet > li { grid-template-columns: auto 1fr }
+  .sheet .marks { grid-column: 2; padding-top: 0 }
+}
+@media print { .screen-only { display: none } }

@@ -1,11 +1,14 @@
 import server/scenarios { TestClient, wait }
 import ./helpers { Studio, book, cast_actor }
 import ./main { play }
+import ./run_sheet
 import ./sessions { Summary }
 
 with scenarios
 
-fn summary(reader: TestClient, id: Str) -> Summary { reader.send(Server.sessions.one(id)) }
+fn summary(reader: TestClient, id: Str) -> Summary {
+  reader.send(Server.run_sheet.of_session(id)).summary
+}
 
 test "an actor's sessions may touch but not overlap, and other actors' don't matter" {
   play(() => {

@@ -8,6 +8,7 @@ import ./cast
 import ./history
 import ./people
 import ./reset
+import ./run_sheet
 import ./script
 import ./script_table
 import ./sessions
@@ -29,6 +30,7 @@ pub fn add(edit router: backend.Router) {
   history.add_routes(edit router)
   people.add_routes(edit router)
   reset.add_routes(edit router)
+  run_sheet.add_routes(edit router)
   script.add_routes(edit router)
   script_table.add_routes(edit router)
   sessions.add_routes(edit router)

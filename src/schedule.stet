@@ -70,6 +70,10 @@ pub fn Schedule.status(self, number: Int) -> Status {
   @statuses.get(number) else panic("each of the actor's lines has a status")
 }
 
+pub fn Schedule.line(self, number: Int) -> read Line {
+  @lines.get(number) else panic("only the actor's own lines are planned")
+}
+
 pub fn Schedule.slot(self, session_id: Str) -> read Slot {
   @slots.first_where(slot => slot.id == session_id)
     else panic("each of the actor's sessions has a slot")

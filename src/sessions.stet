@@ -1,6 +1,5 @@
 // The sessions, and how full each one is.
 import server/backend { Now, User }
-import ./access
 import ./saved/actor { Profile }
 import ./saved/session { Booking, Phase }
 import ./schedule { Slot }
@@ -30,11 +29,6 @@ export query upcoming(user: User, now: Now, db: State) -> List<Summary> {
 // Latest first.
 export query past(user: User, now: Now, db: State) -> List<Summary> {
   summaries(db, user, now).filter(summary => summary.phase is :over).reversed()
-}
-
-export query one(user: User, now: Now, db: State, id: Text) -> Summary {
-  work = schedule.load(db, user, now, access.session(db, user, id).actor_id)
-  summarize(work.slot(id), work.profile, now)
 }
 
 fn summaries(db: State, user: User, now: Moment) -> List<Summary> {

@@ -3,8 +3,8 @@ import server/scenarios { wait }
 import ./bookings
 import ./helpers { Studio, book, cast_actor, revise, shouted, spoken, tick, write }
 import ./main { play }
+import ./run_sheet
 import ./saved/session { Booking }
-import ./sessions
 
 with scenarios
 
@@ -86,7 +86,7 @@ test "a session that has recordings can't be moved or canceled" {
     Studio { producer, writer, mara } = Studio()
     today = book(producer, mara, 0m, 30)
     _ = tick(producer, today, write(writer, spoken(mara, "Hello.", 5)))
-    booking = producer.send(Server.sessions.one(today)).booking
+    booking = producer.send(Server.run_sheet.of_session(today)).summary.booking
     moved = Edit.of(booking, Booking { ..booking, starts: booking.starts + 24h })
     expect producer.send(Server.bookings.change(today, moved)) fails e
       and e.message.ends_with("so its start can't move.")

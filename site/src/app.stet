@@ -7,6 +7,7 @@ import ./line_screen
 import ./overview_screen
 import ./people_screen
 import ./reset_screens
+import ./run_sheet_screen
 import ./script_screen
 import ./sessions_screen
 import ./sign_in { SignInForm }

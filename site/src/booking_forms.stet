@@ -4,6 +4,7 @@ import widgets/dialog
 import ../../src/bookings
 import ../../src/cast
 import ../../src/saved/session { Booking }
+import ../../src/sessions { Summary }
 import ./layout { Field, FormButtons }
 
 // `actor_id` is whom it offers first.
@@ -34,6 +35,28 @@ pub view BookDialog(actor_id: Str = "", on.close) {
       </div>
       <BookingFields booking={edit @draft}/>
       <FormButtons label="Book it" on.cancel={on.close()}/>
+    </form>
+  </dialog.Dialog>
+}
+
+pub view ChangeBookingDialog(summary: Summary, on.close) {
+  var draft = Draft.of(summary.booking)
+
+  <dialog.Dialog aria-label="Change this session" on.close={on.close()}>
+    <form
+      edits={edit @draft}
+      key={summary.id}
+      on.submit={
+        await Server.bookings.change(summary.id, form)
+        on.close()
+      }
+    >
+      <h2>"Change this session"</h2>
+      if summary.phase is :over {
+        <p class="muted">"To reopen it, have it end in the future."</p>
+      }
+      <BookingFields booking={edit @draft}/>
+      <FormButtons label="Save" on.cancel={on.close()}/>
     </form>
   </dialog.Dialog>
 }

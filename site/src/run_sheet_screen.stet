@@ -1,0 +1,81 @@
+// One session's list. It follows the script as it changes, and can be printed.
+import icons { Icon }
+import ../../src/account
+import ../../src/run_sheet { SheetLine, Superseded }
+import ./badges { PhaseBadge }
+import ./layout { Shell }
+import ./meter { Meters }
+import ./session_buttons { SessionButtons }
+import ./session_list { counts_of, day_of, hours_of }
+import ./sheet_rows { LineRow, SupersededRow }
+
+view RunSheetScreen(id: Text) at "/sessions/{id}" in Shell {
+  live me = await Server.account.me()
+  live sheet = await Server.run_sheet.of_session(id)
+  live summary = @sheet.summary
+  live is_over = @summary.phase is :over
+  live may_run = @me.allowed.has(:run_sessions)
+
+  <title>"{@summary.actor}'s session"</title>
+  <header>
+    <hgroup>
+      <h1>{@summary.actor}</h1>
+      <p>
+        "{day_of(@summary)} · {hours_of(@summary)}"
+        if not @summary.booking.place.is_empty() { " · {@summary.booking.place}" }
+      </p>
+    </hgroup>
+    <div class="row screen-only">
+      <button class="ghost" on.click={Window.print()}><Icon name={icons.printer}/>"Print"</button>
+      if @may_run { <SessionButtons summary={@summary}/> }
+    </div>
+  </header>
+  <div class="card gauges">
+    <p class="row">
+      <PhaseBadge phase={@summary.phase}/><b class="counts">{counts_of(@summary)}</b>
+    </p>
+    <Meters time={@summary.time} shouting={@summary.shouting} is_over={@is_over}/>
+  </div>
+  if @summary.phase is :upcoming {
+    <p class="muted">"This list follows the script, so look again just before the session."</p>
+  }
+  if @summary.recorded_count + @summary.planned_count == 0 {
+    <p class="empty">
+      if @is_over {
+        "Nothing was ticked in this session."
+      } else {
+        "There are no lines for this session yet."
+      }
+    </p>
+  }
+  <Part title="Spoken" lines={@sheet.spoken} class="talk"/>
+  <Part title="Shouted, saved for last" lines={@sheet.shouted} class="loud"/>
+  if not @sheet.superseded.is_empty() { <SupersededPart rows={@sheet.superseded}/> }
+}
+
+view Part(title: Str, lines: List<SheetLine>, ...section) {
+  if not lines.is_empty() {
+    <section ...>
+      <h2>{title}</h2>
+      <ol class="sheet">
+        for line in lines { <LineRow line={line}/> }
+      </ol>
+    </section>
+  }
+}
+
+view SupersededPart(rows: List<Superseded>) {
+  <section class="superseded">
+    <hgroup>
+      <h2>"Recorded, but changed since"</h2>
+      <p>
+        "These no longer count as recorded. They still count toward this session's time and shouting."
+      </p>
+    </hgroup>
+    <ol class="sheet">
+      for row in rows key "{row.number} {row.reading.is_shouted} {row.reading.wording}" {
+        <SupersededRow row={row}/>
+      }
+    </ol>
+  </section>
+}

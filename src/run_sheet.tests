@@ -1,0 +1,107 @@
+import test_tabs { css }
+import server/scenarios { wait }
+import ./helpers { Studio, book, cast_actor, cut, revise, shouted, spoken, tick, write }
+import ./main { play }
+
+with scenarios
+
+test "a session lists its talk and then its shouting, and leaves the rest for the next"
+    with test_tabs {
+  play(() => {
+    Studio { producer, writer, mara } = Studio()
+    _ = write(writer, shouted(mara, "Fire!", 20))
+    _ = write(writer, Details {
+      ..spoken(mara, "Is that smoke?", 15),
+      scene: "Inn",
+      character: "Isa",
+      direction: "Sleepy",
+    })
+
+    _ = write(writer, shouted(mara, "Get out!", 11))
+    _ = write(writer, spoken(mara, "We made it.", 8))
+    _ = write(writer, shouted(mara, "Now!", 10))
+    (first, second) = (book(producer, mara, 1h, 5), book(producer, mara, 25h, 5))
+
+    tab = writer.open_tab("/sessions/{first}")
+    expect tab.texts(css(".read")) == ["Is that smoke?", "We made it.", "Fire!", "Now!"]
+    expect tab.texts(css(".loud .read")) == ["Fire!", "Now!"]
+    expect tab.texts(css(".talk .character")) == ["No. 2 · Isa · Inn", "No. 4"]
+      and tab.is_visible("Sleepy")
+    expect tab.texts(css(".marks .number")) == ["15s", "8s", "20s", "10s"]
+    expect tab.texts(css(".meter b")) == ["53s of 5m", "30s of 30s"]
+    expect not tab.is_visible("Start now")
+    tab.visit("/sessions/{second}")
+    expect tab.texts(css(".read")) == ["Get out!"]
+  })
+}
+
+test "a recording that's rewritten, recast or cut stays on its session, and its retake shows the change"
+    with test_tabs {
+  play(() => {
+    Studio { producer, writer, mara } = Studio()
+    today = book(producer, mara, 0m, 5)
+    for wording in ["Go north.", "Stay here.", "Wait.", "Fine."] {
+      _ = tick(producer, today, write(writer, spoken(mara, wording, 10)))
+    }
+
+    wait(6m)
+    revise(writer, 1, spoken(mara, "Go south.", 25))
+    revise(writer, 2, spoken(cast_actor(producer, "Theo"), "Stay put.", 10))
+    cut(writer, 3)
+    tab = writer.open_tab("/sessions/{today}")
+    expect tab.texts(css(".ticked .read")) == ["Fine."]
+    expect tab.texts(css(".superseded .read")) == ["Go north.", "Stay here.", "Wait."]
+    expect tab.texts(css(".fate")) == ["Since rewritten", "Since recast", "Since cut"]
+    expect tab.texts(css(".meter b")) == ["40s of 5m", "0s"]
+
+    tab.visit("/sessions/{book(producer, mara, 1h, 5)}")
+    expect tab.texts(css(".read")) == ["Go south."] and tab.is_visible("Retake")
+    expect tab.is_visible("Changed since it was recorded")
+    expect tab.texts(css("del")) == ["north"] and tab.texts(css("ins")) == ["south"]
+  })
+}
+
+test "a change is pointed out from a day before the session, but not another actor's words" {
+  play(() => {
+    Studio { producer, writer, mara } = Studio()
+    _ = write(writer, spoken(mara, "One.", 10))
+    _ = write(writer, spoken(cast_actor(producer, "Theo"), "Theo's secret.", 10))
+    revise(writer, 1, spoken(mara, "Two.", 10))
+    revise(writer, 1, spoken(mara, "Two.", 12))
+    revise(writer, 2, spoken(mara, "Three.", 10))
+    cases: List<(Duration, Text?)> = [(25h, none), (23h, "One.")]
+    for (delay, expected) in cases {
+      sheet = writer.send(Server.run_sheet.of_session(book(producer, mara, delay, 5)))
+      expect sheet.spoken.map(line => line.replaced?.wording) == [expected, none]
+    }
+  })
+}
+
+test "a producer starts a session early, lengthens it, finishes it, reopens it and cancels it"
+    with test_tabs {
+  play(() => {
+    Studio { producer, writer, mara } = Studio()
+    _ = write(writer, spoken(mara, "Hello.", 10))
+    tab = producer.open_tab("/sessions/{book(producer, mara, 24h, 5)}")
+    tab.click("Start now")
+    tab.click("Start it")
+    expect tab.is_visible("Recording now")
+    tab.click("Change time")
+    tab.type("Minutes", "20")
+    tab.click("Save")
+    expect tab.is_visible("Monday, March 1, 2027 · 9:00 AM – 9:20 AM")
+
+    wait(3m)
+    tab.click("Finish")
+    tab.click("Finish it")
+    expect tab.is_visible("Monday, March 1, 2027 · 9:00 AM – 9:03 AM")
+    expect tab.is_visible("Nothing was ticked in this session.")
+    tab.click("Reopen")
+    tab.click("Save")
+    expect tab.texts(css(".read")) == ["Hello."]
+
+    tab.click("Cancel session")
+    tab.click("Cancel it")
+    expect tab.address() == "/sessions" and tab.is_visible("No sessions are booked.")
+  })
+}
