@@ -80,3 +80,6 @@ section.loud h2 { color: var(--shouting) }
   .sheet .marks { grid-column: 2; padding-top: 0 }
 }
 @media print { .screen-only { display: none } }
+button.tick { border-color: var(--input) }
+li:not(.ticked) > button.tick:is(:hover, :focus-visible) { border-color: var(--primary); color: var(--primary-text) }
+.changed .link { font-size: 0.8125rem }

@@ -34,7 +34,7 @@ const not_for_actors = """
   """
 
 const not_for_writers = """
-  {not_for_actors} /_calls/cast/list /_calls/script/* /_calls/run_sheet/* /_calls/script_table/* /_calls/history/* /_calls/sessions/*
+  {not_for_actors} /_calls/cast/list /_calls/script/* /_calls/run_sheet/of_session /_calls/script_table/* /_calls/history/* /_calls/sessions/*
   """
 
 // This is called for each of two actors, on one server.

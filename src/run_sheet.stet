@@ -1,6 +1,8 @@
 // The list for one session, which the actor reads from and the producer ticks.
+import text_search
 import server/backend { Now, User }
 import ./access
+import ./planner { Cue }
 import ./saved/line { Details, Line, Reading }
 import ./saved/session { Recording, Session }
 import ./schedule { Schedule }
@@ -52,6 +54,35 @@ export query of_session(user: User, now: Now, db: State, id: Text) -> RunSheet {
     shouted: lines.filter(line => line.details.is_shouted),
     superseded,
   }
+}
+
+// `total` counts all the lines that match, of which `lines` has the first.
+pub data OtherLines { lines: List<SheetLine>, total: Int }
+
+const most_other_lines = 30
+
+// The actor's outstanding lines that aren't on this session's list. The producer ticks one of these
+// if the session runs ahead of its plan, or if it ended before they had caught up.
+export query other_lines(user: User, now: Now, db: State, id: Text, search: Text) -> OtherLines {
+  access.permit(user.role, :run_sessions)
+  work = schedule.load(db, user, now, access.session(db, user, id).actor_id)
+  (session, last_heard) = (work.slot(id).session, last_heard(work))
+  elsewhere =
+    work.slots.filter(slot => slot.id != id).flat_map(slot => slot.planned) + work.left_over
+  found = elsewhere.sorted_by(cue => cue.number).filter(cue => {
+    session.could_have_heard(work.line(cue.number), cue.details.reading()) and matches(cue, search)
+  })
+
+  shown = found[..min(found.size, most_other_lines)]
+  OtherLines {
+    lines: shown.map(cue => to_read(work.line(cue.number), cue.number, session, last_heard)),
+    total: found.size,
+  }
+}
+
+fn matches(cue: Cue, search: Str) -> Bool {
+  Details { scene, character, wording, .. } = cue.details
+  text_search.contains("{cue.number} {scene} {character} {wording}", search.trim())
 }
 
 // `line` is none if it's now another actor's.

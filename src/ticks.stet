@@ -83,14 +83,14 @@ fn record(edit session: Session, actor: Profile, number: Int, line: Line, heard:
 fn recording_of(session: Session, number: Int, line: Line, heard: Reading) -> Recording {
   claim if succeeds { result.is_of(number, heard) }
 
-  versions = line.revisions().filter(revision => revision.details.reading() == heard)
-  latest = versions.last() else fail calls.invalid("Line {number} has never read like that.")
+  latest = line.revisions().last_where(revision => revision.details.reading() == heard)
+    else fail calls.invalid("Line {number} has never read like that.")
   if heard.actor_id != session.actor_id {
     fail calls.invalid("Line {number} is for a different actor.")
   }
 
   // Otherwise a producer who catches up the next morning could tick a rewrite from overnight.
-  if versions[0].at > session.ends() {
+  if not session.could_have_heard(line, heard) {
     fail calls.invalid("Line {number} was written this way after the session ended.")
   }
 

@@ -1,4 +1,5 @@
 import calls { Edit }
+import test_tabs { css }
 import server/scenarios { wait }
 import ./bookings
 import ./helpers { Studio, book, cast_actor, revise, shouted, spoken, tick, write }
@@ -92,5 +93,102 @@ test "a session that has recordings can't be moved or canceled" {
       and e.message.ends_with("so its start can't move.")
     expect producer.send(Server.bookings.cancel(today, Seen.of(booking))) fails e
       and e.message.ends_with("so it can't be canceled.")
+  })
+}
+
+// ## Through the page
+
+test "ticking shouts never makes room for more, and a ticked line keeps its place" with test_tabs {
+  play(() => {
+    Studio { producer, writer, mara } = Studio()
+    for wording in ["One!", "Two!", "Three!"] { _ = write(writer, shouted(mara, wording, 15)) }
+    tab = producer.open_tab("/sessions/{book(producer, mara, 0m, 30)}")
+    tab.click("Line 2 recorded")
+    expect tab.texts(css(".read")) == ["One!", "Two!"]
+      and tab.texts(css(".ticked .read")) == ["Two!"]
+    expect tab.is_visible("1 recorded, 1 to go")
+    expect tab.texts(css(".meter b")) == ["30s of 30m", "30s of 30s"]
+
+    wait(1s)
+    tab.click("Line 2 recorded")
+    expect tab.count(css(".ticked")) == 0 and tab.is_visible("2 lines to record")
+  })
+}
+
+test "a tick that's overtaken by a rewrite says so, and the line is still to record"
+    with test_tabs {
+  play(() => {
+    Studio { producer, writer, mara } = Studio()
+    number = write(writer, spoken(mara, "Go north.", 10))
+    tab = producer.open_tab("/sessions/{book(producer, mara, 0m, 30)}")
+    tab.set_network(:late_request(2s))
+    tab.click("Line 1 recorded")
+    revise(writer, number, spoken(mara, "Go south.", 10))
+    tab.set_network(:ok)
+    wait(5s)
+    expect tab.is_visible("That was an old version of line 1, so it doesn't count as recorded.")
+    expect tab.texts(css(".talk li:not(.ticked) .read")) == ["Go south."]
+    expect tab.texts(css(".superseded .read")) == ["Go north."]
+
+    tab.click("Untick the old version of line 1")
+    expect tab.count(css(".superseded")) == 0
+  })
+}
+
+test "a rewrite that arrives unnoticed stops the next tick, and either version can be ticked"
+    with test_tabs {
+  play(() => {
+    Studio { producer, writer, mara } = Studio()
+    number = write(writer, spoken(mara, "Go north.", 10))
+    tab = producer.open_tab("/sessions/{book(producer, mara, 0m, 30)}")
+    revise(writer, number, spoken(mara, "Go south.", 10))
+    wait(5s)
+    tab.click("Line 1 recorded")
+    expect tab.has_text(css("body"), "has changed since") and tab.count(css(".ticked")) == 0
+
+    tab.click("They read the old version of line 1")
+    expect tab.texts(css(".superseded .read")) == ["Go north."] and tab.count(css(".ticked")) == 0
+    wait(1s)
+    tab.click("Line 1 recorded")
+    expect tab.texts(css(".ticked .read")) == ["Go south."]
+  })
+}
+
+test "a session that runs ahead can take a later line, but no more shouting" with test_tabs {
+  play(() => {
+    Studio { producer, writer, mara } = Studio()
+    for line in [
+      spoken(mara, "Planned.", 60),
+      spoken(mara, "Extra.", 60),
+      shouted(mara, "Loud!", 31),
+    ] {
+      _ = write(writer, line)
+    }
+
+    tab = producer.open_tab("/sessions/{book(producer, mara, 0m, 1)}")
+    tab.click("Tick a line that isn't on this list")
+    expect tab.texts(css(".others .read")) == ["Extra.", "Loud!"]
+    tab.click("Line 3 recorded")
+    expect tab.is_visible("That's 31s of shouting, and Mara has 30s left in this session.")
+    tab.type("Find a line", "extra")
+    expect tab.texts(css(".others .read")) == ["Extra."]
+    tab.click("Line 2 recorded")
+    expect tab.texts(css(".ticked .read")) == ["Extra."]
+  })
+}
+
+test "the morning after, the producer is offered only what could have been recorded"
+    with test_tabs {
+  play(() => {
+    Studio { producer, writer, mara } = Studio()
+    for wording in ["Hi.", "Bye."] { _ = write(writer, spoken(mara, wording, 5)) }
+    yesterday = book(producer, mara, 0m, 30)
+    wait(24h)
+    revise(writer, 2, spoken(mara, "Farewell.", 5))
+    tab = producer.open_tab("/sessions/{yesterday}")
+    tab.click("Tick a line that was missed")
+    expect tab.texts(css(".others .read")) == ["Hi."]
+    tab.click("Line 1 recorded")
+    expect tab.is_visible("1 line recorded")
   })
 }

@@ -5,6 +5,7 @@ import ../../src/run_sheet { SheetLine, Superseded }
 import ./badges { PhaseBadge }
 import ./layout { Shell }
 import ./meter { Meters }
+import ./other_lines { OtherLines }
 import ./session_buttons { SessionButtons }
 import ./session_list { counts_of, day_of, hours_of }
 import ./sheet_rows { LineRow, SupersededRow }
@@ -15,6 +16,7 @@ view RunSheetScreen(id: Text) at "/sessions/{id}" in Shell {
   live summary = @sheet.summary
   live is_over = @summary.phase is :over
   live may_run = @me.allowed.has(:run_sessions)
+  live ticks_in = if @may_run and @summary.phase is not :upcoming { some(id) } else { none }
 
   <title>"{@summary.actor}'s session"</title>
   <header>
@@ -48,23 +50,26 @@ view RunSheetScreen(id: Text) at "/sessions/{id}" in Shell {
       }
     </p>
   }
-  <Part title="Spoken" lines={@sheet.spoken} class="talk"/>
-  <Part title="Shouted, saved for last" lines={@sheet.shouted} class="loud"/>
-  if not @sheet.superseded.is_empty() { <SupersededPart rows={@sheet.superseded}/> }
+  <Part title="Spoken" lines={@sheet.spoken} ticks_in={@ticks_in} class="talk"/>
+  <Part title="Shouted, saved for last" lines={@sheet.shouted} ticks_in={@ticks_in} class="loud"/>
+  if not @sheet.superseded.is_empty() {
+    <SupersededPart rows={@sheet.superseded} ticks_in={@ticks_in}/>
+  }
+  if @ticks_in is not none { <OtherLines session_id={id} is_over={@is_over}/> }
 }
 
-view Part(title: Str, lines: List<SheetLine>, ...section) {
+view Part(title: Str, lines: List<SheetLine>, ticks_in: Text?, ...section) {
   if not lines.is_empty() {
     <section ...>
       <h2>{title}</h2>
       <ol class="sheet">
-        for line in lines { <LineRow line={line}/> }
+        for line in lines { <LineRow line={line} ticks_in={ticks_in}/> }
       </ol>
     </section>
   }
 }
 
-view SupersededPart(rows: List<Superseded>) {
+view SupersededPart(rows: List<Superseded>, ticks_in: Text?) {
   <section class="superseded">
     <hgroup>
       <h2>"Recorded, but changed since"</h2>
@@ -74,7 +79,7 @@ view SupersededPart(rows: List<Superseded>) {
     </hgroup>
     <ol class="sheet">
       for row in rows key "{row.number} {row.reading.is_shouted} {row.reading.wording}" {
-        <SupersededRow row={row}/>
+        <SupersededRow row={row} ticks_in={ticks_in}/>
       }
     </ol>
   </section>

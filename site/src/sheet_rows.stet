@@ -1,23 +1,67 @@
 // The rows of a session's list.
+import calls { Seen }
 import icons { Icon }
+import widgets/toasts
 import ../../share/lengths { length_text }
 import ../../src/run_sheet { SheetLine, Superseded }
 import ../../src/saved/line { Details, Reading }
+import ../../src/ticks
 import ./badges { ShoutedBadge, StatusBadge }
 import ./rewrite { Rewrite }
 
-pub view LineRow(line: SheetLine) {
+// `ticks_in` is the session's id, if the viewer may tick its lines now.
+pub view LineRow(line: SheetLine, ticks_in: Text?) {
+  // If the wording changes under the producer's eyes, their next press is stopped once.
+  live decision = calls.deciding_on(line.reading)
+
+  fn tick(session_id: Str, heard: Seen<Reading>) {
+    if await Server.ticks.tick(session_id, line.number, heard) is :outdated {
+      toasts.show(
+        "That was an old version of line {line.number}, so it doesn't count as recorded.",
+        kind: :warning,
+        duration: 15s,
+      )
+    }
+  }
+
   <li class.ticked={line.is_ticked}>
-    <span
-      class="tick"
-      role="img"
-      aria-label={if line.is_ticked { "Recorded" } else { "To record" }}
-    >
-      <Icon name={icons.check}/>
-    </span>
+    if ticks_in is some(session_id) {
+      <button
+        class="tick"
+        aria-label="Line {line.number} recorded"
+        aria-pressed={line.is_ticked}
+        on.click={
+          if line.is_ticked {
+            await Server.ticks.untick(session_id, line.number, line.reading)
+          } else {
+            await tick(session_id, @decision.seen)
+          }
+        }
+      >
+        <Icon name={icons.check}/>
+      </button>
+    } else {
+      <span
+        class="tick"
+        role="img"
+        aria-label={if line.is_ticked { "Recorded" } else { "To record" }}
+      >
+        <Icon name={icons.check}/>
+      </span>
+    }
     <LineText number={line.number} details={line.details}>
       if line.replaced is some(was) {
-        <Change title="Changed recently" was={was} now={line.reading}/>
+        <Change title="Changed recently" was={was} now={line.reading}>
+          if ticks_in is some(session_id) {
+            <button
+              class="link screen-only"
+              aria-label="They read the old version of line {line.number}"
+              on.click={await tick(session_id, Seen.of(was))}
+            >
+              "They read the old version"
+            </button>
+          }
+        </Change>
       } else if line.recorded_as is some(was) {
         <Change title="Changed since it was recorded" was={was} now={line.reading}/>
       }
@@ -29,13 +73,22 @@ pub view LineRow(line: SheetLine) {
   </li>
 }
 
-pub view SupersededRow(row: Superseded) {
+pub view SupersededRow(row: Superseded, ticks_in: Text?) {
   <li>
     <span class="tick" aria-hidden="true"><Icon name={icons.history}/></span>
     <LineText number={row.number} details={row.details}/>
     <div class="marks">
       <span class="badge fate">"Since {row.fate.name}"</span>
       <Length details={row.details}/>
+      if ticks_in is some(session_id) {
+        <button
+          class="ghost small screen-only"
+          aria-label="Untick the old version of line {row.number}"
+          on.click={await Server.ticks.untick(session_id, row.number, row.reading)}
+        >
+          "Untick"
+        </button>
+      }
     </div>
   </li>
 }
@@ -56,7 +109,7 @@ view Length(details: Details) {
   <span class="muted number">{length_text(details.seconds)}</span>
 }
 
-view Change(title: Str, was: Reading, now: Reading) {
+view Change(title: Str, was: Reading, now: Reading, children: view()) {
   <aside class="changed">
     <small>{title}</small>
     if was.wording != now.wording { <Rewrite was={was.wording} now={now.wording}/> }
@@ -65,5 +118,6 @@ view Change(title: Str, was: Reading, now: Reading) {
         if was.is_shouted { "It used to be shouted." } else { "It used to be spoken." }
       </p>
     }
+    children()
   </aside>
 }

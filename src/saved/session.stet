@@ -1,5 +1,5 @@
 // A time that one actor is booked in the booth, and what they recorded in it.
-import ./line { Details, Reading }
+import ./line { Details, Line, Reading }
 
 pub type Minutes = Int where 1 <= it <= 720, "Enter from 1 to 720 minutes."
 pub type Place = Text where it.char_count() <= 200, "Keep the place to 200 characters."
@@ -43,4 +43,9 @@ pub fn Session.shouted_seconds(self) -> Int { @recordings.sum(it => it.details.s
 
 pub fn Session.has_recorded(self, number: Int, reading: Reading) -> Bool {
   @recordings.any(it => it.is_of(number, reading))
+}
+
+// Whether the line had been written this way by the session's end.
+pub fn Session.could_have_heard(self, line: Line, reading: Reading) -> Bool {
+  line.revisions().any(revision => revision.details.reading() == reading and revision.at <= @ends())
 }
