@@ -11,3 +11,11 @@ expect length_text(0) == "0s"
 expect length_text(59) == "59s"
 expect length_text(120) == "2m"
 expect length_text(3_725) == "1h 2m 5s"
+
+pub fn limit_text(shouting_limit: Int) -> Text {
+  if shouting_limit == 0 {
+    "Doesn't shout"
+  } else {
+    "Shouts up to {length_text(shouting_limit)} a session"
+  }
+}

@@ -83,3 +83,10 @@ section.loud h2 { color: var(--shouting) }
 button.tick { border-color: var(--input) }
 li:not(.ticked) > button.tick:is(:hover, :focus-visible) { border-color: var(--primary); color: var(--primary-text) }
 .changed .link { font-size: 0.8125rem }
+
+.cast { display: grid; grid-template-columns: repeat(auto-fill, minmax(min(19rem, 100%), 1fr)); gap: 1rem }
+.actor { --gap: 0.75rem }
+.actor > .row:first-child { flex-wrap: nowrap }
+.actor h3 { overflow-wrap: anywhere }
+.actor .counts { margin-top: -0.25rem; font-size: 0.875rem }
+.actor .end { --gap: 0.375rem }

@@ -31,10 +31,11 @@ test "only a producer can tell what someone's email address is" with scenarios {
 // Each role's own routes follow `except`, so that one that's added later is refused too.
 const not_for_actors = """
   /_calls/* except /_calls/account/* /_calls/reset/* /_calls/session /_calls/sign_out
+  /_calls/overview/standings
   """
 
 const not_for_writers = """
-  {not_for_actors} /_calls/cast/list /_calls/script/* /_calls/run_sheet/of_session /_calls/script_table/* /_calls/history/* /_calls/sessions/*
+  {not_for_actors} /_calls/cast/list /_calls/script/* /_calls/shortfall/* /_calls/run_sheet/of_session /_calls/script_table/* /_calls/history/* /_calls/sessions/*
   """
 
 // This is called for each of two actors, on one server.
@@ -51,9 +52,9 @@ fn set_up_users(name: Str) -> Customer {
     people: [copy actor],
     staff: [copy producer, copy writer],  // They may see every actor's work.
     staff_only: [
-      "/_calls/people/*", "/_calls/cast/*", "/_calls/script/*", "/_calls/run_sheet/*",
-      "/_calls/script_table/*", "/_calls/history/*", "/_calls/bookings/*", "/_calls/sessions/*",
-      "/_calls/ticks/*",
+      "/_calls/people/*", "/_calls/cast/*", "/_calls/script/*", "/_calls/shortfall/*",
+      "/_calls/run_sheet/*", "/_calls/script_table/*", "/_calls/history/*", "/_calls/bookings/*",
+      "/_calls/sessions/*", "/_calls/ticks/*",
     ],
     refused: [
       (signed_out, "/_calls/account/me"),

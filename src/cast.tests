@@ -17,6 +17,7 @@ test "a producer adds an actor and changes their limit" with test_tabs {
     tab.click("Add to the cast")
     expect tab.is_visible("Shouts up to 1m 30s a session")
 
+    tab.click(css("a.actor"))
     tab.click("Edit")
     tab.type("Shouting limit, in seconds", "45")
     tab.click("Save")

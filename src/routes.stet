@@ -6,12 +6,14 @@ import ./account_mail
 import ./bookings
 import ./cast
 import ./history
+import ./overview
 import ./people
 import ./reset
 import ./run_sheet
 import ./script
 import ./script_table
 import ./sessions
+import ./shortfall
 import ./state { database }
 import ./ticks
 
@@ -28,12 +30,14 @@ pub fn add(edit router: backend.Router) {
   bookings.add_routes(edit router)
   cast.add_routes(edit router)
   history.add_routes(edit router)
+  overview.add_routes(edit router)
   people.add_routes(edit router)
   reset.add_routes(edit router)
   run_sheet.add_routes(edit router)
   script.add_routes(edit router)
   script_table.add_routes(edit router)
   sessions.add_routes(edit router)
+  shortfall.add_routes(edit router)
   ticks.add_routes(edit router)
   backend.add_sign_out(edit router, database)
   router.background(() => account_mail.send_codes(database))

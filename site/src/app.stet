@@ -3,6 +3,7 @@ import calls { CallError }
 import site
 import ./layout { Layout }
 import ./account_screen
+import ./actor_screen
 import ./line_screen
 import ./overview_screen
 import ./people_screen

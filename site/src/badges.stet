@@ -7,6 +7,10 @@ pub view ShoutedBadge() {
   <span class="badge shouted"><Icon name={icons.megaphone}/>"Shouted"</span>
 }
 
+pub view Delivery(is_shouted: Bool) {
+  if is_shouted { <ShoutedBadge/> } else { <span class="muted">"Spoken"</span> }
+}
+
 pub view StatusBadge(status: Status) {
   <span class="badge" class.success={status is :recorded} class.primary={status is :retake}>
     {status.label}

@@ -32,7 +32,9 @@ pub view Shell(children: view()) in Layout {
       <a class="brand" href="/"><Icon name={icons.mic_vocal}/>"Voice Sessions"</a>
       <nav>
         if @me.allowed.has(:see_everything) {
-          <a href="/" aria-current={current_at("")}><Icon name={icons.gauge}/>"Overview"</a>
+          <a href="/" aria-current={current_at("") else current_at("cast")}>
+            <Icon name={icons.gauge}/>"Overview"
+          </a>
           <a href="/script" aria-current={current_at("script")}>
             <Icon name={icons.scroll_text}/>"Script"
           </a>

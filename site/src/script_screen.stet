@@ -5,7 +5,7 @@ import ../../share/lengths { length_text }
 import ../../share/status { Status }
 import ../../src/cast { CastMember }
 import ../../src/script_table { ScriptRow }
-import ./badges { ShoutedBadge, StatusBadge }
+import ./badges { Delivery, StatusBadge }
 import ./layout { Shell }
 import ./line_forms { AddLinesDialog }
 
@@ -96,11 +96,7 @@ view ScriptCell(row: ScriptRow, field: Str) {
     "number" => "{row.number}"
     "scene" => "{row.scene}"
     "actor" => "{row.actor}"
-    "is_shouted" => if row.is_shouted {
-      <ShoutedBadge/>
-    } else {
-      <span class="muted">"Spoken"</span>
-    }
+    "is_shouted" => <Delivery is_shouted={row.is_shouted}/>
     "status" => <StatusBadge status={row.status}/>
     "session_starts" => if row.session_starts is some(starts) {
       {locale.moment_date(starts, :month_and_day)}

@@ -17,7 +17,7 @@ pub fn counts_of(summary: Summary) -> Text {
   "{recorded} recorded, {planned} to go"
 }
 
-pub view SessionList(summaries: List<Summary>, empty: Str) {
+pub view SessionList(summaries: [Summary], empty: Str) {
   if summaries.is_empty() { <p class="empty">{empty}</p> }
   <div class="agenda">
     for i, summary in summaries key summary.id {
