@@ -26,35 +26,45 @@ pub fn permit(rank: Int, action: Action) {
   if rank < action.least_role.rank() { fail calls.forbidden(action.refusal) }
 }
 
-// This is the only way into a line or a session. It returns none if the user may not see the row.
-pub fn open<T>(user: User, stored: Private<T>) -> read T? {
-  from stored
-  claim (result is not none) == (user.role >= Role.writer.rank())
+fn may_see_work_of(db: State, user: User, actor_id: Str) -> Bool {
+  user.role >= Action.see_everything.least_role.rank()
+    or db.actors.get(actor_id)?.account_id == user.id
+}
 
-  if user.role < Action.see_everything.least_role.rank() { return none }
+// This is the only way into a line or a session. It returns none if the user may not see the row.
+pub fn open<T>(db: State, user: User, stored: Private<T>) -> read T? {
+  from stored
+
+  claim (result is not none)
+    == (user.role >= Role.writer.rank()
+      or (db.actors.row(stored.owner) is some(owner) and owner.account_id == user.id))
+
+  if not may_see_work_of(db, user, stored.owner) { return none }
   stored.read(private_rows.read_as(stored.owner))
 }
 
 // ## The cast
 
-// The whole cast by id, in no useful order.
+// The actors whose work the user may see, by id. For an actor, that's only themselves.
 pub fn cast(db: State, user: User) -> Map<Text, Actor> {
-  permit(user.role, :see_everything)
-  db.actors.all().to_map()
+  var actors = db.actors.all().to_map()
+  actors.retain((id, _) => may_see_work_of(db, user, id))
+  actors
 }
 
 pub fn actor(db: State, user: User, id: Str) -> Actor {
-  permit(user.role, :see_everything)
-  db.actors.get(id) else fail calls.not_found("That actor isn't in the cast.")
+  if db.actors.get(id) is some(found) and may_see_work_of(db, user, id) { return found }
+  fail calls.not_found("That actor isn't in the cast.")
 }
 
 // ## Lines
 
-// An actor's lines by number, in that order.
+// An actor's lines by number, in that order. Their own plan is made from these, but an export may
+// only send them the ones that are on a session's list.
 pub fn lines_of(db: State, user: User, actor_id: Str) -> Map<Int, Line> {
   var lines = Map<Int, Line>()
   for row in db.lines.all_with_key(it => it.actor, actor_id) {
-    if open(user, row.value()) is some(line) { lines[row.key()] = line }
+    if open(db, user, row.value()) is some(line) { lines[row.key()] = line }
   }
 
   lines
@@ -63,7 +73,7 @@ pub fn lines_of(db: State, user: User, actor_id: Str) -> Map<Int, Line> {
 pub fn line(db: State, user: User, number: Int) -> Line {
   permit(user.role, :see_everything)
   stored = db.lines.get(number) else fail calls.not_found("There's no line {number}.")
-  open(user, stored) else fail calls.not_found()
+  open(db, user, stored) else fail calls.not_found()
 }
 
 // ## Sessions
@@ -72,7 +82,7 @@ pub fn line(db: State, user: User, number: Int) -> Line {
 pub fn sessions_of(db: State, user: User, actor_id: Str) -> Map<Text, Session> {
   var sessions = Map<Text, Session>()
   for row in db.sessions.all_with_key(it => it.actor, actor_id) {
-    if open(user, row.value()) is some(session) { sessions[row.key()] = session }
+    if open(db, user, row.value()) is some(session) { sessions[row.key()] = session }
   }
 
   sessions
@@ -80,6 +90,6 @@ pub fn sessions_of(db: State, user: User, actor_id: Str) -> Map<Text, Session> {
 
 // Someone else's session gets the same answer as one that doesn't exist.
 pub fn session(db: State, user: User, id: Str) -> Session {
-  if db.sessions.get(id) is some(stored) and open(user, stored) is some(found) { return found }
+  if db.sessions.get(id) is some(stored) and open(db, user, stored) is some(found) { return found }
   fail calls.not_found("There's no such session. It may have been canceled.")
 }

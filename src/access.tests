@@ -1,10 +1,14 @@
+import calls { Seen }
 import server/access_test { Customer }
-import server/scenarios { anonymous }
+import server/scenarios { Reply, TestClient, anonymous, wait }
 import server/two_worlds
 import ./account { joined, signed_in }
-import ./helpers { book, cast_actor, spoken, tick, write }
+import ./helpers { Studio, as_actor, book, cast_actor, revise, spoken, tick, write }
 import ./main { play }
 import ./people { invited }
+import ./saved/line { Details }
+import ./script
+import ./ticks
 
 // This finds each export by itself, and fails if an actor can see or change what's another's, or if
 // anyone can use what isn't for their role.
@@ -28,34 +32,73 @@ test "only a producer can tell what someone's email address is" with scenarios {
   })
 }
 
+test "an actor can't tell what another says, or what they've yet to be given themselves"
+    with scenarios {
+  set_time_limit(5m)
+  two_worlds.run(play, worlds => {
+    Studio { producer, writer, mara } = Studio()
+    (actor, theo) = (as_actor(producer, mara, "mara"), cast_actor(producer, "Theo"))
+    _ = write(writer, spoken(mara, "Hello.", 10))
+    _ = book(producer, mara, 0m, 1)
+    theirs = book(producer, theo, 0m, 1)
+
+    // Mara's line is too long for the session, so it isn't on any list.
+    _ = worlds.secretly_either(
+      owner: writer,
+      outsiders: [copy actor, anonymous()],
+      () => write_for_both(writer, mara, theo, "The king dies."),
+      () => write_for_both(writer, mara, theo, "The king lives."),
+    )
+
+    guess = Seen.of(spoken(theo, "The king dies.", 10).reading())
+    for outsider in [actor, anonymous()] {
+      expect outsider.send(Server.ticks.tick(theirs, 3, guess)) fails _
+    }
+  })
+}
+
+fn write_for_both(writer: TestClient, mara: Str, theo: Str, wording: Str) -> Reply {
+  _ = write(writer, spoken(mara, wording, 100))
+  writer.post_call(Server.script.add(spoken(theo, wording, 10)))
+}
+
 // Each role's own routes follow `except`, so that one that's added later is refused too.
 const not_for_actors = """
   /_calls/* except /_calls/account/* /_calls/reset/* /_calls/session /_calls/sign_out
-  /_calls/overview/standings
+  /_calls/overview/standings /_calls/sessions/* /_calls/run_sheet/of_session
   """
 
 const not_for_writers = """
-  {not_for_actors} /_calls/cast/list /_calls/script/* /_calls/shortfall/* /_calls/run_sheet/of_session /_calls/script_table/* /_calls/history/* /_calls/sessions/*
+  {not_for_actors} /_calls/cast/list /_calls/history/* /_calls/script/* /_calls/script_table/*
+  /_calls/shortfall/*
   """
+
+const for_writers_or_producers: List<Text> = [
+  "/_calls/actor_accounts/*",
+  "/_calls/bookings/*",
+  "/_calls/cast/*",
+  "/_calls/history/*",
+  "/_calls/people/*",
+  "/_calls/run_sheet/other_lines",
+  "/_calls/script/*",
+  "/_calls/script_table/*",
+  "/_calls/shortfall/*",
+  "/_calls/ticks/*",
+]
 
 // This is called for each of two actors, on one server.
 fn set_up_users(name: Str) -> Customer {
-  (actor, signed_out, producer) = (joined(name), joined("old-{name}"), signed_in("producer"))
+  (signed_out, producer) = (joined("old-{name}"), signed_in("producer"))
   expect signed_out.post("/_calls/sign_out", "").status() == 204
   ((writer, _), (leaver, leaver_id)) =
     (invited("writer-{name}", :writer), invited("left-{name}", :writer))
   actor_id = cast_actor(producer, name)
-  number = write(writer, spoken(actor_id, "Hello from {name}.", 10))
-  _ = tick(producer, book(producer, actor_id, 0m, 60), number)
-  _ = book(producer, actor_id, 24h, 10)
+  actor = as_actor(producer, actor_id, name)
+  give_work(producer, actor_id, name)
   Customer {
     people: [copy actor],
     staff: [copy producer, copy writer],  // They may see every actor's work.
-    staff_only: [
-      "/_calls/people/*", "/_calls/cast/*", "/_calls/script/*", "/_calls/shortfall/*",
-      "/_calls/run_sheet/*", "/_calls/script_table/*", "/_calls/history/*", "/_calls/bookings/*",
-      "/_calls/sessions/*", "/_calls/ticks/*",
-    ],
+    staff_only: for_writers_or_producers,
     refused: [
       (signed_out, "/_calls/account/me"),
       (actor, not_for_actors),
@@ -63,4 +106,22 @@ fn set_up_users(name: Str) -> Customer {
     ],
     leavers: [(leaver, producer.new_call(Server.people.set_disabled(leaver_id, true)))],
   }
+}
+
+// Leaves the actor with a session in each phase, and a line that's waiting for a retake.
+fn give_work(producer: TestClient, actor_id: Str, name: Str) {
+  line = spoken(actor_id, "Hello from {name}.", 10)
+  number = write(producer, line)
+  _ = tick(producer, book(producer, actor_id, -50s, 1), number)
+  wait(11s)
+  revise(producer, number, Details {
+    ..line,
+    wording: "Bye from {name}.",
+    scene: name,
+    character: name,
+    direction: name,
+  })
+
+  _ = book(producer, actor_id, 0m, 60)
+  _ = book(producer, actor_id, 24h, 10)
 }

@@ -10,6 +10,7 @@ import ./state { State }
 pub data CastMember { key id: Text, profile: Profile }
 
 export query list(user: User, db: State) -> List<CastMember> {
+  access.permit(user.role, :see_everything)
   var members = access.cast(db, user).map((id, actor) => CastMember { id, profile: actor.profile })
   text_order.sort_by(edit members, member => member.profile.name)
   members

@@ -1,11 +1,13 @@
 // What the scenes share.
 import calls { Edit, Seen }
-import server/scenarios { TestClient }
-import ./account { signed_in }
+import server/scenarios { TestClient, anonymous, checkpoint }
+import ./account { mailed_code, signed_in }
+import ./actor_accounts
 import ./bookings
 import ./cast
 import ./history
 import ./people { invited }
+import ./reset
 import ./saved/actor { Profile }
 import ./saved/line { Details }
 import ./saved/session { Booking }
@@ -24,6 +26,14 @@ pub fn Studio.new() -> Studio {
 // Returns the actor's id.
 pub fn cast_actor(producer: TestClient, name: Str, shouting_limit: Int = 30) -> Text {
   producer.send(Server.cast.add(Profile { name, shouting_limit }))
+}
+
+// Invites an actor, who accepts and signs in.
+pub fn as_actor(producer: TestClient, actor_id: Str, name: Str) -> TestClient {
+  since = checkpoint()
+  producer.send(Server.actor_accounts.invite(actor_id, "{name}@example.com"))
+  anonymous().send(Server.reset.set_password(mailed_code(name, since), "a-password"))
+  signed_in(name)
 }
 
 pub fn spoken(actor_id: Str, wording: Str, seconds: Int) -> Details {

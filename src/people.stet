@@ -11,7 +11,7 @@ import ./account
 import ./account_mail
 import ./roles
 import ./roles { Role }
-import ./saved/actor { Name }
+import ./saved/actor { Actor, Name }
 import ./state { database, State }
 
 // If the role went to whoever joined first, a stranger could take over a new server. If no
@@ -72,6 +72,9 @@ Invitation is backend.Change {
 export mutation withdraw(staff: Staff, edit db: State, edit tx: Tx, id: Text) {
   members.withdraw_invitation(edit tx, id, members.as_staff(staff), database)
   db.names.remove(id)
+  if db.actors.find(it => it.account, id) is some((actor_id, actor)) {
+    db.actors.put(actor_id, Actor { ..actor, account_id: none })
+  }
 }
 
 export mutation set_role(staff: Staff, edit _db: State, edit tx: Tx, id: Text, role: Role) {

@@ -3,6 +3,7 @@ import server/backend
 import server/http
 import ./account
 import ./account_mail
+import ./actor_accounts
 import ./bookings
 import ./cast
 import ./history
@@ -27,6 +28,7 @@ pub fn config() -> http.Config {
 // A file's add_routes serves its queries and mutations.
 pub fn add(edit router: backend.Router) {
   account.add_routes(edit router)
+  actor_accounts.add_routes(edit router)
   bookings.add_routes(edit router)
   cast.add_routes(edit router)
   history.add_routes(edit router)

@@ -4,6 +4,7 @@ import ../../share/lengths { limit_text }
 import ../../src/account
 import ../../src/cast { CastMember }
 import ../../src/shortfall
+import ./actor_account { ActorAccount }
 import ./actor_forms { EditActorDialog }
 import ./booking_forms { BookDialog }
 import ./layout { Shell }
@@ -38,6 +39,7 @@ view ActorScreen(id: Text) at "/cast/{id}" in Shell {
   if not @outlook.left_out.is_empty() {
     <WontFit lines={@outlook.left_out} remedy={@outlook.remedy}/>
   }
+  if @me.allowed.has(:keep_cast) { <ActorAccount actor_id={id} name={@profile.name}/> }
   if @is_editing {
     <EditActorDialog member={CastMember { id, profile: @profile }} on.close={@is_editing = false}/>
   }

@@ -41,6 +41,10 @@ pub view Shell(children: view()) in Layout {
           <a href="/sessions" aria-current={current_at("sessions")}>
             <Icon name={icons.calendar_days}/>"Sessions"
           </a>
+        } else {
+          <a href="/" aria-current={current_at("")}>
+            <Icon name={icons.calendar_days}/>"Your sessions"
+          </a>
         }
         if @me.role is :producer {
           <a href="/people" aria-current={current_at("people")}>

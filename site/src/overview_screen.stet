@@ -1,4 +1,5 @@
-// The first screen, which shows how far the recording has got and who needs more sessions.
+// The first screen. It shows writers and producers how far the recording has got and who needs more
+// sessions, and shows an actor their own sessions.
 import avatar { Avatar }
 import locale
 import ../../share/lengths { limit_text }
@@ -9,6 +10,7 @@ import ./actor_forms { AddActorDialog }
 import ./layout { Shell }
 import ./meter { Bar }
 import ./session_list { SessionList }
+import ./sessions_screen { OwnSessions }
 import ./tally { TallyStats, total }
 
 const next_session_count = 3
@@ -20,6 +22,8 @@ view HomeScreen() at "/" in Shell {
 
   if @standings is some(cast) {
     <Overview cast={cast} upcoming={@upcoming} may_add={@me.allowed.has(:keep_cast)}/>
+  } else {
+    <OwnSessions upcoming={@upcoming}/>
   }
 }
 

@@ -11,12 +11,13 @@ pub type ShoutingLimit = Int where 0 <= it <= 7_200, "Enter from 0 to 7,200 seco
 
 pub data Profile { name: Name, shouting_limit: ShoutingLimit }
 
-pub data Actor { profile: Profile }
+pub data Actor { profile: Profile, account_id: Text? = none }
 
-pub data ActorIndexes { name: store.Index<Text> }
+pub data ActorIndexes { name: store.Index<Text>, account: store.Index<Text> }
 
 pub ActorIndexes is store.Indexes<Text, Actor> {
   fn add_keys(edit self, _id: Text, actor: Actor) {
     @name.add_unique(unicode.name_key(actor.profile.name))
+    if actor.account_id is some(id) { @account.add_unique(id) }
   }
 }
