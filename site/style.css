@@ -90,3 +90,4 @@ li:not(.ticked) > button.tick:is(:hover, :focus-visible) { border-color: var(--p
 .actor h3 { overflow-wrap: anywhere }
 .actor .counts { margin-top: -0.25rem; font-size: 0.875rem }
 .actor .end { --gap: 0.375rem }
+textarea.cells { min-height: 10rem; max-height: 18rem; width: 100%; field-sizing: fixed; white-space: pre; font-size: 0.8125rem }

@@ -5,6 +5,7 @@ import server/two_worlds
 import ./account { joined, signed_in }
 import ./helpers { Studio, as_actor, book, cast_actor, revise, spoken, tick, write }
 import ./main { play }
+import ./pasting
 import ./people { invited }
 import ./saved/line { Details }
 import ./script
@@ -70,7 +71,7 @@ const not_for_actors = """
 
 const not_for_writers = """
   {not_for_actors} /_calls/cast/list /_calls/history/* /_calls/script/* /_calls/script_table/*
-  /_calls/shortfall/*
+  /_calls/shortfall/* /_calls/pasting/*
   """
 
 const for_writers_or_producers: List<Text> = [
@@ -78,6 +79,7 @@ const for_writers_or_producers: List<Text> = [
   "/_calls/bookings/*",
   "/_calls/cast/*",
   "/_calls/history/*",
+  "/_calls/pasting/*",
   "/_calls/people/*",
   "/_calls/run_sheet/other_lines",
   "/_calls/script/*",
@@ -124,4 +126,7 @@ fn give_work(producer: TestClient, actor_id: Str, name: Str) {
 
   _ = book(producer, actor_id, 0m, 60)
   _ = book(producer, actor_id, 24h, 10)
+  cells = "Actor\tWording\tSeconds\tShouted\n{name}\tHey from {name}!\t5\tyes"
+  _ = producer.send(Server.pasting.preview(cells))
+  _ = producer.send(Server.pasting.add(cells))
 }

@@ -8,6 +8,7 @@ import ./bookings
 import ./cast
 import ./history
 import ./overview
+import ./pasting
 import ./people
 import ./reset
 import ./run_sheet
@@ -33,6 +34,7 @@ pub fn add(edit router: backend.Router) {
   cast.add_routes(edit router)
   history.add_routes(edit router)
   overview.add_routes(edit router)
+  pasting.add_routes(edit router)
   people.add_routes(edit router)
   reset.add_routes(edit router)
   run_sheet.add_routes(edit router)

@@ -10,6 +10,11 @@ import ./state { State }
 // Returns the new line's number.
 export mutation add(edit db: State, edit tx: Tx, details: Details) -> Int {
   access.permit(tx.role, :write_script)
+  append(edit db, tx, details)
+}
+
+// Lines are never removed, so their count gives a number that hasn't been used.
+pub fn append(edit db: State, tx: Tx, details: Details) -> Int {
   check_actor(db, details.actor_id)
   number = db.lines.size() + 1
   first = Revision { details: trimmed(details), author_id: tx.user_id, at: tx.now }

@@ -8,6 +8,7 @@ import ../../src/script_table { ScriptRow }
 import ./badges { Delivery, StatusBadge }
 import ./layout { Shell }
 import ./line_forms { AddLinesDialog }
+import ./paste_dialog { PasteDialog }
 
 view ScriptScreen(
   edit search: Text = "",
@@ -45,12 +46,16 @@ view ScriptScreen(
     on.query: (@search, @filter, @sort, @page, @page_size) = value.parts(),
   )
   var is_adding = false
+  var is_pasting = false
 
   <title>"Script"</title>
   <header>
     <hgroup><h1>"Script"</h1><p>"Every line, as it's worded now."</p></hgroup>
     if not @members.is_empty() {
-      <button class="primary" on.click={@is_adding = true}>"Add lines"</button>
+      <div class="row">
+        <button on.click={@is_pasting = true}>"Paste from a spreadsheet"</button>
+        <button class="primary" on.click={@is_adding = true}>"Add lines"</button>
+      </div>
     }
   </header>
   if @members.is_empty() {
@@ -60,6 +65,7 @@ view ScriptScreen(
       view cell(row, field) { <ScriptCell row={row} field={field}/> }
     </data_table.DataTable>
   }
+  if @is_pasting { <PasteDialog on.close={@is_pasting = false}/> }
   if @is_adding {
     <AddLinesDialog members={@members} on.close={@is_adding = false}/>
   }

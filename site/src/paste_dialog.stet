@@ -1,0 +1,48 @@
+// Where a writer pastes lines from a spreadsheet.
+import calls
+import widgets/dialog
+import widgets/toasts
+import ../../src/pasting { Counts }
+import ./layout { FormButtons }
+
+pub view PasteDialog(on.close) {
+  fn paste(cells: Text) {
+    counts = await Server.pasting.preview(cells)
+    if counts.added == 0 {
+      fail calls.invalid("There are no new lines in that.", field: "cells")
+    }
+
+    if await dialog.confirm(
+      "Add {lines(counts.added)}?",
+      detail: skipped(counts),
+      accept: "Add them",
+    ) {
+      saved = await Server.pasting.add(cells)
+      toasts.show("Added {lines(saved.added)}.", kind: :success)
+      await on.close()
+    }
+  }
+
+  <dialog.Dialog class="roomy" aria-label="Paste from a spreadsheet" on.close={on.close()}>
+    <form on.submit={await paste(form)}>
+      <h2>"Paste from a spreadsheet"</h2>
+      <p class="muted">
+        "Copy the cells with their headings: Actor, Wording, Seconds and Shouted (yes or no), and if you like Scene, Character and Direction. This only adds lines, so to rewrite one, open it in the script."
+      </p>
+      <div class="field">
+        <label>"Cells" <textarea class="cells" name="cells" required></textarea></label>
+      </div>
+      <FormButtons label="Check them" on.cancel={on.close()}/>
+    </form>
+  </dialog.Dialog>
+}
+
+fn lines(count: Int) -> Text { count.with_noun("line", "lines") }
+
+fn skipped(counts: Counts) -> Text {
+  if counts.known == 0 {
+    ""
+  } else {
+    "This skips {lines(counts.known)} that the script already has."
+  }
+}

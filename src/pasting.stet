@@ -1,0 +1,104 @@
+// Adds many lines at once, from cells that were copied in a spreadsheet. If any row is wrong, none
+// is added.
+import calls
+import unicode
+import extra/data_table/clipboard_text
+import server/backend { Tx, User }
+import ./access
+import ./saved/line { Details, Direction, Label, Seconds, Wording }
+import ./script
+import ./state { State }
+
+// `known` counts the rows that are skipped because the script already has them.
+pub data Counts { added: Int, known: Int }
+
+// Says what `add` would do, since a line can only be cut afterward, and not removed.
+export query preview(user: User, db: State, cells: Text) -> Counts {
+  access.permit(user.role, :write_script)
+  rows = read_rows(db, cells)
+  added = only_new(db, user, rows).size
+  Counts { added, known: rows.size - added }
+}
+
+export mutation add(user: User, edit db: State, edit tx: Tx, cells: Text) -> Counts {
+  access.permit(tx.role, :write_script)
+  rows = read_rows(db, cells)
+  new_rows = only_new(db, user, rows)
+  for details in new_rows { _ = script.append(edit db, tx, details) }
+  Counts { added: new_rows.size, known: rows.size - new_rows.size }
+}
+
+// Earlier versions count too, so that pasting an old sheet doesn't bring back what was rewritten.
+fn only_new(db: State, user: User, rows: [Details]) -> List<Details> {
+  var known = Set<(Text, Text, Text, Text)>()
+  for actor_id in access.cast(db, user).keys() {
+    for _, line in access.lines_of(db, user, actor_id) {
+      for revision in line.revisions() { known.add(identity(revision.details)) }
+    }
+  }
+
+  rows.filter(row => not known.has(identity(row)))
+}
+
+fn identity(line: Details) -> (Text, Text, Text, Text) {
+  (line.actor_id, line.scene, line.character, line.wording)
+}
+
+// Shouted is needed too, or a misspelled heading would let shouting past the limit unseen.
+const needed_headings: List<Text> = ["actor", "wording", "seconds", "shouted"]
+
+fn read_rows(db: State, cells: Str) -> List<Details> {
+  table = clipboard_text.read(cells)
+  headings = (table.first() else []).map(cell => unicode.trim(cell).lower_ascii())
+  if not needed_headings.all(heading => headings.has(heading)) {
+    fail calls.invalid(
+      "The first row needs the headings Actor, Wording, Seconds and Shouted.",
+      field: "cells",
+    )
+  }
+
+  var rows = List<Details>()
+  for i, row in table {
+    if i == 0 or row.all(cell => cell.is_blank()) { continue }
+    rows.push(read_row(db, Row { headings, cells: row }) catch mistake {
+      fail calls.invalid("Row {i + 1}: {mistake.problem} Nothing was added.", field: "cells")
+    })
+  }
+
+  rows
+}
+
+type Row { headings: [Text], cells: [Text] }
+type Mistake { problem: Text }
+
+fn Row.under(self, heading: Str) -> Text {
+  position = @headings.find(heading) else return ""
+  unicode.trim(@cells.get(position) else "")
+}
+
+fn read_row(db: State, row: Row) -> Details {
+  name = row.under("actor")
+  (actor_id, _) = db.actors.find(it => it.name, unicode.name_key(name))
+    else fail Mistake { problem: "nobody in the cast is called “{name}”." }
+  Details {
+    actor_id,
+    wording: Wording.of(row.under("wording"))
+      else fail Mistake { problem: "the wording has to be 1 to 2,000 characters." },
+    seconds: Seconds.of(row.under("seconds").to_int() else 0)
+      else fail Mistake { problem: "the seconds have to be a whole number from 1 to 3,600." },
+    is_shouted: yes_or_no(row.under("shouted").lower_ascii())
+      else fail Mistake { problem: "Shouted has to be yes, no or blank." },
+    scene: Label.of(row.under("scene"))
+      else fail Mistake { problem: "the scene is over 100 characters." },
+    character: Label.of(row.under("character"))
+      else fail Mistake { problem: "the character's name is over 100 characters." },
+    direction: Direction.of(row.under("direction"))
+      else fail Mistake { problem: "the direction is over 500 characters." },
+  }
+}
+
+table yes_or_no(cell: Str) -> Bool? {
+  "yes" or "y" or "true" or "x" => true
+  "no" or "n" or "false" or ""  => false
+  else                          => none
+}

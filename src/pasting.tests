@@ -1,0 +1,73 @@
+import test_tabs { css }
+import server/scenarios
+import ./helpers { Studio, revise, spoken }
+import ./history
+import ./main { play }
+
+with scenarios
+
+const headings = "Actor\tWording\tSeconds\tShouted"
+
+test "a writer pastes rows, with the columns in any order" with test_tabs {
+  play(() => {
+    Studio { writer, mara, .. } = Studio()
+    tab = writer.open_tab("/script")
+    tab.click("Paste from a spreadsheet")
+    tab.type(
+      "Cells",
+      "Shouted\tScene\tnotes\tWORDING\tActor\tSeconds\tCharacter\tDirection\n"
+        + "Yes\tInn\tdraft\tFire!\t mara \t12\tIsa\tPanicked\n\n"
+        + "\tInn\t\t\"Two\nlines.\"\tMara\t30\n",
+    )
+    tab.click("Check them")
+    expect tab.is_visible("Add 2 lines?")
+    tab.click("Add them")
+    expect tab.is_visible("Added 2 lines.")
+      and tab.texts(css("td.delivery")) == ["Shouted", "Spoken"]
+    expect writer.send(Server.history.of_line(1)).details == Details {
+      actor_id: mara,
+      wording: "Fire!",
+      seconds: 12,
+      is_shouted: true,
+      scene: "Inn",
+      character: "Isa",
+      direction: "Panicked",
+    }
+
+    expect writer.send(Server.history.of_line(2)).details.wording == "Two\nlines."
+  })
+}
+
+test "a mistake names its row, and nothing is added" {
+  play(() => {
+    writer = Studio().writer
+    mistakes: List<(Text, Text)> = [
+      ("Theo\tHi.\t5\tno", "nobody in the cast is called “Theo”."),
+      ("Mara\t \t5\tno", "the wording has to be 1 to 2,000 characters."),
+      ("Mara\tHi.\t2.5\tno", "the seconds have to be a whole number from 1 to 3,600."),
+      ("Mara\tHi.\t5\tloudly", "Shouted has to be yes, no or blank."),
+    ]
+
+    for (row, problem) in mistakes {
+      expect writer.send(Server.pasting.add("{headings}\nMara\tFine.\t5\tno\n{row}")) fails e
+        and e.message == "Row 3: {problem} Nothing was added."
+    }
+
+    expect writer.send(
+      Server.pasting.add(each("", "Actor\tWording\tSeconds\tShout\nMara\tHi!\t5\tyes"))
+    ) fails e and e.message.starts_with("The first row needs the headings")
+    expect writer.send(Server.history.of_line(1)) fails e and e.kind is :not_found
+  })
+}
+
+test "pasting a sheet again adds only its new rows, even after a rewrite" {
+  play(() => {
+    Studio { writer, mara, .. } = Studio()
+    sheet = "{headings}\nMara\tOne.\t5\tno\nMara\tTwo.\t5\tno"
+    expect writer.send(Server.pasting.add(sheet)) == Counts { added: 2, known: 0 }
+    revise(writer, 1, spoken(mara, "Uno.", 5))
+    longer = "{sheet}\nMara\tThree.\t5\tno"
+    expect writer.send(Server.pasting.preview(longer)) == Counts { added: 1, known: 2 }
+    expect writer.send(Server.pasting.add(longer)) == Counts { added: 1, known: 2 }
+  })
+}
