@@ -17,6 +17,7 @@ fieldset[name=code] { display: contents }
 .short-form { max-width: 28rem }
 .fields { display: grid; grid-template-columns: repeat(auto-fit, minmax(9rem, 1fr)); gap: 1rem }
 .beside-field { align-self: center }
+.grow { flex: 1 }
 dialog.roomy { width: 42rem }
 
 /* Shouting has this color wherever it appears, and nothing else does. */
@@ -31,7 +32,7 @@ a.wording:not(.cut) { color: inherit; text-decoration: none }
 .direction { font-style: italic; color: var(--muted-foreground); overflow-wrap: anywhere }
 .line-card { --gap: 0.5rem }
 .line-card .wording { font-size: 1.6rem; line-height: 1.35 }
-.history > li > div { display: grid; gap: 0.25rem }
+:is(.history, .takes) > li > div { display: grid; gap: 0.25rem }
 
 /* A bar is solid for what's done, and pale for what's planned. */
 .bar { --bar: var(--primary); display: flex; height: 0.5rem; border-radius: 1rem; overflow: hidden; background: var(--muted); print-color-adjust: exact }

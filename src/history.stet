@@ -1,9 +1,11 @@
-// One line in full, with what each of its versions changed.
-import server/backend { User }
+// One line in full, with when it was recorded and what each of its versions changed.
+import server/backend { Now, User }
 import ../share/lengths { length_text }
+import ../share/status { Status }
 import ./access
 import ./account
 import ./saved/line { Details, Line }
+import ./schedule { Slot }
 import ./state { State }
 
 // `old_wording` is there if this version changed the words.
@@ -16,17 +18,45 @@ pub data Version {
   other_changes: List<Text>,
 }
 
-// The versions are newest first.
-pub data LineHistory { details: Details, actor: Text, is_cut: Bool, versions: List<Version> }
+pub data SessionLink { key id: Text, starts: Moment }
 
-export query of_line(user: User, db: State, number: Int) -> LineHistory {
+// A time that the line's present actor recorded it. `is_current` says that it still reads that way.
+pub data Take { session: SessionLink, wording: Text, is_current: Bool }
+
+// The takes and the versions are newest first.
+pub data LineHistory {
+  details: Details,
+  actor: Text,
+  status: Status,
+  planned_for: SessionLink?,
+  takes: List<Take>,
+  versions: List<Version>,
+}
+
+export query of_line(user: User, now: Now, db: State, number: Int) -> LineHistory {
   line = access.line(db, user, number)
+  work = schedule.load(db, user, now, line.actor_id())
+  planned_for = work.slots.first_where(slot => slot.planned.any(cue => cue.number == number))
   LineHistory {
     details: line.current.details,
-    actor: actor_name(db, line.actor_id()),
-    is_cut: line.is_cut,
+    actor: work.profile.name,
+    status: work.status(number),
+    planned_for: planned_for.map(slot => link_to(slot)),
+    takes: work.slots.flat_map(slot => takes_in(slot, number, line)).reversed(),
     versions: versions(db, line).reversed(),
   }
+}
+
+fn link_to(slot: Slot) -> SessionLink {
+  SessionLink { id: slot.id, starts: slot.session.booking.starts }
+}
+
+fn takes_in(slot: Slot, number: Int, line: Line) -> List<Take> {
+  slot.session.recordings.filter(it => it.number == number).map(it => Take {
+    session: link_to(slot),
+    wording: it.details.wording,
+    is_current: it.is_of(number, line.current.details.reading()),
+  })
 }
 
 fn versions(db: State, line: Line) -> List<Version> {

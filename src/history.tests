@@ -1,7 +1,7 @@
 import calls { Seen }
 import test_tabs { css }
-import server/scenarios
-import ./helpers { Studio, cast_actor, revise, shouted, spoken, write }
+import server/scenarios { wait }
+import ./helpers { Studio, book, cast_actor, revise, shouted, spoken, tick, write }
 import ./main { play }
 import ./script
 
@@ -66,8 +66,33 @@ test "a line is cut and brought back, but not from a screen that's behind" with 
 
     tab = writer.open_tab("/script/{number}")
     tab.click("Cut this line")
-    expect writer.send(Server.history.of_line(number)).is_cut
+    expect tab.is_visible("Cut") and writer.send(Server.history.of_line(number)).status is :cut
     tab.click("Bring it back")
-    expect not writer.send(Server.history.of_line(number)).is_cut
+    expect writer.send(Server.history.of_line(number)).status is :to_record
+  })
+}
+
+test "a writer is warned before rewriting a recorded line, and sees when its retake is"
+    with test_tabs {
+  play(() => {
+    Studio { producer, writer, mara } = Studio()
+    _ = tick(producer, book(producer, mara, 0m, 5), write(writer, spoken(mara, "Hello.", 10)))
+    wait(6m)
+    tab = writer.open_tab("/script/1")
+    expect tab.texts(css(".standing")) == ["Recorded"]
+      and tab.texts(css(".takes .badge")) == ["Current"]
+    tab.click("Edit")
+    expect tab.has_text(css("dialog .alert"), "This line has been recorded.")
+    tab.type("Wording", "Goodbye.")
+    tab.click("Save")
+    expect tab.has_text(css(".standing"), "Retake")
+      and tab.is_visible("Won't fit in a booked session")
+    expect tab.texts(css(".takes .wording")) == ["Hello."]
+      and tab.texts(css(".takes .badge")) == ["Out of date"]
+
+    later = book(producer, mara, 48h, 5)
+    wait(3s)
+    tab.click("Planned for Mar 3, 2027")
+    expect tab.address() == "/sessions/{later}"
   })
 }

@@ -30,17 +30,23 @@ pub view AddLinesDialog(members: List<CastMember>, on.close) {
       <h2>"Add lines"</h2>
       <LineFields details={edit @draft} members={members}/>
       <footer>
-        <button class="primary">"Add this line"</button>
-        <button type="button" on.click={on.close()}>"Done"</button>
-        <span role="status" class="success">
+        <span role="status" class="success grow">
           if @last_number > 0 { "Added as line {@last_number}." }
         </span>
+        <button class="primary">"Add this line"</button>
+        <button type="button" on.click={on.close()}>"Done"</button>
       </footer>
     </form>
   </dialog.Dialog>
 }
 
-pub view EditLineDialog(number: Int, details: Details, members: List<CastMember>, on.close) {
+pub view EditLineDialog(
+  number: Int,
+  details: Details,
+  is_recorded: Bool,
+  members: List<CastMember>,
+  on.close,
+) {
   var draft = Draft.of(details)
 
   <dialog.Dialog class="roomy" aria-label="Edit this line" on.close={on.close()}>
@@ -53,6 +59,11 @@ pub view EditLineDialog(number: Int, details: Details, members: List<CastMember>
       }
     >
       <h2>"Edit line {number}"</h2>
+      if is_recorded {
+        <p class="alert warning">
+          "This line has been recorded. If you change its wording, its actor or whether it's shouted, it will need recording again."
+        </p>
+      }
       <LineFields details={edit @draft} members={members}/>
       <FormButtons label="Save" on.cancel={on.close()}/>
     </form>

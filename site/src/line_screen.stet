@@ -3,9 +3,9 @@ import calls
 import locale
 import ../../share/lengths { length_text }
 import ../../src/cast
-import ../../src/history { LineHistory, Version }
+import ../../src/history { LineHistory, Take, Version }
 import ../../src/script
-import ./badges { ShoutedBadge }
+import ./badges { ShoutedBadge, StatusBadge }
 import ./layout { Shell }
 import ./line_forms { EditLineDialog }
 import ./rewrite { Rewrite }
@@ -14,27 +14,40 @@ view LineScreen(number: Int) at "/script/{number}" in Shell {
   live line = await Server.history.of_line(number)
   live members = await Server.cast.list()
   live decision = calls.deciding_on(@line.details)
+  live is_cut = @line.status is :cut
   var is_editing = false
 
   <title>"Line {number}"</title>
   <header>
     <hgroup><h1>"Line {number}"</h1><p>{@line.details.scene}</p></hgroup>
-    <button on.click={await Server.script.set_cut(number, @decision.seen, not @line.is_cut)}>
-      if @line.is_cut { "Bring it back" } else { "Cut this line" }
+    <button on.click={await Server.script.set_cut(number, @decision.seen, not @is_cut)}>
+      if @is_cut { "Bring it back" } else { "Cut this line" }
     </button>
     <button class="primary" on.click={@is_editing = true}>"Edit"</button>
   </header>
   <LineCard line={@line}/>
-  <section>
-    <h2>"History"</h2>
-    <ol class="list history">
-      for version in @line.versions { <VersionRow version={version}/> }
-    </ol>
-  </section>
+  <div class="columns">
+    <section class="wide">
+      <h2>"History"</h2>
+      <ol class="list history">
+        for version in @line.versions { <VersionRow version={version}/> }
+      </ol>
+    </section>
+    <section>
+      <h2>"Recordings"</h2>
+      if @line.takes.is_empty() {
+        <p class="muted">"{@line.actor} hasn't recorded this yet."</p>
+      }
+      <ol class="list takes">
+        for i, recording in @line.takes key i { <TakeRow recording={recording}/> }
+      </ol>
+    </section>
+  </div>
   if @is_editing {
     <EditLineDialog
       number={number}
       details={@line.details}
+      is_recorded={@line.status is :recorded}
       members={@members}
       on.close={@is_editing = false}
     />
@@ -46,13 +59,36 @@ view LineCard(line: LineHistory) {
 
   <div class="card stack line-card">
     if not @details.character.is_empty() { <p class="character">{@details.character}</p> }
-    <p class="wording" class.cut={line.is_cut}>{@details.wording}</p>
+    <p class="wording" class.cut={line.status is :cut}>{@details.wording}</p>
     if not @details.direction.is_empty() { <p class="direction">{@details.direction}</p> }
     <p class="row">
-      <span>"{line.actor} · {length_text(@details.seconds)}"</span>
+      <a href="/cast/{@details.actor_id}">{line.actor}</a>
+      <span class="muted">{length_text(@details.seconds)}</span>
       if @details.is_shouted { <ShoutedBadge/> }
+      <span class="row end standing">
+        <StatusBadge status={line.status}/>
+        if line.planned_for is some(session) {
+          <a href="/sessions/{session.id}">"Planned for {locale.moment_date(session.starts)}"</a>
+        } else if line.status.is_outstanding() {
+          <a class="danger" href="/cast/{@details.actor_id}">"Won't fit in a booked session"</a>
+        }
+      </span>
     </p>
   </div>
+}
+
+view TakeRow(recording: Take) {
+  <li>
+    <div>
+      <small>
+        <a href="/sessions/{recording.session.id}">{locale.date_time(recording.session.starts)}</a>
+      </small>
+      <p class="wording">{recording.wording}</p>
+    </div>
+    <span class="badge" class.success={recording.is_current}>
+      if recording.is_current { "Current" } else { "Out of date" }
+    </span>
+  </li>
 }
 
 view VersionRow(version: Version) {

@@ -13,6 +13,7 @@ import ./rewrite { Rewrite }
 pub view LineRow(line: SheetLine, ticks_in: Text?) {
   // If the wording changes under the producer's eyes, their next press is stopped once.
   live decision = calls.deciding_on(line.reading)
+  live old_decision = calls.deciding_on(line.replaced else line.reading)
 
   fn tick(session_id: Str, heard: Seen<Reading>) {
     if await Server.ticks.tick(session_id, line.number, heard) is :outdated {
@@ -56,7 +57,7 @@ pub view LineRow(line: SheetLine, ticks_in: Text?) {
             <button
               class="link screen-only"
               aria-label="They read the old version of line {line.number}"
-              on.click={await tick(session_id, Seen.of(was))}
+              on.click={await tick(session_id, @old_decision.seen)}
             >
               "They read the old version"
             </button>
