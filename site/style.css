@@ -17,7 +17,7 @@ fieldset[name=code] { display: contents }
 .short-form { max-width: 28rem }
 .fields { display: grid; grid-template-columns: repeat(auto-fit, minmax(9rem, 1fr)); gap: 1rem }
 .beside-field { align-self: center }
-.grow { flex: 1 }
+footer > .aside { margin-inline-end: auto }
 dialog.roomy { width: 42rem }
 
 /* Shouting has this color wherever it appears, and nothing else does. */

@@ -1,5 +1,5 @@
 // The cast, and each actor's shouting limit.
-import calls { Edit }
+import calls { Edit, Seen }
 import unicode
 import extra/text_order
 import server/backend { Tx, User }
@@ -37,6 +37,18 @@ export mutation change(
   check_name_is_free(db, id, actor.profile.name)
   db.actors.put(id, actor)
   actor.profile
+}
+
+// For someone who was added by mistake, or whose part was recast before they recorded any of it.
+export mutation remove(user: User, edit db: State, edit tx: Tx, id: Text, seen: Seen<Profile>) {
+  access.permit(tx.role, :keep_cast)
+  profile = access.actor(db, user, id).profile
+  seen.check_unchanged(profile)
+  if db.has_work_for(id) {
+    fail calls.invalid("{profile.name} has lines or sessions, so has to stay in the cast.")
+  }
+
+  db.actors.remove(id)
 }
 
 // Writers choose an actor by name, so no two may share one.

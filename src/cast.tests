@@ -1,6 +1,7 @@
 import test_tabs { css }
 import server/scenarios
 import ./account { signed_in }
+import ./helpers { Studio, book, cast_actor, spoken, write }
 import ./main { play }
 
 with scenarios
@@ -36,5 +37,24 @@ test "no two actors share a name" {
       and e.message == "Mara is already in the cast."
     expect producer.send(Server.cast.change(theo_id, Edit.of(theo, mara))) fails e
       and e.message == "Mara is already in the cast."
+  })
+}
+
+test "an actor can be removed, unless they have lines or sessions" with test_tabs {
+  play(() => {
+    Studio { producer, writer, mara } = Studio()
+    (theo, ada) = (cast_actor(producer, "Theo"), cast_actor(producer, "Ada"))
+    _ = write(writer, spoken(mara, "Hello.", 5))
+    _ = book(producer, theo, 1h, 5)
+    tab = producer.open_tab("/")
+    for id in [mara, theo, ada] {
+      tab.visit("/cast/{id}")
+      tab.click("Edit")
+      tab.click("Remove from the cast")
+      tab.click("Remove")
+      expect tab.has_text(css("body"), "has to stay in the cast") == (id != ada)
+    }
+
+    expect tab.texts(css(".actor h3")) == ["Mara", "Theo"]
   })
 }

@@ -119,6 +119,12 @@ pub State is saved_state.Stored {
     )
     checks.guard_rule("a session belongs to its actor", sessions_have_actors)
 
+    only_idle_ones_go = actors.all_changes(before.actors, (id, _, actor) => {
+      actor is not none or not after.has_work_for(id)
+    })
+
+    checks.guard_rule("an actor who has lines or sessions stays in the cast", only_idle_ones_go)
+
     no_clashes = sessions.all_changes(before.sessions, (id, _, row) => {
       saved = row else return true
       not after.has_clash(id, inside(saved))
@@ -130,6 +136,10 @@ pub State is saved_state.Stored {
 
 fn keeps_history(was: Line, now: Line) -> Bool {
   (now.earlier == was.earlier and now.current == was.current) or now.earlier == was.revisions()
+}
+
+pub fn State.has_work_for(self, actor_id: Str) -> Bool {
+  @lines.count_by(it => it.actor, actor_id) > 0 or @sessions.count_by(it => it.actor, actor_id) > 0
 }
 
 fn State.has_clash(self, id: Str, session: Session) -> Bool {

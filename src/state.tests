@@ -109,3 +109,8 @@ test "a session that has recordings stays" {
   expect broken_rule(:producer, db => db.sessions.remove("loud"))
     == "a session that has recordings stays"
 }
+
+test "an actor who has lines or sessions stays in the cast" {
+  expect broken_rule(:producer, db => db.actors.remove("mara"))
+    == "an actor who has lines or sessions stays in the cast"
+}

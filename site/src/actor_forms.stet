@@ -1,5 +1,7 @@
 // The dialogs that add an actor to the cast and change one.
+import calls
 import editing { Draft }
+import router
 import widgets/dialog
 import ../../src/cast { CastMember }
 import ../../src/saved/actor { Profile }
@@ -26,6 +28,18 @@ pub view AddActorDialog(on.close) {
 
 pub view EditActorDialog(member: CastMember, on.close) {
   var draft = Draft.of(member.profile)
+  live decision = calls.deciding_on(member.profile)
+
+  fn remove() {
+    if await dialog.confirm(
+      "Remove {member.profile.name} from the cast?",
+      accept: "Remove",
+      is_destructive: true,
+    ) {
+      await Server.cast.remove(member.id, @decision.seen)
+      router.replace("/")
+    }
+  }
 
   <dialog.Dialog aria-label="Edit this actor" on.close={on.close()}>
     <form
@@ -38,7 +52,11 @@ pub view EditActorDialog(member: CastMember, on.close) {
     >
       <h2>"Edit this actor"</h2>
       <ProfileFields profile={edit @draft}/>
-      <FormButtons label="Save" on.cancel={on.close()}/>
+      <FormButtons label="Save" on.cancel={on.close()}>
+        <button type="button" class="ghost aside" on.click={await remove()}>
+          "Remove from the cast"
+        </button>
+      </FormButtons>
     </form>
   </dialog.Dialog>
 }

@@ -80,8 +80,9 @@ pub view Field(label: Str, hint: Str = "", ...input) {
 }
 
 // The buttons at the end of a dialog's form.
-pub view FormButtons(label: Str, on.cancel) {
+pub view FormButtons(label: Str, on.cancel, children: view()) {
   <footer>
+    children()
     <button class="primary">{label}</button>
     <button type="button" on.click={on.cancel()}>"Cancel"</button>
   </footer>

@@ -30,7 +30,7 @@ pub view AddLinesDialog(members: List<CastMember>, on.close) {
       <h2>"Add lines"</h2>
       <LineFields details={edit @draft} members={members}/>
       <footer>
-        <span role="status" class="success grow">
+        <span role="status" class="success aside">
           if @last_number > 0 { "Added as line {@last_number}." }
         </span>
         <button class="primary">"Add this line"</button>
