@@ -1,5 +1,5 @@
 // Joining, signing in, and a user's own account.
-import calls
+import calls { Edit }
 import server/backend { Password, Session, User }
 import ../share/joining { anyone_may_join }
 import ./access { Action }
@@ -10,10 +10,21 @@ import ./state { database, State }
 
 pub fn name_of(db: State, user_id: Str) -> Text { db.names.get(user_id) else "" }
 
-pub data Me { name: Text, role: Role, allowed: List<Action> }
+fn own_name(db: State, user: User) -> Name {
+  db.names.get(user.id) else panic("every account has a name")
+}
+
+pub data Me { name: Name, role: Role, allowed: List<Action> }
 
 export query me(user: User, db: State) -> Me {
-  Me { name: name_of(db, user.id), role: roles.with_rank(user.role), allowed: access.allowed(user) }
+  Me { name: own_name(db, user), role: roles.with_rank(user.role), allowed: access.allowed(user) }
+}
+
+// A line's history shows this name, and the first producer starts without one of their own.
+export mutation rename(user: User, edit db: State, name: Edit<Name>) -> Name {
+  new_name = name.over(own_name(db, user))
+  db.names.put(user.id, new_name)
+  new_name
 }
 
 // The page calls this twice: the first call mails a code, and the second brings it. Without that, a

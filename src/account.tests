@@ -80,3 +80,13 @@ test "nobody joins without the code that was mailed to their address" with scena
     expect anonymous().send(Server.account.sign_in("bo@example.com", "a-password")) fails _
   })
 }
+
+test "the first producer gives themselves a name" with scenarios, test_tabs {
+  play(() => {
+    producer = signed_in("producer")
+    tab = producer.open_tab("/account")
+    tab.type("Your name", "Priya")
+    tab.click("Save name")
+    expect producer.send(Server.account.me()).name == "Priya"
+  })
+}
