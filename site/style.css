@@ -1,94 +1,123 @@
 @import "stet/look";
 
-/* The build works out the page's colors from this one. `stet doc PAGE-PARTS.look` has the other settings, and the classes. */
+/* The build works out the page's colors from this one. */
 @palette { color: #5b4bd6 }
 
-.sign-in { width: 100%; max-width: 24rem; margin-inline: auto }
+:root {
+  /* Shouting has this color wherever it appears, and nothing else does. */
+  --shouting: light-dark(#a85400, #ffb961);
+  --font-script: Charter, "Bitstream Charter", Georgia, serif;
+}
+
+/* The frame and signing in */
+.shell > header, .shell > header nav { background: #1b1733 }
+.shell > header nav a:is([aria-current], :hover) { background: #ffffff1a }
+.me { display: flex; align-items: center; gap: 0.5rem; color: inherit; text-decoration: none }
+.sign-in { width: 100%; max-width: 24rem; margin: 8vh auto 0 }
+.sign-in h1 { display: flex; align-items: center; gap: 0.5rem }
+.sign-in h1 svg { color: var(--primary-text) }
 .signed-out { visibility: hidden }
 .sign-in-again { width: 26rem; border: 0; background: none; box-shadow: none }
 .sign-in-again[open] { display: grid; gap: 1rem }
 .sign-in-again > .row { order: -1 }
 .sign-in-again::backdrop { background: var(--background) }
 fieldset[name=code] { display: contents }
+a.card { color: inherit; text-decoration: none }
+a.card:hover { border-color: var(--primary) }
+.alert { max-width: none }
+@media print { .screen-only, .shell > header { display: none } }
 
-.sign-in h1, .me { display: flex; align-items: center; gap: 0.5rem }
-.me { color: inherit; text-decoration: none }
+/* Forms */
 .field { display: grid; gap: 0.25rem; align-content: start }
-.short-form { max-width: 28rem }
+.field > small { margin: 0 }
 .fields { display: grid; grid-template-columns: repeat(auto-fit, minmax(9rem, 1fr)); gap: 1rem }
 .beside-field { align-self: center }
+.short-form { max-width: 28rem }
 footer > .aside { margin-inline-end: auto }
 dialog.roomy { width: 42rem }
-
-/* Shouting has this color wherever it appears, and nothing else does. */
-:root { --shouting: light-dark(#b4430a, #fdad74) }
-.badge.shouted { color: var(--shouting); background: color-mix(in srgb, var(--shouting) 12%, transparent) }
+textarea.cells { width: 100%; min-height: 10rem; field-sizing: fixed; white-space: pre; font-size: 0.8125rem }
 
 /* A line is set as it would be in a printed script. */
-.wording { font-family: Charter, "Bitstream Charter", Georgia, serif; font-size: 1.1em; white-space: pre-line; overflow-wrap: anywhere }
-.character { display: block; font-size: 0.75em; font-weight: 600; letter-spacing: 0.06em; text-transform: uppercase; color: var(--muted-foreground) }
+.wording { font-family: var(--font-script); font-size: 1.1em; white-space: pre-line; overflow-wrap: anywhere }
 .wording.cut { text-decoration: line-through; color: var(--muted-foreground) }
 a.wording:not(.cut) { color: inherit; text-decoration: none }
+.character { display: block; font-size: 0.75em; font-weight: 600; letter-spacing: 0.06em; text-transform: uppercase; color: var(--muted-foreground) }
 .direction { font-style: italic; color: var(--muted-foreground); overflow-wrap: anywhere }
+.badge.shouted { color: var(--shouting); background: color-mix(in srgb, #ffa11f 18%, transparent) }
+td.wrap > div { padding-block: 0.3rem }
 .line-card { --gap: 0.5rem }
+.line-card > .row { margin-top: 0.5rem }
 .line-card .wording { font-size: 1.6rem; line-height: 1.35 }
 :is(.history, .takes) > li > div { display: grid; gap: 0.25rem }
 
+/* A line is one paragraph, so the diff's count of changed paragraphs says nothing. */
+.rewrite > :first-child { display: none }
+
 /* A bar is solid for what's done, and pale for what's planned. */
-.bar { --bar: var(--primary); display: flex; height: 0.5rem; border-radius: 1rem; overflow: hidden; background: var(--muted); print-color-adjust: exact }
-.loud .bar { --bar: var(--shouting) }
-.bar .done { background: var(--bar) }
-.bar .planned { background: color-mix(in srgb, var(--bar) 38%, transparent) }
+.bar, .bar-key { --bar: var(--primary) }
+.loud .bar { --bar: light-dark(#d97706, #ffb961) }
+.bar { display: flex; height: 0.5rem; border-radius: 1rem; overflow: hidden; background: var(--muted); print-color-adjust: exact }
+.done { background: var(--bar) }
+span.planned { background: color-mix(in srgb, var(--bar) 38%, transparent) }
+.bar-key { display: flex; align-items: center; gap: 0.375rem; font-size: 0.8125rem; color: var(--muted-foreground) }
+.bar-key span { width: 1rem; height: 0.5rem; margin-inline-start: 0.5rem; border-radius: 1rem }
 .meters { display: grid; grid-template-columns: 1fr 1fr; gap: 1.5rem }
 .meter { display: grid; gap: 0.375rem; align-content: start }
-.meter p { display: flex; flex-wrap: wrap; justify-content: space-between; column-gap: 0.5rem; font-size: 0.8125rem }
+.meter p { display: flex; flex-wrap: wrap; justify-content: space-between; column-gap: 0.5rem; margin: 0; font-size: 0.8125rem }
 .meter span { color: var(--muted-foreground) }
 .meter b { font-weight: 500; font-variant-numeric: tabular-nums }
 
+/* The cast */
+.cast { display: grid; grid-template-columns: repeat(auto-fill, minmax(min(19rem, 100%), 1fr)); gap: 1rem }
+.actor { --gap: 0.75rem }
+.actor > .row:first-child { flex-wrap: nowrap }
+.actor h3 { margin: 0; overflow-wrap: anywhere }
+.actor .counts { margin-top: -0.25rem; font-size: 0.875rem }
+.actor .end { --gap: 0.375rem }
+
+/* Lists of sessions */
 .agenda { display: grid; gap: 0.5rem }
-.agenda h3 { margin-top: 1rem; font-size: 0.875rem; color: var(--muted-foreground) }
-.agenda h3:first-child { margin-top: 0 }
-a.card { color: inherit; text-decoration: none }
-a.card:hover { border-color: var(--primary) }
+.agenda h3 { margin: 0.75rem 0 0; font-size: 0.875rem; color: var(--muted-foreground) }
+.agenda h3:first-child { margin-top: 0.25rem }
 .session { display: grid; grid-template-columns: 11rem 1fr minmax(0, 28rem); gap: 0.75rem 1.5rem; align-items: center; padding: 0.875rem 1.25rem }
-.session.live { border-inline-start: 4px solid var(--destructive) }
+.session.live { background: color-mix(in srgb, var(--primary) 6%, var(--card)); border-color: color-mix(in srgb, var(--primary) 40%, transparent) }
+.session .name { display: flex; flex-wrap: wrap; column-gap: 0.75rem }
 .session .when, .session .who { display: grid; align-self: start; overflow-wrap: anywhere }
-@media (width < 56rem) {
-  .session { grid-template-columns: 1fr 1fr }
-  .session .meters { grid-column: 1 / -1 }
-}
 
-/* The gauges stay in sight while the producer works down a long list. */
+/* A session's list. The gauges stay in sight while the producer works down a long one. */
 .gauges { display: grid; grid-template-columns: 1fr minmax(0, 36rem); gap: 0.75rem 1.5rem; align-items: center; padding: 0.875rem 1.25rem }
-@media screen and (width >= 56rem) { .gauges { position: sticky; top: calc(var(--look-bars) + 0.5rem); z-index: 1 } }
-@media (width < 56rem) { .gauges { grid-template-columns: 1fr } }
-
+.gauges > p { --gap: 1rem; margin: 0 }
 .sheet { list-style: none; padding: 0; margin: 0 }
 .sheet > li { display: grid; grid-template-columns: auto 1fr auto; gap: 0.25rem 1rem; align-items: start; margin: 0; padding-block: 0.875rem; break-inside: avoid }
 .sheet > li + li { border-top: 1px solid var(--border) }
 .sheet .text { display: grid; gap: 0.125rem; min-width: 0; max-width: 48rem }
+.sheet .text > p { margin: 0 }
 .sheet .read { font-size: 1.3rem; line-height: 1.4 }
 .sheet .ticked .read, .superseded .read { color: var(--muted-foreground) }
-.sheet .marks { display: flex; gap: 0.5rem; align-items: center; padding-top: 0.5rem }
+.sheet .marks { display: flex; flex-wrap: wrap; gap: 0.5rem; align-items: center; padding-top: 0.5rem }
+section.loud { border-color: var(--shouting) }
 section.loud h2 { color: var(--shouting) }
-.tick { display: grid; place-items: center; width: 2.5rem; height: 2.5rem; margin-top: 0.25rem; padding: 0; border: 2px solid var(--border); border-radius: 50%; color: transparent; print-color-adjust: exact }
+.tick { display: grid; place-items: center; width: 2.5rem; height: 2.5rem; margin-top: 0.25rem; padding: 0; border: 2px solid var(--border); border-radius: 50%; background: none; color: transparent; print-color-adjust: exact }
+button.tick { border-color: var(--input) }
+li:not(.ticked) > button.tick:is(:hover, :focus-visible) { border-color: var(--primary) }
 .ticked .tick { border-color: var(--primary); background: var(--primary); color: var(--primary-foreground) }
 .superseded .tick { color: var(--muted-foreground) }
 .changed { display: grid; justify-items: start; gap: 0.125rem; margin-top: 0.375rem; padding-inline-start: 0.75rem; border-inline-start: 2px solid var(--primary) }
 .changed small { color: var(--primary-text); font-weight: 500 }
+.changed .link { font-size: 0.8125rem }
+
+@media screen and (width >= 56rem) {
+  .gauges { position: sticky; top: calc(var(--look-bars) + 0.5rem); z-index: 1; box-shadow: 0 -0.5rem 0 var(--background) }
+}
+
+@media (width < 56rem) {
+  .session { grid-template-columns: 1fr 1fr }
+  .session .meters { grid-column: 1 / -1 }
+  .gauges { grid-template-columns: 1fr }
+}
+
 @media screen and (width < 40rem) {
+  .meter p { display: grid }
   .sheet > li { grid-template-columns: auto 1fr }
   .sheet .marks { grid-column: 2; padding-top: 0 }
 }
-@media print { .screen-only { display: none } }
-button.tick { border-color: var(--input) }
-li:not(.ticked) > button.tick:is(:hover, :focus-visible) { border-color: var(--primary); color: var(--primary-text) }
-.changed .link { font-size: 0.8125rem }
-
-.cast { display: grid; grid-template-columns: repeat(auto-fill, minmax(min(19rem, 100%), 1fr)); gap: 1rem }
-.actor { --gap: 0.75rem }
-.actor > .row:first-child { flex-wrap: nowrap }
-.actor h3 { overflow-wrap: anywhere }
-.actor .counts { margin-top: -0.25rem; font-size: 0.875rem }
-.actor .end { --gap: 0.375rem }
-textarea.cells { min-height: 10rem; max-height: 18rem; width: 100%; field-sizing: fixed; white-space: pre; font-size: 0.8125rem }

@@ -1,7 +1,10 @@
+import calls { Edit }
 import test_tabs { css }
 import server/scenarios { wait }
+import ./cast
 import ./helpers { Studio, book, cast_actor, cut, revise, shouted, spoken, tick, write }
 import ./main { play }
+import ./saved/actor { Profile }
 
 with scenarios
 
@@ -103,5 +106,24 @@ test "a producer starts a session early, lengthens it, finishes it, reopens it a
     tab.click("Cancel session")
     tab.click("Cancel it")
     expect tab.address() == "/sessions" and tab.is_visible("No sessions are booked.")
+  })
+}
+
+test "a lower limit takes shouting off the list at once, even partway through a session"
+    with test_tabs {
+  play(() => {
+    Studio { producer, writer, mara } = Studio()
+    for wording in ["One!", "Two!"] { _ = write(writer, shouted(mara, wording, 15)) }
+    today = book(producer, mara, 0m, 5)
+    _ = tick(producer, today, 1)
+    tab = writer.open_tab("/sessions/{today}")
+    expect tab.texts(css(".read")) == ["One!", "Two!"]
+
+    was = Profile { name: "Mara", shouting_limit: 30 }
+    _ = producer.send(Server.cast.change(mara, Edit.of(was, Profile { ..was, shouting_limit: 10 })))
+    wait(3s)
+    expect tab.texts(css(".read")) == ["One!"]
+      and tab.has_text(css(".alert"), "The limit was lowered")
+    expect tick(producer, today, 2) fails e and e.message.contains("has 0s left")
   })
 }

@@ -26,7 +26,7 @@ test "each line that won't fit has its reason, and booking what's advised makes 
     expect tab.is_visible(
       "To fit 4 lines, book 3 more sessions, with at least 1m 1s of booth time in all."
     )
-    expect tab.has_text(css(".alert.danger"), "No session can take 1 shouted line.")
+    expect tab.has_text(css(".alert.danger"), "1 line is longer than the whole shouting limit")
 
     for day in ["02", "03", "04"] {
       wait(1s)

@@ -146,7 +146,7 @@ test "a rewrite that arrives unnoticed stops the next tick, and either version c
     tab.click("Line 1 recorded")
     expect tab.has_text(css("body"), "has changed since") and tab.count(css(".ticked")) == 0
 
-    tab.click("They read the old version of line 1")
+    tab.click("Tick the old version of line 1")
     expect tab.texts(css(".superseded .read")) == ["Go north."] and tab.count(css(".ticked")) == 0
     wait(1s)
     tab.click("Line 1 recorded")

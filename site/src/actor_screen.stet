@@ -21,7 +21,7 @@ view ActorScreen(id: Text) at "/cast/{id}" in Shell {
 
   <title>{@profile.name}</title>
   <header>
-    <Avatar name={@profile.name} class="large"/>
+    <Avatar name={@profile.name} class="large wide-only"/>
     <hgroup><h1>{@profile.name}</h1><p>{limit_text(@profile.shouting_limit)}</p></hgroup>
     <div class="row">
       <a class="button ghost" href="/script?filter=actor:{id}">"Their lines"</a>

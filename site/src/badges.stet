@@ -21,6 +21,6 @@ pub view PhaseBadge(phase: Phase) {
   match phase {
     :upcoming => <span class="badge">"Upcoming"</span>
     :under_way => <span class="status danger">"Recording now"</span>
-    :over => <span class="badge">"Over"</span>
+    :over => <span class="badge">"Finished"</span>
   }
 }

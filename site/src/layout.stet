@@ -28,7 +28,7 @@ pub view Shell(children: view()) in Layout {
   task live { await Server.follow_changes() }
 
   <div class="shell">
-    <header>
+    <header class="dark">
       <a class="brand" href="/"><Icon name={icons.mic_vocal}/>"Voice Sessions"</a>
       <nav>
         if @me.allowed.has(:see_everything) {

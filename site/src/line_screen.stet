@@ -61,7 +61,7 @@ view LineCard(line: LineHistory) {
     if not @details.character.is_empty() { <p class="character">{@details.character}</p> }
     <p class="wording" class.cut={line.status is :cut}>{@details.wording}</p>
     if not @details.direction.is_empty() { <p class="direction">{@details.direction}</p> }
-    <p class="row">
+    <div class="row">
       <a href="/cast/{@details.actor_id}">{line.actor}</a>
       <span class="muted">{length_text(@details.seconds)}</span>
       if @details.is_shouted { <ShoutedBadge/> }
@@ -73,7 +73,7 @@ view LineCard(line: LineHistory) {
           <a class="danger" href="/cast/{@details.actor_id}">"Won't fit in a booked session"</a>
         }
       </span>
-    </p>
+    </div>
   </div>
 }
 

@@ -14,7 +14,13 @@ pub view Bar(done: Int, planned: Int, whole: Int, ...div) {
   </div>
 }
 
-// A session that's over keeps only what was recorded, and the limit may have changed since.
+pub view BarKey() {
+  <p class="bar-key" aria-hidden="true">
+    <span class="done"></span>"Recorded"<span class="planned"></span>"Planned"
+  </p>
+}
+
+// The limit isn't named for a session that's over, since it may have changed since.
 pub view Meters(time: Load, shouting: Load, is_over: Bool) {
   <div class="meters">
     <Meter label="Booth time" load={time} shows_most={true}/>
@@ -32,8 +38,6 @@ view Meter(label: Str, load: Load, shows_most: Bool, ...div) {
         if shows_most { "{@used} of {length_text(load.most)}" } else { "{@used}" }
       </b>
     </p>
-    if shows_most {
-      <Bar done={load.recorded} planned={load.planned} whole={load.most}/>
-    }
+    <Bar done={load.recorded} planned={load.planned} whole={load.most}/>
   </div>
 }

@@ -8,7 +8,7 @@ import ../../src/overview { Standing, Tally }
 import ../../src/sessions { Summary }
 import ./actor_forms { AddActorDialog }
 import ./layout { Shell }
-import ./meter { Bar }
+import ./meter { Bar, BarKey }
 import ./session_list { SessionList }
 import ./sessions_screen { OwnSessions }
 import ./tally { TallyStats, total }
@@ -46,7 +46,7 @@ view Overview(cast: List<Standing>, upcoming: List<Summary>, may_add: Bool) {
   } else {
     <TallyStats tally={whole_tally(cast)}/>
     <section>
-      <h2>"Cast"</h2>
+      <header><h2>"Cast"</h2><BarKey/></header>
       <div class="cast">
         for standing in cast { <ActorCard standing={standing}/> }
       </div>

@@ -4,7 +4,7 @@ import extra/prose_diff
 
 pub view Rewrite(was: Str, now: Str) {
   <diff_view.Prose
-    class="wording"
+    class="wording rewrite"
     before={prose_diff.from_text(was)}
     after={prose_diff.from_text(now)}
     whole_text={true}

@@ -2,6 +2,7 @@
 import icons { Icon }
 import ../../src/account
 import ../../src/run_sheet { SheetLine, Superseded }
+import ../../src/sessions { Summary }
 import ./badges { PhaseBadge }
 import ./layout { Shell }
 import ./meter { Meters }
@@ -38,10 +39,31 @@ view RunSheetScreen(id: Text) at "/sessions/{id}" in Shell {
     </p>
     <Meters time={@summary.time} shouting={@summary.shouting} is_over={@is_over}/>
   </div>
-  if @summary.phase is :upcoming {
-    <p class="muted">"This list follows the script, so look again just before the session."</p>
+  <Notes summary={@summary} may_run={@may_run}/>
+  <Part title="Spoken" lines={@sheet.spoken} ticks_in={@ticks_in} class="talk"/>
+  <Part title="Shouted, saved for last" lines={@sheet.shouted} ticks_in={@ticks_in} class="loud"/>
+  if not @sheet.superseded.is_empty() {
+    <SupersededPart rows={@sheet.superseded} ticks_in={@ticks_in}/>
   }
-  if @summary.recorded_count + @summary.planned_count == 0 {
+  if @ticks_in is not none { <OtherLines session_id={id} is_over={@is_over}/> }
+}
+
+view Notes(summary: Summary, may_run: Bool) {
+  live is_over = summary.phase is :over
+
+  if summary.phase is :upcoming {
+    <p class="muted">"This list follows the script, so look again just before the session."</p>
+  } else if @is_over and may_run {
+    <p class="muted screen-only">
+      "Lines that weren't ticked have moved on. If the session is running late, reopen it to get them back."
+    </p>
+  }
+  if not @is_over and summary.shouting.recorded > summary.shouting.most {
+    <p class="alert warning">
+      "The limit was lowered after this much had been shouted, so there's no more shouting in this session."
+    </p>
+  }
+  if summary.recorded_count + summary.planned_count == 0 {
     <p class="empty">
       if @is_over {
         "Nothing was ticked in this session."
@@ -50,12 +72,6 @@ view RunSheetScreen(id: Text) at "/sessions/{id}" in Shell {
       }
     </p>
   }
-  <Part title="Spoken" lines={@sheet.spoken} ticks_in={@ticks_in} class="talk"/>
-  <Part title="Shouted, saved for last" lines={@sheet.shouted} ticks_in={@ticks_in} class="loud"/>
-  if not @sheet.superseded.is_empty() {
-    <SupersededPart rows={@sheet.superseded} ticks_in={@ticks_in}/>
-  }
-  if @ticks_in is not none { <OtherLines session_id={id} is_over={@is_over}/> }
 }
 
 view Part(title: Str, lines: List<SheetLine>, ticks_in: Text?, ...section) {

@@ -34,7 +34,7 @@ view SessionCard(summary: Summary) {
       <small class="muted">{summary.booking.place}</small>
     </div>
     <div class="who">
-      <span class="row">
+      <span class="name">
         <b>{summary.actor}</b>
         if summary.phase is :under_way { <PhaseBadge phase={summary.phase}/> }
       </span>

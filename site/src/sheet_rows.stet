@@ -56,10 +56,10 @@ pub view LineRow(line: SheetLine, ticks_in: Text?) {
           if ticks_in is some(session_id) {
             <button
               class="link screen-only"
-              aria-label="They read the old version of line {line.number}"
+              aria-label="Tick the old version of line {line.number}"
               on.click={await tick(session_id, @old_decision.seen)}
             >
-              "They read the old version"
+              "Tick the old version instead"
             </button>
           }
         </Change>

@@ -27,7 +27,7 @@ pub view WontFit(lines: List<LeftOut>, remedy: Remedy) {
     if remedy.line_count > 0 { <p class="alert">{remedy_text(remedy)}</p> }
     if @over_limit > 0 {
       <p class="alert danger">
-        "No session can take {@over_limit.with_noun("shouted line", "shouted lines")}. A writer has to split or shorten a line that's longer than the limit."
+        "{@over_limit.with_noun("line is", "lines are")} longer than the whole shouting limit, so booking more won't help. Ask a writer to split, shorten or recast."
       </p>
     }
     <data_table.Table table={@table} label="Lines that won't fit">
