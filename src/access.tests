@@ -1,12 +1,15 @@
 import calls { Seen }
 import server/access_test { Customer }
+import server/request_search
 import server/scenarios { Reply, TestClient, anonymous, wait }
 import server/two_worlds
 import ./account { joined, signed_in }
-import ./helpers { Studio, as_actor, book, cast_actor, revise, spoken, tick, write }
+import ./bookings
+import ./helpers { Studio, as_actor, book, cast_actor, cut, revise, spoken, tick, write }
 import ./main { play }
 import ./pasting
 import ./people { invited }
+import ./run_sheet
 import ./saved/line { Details }
 import ./script
 import ./ticks
@@ -18,6 +21,12 @@ test "each route keeps actors apart, and each role to its own work" with scenari
   access_test.run(play, set_up_users, [:shared("/_calls/account/join"), :shared("/_calls/reset/*")])
 }
 
+// This sends thousands of made-up requests, and fails if any breaks a rule, panics or gets a 500.
+test "no request breaks a rule" (seed: request_search.Seed) with scenarios {
+  set_time_limit(5m)
+  request_search.run(play, seed, set_up_users)
+}
+
 // This plays a scene twice, changing only a secret, and fails if any route then sends an outsider
 // something different.
 test "only a producer can tell what someone's email address is" with scenarios {
@@ -26,10 +35,13 @@ test "only a producer can tell what someone's email address is" with scenarios {
     (producer, (bo, _)) = (signed_in("producer"), invited("bo"))
     _ = worlds.secretly_either(
       owner: producer,
-      outsiders: [bo, anonymous()],
+      outsiders: [copy bo, anonymous()],
       () => producer.post_call(Server.people.invite("Ann", "ann@example.com", :actor)),
       () => producer.post_call(Server.people.invite("Ann", "amy@example.com", :actor)),
     )
+    for outsider in [bo, anonymous()] {
+      expect outsider.send(Server.pasting.add(cells_for("Ann", "Hello."))) fails _
+    }
   })
 }
 
@@ -54,8 +66,13 @@ test "an actor can't tell what another says, or what they've yet to be given the
     guess = Seen.of(spoken(theo, "The king dies.", 10).reading())
     for outsider in [actor, anonymous()] {
       expect outsider.send(Server.ticks.tick(theirs, 3, guess)) fails _
+      expect outsider.send(Server.pasting.add(cells_for("Theo", "The king dies."))) fails _
     }
   })
+}
+
+fn cells_for(actor: Str, wording: Str) -> Text {
+  "Actor\tWording\tSeconds\tShouted\n{actor}\t{wording}\t5\tyes"
 }
 
 fn write_for_both(writer: TestClient, mara: Str, theo: Str, wording: Str) -> Reply {
@@ -124,9 +141,18 @@ fn give_work(producer: TestClient, actor_id: Str, name: Str) {
     direction: name,
   })
 
+  cut(producer, write(producer, line))
+  start_and_finish(producer, book(producer, actor_id, 1h, 10))
   _ = book(producer, actor_id, 0m, 60)
   _ = book(producer, actor_id, 24h, 10)
-  cells = "Actor\tWording\tSeconds\tShouted\n{name}\tHey from {name}!\t5\tyes"
+  cells = cells_for(name, "Hey from {name}!")
   _ = producer.send(Server.pasting.preview(cells))
   _ = producer.send(Server.pasting.add(cells))
+}
+
+fn start_and_finish(producer: TestClient, id: Str) {
+  as_booked = producer.send(Server.run_sheet.of_session(id)).summary.booking
+  producer.send(Server.bookings.start_now(id, Seen.of(as_booked)))
+  as_started = producer.send(Server.run_sheet.of_session(id)).summary.booking
+  producer.send(Server.bookings.finish(id, Seen.of(as_started)))
 }
