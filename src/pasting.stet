@@ -24,7 +24,17 @@ export mutation add(user: User, edit db: State, edit tx: Tx, cells: Text) -> Cou
   access.permit(tx.role, :write_script)
   rows = read_rows(db, cells)
   new_rows = only_new(db, user, rows)
-  for details in new_rows { _ = script.append(edit db, tx, details) }
+  for details in new_rows {
+    // The prover needs this to see that each line that's added belongs to its actor.
+    invariant every number: Int {
+      if db.lines.row(number) is some(row) {
+        (old db).lines.row(number) == row or state.is_owned_by_its_actor(row)
+      }
+    }
+
+    _ = script.append(edit db, tx, details)
+  }
+
   Counts { added: new_rows.size, known: rows.size - new_rows.size }
 }
 

@@ -127,3 +127,23 @@ test "a lower limit takes shouting off the list at once, even partway through a 
     expect tick(producer, today, 2) fails e and e.message.contains("has 0s left")
   })
 }
+
+test "a session that runs late is reopened, and gets its unticked lines back" with test_tabs {
+  play(() => {
+    Studio { producer, writer, mara } = Studio()
+    for wording in ["One.", "Two."] { _ = write(writer, spoken(mara, wording, 10)) }
+    wait(17s)  // so that its start isn't a time that the form's field can show exactly
+    (today, tomorrow) = (book(producer, mara, 0m, 1), book(producer, mara, 24h, 5))
+    tab = producer.open_tab("/sessions/{today}")
+    tab.click("Line 1 recorded")
+    wait(65s)
+    expect tab.texts(css(".read")) == ["One."]
+    expect writer.send(Server.run_sheet.of_session(tomorrow)).summary.planned_count == 1
+
+    tab.click("Reopen")
+    tab.type("Minutes", "10")
+    tab.click("Save")
+    expect tab.texts(css(".read")) == ["One.", "Two."]
+    expect writer.send(Server.run_sheet.of_session(tomorrow)).summary.planned_count == 0
+  })
+}

@@ -104,11 +104,12 @@ pub State is saved_state.Stored {
   fn invariants(before: State, after: State, edit checks: saved_state.Checks) {
     State { actors, lines, sessions, .. } = after
 
-    lines_have_actors = lines.all_new_values(
-      before.lines,
-      row => (row.owner, Text(inside(row).actor_id())),
-      ((owner, actor_id)) => owner == actor_id and actors.has(owner),
-    )
+    lines_have_actors = lines.all_new_values(before.lines, row => row.owner, id => actors.has(id))
+      and lines.all_changes(before.lines, (_, _, new_row) => {
+        row = new_row else return true
+        inside(row).actor_id() == row.owner
+      })
+
     kept_line_actors = checks.keeps_rule("a line belongs to its actor", lines_have_actors)
     proved require kept_line_actors
 
@@ -132,6 +133,10 @@ pub State is saved_state.Stored {
 
     checks.guard_rule("an actor is never in two sessions at once", no_clashes)
   }
+}
+
+pub spec fn is_owned_by_its_actor(row: Private<Line>) -> Bool {
+  inside(row).actor_id() == row.owner
 }
 
 fn keeps_history(was: Line, now: Line) -> Bool {

@@ -3,14 +3,12 @@
 import calls { Edit, Seen }
 import server/scenarios { TestClient, wait }
 import ./account { signed_in }
-import ./bookings
 import ./cast
 import ./helpers { book, cast_actor, cut, revise, write }
 import ./main { play }
 import ./run_sheet { SheetLine }
 import ./saved/actor { Profile }
 import ./saved/line { Details }
-import ./sessions
 import ./shortfall
 import ./ticks
 

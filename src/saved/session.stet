@@ -39,7 +39,13 @@ pub fn Session.overlaps(self, other: Session) -> Bool {
 }
 
 pub fn Session.recorded_seconds(self) -> Int { @recordings.sum(it => it.details.seconds) }
-pub fn Session.shouted_seconds(self) -> Int { @recordings.sum(it => it.details.shouted_seconds()) }
+
+pub fn Session.shouted_seconds(self) -> Int {
+  // The rules and the planner all rest on this, so only its own claim would notice a mistake in it.
+  claim result == @recordings.filter(it => it.details.is_shouted).sum(it => it.details.seconds)
+
+  @recordings.sum(it => it.details.shouted_seconds())
+}
 
 pub fn Session.has_recorded(self, number: Int, reading: Reading) -> Bool {
   @recordings.any(it => it.is_of(number, reading))
