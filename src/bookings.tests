@@ -66,6 +66,8 @@ test "a session can be started and finished early, each only once" {
     producer.send(Server.bookings.start_now(id, as_booked))
     expect producer.send(Server.bookings.cancel(id, as_booked)) fails e
       and e.code == "changed_elsewhere"
+    expect producer.send(Server.bookings.finish(id, as_booked)) fails e
+      and e.code == "changed_elsewhere"
     as_started = Seen.of(summary(producer, id).booking)
     expect producer.send(Server.bookings.start_now(id, as_started)) fails e
       and e.message == "This session has already started."

@@ -1,4 +1,4 @@
-import test_tabs { open_tab }
+import test_tabs { css }
 import server/scenarios { TestClient, anonymous, checkpoint }
 import ./account { mailed_code, signed_in }
 import ./main { play }
@@ -28,6 +28,7 @@ test "a producer invites another, demotes them, and disables them" with scenario
     office.type("Their email", "ann@example.com")
     office.type("Their role", "producer")
     office.click("Invite")
+    expect office.texts(css("td .badge")) == ["Invited"]
     anonymous().send(Server.reset.set_password(mailed_code("ann", since), "a-password"))
 
     ann = signed_in("ann")
@@ -37,6 +38,8 @@ test "a producer invites another, demotes them, and disables them" with scenario
     expect ann.send(Server.people.list()) fails e and e.kind is :forbidden
     office.click("Change ann@example.com")
     office.click("Disable")
+    expect office.texts(css("td .badge")) == ["Disabled"]
+      and office.has_text(css("tbody"), "Writer")
     expect ann.send(Server.people.list()) fails e and e.kind is :signed_out
   })
 }

@@ -9,7 +9,7 @@ test "the script can be searched, filtered, sorted and paged" {
   play(() => {
     Studio { producer, writer, mara } = Studio()
     theo = cast_actor(producer, "Theo")
-    _ = write(writer, spoken(theo, "The tide is turning.", 9))
+    _ = write(writer, Details { ..spoken(theo, "The tide is turning.", 9), scene: "Beach" })
     _ = write(writer, shouted(mara, "Mind the tide!", 4))
     _ = write(writer, shouted(theo, "Row!", 6))
 
@@ -17,6 +17,7 @@ test "the script can be searched, filtered, sorted and paged" {
     expect numbers(writer, Query { search: "TIDE theo" }) == [1]
     expect numbers(writer, Query { filter: "actor:{theo}" }) == [1, 3]
     expect numbers(writer, Query { filter: "is_shouted:true", sort: "-seconds" }) == [3, 2]
+    expect numbers(writer, Query { sort: "scene" }) == [2, 3, 1]
     expect numbers(writer, Query { sort: "actor", page: 2, page_size: 2 }) == [3]
   })
 }

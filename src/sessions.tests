@@ -65,10 +65,16 @@ test "sessions are filled and listed by their times, and leave the list once the
       == ["1 recorded, 2 to go", "0 lines to record", "1 line to record"]
     expect tab.is_visible("Recording now") and not tab.is_visible("Book a session")
 
+    expect tab.attribute(css(".live .meter:not(.loud) .done"), "style")?.contains("33%") == true
+    expect tab.attribute(css(".live .meter:not(.loud) .planned"), "style")?.contains("67%") == true
+
     wait(70s)
     expect tab.texts(css(".counts")) == ["0 lines to record", "3 lines to record"]
     tab.click("Past")
     expect tab.texts(css(".counts")) == ["1 line recorded"]
     expect tab.texts(css(".meter b")) == ["20s of 1m", "0s"]
+    tab.close()
+    wait(25h)
+    expect writer.open_tab("/sessions?period=past").texts(css(".who b")) == ["Theo", "Mara"]
   })
 }

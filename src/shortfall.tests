@@ -15,6 +15,7 @@ test "each line that won't fit has its reason, and booking what's advised makes 
     _ = book(producer, mara, 1h, 1)
 
     tab = producer.open_tab("/cast/{mara}")
+    expect tab.texts(css(".stats dd:first-of-type")) == ["0", "7", "2", "5"]
     no_shouting = "Not enough shouting left"
     expect tab.texts(css("td.reason")) == [
       no_shouting,

@@ -192,3 +192,14 @@ test "the morning after, the producer is offered only what could have been recor
     expect tab.is_visible("1 line recorded")
   })
 }
+
+test "a long list of other lines says how many more there are" with test_tabs {
+  play(() => {
+    Studio { producer, writer, mara } = Studio()
+    for _ in 0..32 { _ = write(writer, spoken(mara, "Hello.", 60)) }
+    tab = producer.open_tab("/sessions/{book(producer, mara, 0m, 1)}")
+    tab.click("Tick a line that isn't on this list")
+    expect tab.count(css(".others li")) == 30
+    expect tab.is_visible("These are the first 30 of 31. Search for the rest.")
+  })
+}
