@@ -17,13 +17,42 @@ The brief leaves these open. Each says what the app does for now.
 
 ### Planning
 4. Each outstanding line is in exactly one place: one of its actor's upcoming sessions, or the list of what won't fit.
-5. No session exceeds the actor's shouting limit. What has been shouted in it counts, even if those lines are then rewritten or cut.
+5. No list or tick takes a session over the actor's shouting limit. What has been shouted in it counts, even if those lines are then rewritten or cut.
 6. Shouting comes last in every session's list.
 7. No session is given more lines than it has time for, and no line is said not to fit while a session has room for it.
 8. An actor is never booked in two sessions at once.
 
 ### Who may see and do what
 9. A visitor sees nothing. Everyone is invited by a producer.
-10. An actor sees their own sessions and the list for each, and no other part of the script. They can change nothing but their password.
+10. An actor sees their own sessions and the list for each, with how its lines have changed, and no other part of the script. They can change nothing but their own account's name and password.
 11. A writer sees the whole script, the cast and every session. They add, rewrite and cut lines, but can't book a session, tick a line or change a shouting limit.
 12. A producer can do all that a writer can. Only a producer keeps the cast and its limits, books sessions, ticks lines off and invites people.
+
+## Other rules
+### Lines
+- Lines are numbered as they're entered, and are planned and read in that order, apart from shouting.
+- A line is cut and never deleted, and can be brought back with its recordings.
+- Changing a line back to a wording that was recorded makes it recorded again. Space around the wording is ignored.
+- A line takes 1 to 3,600 seconds, and is never split between sessions.
+- Pasting adds every row or none. It skips a row whose actor, scene, character and wording match any version of a line.
+
+### Sessions
+- A session is for one actor, and lasts 1 to 720 minutes. Different actors' sessions may overlap. Times are shown in the reader's time zone.
+- A session can't be booked or changed so that it's already over.
+- It keeps its list until its end, or until the producer finishes it. Its unticked lines then move on, and reopening it brings them back.
+- Its room is its length less the estimates of what's been ticked, whatever the clock says.
+- Once it has a tick, it can't be canceled and its start can't move.
+
+### Ticks
+- A line can't be ticked before its session starts. The producer can start a session early.
+- Any of the actor's lines can be ticked, on the list or not, and even past the session's length. The shouting limit still applies.
+- A line can be ticked after its session, against the limit as it is then, but not in a wording that was first written after the session ended.
+- A tick of an old wording is saved as that, and the producer is told. It uses the session's time and shouting, and the line stays outstanding.
+- One wording of a line is ticked in at most one session.
+- Unticking is for mistakes, so it gives the time and the shouting back.
+- A list points out a line that has changed since it was recorded, or since a day before the session's start.
+
+### The cast
+- No two actors share a name or an account. A writer or a producer can have a part too.
+- A shouting limit is 0 to 7,200 seconds.
+- An actor can be removed only if they have no lines, even cut ones, and no sessions.
