@@ -32,7 +32,7 @@ Of every change that the server can make (src/state.stet and ticks.stet):
 - No saved version of a line is lost or changed, and a session that has recordings isn't removed.
 - Only a producer changes the cast, the sessions or the ticks, and only a writer or a producer changes the script.
 
-A saved line or session can be read only for a writer, a producer, or the account of the actor whom it belongs to (src/access.stet).
+Apart from the store's own rules, code can read a saved line or session only for a writer, a producer, or the account of the actor whom it belongs to (src/access.stet).
 
 ## What's checked, or only tested
 The store checks on every change that an actor isn't in two sessions at once, that a session belongs to its actor, and that an actor who has lines or sessions stays in the cast.

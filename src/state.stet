@@ -1,5 +1,5 @@
 // What the server saves, and the rules that every change has to follow. The rows' types are in
-// saved/, and access.stet says who may see them.
+// src/saved/, and access.stet says who may see them.
 import server/members
 import server/private_rows { Private }
 import server/saved_state
