@@ -16,6 +16,7 @@ export mutation book(
 ) -> Text {
   access.permit(tx.role, :run_sessions)
   id = tx.new_id()
+  if db.sessions.has(id) { panic("a new id isn't in use") }
   save_new_time(edit db, user, tx.now, id, Session { actor_id, booking })
   id
 }
@@ -31,10 +32,7 @@ export mutation change(
   access.permit(tx.role, :run_sessions)
   var session = access.session(db, user, id)
   new_booking = booking.over(session.booking)
-  if new_booking.starts != session.booking.starts and not session.recordings.is_empty() {
-    fail calls.invalid("Lines have been recorded in this session, so its start can't move.")
-  }
-
+  if new_booking.starts != session.booking.starts { check_start_can_move(session) }
   session.booking = new_booking
   session.finished_at = none
   save_new_time(edit db, user, tx.now, id, session)
@@ -50,6 +48,7 @@ export mutation start_now(user: User, edit db: State, edit tx: Tx, id: Text, see
     fail calls.invalid("This session has already started.")
   }
 
+  check_start_can_move(session)  // It can have ticks if the clock has been set back.
   session.booking.starts = tx.now
   save_new_time(edit db, user, tx.now, id, session)
 }
@@ -77,6 +76,12 @@ export mutation cancel(user: User, edit db: State, edit tx: Tx, id: Text, seen: 
   }
 
   db.sessions.remove(id)
+}
+
+fn check_start_can_move(session: Session) {
+  if not session.recordings.is_empty() {
+    fail calls.invalid("Lines have been recorded in this session, so its start can't move.")
+  }
 }
 
 fn save_new_time(edit db: State, user: User, now: Moment, id: Str, session: Session) {

@@ -7,7 +7,7 @@ import server/store
 import ./roles { Role }
 import ./saved/actor { Actor, ActorIndexes, Name }
 import ./saved/line { Line }
-import ./saved/session { Session }
+import ./saved/session { Recording, Session }
 
 // A private row belongs to an actor, and its owner is their id in `actors`.
 pub type State {
@@ -98,6 +98,32 @@ pub State is saved_state.Stored {
 
     kept_recordings = tx.keeps_rule("a session that has recordings stays", only_empty_ones_go)
     proved require kept_recordings
+
+    kept_when_timed = tx.keeps_rule(
+      "a session keeps its recordings when its time changes",
+      all_edits(before.sessions, sessions, (was, now) => {
+        now.recordings == was.recordings
+          or (now.booking == was.booking and now.finished_at == was.finished_at)
+      }),
+    )
+    proved require kept_when_timed
+
+    kept_others = tx.keeps_rule(
+      "recordings are never altered, and are taken back one at a time",
+      all_edits(before.sessions, sessions, (was, now) => {
+        loses_one_at_most(was.recordings, now.recordings)
+      }),
+    )
+    proved require kept_others
+
+    kept_start = tx.keeps_rule(
+      "a session that has recordings keeps its actor and its start",
+      all_edits(before.sessions, sessions, (was, now) => {
+        was.recordings.is_empty()
+          or (now.actor_id == was.actor_id and now.booking.starts == was.booking.starts)
+      }),
+    )
+    proved require kept_start
   }
 
   // These hold of all the rows, and a new release also tests them on those that it starts with.
@@ -141,6 +167,22 @@ pub spec fn is_owned_by_its_actor(row: Private<Line>) -> Bool {
 
 fn keeps_history(was: Line, now: Line) -> Bool {
   (now.earlier == was.earlier and now.current == was.current) or now.earlier == was.revisions()
+}
+
+// Either `now` begins with all of `was`, or it's `was` with one left out.
+fn loses_one_at_most(was: [Recording], now: [Recording]) -> Bool {
+  same = was.common_prefix(now).size
+  same == was.size or now[same..] == was[same + 1..]
+}
+
+type Sessions = store.Table<Text, Private<Session>, store.InMemory, ByActor>
+
+// Tests each session that was edited, and none that was added or removed.
+fn all_edits(before: Sessions, after: Sessions, holds: fn(Session, Session) -> Bool) -> Bool {
+  after.all_changes(before, (_, old_row, new_row) => {
+    (some(was), some(now)) = (old_row, new_row) else return true
+    holds(inside(was), inside(now))
+  })
 }
 
 pub fn State.has_work_for(self, actor_id: Str) -> Bool {

@@ -9,7 +9,7 @@ fn sample_state() -> State {
   sample.actors.insert("mara", actor_called("Mara", 30))
   sample.lines.insert(1, Private("mara", line_for("mara", "Run!")))
   sample.sessions.insert("first", Private("mara", session_after(0m)))
-  sample.sessions.insert("loud", with_shouts([20, 20]))  // from before the limit was lowered
+  sample.sessions.insert("loud", with_shouts([20, 15, 5]))  // from before the limit was lowered
   sample
 }
 
@@ -99,7 +99,7 @@ test "an actor is never in two sessions at once" {
 
 test "no tick takes a session over the shouting limit" {
   expect broken_rule(:producer, db => db.sessions.put("loud", with_shouts([20, 15]))) is none
-  expect broken_rule(:producer, db => db.sessions.put("loud", with_shouts([20, 20, 1])))
+  expect broken_rule(:producer, db => db.sessions.put("loud", with_shouts([20, 15, 5, 1])))
     == "no tick takes a session over the shouting limit"
   expect broken_rule(:producer, db => db.sessions.put("first", with_shouts([31])))
     == "no tick takes a session over the shouting limit"
@@ -108,6 +108,45 @@ test "no tick takes a session over the shouting limit" {
 test "a session that has recordings stays" {
   expect broken_rule(:producer, db => db.sessions.remove("loud"))
     == "a session that has recordings stays"
+}
+
+// Edits the session that has three recordings, as a producer.
+fn rule_against(make_edit: fn(edit Session)) -> Text? {
+  var session = copy inside(with_shouts([20, 15, 5]))
+  make_edit(edit session)
+  broken_rule(:producer, db => db.sessions.put("loud", Private(session.actor_id, session)))
+}
+
+test "a session keeps its recordings when its time changes" {
+  expect rule_against(it => { it.finished_at = it.booking.starts + 1m }) is none
+  expect rule_against(it => { it.booking.minutes = 90 }) is none
+
+  rule = "a session keeps its recordings when its time changes"
+  expect rule_against(it => {
+    it.finished_at = it.booking.starts + 1m
+    it.recordings.clear()
+  }) == rule
+
+  expect rule_against(it => {
+    it.booking.minutes = 90
+    it.recordings.truncate(2)
+  }) == rule
+}
+
+test "recordings are never altered, and are taken back one at a time" {
+  expect rule_against(it => { _ = it.recordings.remove(each(0..3)) }) is none
+
+  rule = "recordings are never altered, and are taken back one at a time"
+  expect rule_against(it => it.recordings.clear()) == rule
+  expect rule_against(it => { it.recordings[each(0..3)].details.seconds = 1 }) == rule
+}
+
+test "a session that has recordings keeps its actor and its start" {
+  rule = "a session that has recordings keeps its actor and its start"
+  expect rule_against(it => { it.booking.starts = it.booking.starts + 1m }) == rule
+  expect rule_against(it => { it.actor_id = "theo" }) == rule
+  expect broken_rule(:producer, db => db.sessions.put("first", Private("mara", session_after(1m))))
+    is none
 }
 
 test "an actor who has lines or sessions stays in the cast" {

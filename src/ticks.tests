@@ -1,6 +1,6 @@
 import calls { Edit }
 import test_tabs { css }
-import server/scenarios { wait }
+import server/scenarios { move_clock, wait }
 import ./bookings
 import ./helpers { Studio, book, cast_actor, revise, shouted, spoken, tick, write }
 import ./main { play }
@@ -93,6 +93,19 @@ test "a session that has recordings can't be moved or canceled" {
       and e.message.ends_with("so its start can't move.")
     expect producer.send(Server.bookings.cancel(today, Seen.of(booking))) fails e
       and e.message.ends_with("so it can't be canceled.")
+  })
+}
+
+test "a session that has recordings can't be started again after the clock is set back" {
+  play(() => {
+    Studio { producer, writer, mara } = Studio()
+    today = book(producer, mara, 0m, 30)
+    _ = tick(producer, today, write(writer, spoken(mara, "Hello.", 5)))
+    move_clock(-10m)
+    summary = producer.send(Server.run_sheet.of_session(today)).summary
+    expect summary.phase is :upcoming
+    expect producer.send(Server.bookings.start_now(today, Seen.of(summary.booking))) fails e
+      and e.message.ends_with("so its start can't move.")
   })
 }
 
