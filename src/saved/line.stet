@@ -25,6 +25,9 @@ pub data Details {
 pub data Reading { actor_id: Text, wording: Text, is_shouted: Bool }
 
 pub fn Details.reading(self) -> Reading {
+  claim result.actor_id == @actor_id and result.wording == @wording
+  claim result.is_shouted == @is_shouted
+
   Reading { actor_id: @actor_id, wording: @wording, is_shouted: @is_shouted }
 }
 
