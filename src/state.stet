@@ -161,6 +161,16 @@ pub State is saved_state.Stored {
   }
 }
 
+// For claims, which may look inside any row.
+pub spec fn State.saved_line(self, number: Int) -> Line? { inside(try @lines.row(number)) }
+
+pub spec fn State.saved_session(self, id: Str) -> Session? { inside(try @sessions.row(id)) }
+
+pub spec fn changes_only_session(before: State, after: State, id: Str) -> Bool {
+  identical(after, State { ..before, sessions: after.sessions })
+    and after.sessions.differs_only_at(before.sessions, id)
+}
+
 pub spec fn is_owned_by_its_actor(row: Private<Line>) -> Bool {
   inside(row).actor_id() == row.owner
 }

@@ -22,6 +22,18 @@ export mutation tick(
   number: Int,
   heard: Seen<Reading>,
 ) -> Outcome {
+  claim state.changes_only_session(old db, db, session_id)
+  claim if succeeds {
+    (old db).saved_session(session_id) is some(was)
+      and db.saved_session(session_id) is some(now)
+      and is_tick(was, now, number, heard.value)
+  }
+
+  claim if succeeds {
+    db.saved_line(number) is some(saved)
+      and (result is :recorded) == (heard.value == saved.current.details.reading())
+  }
+
   access.permit(tx.role, :run_sessions)
   var session = access.session(db, user, session_id)
   line = access.line(db, user, number)
@@ -48,6 +60,13 @@ export mutation untick(
   number: Int,
   reading: Reading,
 ) {
+  claim state.changes_only_session(old db, db, session_id)
+  claim if succeeds {
+    (old db).saved_session(session_id) is some(was)
+      and db.saved_session(session_id) is some(now)
+      and is_untick(was, now, number, reading)
+  }
+
   access.permit(tx.role, :run_sessions)
   var session = access.session(db, user, session_id)
   position = session.recordings.find_where(it => it.is_of(number, reading)) else return
@@ -58,6 +77,7 @@ export mutation untick(
 // Does nothing if the line is ticked already, as when two producers tick it at once.
 fn record(edit session: Session, actor: Profile, number: Int, line: Line, heard: Reading) {
   claim if succeeds { session.has_recorded(number, heard) }
+  claim if succeeds { is_tick(old session, session, number, heard) }
   claim session.shouted_seconds() <= max(old session.shouted_seconds(), actor.shouting_limit)
 
   // A tick covers nothing but what was heard, so one from an old screen never covers a rewrite.
@@ -95,4 +115,23 @@ fn recording_of(session: Session, number: Int, line: Line, heard: Reading) -> Re
   }
 
   Recording { number, details: latest.details }
+}
+
+// ## What the claims mean
+
+// A recording of what was heard has been added, unless there was one. Nothing else has changed.
+spec fn is_tick(was: Session, now: Session, number: Int, heard: Reading) -> Bool {
+  if was.has_recorded(number, heard) { return now == was }
+  now == Session { ..was, recordings: now.recordings }
+    and now.recordings.last() is some(added)
+    and added.is_of(number, heard)
+    and now.recordings == was.recordings + [added]
+}
+
+// A recording of that very reading has gone, if there was one. Nothing else has changed.
+spec fn is_untick(was: Session, now: Session, number: Int, reading: Reading) -> Bool {
+  if not was.has_recorded(number, reading) { return now == was }
+  now == Session { ..was, recordings: now.recordings } and any i, gone in was.recordings {
+    gone.is_of(number, reading) and now.recordings == was.recordings[..i] + was.recordings[i + 1..]
+  }
 }

@@ -3,6 +3,7 @@ import test_tabs { css }
 import server/scenarios { move_clock, wait }
 import ./bookings
 import ./helpers { Studio, book, cast_actor, revise, shouted, spoken, tick, write }
+import ./history
 import ./main { play }
 import ./run_sheet
 import ./saved/session { Booking }
@@ -21,6 +22,27 @@ test "a tick of an old wording is outdated, and still uses up shouting" {
 
     producer.send(Server.ticks.untick(today, number, first.reading()))
     expect tick(producer, today, number) is :recorded
+  })
+}
+
+test "unticking takes back just the version that it names" {
+  play(() => {
+    Studio { producer, writer, mara } = Studio()
+    (first, second) =
+      (spoken(mara, "Run.", 5), each(spoken(mara, "Hide.", 5), shouted(mara, "Run.", 5)))
+    (number, today) = (write(writer, first), book(producer, mara, 0m, 30))
+    _ = tick(producer, today, number)
+    revise(writer, number, second)
+    _ = tick(producer, today, number)
+
+    // The second call finds nothing to take back, and mustn't settle for the other version.
+    for _ in 0..2 {
+      producer.send(Server.ticks.untick(today, number, second.reading()))
+    }
+
+    expect writer.send(Server.history.of_line(number)).status is :retake
+    sheet = producer.send(Server.run_sheet.of_session(today))
+    expect sheet.superseded.map(row => row.details) == [first]
   })
 }
 
