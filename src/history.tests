@@ -1,7 +1,7 @@
 import calls { Seen }
 import test_tabs { css }
 import server/scenarios { wait }
-import ./helpers { Studio, book, cast_actor, revise, shouted, spoken, tick, write }
+import ./helpers { Studio, book, cast_actor, cut, revise, shouted, spoken, tick, write }
 import ./main { play }
 import ./script
 
@@ -69,6 +69,17 @@ test "a line is cut and brought back, but not from a screen that's behind" with 
     expect tab.is_visible("Cut") and writer.send(Server.history.of_line(number)).status is :cut
     tab.click("Bring it back")
     expect writer.send(Server.history.of_line(number)).status is :to_record
+  })
+}
+
+test "a cut line stays cut when it's rewritten" {
+  play(() => {
+    Studio { writer, mara, .. } = Studio()
+    number = write(writer, spoken(mara, "Hello.", 10))
+    cut(writer, number)
+    revise(writer, number, spoken(mara, "Goodbye.", 10))
+    line = writer.send(Server.history.of_line(number))
+    expect line.status is :cut and line.details.wording == "Goodbye."
   })
 }
 

@@ -25,10 +25,12 @@ export mutation add(user: User, edit db: State, edit tx: Tx, cells: Text) -> Cou
   rows = read_rows(db, cells)
   new_rows = only_new(db, user, rows)
   for details in new_rows {
-    // The prover needs this to see that each line that's added belongs to its actor.
+    // Each line is as it was, or else it's new and belongs to its actor.
     invariant every number: Int {
-      if db.lines.row(number) is some(row) {
-        (old db).lines.row(number) == row or state.is_owned_by_its_actor(row)
+      if (old db).lines.row(number) is some(was) {
+        db.lines.row(number) == was
+      } else if db.lines.row(number) is some(row) {
+        state.is_owned_by_its_actor(row)
       }
     }
 

@@ -15,6 +15,15 @@ export mutation add(edit db: State, edit tx: Tx, details: Details) -> Int {
 
 // Lines are never removed, so their count gives a number that hasn't been used.
 pub fn append(edit db: State, tx: Tx, details: Details) -> Int {
+  claim succeeds == (old db).actors.has(details.actor_id)
+  claim if succeeds {
+    (old db).saved_line(result) is none
+      and state.changes_only_line(old db, db, result)
+      and db.saved_line(result) == Line {
+        current: Revision { details: trimmed(details), author_id: tx.user_id, at: tx.now },
+      }
+  }
+
   check_actor(db, details.actor_id)
   number = db.lines.size() + 1
   first = Revision { details: trimmed(details), author_id: tx.user_id, at: tx.now }
@@ -29,6 +38,19 @@ export mutation revise(
   number: Int,
   change: Edit<Details>,
 ) -> Details {
+  // The new version is dated now, which is what keeps it out of a session that has ended.
+  claim state.changes_only_line(old db, db, number)
+  claim if succeeds {
+    (old db).saved_line(number) is some(was)
+      and db.saved_line(number) is some(now)
+      and now.is_cut == was.is_cut
+      and if result == was.current.details {
+        now == was
+      } else {
+        now.current == Revision { details: result, author_id: tx.user_id, at: tx.now }
+      }
+  }
+
   access.permit(tx.role, :write_script)
   var line = access.line(db, user, number)
   details = trimmed(change.over(line.current.details))
@@ -49,6 +71,13 @@ export mutation set_cut(
   seen: Seen<Details>,
   is_cut: Bool,
 ) {
+  claim state.changes_only_line(old db, db, number)
+  claim if succeeds {
+    (old db).saved_line(number) is some(was)
+      and was.current.details == seen.value
+      and db.saved_line(number) == Line { ..was, is_cut }
+  }
+
   access.permit(tx.role, :write_script)
   var line = access.line(db, user, number)
   seen.check_unchanged(line.current.details)
@@ -65,6 +94,9 @@ fn check_actor(db: State, actor_id: Str) {
 
 // Otherwise a stray space would count as a rewrite, and send a line back to the booth.
 fn trimmed(details: Details) -> Details {
+  claim (result.actor_id, result.seconds, result.is_shouted)
+    == (details.actor_id, details.seconds, details.is_shouted)
+
   Details {
     ..details,
     wording: Wording.of(unicode.trim(details.wording)) else details.wording,

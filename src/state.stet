@@ -74,6 +74,14 @@ pub State is saved_state.Stored {
     kept_history = tx.keeps_rule("a line's history is never lost or changed", only_added_to)
     proved require kept_history
 
+    cut_alone = lines.all_changes(before.lines, (_, old_row, new_row) => {
+      (some(was), some(now)) = (old_row, new_row) else return true
+      inside(now).is_cut == inside(was).is_cut or inside(now).earlier == inside(was).earlier
+    })
+
+    kept_cuts = tx.keeps_rule("a rewrite never cuts a line or brings one back", cut_alone)
+    proved require kept_cuts
+
     kept_bookings = tx.keeps_rule(
       "only a producer books a session or ticks a line",
       sessions.all_changes(before.sessions, (_, _, _) => is_producer),
@@ -169,6 +177,11 @@ pub spec fn State.saved_session(self, id: Str) -> Session? { inside(try @session
 pub spec fn changes_only_session(before: State, after: State, id: Str) -> Bool {
   identical(after, State { ..before, sessions: after.sessions })
     and after.sessions.differs_only_at(before.sessions, id)
+}
+
+pub spec fn changes_only_line(before: State, after: State, number: Int) -> Bool {
+  identical(after, State { ..before, lines: after.lines })
+    and after.lines.differs_only_at(before.lines, number)
 }
 
 pub spec fn is_owned_by_its_actor(row: Private<Line>) -> Bool {

@@ -8,6 +8,7 @@ fn sample_state() -> State {
   var sample = State {}
   sample.actors.insert("mara", actor_called("Mara", 30))
   sample.lines.insert(1, Private("mara", line_for("mara", "Run!")))
+  sample.lines.insert(3, Private("mara", Line { ..line_for("mara", "Run!"), is_cut: true }))
   sample.sessions.insert("first", Private("mara", session_after(0m)))
   sample.sessions.insert("loud", with_shouts([20, 15, 5]))  // from before the limit was lowered
   sample
@@ -77,6 +78,19 @@ test "a line's history is never lost or changed" {
   rule = "a line's history is never lost or changed"
   expect broken_rule(:writer, db => db.lines.put(1, Private("mara", rewrite))) == rule
   expect broken_rule(:producer, db => db.lines.remove(1)) == rule
+}
+
+test "a rewrite never cuts a line or brings one back" {
+  first = line_for("mara", "Run!")
+  expect broken_rule(:writer, db => db.lines.put(1, Private("mara", Line {
+    ..first,
+    is_cut: true,
+  }))) is none
+
+  (number, is_cut) = each((1, true), (3, false))
+  revised = Line { ..line_for("mara", "Hide!"), earlier: [first.current], is_cut }
+  expect broken_rule(:writer, db => db.lines.put(number, Private("mara", revised)))
+    == "a rewrite never cuts a line or brings one back"
 }
 
 test "only a producer books a session or ticks a line" {

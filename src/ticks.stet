@@ -27,6 +27,8 @@ export mutation tick(
     (old db).saved_session(session_id) is some(was)
       and db.saved_session(session_id) is some(now)
       and is_tick(was, now, number, heard.value)
+      and db.actors.row(was.actor_id) is some(actor)
+      and now.shouted_seconds() <= max(was.shouted_seconds(), actor.profile.shouting_limit)
   }
 
   claim if succeeds {
