@@ -106,7 +106,7 @@ pub spec fn suits(list: [Cue], session: Session, limit: Int) -> Bool {
 }
 
 // Any of `others` would take the session over its time or over the limit.
-spec fn is_full(list: [Cue], session: Session, limit: Int, others: [Cue]) -> Bool {
+pub spec fn is_full(list: [Cue], session: Session, limit: Int, others: [Cue]) -> Bool {
   every cue in others {
     session.recorded_seconds() + seconds_in(list) + cue.details.seconds
         > session.booking.minutes * 60

@@ -6,18 +6,22 @@ import ./saved/session { Session }
 
 // Returns each line's status, by its number.
 pub fn statuses(lines: Map<Int, Line>, sessions: [Session]) -> Map<Int, Status> {
-  claim every number, line in lines {
-    result.get(number) is some(status)
-      and (status is :recorded) == (not line.is_cut and was_recorded(number, line, sessions))
-      and (status is :cut) == line.is_cut
-  }
+  claim are_true(result, lines, sessions)
 
   recordings = sessions.flat_map(session => session.recordings)
   heard = Set.of(recordings.map(it => (it.number, it.details.reading())))
   tried = Set.of(recordings.map(it => it.number))
   var found = Map<Int, Status>()
   for number, line in lines {
+    invariant every other, _ in found { lines.has(other) }
+    invariant every other, done in lines {
+      _rest.has(other)
+        or (found.get(other) is some(status) and is_true(status, other, done, sessions))
+    }
+
     is_heard = heard.has((number, line.current.details.reading()))
+    prove is_heard == was_recorded(number, line, sessions)
+    prove tried.has(number) == was_tried(number, sessions)
     found[number] = status_for(line.is_cut, is_heard, is_tried: tried.has(number))
   }
 
@@ -29,6 +33,28 @@ table status_for(is_cut: Bool, is_heard: Bool, is_tried: Bool) -> Status {
   false | true  | _     => :recorded
   false | false | true  => :retake
   false | false | false => :to_record
+}
+
+// ## What the claims mean
+
+// Each line has the right status, and there are no others.
+pub spec fn are_true(found: Map<Int, Status>, lines: Map<Int, Line>, sessions: [Session]) -> Bool {
+  has_no_others = every number, _ in found { lines.has(number) }
+  has_no_others and every number, line in lines {
+    found.get(number) is some(status) and is_true(status, number, line, sessions)
+  }
+}
+
+spec fn is_true(status: Status, number: Int, line: Line, sessions: [Session]) -> Bool {
+  if line.is_cut { return status is :cut }
+  if was_recorded(number, line, sessions) { return status is :recorded }
+  if was_tried(number, sessions) { status is :retake } else { status is :to_record }
+}
+
+spec fn was_tried(number: Int, sessions: [Session]) -> Bool {
+  any session in sessions {
+    any recording in session.recordings { recording.number == number }
+  }
 }
 
 // Some session has a recording of this line's current words, by its actor, delivered as it's

@@ -3,7 +3,7 @@
 import server/backend { User }
 import ../share/status { Status }
 import ./access
-import ./planner { Cue, Plan, copies, suits }
+import ./planner { Cue, Plan, copies, is_full, suits }
 import ./progress { was_recorded }
 import ./saved/actor { Profile }
 import ./saved/line { Line }
@@ -13,14 +13,40 @@ import ./state { State }
 // A session, and the lines that are still to be read in it.
 pub data Slot { id: Text, session: Session, planned: List<Cue> }
 
-// `slots` has all of the actor's sessions, earliest first.
-pub data Schedule {
-  profile: Profile,
-  lines: Map<Int, Line>,
-  statuses: Map<Int, Status>,
-  slots: List<Slot>,
-  left_over: List<Cue>,
+// `slots` has all of the actor's sessions, earliest first. No other module can make or change a
+// Schedule, and every one that a screen is given keeps these claims.
+pub type Schedule {
+  pub readonly now: Moment,
+  pub readonly profile: Profile,
+  pub readonly lines: Map<Int, Line>,
+  pub readonly statuses: Map<Int, Status>,
+  pub readonly slots: List<Slot>,
+  pub readonly left_over: List<Cue>,
 }
+  claim progress.are_true(@statuses, @lines, sessions_in(@slots))
+
+  // A line that's outstanding is in exactly one place, as it reads now. No other line is in any.
+  claim every cue: Cue {
+    is_outstanding = @lines.get(cue.number) is some(line)
+      and line.current.details == cue.details
+      and not line.is_cut
+      and not was_recorded(cue.number, line, sessions_in(@slots))
+    places = @slots.sum(slot => copies(slot.planned, cue)) + copies(@left_over, cue)
+    places == if is_outstanding { 1 } else { 0 }
+  }
+
+  claim every slot in @slots { suits(slot.planned, slot.session, @profile.shouting_limit) }
+
+  // A session that's over gets no lines, and any other has no room for those that are left over.
+  claim every slot in @slots {
+    if slot.session.ends() <= @now {
+      slot.planned.is_empty()
+    } else {
+      is_full(slot.planned, slot.session, @profile.shouting_limit, @left_over)
+    }
+  }
+
+pub spec fn sessions_in(slots: [Slot]) -> [Session] { slots.map(slot => slot.session) }
 
 pub fn load(db: State, user: User, now: Moment, actor_id: Str) -> Schedule {
   profile = access.actor(db, user, actor_id).profile
@@ -40,18 +66,8 @@ pub fn Schedule.new(
   booked: [(Text, Session)],
   now: Moment,
 ) -> Schedule {
-  // A line that's outstanding is in exactly one place, as it reads now. No other line is in any.
-  claim every cue: Cue {
-    is_outstanding = result.lines.get(cue.number) is some(line)
-      and line.current.details == cue.details
-      and not line.is_cut
-      and not was_recorded(cue.number, line, booked.map(((_, session)) => session))
-    places = result.slots.sum(slot => copies(slot.planned, cue)) + copies(result.left_over, cue)
-    places == if is_outstanding { 1 } else { 0 }
-  }
-
-  claim identical(result.lines, old lines)
-  claim every slot in result.slots { suits(slot.planned, slot.session, profile.shouting_limit) }
+  claim result.now == now and result.profile == profile and identical(result.lines, old lines)
+  claim result.slots.map(slot => (slot.id, slot.session)) == booked
 
   sessions = booked.map(((_, session)) => session)
   statuses = progress.statuses(lines, sessions)
@@ -63,7 +79,7 @@ pub fn Schedule.new(
     planned: lists[i],
   })
 
-  Schedule { profile, lines, statuses, slots, left_over }
+  Schedule { now, profile, lines, statuses, slots, left_over }
 }
 
 pub fn Schedule.status(self, number: Int) -> Status {
