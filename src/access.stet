@@ -31,13 +31,17 @@ fn may_see_work_of(db: State, user: User, actor_id: Str) -> Bool {
     or db.actors.get(actor_id)?.account_id == user.id
 }
 
+// The same in the notes' words, for claims: a writer, a producer or that actor's own account.
+pub spec fn is_trusted_with(db: State, user: User, actor_id: Str) -> Bool {
+  user.role >= Role.writer.rank()
+    or (db.actors.row(actor_id) is some(owner) and owner.account_id == user.id)
+}
+
 // This is the only way into a line or a session. It returns none if the user may not see the row.
 pub fn open<T>(db: State, user: User, stored: Private<T>) -> read T? {
   from stored
 
-  claim (result is not none)
-    == (user.role >= Role.writer.rank()
-      or (db.actors.row(stored.owner) is some(owner) and owner.account_id == user.id))
+  claim (result is not none) == is_trusted_with(db, user, stored.owner)
 
   if not may_see_work_of(db, user, stored.owner) { return none }
   stored.read(private_rows.read_as(stored.owner))
@@ -62,8 +66,18 @@ pub fn actor(db: State, user: User, id: Str) -> Actor {
 // An actor's lines by number, in that order. Their own plan is made from these, but an export may
 // only send them the ones that are on a session's list.
 pub fn lines_of(db: State, user: User, actor_id: Str) -> Map<Int, Line> {
+  claim every number: Int {
+    is_shown = is_trusted_with(db, user, actor_id)
+    result.get(number) == if is_shown { db.line_of(actor_id, number) } else { none }
+  }
+
   var lines = Map<Int, Line>()
   for row in db.lines.all_with_key(it => it.actor, actor_id) {
+    invariant every number: Int {
+      is_read = is_trusted_with(db, user, actor_id) and not _rest.rows_left().has(number)
+      lines.get(number) == if is_read { db.line_of(actor_id, number) } else { none }
+    }
+
     if open(db, user, row.value()) is some(line) { lines[row.key()] = line }
   }
 
@@ -80,8 +94,18 @@ pub fn line(db: State, user: User, number: Int) -> Line {
 
 // An actor's sessions by id, in no useful order.
 pub fn sessions_of(db: State, user: User, actor_id: Str) -> Map<Text, Session> {
+  claim every id: Text {
+    is_shown = is_trusted_with(db, user, actor_id)
+    result.get(id) == if is_shown { db.session_of(actor_id, id) } else { none }
+  }
+
   var sessions = Map<Text, Session>()
   for row in db.sessions.all_with_key(it => it.actor, actor_id) {
+    invariant every id: Text {
+      is_read = is_trusted_with(db, user, actor_id) and not _rest.rows_left().has(id)
+      sessions.get(id) == if is_read { db.session_of(actor_id, id) } else { none }
+    }
+
     if open(db, user, row.value()) is some(session) { sessions[row.key()] = session }
   }
 

@@ -48,7 +48,36 @@ pub type Schedule {
 
 pub spec fn sessions_in(slots: [Slot]) -> [Session] { slots.map(slot => slot.session) }
 
+// It has the actor's saved limit, all of their lines and sessions, and nobody else's.
+pub spec fn Schedule.is_of(self, db: State, actor_id: Str) -> Bool {
+  has_lines = every number: Int { @lines.get(number) == db.line_of(actor_id, number) }
+  has_no_others = every slot in @slots { db.session_of(actor_id, slot.id) == slot.session }
+  has_each_session = every id: Text {
+    if db.session_of(actor_id, id) is not none {
+      any slot in @slots { slot.id == id }
+    }
+  }
+
+  has_none_twice = every i in 0..@slots.size {
+    every j in 0..i { @slots[i].id != @slots[j].id }
+  }
+
+  is_in_order = every i in 1..@slots.size {
+    @slots[i - 1].session.booking.starts <= @slots[i].session.booking.starts
+  }
+
+  db.actors.row(actor_id)?.profile == @profile
+    and has_lines
+    and has_no_others
+    and has_each_session
+    and has_none_twice
+    and is_in_order
+}
+
 pub fn load(db: State, user: User, now: Moment, actor_id: Str) -> Schedule {
+  claim succeeds == (db.actors.has(actor_id) and access.is_trusted_with(db, user, actor_id))
+  claim if succeeds { result.now == now and result.is_of(db, actor_id) }
+
   profile = access.actor(db, user, actor_id).profile
   sessions = access.sessions_of(db, user, actor_id).map((id, session) => (id, session))
   in_order = sessions.sorted_by(((_, session)) => session.booking.starts)

@@ -174,6 +174,14 @@ pub spec fn State.saved_line(self, number: Int) -> Line? { inside(try @lines.row
 
 pub spec fn State.saved_session(self, id: Str) -> Session? { inside(try @sessions.row(id)) }
 
+pub spec fn State.line_of(self, actor_id: Str, number: Int) -> Line? {
+  if @lines.row(number)?.owner == actor_id { @saved_line(number) } else { none }
+}
+
+pub spec fn State.session_of(self, actor_id: Str, id: Str) -> Session? {
+  if @sessions.row(id)?.owner == actor_id { @saved_session(id) } else { none }
+}
+
 pub spec fn changes_only_session(before: State, after: State, id: Str) -> Bool {
   identical(after, State { ..before, sessions: after.sessions })
     and after.sessions.differs_only_at(before.sessions, id)
