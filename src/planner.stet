@@ -91,7 +91,7 @@ pub spec fn copies(list: [Cue], cue: Cue) -> Int { list.count(other => other == 
 
 spec fn seconds_in(list: [Cue]) -> Int { list.sum(cue => cue.details.seconds) }
 
-spec fn shouting_in(list: [Cue]) -> Int {
+pub spec fn shouting_in(list: [Cue]) -> Int {
   list.sum(cue => if cue.details.is_shouted { cue.details.seconds } else { 0 })
 }
 

@@ -1,11 +1,13 @@
 // The list for one session, which the actor reads from and the producer ticks.
+part run_sheet_claims
+
 import text_search
 import server/backend { Now, User }
 import ./access
-import ./planner { Cue }
+import ./planner { Cue, copies, shouting_in }
 import ./saved/line { Details, Line, Reading }
 import ./saved/session { Recording, Session }
-import ./schedule { Schedule }
+import ./schedule { Schedule, Slot }
 import ./sessions { Summary }
 import ./state { State }
 
@@ -33,13 +35,38 @@ pub data RunSheet {
 }
 
 export query of_session(user: User, now: Now, db: State, id: Text) -> RunSheet {
+  claim if succeeds { is_sheet_for(result, db, user, now, id) }
+  claim if db.sessions.row(id) is some(row) and db.saved_session(id)?.actor_id == row.owner {
+    succeeds == (db.actors.has(row.owner) and access.is_trusted_with(db, user, row.owner))
+  }
+
+  // An actor who reads all that's left on the list isn't taken over their limit.
+  claim if succeeds {
+    to_shout = shouting_to_read(result.spoken + result.shouted)
+    db.saved_session(id) is some(session)
+      and db.actors.row(session.actor_id) is some(actor)
+      and (to_shout == 0 or session.shouted_seconds() + to_shout <= actor.profile.shouting_limit)
+  }
+
   work = schedule.load(db, user, now, access.session(db, user, id).actor_id)
-  slot = work.slot(id)
+  sheet_of(work, work.slot(id))
+}
+
+fn sheet_of(work: Schedule, slot: Slot) -> RunSheet {
+  proved require work.slots.has(slot)
+  claim result.shows(work, slot)
+  claim shouting_to_read(result.spoken + result.shouted) == shouting_in(slot.planned)
+
+  prove every cue in slot.planned { work.lines.get(cue.number)?.current.details == cue.details }
   last_heard = last_heard(work)
   var lines =
     slot.planned.map(cue => to_read(work.line(cue.number), cue.number, slot.session, last_heard))
   var superseded = List<Superseded>()
-  for Recording { number, details } in slot.session.recordings {
+  for at, Recording { number, details } in slot.session.recordings {
+    invariant has_plan(lines, slot.planned) and sends_what_it_shows(lines, superseded)
+    invariant shouting_to_read(lines) == shouting_in(slot.planned)
+    invariant has_recordings(lines, superseded, slot.session.recordings[..at], work.lines)
+
     reading = details.reading()
     match fate_of(reading, work.lines.get(number)) {
       some(fate) => superseded.push(Superseded { number, details, reading, fate })
@@ -47,11 +74,20 @@ export query of_session(user: User, now: Now, db: State, id: Text) -> RunSheet {
     }
   }
 
+  spec unsorted = lines
   lines.sort_by(line => line.number)
+  spoken = lines.filter(line => not line.details.is_shouted)
+  shouted = lines.filter(line => line.details.is_shouted)
+  prove is_permutation(spoken + shouted, unsorted)
+  prove every cue: Cue {
+    to_read_in(spoken + shouted, cue) == to_read_in(unsorted, cue)
+  }
+
+  prove every it: Recording { ticked_in(spoken + shouted, it) == ticked_in(unsorted, it) }
   RunSheet {
-    summary: sessions.summarize(slot, work.profile, now),
-    spoken: lines.filter(line => not line.details.is_shouted),
-    shouted: lines.filter(line => line.details.is_shouted),
+    summary: sessions.summarize(slot, work.profile, work.now),
+    spoken,
+    shouted,
     superseded,
   }
 }
@@ -87,6 +123,10 @@ fn matches(cue: Cue, search: Str) -> Bool {
 
 // `line` is none if it's now another actor's.
 fn fate_of(recorded: Reading, line: Line?) -> Fate? {
+  claim (result is none) == still_reads_as(line, recorded)
+  claim (result == :recast) == (line is none)
+  claim (result == :cut) == (line?.is_cut == true)
+
   found = line else return :recast
   if found.is_cut { return :cut }
   if found.current.details.reading() != recorded { :rewritten } else { none }

@@ -64,6 +64,22 @@ test "a recording that's rewritten, recast or cut stays on its session, and its 
   })
 }
 
+test "a line that was recorded spoken and is now shouted isn't ticked, and nor is the reverse" {
+  play(() => {
+    Studio { producer, writer, mara } = Studio()
+    (quiet, loud) = (spoken(mara, "Run.", 10), shouted(mara, "Run.", 10))
+    (recorded, wanted) = if each(true, false) { (quiet, loud) } else { (loud, quiet) }
+    today = book(producer, mara, 0m, 5)
+    _ = tick(producer, today, write(writer, recorded))
+    revise(writer, 1, wanted)
+
+    sheet = writer.send(Server.run_sheet.of_session(today))
+    expect (sheet.spoken + sheet.shouted).map(line => (line.details, line.is_ticked))
+      == [(wanted, false)]
+    expect sheet.superseded.map(row => (row.details, row.fate)) == [(recorded, :rewritten)]
+  })
+}
+
 test "a change is pointed out from a day before the session, but not another actor's words" {
   play(() => {
     Studio { producer, writer, mara } = Studio()
