@@ -132,6 +132,11 @@ pub State is saved_state.Stored {
       }),
     )
     proved require kept_start
+
+    // No mutation relies on the guards in `invariants` to keep the rows valid.
+    if not tx.skips_proof {
+      proved require if before.is_valid() { after.is_valid() }
+    }
   }
 
   // These hold of all the rows, and a new release also tests them on those that it starts with.
@@ -168,6 +173,37 @@ pub State is saved_state.Stored {
     checks.guard_rule("an actor is never in two sessions at once", no_clashes)
   }
 }
+
+// Each line and session belongs to someone in the cast, who is never in two sessions at once.
+spec fn State.is_valid(self) -> Bool {
+  @lines_have_owners() and @sessions_have_owners() and @sessions_are_apart()
+}
+
+spec fn State.lines_have_owners(self) -> Bool {
+  every number: Int {
+    if @lines.row(number) is some(row) { is_owned_by_its_actor(row) and @actors.has(row.owner) }
+  }
+}
+
+spec fn State.sessions_have_owners(self) -> Bool {
+  every id: Text {
+    if @sessions.row(id) is some(row) {
+      row.owner == inside(row).actor_id and @actors.has(row.owner)
+    }
+  }
+}
+
+spec fn State.sessions_are_apart(self) -> Bool {
+  every id: Text, other_id: Text {
+    if id != other_id
+        and @saved_session(id) is some(one)
+        and @saved_session(other_id) is some(other) {
+      one.actor_id != other.actor_id or not one.overlaps(other)
+    }
+  }
+}
+
+pub proof fn new_state_is_valid() { claim State {}.is_valid() }
 
 // For claims, which may look inside any row.
 pub spec fn State.saved_line(self, number: Int) -> Line? { inside(try @lines.row(number)) }
@@ -221,6 +257,12 @@ pub fn State.has_work_for(self, actor_id: Str) -> Bool {
 }
 
 fn State.has_clash(self, id: Str, session: Session) -> Bool {
+  claim result == any other_id: Text {
+    other_id != id
+      and @session_of(session.actor_id, other_id) is some(other)
+      and other.overlaps(session)
+  }
+
   @sessions
     .all_with_key(it => it.actor, session.actor_id)
     .to_list()
