@@ -14,6 +14,11 @@ export mutation book(
   actor_id: Text,
   booking: Booking,
 ) -> Text {
+  claim if succeeds {
+    state.changes_only_session(old db, db, result)
+      and db.saved_session(result) == Session { actor_id, booking }
+  }
+
   access.permit(tx.role, :run_sessions)
   id = tx.new_id()
   if db.sessions.has(id) { panic("a new id isn't in use") }
@@ -29,6 +34,12 @@ export mutation change(
   id: Text,
   booking: Edit<Booking>,
 ) -> Booking {
+  claim state.changes_only_session(old db, db, id)
+  claim if succeeds {
+    (old db).saved_session(id) is some(was)
+      and db.saved_session(id) == Session { ..was, booking: result, finished_at: none }
+  }
+
   access.permit(tx.role, :run_sessions)
   var session = access.session(db, user, id)
   new_booking = booking.over(session.booking)
@@ -41,6 +52,13 @@ export mutation change(
 
 // For an actor who is ready early. The session keeps its length.
 export mutation start_now(user: User, edit db: State, edit tx: Tx, id: Text, seen: Seen<Booking>) {
+  claim state.changes_only_session(old db, db, id)
+  claim if succeeds {
+    (old db).saved_session(id) is some(was)
+      and db.saved_session(id)
+        == Session { ..was, booking: Booking { ..was.booking, starts: tx.now } }
+  }
+
   access.permit(tx.role, :run_sessions)
   var session = access.session(db, user, id)
   seen.check_unchanged(session.booking)
@@ -55,6 +73,13 @@ export mutation start_now(user: User, edit db: State, edit tx: Tx, id: Text, see
 
 // Frees the lines that weren't reached for the actor's later sessions.
 export mutation finish(user: User, edit db: State, edit tx: Tx, id: Text, seen: Seen<Booking>) {
+  claim state.changes_only_session(old db, db, id)
+  claim if succeeds {
+    (old db).saved_session(id) is some(was)
+      and db.saved_session(id)
+        == if tx.now < was.ends() { Session { ..was, finished_at: tx.now } } else { was }
+  }
+
   access.permit(tx.role, :run_sessions)
   var session = access.session(db, user, id)
   seen.check_unchanged(session.booking)
@@ -68,6 +93,9 @@ export mutation finish(user: User, edit db: State, edit tx: Tx, id: Text, seen: 
 }
 
 export mutation cancel(user: User, edit db: State, edit tx: Tx, id: Text, seen: Seen<Booking>) {
+  claim state.changes_only_session(old db, db, id)
+  claim if succeeds { db.saved_session(id) is none }
+
   access.permit(tx.role, :run_sessions)
   session = access.session(db, user, id)
   seen.check_unchanged(session.booking)
@@ -85,6 +113,20 @@ fn check_start_can_move(session: Session) {
 }
 
 fn save_new_time(edit db: State, user: User, now: Moment, id: Str, session: Session) {
+  claim state.changes_only_session(old db, db, id)
+  claim if succeeds {
+    db.sessions.row(id)?.owner == session.actor_id and db.saved_session(id) == session
+  }
+
+  // It's refused only for a reason that the notes give.
+  claim if access.is_trusted_with(old db, user, session.actor_id) {
+    has_clash = any other_id: Text {
+      other_id != id and (old db).session_of(session.actor_id, other_id)?.overlaps(session) == true
+    }
+
+    succeeds == (db.actors.has(session.actor_id) and now < session.ends() and not has_clash)
+  }
+
   actor = access.actor(db, user, session.actor_id)
   if session.phase(now) is :over {
     fail calls.invalid("That session would already be over. Check the date and the length.")

@@ -133,6 +133,26 @@ pub State is saved_state.Stored {
     )
     proved require kept_start
 
+    kept_real_ticks = tx.keeps_rule(
+      "a tick is of a version that its session's actor could have read in it",
+      all_new_recordings(before.sessions, sessions, (_, session, recording) => {
+        session.phase(tx.now) is not :upcoming
+          and recording.details.actor_id == session.actor_id
+          and lines.get(recording.number) is some(row)
+          and inside(row).revisions().any(it => it.details == recording.details)
+          and session.could_have_heard(inside(row), recording.details.reading())
+      }),
+    )
+    proved require kept_real_ticks
+
+    kept_once = tx.keeps_rule(
+      "one wording of a line is ticked in at most one session",
+      all_new_recordings(before.sessions, sessions, (id, session, recording) => {
+        not after.is_ticked_elsewhere(id, session.actor_id, recording)
+      }),
+    )
+    proved require kept_once
+
     // No mutation relies on the guards in `invariants` to keep the rows valid.
     if not tx.skips_proof {
       proved require if before.is_valid() { after.is_valid() }
@@ -249,6 +269,32 @@ fn all_edits(before: Sessions, after: Sessions, holds: fn(Session, Session) -> B
   after.all_changes(before, (_, old_row, new_row) => {
     (some(was), some(now)) = (old_row, new_row) else return true
     holds(inside(was), inside(now))
+  })
+}
+
+// Tests each recording that was added, with its session and that session's id.
+fn all_new_recordings(
+  before: Sessions,
+  after: Sessions,
+  holds: fn(Str, Session, Recording) -> Bool,
+) -> Bool {
+  after.all_changes(before, (id, old_row, new_row) => {
+    row = new_row else return true
+    old_count = if old_row is some(was) { inside(was).recordings.size } else { 0 }
+    recordings = inside(row).recordings
+    recordings.size <= old_count or recordings[old_count..].all(it => holds(id, inside(row), it))
+  })
+}
+
+fn State.is_ticked_elsewhere(self, id: Str, actor_id: Str, recording: Recording) -> Bool {
+  claim result == any other_id: Text {
+    other_id != id
+      and @session_of(actor_id, other_id) is some(other)
+      and other.has_recorded(recording.number, recording.details.reading())
+  }
+
+  @sessions.all_with_key(it => it.actor, actor_id).to_list().any(((other_id, other)) => {
+    other_id != id and inside(other).has_recorded(recording.number, recording.details.reading())
   })
 }
 

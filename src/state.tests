@@ -163,6 +163,34 @@ test "a session that has recordings keeps its actor and its start" {
     is none
 }
 
+// Ticks a line in a new session, which starts after `delay`.
+fn rule_against_tick(delay: Duration, number: Int, details: Details) -> Text? {
+  session = Session { ..session_after(delay), recordings: [Recording { number, details }] }
+  broken_rule(:producer, db => {
+    db.sessions.remove("first")
+    db.lines.put(2, Private("mara", line_for("mara", "Hide!")))
+    db.lines.put(4, Private("theo", line_for("theo", "Hide!")))
+    db.actors.put("theo", actor_called("Theo", 30))
+    db.sessions.put("next", Private("mara", session))
+  })
+}
+
+test "a tick is of a version that its session's actor could have read in it" {
+  hide = line_for("mara", "Hide!").current.details
+  expect rule_against_tick(each(0m, -60m), 2, hide) is none
+
+  rule = "a tick is of a version that its session's actor could have read in it"
+  expect rule_against_tick(each(1m, -61m), 2, hide) == rule  // before it starts, or was written
+  expect rule_against_tick(0m, each(1, 9), hide) == rule
+  expect rule_against_tick(0m, 2, Details { ..hide, seconds: 1 }) == rule
+  expect rule_against_tick(0m, 4, Details { ..hide, actor_id: "theo" }) == rule
+}
+
+test "one wording of a line is ticked in at most one session" {
+  expect rule_against_tick(0m, 1, line_for("mara", "Run!").current.details)
+    == "one wording of a line is ticked in at most one session"
+}
+
 test "an actor who has lines or sessions stays in the cast" {
   expect broken_rule(:producer, db => db.actors.remove("mara"))
     == "an actor who has lines or sessions stays in the cast"

@@ -4,8 +4,9 @@ import server/backend { Tx, User }
 import server/private_rows { Private }
 import ../share/lengths { length_text }
 import ./access
+import ./roles { Role }
 import ./saved/actor { Profile }
-import ./saved/line { Line, Reading }
+import ./saved/line { Details, Line, Reading }
 import ./saved/session { Recording, Session }
 import ./state { State }
 
@@ -26,14 +27,16 @@ export mutation tick(
   claim if succeeds {
     (old db).saved_session(session_id) is some(was)
       and db.saved_session(session_id) is some(now)
-      and is_tick(was, now, number, heard.value)
+      and db.saved_line(number) is some(saved)
+      and is_tick(was, now, number, saved, heard.value)
+      and (result is :recorded) == (heard.value == saved.current.details.reading())
       and db.actors.row(was.actor_id) is some(actor)
       and now.shouted_seconds() <= max(was.shouted_seconds(), actor.profile.shouting_limit)
   }
 
-  claim if succeeds {
-    db.saved_line(number) is some(saved)
-      and (result is :recorded) == (heard.value == saved.current.details.reading())
+  // A server that refused every tick would keep all the other rules.
+  claim if user.role == tx.role {
+    succeeds == may_tick(old db, tx.role, tx.now, session_id, number, heard.value)
   }
 
   access.permit(tx.role, :run_sessions)
@@ -78,8 +81,10 @@ export mutation untick(
 
 // Does nothing if the line is ticked already, as when two producers tick it at once.
 fn record(edit session: Session, actor: Profile, number: Int, line: Line, heard: Reading) {
+  claim succeeds
+    == (old session.has_recorded(number, heard) or may_record(old session, actor, line, heard))
   claim if succeeds { session.has_recorded(number, heard) }
-  claim if succeeds { is_tick(old session, session, number, heard) }
+  claim if succeeds { is_tick(old session, session, number, line, heard) }
   claim session.shouted_seconds() <= max(old session.shouted_seconds(), actor.shouting_limit)
 
   // A tick covers nothing but what was heard, so one from an old screen never covers a rewrite.
@@ -103,7 +108,9 @@ fn record(edit session: Session, actor: Profile, number: Int, line: Line, heard:
 
 // The line's history gives the length, so that a screen can't understate it.
 fn recording_of(session: Session, number: Int, line: Line, heard: Reading) -> Recording {
-  claim if succeeds { result.is_of(number, heard) }
+  claim if succeeds {
+    result.is_of(number, heard) and result.details == latest_like(line, heard)
+  }
 
   latest = line.revisions().last_where(revision => revision.details.reading() == heard)
     else fail calls.invalid("Line {number} has never read like that.")
@@ -121,13 +128,42 @@ fn recording_of(session: Session, number: Int, line: Line, heard: Reading) -> Re
 
 // ## What the claims mean
 
+// These are the notes' rules for ticks.
+spec fn may_tick(db: State, rank: Int, now: Moment, id: Str, number: Int, heard: Reading) -> Bool {
+  session = db.saved_session(id) else return false
+  line = db.saved_line(number) else return false
+  actor = db.actors.row(session.actor_id) else return false
+  is_ticked_elsewhere = any other_id: Text {
+    other_id != id
+      and db.session_of(session.actor_id, other_id)?.has_recorded(number, heard) == true
+  }
+
+  rank >= Role.producer.rank()
+    and session.phase(now) is not :upcoming
+    and not is_ticked_elsewhere
+    and (session.has_recorded(number, heard) or may_record(session, actor.profile, line, heard))
+}
+
+spec fn may_record(session: Session, actor: Profile, line: Line, heard: Reading) -> Bool {
+  details = latest_like(line, heard) else return false
+  heard.actor_id == session.actor_id
+    and session.could_have_heard(line, heard)
+    and if heard.is_shouted {
+      session.shouted_seconds() + details.seconds <= actor.shouting_limit
+    }
+}
+
 // A recording of what was heard has been added, unless there was one. Nothing else has changed.
-spec fn is_tick(was: Session, now: Session, number: Int, heard: Reading) -> Bool {
+spec fn is_tick(was: Session, now: Session, number: Int, line: Line, heard: Reading) -> Bool {
   if was.has_recorded(number, heard) { return now == was }
+  details = latest_like(line, heard) else return false
   now == Session { ..was, recordings: now.recordings }
-    and now.recordings.last() is some(added)
-    and added.is_of(number, heard)
-    and now.recordings == was.recordings + [added]
+    and now.recordings == was.recordings + [Recording { number, details }]
+}
+
+// The line's last version that reads this way, which has the latest estimate for it.
+spec fn latest_like(line: Line, heard: Reading) -> Details? {
+  (line.earlier + [line.current]).last_where(it => it.details.reading() == heard)?.details
 }
 
 // A recording of that very reading has gone, if there was one. Nothing else has changed.
