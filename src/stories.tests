@@ -1,171 +1,381 @@
-// Plays generated stories on the real server, and compares what its queries send with a notebook of
-// what was done. The proofs stop at `Schedule`, and this covers the way from there to the page.
-import calls { Edit, Seen }
+// Plays stories on the real server, and in the notebook of notebook.tests. A step has to be refused
+// just when the notebook refuses it, and after each one the queries have to send what it expects.
+import calls { CallError, Edit, Seen }
 import server/scenarios { TestClient, wait }
-import ./account { signed_in }
+import ./bookings
 import ./cast
-import ./helpers { book, cast_actor, cut, revise, write }
+import ./helpers { Studio, cast_actor, revise, write }
 import ./main { play }
-import ./run_sheet { SheetLine }
+import ./notebook { NotedSession, Notebook, Refusal, Version, shouting_in, sound_alike, time_in }
+import ./pasting
+import ./run_sheet { RunSheet }
 import ./saved/actor { Profile }
 import ./saved/line { Details }
+import ./saved/session { Booking }
+import ./script
 import ./shortfall
 import ./ticks
 
-// There are few choices of each thing, so that stories often come back to the same line or words.
-type Pick = Int where 0 <= it <= 5
-type Length = Int where 5 <= it <= 40
-data Words { for_theo: Bool, is_polite: Bool, is_shouted: Bool, seconds: Length }
+// There are few choices of each thing, so that stories often come back to the same line or words,
+// and lengths often add up to a limit exactly. A Pick wraps around the list that it picks from.
+type Pick = Int where 0 <= it <= 11
+type Away = Int where -2 <= it <= 5  // minutes from the start of this one
+type Span = Int where 1 <= it <= 3   // minutes
+type Tens = Int where 1 <= it <= 4   // of seconds
+type Limit = Int where 0 <= it <= 5  // tens of seconds
+type Who = mara | theo
+
+table Saying | wording: Str {
+  go         | "Go."
+  stay       | "Stay."
+  hide       | "Hide."
+}
+
+data Words { who: Who, saying: Saying, is_shouted: Bool, length: Tens }
 
 type Step =
   | write(Words)
-  | rewrite(Pick, Words)
-  | cut(Pick)
-  | book(for_theo: Bool, minutes_away: Pick)
-  | tick(version: Pick, session: Pick)
-  | untick(Pick)
-  | set_limit(Length)
-  | wait
+  | paste(Words, Words)
+  | rewrite(line: Pick, words: Words)
+  | switch_delivery(line: Pick)
+  | cut(line: Pick)
+  | bring_back(line: Pick)
+  | book(Who, Away, Span)
+  | move(session: Pick, away: Away)
+  | resize(session: Pick, span: Span)
+  | start(session: Pick)
+  | finish(session: Pick)
+  | cancel(session: Pick)
+  | tick(session: Pick, version: Pick)
+  | tick_from_list(session: Pick, line: Pick)
+  | untick(session: Pick, tick: Pick)
+  | set_limit(Who, Limit)
+  | wait(Span)
 
-data Version { number: Int, details: Details }
-data Tick { session_id: Text, version: Version }
-
-type Notebook {
-  producer: TestClient,
-  mara: Text,
-  theo: Text,
-  maras_limit: Int = 30,
-  versions: List<Version> = [],
-  lines: Map<Int, Details> = Map(),  // those that aren't cut
-  session_ids: List<Text> = [],
-  ticks: List<Tick> = [],
+fn said(saying: Saying, length: Tens) -> Words {
+  Words { who: :mara, saying, is_shouted: false, length }
 }
 
+fn yelled(saying: Saying, length: Tens) -> Words {
+  Words { ..said(saying, length), is_shouted: true }
+}
+
+// Leaves Mara with more lines than fit, in one session that's under way and one that's to come.
 const opening: List<Step> = [
-  :book(false, 0),
-  :book(false, 3),
-  :write(Words { for_theo: false, is_polite: false, is_shouted: true, seconds: 20 }),
-  :write(Words { for_theo: false, is_polite: true, is_shouted: false, seconds: 30 }),
-  :write(Words { for_theo: false, is_polite: true, is_shouted: true, seconds: 15 }),
+  :book(:mara, 0, 1),
+  :book(:mara, 3, 1),
+  :book(:theo, 0, 2),
+  :write(yelled(:go, 2)),
+  :write(said(:stay, 3)),
+  :write(yelled(:stay, 2)),
+  :write(said(:go, 4)),
+  :write(Words { ..yelled(:go, 1), who: :theo }),
+  :write(yelled(:go, 2)),
 ]
 
 test "whatever happens, the lists hold each outstanding line once, within the limit" (
-  steps: [Step; 12],
+  steps: [Step; 24],
 ) with scenarios {
   set_time_limit(120s)
+  play(() => { _ = tell(steps) })
+}
+
+// A generated story may miss any of these, so this one is sure to meet them all.
+test "a story in which every kind of step is taken, and every refusal is given" with scenarios {
+  set_time_limit(120s)
   play(() => {
-    producer = signed_in("producer")
-    (mara, theo) = (cast_actor(producer, "Mara", 30), cast_actor(producer, "Theo", 30))
-    var notebook = Notebook { producer, mara, theo }
-    for step in opening { notebook.try_step(step) }
-    for step in steps {
-      notebook.try_step(step)
-      notebook.compare()
-    }
+    refusals = tell([
+      :book(:mara, -2, 1),
+      :book(:mara, 2, 2),
+      :tick_from_list(0, 0),
+      :tick(0, 2),
+      :tick(0, 4),
+      :tick(1, 3),
+      :switch_delivery(0),
+      :tick(0, 6),
+      :untick(0, 1),
+      :move(0, 1),
+      :cancel(0),
+      :start(0),
+      :finish(1),
+      :finish(0),
+      :rewrite(1, said(:hide, 1)),
+      :tick(0, 7),
+      :tick(0, 1),
+      :start(1),
+      :tick(1, 0),
+      :cut(2),
+      :rewrite(2, yelled(:hide, 3)),
+      :paste(said(:stay, 1), Words { ..said(:hide, 4), who: :theo }),
+      :bring_back(2),
+      :tick_from_list(1, 0),
+      :set_limit(:mara, 1),
+      :rewrite(0, Words { ..yelled(:go, 2), who: :theo }),
+      :wait(2),
+      :resize(1, 3),
+      :move(2, 4),
+      :cancel(2),
+    ])
+
+    expect Refusal.all.filter(refusal => not refusals.has(refusal)) == []
   })
 }
 
-// A step that's refused, with a reason, is left out of the notebook.
-fn Notebook.try_step(edit self, step: Step) {
-  @take_step(step) catch refusal { expect refusal.kind is :invalid }
+type Story {
+  producer: TestClient,
+  writer: TestClient,
+  actor_ids: List<Text>,  // in the order of Who
+  notes: Notebook,
+  refusals: List<Refusal> = [],
 }
 
-fn Notebook.take_step(edit self, step: Step) {
-  match step {
-    :write(words) => @note(write(@producer, @details(words)), @details(words))
-    :rewrite(pick, words) => if @lines.has(pick) {
-      revise(@producer, pick, @details(words))
-      @note(pick, @details(words))
-    }
-    :cut(pick) => if @lines.swap_remove(pick) is not none { cut(@producer, pick) }
-    :book(for_theo, away) => @session_ids.push(book(@producer, @actor(for_theo), 1m * away, 1))
-    :tick(version, session) => @tick(Tick {
-      session_id: @session_ids[session % @session_ids.size],
-      version: @versions[version % @versions.size],
-    })
-    :untick(pick) => if pick < @ticks.size {
-      Tick { session_id, version } = @ticks.remove(pick)
-      @producer.send(Server.ticks.untick(session_id, version.number, version.details.reading()))
-    }
-    :set_limit(limit) => {
-      was = Profile { name: "Mara", shouting_limit: @maras_limit }
-      _ = @producer.send(Server.cast.change(@mara, Edit.of(was, Profile {
-        ..was,
-        shouting_limit: limit,
-      })))
-
-      @maras_limit = limit
-    }
-    // This is far enough from a whole minute that no session ends in the middle of `compare`.
-    :wait => wait(93s)
+// Returns the refusals that were given.
+fn tell(steps: [Step]) -> List<Refusal> {
+  Studio { producer, writer, mara } = Studio()
+  theo = cast_actor(producer, "Theo")
+  notes = Notebook { now: Clock.now().round_up(1m), limits: Map.of([mara, theo], id => (id, 30)) }
+  var story = Story { producer, writer, actor_ids: [mara, theo], notes }
+  for step in opening { story.take_step(step) }
+  for step in steps {
+    story.take_step(step)
+    story.compare()
+    expect Clock.now() < story.notes.now.round_down(1s) + 1s
   }
+
+  story.refusals
 }
 
-fn Notebook.actor(self, is_theo: Bool) -> Text {
-  if is_theo { @theo } else { @mara }
+// Each step has a second of the minute to itself, and lengths are whole minutes. So no session
+// starts or ends between a step and the queries that follow it, and the notebook needs no leeway.
+fn Story.take_step(edit self, step: Step) {
+  @notes.now = @notes.now.round_down(1s) + 1s + if step is :wait(span) { 1m * span } else { 0s }
+  wait(@notes.now - Clock.now())
+  match step {
+    :write(words) => @write(@details(words))
+    :paste(first, second) => @paste([@details(first), @details(second)])
+    :rewrite(line, words) => @rewrite(@line(line).number, @details(words))
+    :switch_delivery(line) => {
+      Version { number, details, .. } = @line(line)
+      @rewrite(number, Details { ..details, is_shouted: not details.is_shouted })
+    }
+    :cut(line) => @set_cut(@line(line), true)
+    :bring_back(pick) => @set_cut(
+      if @notes.cut.is_empty() { @line(pick) } else { @notes.line(picked(@notes.cut, pick)) },
+      false,
+    )
+    :book(who, away, span) =>
+      @book(@actor_ids[Int(who)], Booking { starts: @minute(away), minutes: span })
+    :move(pick, away) => if @session(pick) is some(it) {
+      @change(it, Booking { ..it.booking, starts: @minute(away) })
+    }
+    :resize(pick, span) => if @session(pick) is some(it) {
+      @change(it, Booking { ..it.booking, minutes: span })
+    }
+    :start(pick) => if @session(pick) is some(it) { @start(it) }
+    :finish(pick) => if @session(pick) is some(it) { @finish(it) }
+    :cancel(pick) => if @session(pick) is some(it) { @cancel(it) }
+    :tick(pick, version) => if @session(pick) is some(it) {
+      @tick(it, picked(@notes.versions, version))
+    }
+    :tick_from_list(pick, line) => if @session(pick) is some(it) {
+      list = @notes.plan()[it.id]
+      if not list.is_empty() { @tick(it, picked(list, line)) }
+    }
+    // One pick in each round is of a version that may never have been ticked here.
+    :untick(pick, tick) => if @session(pick) is some(it) {
+      @untick(it, picked(it.ticks + [@line(tick)], tick))
+    }
+    :set_limit(who, limit) => @set_limit(who, 10 * limit)
+    :wait(_) => {}
+  }
+
+  @notes.now = Clock.now()
 }
 
-fn Notebook.details(self, words: Words) -> Details {
+fn picked<T: Copy>(choices: [T], pick: Pick) -> T { choices[pick % choices.size] }
+
+fn Story.line(self, pick: Pick) -> Version { picked(@notes.lines(), pick) }
+
+fn Story.session(self, pick: Pick) -> NotedSession? {
+  if @notes.sessions.is_empty() { none } else { picked(@notes.sessions, pick) }
+}
+
+fn Story.minute(self, away: Away) -> Moment { @notes.now.round_down(1m) + 1m * away }
+
+fn Story.details(self, words: Words) -> Details {
   Details {
-    actor_id: @actor(words.for_theo),
-    wording: if words.is_polite { "Please go." } else { "Go." },
-    seconds: words.seconds,
+    actor_id: @actor_ids[Int(words.who)],
+    wording: words.saying.wording,
+    seconds: 10 * words.length,
     is_shouted: words.is_shouted,
   }
 }
 
-fn Notebook.note(edit self, number: Int, take details: Details) {
-  @versions.push(Version { number, details })
-  @lines[number] = details
-}
+// ## Taking each step in both
 
-fn sound_alike(a: Version, b: Version) -> Bool {
-  a.number == b.number
-    and a.details.wording == b.details.wording
-    and a.details.actor_id == b.details.actor_id
-    and a.details.is_shouted == b.details.is_shouted
-}
-
-fn Notebook.is_heard(self, version: Version) -> Bool {
-  @ticks.any(it => sound_alike(it.version, version))
-}
-
-fn Notebook.tick(edit self, tick: Tick) {
-  Version { number, details } = tick.version
-  _ = @producer.send(Server.ticks.tick(tick.session_id, number, Seen.of(details.reading())))
-  latest = @versions.last_where(it => sound_alike(it, tick.version)) else panic("it's one of them")
-  if not @is_heard(latest) { @ticks.push(Tick { ..tick, version: latest }) }
-}
-
-fn Notebook.compare(self) {
-  var shown = List<Int>()
-  for id in @session_ids { shown.append(@checked_list(id).map(line => line.number)) }
-  for actor_id in [@mara, @theo] {
-    shown.append(
-      @producer.send(Server.shortfall.of_actor(actor_id)).left_out.map(line => line.number)
-    )
+// A call has to succeed if there are no reasons against it, and otherwise give one of them.
+fn Story.attempt<T: Owned>(edit self, against: [Refusal], call: calls.ExportCall<T>) -> T? {
+  reply = @producer.send(call) catch error {
+    given = against.filter(refusal => error.message.contains(refusal.words))
+    expect error.kind is :invalid and given.size == 1
+    @refusals.append(given)
+    return none
   }
 
-  outstanding =
-    @lines.keys().filter(number => not @is_heard(Version { number, details: @lines[number] }))
-  expect shown.sorted() == outstanding.sorted()
+  expect against == []
+  reply
 }
+
+fn Story.write(edit self, details: Details) {
+  number = @notes.line_count() + 1
+  expect write(@writer, details) == number
+  @notes.write(number, details)
+}
+
+fn Story.paste(edit self, rows: [Details]) {
+  var cells = "Actor\tWording\tSeconds\tShouted"
+  for row in rows {
+    name = if row.actor_id == @actor_ids[0] { "Mara" } else { "Theo" }
+    cells.add("\n{name}\t{row.wording}\t{row.seconds}\t{row.is_shouted}")
+  }
+
+  added = @notes.paste(rows)
+  expect @writer.send(Server.pasting.add(cells))
+    == pasting.Counts { added, known: rows.size - added }
+}
+
+fn Story.rewrite(edit self, number: Int, details: Details) {
+  revise(@writer, number, details)
+  if details != @notes.line(number).details { @notes.write(number, details) }
+}
+
+fn Story.set_cut(edit self, line: Version, is_cut: Bool) {
+  @writer.send(Server.script.set_cut(line.number, Seen.of(line.details), is_cut))
+  @notes.cut.retain(number => number != line.number)
+  if is_cut { @notes.cut.push(line.number) }
+}
+
+fn Story.set_limit(edit self, who: Who, limit: Int) {
+  id = @actor_ids[Int(who)]
+  was = Profile {
+    name: if who is :mara { "Mara" } else { "Theo" },
+    shouting_limit: @notes.limits[id],
+  }
+
+  _ = @producer.send(Server.cast.change(id, Edit.of(was, Profile { ..was, shouting_limit: limit })))
+  @notes.limits[id] = limit
+}
+
+fn Story.note(edit self, session: NotedSession) {
+  for edit it in @notes.sessions {
+    if it.id == session.id { it = session }
+  }
+}
+
+fn Story.book(edit self, actor_id: Text, booking: Booking) {
+  session = NotedSession { id: "", actor_id, booking }
+  id = @attempt(@notes.against_time(session), Server.bookings.book(actor_id, booking)) else return
+  @notes.sessions.push(NotedSession { ..session, id })
+}
+
+fn Story.change(edit self, was: NotedSession, booking: Booking) {
+  next = NotedSession { ..was, booking, finished_at: none }
+  call = Server.bookings.change(was.id, Edit.of(was.booking, booking))
+  if @attempt(@notes.against_time(next), call) is not none { @note(next) }
+}
+
+// Only the server knows the very millisecond at which it started or finished a session.
+fn Story.in_this_step(self, moment: Moment) -> Moment {
+  expect @notes.now <= moment <= Clock.now()
+  moment
+}
+
+fn Story.start(edit self, was: NotedSession) {
+  var next = copy was
+  next.booking.starts = @notes.now
+  against = if was.booking.starts <= @notes.now {
+    [Refusal.started].list()
+  } else {
+    @notes.against_time(next)
+  }
+
+  if @attempt(against, Server.bookings.start_now(was.id, Seen.of(was.booking))) is none { return }
+  next.booking.starts = @in_this_step(@sheet(was.id).summary.booking.starts)
+  @note(next)
+}
+
+fn Story.finish(edit self, was: NotedSession) {
+  against: List<Refusal> = if @notes.now < was.booking.starts { [:not_started] } else { [] }
+  if @attempt(against, Server.bookings.finish(was.id, Seen.of(was.booking))) is none { return }
+  if @notes.now < was.ends() {
+    @note(NotedSession { ..was, finished_at: @in_this_step(@sheet(was.id).summary.ends) })
+  }
+}
+
+fn Story.cancel(edit self, was: NotedSession) {
+  against: List<Refusal> = if was.ticks.is_empty() { [] } else { [:cannot_cancel] }
+  if @attempt(against, Server.bookings.cancel(was.id, Seen.of(was.booking))) is none { return }
+  @notes.sessions.retain(it => it.id != was.id)
+  expect @sheet(was.id) fails e and e.kind is :not_found
+}
+
+fn Story.tick(edit self, was: NotedSession, version: Version) {
+  call = Server.ticks.tick(was.id, version.number, Seen.of(version.details.reading()))
+  outcome = @attempt(@notes.against_tick(was, version), call) else return
+  expect (outcome is :recorded) == sound_alike(version, @notes.line(version.number))
+  if not was.has_heard(version) {
+    @note(NotedSession { ..was, ticks: was.ticks + [@notes.as_ticked(version)] })
+  }
+}
+
+fn Story.untick(edit self, was: NotedSession, version: Version) {
+  @producer.send(Server.ticks.untick(was.id, version.number, version.details.reading()))
+  @note(NotedSession { ..was, ticks: was.ticks.filter(it => not sound_alike(it, version)) })
+}
+
+// ## Comparing
+
+fn Story.sheet(self, id: Str) -> RunSheet { @producer.send(Server.run_sheet.of_session(id)) }
+
+fn Story.compare(self) {
+  var shown = Map<Text, List<Version>>()
+  for session in @notes.sessions { shown[session.id] = @checked_list(session) }
+  shown[""] = @actor_ids.flat_map(id => {
+    @producer.send(Server.shortfall.of_actor(id)).left_out.map(line => @notes.line(line.number))
+  })
+
+  // These are the notes' rules, which any other planner would have to keep too.
+  outstanding = @notes.lines().filter(line => @notes.is_outstanding(line))
+  expect numbers(shown.values().flatten()) == numbers(outstanding)
+  for line in shown[""] {
+    for session in @notes.sessions_of(line.details.actor_id) {
+      expect not @notes.has_room(session, shown[session.id], line)
+    }
+  }
+
+  for id, list in @notes.plan() { expect numbers(shown[id]) == numbers(list) }
+}
+
+fn numbers(lines: [Version]) -> List<Int> { lines.map(it => it.number).sorted() }
 
 // Returns the lines that are still to be read in a session.
-fn Notebook.checked_list(self, id: Str) -> List<SheetLine> {
-  sheet = @producer.send(Server.run_sheet.of_session(id))
+fn Story.checked_list(self, session: NotedSession) -> List<Version> {
+  sheet = @sheet(session.id)
   expect not sheet.spoken.any(line => line.details.is_shouted)
+  expect sheet.shouted.all(line => line.details.is_shouted)
   to_read = (sheet.spoken + sheet.shouted).filter(line => not line.is_ticked)
-  for line in to_read {
-    expect line.details == @lines[line.number] and line.details.actor_id == sheet.summary.actor_id
-  }
+  planned = to_read.map(line => @notes.line(line.number))
+  expect to_read.map(line => line.details) == planned.map(line => line.details)
+  expect planned.all(line => line.details.actor_id == session.actor_id)
 
-  done = shouting_in(@ticks.filter(it => it.session_id == id).map(it => it.version.details))
-  to_come = shouting_in(to_read.map(line => line.details))
-  limit = if sheet.summary.actor_id == @mara { @maras_limit } else { 30 }
-  expect to_come == 0 or done + to_come <= limit
-  expect (sheet.summary.shouting.recorded, sheet.summary.shouting.planned) == (done, to_come)
-  to_read
+  all = session.ticks + planned
+  expect planned.is_empty()
+    or (@notes.now < session.ends() and time_in(all) <= 60 * session.booking.minutes)
+  expect shouting_in(planned) == 0 or shouting_in(all) <= @notes.limits[session.actor_id]
+  expect (sheet.summary.shouting.recorded, sheet.summary.shouting.planned)
+    == (shouting_in(session.ticks), shouting_in(planned))
+  expect (sheet.summary.time.recorded, sheet.summary.time.planned)
+    == (time_in(session.ticks), time_in(planned))
+  expect (sheet.summary.booking, sheet.summary.ends) == (session.booking, session.ends())
+  planned
 }
-
-fn shouting_in(lines: [Details]) -> Int { lines.filter(it => it.is_shouted).sum(it => it.seconds) }

@@ -1,0 +1,150 @@
+// A slow, plain model of the app, written from NOTES.md, for stories.tests to compare the server
+// with. It borrows the app's records but calls none of its functions, or a slip would be in both.
+import ./saved/line { Details }
+import ./saved/session { Booking }
+
+// A line as it was written at one time.
+pub data Version { number: Int, details: Details, at: Moment }
+
+pub data NotedSession {
+  id: Text,
+  actor_id: Text,
+  booking: Booking,
+  finished_at: Moment? = none,
+  ticks: List<Version> = [],
+}
+
+pub data Notebook {
+  now: Moment,
+  limits: Map<Text, Int>,        // by actor
+  versions: List<Version> = [],  // of all the lines, oldest first
+  cut: List<Int> = [],
+  sessions: List<NotedSession> = [],
+}
+
+pub fn sound_alike(a: Version, b: Version) -> Bool {
+  a.number == b.number
+    and a.details.wording == b.details.wording
+    and a.details.actor_id == b.details.actor_id
+    and a.details.is_shouted == b.details.is_shouted
+}
+
+pub fn time_in(lines: [Version]) -> Int { lines.sum(it => it.details.seconds) }
+pub fn shouting_in(lines: [Version]) -> Int { time_in(lines.filter(it => it.details.is_shouted)) }
+
+pub fn NotedSession.ends(self) -> Moment {
+  @finished_at else (@booking.starts + 60s * @booking.minutes)
+}
+
+pub fn NotedSession.has_heard(self, version: Version) -> Bool {
+  @ticks.any(it => sound_alike(it, version))
+}
+
+// ## The script
+
+pub fn Notebook.line_count(self) -> Int { @versions.map(it => it.number).max() else 0 }
+
+pub fn Notebook.line(self, number: Int) -> Version {
+  @versions.last_where(it => it.number == number) else panic("there's no line {number}")
+}
+
+pub fn Notebook.lines(self) -> List<Version> { List.filled_by(@line_count(), i => @line(i + 1)) }
+
+pub fn Notebook.is_outstanding(self, line: Version) -> Bool {
+  not @cut.has(line.number) and not @sessions.any(it => it.has_heard(line))
+}
+
+pub fn Notebook.write(edit self, number: Int, details: Details) {
+  @versions.push(Version { number, details, at: @now })
+}
+
+// Returns how many rows are added.
+pub fn Notebook.paste(edit self, rows: [Details]) -> Int {
+  new_rows = rows.filter(row => {
+    not @versions.any(
+      it => it.details.actor_id == row.actor_id and it.details.wording == row.wording
+    )
+  })
+
+  for row in new_rows { @write(@line_count() + 1, row) }
+  new_rows.size
+}
+
+// ## The plan
+
+// Earliest first.
+pub fn Notebook.sessions_of(self, actor_id: Str) -> List<NotedSession> {
+  @sessions.filter(it => it.actor_id == actor_id).sorted_by(it => it.booking.starts)
+}
+
+// Whether a session that has `planned` on its list could take one more line.
+pub fn Notebook.has_room(self, session: NotedSession, planned: [Version], line: Version) -> Bool {
+  all = session.ticks + planned + [line]
+  @now < session.ends()
+    and time_in(all) <= 60 * session.booking.minutes
+    and (not line.details.is_shouted or shouting_in(all) <= @limits[session.actor_id])
+}
+
+// Each outstanding line goes in the first session that has room for it, shouted lines first.
+// Returns the lines by session id, and those that won't fit under "".
+pub fn Notebook.plan(self) -> Map<Text, List<Version>> {
+  var lists = Map.of(@sessions, it => (it.id, List<Version>()))
+  lists[""] = []
+  waiting = @lines().filter(line => @is_outstanding(line))
+  for line in waiting.sorted_by(it => not it.details.is_shouted) {
+    place = @sessions_of(line.details.actor_id).first_where(it => @has_room(it, lists[it.id], line))
+    lists.get_or_insert(place?.id else "", []).push(line)
+  }
+
+  lists
+}
+
+// ## What's refused
+
+// Each has some words from the server's message.
+pub table Refusal | words: Str {
+  already_over    | "would already be over"
+  clash           | "has another session at that time"
+  cannot_move     | "its start can't move"
+  cannot_cancel   | "it can't be canceled"
+  started         | "has already started"
+  not_started     | "hasn't started yet"
+  ticked_before   | "already been ticked in another session"
+  other_actor     | "is for a different actor"
+  written_later   | "written this way after the session ended"
+  too_loud        | "left in this session"
+}
+
+// Each function below returns all the reasons to refuse, so an empty list means that it's allowed.
+fn reasons(tests: [(Refusal, Bool)]) -> List<Refusal> { tests.filter(it => it.1).map(it => it.0) }
+
+// `next` is a new session, or one of the notebook's with a new time.
+pub fn Notebook.against_time(self, next: NotedSession) -> List<Refusal> {
+  others = @sessions_of(next.actor_id).filter(it => it.id != next.id)
+  is_moved = @sessions.any(it => it.id == next.id and it.booking.starts != next.booking.starts)
+  reasons([
+    (:already_over, next.ends() <= @now),
+    (
+      :clash,
+      others.any(it => max(it.booking.starts, next.booking.starts) < min(it.ends(), next.ends())),
+    ),
+    (:cannot_move, is_moved and not next.ticks.is_empty()),
+  ])
+}
+
+// The latest estimate for a wording is the one that counts.
+pub fn Notebook.as_ticked(self, version: Version) -> Version {
+  @versions.last_where(it => sound_alike(it, version)) else panic("it's one of the versions")
+}
+
+pub fn Notebook.against_tick(self, session: NotedSession, version: Version) -> List<Refusal> {
+  if session.has_heard(version) { return [] }
+  shouting = shouting_in(session.ticks + [@as_ticked(version)])
+  reasons([
+    (:not_started, @now < session.booking.starts),
+    (:ticked_before, @sessions.any(it => it.has_heard(version))),
+    (:other_actor, version.details.actor_id != session.actor_id),
+    (:written_later, not @versions.any(it => sound_alike(it, version) and it.at <= session.ends())),
+    (:too_loud, version.details.is_shouted and shouting > @limits[session.actor_id]),
+  ])
+}
