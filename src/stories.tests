@@ -1,10 +1,16 @@
 // Plays stories on the real server, and in the notebook of notebook.tests. A step has to be refused
 // just when the notebook refuses it, and after each one the queries have to send what it expects.
 import calls { CallError, Edit, Seen }
+import extra/data_table { Query }
 import server/scenarios { TestClient, wait }
 import ./bookings
 import ./cast
-import ./helpers { Studio, cast_actor, revise, write }
+import ./expected_screens { Screens }
+import ./history
+import ./overview
+import ./script_table
+import ./sessions
+import ./helpers { Studio, as_actor, cast_actor, revise, write }
 import ./main { play }
 import ./notebook { NotedSession, Notebook, Refusal, Version, shouting_in, sound_alike, time_in }
 import ./pasting
@@ -23,7 +29,11 @@ type Away = Int where -2 <= it <= 5  // minutes from the start of this one
 type Span = Int where 1 <= it <= 3   // minutes
 type Tens = Int where 1 <= it <= 4   // of seconds
 type Limit = Int where 0 <= it <= 5  // tens of seconds
-type Who = mara | theo
+
+table Who | called: Str {
+  mara    | "Mara"
+  theo    | "Theo"
+}
 
 table Saying | wording: Str {
   go         | "Go."
@@ -124,6 +134,7 @@ test "a story in which every kind of step is taken, and every refusal is given" 
 type Story {
   producer: TestClient,
   writer: TestClient,
+  actor: TestClient,      // Mara
   actor_ids: List<Text>,  // in the order of Who
   notes: Notebook,
   refusals: List<Refusal> = [],
@@ -132,13 +143,14 @@ type Story {
 // Returns the refusals that were given.
 fn tell(steps: [Step]) -> List<Refusal> {
   Studio { producer, writer, mara } = Studio()
-  theo = cast_actor(producer, "Theo")
+  (actor, theo) = (as_actor(producer, mara, "mara"), cast_actor(producer, "Theo"))
   notes = Notebook { now: Clock.now().round_up(1m), limits: Map.of([mara, theo], id => (id, 30)) }
-  var story = Story { producer, writer, actor_ids: [mara, theo], notes }
+  var story = Story { producer, writer, actor, actor_ids: [mara, theo], notes }
   for step in opening { story.take_step(step) }
   for step in steps {
     story.take_step(step)
-    story.compare()
+    story.check_lists()
+    story.compare_screens()
     expect Clock.now() < story.notes.now.round_down(1s) + 1s
   }
 
@@ -257,10 +269,7 @@ fn Story.set_cut(edit self, line: Version, is_cut: Bool) {
 
 fn Story.set_limit(edit self, who: Who, limit: Int) {
   id = @actor_ids[Int(who)]
-  was = Profile {
-    name: if who is :mara { "Mara" } else { "Theo" },
-    shouting_limit: @notes.limits[id],
-  }
+  was = Profile { name: who.called, shouting_limit: @notes.limits[id] }
 
   _ = @producer.send(Server.cast.change(id, Edit.of(was, Profile { ..was, shouting_limit: limit })))
   @notes.limits[id] = limit
@@ -337,14 +346,14 @@ fn Story.untick(edit self, was: NotedSession, version: Version) {
 
 fn Story.sheet(self, id: Str) -> RunSheet { @producer.send(Server.run_sheet.of_session(id)) }
 
-fn Story.compare(self) {
+// These are the notes' rules for planning, which any other planner would have to keep too.
+fn Story.check_lists(self) {
   var shown = Map<Text, List<Version>>()
   for session in @notes.sessions { shown[session.id] = @checked_list(session) }
   shown[""] = @actor_ids.flat_map(id => {
     @producer.send(Server.shortfall.of_actor(id)).left_out.map(line => @notes.line(line.number))
   })
 
-  // These are the notes' rules, which any other planner would have to keep too.
   outstanding = @notes.lines().filter(line => @notes.is_outstanding(line))
   expect numbers(shown.values().flatten()) == numbers(outstanding)
   for line in shown[""] {
@@ -352,8 +361,6 @@ fn Story.compare(self) {
       expect not @notes.has_room(session, shown[session.id], line)
     }
   }
-
-  for id, list in @notes.plan() { expect numbers(shown[id]) == numbers(list) }
 }
 
 fn numbers(lines: [Version]) -> List<Int> { lines.map(it => it.number).sorted() }
@@ -372,10 +379,62 @@ fn Story.checked_list(self, session: NotedSession) -> List<Version> {
   expect planned.is_empty()
     or (@notes.now < session.ends() and time_in(all) <= 60 * session.booking.minutes)
   expect shouting_in(planned) == 0 or shouting_in(all) <= @notes.limits[session.actor_id]
-  expect (sheet.summary.shouting.recorded, sheet.summary.shouting.planned)
-    == (shouting_in(session.ticks), shouting_in(planned))
-  expect (sheet.summary.time.recorded, sheet.summary.time.planned)
-    == (time_in(session.ticks), time_in(planned))
-  expect (sheet.summary.booking, sheet.summary.ends) == (session.booking, session.ends())
   planned
+}
+
+fn Story.compare_screens(self) {
+  names = Map.of(Who.all, who => (@actor_ids[Int(who)], Text(who.called)))
+  screens = Screens { notes: @notes, plan: @notes.plan(), names }
+  @compare_sessions(screens)
+  @compare_script(screens)
+  @compare_actors(screens)
+}
+
+// Mara is sent the same as the producer for her own sessions, and nothing of Theo's.
+fn Story.compare_sessions(self, screens: Screens) {
+  for session in @notes.sessions {
+    expect @sheet(session.id) == screens.sheet(session)
+    expect @producer.send(Server.run_sheet.other_lines(session.id, "")).lines
+      == screens.other_lines(session)
+    if session.actor_id == @actor_ids[0] {
+      expect @actor.send(Server.run_sheet.of_session(session.id)) == screens.sheet(session)
+    } else {
+      expect @actor.send(Server.run_sheet.of_session(session.id)) fails e and e.kind is :not_found
+    }
+  }
+
+  all = @actor_ids.flat_map(id => @notes.sessions_of(id)).map(it => screens.summary(it))
+  maras = all.filter(it => it.actor_id == @actor_ids[0])
+  for (reader, expected) in [(copy @writer, all), (copy @actor, maras)] {
+    in_order = expected.sorted_by(it => it.booking.starts)
+    expect reader.send(Server.sessions.upcoming()) == in_order.filter(it => it.phase is not :over)
+    expect reader.send(Server.sessions.past())
+      == in_order.filter(it => it.phase is :over).reversed()
+  }
+}
+
+fn Story.compare_script(self, screens: Screens) {
+  lines = @notes.lines()
+  rows = @writer.send(Server.script_table.page(Query { page_size: 100 })).rows
+  expect rows.map(row => (row.number, row.wording, row.status, row.session_starts)) == lines.map(
+    it => (it.number, Text(it.details.wording), screens.status(it), screens.planned_for(it)?.starts)
+  )
+  for line in lines {
+    shown = @writer.send(Server.history.of_line(line.number))
+    expect (shown.details, shown.status) == (line.details, screens.status(line))
+    expect (shown.planned_for, shown.takes) == (screens.planned_for(line), screens.takes(line))
+    expect shown.versions.reversed().map(it => it.wording)
+      == @notes.versions.filter(it => it.number == line.number).map(it => it.details.wording)
+  }
+}
+
+fn Story.compare_actors(self, screens: Screens) {
+  expect @writer.send(Server.overview.standings())?.map(it => it.tally)
+    == @actor_ids.map(id => screens.tally(id))
+  expect @actor.send(Server.overview.standings()) is none
+  for id in @actor_ids {
+    left_out = screens.plan[""].filter(it => it.details.actor_id == id).sorted_by(it => it.number)
+    expect @writer.send(Server.shortfall.of_actor(id)).left_out.map(it => (it.number, it.reason))
+      == left_out.map(it => (it.number, screens.reason(it)))
+  }
 }
