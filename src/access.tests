@@ -1,4 +1,4 @@
-import calls { Seen }
+import calls { Edit, Seen }
 import server/access_test { Customer }
 import server/request_search
 import server/scenarios { Reply, TestClient, anonymous, wait }
@@ -11,6 +11,7 @@ import ./pasting
 import ./people { invited }
 import ./run_sheet
 import ./saved/line { Details }
+import ./saved/session { Booking }
 import ./script
 import ./ticks
 
@@ -69,6 +70,64 @@ test "an actor can't tell what another says, or what they've yet to be given the
       expect outsider.send(Server.pasting.add(cells_for("Theo", "The king dies."))) fails _
     }
   })
+}
+
+test "an actor can't tell that another has a session, or what's been ticked in it" with scenarios {
+  set_time_limit(5m)
+  is_tick = each(true, false)
+  two_worlds.run(play, worlds => {
+    Studio { producer, writer, mara } = Studio()
+    (actor, theo) = (as_actor(producer, mara, "mara"), cast_actor(producer, "Theo"))
+
+    // Mara recorded this line before it went to Theo, so it's still on her session's list.
+    number = write(writer, spoken(mara, "Hello.", 10))
+    _ = tick(producer, book(producer, mara, 0m, 1), number)
+    revise(writer, number, spoken(theo, "Hello.", 10))
+    theirs = book(producer, theo, 0m, 1)
+    (heard, booking) = (spoken(theo, "Hello.", 10), Booking { starts: Clock.now() + 1h })
+    _ = worlds.secretly(owner: producer, outsiders: [copy actor, anonymous()], () => if is_tick {
+      producer.post_call(Server.ticks.tick(theirs, number, Seen.of(heard.reading())))
+    } else {
+      producer.post_call(Server.bookings.book(theo, booking))
+    })
+
+    guess_at_line(actor, number, heard)
+  })
+}
+
+test "an actor can't tell what a line says while it's another's" with scenarios {
+  set_time_limit(5m)
+  comes_back = each(false, true)
+  two_worlds.run(play, worlds => {
+    Studio { producer, writer, mara } = Studio()
+    (actor, theo) = (as_actor(producer, mara, "mara"), cast_actor(producer, "Theo"))
+    first = spoken(mara, "Hello.", 10)
+    number = write(writer, first)
+    _ = tick(producer, book(producer, mara, 0m, 1), number)
+    _ = worlds.secretly_either(
+      owner: writer,
+      outsiders: [copy actor, anonymous()],
+      () => writer.post_call(
+        Server.script.revise(number, Edit.of(first, spoken(theo, "The king dies.", 10)))
+      ),
+      () => writer.post_call(
+        Server.script.revise(number, Edit.of(first, spoken(theo, "The king lives.", 10)))
+      ),
+    )
+
+    guess_at_line(actor, number, spoken(theo, "The king dies.", 10))
+
+    // Her list points out what a line used to say, so have it come back to her too.
+    if comes_back { revise(writer, number, spoken(mara, "Goodbye.", 10)) }
+  })
+}
+
+// The test can't make up these calls, and a refusal mustn't say whether the guess was right.
+fn guess_at_line(actor: TestClient, number: Int, guess: Details) {
+  for outsider in [copy actor, anonymous()] {
+    expect outsider.send(Server.pasting.add(cells_for("Theo", guess.wording))) fails _
+    expect outsider.send(Server.script.set_cut(number, Seen.of(guess), true)) fails _
+  }
 }
 
 fn cells_for(actor: Str, wording: Str) -> Text {
