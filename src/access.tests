@@ -1,15 +1,18 @@
 import calls { Edit, Seen }
+import time
 import server/access_test { Customer }
 import server/request_search
 import server/scenarios { Reply, TestClient, anonymous, wait }
 import server/two_worlds
 import ./account { joined, signed_in }
 import ./bookings
+import ./cast
 import ./helpers { Studio, as_actor, book, cast_actor, cut, revise, spoken, tick, write }
 import ./main { play }
 import ./pasting
 import ./people { invited }
 import ./run_sheet
+import ./saved/actor { Profile }
 import ./saved/line { Details }
 import ./saved/session { Booking }
 import ./script
@@ -173,6 +176,7 @@ fn set_up_users(name: Str) -> Customer {
   actor_id = cast_actor(producer, name)
   actor = as_actor(producer, actor_id, name)
   give_work(producer, actor_id, name)
+  undo_mistakes(producer, actor_id, name)
   Customer {
     people: [copy actor],
     staff: [copy producer, copy writer],  // They may see every actor's work.
@@ -207,6 +211,18 @@ fn give_work(producer: TestClient, actor_id: Str, name: Str) {
   cells = cells_for(name, "Hey from {name}!")
   _ = producer.send(Server.pasting.preview(cells))
   _ = producer.send(Server.pasting.add(cells))
+}
+
+// The search can only replay a call that sends a time if that time is fixed.
+fn undo_mistakes(producer: TestClient, actor_id: Str, name: Str) {
+  booking = Booking { starts: time.parse("2028-01-10T10:00:00Z") else panic("that's a time") }
+  (id, longer) =
+    (producer.send(Server.bookings.book(actor_id, booking)), Booking { ..booking, minutes: 90 })
+  _ = producer.send(Server.bookings.change(id, Edit.of(booking, longer)))
+  producer.send(Server.bookings.cancel(id, Seen.of(longer)))
+
+  spare = Profile { name: "spare-{name}", shouting_limit: 0 }
+  producer.send(Server.cast.remove(producer.send(Server.cast.add(spare)), Seen.of(spare)))
 }
 
 fn start_and_finish(producer: TestClient, id: Str) {
