@@ -4,6 +4,7 @@ import server/backend { Now, User }
 import ./access
 import ./overview { Standing }
 import ./saved/line { Details }
+import ./saved/session { Minutes }
 import ./schedule { Schedule }
 import ./sessions { Load, Summary }
 import ./state { State }
@@ -62,13 +63,17 @@ fn reason_for(line: Details, limit: Int, upcoming: [Summary]) -> Reason {
 
 fn spare(load: Load) -> Int { load.most - load.recorded - load.planned }
 
+const most_minutes = 720
+expect Minutes.of(most_minutes) is not none and Minutes.of(most_minutes + 1) is none
+
 fn remedy(left_out: [LeftOut], limit: Int) -> Remedy {
   lines = left_out.filter(line => line.reason is not :over_limit)
   shouts = lines.filter(line => line.is_shouted).map(line => line.seconds)
+  seconds = lines.sum(line => line.seconds)
   Remedy {
     line_count: lines.size,
-    session_count: max(sessions_to_shout(shouts, limit), min(1, lines.size)),
-    seconds: lines.sum(line => line.seconds),
+    session_count: max(sessions_to_shout(shouts, limit), seconds.ceil_div(most_minutes * 60)),
+    seconds,
   }
 }
 

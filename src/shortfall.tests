@@ -57,3 +57,14 @@ test "a shout can lack time as well as allowance, and nothing fits without a ses
       == [:no_time_left]
   })
 }
+
+test "the advice never asks for more time than that many sessions can have" {
+  play(() => {
+    Studio { writer, mara, .. } = Studio()
+    for _ in 0..12 { _ = write(writer, spoken(mara, "A long speech.", 3_600)) }
+    expect writer.send(Server.shortfall.of_actor(mara)).remedy.session_count == 1
+    _ = write(writer, spoken(mara, "Oh.", 1))
+    expect writer.send(Server.shortfall.of_actor(mara)).remedy
+      == Remedy { line_count: 13, session_count: 2, seconds: 43_201 }
+  })
+}
