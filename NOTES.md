@@ -14,27 +14,28 @@ The brief leaves these open. Each says what the app does for now.
 1. A line counts as recorded only if its current wording was recorded, by its current actor, and spoken or shouted as it's now marked.
 2. Ticking a line from an old screen never covers a rewrite.
 3. A line's earlier wordings are never lost or changed.
+4. A recording stays as it was ticked until that very version is unticked. Finishing, reopening or resizing its session doesn't touch it.
 
 ### Planning
-4. Each outstanding line is in exactly one place: one of its actor's upcoming sessions, or the list of what won't fit.
-5. No list or tick takes a session over the actor's shouting limit. What has been shouted in it counts, even if those lines are then rewritten or cut.
-6. Shouting comes last in every session's list.
-7. No session is given more lines than it has time for, and no line is said not to fit while a session has room for it.
-8. An actor is never booked in two sessions at once.
+5. Each outstanding line is in exactly one place: one of its actor's upcoming sessions, or the list of what won't fit.
+6. No list or tick takes a session over the actor's shouting limit. What has been shouted in it counts, even if those lines are then rewritten or cut.
+7. Shouting comes last in every session's list.
+8. No session is given more lines than it has time for, and no line is said not to fit while a session has room for it.
+9. An actor is never booked in two sessions at once.
 
 ### Who may see and do what
-9. A visitor sees nothing. Everyone is invited by a producer.
-10. An actor sees their own sessions and the list for each, with how its lines have changed, and no other part of the script. They can change nothing but their own account's name and password.
-11. A writer sees the whole script, the cast and every session. They add, rewrite and cut lines, but can't book a session, tick a line or change a shouting limit.
-12. A producer can do all that a writer can. Only a producer keeps the cast and its limits, books sessions, ticks lines off and invites people.
+10. A visitor sees nothing. Everyone is invited by a producer.
+11. An actor sees their own sessions and the list for each, with how its lines have changed, and no other part of the script. They can change nothing but their own account's name and password.
+12. A writer sees the whole script, the cast and every session. They add, rewrite and cut lines, but can't book a session, tick a line or change a shouting limit.
+13. A producer can do all that a writer can. Only a producer keeps the cast and its limits, books sessions, ticks lines off and invites people.
 
 ## Other rules
 ### Lines
 - Lines are numbered as they're entered, and are planned and read in that order, apart from shouting.
-- A line is cut and never deleted, and can be brought back with its recordings.
+- A line is cut and never deleted, and can be brought back with its recordings. Rewriting a cut line leaves it cut.
 - Changing a line back to a wording that was recorded makes it recorded again. Space around the wording is ignored.
 - A line takes 1 to 3,600 seconds, and is never split between sessions.
-- Pasting adds every row or none. It skips a row whose actor, scene, character and wording match any version of a line.
+- Pasting adds every row or none. It skips a row whose actor, scene, character and wording match any version of a line that was there before the paste, so a row that's repeated in one paste is added twice.
 
 ### Sessions
 - A session is for one actor, and lasts 1 to 720 minutes. Different actors' sessions may overlap. Times are shown in the reader's time zone.
@@ -42,6 +43,7 @@ The brief leaves these open. Each says what the app does for now.
 - It keeps its list until its end, or until the producer finishes it. Its unticked lines then move on, and reopening it brings them back.
 - Its room is its length less the estimates of what's been ticked, whatever the clock says.
 - Once it has a tick, it can't be canceled and its start can't move.
+- The advice on what to book counts the sessions that the shouting needs, or that the time needs at 720 minutes each, if that's more.
 
 ### Ticks
 - A line can't be ticked before its session starts. The producer can start a session early.

@@ -20,34 +20,55 @@ Nobody can join uninvited, so a server that has never had those two settings sta
     stet accept   # records the saved types, after they change
 
 ## What's proved
-Of one actor's lines and sessions, whatever they are (src/progress.stet, planner.stet and schedule.stet):
-- A line that isn't cut counts as recorded exactly when a session has a recording of its current wording, by its current actor, spoken or shouted as it's now marked.
+The proofs are about calls that return, and not about a panic. They take Stet's store and its sign-in on trust.
+
+**Of the schedule that every screen is drawn from** (src/schedule.stet, progress.stet and planner.stet):
+- It's made from the actor's saved limit and all of their saved lines and sessions, at the time that it's given.
+- A line that isn't cut counts as recorded exactly when one of those sessions has a recording of its current wording, by its current actor, spoken or shouted as it's now marked. Otherwise it's a retake exactly when they have some other recording of it.
 - Each outstanding line is in exactly one session's list or else among those that won't fit, and no other line is in either.
 - A list never takes a session past its length or the shouting limit, counting what's been recorded there, and no talk follows a shout in it.
-- A session that's over gets no lines, and a line is left out only if no other session has room for it.
+- A session that's over gets no lines, and a line is left out only if none of the actor's other sessions has room for it.
 
-Of every change that the server can make (src/state.stet and ticks.stet):
+**Of a session's list, as the server sends it** (src/run_sheet.stet):
+- It's sent to a writer, a producer or that actor's own account, and to nobody else.
+- Its unticked lines are that session's share of the schedule at the time of the call, with the shouted ones in a part of their own. Reading them all won't take the actor over their limit.
+- Each of the session's recordings is on it, and shows as ticked only if the line isn't cut and still has that wording, actor and delivery. It has no other lines.
+- Two lists that one person reads at one moment never ask for the same line.
+
+**Of every change that the server can make,** including any that's added later (src/state.stet):
 - No tick takes a session over the actor's shouting limit.
-- The function that records a tick covers only the wording that it's given, and so never a rewrite.
-- No saved version of a line is lost or changed, and a session that has recordings isn't removed.
+- A tick is of a version that the line has had, for that session's actor, in a session that has started and hadn't ended before the words were first written. That version isn't ticked in another of their sessions.
+- A recording is never altered. A session loses at most one in a change, and none when its time changes or it's finished. While it has any, it isn't removed and keeps its actor and its start.
+- No saved version of a line is lost or changed, and a rewrite never cuts a line or brings one back.
 - Only a producer changes the cast, the sessions or the ticks, and only a writer or a producer changes the script.
+- Each line and session belongs to someone in the cast, and no actor is in two sessions at once, provided that was so before. It is on a new server.
+
+**Of particular changes** (src/ticks.stet, bookings.stet and script.stet):
+- A tick is accepted exactly when the rules for ticks in NOTES.md allow it. It adds a recording of the wording that it's given, with the latest estimate for that, and covers nothing else, so it never covers a rewrite.
+- An untick takes back only a recording of the wording, actor and delivery that it's given.
+- Booking, moving, starting, finishing or canceling a session changes no other row, and none of its recordings. The step that saves a new time refuses it only if the session would be over, would overlap another of the actor's, or is for nobody in the cast.
+- Adding, rewriting or cutting a line changes no other row, and a new version is dated when it's saved.
 
 Apart from the store's own rules, code can read a saved line or session only for a writer, a producer, or the account of the actor whom it belongs to (src/access.stet).
 
 ## What's checked, or only tested
-The store checks on every change that an actor isn't in two sessions at once, that a session belongs to its actor, and that an actor who has lines or sessions stays in the cast.
+The store checks on every change that only a producer sets someone else's name, and that no two actors share a name or an account. When a new release starts, it checks the rows that are already saved for clashing sessions and for work that belongs to nobody. The other rules of the store are about changes, so they say nothing of older rows.
 
 The rest is only tested. That includes:
-- Fetching an actor's rows for the planner, working out when a session ends, and turning the plan into the lists and figures on each screen. src/stories.tests plays generated stories on the real server to check the lists.
-- That a tick carries the wording that was on the producer's screen, and that a valid tick is accepted.
-- That an actor is sent only the lines that are on their lists, and not the rest of their own part.
-- The reasons why a line won't fit, the advice on what to book, pasting, accounts and everything in the page.
+- Which lines go in which session, and in what order.
+- All that's sent besides the lines of a session's list: the totals, the script's table, a line's history, the notes on what a line used to say, the reasons why a line won't fit and the advice on what to book. Those screens get the right statuses only if they pass on the schedule's, and give it the right time.
+- That a tick or an untick carries the wording that was on the producer's screen, and everything else in the page.
+- That changes other than a tick are accepted when they're valid, and that an edit saves what was typed.
+- That an actor learns nothing of another's work, or of their own lines that are on no list, from any reply or refusal (src/access.tests). Lines are numbered across the whole script, so the gaps do show roughly how long it is.
+- Pasting and accounts.
 - Races, lost replies, crashes and restarts (src/together.tests), and a script of 20,000 lines (test/large_script.py).
+
+src/stories.tests plays generated stories on the real server and in a plain model, src/notebook.tests. They write, paste, rewrite, cut and bring back lines, book, move, start, finish and cancel sessions, tick, untick, change limits and wait. A step has to be refused just when the model refuses it, and for its reason. After each one, the lists, totals, statuses and histories have to match the model's, as a producer, a writer and an actor see them. A story has two actors and lasts well under a day.
 
 The planner takes lines in order, and doesn't search for the tightest packing. So a different arrangement might sometimes fit one more. Nothing tests how a list prints.
 
 ## The code
-Start at src/saved/, which has the three kinds of row, and src/state.stet, which has the rules for saving them. No plan is saved: src/schedule.stet works it out for each query. src/access.stet says who may do what. The page is in site/src/, and src/sample.tests sets up a production to take pictures of.
+Start at src/saved/, which has the three kinds of row, and src/state.stet, which has the rules for saving them. No plan is saved: src/schedule.stet works it out for each query. src/access.stet says who may do what. The two files that end in _claims.stet are only for proofs. The page is in site/src/, and src/sample.tests sets up a production to take pictures of.
 
 The page uses Stet's look, data_table, diff_view, dialog, menus, tabs, toasts, avatar and icons. It leaves these:
 - sortable, since the planner decides the order, and combobox, since a plain select is enough for a cast.
