@@ -9,6 +9,10 @@ import ./state { State }
 
 // Returns the new line's number.
 export mutation add(edit db: State, edit tx: Tx, details: Details) -> Int {
+  claim if succeeds {
+    state.changes_only_line(old db, db, result) and db.saved_line(result)?.current.at == tx.now
+  }
+
   access.permit(tx.role, :write_script)
   append(edit db, tx, details)
 }
