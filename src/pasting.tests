@@ -71,3 +71,11 @@ test "pasting a sheet again adds only its new rows, even after a rewrite" {
     expect writer.send(Server.pasting.add(longer)) == Counts { added: 1, known: 2 }
   })
 }
+
+test "a quotation that runs over several rows is refused, and isn't made into one line" {
+  play(() => {
+    rows = "Mara\t\"It was dark.\t5\tno\nMara\tHelp!\t6\tyes\nMara\tThen it ended.\"\t7\tno"
+    expect Studio().writer.send(Server.pasting.add("{headings}\n{rows}")) fails e
+      and e.message.starts_with("Row 2: its cells don't line up with the headings.")
+  })
+}
