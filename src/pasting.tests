@@ -3,6 +3,7 @@ import server/scenarios
 import ./helpers { Studio, revise, spoken }
 import ./history
 import ./main { play }
+import ./saved/actor { Actor, Profile }
 
 with scenarios
 
@@ -72,10 +73,58 @@ test "pasting a sheet again adds only its new rows, even after a rewrite" {
   })
 }
 
-test "a quotation that runs over several rows is refused, and isn't made into one line" {
-  play(() => {
-    rows = "Mara\t\"It was dark.\t5\tno\nMara\tHelp!\t6\tyes\nMara\tThen it ended.\"\t7\tno"
-    expect Studio().writer.send(Server.pasting.add("{headings}\n{rows}")) fails e
-      and e.message.starts_with("Row 2: its cells don't line up with the headings.")
-  })
+test "a quotation that runs over several rows isn't made into one line" {
+  rows = "Mara\t\"It was dark.\t5\tno\nMara\tHelp!\t6\tyes\nMara\tThen it ended.\"\t7\tno"
+  expect wordings_in(rows) == ["\"It was dark.", "Help!", "Then it ended.\""]
+}
+
+test "a quotation in one row doesn't break up another's cell of several lines" {
+  rows = "Mara\t\"Two\nlines.\"\t5\tno\nMara\t\"Go,\" he said.\t6\tno"
+  expect wordings_in(rows) == ["Two\nlines.", "\"Go,\" he said."]
+}
+
+fn wordings_in(rows: Str) -> List<Text> {
+  read_rows(cast_of_one(), "{headings}\n{rows}").map(it => it.wording)
+}
+
+// ## Generated sheets
+
+fn cast_of_one() -> State {
+  var db = State {}
+  db.actors.insert("mara", Actor { profile: Profile { name: "Mara", shouting_limit: 30 } })
+  db
+}
+
+// A spreadsheet may put quotation marks around a cell only if it has several lines.
+table Prose | copied: Str {
+  plain     | "Go."
+  opens     | "\"Go."
+  closes    | "Go.\""
+  quotes    | "\"Go,\" he said."
+  wraps     | "\"Go\non.\""
+}
+
+data SheetRow { wording: Prose, note: Prose, seconds: Seconds, is_shouted: Bool }
+
+test "each row of a sheet is a line of its own, or else the sheet is refused" (
+  rows: [SheetRow; 3],
+  note_heading: Prose,
+  turn: u8,
+) {
+  var table: List<List<Text>> = [["Wording", "Actor", "Seconds", "Shouted", note_heading.copied]]
+  for row in rows {
+    table.push([row.wording.copied, "Mara", "{row.seconds}", "{row.is_shouted}", row.note.copied])
+  }
+
+  first = Int(turn) % 5
+  cells = table.map(row => (row[first..] + row[..first]).join("\t")).join("\n")
+  lines = read_rows(cast_of_one(), cells) catch _ {
+    // A row that ends by opening a quotation which the next one closes looks just like one cell.
+    expect cells.contains("{Prose.opens.copied}\n{Prose.closes.copied}")
+    return
+  }
+
+  expect lines.map(it => (it.seconds, it.is_shouted)) == rows.map(it => (it.seconds, it.is_shouted))
+  expect lines.map(it => it.wording.replace("\"", ""))
+    == rows.map(it => it.wording.copied.replace("\"", ""))
 }
