@@ -36,6 +36,7 @@ The brief leaves these open. Each says what the app does for now.
 - Changing a line back to a wording that was recorded makes it recorded again. Space around the wording is ignored.
 - A line takes 1 to 3,600 seconds, and is never split between sessions.
 - Pasting adds every row or none. It skips a row whose actor, scene, character and wording match any version of a line that was there before the paste, so a row that's repeated in one paste is added twice.
+- Quotation marks around the whole of a pasted cell are dropped, and others are kept. A cell can't hold a tab, and a row with more cells than there are headings is refused.
 
 ### Sessions
 - A session is for one actor, and lasts 1 to 720 minutes. Different actors' sessions may overlap. Times are shown in the reader's time zone.

@@ -73,6 +73,7 @@ Start at src/saved/, which has the three kinds of row, and src/state.stet, which
 The page uses Stet's look, data_table, diff_view, dialog, menus, tabs, toasts, avatar and icons. It leaves these:
 - sortable, since the planner decides the order, and combobox, since a plain select is enough for a cast.
 - data_table's grid, since an edit in place would skip the warning that a rewrite undoes a recording. A session's list isn't a table either, since it's read aloud as a script.
+- data_table's clipboard_text, since it takes a script's own quotation marks for a spreadsheet's.
 - uploads, since cells are pasted, and tooltips and shortcuts, since nothing is hidden behind a hover or a key.
 
 ## Putting it online

@@ -2,9 +2,9 @@
 // is added.
 import calls
 import unicode
-import extra/data_table/clipboard_text
 import server/backend { Tx, User }
 import ./access
+import ./copied_cells
 import ./saved/line { Details, Direction, Label, Seconds, Wording }
 import ./script
 import ./state { State }
@@ -60,13 +60,18 @@ fn identity(line: Details) -> (Text, Text, Text, Text) {
 const needed_headings: List<Text> = ["actor", "wording", "seconds", "shouted"]
 
 fn read_rows(db: State, cells: Str) -> List<Details> {
-  table = clipboard_text.read(cells)
+  table = copied_cells.read(cells)
   headings = (table.first() else []).map(cell => unicode.trim(cell).lower_ascii())
   if not needed_headings.all(heading => headings.has(heading)) {
     fail calls.invalid(
       "The first row needs the headings Actor, Wording, Seconds and Shouted.",
       field: "cells",
     )
+  }
+
+  // A stray quotation mark can join a row to the next, which makes it wider than the others.
+  if headings.any(it => it.has('\n')) and table[1..].all(row => row.size < headings.size) {
+    fail calls.invalid("Put each heading on one line, with no quotation marks.", field: "cells")
   }
 
   var rows = List<Details>()
@@ -89,6 +94,12 @@ fn Row.under(self, heading: Str) -> Text {
 }
 
 fn read_row(db: State, row: Row) -> Details {
+  if row.cells.size > row.headings.size {
+    fail Mistake {
+      problem: "it has more cells than there are headings. Look for a stray tab or quotation mark.",
+    }
+  }
+
   name = row.under("actor")
   (actor_id, _) = db.actors.find(it => it.name, unicode.name_key(name))
     else fail Mistake { problem: "nobody in the cast is called “{name}”." }

@@ -47,6 +47,10 @@ test "a mistake names its row, and nothing is added" {
       ("Mara\t \t5\tno", "the wording has to be 1 to 2,000 characters."),
       ("Mara\tHi.\t2.5\tno", "the seconds have to be a whole number from 1 to 3,600."),
       ("Mara\tHi.\t5\tloudly", "Shouted has to be yes, no or blank."),
+      (
+        "Mara\tHi!\t5\t\tyes",
+        "it has more cells than there are headings. Look for a stray tab or quotation mark.",
+      ),
     ]
 
     for (row, problem) in mistakes {
@@ -81,6 +85,13 @@ test "a quotation that runs over several rows isn't made into one line" {
 test "a quotation in one row doesn't break up another's cell of several lines" {
   rows = "Mara\t\"Two\nlines.\"\t5\tno\nMara\t\"Go,\" he said.\t6\tno"
   expect wordings_in(rows) == ["Two\nlines.", "\"Go,\" he said."]
+}
+
+test "quotation marks that join the end of a row to the start of the next are refused" {
+  (heading, note) = each(("\"Note", "none"), ("Note", "\"none"))
+  rows = "One.\"\tMara\t5\tno\t{note}\nTwo.\"\tMara\t5\tno\tnone"
+  expect read_rows(cast_of_one(), "Wording\tActor\tSeconds\tShouted\t{heading}\n{rows}") fails e
+    and e.message.contains("quotation mark")
 }
 
 fn wordings_in(rows: Str) -> List<Text> {
