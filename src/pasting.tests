@@ -77,6 +77,16 @@ test "pasting a sheet again adds only its new rows, even after a rewrite" {
   })
 }
 
+test "a sheet that now says a line again, or shouts it too, gets the new line" {
+  play(() => {
+    writer = Studio().writer
+    sheet = "{headings}\nMara\tYes.\t5\tno"
+    _ = writer.send(Server.pasting.add(sheet))
+    longer = "{sheet}\nMara\tYes.\t5\t{each("no", "yes")}"
+    expect writer.send(Server.pasting.add(longer)) == Counts { added: 1, known: 1 }
+  })
+}
+
 test "a quotation that runs over several rows isn't made into one line" {
   rows = "Mara\t\"It was dark.\t5\tno\nMara\tHelp!\t6\tyes\nMara\tThen it ended.\"\t7\tno"
   expect wordings_in(rows) == ["\"It was dark.", "Help!", "Then it ended.\""]
