@@ -1,5 +1,5 @@
 import test_tabs { css }
-import server/scenarios
+import server/scenarios { TestClient }
 import ./helpers { Studio, revise, spoken }
 import ./history
 import ./main { play }
@@ -148,4 +148,38 @@ test "each row of a sheet is a line of its own, or else the sheet is refused" (
   expect lines.map(it => (it.seconds, it.is_shouted)) == rows.map(it => (it.seconds, it.is_shouted))
   expect lines.map(it => it.wording.replace("\"", ""))
     == rows.map(it => it.wording.copied.replace("\"", ""))
+}
+
+// There are so few of these that most sheets say something twice.
+data Bark { is_yes: Bool, is_shouted: Bool, is_long: Bool, is_angry: Bool }
+
+fn Bark.details(self, actor_id: Str) -> Details {
+  Details {
+    actor_id,
+    wording: if @is_yes { "Yes." } else { "No." },
+    seconds: if @is_long { 9 } else { 5 },
+    is_shouted: @is_shouted,
+    direction: if @is_angry { "Angry" } else { "" },
+  }
+}
+
+fn paste(writer: TestClient, rows: [Details]) -> Int {
+  cells = rows.map(it => "\nMara\t{it.wording}\t{it.seconds}\t{it.is_shouted}\t{it.direction}")
+  writer.send(Server.pasting.add("{headings}\tDirection{cells.join("")}")).added
+}
+
+test "a sheet that's pasted as it grows leaves the script with one line for each row" (
+  rows: [(Bark, Bool); 6],
+) {
+  play(() => {
+    Studio { writer, mara, .. } = Studio()
+    draft = rows.filter(((_, is_in_draft)) => is_in_draft).map(((bark, _)) => bark.details(mara))
+    sheet = rows.map(((bark, _)) => bark.details(mara))
+    expect paste(writer, draft) + paste(writer, sheet) == sheet.size
+    expect paste(writer, draft) + paste(writer, sheet) == 0
+    lines = List.filled_by(sheet.size, i => writer.send(Server.history.of_line(i + 1)).details)
+    for row in sheet {
+      expect lines.count(it => it == row) == sheet.count(it => it == row)
+    }
+  })
 }
