@@ -35,7 +35,7 @@ The brief leaves these open. Each says what the app does for now.
 - A line is cut and never deleted, and can be brought back with its recordings. Rewriting a cut line leaves it cut.
 - Changing a line back to a wording that was recorded makes it recorded again. Space around the wording is ignored.
 - A line takes 1 to 3,600 seconds, and is never split between sessions.
-- Pasting adds every row or none. It skips a row whose actor, scene, character and wording match any version of a line that was there before the paste, so a row that's repeated in one paste is added twice.
+- Pasting adds every row or none. It skips a row whose actor, scene, character, wording and delivery match any version of a line that was there before the paste. Each line accounts for just one such row, so a sheet that says something twice gives two lines.
 - Quotation marks around the whole of a pasted cell are dropped, and others are kept. A cell can't hold a tab, and a row with more cells than there are headings is refused.
 
 ### Sessions

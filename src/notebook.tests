@@ -60,14 +60,24 @@ pub fn Notebook.write(edit self, number: Int, details: Details) {
 
 // Returns how many rows are added.
 pub fn Notebook.paste(edit self, rows: [Details]) -> Int {
-  new_rows = rows.filter(row => {
-    not @versions.any(
-      it => it.details.actor_id == row.actor_id and it.details.wording == row.wording
-    )
-  })
+  var matched = Map<Int, Version>()  // by the row's position
+  for is_exact in [true, false] {
+    for i, row in rows {
+      found = @versions.first_where(it => {
+        sound_alike(it, Version { ..it, details: row })
+          and (it.details == row or not is_exact)
+          and not matched.any((_, other) => sound_alike(other, it))
+      })
 
-  for row in new_rows { @write(@line_count() + 1, row) }
-  new_rows.size
+      if found is some(version) and not matched.has(i) { matched[i] = version }
+    }
+  }
+
+  for i, row in rows {
+    if not matched.has(i) { @write(@line_count() + 1, row) }
+  }
+
+  rows.size - matched.size
 }
 
 // ## The plan

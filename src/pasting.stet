@@ -5,7 +5,7 @@ import unicode
 import server/backend { Tx, User }
 import ./access
 import ./copied_cells
-import ./saved/line { Details, Direction, Label, Seconds, Wording }
+import ./saved/line { Details, Direction, Label, Reading, Seconds, Wording }
 import ./script
 import ./state { State }
 
@@ -40,20 +40,38 @@ export mutation add(user: User, edit db: State, edit tx: Tx, cells: Text) -> Cou
   Counts { added: new_rows.size, known: rows.size - new_rows.size }
 }
 
-// Earlier versions count too, so that pasting an old sheet doesn't bring back what was rewritten.
+// A script says some things many times, so a line accounts for just one of the rows that are like
+// it. Rows that match in every detail go first, so that it's the new ones that are left.
 fn only_new(db: State, user: User, rows: [Details]) -> List<Details> {
-  var known = Set<(Text, Text, Text, Text)>()
+  var exact = Map<Details, Int>(), alike = Map<Identity, Int>()
   for actor_id in access.cast(db, user).keys() {
     for _, line in access.lines_of(db, user, actor_id) {
-      for revision in line.revisions() { known.add(identity(revision.details)) }
+      // Earlier versions count too, so that an old sheet doesn't bring back what was rewritten.
+      versions = line.revisions().map(it => it.details)
+      for details in Set.of(versions) { exact.get_or_insert(details, 0) += 1 }
+      for key in Set.of(versions.map(identity)) { alike.get_or_insert(key, 0) += 1 }
     }
   }
 
-  rows.filter(row => not known.has(identity(row)))
+  rows
+    .filter(row => not (use_one(edit exact, row) and use_one(edit alike, identity(row))))
+    .filter(row => not use_one(edit alike, identity(row)))
 }
 
-fn identity(line: Details) -> (Text, Text, Text, Text) {
-  (line.actor_id, line.scene, line.character, line.wording)
+// Returns false if there are none left.
+fn use_one<K: Key>(edit counts: Map<K, Int>, key: K) -> Bool {
+  if edit counts.get(key) is some(count) and count > 0 {
+    count -= 1
+    return true
+  }
+
+  false
+}
+
+data Identity { reading: Reading, scene: Text, character: Text }
+
+fn identity(line: Details) -> Identity {
+  Identity { reading: line.reading(), scene: line.scene, character: line.character }
 }
 
 // Shouted is needed too, or a misspelled heading would let shouting past the limit unseen.
