@@ -18,6 +18,7 @@ test "the script can be searched, filtered, sorted and paged" {
     expect numbers(writer, Query { filter: "actor:{theo}" }) == [1, 3]
     expect numbers(writer, Query { filter: "is_shouted:true", sort: "-seconds" }) == [3, 2]
     expect numbers(writer, Query { sort: "scene" }) == [2, 3, 1]
+    expect numbers(writer, Query { sort: "-scene" }) == [1, 2, 3]
     expect numbers(writer, Query { sort: "actor", page: 2, page_size: 2 }) == [3]
   })
 }
