@@ -27,6 +27,23 @@ fn numbers(reader: TestClient, query: Query) -> List<Int> {
   reader.send(Server.script_table.page(query)).rows.map(row => row.number)
 }
 
+test "rows that tie are in the order of their numbers, however they're sorted" (
+  kinds: [ScriptRow; 2],
+  picks: List<Bool>,
+) {
+  var rows = List<ScriptRow>()
+  for number, is_first in reverse picks {
+    rows.push(ScriptRow { ..kinds[if is_first { 0 } else { 1 }], number })
+  }
+
+  sort = "{each("", "-")}{each("scene", "actor", "seconds", "is_shouted", "status")}"
+  put_in_order(edit rows, Query { sort }.order("number"))
+  for kind in kinds {
+    tied = rows.filter(it => it == ScriptRow { ..kind, number: it.number }).map(it => it.number)
+    expect tied == tied.sorted()
+  }
+}
+
 test "each line shows whether it's recorded, and if not, when it will be" with test_tabs {
   play(() => {
     Studio { producer, writer, mara } = Studio()
