@@ -79,13 +79,14 @@ fn keep_chosen(edit rows: List<ScriptRow>, chosen: [Text], value_of: fn(ScriptRo
 // Rows that tie stay in the order of their numbers.
 fn put_in_order(edit rows: List<ScriptRow>, order: data_table.Sort) {
   rows.sort_by(row => row.number)
+  if order.is_descending { rows.reverse() }  // so that the last step turns the ties back
   match order.field {
     "scene" => text_order.sort_by(edit rows, row => row.scene)
     "actor" => text_order.sort_by(edit rows, row => row.actor)
     "seconds" => rows.sort_by(row => row.seconds)
     "is_shouted" => rows.sort_by(row => row.is_shouted)
     "status" => rows.sort_by(row => Int(row.status))
-    else => {}
+    else => rows.sort_by(row => row.number)
   }
 
   if order.is_descending { rows.reverse() }

@@ -14,6 +14,7 @@ test "the script can be searched, filtered, sorted and paged" {
     _ = write(writer, shouted(theo, "Row!", 6))
 
     expect numbers(writer, Query {}) == [1, 2, 3]
+    expect numbers(writer, Query { sort: "-number" }) == [3, 2, 1]
     expect numbers(writer, Query { search: "TIDE theo" }) == [1]
     expect numbers(writer, Query { filter: "actor:{theo}" }) == [1, 3]
     expect numbers(writer, Query { filter: "is_shouted:true", sort: "-seconds" }) == [3, 2]
