@@ -189,6 +189,19 @@ test "a rewrite that arrives unnoticed stops the next tick, and either version c
   })
 }
 
+test "an unnoticed rewrite stops the next tick even if it also makes the line shouted"
+    with test_tabs {
+  play(() => {
+    Studio { producer, writer, mara } = Studio()
+    number = write(writer, spoken(mara, "Go north.", 10))
+    tab = producer.open_tab("/sessions/{book(producer, mara, 0m, 30)}")
+    revise(writer, number, shouted(mara, "Go south.", 10))
+    wait(5s)
+    tab.click("Line 1 recorded")
+    expect writer.send(Server.history.of_line(number)).status is :to_record
+  })
+}
+
 test "a session that runs ahead can take a later line, but no more shouting" with test_tabs {
   play(() => {
     Studio { producer, writer, mara } = Studio()
