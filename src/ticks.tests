@@ -189,16 +189,28 @@ test "a rewrite that arrives unnoticed stops the next tick, and either version c
   })
 }
 
-test "an unnoticed rewrite stops the next tick even if it also makes the line shouted"
+test "every change that can be heard stops the next tick, wherever the line is shown"
     with test_tabs {
+  set_time_limit(120s)
   play(() => {
     Studio { producer, writer, mara } = Studio()
-    number = write(writer, spoken(mara, "Go north.", 10))
-    tab = producer.open_tab("/sessions/{book(producer, mara, 0m, 30)}")
-    revise(writer, number, shouted(mara, "Go south.", 10))
-    wait(5s)
-    tab.click("Line 1 recorded")
-    expect writer.send(Server.history.of_line(number)).status is :to_record
+    _ = write(writer, shouted(mara, "Hey!", 5))
+    today = book(producer, mara, 0m, 1)
+
+    // After 55 seconds there's no room for the next line, so it's found among the other lines.
+    _ = tick(producer, today, write(writer, spoken(mara, "Well.", each(5, 55))))
+    was = Details { ..spoken(mara, "Go north.", 10), is_shouted: each(false, true) }
+    number = write(writer, was)
+    tab = producer.open_tab("/sessions/{today}")
+    tab.click("Tick a line that isn't on this list")
+
+    (wording, is_switched) = each(("Go south.", false), ("Go south.", true), ("Go north.", true))
+    revise(writer, number, Details { ..was, wording, is_shouted: was.is_shouted != is_switched })
+    for is_recorded in [false, true] {
+      wait(5s)
+      tab.click("Line {number} recorded")
+      expect (writer.send(Server.history.of_line(number)).status is :recorded) == is_recorded
+    }
   })
 }
 
