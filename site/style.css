@@ -95,8 +95,10 @@ span.planned { background: color-mix(in srgb, var(--bar) 38%, transparent) }
 .sheet .read { font-size: 1.3rem; line-height: 1.4 }
 .sheet .ticked .read, .superseded .read { color: var(--muted-foreground) }
 .sheet .marks { display: flex; flex-wrap: wrap; gap: 0.5rem; align-items: center; padding-top: 0.5rem }
-section.loud { border-color: var(--shouting) }
-section.loud h2 { color: var(--shouting) }
+.sheet > .part { display: block; margin-top: 1rem; padding-bottom: 0.5rem; border-top: 2px solid; break-after: avoid }
+.sheet > .part + li { border-top: 0 }
+.part.loud { color: var(--shouting) }
+.part h2 { margin: 0; font-size: 1rem; color: inherit }
 .tick { display: grid; place-items: center; width: 2.5rem; height: 2.5rem; margin-top: 0.25rem; padding: 0; border: 2px solid var(--border); border-radius: 50%; background: none; color: transparent; print-color-adjust: exact }
 button.tick { border-color: var(--input) }
 li:not(.ticked) > button.tick:is(:hover, :focus-visible) { border-color: var(--primary) }

@@ -162,7 +162,7 @@ test "a tick that's overtaken by a rewrite says so, and the line is still to rec
     tab.set_network(:ok)
     wait(5s)
     expect tab.is_visible("That was an old version of line 1, so it doesn't count as recorded.")
-    expect tab.texts(css(".talk li:not(.ticked) .read")) == ["Go south."]
+    expect tab.texts(css(".talk:not(.ticked) .read")) == ["Go south."]
     expect tab.texts(css(".superseded .read")) == ["Go north."]
 
     tab.click("Untick the old version of line 1")

@@ -40,8 +40,7 @@ view RunSheetScreen(id: Text) at "/sessions/{id}" in Shell {
     <Meters time={@summary.time} shouting={@summary.shouting} is_over={@is_over}/>
   </div>
   <Notes summary={@summary} may_run={@may_run}/>
-  <Part title="Spoken" lines={@sheet.spoken} ticks_in={@ticks_in} class="talk"/>
-  <Part title="Shouted, saved for last" lines={@sheet.shouted} ticks_in={@ticks_in} class="loud"/>
+  <Lines lines={@sheet.spoken + @sheet.shouted} ticks_in={@ticks_in}/>
   if not @sheet.superseded.is_empty() {
     <SupersededPart rows={@sheet.superseded} ticks_in={@ticks_in}/>
   }
@@ -74,14 +73,21 @@ view Notes(summary: Summary, may_run: Bool) {
   }
 }
 
-view Part(title: Str, lines: List<SheetLine>, ticks_in: Text?, ...section) {
+// One loop draws both parts, so that a line keeps its row if it moves between them. A new row
+// wouldn't know that the line had changed, and so wouldn't stop the next tick.
+view Lines(lines: List<SheetLine>, ticks_in: Text?) {
   if not lines.is_empty() {
-    <section ...>
-      <h2>{title}</h2>
-      <ol class="sheet">
-        for line in lines { <LineRow line={line} ticks_in={ticks_in}/> }
-      </ol>
-    </section>
+    <ol class="sheet">
+      for i, line in lines key line.number {
+        is_shouted = line.details.is_shouted
+        if i == 0 or lines[i - 1].details.is_shouted != is_shouted {
+          <li class="part" class.loud={is_shouted}>
+            <h2>if is_shouted { "Shouted, saved for last" } else { "Spoken" }</h2>
+          </li>
+        }
+        <LineRow line={line} ticks_in={ticks_in}/>
+      }
+    </ol>
   }
 }
 

@@ -25,7 +25,7 @@ pub view LineRow(line: SheetLine, ticks_in: Text?) {
     }
   }
 
-  <li class.ticked={line.is_ticked}>
+  <li class={if line.details.is_shouted { "loud" } else { "talk" }} class.ticked={line.is_ticked}>
     if ticks_in is some(session_id) {
       <button
         class="tick"
