@@ -86,6 +86,21 @@ test "a line can be ticked after its session, unless it was rewritten since" {
   })
 }
 
+test "a line that's changed back overnight can't be ticked in a session that never had those words" {
+  play(() => {
+    Studio { producer, writer, mara } = Studio()
+    first = spoken(mara, "Go north.", 5)
+    number = write(writer, first)
+    revise(writer, number, spoken(mara, "Go south.", 5))
+    yesterday = book(producer, mara, 25h, 30)
+    wait(40h)
+    revise(writer, number, first)
+    expect tick(producer, yesterday, number) fails e
+      and e.message == "Line 1 was written this way after the session ended."
+    expect producer.send(Server.run_sheet.other_lines(yesterday, "")).lines == []
+  })
+}
+
 test "a tick is refused too early, for another actor, twice over, or for words nobody wrote" {
   play(() => {
     Studio { producer, writer, mara } = Studio()
