@@ -82,7 +82,9 @@ view Lines(lines: List<SheetLine>, ticks_in: Text?) {
         is_shouted = line.details.is_shouted
         if i == 0 or lines[i - 1].details.is_shouted != is_shouted {
           <li class="part" class.loud={is_shouted}>
-            <h2>if is_shouted { "Shouted, saved for last" } else { "Spoken" }</h2>
+            <h2>
+              if is_shouted { "Shouted, saved for last" } else { "Spoken" }
+            </h2>
           </li>
         }
         <LineRow line={line} ticks_in={ticks_in}/>

@@ -89,10 +89,14 @@ pub fn Session.has_recorded(self, number: Int, reading: Reading) -> Bool {
   @recordings.any(it => it.is_of(number, reading))
 }
 
-// Whether the line had been written this way by the session's end.
+// Whether the line read this way at some time from a day before the session's start to its end.
 pub fn Session.could_have_heard(self, line: Line, reading: Reading) -> Bool {
-  claim result == any revision in line.earlier + [line.current] {
-    revision.at <= @ends() and revision.details.reading() == reading
+  claim result == any i, revision in line.earlier + [line.current] {
+    revision.details.reading() == reading
+      and revision.at <= @ends()
+      and if (line.earlier + [line.current]).get(i + 1) is some(next) {
+        next.at > @booking.starts - 24h
+      }
   }
 
   line.revisions().any(revision => revision.details.reading() == reading and revision.at <= @ends())
