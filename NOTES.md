@@ -49,7 +49,8 @@ The brief leaves these open. Each says what the app does for now.
 ### Ticks
 - A line can't be ticked before its session starts. The producer can start a session early.
 - Any of the actor's lines can be ticked, on the list or not, and even past the session's length. The shouting limit still applies.
-- A line can be ticked after its session, against the limit as it is then, but not in a wording that was first written after the session ended.
+- A line can be ticked after its session, against the limit as it is then.
+- A tick has to be of a wording that the line had during the session, or in the day before its start.
 - A tick of an old wording is saved as that, and the producer is told. It uses the session's time and shouting, and the line stays outstanding.
 - One wording of a line is ticked in at most one session.
 - Unticking is for mistakes, so it gives the time and the shouting back.

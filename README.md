@@ -37,7 +37,7 @@ The proofs are about calls that return, and not about a panic. They take Stet's 
 
 **Of every change that the server can make,** including any that's added later (src/state.stet):
 - No tick takes a session over the actor's shouting limit.
-- A tick is of a version that the line has had, for that session's actor, in a session that has started and hadn't ended before the words were first written. That version isn't ticked in another of their sessions.
+- A tick is in a session that has started. It's of a version that the line had, for that actor, during the session or in the day before it. That version isn't ticked in another of their sessions.
 - A recording is never altered. A session loses at most one in a change, and none when its time changes or it's finished. While it has any, it isn't removed and keeps its actor and its start.
 - No saved version of a line is lost or changed, and a rewrite never cuts a line or brings one back.
 - Only a producer changes the cast, the sessions or the ticks, and only a writer or a producer changes the script.

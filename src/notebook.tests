@@ -147,6 +147,7 @@ pub fn Notebook.as_ticked(self, version: Version) -> Version {
   @versions.last_where(it => sound_alike(it, version)) else panic("it's one of the versions")
 }
 
+// A story is too short for a version to have been replaced a day before a session.
 pub fn Notebook.against_tick(self, session: NotedSession, version: Version) -> List<Refusal> {
   if session.has_heard(version) { return [] }
   shouting = shouting_in(session.ticks + [@as_ticked(version)])

@@ -120,7 +120,13 @@ fn recording_of(session: Session, number: Int, line: Line, heard: Reading) -> Re
 
   // Otherwise a producer who catches up the next morning could tick a rewrite from overnight.
   if not session.could_have_heard(line, heard) {
-    fail calls.invalid("Line {number} was written this way after the session ended.")
+    fail calls.invalid(
+      if latest.at > session.ends() {
+        "Line {number} was written this way after the session ended."
+      } else {
+        "That version of line {number} was replaced over a day before the session."
+      }
+    )
   }
 
   Recording { number, details: latest.details }

@@ -94,6 +94,9 @@ test "a line that's changed back overnight can't be ticked in a session that nev
     revise(writer, number, spoken(mara, "Go south.", 5))
     yesterday = book(producer, mara, 25h, 30)
     wait(40h)
+    expect producer.send(Server.ticks.tick(yesterday, number, Seen.of(first.reading()))) fails e
+      and e.message == "That version of line 1 was replaced over a day before the session."
+
     revise(writer, number, first)
     expect tick(producer, yesterday, number) fails e
       and e.message == "Line 1 was written this way after the session ended."

@@ -89,6 +89,9 @@ pub fn Session.has_recorded(self, number: Int, reading: Reading) -> Bool {
   @recordings.any(it => it.is_of(number, reading))
 }
 
+// A list may have been printed or learned the day before.
+const lately = 24h
+
 // Whether the line read this way at some time from a day before the session's start to its end.
 pub fn Session.could_have_heard(self, line: Line, reading: Reading) -> Bool {
   claim result == any i, revision in line.earlier + [line.current] {
@@ -99,5 +102,13 @@ pub fn Session.could_have_heard(self, line: Line, reading: Reading) -> Bool {
       }
   }
 
-  line.revisions().any(revision => revision.details.reading() == reading and revision.at <= @ends())
+  revisions = line.revisions()
+  for i, revision in revisions {
+    is_long_gone = i + 1 < revisions.size and revisions[i + 1].at <= @booking.starts - lately
+    if revision.details.reading() == reading and revision.at <= @ends() and not is_long_gone {
+      return true
+    }
+  }
+
+  false
 }
