@@ -96,6 +96,17 @@ test "a change is pointed out from a day before the session, but not another act
   })
 }
 
+test "a second change doesn't hide the first from someone who has learned the line" with test_tabs {
+  play(() => {
+    Studio { producer, writer, mara } = Studio()
+    (number, today) = (write(writer, spoken(mara, "Go north.", 10)), book(producer, mara, 0m, 5))
+    slip = each(spoken(mara, "Go south", 10), spoken(cast_actor(producer, "Theo"), "Go south.", 10))
+    revise(writer, number, slip)
+    revise(writer, number, spoken(mara, "Go south.", 10))
+    expect producer.open_tab("/sessions/{today}").texts(css("del")) == ["north"]
+  })
+}
+
 test "a producer starts a session early, lengthens it, finishes it, reopens it and cancels it"
     with test_tabs {
   play(() => {
