@@ -11,7 +11,7 @@ import ./shortfall { Reason }
 // `plan` is the notebook's, and `names` are by actor.
 pub data Screens { notes: Notebook, plan: Map<Text, List<Version>>, names: Map<Text, Text> }
 
-fn reading(line: Version) -> Reading {
+pub fn reading(line: Version) -> Reading {
   Reading {
     actor_id: line.details.actor_id,
     wording: line.details.wording,

@@ -5,7 +5,7 @@ import extra/data_table { Query }
 import server/scenarios { TestClient, wait }
 import ./bookings
 import ./cast
-import ./expected_screens { Screens }
+import ./expected_screens { Screens, reading }
 import ./history
 import ./overview
 import ./script_table
@@ -150,6 +150,7 @@ fn tell(steps: [Step]) -> List<Refusal> {
   for step in steps {
     story.take_step(step)
     story.check_lists()
+    story.check_versions()
     story.compare_screens()
     expect Clock.now() < story.notes.now.round_down(1s) + 1s
   }
@@ -380,6 +381,22 @@ fn Story.checked_list(self, session: NotedSession) -> List<Version> {
     or (@notes.now < session.ends() and time_in(all) <= 60 * session.booking.minutes)
   expect shouting_in(planned) == 0 or shouting_in(all) <= @notes.limits[session.actor_id]
   planned
+}
+
+// An actor may have learned any version of a line, so its row has to offer each that's unrecorded.
+fn Story.check_versions(self) {
+  unrecorded =
+    @notes.versions.filter(version => not @notes.sessions.any(it => it.has_heard(version)))
+  for session in @notes.sessions {
+    sheet = @sheet(session.id)
+    for row in (sheet.spoken + sheet.shouted).filter(it => not it.is_ticked) {
+      for version in unrecorded {
+        if version.number == row.number and version.details.actor_id == session.actor_id {
+          expect row.reading == reading(version) or row.replaced == reading(version)
+        }
+      }
+    }
+  }
 }
 
 fn Story.compare_screens(self) {
