@@ -54,7 +54,7 @@ The brief leaves these open. Each says what the app does for now.
 - A tick of an old wording is saved as that, and the producer is told. It uses the session's time and shouting, and the line stays outstanding.
 - One wording of a line is ticked in at most one session.
 - Unticking is for mistakes, so it gives the time and the shouting back.
-- A list points out a line that has changed since it was recorded, or since a day before the session's start.
+- A list points out a line that has changed since it was recorded, or since a day before the session's start. It compares the line with each version that the actor has had in that time.
 
 ### The cast
 - No two actors share a name or an account. A writer or a producer can have a part too.

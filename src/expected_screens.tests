@@ -56,7 +56,7 @@ pub fn Screens.sheet(self, session: NotedSession) -> RunSheet {
     is_ticked: true,
   })
 
-  lines = (ticked + @plan[session.id].map(it => @to_read(it))).sorted_by(it => it.number)
+  lines = (ticked + @plan[session.id].map(it => @to_read(session, it))).sorted_by(it => it.number)
   RunSheet {
     summary: @summary(session),
     spoken: lines.filter(it => not it.details.is_shouted),
@@ -80,19 +80,19 @@ fn Screens.fate(self, tick: Version) -> Fate? {
 }
 
 // A story is so short that every change is recent. An actor is never shown another's words.
-fn Screens.to_read(self, line: Version) -> SheetLine {
+fn Screens.to_read(self, session: NotedSession, line: Version) -> SheetLine {
   recorded_as = @ticks_of(line).last().map(it => reading(it))
-  before = @notes.versions.last_where(it => it.number == line.number and not sound_alike(it, line))
-  was = before.map(it => reading(it))
+  var replaced = List<Reading>()
+  for it in @notes.versions.filter(it => it.number == line.number and it.at <= session.ends()) {
+    is_shown = sound_alike(it, line) or reading(it) == recorded_as or replaced.has(reading(it))
+    if it.details.actor_id == session.actor_id and not is_shown { replaced.push(reading(it)) }
+  }
+
   SheetLine {
     number: line.number,
     details: line.details,
     reading: reading(line),
-    replaced: if was?.actor_id == line.details.actor_id and was != recorded_as {
-      was
-    } else {
-      none
-    },
+    replaced,
     recorded_as,
   }
 }
@@ -106,7 +106,7 @@ pub fn Screens.other_lines(self, session: NotedSession) -> List<SheetLine> {
       and @notes.versions.any(it => sound_alike(it, line) and it.at <= session.ends())
   })
 
-  found.map(line => @to_read(line))
+  found.map(line => @to_read(session, line))
 }
 
 // ## Lines

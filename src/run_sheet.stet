@@ -17,7 +17,7 @@ pub data SheetLine {
   details: Details,
   reading: Reading,
   is_ticked: Bool = false,
-  replaced: Reading? = none,     // what it read before, if that changed lately and wasn't recorded
+  replaced: List<Reading> = [],  // its other recent versions, oldest first, but for `recorded_as`
   recorded_as: Reading? = none,  // what it read when it was last recorded, if it's a retake
 }
 
@@ -140,28 +140,19 @@ fn last_heard(work: Schedule) -> Map<Int, Reading> {
 
 fn to_read(line: Line, number: Int, session: Session, last_heard: Map<Int, Reading>) -> SheetLine {
   recorded_as = last_heard.get(number)
-  replaced = lately_replaced(line, session)
+  reading = line.current.details.reading()
   SheetLine {
     number,
     details: line.current.details,
-    reading: line.current.details.reading(),
-    replaced: if replaced != recorded_as { replaced } else { none },
+    reading,
+    replaced: versions_for(session, line).keys().filter(it => it != reading and it != recorded_as),
     recorded_as,
   }
 }
 
-// A list may have been printed or learned the day before, so a change since then is pointed out.
-const lately = 24h
-
-fn lately_replaced(line: Line, session: Session) -> Reading? {
-  revisions = line.revisions()
-  current = line.current.details.reading()
-  position = try revisions.find_last_where(it => it.details.reading() != current)
-  was = revisions[position].details.reading()
-  changed_at = revisions[position + 1].at
-  if was.actor_id == current.actor_id and changed_at > session.booking.starts - lately {
-    was
-  } else {
-    none
-  }
+// The versions that a session's actor may have learned, oldest first, each with its latest details.
+fn versions_for(session: Session, line: Line) -> Map<Reading, Details> {
+  var versions = Map.of(line.revisions(), it => (it.details.reading(), it.details))
+  versions.retain((it, _) => it.actor_id == session.actor_id and session.could_have_heard(line, it))
+  versions
 }

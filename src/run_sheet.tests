@@ -88,10 +88,10 @@ test "a change is pointed out from a day before the session, but not another act
     revise(writer, 1, spoken(mara, "Two.", 10))
     revise(writer, 1, spoken(mara, "Two.", 12))
     revise(writer, 2, spoken(mara, "Three.", 10))
-    cases: List<(Duration, Text?)> = [(25h, none), (23h, "One.")]
+    cases: List<(Duration, List<Text>)> = [(25h, []), (23h, ["One."])]
     for (delay, expected) in cases {
       sheet = writer.send(Server.run_sheet.of_session(book(producer, mara, delay, 5)))
-      expect sheet.spoken.map(line => line.replaced?.wording) == [expected, none]
+      expect sheet.spoken.map(line => line.replaced.map(it => it.wording)) == [expected, []]
     }
   })
 }

@@ -392,7 +392,7 @@ fn Story.check_versions(self) {
     for row in (sheet.spoken + sheet.shouted).filter(it => not it.is_ticked) {
       for version in unrecorded {
         if version.number == row.number and version.details.actor_id == session.actor_id {
-          expect row.reading == reading(version) or row.replaced == reading(version)
+          expect row.reading == reading(version) or row.replaced.has(reading(version))
         }
       }
     }

@@ -207,6 +207,18 @@ test "a rewrite that arrives unnoticed stops the next tick, and either version c
   })
 }
 
+test "a line that was rewritten twice can be ticked as it was first shouted" with test_tabs {
+  play(() => {
+    Studio { producer, writer, mara } = Studio()
+    (number, today) = (write(writer, shouted(mara, "Run!", 20)), book(producer, mara, 0m, 30))
+    for wording in ["Walk.", "Stroll."] { revise(writer, number, spoken(mara, wording, 5)) }
+    tab = producer.open_tab("/sessions/{today}")
+    tab.click("Tick old version 1 of line 1")
+    expect tab.texts(css(".superseded .read")) == ["Run!"]
+    expect tab.texts(css(".meter b")) == ["25s of 30m", "20s of 30s"]
+  })
+}
+
 test "every change that can be heard stops the next tick, wherever the line is shown"
     with test_tabs {
   set_time_limit(120s)

@@ -13,7 +13,6 @@ import ./rewrite { Rewrite }
 pub view LineRow(line: SheetLine, ticks_in: Text?) {
   // If the wording changes under the producer's eyes, their next press is stopped once.
   live decision = calls.deciding_on(line.reading)
-  live old_decision = calls.deciding_on(line.replaced else line.reading)
 
   fn tick(session_id: Str, heard: Seen<Reading>) {
     if await Server.ticks.tick(session_id, line.number, heard) is :outdated {
@@ -51,20 +50,20 @@ pub view LineRow(line: SheetLine, ticks_in: Text?) {
       </span>
     }
     <LineText number={line.number} details={line.details}>
-      if line.replaced is some(was) {
+      if line.recorded_as is some(was) {
+        <Change title="Changed since it was recorded" was={was} now={line.reading}/>
+      }
+      for i, was in line.replaced key i {
         <Change title="Changed recently" was={was} now={line.reading}>
           if ticks_in is some(session_id) {
-            <button
-              class="link screen-only"
-              aria-label="Tick the old version of line {line.number}"
-              on.click={await tick(session_id, @old_decision.seen)}
-            >
-              "Tick the old version instead"
-            </button>
+            which = if line.replaced.size == 1 { "the old version" } else { "old version {i + 1}" }
+            <TickOld
+              was={was}
+              label="Tick {which} of line {line.number}"
+              on.tick={await tick(session_id, value)}
+            />
           }
         </Change>
-      } else if line.recorded_as is some(was) {
-        <Change title="Changed since it was recorded" was={was} now={line.reading}/>
       }
     </LineText>
     <div class="marks">
@@ -72,6 +71,14 @@ pub view LineRow(line: SheetLine, ticks_in: Text?) {
       <Length details={line.details}/>
     </div>
   </li>
+}
+
+view TickOld(was: Reading, label: Str, on.tick: Seen<Reading>) {
+  live decision = calls.deciding_on(was)
+
+  <button class="link screen-only" aria-label={label} on.click={await on.tick(@decision.seen)}>
+    "Tick the old version instead"
+  </button>
 }
 
 pub view SupersededRow(row: Superseded, ticks_in: Text?) {
