@@ -2,7 +2,7 @@ import calls { Edit }
 import test_tabs { css }
 import server/scenarios { move_clock, wait }
 import ./bookings
-import ./helpers { Studio, book, cast_actor, revise, shouted, spoken, tick, write }
+import ./helpers { Studio, book, cast_actor, cut, revise, shouted, spoken, tick, write }
 import ./history
 import ./main { play }
 import ./run_sheet
@@ -264,6 +264,26 @@ test "a session that runs ahead can take a later line, but no more shouting" wit
     expect tab.texts(css(".others .read")) == ["Extra."]
     tab.click("Line 2 recorded")
     expect tab.texts(css(".ticked .read")) == ["Extra."]
+  })
+}
+
+test "a shout that's cut or recast before it's ticked can still be counted" with test_tabs {
+  play(() => {
+    Studio { producer, writer, mara } = Studio()
+    for wording in ["Run!", "Hide!"] { _ = write(writer, shouted(mara, wording, 30)) }
+    tab = producer.open_tab("/sessions/{book(producer, mara, 0m, 30)}")
+    if each(true, false) {
+      cut(writer, 1)
+    } else {
+      revise(writer, 1, shouted(cast_actor(producer, "Theo"), "Run!", 30))
+    }
+
+    wait(5s)
+    expect tab.texts(css(".loud .read")) == ["Hide!"]
+    tab.click("Tick a line that isn't on this list")
+    expect tab.texts(css(".others .read")) == ["Run!"]
+    tab.click(css(".others li button"))
+    expect tab.texts(css(".read")) == ["Run!"] and tab.is_visible("1 recorded, 0 to go")
   })
 }
 
