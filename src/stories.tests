@@ -16,7 +16,7 @@ import ./notebook { NotedSession, Notebook, Refusal, Version, shouting_in, sound
 import ./pasting
 import ./run_sheet { RunSheet }
 import ./saved/actor { Profile }
-import ./saved/line { Details }
+import ./saved/line { Details, Reading }
 import ./saved/session { Booking }
 import ./script
 import ./shortfall
@@ -383,20 +383,29 @@ fn Story.checked_list(self, session: NotedSession) -> List<Version> {
   planned
 }
 
-// An actor may have learned any version of a line, so its row has to offer each that's unrecorded.
+// Whatever an actor may have read in a session has to be there to tick, or its shouting would go
+// uncounted. Nothing that they can't have read may be.
 fn Story.check_versions(self) {
   unrecorded =
     @notes.versions.filter(version => not @notes.sessions.any(it => it.has_heard(version)))
   for session in @notes.sessions {
-    sheet = @sheet(session.id)
-    for row in (sheet.spoken + sheet.shouted).filter(it => not it.is_ticked) {
-      for version in unrecorded {
-        if version.number == row.number and version.details.actor_id == session.actor_id {
-          expect row.reading == reading(version) or row.replaced.has(reading(version))
-        }
-      }
+    offered = @offered_in(session.id)
+    for version in unrecorded {
+      may_have_read = version.details.actor_id == session.actor_id
+        and unrecorded.any(it => sound_alike(it, version) and it.at <= session.ends())
+      expect offered.has((version.number, reading(version))) == may_have_read
     }
   }
+}
+
+fn Story.offered_in(self, id: Str) -> List<(Int, Reading)> {
+  (sheet, others) = (@sheet(id), @producer.send(Server.run_sheet.other_lines(id, "")))
+  var offered = List<(Int, Reading)>()
+  for row in sheet.spoken + sheet.shouted + others.lines {
+    for it in row.replaced + [row.reading] { offered.push((row.number, it)) }
+  }
+
+  offered
 }
 
 fn Story.compare_screens(self) {
