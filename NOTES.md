@@ -48,7 +48,7 @@ The brief leaves these open. Each says what the app does for now.
 
 ### Ticks
 - A line can't be ticked before its session starts. The producer can start a session early.
-- Any of the actor's lines can be ticked, on the list or not, and even past the session's length. The shouting limit still applies.
+- Any of the actor's lines can be ticked, on the list or not, and even past the session's length. So can one that has since been cut or recast. The shouting limit still applies.
 - A line can be ticked after its session, against the limit as it is then.
 - A tick has to be of a wording that the line had during the session, or in the day before its start.
 - A tick of an old wording is saved as that, and the producer is told. It uses the session's time and shouting, and the line stays outstanding.

@@ -23,7 +23,7 @@ pub data SheetLine {
 
 pub type Fate = rewritten | recast | cut
 
-// A recording from this session that the script has left behind.
+// A version of a line that the script has left behind.
 pub data Superseded { number: Int, details: Details, reading: Reading, fate: Fate }
 
 // The spoken lines are read first. A ticked line keeps its place among them.
@@ -92,33 +92,60 @@ fn sheet_of(work: Schedule, slot: Slot) -> RunSheet {
   }
 }
 
-// `total` counts all the lines that match, of which `lines` has the first.
-pub data OtherLines { lines: List<SheetLine>, total: Int }
+// `lines` are outstanding, and `dropped` are no longer wanted. `total` counts all of both that
+// match, of which each list has the first.
+pub data OtherLines { lines: List<SheetLine>, dropped: List<Superseded>, total: Int }
 
 const most_other_lines = 30
 
-// The actor's outstanding lines that aren't on this session's list. The producer ticks one of these
-// if the session runs ahead of its plan, or if it ended before they had caught up.
+// What the actor may have recorded in this session, though it isn't on the list. The producer ticks
+// one of these if the session runs ahead of its plan, or if the list moved on before they caught
+// up.
 export query other_lines(user: User, now: Now, db: State, id: Text, search: Text) -> OtherLines {
   access.permit(user.role, :run_sessions)
   work = schedule.load(db, user, now, access.session(db, user, id).actor_id)
   (session, last_heard) = (work.slot(id).session, last_heard(work))
   elsewhere =
     work.slots.filter(slot => slot.id != id).flat_map(slot => slot.planned) + work.left_over
-  found = elsewhere.sorted_by(cue => cue.number).filter(cue => {
-    session.could_have_heard(work.line(cue.number), cue.details.reading()) and matches(cue, search)
+  offered = elsewhere.sorted_by(cue => cue.number).filter(cue => {
+    session.could_have_heard(work.line(cue.number), cue.details.reading())
   })
 
+  has_row = Set.of((work.slot(id).planned + offered).map(cue => cue.number))
+  found = offered.filter(cue => matches(cue.number, cue.details, search))
+  dropped = left_behind(db, user, work, session)
+    .filter(it => not has_row.has(it.number) and matches(it.number, it.details, search))
   shown = found[..min(found.size, most_other_lines)]
   OtherLines {
     lines: shown.map(cue => to_read(work.line(cue.number), cue.number, session, last_heard)),
-    total: found.size,
+    dropped: dropped[..min(dropped.size, most_other_lines)],
+    total: found.size + dropped.size,
   }
 }
 
-fn matches(cue: Cue, search: Str) -> Bool {
-  Details { scene, character, wording, .. } = cue.details
-  text_search.contains("{cue.number} {scene} {character} {wording}", search.trim())
+// The versions that were cut, recast or rewritten before anyone ticked them. If one was shouted,
+// it still has to count toward the limit.
+fn left_behind(db: State, user: User, work: Schedule, session: Session) -> List<Superseded> {
+  recordings = work.slots.flat_map(slot => slot.session.recordings)
+  ticked = Set.of(recordings.map(it => (it.number, it.details.reading())))
+  var found = List<Superseded>()
+  for actor_id in access.cast(db, user).keys() {
+    for number, line in access.lines_of(db, user, actor_id) {
+      for reading, details in versions_for(session, line) {
+        fate = fate_of(reading, work.lines.get(number)) else continue
+        if not ticked.has((number, reading)) {
+          found.push(Superseded { number, details, reading, fate })
+        }
+      }
+    }
+  }
+
+  found.sorted_by(it => it.number)
+}
+
+fn matches(number: Int, details: Details, search: Str) -> Bool {
+  Details { scene, character, wording, .. } = details
+  text_search.contains("{number} {scene} {character} {wording}", search.trim())
 }
 
 // `line` is none if it's now another actor's.

@@ -283,7 +283,8 @@ test "a shout that's cut or recast before it's ticked can still be counted" with
     tab.click("Tick a line that isn't on this list")
     expect tab.texts(css(".others .read")) == ["Run!"]
     tab.click(css(".others li button"))
-    expect tab.texts(css(".read")) == ["Run!"] and tab.is_visible("1 recorded, 0 to go")
+    expect tab.texts(css(".superseded .read")) == ["Run!"] and tab.is_visible("1 recorded, 0 to go")
+    expect tab.texts(css(".others .read")) == ["Hide!"]
   })
 }
 
@@ -297,7 +298,8 @@ test "the morning after, the producer is offered only what could have been recor
     revise(writer, 2, spoken(mara, "Farewell.", 5))
     tab = producer.open_tab("/sessions/{yesterday}")
     tab.click("Tick a line that was missed")
-    expect tab.texts(css(".others .read")) == ["Hi."]
+    expect tab.texts(css(".others .read")) == ["Hi.", "Bye."]
+    expect tab.texts(css(".others .fate")) == ["Since rewritten"]
     tab.click("Line 1 recorded")
     expect tab.is_visible("1 line recorded")
   })

@@ -1,6 +1,8 @@
 // Where the producer finds a line that was recorded in a session without being on its list.
-import ../../src/run_sheet
-import ./sheet_rows { LineRow }
+import calls { Seen }
+import ../../src/run_sheet { Superseded }
+import ../../src/ticks
+import ./sheet_rows { LineRow, SupersededList }
 
 pub view OtherLines(session_id: Text, is_over: Bool) {
   var is_open = false
@@ -33,10 +35,30 @@ view Finder(session_id: Text) {
     <ol class="sheet">
       for line in others.lines { <LineRow line={line} ticks_in={some(session_id)}/> }
     </ol>
-    if others.total > others.lines.size {
+    if not others.dropped.is_empty() { <Dropped session_id={session_id} rows={others.dropped}/> }
+    shown = others.lines.size + others.dropped.size
+    if others.total > shown {
       <p class="muted">
-        "These are the first {others.lines.size} of {others.total}. Search for the rest."
+        "These are the first {shown} of {others.total}. Search for the rest."
       </p>
     }
   }
+}
+
+view Dropped(session_id: Text, rows: List<Superseded>) {
+  <hgroup>
+    <h3>"No longer needed"</h3>
+    <p>"Tick one if it was recorded anyway, so that its time and shouting are counted."</p>
+  </hgroup>
+  <SupersededList rows={rows}>
+    view button(row) {
+      <button
+        class="small"
+        aria-label="Tick line {row.number} as “{row.reading.wording}”"
+        on.click={_ = await Server.ticks.tick(session_id, row.number, Seen.of(row.reading))}
+      >
+        "Tick"
+      </button>
+    }
+  </SupersededList>
 }

@@ -3,13 +3,14 @@ import icons { Icon }
 import ../../src/account
 import ../../src/run_sheet { SheetLine, Superseded }
 import ../../src/sessions { Summary }
+import ../../src/ticks
 import ./badges { PhaseBadge }
 import ./layout { Shell }
 import ./meter { Meters }
 import ./other_lines { OtherLines }
 import ./session_buttons { SessionButtons }
 import ./session_list { counts_of, day_of, hours_of }
-import ./sheet_rows { LineRow, SupersededRow }
+import ./sheet_rows { LineRow, SupersededList }
 
 view RunSheetScreen(id: Text) at "/sessions/{id}" in Shell {
   live me = await Server.account.me()
@@ -101,10 +102,18 @@ view SupersededPart(rows: List<Superseded>, ticks_in: Text?) {
         "These no longer count as recorded. They still count toward this session's time and shouting."
       </p>
     </hgroup>
-    <ol class="sheet">
-      for row in rows key "{row.number} {row.reading.is_shouted} {row.reading.wording}" {
-        <SupersededRow row={row} ticks_in={ticks_in}/>
+    <SupersededList rows={rows}>
+      view button(row) {
+        if ticks_in is some(session_id) {
+          <button
+            class="ghost small screen-only"
+            aria-label="Untick the old version of line {row.number}"
+            on.click={await Server.ticks.untick(session_id, row.number, row.reading)}
+          >
+            "Untick"
+          </button>
+        }
       }
-    </ol>
+    </SupersededList>
   </section>
 }

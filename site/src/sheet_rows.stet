@@ -81,24 +81,20 @@ view TickOld(was: Reading, label: Str, on.tick: Seen<Reading>) {
   </button>
 }
 
-pub view SupersededRow(row: Superseded, ticks_in: Text?) {
-  <li>
-    <span class="tick" aria-hidden="true"><Icon name={icons.history}/></span>
-    <LineText number={row.number} details={row.details}/>
-    <div class="marks">
-      <span class="badge fate">"Since {row.fate.name}"</span>
-      <Length details={row.details}/>
-      if ticks_in is some(session_id) {
-        <button
-          class="ghost small screen-only"
-          aria-label="Untick the old version of line {row.number}"
-          on.click={await Server.ticks.untick(session_id, row.number, row.reading)}
-        >
-          "Untick"
-        </button>
-      }
-    </div>
-  </li>
+pub view SupersededList(rows: List<Superseded>, button: view(Superseded)) {
+  <ol class="sheet">
+    for row in rows key "{row.number} {row.reading.is_shouted} {row.reading.wording}" {
+      <li>
+        <span class="tick" aria-hidden="true"><Icon name={icons.history}/></span>
+        <LineText number={row.number} details={row.details}/>
+        <div class="marks">
+          <span class="badge fate">"Since {row.fate.name}"</span>
+          <Length details={row.details}/>
+          button(row)
+        </div>
+      </li>
+    }
+  </ol>
 }
 
 view LineText(number: Int, details: Details, children: view()) {
