@@ -103,7 +103,8 @@ span.planned { background: color-mix(in srgb, var(--bar) 38%, transparent) }
 button.tick { border-color: var(--input) }
 li:not(.ticked) > button.tick:is(:hover, :focus-visible) { border-color: var(--primary) }
 .ticked .tick { border-color: var(--primary); background: var(--primary); color: var(--primary-foreground) }
-.superseded .tick { color: var(--muted-foreground) }
+.tick.past { color: var(--muted-foreground) }
+.others hgroup { margin-top: 1.5rem }
 .changed { display: grid; justify-items: start; gap: 0.125rem; margin-top: 0.375rem; padding-inline-start: 0.75rem; border-inline-start: 2px solid var(--primary) }
 .changed small { color: var(--primary-text); font-weight: 500 }
 .changed .link { font-size: 0.8125rem }

@@ -1,5 +1,5 @@
 // Where the producer finds a line that was recorded in a session without being on its list.
-import calls { Seen }
+import calls
 import ../../src/run_sheet { Superseded }
 import ../../src/ticks
 import ./sheet_rows { LineRow, SupersededList }
@@ -51,14 +51,18 @@ view Dropped(session_id: Text, rows: List<Superseded>) {
     <p>"Tick one if it was recorded anyway, so that its time and shouting are counted."</p>
   </hgroup>
   <SupersededList rows={rows}>
-    view button(row) {
-      <button
-        class="small"
-        aria-label="Tick line {row.number} as “{row.reading.wording}”"
-        on.click={_ = await Server.ticks.tick(session_id, row.number, Seen.of(row.reading))}
-      >
-        "Tick"
-      </button>
-    }
+    view button(row) { <TickDropped session_id={session_id} row={row}/> }
   </SupersededList>
+}
+
+view TickDropped(session_id: Text, row: Superseded) {
+  live decision = calls.deciding_on(row.reading)
+
+  <button
+    class="small"
+    aria-label="Tick line {row.number} as “{row.reading.wording}”"
+    on.click={_ = await Server.ticks.tick(session_id, row.number, @decision.seen)}
+  >
+    "Tick"
+  </button>
 }

@@ -85,7 +85,7 @@ pub view SupersededList(rows: List<Superseded>, button: view(Superseded)) {
   <ol class="sheet">
     for row in rows key "{row.number} {row.reading.is_shouted} {row.reading.wording}" {
       <li>
-        <span class="tick" aria-hidden="true"><Icon name={icons.history}/></span>
+        <span class="tick past" aria-hidden="true"><Icon name={icons.history}/></span>
         <LineText number={row.number} details={row.details}/>
         <div class="marks">
           <span class="badge fate">"Since {row.fate.name}"</span>
