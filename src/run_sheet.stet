@@ -166,6 +166,9 @@ fn last_heard(work: Schedule) -> Map<Int, Reading> {
 }
 
 fn to_read(line: Line, number: Int, session: Session, last_heard: Map<Int, Reading>) -> SheetLine {
+  claim result.number == number and result.details == line.current.details
+  claim result.reading == line.current.details.reading() and not result.is_ticked
+
   recorded_as = last_heard.get(number)
   reading = line.current.details.reading()
   SheetLine {
