@@ -4,10 +4,14 @@
 The brief leaves these open. Each says what the app does for now.
 
 - **Does "putting shouting last" mean last in each session, or last in line for a place?** It's taken to mean last in each session. Shouted lines get their places first, since a session's shouting allowance is lost if talk fills it.
-- **Is the shouting limit for a session or for a day?** It's for a session, so two sessions on one day each get the whole limit.
+- **Is the shouting limit for a session or for a day?** It's for a session, so two sessions on one day each get the whole limit, even if one starts as the other ends.
 - **What if a limit is lowered below what has already been shouted in a session?** The producer may always lower it, since it protects a voice. What was shouted stays on record, and that session gets no more shouting.
 - **Is new wording the only change that calls for a new recording?** No. So does a new actor, and so does a change between spoken and shouted. A new scene, character name, direction or estimate doesn't.
 - **Are a line's seconds its length in the game, or its time in the booth?** They're its time in the booth, with all its attempts, so a 30-minute session holds 1,800 of them.
+- **Should unticking ask first?** It doesn't, so if two producers press one line's tick a moment apart, the second takes it back. A shout that's unticked can't be ticked again if it no longer fits the limit.
+- **Should a session that's running late give up its lines?** It keeps them until it ends, so with a minute left it can still list an hour's, and none of those is said not to fit.
+- **Does a different direction or estimate make a pasted row a new line?** No. If the script has "Ugh!", a sheet that has only a second "Ugh!", with another direction, adds nothing. A sheet that has both adds the second.
+- **Should a list mark a line that's newly on it?** It marks only changes to a line that the actor already had.
 
 ## Rules that must always hold
 ### Recording
@@ -44,7 +48,7 @@ The brief leaves these open. Each says what the app does for now.
 - It keeps its list until its end, or until the producer finishes it. Its unticked lines then move on, and reopening it brings them back.
 - Its room is its length less the estimates of what's been ticked, whatever the clock says.
 - Once it has a tick, it can't be canceled and its start can't move.
-- The advice on what to book counts the sessions that the shouting needs, or that the time needs at 720 minutes each, if that's more.
+- The advice on what to book counts the sessions that the shouting needs, or that the time needs at 720 minutes each, if that's more. That's the least that could do, and since lines aren't split, it may take more.
 
 ### Ticks
 - A line can't be ticked before its session starts. The producer can start a session early.
@@ -52,6 +56,7 @@ The brief leaves these open. Each says what the app does for now.
 - A line can be ticked after its session, against the limit as it is then.
 - A tick has to be of a wording that the line had during the session, or in the day before its start.
 - A tick of an old wording is saved as that, and the producer is told. It uses the session's time and shouting, and the line stays outstanding.
+- If a line changes while it's on the producer's screen, their next tick of it is stopped once. It isn't if they've ticked another line ten minutes or more since, or if the change has moved it onto or off the list.
 - One wording of a line is ticked in at most one session.
 - Unticking is for mistakes, so it gives the time and the shouting back.
 - A list points out a line that has changed since it was recorded, or since a day before the session's start. It compares the line with each version that the actor has had in that time.

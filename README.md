@@ -20,7 +20,7 @@ Nobody can join uninvited, so a server that has never had those two settings sta
     stet accept   # records the saved types, after they change
 
 ## What's proved
-The proofs are about calls that return, and not about a panic. They take Stet's store and its sign-in on trust.
+The proofs are about calls that return, and not about a panic. They take Stet's store and its sign-in on trust. They go by the writers' estimates and the producer's ticks, so a shout that nobody ticks isn't counted.
 
 **Of the schedule that every screen is drawn from** (src/schedule.stet, progress.stet and planner.stet):
 - It's made from the actor's saved limit and all of their saved lines and sessions, at the time that it's given.
@@ -44,7 +44,7 @@ The proofs are about calls that return, and not about a panic. They take Stet's 
 - Each line and session belongs to someone in the cast, and no actor is in two sessions at once, provided that was so before. It is on a new server.
 
 **Of particular changes** (src/ticks.stet, bookings.stet and script.stet):
-- A tick is accepted exactly when the rules for ticks in NOTES.md allow it. It adds a recording of the wording that it's given, with the latest estimate for that, and covers nothing else, so it never covers a rewrite.
+- The server accepts a tick exactly when the rules for ticks in NOTES.md allow it. It adds a recording of the wording that it's given, with the latest estimate for that, and covers nothing else, so it never covers a rewrite.
 - An untick takes back only a recording of the wording, actor and delivery that it's given.
 - Booking, moving, starting, finishing or canceling a session changes no other row, and none of its recordings. The step that saves a new time refuses it only if the session would be over, would overlap another of the actor's, or is for nobody in the cast.
 - Adding, rewriting or cutting a line changes no other row, and a new version is dated when it's saved.
@@ -57,7 +57,7 @@ The store checks on every change that only a producer sets someone else's name, 
 The rest is only tested. That includes:
 - Which lines go in which session, and in what order.
 - All that's sent besides the lines of a session's list: the totals, the script's table, a line's history, the notes on what a line used to say, the reasons why a line won't fit and the advice on what to book. Those screens get the right statuses only if they pass on the schedule's, and give it the right time.
-- That a tick or an untick carries the wording that was on the producer's screen, and everything else in the page.
+- That the producer is offered every version that the actor may have read, that a tick or an untick carries the wording that was on their screen, and everything else in the page.
 - That changes other than a tick are accepted when they're valid, and that an edit saves what was typed.
 - That an actor learns nothing of another's work, or of their own lines that are on no list, from any reply or refusal (src/access.tests). Lines are numbered across the whole script, so the gaps do show roughly how long it is.
 - Pasting and accounts.
