@@ -38,9 +38,7 @@ view Finder(session_id: Text) {
     if not others.dropped.is_empty() { <Dropped session_id={session_id} rows={others.dropped}/> }
     shown = others.lines.size + others.dropped.size
     if others.total > shown {
-      <p class="muted">
-        "These are the first {shown} of {others.total}. Search for the rest."
-      </p>
+      <p class="muted">"These are the first {shown} of {others.total}. Search for the rest."</p>
     }
   }
 }
