@@ -98,8 +98,8 @@ test "a quotation in one row doesn't break up another's cell of several lines" {
 }
 
 test "quotation marks that join the end of a row to the start of the next are refused" {
-  (heading, note) = each(("\"Note", "none"), ("Note", "\"none"))
-  rows = "One.\"\tMara\t5\tno\t{note}\nTwo.\"\tMara\t5\tno\tnone"
+  (heading, note) = each(("\"Note", "none"), ("Note", "\"none"), ("\"Note", "\"none"))
+  rows = "One.\"\tMara\t5\tno\tnone\nTwo.\tMara\t5\tno\t{note}\nThree.\"\tMara\t5\tno\tnone"
   expect read_rows(cast_of_one(), "Wording\tActor\tSeconds\tShouted\t{heading}\n{rows}") fails e
     and e.message.contains("quotation mark")
 }
