@@ -87,8 +87,8 @@ fn read_rows(db: State, cells: Str) -> List<Details> {
     )
   }
 
-  // A stray quotation mark can join a row to the next, which makes it wider than the others.
-  if headings.any(it => it.has('\n')) and table[1..].all(row => row.size < headings.size) {
+  // A stray quotation mark can join the first row to the headings, which then hold its seconds.
+  if headings.any(it => it.has('\n')) and headings.any(it => it.to_int() is not none) {
     fail calls.invalid("Put each heading on one line, with no quotation marks.", field: "cells")
   }
 
