@@ -8,6 +8,7 @@ The brief leaves these open. Each says what the app does for now.
 - **What if a limit is lowered below what has already been shouted in a session?** The producer may always lower it, since it protects a voice. What was shouted stays on record, and that session gets no more shouting.
 - **Is new wording the only change that calls for a new recording?** No. So does a new actor, and so does a change between spoken and shouted. A new scene, character name, direction or estimate doesn't.
 - **Are a line's seconds its length in the game, or its time in the booth?** They're its time in the booth, with all its attempts, so a 30-minute session holds 1,800 of them.
+- **Should every tick of a lately changed line ask first?** It's stopped only if the change came while the row was on screen. Even then it isn't if the change came with the answer to another tick, moved the line onto or off the list, or was ten minutes old when another line was ticked. The tick is then of the new wording, which the row shows as changed.
 - **Should unticking ask first?** It doesn't, so if two producers press one line's tick a moment apart, the second takes it back. A shout that's unticked can't be ticked again if it no longer fits the limit.
 - **Should a session that's running late give up its lines?** It keeps them until it ends, so with a minute left it can still list an hour's, and none of those is said not to fit.
 - **Does a different direction or estimate make a pasted row a new line?** No. If the script has "Ugh!", a sheet that has only a second "Ugh!", with another direction, adds nothing. A sheet that has both adds the second.
@@ -56,7 +57,7 @@ The brief leaves these open. Each says what the app does for now.
 - A line can be ticked after its session, against the limit as it is then.
 - A tick has to be of a wording that the line had during the session, or in the day before its start.
 - A tick of an old wording is saved as that, and the producer is told. It uses the session's time and shouting, and the line stays outstanding.
-- If a line changes while it's on the producer's screen, their next tick of it is stopped once. It isn't if they've ticked another line ten minutes or more since, or if the change has moved it onto or off the list.
+- If a line changes while it's on the producer's screen, their next tick of it is stopped once. The open questions give the exceptions.
 - One wording of a line is ticked in at most one session.
 - Unticking is for mistakes, so it gives the time and the shouting back.
 - A list points out a line that has changed since it was recorded, or since a day before the session's start. It compares the line with each version that the actor has had in that time.
