@@ -1,55 +1,46 @@
 # Notes
 
-## Open questions
-The brief leaves these open. Each says what the app does for now.
-
-- **Does "putting shouting last" mean last in each session, or last in line for a place?** It's taken to mean last in each session. Shouted lines get their places first, since a session's shouting allowance is lost if talk fills it.
-- **Is the shouting limit for a session or for a day?** It's for a session, so two sessions on one day each get the whole limit, even if one starts as the other ends.
-- **What if a limit is lowered below what has already been shouted in a session?** The producer may always lower it, since it protects a voice. What was shouted stays on record, and that session gets no more shouting.
-- **Is new wording the only change that calls for a new recording?** No. So does a new actor, and so does a change between spoken and shouted. A new scene, character name, direction or estimate doesn't.
-- **Are a line's seconds its length in the game, or its time in the booth?** They're its time in the booth, with all its attempts, so a 30-minute session holds 1,800 of them.
-- **Should every tick of a lately changed line ask first?** It's stopped only if the change came while the row was on screen. Even then it isn't if the change came with the answer to another tick, moved the line onto or off the list, or was ten minutes old when another line was ticked. The tick is then of the new wording, which the row shows as changed.
-- **Should unticking ask first?** It doesn't, so if two producers press one line's tick a moment apart, the second takes it back. A shout that's unticked can't be ticked again if it no longer fits the limit.
-- **Should a session that's running late give up its lines?** It keeps them until it ends, so with a minute left it can still list an hour's, and none of those is said not to fit.
-- **Does a different direction or estimate make a pasted row a new line?** No. If the script has "Ugh!", a sheet that has only a second "Ugh!", with another direction, adds nothing. A sheet that has both adds the second.
-- **Should a list mark a line that's newly on it?** It marks only changes to a line that the actor already had.
-
 ## Rules that must always hold
 ### Recording
 1. A line counts as recorded only if its current wording was recorded, by its current actor, and spoken or shouted as it's now marked.
 2. Ticking a line from an old screen never covers a rewrite.
 3. A line's earlier wordings are never lost or changed.
 4. A recording stays as it was ticked until that very version is unticked. Finishing, reopening or resizing its session doesn't touch it.
+5. A line that has changed lately is never ticked from the page until the producer has said which version was read.
+6. No recording is removed from the page without the producer confirming it.
 
 ### Planning
-5. Each outstanding line is in exactly one place: one of its actor's upcoming sessions, or the list of what won't fit.
-6. No list or tick takes a session over the actor's shouting limit. What has been shouted in it counts, even if those lines are then rewritten or cut.
-7. Shouting comes last in every session's list.
-8. No session is given more lines than it has time for, and no line is said not to fit while a session has room for it.
-9. An actor is never booked in two sessions at once.
+7. Each outstanding line is in exactly one place: one of its actor's upcoming sessions, or the list of what won't fit.
+8. No list or tick takes a session over the actor's shouting limit. What has been shouted in it counts, even if those lines are then rewritten or cut.
+9. Shouting comes last in every session's list.
+10. No session is given more lines than it has time for, and no line is said not to fit while a session has room for it.
+11. An actor is never booked in two sessions at once.
 
 ### Who may see and do what
-10. A visitor sees nothing. Everyone is invited by a producer.
-11. An actor sees their own sessions and the list for each, with how its lines have changed, and no other part of the script. They can change nothing but their own account's name and password.
-12. A writer sees the whole script, the cast and every session. They add, rewrite and cut lines, but can't book a session, tick a line or change a shouting limit.
-13. A producer can do all that a writer can. Only a producer keeps the cast and its limits, books sessions, ticks lines off and invites people.
+12. A visitor sees nothing. Everyone is invited by a producer.
+13. An actor sees their own sessions and the list for each, with how its lines have changed, and no other part of the script. They can change nothing but their own account's name and password.
+14. A writer sees the whole script, the cast and every session. They add, rewrite and cut lines, but can't book a session, tick a line or change a shouting limit.
+15. A producer can do all that a writer can. Only a producer keeps the cast and its limits, books sessions, ticks lines off and invites people.
 
 ## Other rules
 ### Lines
 - Lines are numbered as they're entered, and are planned and read in that order, apart from shouting.
 - A line is cut and never deleted, and can be brought back with its recordings. Rewriting a cut line leaves it cut.
+- New wording calls for a new recording. So does a new actor, and so does a change between spoken and shouted. A new scene, character name, direction or estimate doesn't.
 - Changing a line back to a wording that was recorded makes it recorded again. Space around the wording is ignored.
-- A line takes 1 to 3,600 seconds, and is never split between sessions.
+- A line takes 1 to 3,600 seconds, and is never split between sessions. That's its time in the booth, with all its attempts, so a 30-minute session holds 1,800 of those seconds.
 - Pasting adds every row or none. It skips a row whose actor, scene, character, wording and delivery match any version of a line that was there before the paste. Each line accounts for just one such row, so a sheet that says something twice gives two lines.
+- A different direction or estimate doesn't make a pasted row a new line. If the script has "Ugh!", a sheet that has only a second "Ugh!", with another direction, adds nothing. A sheet that has both adds the second.
 - Quotation marks around the whole of a pasted cell are dropped, and others are kept. A cell can't hold a tab, and a row with more cells than there are headings is refused.
 
 ### Sessions
 - A session is for one actor, and lasts 1 to 720 minutes. Different actors' sessions may overlap. Times are shown in the reader's time zone.
 - A session can't be booked or changed so that it's already over.
-- It keeps its list until its end, or until the producer finishes it. Its unticked lines then move on, and reopening it brings them back.
+- It keeps its list until its end, or until the producer finishes it. Its unticked lines then move on, and reopening it brings them back. So with a minute left it can still list an hour's lines, and none of those is said not to fit.
+- Shouting is last in each session, but shouted lines get their places first, since a session's shouting allowance is lost if talk fills it.
 - Its room is its length less the estimates of what's been ticked, whatever the clock says.
 - Once it has a tick, it can't be canceled and its start can't move.
-- The advice on what to book counts the sessions that the shouting needs, or that the time needs at 720 minutes each, if that's more. That's the least that could do, and since lines aren't split, it may take more.
+- The advice on what to book counts the sessions that the shouting needs, or that the time needs at 720 minutes each, if that's more. Since lines aren't split, it may take more, so it says to book "at least" that many.
 
 ### Ticks
 - A line can't be ticked before its session starts. The producer can start a session early.
@@ -57,12 +48,24 @@ The brief leaves these open. Each says what the app does for now.
 - A line can be ticked after its session, against the limit as it is then.
 - A tick has to be of a wording that the line had during the session, or in the day before its start.
 - A tick of an old wording is saved as that, and the producer is told. It uses the session's time and shouting, and the line stays outstanding.
-- If a line changes while it's on the producer's screen, their next tick of it is stopped once. The open questions give the exceptions.
 - One wording of a line is ticked in at most one session.
+- A list points out a line that has changed since it was recorded, or since a day before the session's start. It compares the line with each version that the actor has had in that time. A line that's only new to the list isn't marked.
+
+### Which version was read
+- A line has changed lately if the session's actor had another version of it, in wording or delivery, at any time from a day before the session's start to its end. A version that they had in that time counts even if it was recorded.
+- Pressing such a line's tick saves nothing, and always asks which version was read, on the list or off it. Every other line takes one press, as do the buttons that tick a particular old version.
+- What counts is the script at the time of the press, even if the page hasn't had the change yet. A tick that's already on its way when its line first changes is saved as the wording that was pressed, since there was no other to read.
+- The question offers each of those other versions that isn't ticked anywhere, oldest first, and then the current one, marked as current. Each is shown in full, as spoken or shouted, and none is chosen in advance.
+- Choosing one ticks it under the rules for ticks, and canceling saves nothing.
+- An open question stays as it was asked, whatever happens to its line. So a version that arrives meanwhile is never ticked by an answer meant for another.
+
+### Unticking
 - Unticking is for mistakes, so it gives the time and the shouting back.
-- A list points out a line that has changed since it was recorded, or since a day before the session's start. It compares the line with each version that the actor has had in that time.
+- Every untick, of an old version too, asks first, and names the line's number and wording. Canceling changes nothing.
+- For a shout, it says how much shouting is given back. If the session is over the actor's present limit, it also warns that the shout may not fit again.
 
 ### The cast
 - No two actors share a name or an account. A writer or a producer can have a part too.
-- A shouting limit is 0 to 7,200 seconds.
+- A shouting limit is 0 to 7,200 seconds. It's for a session and not a day, so two sessions on one day each get the whole limit, even if one starts as the other ends.
+- The producer may always lower a limit, even below what has been shouted in a session. What was shouted stays on record, and that session gets no more shouting.
 - An actor can be removed only if they have no lines, even cut ones, and no sessions.

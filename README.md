@@ -6,7 +6,7 @@ A recording planner for a video game whose script keeps changing. It tracks whic
 - **The producer** keeps the cast, books sessions and ticks off lines. Each session fills itself, with shouting last. An actor's page shows what won't fit, why not, and what to book.
 - **Actors** see the list for each of their own sessions, on a phone or on paper, with what has changed marked in it.
 
-[NOTES.md](NOTES.md) has the rules, and the questions that the brief left open.
+[NOTES.md](NOTES.md) has the rules.
 
 ## Starting it
     ADMIN_EMAIL=you@example.com ADMIN_PASSWORD=a-long-password stet run --watch
