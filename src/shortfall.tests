@@ -25,7 +25,7 @@ test "each line that won't fit has its reason, and booking what's advised makes 
       "Not enough time left",
     ]
     expect tab.is_visible(
-      "To fit 4 lines, book 3 more sessions, with at least 1m 1s of booth time in all."
+      "To fit 4 lines, book at least 3 more sessions, with at least 1m 1s of booth time in all."
     )
     expect tab.has_text(css(".alert.danger"), "1 line is longer than the whole shouting limit")
 
@@ -66,5 +66,17 @@ test "the advice never asks for more time than that many sessions can have" {
     _ = write(writer, spoken(mara, "Oh.", 1))
     expect writer.send(Server.shortfall.of_actor(mara)).remedy
       == Remedy { line_count: 13, session_count: 2, seconds: 43_201 }
+  })
+}
+
+// A session holds only 12 of these lines, so they need a fourth.
+test "the advice says that its count of sessions is the least that could do" with test_tabs {
+  play(() => {
+    Studio { producer, writer, .. } = Studio()
+    theo = cast_actor(producer, "Theo")
+    for _ in 0..37 { _ = write(writer, spoken(theo, "A long speech.", 3_500)) }
+    expect producer.open_tab("/cast/{theo}").texts(css(".wont-fit .alert")) == [
+      "To fit 37 lines, book at least 3 more sessions, with at least 35h 58m 20s of booth time in all.",
+    ]
   })
 }

@@ -40,7 +40,7 @@ pub view WontFit(lines: List<LeftOut>, remedy: Remedy) {
 fn remedy_text(remedy: Remedy) -> Text {
   sessions = remedy.session_count.with_noun("more session", "more sessions")
   lines = remedy.line_count.with_noun("line", "lines")
-  "To fit {lines}, book {sessions}, with at least {length_text(remedy.seconds)} of booth time in all."
+  "To fit {lines}, book at least {sessions}, with at least {length_text(remedy.seconds)} of booth time in all."
 }
 
 view Cell(line: LeftOut, field: Str) {
