@@ -174,3 +174,47 @@ test "a session that runs late is reopened, and gets its unticked lines back" wi
     expect writer.send(Server.run_sheet.of_session(tomorrow)).summary.planned_count == 0
   })
 }
+
+test "a retake is compared with its latest recording" with test_tabs {
+  play(() => {
+    Studio { producer, writer, mara } = Studio()
+    _ = tick(producer, book(producer, mara, 0m, 5), write(writer, spoken(mara, "One.", 10)))
+    wait(6m)
+    today = book(producer, mara, 0m, 120)
+    revise(writer, 1, spoken(mara, "Two.", 10))
+    _ = tick(producer, today, 1)
+    revise(writer, 1, spoken(mara, "Three.", 10))
+
+    tab = producer.open_tab("/sessions/{today}")
+    expect tab.texts(css(".changed small")) == ["Changed since it was recorded", "Changed recently"]
+    expect tab.texts(css(".changed del")) == ["Two", "One"]
+    expect tab.texts(css(".changed ins")) == ["Three", "Three"]
+  })
+}
+
+test "the search finds lines that are no longer needed" with test_tabs {
+  play(() => {
+    Studio { producer, writer, mara } = Studio()
+    today = book(producer, mara, 0m, 120)
+    for wording in ["Run!", "Hide!"] { cut(writer, write(writer, shouted(mara, wording, 10))) }
+    tab = producer.open_tab("/sessions/{today}")
+    tab.click("Tick a line that isn't on this list")
+    expect tab.is_visible("No longer needed")
+    expect tab.texts(css(".others .read")) == ["Run!", "Hide!"]
+    tab.type("Find a line", "Hide")
+    expect tab.texts(css(".others .read")) == ["Hide!"]
+  })
+}
+
+test "a cut line that's ticked in one session isn't offered in another" with test_tabs {
+  play(() => {
+    Studio { producer, writer, mara } = Studio()
+    _ = tick(producer, book(producer, mara, 0m, 5), write(writer, shouted(mara, "Duck!", 10)))
+    wait(6m)
+    cut(writer, 1)
+    tab = producer.open_tab("/sessions/{book(producer, mara, 0m, 120)}")
+    tab.click("Tick a line that isn't on this list")
+    expect tab.is_visible("There are no outstanding lines to show.")
+    expect not tab.is_visible("No longer needed") and tab.count(css(".others .read")) == 0
+  })
+}
