@@ -164,6 +164,7 @@ test "ticking shouts never makes room for more, and a ticked line keeps its plac
 
     wait(1s)
     tab.click("Line 2 recorded")
+    tab.click("Untick it")
     expect tab.count(css(".ticked")) == 0 and tab.is_visible("2 lines to record")
   })
 }
@@ -184,6 +185,7 @@ test "a tick that's overtaken by a rewrite says so, and the line is still to rec
     expect tab.texts(css(".superseded .read")) == ["Go north."]
 
     tab.click("Untick the old version of line 1")
+    tab.click("Untick it")
     expect tab.count(css(".superseded")) == 0
   })
 }

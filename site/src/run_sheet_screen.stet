@@ -3,7 +3,6 @@ import icons { Icon }
 import ../../src/account
 import ../../src/run_sheet { SheetLine, Superseded }
 import ../../src/sessions { Summary }
-import ../../src/ticks
 import ./badges { PhaseBadge }
 import ./layout { Shell }
 import ./meter { Meters }
@@ -11,12 +10,14 @@ import ./other_lines { OtherLines }
 import ./session_buttons { SessionButtons }
 import ./session_list { counts_of, day_of, hours_of }
 import ./sheet_rows { LineRow, SupersededList }
+import ./ticking
 
 view RunSheetScreen(id: Text) at "/sessions/{id}" in Shell {
   live me = await Server.account.me()
   live sheet = await Server.run_sheet.of_session(id)
   live summary = @sheet.summary
   live is_over = @summary.phase is :over
+  live is_over_limit = @summary.shouting.recorded > @summary.shouting.most
   live may_run = @me.allowed.has(:run_sessions)
   live ticks_in = if @may_run and @summary.phase is not :upcoming { some(id) } else { none }
 
@@ -41,9 +42,13 @@ view RunSheetScreen(id: Text) at "/sessions/{id}" in Shell {
     <Meters time={@summary.time} shouting={@summary.shouting} is_over={@is_over}/>
   </div>
   <Notes summary={@summary} may_run={@may_run}/>
-  <Lines lines={@sheet.spoken + @sheet.shouted} ticks_in={@ticks_in}/>
+  <Lines
+    lines={@sheet.spoken + @sheet.shouted}
+    ticks_in={@ticks_in}
+    is_over_limit={@is_over_limit}
+  />
   if not @sheet.superseded.is_empty() {
-    <SupersededPart rows={@sheet.superseded} ticks_in={@ticks_in}/>
+    <SupersededPart rows={@sheet.superseded} ticks_in={@ticks_in} is_over_limit={@is_over_limit}/>
   }
   if @ticks_in is not none { <OtherLines session_id={id} is_over={@is_over}/> }
 }
@@ -76,7 +81,7 @@ view Notes(summary: Summary, may_run: Bool) {
 
 // One loop draws both parts, so that a line keeps its row if it moves between them. A new row
 // wouldn't know that the line had changed, and so wouldn't stop the next tick.
-view Lines(lines: List<SheetLine>, ticks_in: Text?) {
+view Lines(lines: List<SheetLine>, ticks_in: Text?, is_over_limit: Bool) {
   if not lines.is_empty() {
     <ol class="sheet">
       for i, line in lines key line.number {
@@ -88,13 +93,13 @@ view Lines(lines: List<SheetLine>, ticks_in: Text?) {
             </h2>
           </li>
         }
-        <LineRow line={line} ticks_in={ticks_in}/>
+        <LineRow line={line} ticks_in={ticks_in} is_over_limit={is_over_limit}/>
       }
     </ol>
   }
 }
 
-view SupersededPart(rows: List<Superseded>, ticks_in: Text?) {
+view SupersededPart(rows: List<Superseded>, ticks_in: Text?, is_over_limit: Bool) {
   <section class="superseded">
     <hgroup>
       <h2>"Recorded, but changed since"</h2>
@@ -108,7 +113,11 @@ view SupersededPart(rows: List<Superseded>, ticks_in: Text?) {
           <button
             class="ghost small screen-only"
             aria-label="Untick the old version of line {row.number}"
-            on.click={await Server.ticks.untick(session_id, row.number, row.reading)}
+            on.click={
+              await ticking.untick(
+                session_id, row.number, row.reading, row.details.seconds, is_over_limit,
+              )
+            }
           >
             "Untick"
           </button>

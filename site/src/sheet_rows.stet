@@ -8,9 +8,10 @@ import ../../src/saved/line { Details, Reading }
 import ../../src/ticks
 import ./badges { ShoutedBadge, StatusBadge }
 import ./rewrite { Rewrite }
+import ./ticking
 
 // `ticks_in` is the session's id, if the viewer may tick its lines now.
-pub view LineRow(line: SheetLine, ticks_in: Text?) {
+pub view LineRow(line: SheetLine, ticks_in: Text?, is_over_limit: Bool = false) {
   // If the wording changes under the producer's eyes, their next press is stopped once.
   live decision = calls.deciding_on(line.reading)
 
@@ -32,7 +33,9 @@ pub view LineRow(line: SheetLine, ticks_in: Text?) {
         aria-pressed={line.is_ticked}
         on.click={
           if line.is_ticked {
-            await Server.ticks.untick(session_id, line.number, line.reading)
+            await ticking.untick(
+              session_id, line.number, line.reading, line.details.seconds, is_over_limit,
+            )
           } else {
             await tick(session_id, @decision.seen)
           }
