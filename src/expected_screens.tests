@@ -7,6 +7,7 @@ import ./run_sheet { Fate, RunSheet, SheetLine, Superseded }
 import ./saved/line { Reading }
 import ./sessions { Load, Summary }
 import ./shortfall { Reason }
+import ./ticks { Question }
 
 // `plan` is the notebook's, and `names` are by actor.
 pub data Screens { notes: Notebook, plan: Map<Text, List<Version>>, names: Map<Text, Text> }
@@ -107,6 +108,19 @@ pub fn Screens.other_lines(self, session: NotedSession) -> List<SheetLine> {
   })
 
   found.map(line => @to_read(session, line))
+}
+
+// What pressing a line's tick asks. Every version in a story is recent, if it came before the end.
+pub fn Screens.question(self, session: NotedSession, line: Version) -> Question? {
+  var has_changed = false, others = List<Reading>()
+  for it in @notes.versions.filter(it => it.number == line.number and it.at <= session.ends()) {
+    if it.details.actor_id != session.actor_id or sound_alike(it, line) { continue }
+    has_changed = true
+    is_ticked = @notes.sessions.any(other => other.has_heard(it))
+    if not is_ticked and not others.has(reading(it)) { others.push(reading(it)) }
+  }
+
+  if has_changed { Question { number: line.number, others, current: reading(line) } } else { none }
 }
 
 // ## Lines

@@ -412,6 +412,7 @@ fn Story.compare_screens(self) {
   names = Map.of(Who.all, who => (@actor_ids[Int(who)], Text(who.called)))
   screens = Screens { notes: @notes, plan: @notes.plan(), names }
   @compare_sessions(screens)
+  @compare_questions(screens)
   @compare_script(screens)
   @compare_actors(screens)
 }
@@ -436,6 +437,16 @@ fn Story.compare_sessions(self, screens: Screens) {
     expect reader.send(Server.sessions.upcoming()) == in_order.filter(it => it.phase is not :over)
     expect reader.send(Server.sessions.past())
       == in_order.filter(it => it.phase is :over).reversed()
+  }
+}
+
+// Any line may be pressed in a session that has started, since the page may be behind.
+fn Story.compare_questions(self, screens: Screens) {
+  for session in @notes.sessions.filter(it => it.booking.starts <= @notes.now) {
+    for line in @notes.lines() {
+      expect @producer.send(Server.ticks.question(session.id, line.number))
+        == screens.question(session, line)
+    }
   }
 }
 

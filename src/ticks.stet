@@ -5,6 +5,7 @@ import server/private_rows { Private }
 import ../share/lengths { length_text }
 import ./access
 import ./roles { Role }
+import ./run_sheet
 import ./saved/actor { Profile }
 import ./saved/line { Details, Line, Reading }
 import ./saved/session { Recording, Session }
@@ -12,6 +13,24 @@ import ./state { State }
 
 // `outdated` means that the line has been rewritten, so what was ticked doesn't cover it.
 pub type Outcome = recorded | outdated
+
+// Which version of a line was read. `others` are those that aren't ticked anywhere, oldest first.
+pub data Question { number: Int, others: List<Reading>, current: Reading }
+
+// Returns what the producer has to be asked before a line is ticked, or none if it hasn't changed
+// lately. The page calls this at each press, since its own copy of the line may be behind.
+export query question(user: User, db: State, session_id: Text, number: Int) -> Question? {
+  access.permit(user.role, :run_sessions)
+  session = access.session(db, user, session_id)
+  line = access.line(db, user, number)
+  current = line.current.details.reading()
+  others = run_sheet.versions_for(session, line).keys().filter(it => it != current)
+  if others.is_empty() { return none }
+
+  booked = access.sessions_of(db, user, session.actor_id)
+  unticked = others.filter(it => not booked.any((_, other) => other.has_recorded(number, it)))
+  Question { number, others: unticked, current }
+}
 
 // `heard` is the line as the producer's screen had it. If that's an old wording, the tick is still
 // saved, as a recording of the old wording, since the actor has spent their voice on it.

@@ -122,6 +122,48 @@ test "a tick is refused too early, for another actor, twice over, or for words n
   })
 }
 
+test "a line has changed lately only if its actor had another version in the day before" {
+  play(() => {
+    Studio { producer, writer, mara } = Studio()
+    (first, second) = (spoken(mara, "Go north.", 10), spoken(mara, "Go south.", 10))
+    _ = write(writer, first)
+    _ = write(writer, spoken(cast_actor(producer, "Theo"), "Go north.", 10))
+    for number in [1, 2] { revise(writer, number, second) }
+    (soon, later) = (book(producer, mara, 24h - 1m, 1), book(producer, mara, 24h + 1m, 1))
+    expect producer.send(Server.ticks.question(soon, 1))
+      == Question { number: 1, others: [first.reading()], current: second.reading() }
+    expect producer.send(Server.ticks.question(later, 1)) is none
+    expect producer.send(Server.ticks.question(soon, 2)) is none
+  })
+}
+
+test "a line that's changed and changed back has changed lately, unless its session was over" {
+  play(() => {
+    Studio { producer, writer, mara } = Studio()
+    (first, second) = (spoken(mara, "Go north.", 10), spoken(mara, "Go south.", 10))
+    (number, over) = (write(writer, first), book(producer, mara, 0m, 1))
+    wait(2m)
+    for details in [second, first, second, first] { revise(writer, number, details) }
+    expect producer.send(Server.ticks.question(over, number)) is none
+    expect producer.send(Server.ticks.question(book(producer, mara, 0m, 1), number))
+      == Question { number, others: [second.reading()], current: first.reading() }
+  })
+}
+
+test "a version that's ticked in another session raises the question, and isn't offered" {
+  play(() => {
+    Studio { producer, writer, mara } = Studio()
+    _ = tick(producer, book(producer, mara, 0m, 1), write(writer, spoken(mara, "Go north.", 10)))
+    retake = spoken(mara, "Go south.", 10)
+    revise(writer, 1, retake)
+    expect producer.send(Server.ticks.question(book(producer, mara, 1h, 1), 1))
+      == Question { number: 1, others: [], current: retake.reading() }
+
+    // A retake is like any other line once its rewrite is a day old.
+    expect producer.send(Server.ticks.question(book(producer, mara, 25h, 1), 1)) is none
+  })
+}
+
 test "a session that has recordings can't be moved or canceled" {
   play(() => {
     Studio { producer, writer, mara } = Studio()
