@@ -35,6 +35,7 @@ a.card:hover { border-color: var(--primary) }
 .short-form { max-width: 28rem }
 footer > .aside { margin-inline-end: auto }
 dialog.roomy { width: 42rem }
+dialog p { overflow-wrap: anywhere }
 textarea.cells { width: 100%; min-height: 10rem; field-sizing: fixed; white-space: pre; font-size: 0.8125rem }
 
 /* A line is set as it would be in a printed script. */
@@ -108,6 +109,10 @@ li:not(.ticked) > button.tick:is(:hover, :focus-visible) { border-color: var(--p
 .changed { display: grid; justify-items: start; gap: 0.125rem; margin-top: 0.375rem; padding-inline-start: 0.75rem; border-inline-start: 2px solid var(--primary) }
 .changed small { color: var(--primary-text); font-weight: 500 }
 .changed .link { font-size: 0.8125rem }
+.which-version h2 { outline: none }
+.choice { display: grid; justify-content: start; gap: 0.375rem; width: 100%; padding: 0.875rem 1.25rem; border-color: var(--input); border-radius: var(--radius) }
+.choice:hover { border-color: var(--primary) }
+.choice .wording { font-size: 1.3rem; line-height: 1.4 }
 
 @media screen and (width >= 56rem) {
   .gauges { position: sticky; top: calc(var(--look-bars) + 0.5rem); z-index: 1; box-shadow: 0 -0.5rem 0 var(--background) }

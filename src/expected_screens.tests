@@ -120,7 +120,11 @@ pub fn Screens.question(self, session: NotedSession, line: Version) -> Question?
     if not is_ticked and not others.has(reading(it)) { others.push(reading(it)) }
   }
 
-  if has_changed { Question { number: line.number, others, current: reading(line) } } else { none }
+  if has_changed {
+    Question { number: line.number, others, current: reading(line) }
+  } else {
+    none
+  }
 }
 
 // ## Lines

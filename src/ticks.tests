@@ -232,7 +232,7 @@ test "a tick that's overtaken by a rewrite says so, and the line is still to rec
   })
 }
 
-test "a rewrite that arrives unnoticed stops the next tick, and either version can be ticked"
+test "a rewrite that arrives unnoticed is asked about, and either version can be ticked"
     with test_tabs {
   play(() => {
     Studio { producer, writer, mara } = Studio()
@@ -241,12 +241,14 @@ test "a rewrite that arrives unnoticed stops the next tick, and either version c
     revise(writer, number, spoken(mara, "Go south.", 10))
     wait(5s)
     tab.click("Line 1 recorded")
-    expect tab.has_text(css("body"), "has changed since") and tab.count(css(".ticked")) == 0
+    expect tab.is_visible("Which version of line 1 was read?") and tab.count(css(".ticked")) == 0
+    tab.click("Cancel")
 
     tab.click("Tick the old version of line 1")
     expect tab.texts(css(".superseded .read")) == ["Go north."] and tab.count(css(".ticked")) == 0
     wait(1s)
     tab.click("Line 1 recorded")
+    tab.click(css(".choice .wording", text: "Go south."))
     expect tab.texts(css(".ticked .read")) == ["Go south."]
   })
 }
@@ -263,8 +265,7 @@ test "a line that was rewritten twice can be ticked as it was first shouted" wit
   })
 }
 
-test "every change that can be heard stops the next tick, wherever the line is shown"
-    with test_tabs {
+test "every change that can be heard is asked about, wherever the line is shown" with test_tabs {
   set_time_limit(120s)
   play(() => {
     Studio { producer, writer, mara } = Studio()
@@ -283,6 +284,8 @@ test "every change that can be heard stops the next tick, wherever the line is s
     for is_recorded in [false, true] {
       wait(5s)
       tab.click("Line {number} recorded")
+      expect tab.texts(css(".choice .wording")) == ["Go north.", wording]
+      tab.click(if is_recorded { css(".choice", showing: "Current") } else { "Cancel" })
       expect (writer.send(Server.history.of_line(number)).status is :recorded) == is_recorded
     }
   })

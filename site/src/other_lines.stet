@@ -1,10 +1,10 @@
 // Where the producer finds a line that was recorded in a session without being on its list.
 import calls
 import ../../src/run_sheet { Superseded }
-import ../../src/ticks
+import ../../src/ticks { Question }
 import ./sheet_rows { LineRow, SupersededList }
 
-pub view OtherLines(session_id: Text, is_over: Bool) {
+pub view OtherLines(session_id: Text, is_over: Bool, on.ask: Question) {
   var is_open = false
 
   <section class="others screen-only">
@@ -13,11 +13,13 @@ pub view OtherLines(session_id: Text, is_over: Bool) {
         if is_over { "Tick a line that was missed" } else { "Tick a line that isn't on this list" }
       </button>
     </div>
-    if @is_open { <Finder session_id={session_id}/> }
+    if @is_open {
+      <Finder session_id={session_id} on.ask={await on.ask(value)}/>
+    }
   </section>
 }
 
-view Finder(session_id: Text) {
+view Finder(session_id: Text, on.ask: Question) {
   var search = ""
   live found = Server.run_sheet.other_lines(session_id, @search)
 
@@ -33,7 +35,9 @@ view Finder(session_id: Text) {
       <p class="empty">"There are no outstanding lines to show."</p>
     }
     <ol class="sheet">
-      for line in others.lines { <LineRow line={line} ticks_in={some(session_id)}/> }
+      for line in others.lines {
+        <LineRow line={line} ticks_in={some(session_id)} on.ask={await on.ask(value)}/>
+      }
     </ol>
     if not others.dropped.is_empty() { <Dropped session_id={session_id} rows={others.dropped}/> }
     shown = others.lines.size + others.dropped.size

@@ -3,6 +3,7 @@ import icons { Icon }
 import ../../src/account
 import ../../src/run_sheet { SheetLine, Superseded }
 import ../../src/sessions { Summary }
+import ../../src/ticks { Question }
 import ./badges { PhaseBadge }
 import ./layout { Shell }
 import ./meter { Meters }
@@ -11,6 +12,7 @@ import ./session_buttons { SessionButtons }
 import ./session_list { counts_of, day_of, hours_of }
 import ./sheet_rows { LineRow, SupersededList }
 import ./ticking
+import ./which_version { WhichVersion }
 
 view RunSheetScreen(id: Text) at "/sessions/{id}" in Shell {
   live me = await Server.account.me()
@@ -20,6 +22,10 @@ view RunSheetScreen(id: Text) at "/sessions/{id}" in Shell {
   live is_over_limit = @summary.shouting.recorded > @summary.shouting.most
   live may_run = @me.allowed.has(:run_sessions)
   live ticks_in = if @may_run and @summary.phase is not :upcoming { some(id) } else { none }
+
+  // These are kept here since a rewrite can take a line's row away. On a slow network, several
+  // presses may be answered at once, and each question waits its turn.
+  var questions: List<Question> = []
 
   <title>"{@summary.actor}'s session"</title>
   <header>
@@ -46,11 +52,22 @@ view RunSheetScreen(id: Text) at "/sessions/{id}" in Shell {
     lines={@sheet.spoken + @sheet.shouted}
     ticks_in={@ticks_in}
     is_over_limit={@is_over_limit}
+    on.ask={@questions.push(value)}
   />
   if not @sheet.superseded.is_empty() {
     <SupersededPart rows={@sheet.superseded} ticks_in={@ticks_in} is_over_limit={@is_over_limit}/>
   }
-  if @ticks_in is not none { <OtherLines session_id={id} is_over={@is_over}/> }
+  if @ticks_in is not none {
+    <OtherLines session_id={id} is_over={@is_over} on.ask={@questions.push(value)}/>
+  }
+  if @questions.first() is some(question) {
+    <WhichVersion
+      key={question.number}
+      session_id={id}
+      question={question}
+      on.close={@questions.retain(it => it.number != question.number)}
+    />
+  }
 }
 
 view Notes(summary: Summary, may_run: Bool) {
@@ -79,9 +96,8 @@ view Notes(summary: Summary, may_run: Bool) {
   }
 }
 
-// One loop draws both parts, so that a line keeps its row if it moves between them. A new row
-// wouldn't know that the line had changed, and so wouldn't stop the next tick.
-view Lines(lines: List<SheetLine>, ticks_in: Text?, is_over_limit: Bool) {
+// One loop draws both parts, so that a line keeps its row and the focus if it moves between them.
+view Lines(lines: List<SheetLine>, ticks_in: Text?, is_over_limit: Bool, on.ask: Question) {
   if not lines.is_empty() {
     <ol class="sheet">
       for i, line in lines key line.number {
@@ -93,7 +109,12 @@ view Lines(lines: List<SheetLine>, ticks_in: Text?, is_over_limit: Bool) {
             </h2>
           </li>
         }
-        <LineRow line={line} ticks_in={ticks_in} is_over_limit={is_over_limit}/>
+        <LineRow
+          line={line}
+          ticks_in={ticks_in}
+          is_over_limit={is_over_limit}
+          on.ask={await on.ask(value)}
+        />
       }
     </ol>
   }

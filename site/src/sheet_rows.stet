@@ -1,28 +1,18 @@
 // The rows of a session's list.
-import calls { Seen }
 import icons { Icon }
-import widgets/toasts
 import ../../share/lengths { length_text }
 import ../../src/run_sheet { SheetLine, Superseded }
 import ../../src/saved/line { Details, Reading }
-import ../../src/ticks
+import ../../src/ticks { Question }
 import ./badges { ShoutedBadge, StatusBadge }
 import ./rewrite { Rewrite }
 import ./ticking
 
 // `ticks_in` is the session's id, if the viewer may tick its lines now.
-pub view LineRow(line: SheetLine, ticks_in: Text?, is_over_limit: Bool = false) {
-  // If the wording changes under the producer's eyes, their next press is stopped once.
-  live decision = calls.deciding_on(line.reading)
-
-  fn tick(session_id: Str, heard: Seen<Reading>) {
-    if await Server.ticks.tick(session_id, line.number, heard) is :outdated {
-      toasts.show(
-        "That was an old version of line {line.number}, so it doesn't count as recorded.",
-        kind: :warning,
-        duration: 15s,
-      )
-    }
+pub view LineRow(line: SheetLine, ticks_in: Text?, is_over_limit: Bool = false, on.ask: Question) {
+  fn tick(session_id: Str) {
+    question = await ticking.tick_line(session_id, line.number, line.reading) else return
+    await on.ask(question)
   }
 
   <li class={if line.details.is_shouted { "loud" } else { "talk" }} class.ticked={line.is_ticked}>
@@ -37,7 +27,7 @@ pub view LineRow(line: SheetLine, ticks_in: Text?, is_over_limit: Bool = false) 
               session_id, line.number, line.reading, line.details.seconds, is_over_limit,
             )
           } else {
-            await tick(session_id, @decision.seen)
+            await tick(session_id)
           }
         }
       >
@@ -56,15 +46,17 @@ pub view LineRow(line: SheetLine, ticks_in: Text?, is_over_limit: Bool = false) 
       if line.recorded_as is some(was) {
         <Change title="Changed since it was recorded" was={was} now={line.reading}/>
       }
-      for i, was in line.replaced key i {
+      for i, was in line.replaced key "{was.is_shouted} {was.wording}" {
         <Change title="Changed recently" was={was} now={line.reading}>
           if ticks_in is some(session_id) {
             which = if line.replaced.size == 1 { "the old version" } else { "old version {i + 1}" }
-            <TickOld
-              was={was}
-              label="Tick {which} of line {line.number}"
-              on.tick={await tick(session_id, value)}
-            />
+            <button
+              class="link screen-only"
+              aria-label="Tick {which} of line {line.number}"
+              on.click={await ticking.tick_version(session_id, line.number, was)}
+            >
+              "Tick the old version instead"
+            </button>
           }
         </Change>
       }
@@ -74,14 +66,6 @@ pub view LineRow(line: SheetLine, ticks_in: Text?, is_over_limit: Bool = false) 
       <Length details={line.details}/>
     </div>
   </li>
-}
-
-view TickOld(was: Reading, label: Str, on.tick: Seen<Reading>) {
-  live decision = calls.deciding_on(was)
-
-  <button class="link screen-only" aria-label={label} on.click={await on.tick(@decision.seen)}>
-    "Tick the old version instead"
-  </button>
 }
 
 pub view SupersededList(rows: List<Superseded>, button: view(Superseded)) {

@@ -1,8 +1,28 @@
 // What the producer's presses do to a session's recordings, and what they're asked first.
+import calls { Seen }
 import widgets/dialog
+import widgets/toasts
 import ../../share/lengths { length_text }
 import ../../src/saved/line { Reading }
-import ../../src/ticks
+import ../../src/ticks { Question }
+
+// Ticks the line as it's shown, unless it has changed lately. Then it returns what to ask instead.
+pub fn tick_line(session_id: Text, number: Int, shown: Reading) -> Question? {
+  question = await Server.ticks.question(session_id, number)
+  if question is none { await tick_version(session_id, number, shown) }
+  question
+}
+
+pub fn tick_version(session_id: Text, number: Int, heard: Reading) {
+  // allow(unchecked-edit): a line that has changed is asked about, so `heard` is meant as it is.
+  if await Server.ticks.tick(session_id, number, Seen.of(heard)) is :outdated {
+    toasts.show(
+      "That was an old version of line {number}, so it doesn't count as recorded.",
+      kind: :warning,
+      duration: 15s,
+    )
+  }
+}
 
 // `is_over_limit` says that more has been shouted in the session than the actor's limit now allows.
 pub fn untick(session_id: Text, number: Int, recorded: Reading, seconds: Int, is_over_limit: Bool) {
