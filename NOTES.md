@@ -62,7 +62,7 @@
 ### Unticking
 - Unticking is for mistakes, so it gives the time and the shouting back.
 - Every untick, of an old version too, asks first, and names the line's number and wording. Canceling changes nothing.
-- For a shout, it says how much shouting is given back. If the session is over the actor's present limit, it also warns that the shout may not fit again.
+- For a shout, it says how much shouting is given back. If the session is over the actor's limit as it is at the press, it also warns that the shout may not fit again.
 
 ### The cast
 - No two actors share a name or an account. A writer or a producer can have a part too.

@@ -3,7 +3,7 @@
 A recording planner for a video game whose script keeps changing. It tracks which lines still need recording, and rations each actor's shouting.
 
 - **Writers** enter lines, or paste them from a spreadsheet, and go on rewriting them. A recorded line that's rewritten becomes a retake.
-- **The producer** keeps the cast, books sessions and ticks off lines. Each session fills itself, with shouting last. An actor's page shows what won't fit, why not, and what to book.
+- **The producer** keeps the cast, books sessions and ticks off lines. Ticking a line that has changed lately asks which version was read, and unticking asks first. Each session fills itself, with shouting last. An actor's page shows what won't fit, why not, and what to book.
 - **Actors** see the list for each of their own sessions, on a phone or on paper, with what has changed marked in it.
 
 [NOTES.md](NOTES.md) has the rules.
@@ -20,7 +20,7 @@ Nobody can join uninvited, so a server that has never had those two settings sta
     stet accept   # records the saved types, after they change
 
 ## What's proved
-The proofs are about calls that return, and not about a panic. They take Stet's store and its sign-in on trust. They go by the writers' estimates and the producer's ticks, so a shout that nobody ticks isn't counted.
+The proofs are about calls that return, and not about a panic. They take Stet's store, its sign-in and the way it runs a page on trust. They go by the writers' estimates and the producer's ticks, so a shout that nobody ticks isn't counted.
 
 **Of the schedule that every screen is drawn from** (src/schedule.stet, progress.stet and planner.stet):
 - It's made from the actor's saved limit and all of their saved lines and sessions, at the time that it's given.
@@ -44,10 +44,16 @@ The proofs are about calls that return, and not about a panic. They take Stet's 
 - Each line and session belongs to someone in the cast, and no actor is in two sessions at once, provided that was so before. It is on a new server.
 
 **Of particular changes** (src/ticks.stet, bookings.stet and script.stet):
-- The server accepts a tick exactly when the rules for ticks in NOTES.md allow it. It adds a recording of the wording that it's given, with the latest estimate for that, and covers nothing else, so it never covers a rewrite.
+- The server accepts a tick exactly when the rules under "Ticks" in NOTES.md allow it. It adds a recording of the wording that it's given, with the latest estimate for that, and covers nothing else, so it never covers a rewrite.
 - An untick takes back only a recording of the wording, actor and delivery that it's given.
 - Booking, moving, starting, finishing or canceling a session changes no other row, and none of its recordings. The step that saves a new time refuses it only if the session would be over, would overlap another of the actor's, or is for nobody in the cast.
 - Adding, rewriting or cutting a line changes no other row, and a new version is dated when it's saved.
+
+**Of the questions that the producer is asked** (src/ticks.stet, site/src/ticking.stet and app.stet):
+- Whenever the server says whether a line has changed lately, it's right. Its question then offers the current version, and exactly those others that the actor had in that time and that none of their sessions has ticked.
+- No version that could be newly ticked is left out, so a line only takes one press if its current version is the only such one.
+- The function behind a line's tick saves nothing until the server has said that the line hasn't changed lately. That the button calls it, and that an answer ticks the version that was chosen, are only tested.
+- No code in the page unticks anything until a question has been answered with yes. What the question says is only tested.
 
 Apart from the store's own rules, code can read a saved line or session only for a writer, a producer, or the account of the actor whom it belongs to (src/access.stet).
 
@@ -57,13 +63,13 @@ The store checks on every change that only a producer sets someone else's name, 
 The rest is only tested. That includes:
 - Which lines go in which session, and in what order.
 - All that's sent besides the lines of a session's list: the totals, the script's table, a line's history, the notes on what a line used to say, the reasons why a line won't fit and the advice on what to book. Those screens get the right statuses only if they pass on the schedule's, and give it the right time.
-- That the producer is offered every version that the actor may have read, that a tick or an untick carries the wording that was on their screen, and everything else in the page.
+- That a session's list and "No longer needed" offer every version that the actor may have read, that a tick or an untick carries the wording that was on their screen, and everything else in the page.
 - That changes other than a tick are accepted when they're valid, and that an edit saves what was typed.
 - That an actor learns nothing of another's work, or of their own lines that are on no list, from any reply or refusal (src/access.tests). Lines are numbered across the whole script, so the gaps do show roughly how long it is.
 - Pasting and accounts.
 - Races, lost replies, crashes and restarts (src/together.tests), and a script of 20,000 lines (test/large_script.py).
 
-src/stories.tests plays generated stories on the real server and in a plain model, src/notebook.tests. They write, paste, rewrite, cut and bring back lines, book, move, start, finish and cancel sessions, tick, untick, change limits and wait. A step has to be refused just when the model refuses it, and for its reason. After each one, the lists, totals, statuses and histories have to match the model's, as a producer, a writer and an actor see them. A story has two actors and lasts well under a day.
+src/stories.tests plays generated stories on the real server and in a plain model, src/notebook.tests. They write, paste, rewrite, cut and bring back lines, book, move, start, finish and cancel sessions, tick, untick, change limits and wait. A step has to be refused just when the model refuses it, and for its reason. After each one, the lists, totals, statuses, histories and questions about versions have to match the model's, as a producer, a writer and an actor see them. A story has two actors and lasts well under a day.
 
 The planner takes lines in order, and doesn't search for the tightest packing. So a different arrangement might sometimes fit one more. Nothing tests how a list prints.
 

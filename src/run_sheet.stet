@@ -182,6 +182,10 @@ fn to_read(line: Line, number: Int, session: Session, last_heard: Map<Int, Readi
 
 // The versions that a session's actor may have learned, oldest first, each with its latest details.
 pub fn versions_for(session: Session, line: Line) -> Map<Reading, Details> {
+  claim every it: Reading {
+    result.has(it) == (it.actor_id == session.actor_id and session.could_have_heard(line, it))
+  }
+
   var versions = Map.of(line.revisions(), it => (it.details.reading(), it.details))
   versions.retain((it, _) => it.actor_id == session.actor_id and session.could_have_heard(line, it))
   versions

@@ -20,12 +20,28 @@ pub data Question { number: Int, others: List<Reading>, current: Reading }
 // Returns what the producer has to be asked before a line is ticked, or none if it hasn't changed
 // lately. The page calls this at each press, since its own copy of the line may be behind.
 export query question(user: User, db: State, session_id: Text, number: Int) -> Question? {
+  claim if succeeds { is_question_for(result, db, session_id, number) }
+
+  // Whatever else the server would take as a new recording of this line is offered. So a line only
+  // takes one press if there's nothing else that the actor could have read.
+  claim if succeeds {
+    every now: Moment, heard: Reading {
+      is_new = db.saved_session(session_id)?.has_recorded(number, heard) == false
+      if is_new and may_tick(db, user.role, now, session_id, number, heard) {
+        heard == db.saved_line(number)?.current.details.reading()
+          or (result is some(asked) and asked.others.has(heard))
+      }
+    }
+  }
+
   access.permit(user.role, :run_sessions)
   session = access.session(db, user, session_id)
   line = access.line(db, user, number)
   current = line.current.details.reading()
   others = run_sheet.versions_for(session, line).keys().filter(it => it != current)
+  prove every it: Reading { others.has(it) == is_other_version(session, line, it) }
   if others.is_empty() { return none }
+  prove is_other_version(session, line, others[0])
 
   booked = access.sessions_of(db, user, session.actor_id)
   unticked = others.filter(it => not booked.any((_, other) => other.has_recorded(number, it)))
@@ -152,6 +168,32 @@ fn recording_of(session: Session, number: Int, line: Line, heard: Reading) -> Re
 }
 
 // ## What the claims mean
+
+// There's a question just if the line has changed lately, and it offers what the notes say.
+spec fn is_question_for(found: Question?, db: State, id: Str, number: Int) -> Bool {
+  session = db.saved_session(id) else return false
+  line = db.saved_line(number) else return false
+  has_changed_lately = any other: Reading { is_other_version(session, line, other) }
+  asked = found else return not has_changed_lately
+  offers_the_unticked = every other: Reading {
+    is_ticked = any other_id: Text {
+      db.session_of(session.actor_id, other_id)?.has_recorded(number, other) == true
+    }
+
+    asked.others.has(other) == (is_other_version(session, line, other) and not is_ticked)
+  }
+
+  has_changed_lately
+    and asked.number == number
+    and asked.current == line.current.details.reading()
+    and offers_the_unticked
+}
+
+spec fn is_other_version(session: Session, line: Line, other: Reading) -> Bool {
+  other.actor_id == session.actor_id
+    and other != line.current.details.reading()
+    and session.could_have_heard(line, other)
+}
 
 // These are the notes' rules for ticks.
 spec fn may_tick(db: State, rank: Int, now: Moment, id: Str, number: Int, heard: Reading) -> Bool {

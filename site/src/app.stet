@@ -1,6 +1,8 @@
 // The page. Each screen is a view with an address, in one of the files that's imported here.
 import calls { CallError }
 import site
+import widgets/dialog
+import ../../src/ticks
 import ./layout { Layout }
 import ./account_screen
 import ./actor_screen
@@ -12,6 +14,9 @@ import ./run_sheet_screen
 import ./script_screen
 import ./sessions_screen
 import ./sign_in { SignInForm }
+
+// No handler on any screen removes a recording until the producer has said yes.
+claim before Server.ticks.untick(_, _, _) { dialog.confirm returned true }
 
 // The page's settings, which an ordinary app leaves as they are.
 const config = site.Config {}

@@ -8,6 +8,10 @@ import ../../src/ticks { Question }
 
 // Ticks the line as it's shown, unless it has changed lately. Then it returns what to ask instead.
 pub fn tick_line(session_id: Text, number: Int, shown: Reading) -> Question? {
+  claim before Server.ticks.tick(ticked_in, ticked, _) {
+    Server.ticks.question(ticked_in, ticked) returned none
+  }
+
   question = await Server.ticks.question(session_id, number)
   if question is none { await tick_version(session_id, number, shown) }
   question
