@@ -81,6 +81,24 @@ def check(client):
     assert client.timed("script_table/page", query={})["total"] == ACTORS * LINES_EACH
     found = client.timed("script_table/page", query={"search": "usual 999 #20000", "sort": "actor"})
     assert [row["number"] for row in found["rows"]] == [20_000]
+    check_question(client, session_id)
+
+
+def check_question(client, session_id):
+    """Rewrites the last line 200 times, at the longest wording, in the day before its session."""
+    number = ACTORS * LINES_EACH
+    assert client.timed("ticks/question", session_id=session_id, number=number) is None
+    details = client.call("history/of_line", number=number)["details"]
+    now = datetime.datetime.now(datetime.timezone.utc).strftime("%Y-%m-%dT%H:%M:%SZ")
+    today = client.call("bookings/book", actor_id=details["actor_id"], booking={"starts": now})
+    wordings = [details["wording"]]
+    for i in range(200):
+        wordings.append(f"Draft {i}".ljust(2_000, "!"))
+        change = {"was": details, "now": dict(details, wording=wordings[-1])}
+        details = client.call("script/revise", number=number, change=change)
+    question = client.timed("ticks/question", session_id=today, number=number)
+    assert [it["wording"] for it in question["others"] + [question["current"]]] == wordings
+    client.timed("run_sheet/of_session", id=today)
 
 
 settings = dict(os.environ, ADMIN_EMAIL=EMAIL, ADMIN_PASSWORD=PASSWORD)
