@@ -1,5 +1,8 @@
 # Notes
 
+## Open questions
+- Should a new ID prefer a line that isn't cut? Ties go by number, as the ticket says. So if line 1 is a cut "Ugh!" and line 2 is a live one, a draft's only "Ugh!" gives its ID to line 1 and is held back, and line 2 stays without an ID.
+
 ## Rules that must always hold
 ### Recording
 1. A line counts as recorded only if its current wording was recorded, by its current actor, and spoken or shouted as it's now marked.
@@ -22,16 +25,42 @@
 14. A writer sees the whole script, the cast and every session. They add, rewrite and cut lines, but can't book a session, tick a line or change a shouting limit.
 15. A producer can do all that a writer can. Only a producer keeps the cast and its limits, books sessions, ticks lines off and invites people.
 
+### IDs and drafts
+16. No two lines share an ID, even if they're cut, and whatever its case.
+17. Confirming a draft makes exactly the changes that its preview showed, or none at all.
+18. A draft never loses a version or a recording, and a line that it rewrites counts as recorded only if that version was.
+
 ## Other rules
 ### Lines
 - Lines are numbered as they're entered, and are planned and read in that order, apart from shouting.
-- A line is cut and never deleted, and can be brought back with its recordings. Rewriting a cut line leaves it cut.
+- A line is cut and never deleted, and can be brought back with its recordings. Rewriting a cut line by hand leaves it cut.
 - New wording calls for a new recording. So does a new actor, and so does a change between spoken and shouted. A new scene, character name, direction or estimate doesn't.
 - Changing a line back to a wording that was recorded makes it recorded again. Space around the wording is ignored.
 - A line takes 1 to 3,600 seconds, and is never split between sessions. That's its time in the booth, with all its attempts, so a 30-minute session holds 1,800 of those seconds.
-- Pasting adds every row or none. It skips a row whose actor, scene, character, wording and delivery match any version of a line that was there before the paste. Each line accounts for just one such row, so a sheet that says something twice gives two lines.
+- A paste with no ID heading adds every row or none. It skips a row whose actor, scene, character, wording and delivery match any version of a line that was there before the paste. Each line accounts for just one such row, so a sheet that says something twice gives two lines.
 - A different direction or estimate doesn't make a pasted row a new line. If the script has "Ugh!", a sheet that has only a second "Ugh!", with another direction, adds nothing. A sheet that has both adds the second.
 - Quotation marks around the whole of a pasted cell are dropped, and others are kept. A cell can't hold a tab, and a row with more cells than there are headings is refused.
+
+### IDs
+- A line may have an ID of 1 to 64 ASCII letters, digits, underscores, hyphens and periods. It's shown as it was entered, and case is ignored in comparing.
+- It can be entered with a new line, and changed or cleared on the line's page. That saves no version, and calls for no new recording.
+- The script, the line's page and session lists show it, and both searches find it. An actor isn't shown the ID of a line that has since gone to someone else.
+
+### Drafts
+- A paste with an ID heading is a draft. A blank, invalid or repeated ID refuses it and names the row, like any other mistake.
+- A row with a known ID updates that line as an edit by hand would, and the line keeps its own spelling of the ID. A missing Scene, Character or Direction column leaves that detail alone, and a blank cell clears it. A row that changes nothing, or only the space around a detail, saves no version.
+- A row with a new ID takes over a line that has none, cut or not, if some version of it has the row's actor, scene, character, wording and delivery, ignoring missing columns. Matches with current versions are paired first, and ties go in order of rows and numbers. The line gets the ID, and the row then counts as known. Any other row adds a line.
+- A row is held back if its line is cut, or if it would change the wording, actor or delivery so that all three match an earlier version. It only gives its ID, unless the writer accepts it. Then it updates the line, and brings it back if it's cut.
+- "This is these actors' whole part" starts off. It cuts each line that has an ID, belongs to an actor who is named in any row, and has no row.
+
+### A draft's preview
+- Nothing is saved until a writer or a producer confirms the preview, which follows their choices. It says so if there's nothing to change.
+- It counts and lists the lines to be added, given an ID, changed, cut and held back, with each changed detail's old and new value. An accepted row counts as changed, and no longer as held back.
+- A line that's given an ID may be changed or held back too. A row counts as unchanged only if it's in none of the lists.
+- It counts and marks the recorded lines that would become outstanding. A cut line isn't one of those, so it's only marked as brought back.
+- For each actor who has a line that it would touch, before or after, it says how many of their lines won't fit, before and after.
+- An open preview doesn't follow the script. If it would be different at the moment of confirming, apart from what won't fit, nothing is saved, and the writer is told and shown the new one, with the same choices.
+- New lines get their numbers when they're saved, so a line that someone else adds meanwhile doesn't stop a draft.
 
 ### Sessions
 - A session is for one actor, and lasts 1 to 720 minutes. Different actors' sessions may overlap. Times are shown in the reader's time zone.
@@ -45,6 +74,7 @@
 ### Ticks
 - A line can't be ticked before its session starts. The producer can start a session early.
 - Any of the actor's lines can be ticked, on the list or not, and even past the session's length. So can one that has since been cut or recast. The shouting limit still applies.
+- "No longer needed" shows a line that was cut over a day before the session's start only in a search. A line that was cut before the app kept those times counts as cut long ago.
 - A line can be ticked after its session, against the limit as it is then.
 - A tick has to be of a wording that the line had during the session, or in the day before its start.
 - A tick of an old wording is saved as that, and the producer is told. It uses the session's time and shouting, and the line stays outstanding.
@@ -56,6 +86,7 @@
 - Pressing such a line's tick saves nothing, and always asks which version was read, on the list or off it. Every other line takes one press, as do the buttons that tick a particular old version.
 - What counts is the script at the time of the press, even if the page hasn't had the change yet. A tick that's already on its way when its line first changes is saved as the wording that was pressed, since there was no other to read.
 - The question offers each of those other versions that isn't ticked anywhere, oldest first, and then the current one, marked as current. Each is shown in full, as spoken or shouted, and none is chosen in advance.
+- In each older version, the words that differ from the current one are marked, and so is any place where it only lacks some.
 - Choosing one ticks it under the rules for ticks, and canceling saves nothing.
 - An open question stays as it was asked, whatever happens to its line. So a version that arrives meanwhile is never ticked by an answer meant for another.
 
