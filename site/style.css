@@ -43,6 +43,7 @@ textarea.cells { width: 100%; min-height: 10rem; field-sizing: fixed; white-spac
 .wording.cut { text-decoration: line-through; color: var(--muted-foreground) }
 a.wording:not(.cut) { color: inherit; text-decoration: none }
 .character { display: block; font-size: 0.75em; font-weight: 600; letter-spacing: 0.06em; text-transform: uppercase; color: var(--muted-foreground) }
+.line-id { margin-inline-end: 0.5rem; font-family: ui-monospace, monospace; letter-spacing: 0; text-transform: none; overflow-wrap: anywhere }
 .direction { font-style: italic; color: var(--muted-foreground); overflow-wrap: anywhere }
 .badge.shouted { color: var(--shouting); background: color-mix(in srgb, #ffa11f 18%, transparent) }
 td.wrap > div { padding-block: 0.3rem }

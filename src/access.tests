@@ -7,7 +7,7 @@ import server/two_worlds
 import ./account { joined, signed_in }
 import ./bookings
 import ./cast
-import ./helpers { Studio, as_actor, book, cast_actor, cut, revise, spoken, tick, write }
+import ./helpers { Studio, as_actor, book, cast_actor, cut, revise, set_id, spoken, tick, write }
 import ./main { play }
 import ./pasting
 import ./people { invited }
@@ -204,6 +204,7 @@ fn give_work(producer: TestClient, actor_id: Str, name: Str) {
     direction: name,
   })
 
+  set_id(producer, number, "id-{name}")
   cut(producer, write(producer, line))
   start_and_finish(producer, book(producer, actor_id, 1h, 10))
   _ = book(producer, actor_id, 0m, 60)

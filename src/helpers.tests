@@ -9,7 +9,7 @@ import ./history
 import ./people { invited }
 import ./reset
 import ./saved/actor { Profile }
-import ./saved/line { Details }
+import ./saved/line { Details, LineId }
 import ./saved/session { Booking }
 import ./script
 import ./ticks { Outcome }
@@ -55,9 +55,30 @@ pub fn revise(writer: TestClient, number: Int, details: Details) {
   _ = writer.send(Server.script.revise(number, Edit.of(seen, details)))
 }
 
+pub fn set_id(writer: TestClient, number: Int, id: LineId?) {
+  seen = writer.send(Server.history.of_line(number)).id
+  _ = writer.send(Server.script.set_id(number, Edit.of(seen, id)))
+}
+
 pub fn cut(writer: TestClient, number: Int) {
   seen = writer.send(Server.history.of_line(number)).details
   writer.send(Server.script.set_cut(number, Seen.of(seen), true))
+}
+
+// Mara's session of two hours is under way. She has the lines A1 to A4, and has recorded all but
+// the last. Returns the session's id.
+pub fn Studio.four_lines(self) -> Text {
+  today = book(@producer, @mara, 0m, 120)
+  lines = [
+    spoken(@mara, "Go north.", 10),
+    spoken(@mara, "Wait.", 10),
+    shouted(@mara, "Run!", 20),
+    spoken(@mara, "Hello.", 10),
+  ]
+
+  for i, details in lines { _ = @writer.send(Server.script.add(details, line_id: "A{i + 1}")) }
+  for number in 1..=3 { _ = tick(@producer, today, number) }
+  today
 }
 
 // Books a session that starts after `delay`, and returns its id.

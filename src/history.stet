@@ -4,7 +4,7 @@ import ../share/lengths { length_text }
 import ../share/status { Status }
 import ./access
 import ./account
-import ./saved/line { Details, Line }
+import ./saved/line { Details, Line, LineId }
 import ./schedule { Slot }
 import ./state { State }
 
@@ -25,6 +25,7 @@ pub data Take { session: SessionLink, wording: Text, is_current: Bool }
 
 // The takes and the versions are newest first.
 pub data LineHistory {
+  id: LineId?,
   details: Details,
   actor: Text,
   status: Status,
@@ -38,6 +39,7 @@ export query of_line(user: User, now: Now, db: State, number: Int) -> LineHistor
   work = schedule.load(db, user, now, line.actor_id())
   planned_for = work.slots.first_where(slot => slot.planned.any(cue => cue.number == number))
   LineHistory {
+    id: line.id,
     details: line.current.details,
     actor: work.profile.name,
     status: work.status(number),

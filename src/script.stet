@@ -4,34 +4,36 @@ import unicode
 import server/backend { Tx, User }
 import server/private_rows { Private }
 import ./access
-import ./saved/line { Details, Line, Revision, Wording }
+import ./saved/line { Details, Line, LineId, Revision, Wording, id_key }
 import ./state { State }
 
 // Returns the new line's number.
-export mutation add(edit db: State, edit tx: Tx, details: Details) -> Int {
+export mutation add(edit db: State, edit tx: Tx, details: Details, line_id: LineId? = none) -> Int {
   claim if succeeds {
     state.changes_only_line(old db, db, result) and db.saved_line(result)?.current.at == tx.now
   }
 
   access.permit(tx.role, :write_script)
-  append(edit db, tx, details)
+  check_id_is_free(db, line_id)
+  append(edit db, tx, details, id: line_id)
 }
 
 // Lines are never removed, so their count gives a number that hasn't been used.
-pub fn append(edit db: State, tx: Tx, details: Details) -> Int {
+pub fn append(edit db: State, tx: Tx, details: Details, id: LineId? = none) -> Int {
   claim succeeds == (old db).actors.has(details.actor_id)
   claim if succeeds {
     (old db).saved_line(result) is none
       and state.changes_only_line(old db, db, result)
       and db.saved_line(result) == Line {
         current: Revision { details: trimmed(details), author_id: tx.user_id, at: tx.now },
+        id,
       }
   }
 
   check_actor(db, details.actor_id)
   number = db.lines.size() + 1
   first = Revision { details: trimmed(details), author_id: tx.user_id, at: tx.now }
-  db.lines.insert(number, Private(details.actor_id, Line { current: first }))
+  db.lines.insert(number, Private(details.actor_id, Line { current: first, id }))
   number
 }
 
@@ -48,6 +50,7 @@ export mutation revise(
     (old db).saved_line(number) is some(was)
       and db.saved_line(number) is some(now)
       and now.is_cut == was.is_cut
+      and now.id == was.id
       and if result == was.current.details {
         now == was
       } else {
@@ -88,6 +91,37 @@ export mutation set_cut(
   check_actor(db, line.actor_id())
   line.is_cut = is_cut
   db.lines.put(number, Private(line.current.details.actor_id, line))
+}
+
+// Gives a line an ID, changes it or clears it.
+export mutation set_id(
+  user: User,
+  edit db: State,
+  edit tx: Tx,
+  number: Int,
+  change: Edit<LineId?>,
+) -> LineId? {
+  claim state.changes_only_line(old db, db, number)
+  claim if succeeds {
+    (old db).saved_line(number) is some(was) and db.saved_line(number) == Line { ..was, id: result }
+  }
+
+  access.permit(tx.role, :write_script)
+  var line = access.line(db, user, number)
+  id = change.over(line.id)
+  check_id_is_free(db, id, apart_from: number)
+  check_actor(db, line.actor_id())
+  line.id = id
+  db.lines.put(number, Private(line.current.details.actor_id, line))
+  id
+}
+
+fn check_id_is_free(db: State, wanted: LineId?, apart_from: Int? = none) {
+  id = wanted else return
+  (number, _) = db.lines.find(it => it.id, id_key(id)) else return
+  if number != apart_from {
+    fail calls.invalid("Line {number} already has that ID.", field: "line_id")
+  }
 }
 
 fn check_actor(db: State, actor_id: Str) {

@@ -8,22 +8,29 @@ import server/saved_state
 import server/store
 import ./roles { Role }
 import ./saved/actor { Actor, ActorIndexes, Name }
-import ./saved/line { Line }
+import ./saved/line { Line, id_key }
 import ./saved/session { Recording, Session }
 
-// A private row belongs to an actor, and its owner is their id in `actors`.
+// A private row belongs to an actor, and its owner is their id in `actors`. A line's key is its
+// number.
 pub type State {
   pub names: store.Table<Text, Name> = store.Table(),  // by account id
   pub actors: store.Table<Text, Actor, store.InMemory, ActorIndexes> = store.Table(),  // by id
-  pub lines: store.Table<Int, Private<Line>, store.InMemory, ByActor> = store.Table(),  // by number
+  pub lines: store.Table<Int, Private<Line>, store.InMemory, LineIndexes> = store.Table(),
   pub sessions: store.Table<Text, Private<Session>, store.InMemory, ByActor> = store.Table(),
 }
 
-pub data ByActor { actor: store.Index<Text> }
+pub data LineIndexes { actor: store.Index<Text>, id: store.Index<Text> }
 
-pub ByActor is store.Indexes<Int, Private<Line>> {
-  fn add_keys(edit self, _number: Int, row: Private<Line>) { @actor.add(row.owner) }
+// The store refuses any change that would leave two lines with one ID.
+pub LineIndexes is store.Indexes<Int, Private<Line>> {
+  fn add_keys(edit self, _number: Int, row: Private<Line>) {
+    @actor.add(row.owner)
+    if row.read_for_index(@id).id is some(id) { @id.add_unique(id_key(id)) }
+  }
 }
+
+pub data ByActor { actor: store.Index<Text> }
 
 pub ByActor is store.Indexes<Text, Private<Session>> {
   fn add_keys(edit self, _id: Text, row: Private<Session>) { @actor.add(row.owner) }

@@ -1,7 +1,7 @@
 // These tests break each rule on purpose. The mutations never do, so nothing else would notice if a
 // rule were weakened or removed.
 import ./saved/actor { Profile }
-import ./saved/line { Details, Revision, Wording }
+import ./saved/line { Details, LineId, Revision, Wording }
 import ./saved/session { Booking, Recording }
 
 fn sample_state() -> State {
@@ -68,6 +68,14 @@ test "only a writer or a producer changes the script" {
 test "a line belongs to its actor, who is in the cast" {
   line = Private(each("mara", "nobody"), line_for("nobody", "Hide!"))
   expect broken_rule(:writer, db => db.lines.put(2, line)) == "a line belongs to its actor"
+}
+
+test "no two lines share an ID, whatever its case, and even if one is cut" {
+  var db = sample_state()
+  db.lines.put(2, Private("mara", Line { ..line_for("mara", "Hide!"), id: "A1", is_cut: true }))
+  (id, is_taken) = each((LineId("A1"), true), (LineId("a1"), true), (LineId("A2"), false))
+  expect db.lines.has_conflict(4, Private("mara", Line { ..line_for("mara", "Go!"), id }))
+    == is_taken
 }
 
 test "a line's history is never lost or changed" {

@@ -1,7 +1,12 @@
 // The small marks that several screens put beside a line or a session.
 import icons { Icon }
 import ../../share/status { Status }
+import ../../src/saved/line { LineId }
 import ../../src/saved/session { Phase }
+
+pub view IdTag(id: LineId?) {
+  if id is some(text) { <span class="line-id">{text}</span> }
+}
 
 pub view ShoutedBadge() {
   <span class="badge shouted"><Icon name={icons.megaphone}/>"Shouted"</span>

@@ -2,7 +2,7 @@
 import editing { Draft }
 import widgets/dialog
 import ../../src/cast { CastMember }
-import ../../src/saved/line { Details }
+import ../../src/saved/line { Details, LineId }
 import ../../src/script
 import ./layout { Field, FormButtons }
 
@@ -29,6 +29,7 @@ pub view AddLinesDialog(members: List<CastMember>, on.close) {
     >
       <h2>"Add lines"</h2>
       <LineFields details={edit @draft} members={members}/>
+      <Field label="ID" hint="The game's own, if it has one." name="line_id" autocomplete="off"/>
       <footer>
         <span role="status" class="success aside">
           if @last_number > 0 { "Added as line {@last_number}." }
@@ -65,6 +66,30 @@ pub view EditLineDialog(
         </p>
       }
       <LineFields details={edit @draft} members={members}/>
+      <FormButtons label="Save" on.cancel={on.close()}/>
+    </form>
+  </dialog.Dialog>
+}
+
+pub view IdDialog(number: Int, id: LineId?, on.close) {
+  var draft = Draft.of(id)
+
+  <dialog.Dialog aria-label="This line's ID" on.close={on.close()}>
+    <form
+      edits={edit @draft}
+      key={number}
+      on.submit={
+        await Server.script.set_id(number, form)
+        on.close()
+      }
+    >
+      <h2>"Line {number}'s ID"</h2>
+      <Field
+        label="ID"
+        hint="A pasted draft finds the line by this. Leave it blank for none."
+        value={edit @draft}
+        autocomplete="off"
+      />
       <FormButtons label="Save" on.cancel={on.close()}/>
     </form>
   </dialog.Dialog>

@@ -5,9 +5,9 @@ import ../../share/lengths { length_text }
 import ../../src/cast
 import ../../src/history { LineHistory, Take, Version }
 import ../../src/script
-import ./badges { ShoutedBadge, StatusBadge }
+import ./badges { IdTag, ShoutedBadge, StatusBadge }
 import ./layout { Shell }
-import ./line_forms { EditLineDialog }
+import ./line_forms { EditLineDialog, IdDialog }
 import ./rewrite { Rewrite }
 
 view LineScreen(number: Int) at "/script/{number}" in Shell {
@@ -16,10 +16,17 @@ view LineScreen(number: Int) at "/script/{number}" in Shell {
   live decision = calls.deciding_on(@line.details)
   live is_cut = @line.status is :cut
   var is_editing = false
+  var is_changing_id = false
 
   <title>"Line {number}"</title>
   <header>
-    <hgroup><h1>"Line {number}"</h1><p>{@line.details.scene}</p></hgroup>
+    <hgroup>
+      <h1>"Line {number}"</h1>
+      <p><IdTag id={@line.id}/>{@line.details.scene}</p>
+    </hgroup>
+    <button on.click={@is_changing_id = true}>
+      if @line.id is none { "Give it an ID" } else { "Change ID" }
+    </button>
     <button on.click={await Server.script.set_cut(number, @decision.seen, not @is_cut)}>
       if @is_cut { "Bring it back" } else { "Cut this line" }
     </button>
@@ -43,6 +50,9 @@ view LineScreen(number: Int) at "/script/{number}" in Shell {
       </ol>
     </section>
   </div>
+  if @is_changing_id {
+    <IdDialog number={number} id={@line.id} on.close={@is_changing_id = false}/>
+  }
   if @is_editing {
     <EditLineDialog
       number={number}

@@ -9,7 +9,15 @@ pub type Wording = Text
 // How long a line is expected to take in the booth.
 pub type Seconds = Int where 1 <= it <= 3_600, "Enter from 1 to 3,600 seconds."
 
-// All that a writer enters.
+// The game's own name for a line.
+pub type LineId = Text
+  where 1 <= it.size <= 64 and it.bytes.all(c => c is 'a'..='z' | 'A'..='Z' | '0'..='9' | '_' | '-' | '.'),
+    "Enter up to 64 letters, digits, underscores, hyphens and periods, with no accents or spaces."
+
+// Two IDs are the same if their keys are.
+pub fn id_key(id: Str) -> Text { id.lower_ascii() }
+
+// All that a version of a line holds.
 pub data Details {
   actor_id: Text,
   wording: Wording,
@@ -37,8 +45,14 @@ pub fn Details.shouted_seconds(self) -> Int {
 
 pub data Revision { details: Details, author_id: Text, at: Moment }
 
-// A line is cut and never removed, since it may have been recorded and may come back.
-pub data Line { current: Revision, earlier: List<Revision> = [], is_cut: Bool = false }
+// A line is cut and never removed, since it may have been recorded and may come back. Its ID
+// is no part of any version, so changing that saves none.
+pub data Line {
+  current: Revision,
+  earlier: List<Revision> = [],
+  is_cut: Bool = false,
+  id: LineId? = none,
+}
 
 pub fn Line.actor_id(self) -> Str { @current.details.actor_id }
 
