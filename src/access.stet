@@ -5,7 +5,7 @@ import server/backend { User }
 import server/private_rows { Private }
 import ./roles { Role }
 import ./saved/actor { Actor }
-import ./saved/line { Line }
+import ./saved/line { Line, LineId }
 import ./saved/session { Session }
 import ./state { State }
 
@@ -88,6 +88,12 @@ pub fn line(db: State, user: User, number: Int) -> Line {
   permit(user.role, :see_everything)
   stored = db.lines.get(number) else fail calls.not_found("There's no line {number}.")
   open(db, user, stored) else fail calls.not_found()
+}
+
+// It's none if the line has no ID, or is another's whose work the user may not see.
+pub fn line_id(db: State, user: User, number: Int) -> LineId? {
+  stored = try db.lines.get(number)
+  open(db, user, stored)?.id
 }
 
 // ## Sessions

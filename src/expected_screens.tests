@@ -52,6 +52,7 @@ pub fn Screens.summary(self, session: NotedSession) -> Summary {
 pub fn Screens.sheet(self, session: NotedSession) -> RunSheet {
   ticked = session.ticks.filter(it => @fate(it) is none).map(it => SheetLine {
     number: it.number,
+    id: @notes.ids.get(it.number),
     details: it.details,
     reading: reading(it),
     is_ticked: true,
@@ -65,12 +66,23 @@ pub fn Screens.sheet(self, session: NotedSession) -> RunSheet {
     superseded: session.ticks.filter_map(it => {
       @fate(it).map(fate => Superseded {
         number: it.number,
+        id: @notes.ids.get(it.number),
         details: it.details,
         reading: reading(it),
         fate,
       })
     }),
   }
+}
+
+// An actor isn't sent the ID of a line that's now another's.
+pub fn Screens.actors_sheet(self, session: NotedSession) -> RunSheet {
+  var sheet = @sheet(session)
+  for edit row in sheet.superseded {
+    if row.fate is :recast { row.id = none }
+  }
+
+  sheet
 }
 
 fn Screens.fate(self, tick: Version) -> Fate? {
@@ -91,6 +103,7 @@ fn Screens.to_read(self, session: NotedSession, line: Version) -> SheetLine {
 
   SheetLine {
     number: line.number,
+    id: @notes.ids.get(line.number),
     details: line.details,
     reading: reading(line),
     replaced,

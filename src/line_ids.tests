@@ -2,9 +2,10 @@
 import calls { Edit }
 import test_tabs { css }
 import server/scenarios
-import ./helpers { Studio, cut, set_id, spoken }
+import ./helpers { Studio, as_actor, cast_actor, cut, revise, set_id, shouted, spoken }
 import ./history
 import ./main { play }
+import ./run_sheet
 import ./saved/line { LineId }
 import ./script
 
@@ -81,5 +82,42 @@ test "a screen that's behind doesn't replace a newer ID" {
     set_id(studio.producer, 1, "B1")
     expect studio.writer.send(Server.script.set_id(1, Edit<LineId?>.of("A1", "C1"))) fails e
       and e.code == "changed_elsewhere"
+  })
+}
+
+test "the script and an actor's list show IDs, and both searches find them" with test_tabs {
+  play(() => {
+    studio = Studio()
+    Studio { producer, writer, mara } = studio
+    today = studio.four_lines()
+    set_id(writer, 1, "B1")
+    list = as_actor(producer, mara, "mara").open_tab("/sessions/{today}")
+    expect list.texts(css(".line-id")) == ["B1", "A2", "A4", "A3"]
+    expect list.texts(css(".ticked .line-id")) == ["B1", "A2", "A3"]
+    expect writer.open_tab("/script").texts(css("td .line-id")) == ["B1", "A2", "A3", "A4"]
+    expect writer.open_tab("/script?search=b1").texts(css("td .wording")) == ["Go north."]
+
+    revise(writer, 3, shouted(mara, "Too loud!", 20))
+    cut(writer, 4)
+    booth = producer.open_tab("/sessions/{today}")
+    booth.click("Tick a line that isn't on this list")
+    for (search, expected) in [("a3", "A3"), ("a4", "A4")] {
+      booth.type("Find a line", search)
+      expect booth.texts(css(".others .line-id")) == [expected]
+    }
+  })
+}
+
+test "an actor isn't shown the ID of a line that has gone to someone else" {
+  play(() => {
+    studio = Studio()
+    Studio { producer, writer, mara } = studio
+    listing = Server.run_sheet.of_session(studio.four_lines())
+    revise(writer, 1, spoken(cast_actor(producer, "Theo"), "Go north.", 10))
+    set_id(writer, 1, "king_dies")
+    cut(writer, 2)
+    expect producer.send(listing).superseded.map(it => it.id else "") == ["king_dies", "A2"]
+    expect as_actor(producer, mara, "mara").send(listing).superseded.map(it => it.id else "")
+      == ["", "A2"]
   })
 }

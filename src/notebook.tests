@@ -1,6 +1,6 @@
 // A slow, plain model of the app, written from NOTES.md, for stories.tests to compare the server
 // with. It borrows the app's records but calls none of its functions, or a slip would be in both.
-import ./saved/line { Details }
+import ./saved/line { Details, LineId }
 import ./saved/session { Booking }
 
 // A line as it was written at one time.
@@ -19,6 +19,7 @@ pub data Notebook {
   limits: Map<Text, Int>,        // by actor
   versions: List<Version> = [],  // of all the lines, oldest first
   cut: List<Int> = [],
+  ids: Map<Int, LineId> = Map(),  // by number
   sessions: List<NotedSession> = [],
 }
 
@@ -56,6 +57,12 @@ pub fn Notebook.is_outstanding(self, line: Version) -> Bool {
 
 pub fn Notebook.write(edit self, number: Int, details: Details) {
   @versions.push(Version { number, details, at: @now })
+}
+
+pub fn same_id(a: Str, b: Str) -> Bool { a.upper_ascii() == b.upper_ascii() }
+
+pub fn Notebook.number_with(self, id: Str) -> Int? {
+  @ids.keys().first_where(number => same_id(@ids[number], id))
 }
 
 // Returns how many rows are added.
@@ -123,10 +130,15 @@ pub table Refusal | words: Str {
   other_actor     | "is for a different actor"
   written_later   | "written this way after the session ended"
   too_loud        | "left in this session"
+  id_taken        | "already has that ID"
 }
 
 // Each function below returns all the reasons to refuse, so an empty list means that it's allowed.
 fn reasons(tests: [(Refusal, Bool)]) -> List<Refusal> { tests.filter(it => it.1).map(it => it.0) }
+
+pub fn Notebook.against_id(self, number: Int, id: LineId?) -> List<Refusal> {
+  reasons([(:id_taken, id is some(text) and (@number_with(text) else number) != number)])
+}
 
 // `next` is a new session, or one of the notebook's with a new time.
 pub fn Notebook.against_time(self, next: NotedSession) -> List<Refusal> {

@@ -5,7 +5,7 @@ import text_search
 import server/backend { Now, User }
 import ./access
 import ./planner { Cue, copies, shouting_in }
-import ./saved/line { Details, Line, Reading }
+import ./saved/line { Details, Line, LineId, Reading }
 import ./saved/session { Recording, Session }
 import ./schedule { Schedule, Slot }
 import ./sessions { Summary }
@@ -14,6 +14,7 @@ import ./state { State }
 // A line as it reads now.
 pub data SheetLine {
   key number: Int,
+  id: LineId?,
   details: Details,
   reading: Reading,
   is_ticked: Bool = false,
@@ -24,7 +25,7 @@ pub data SheetLine {
 pub type Fate = rewritten | recast | cut
 
 // A version of a line that the script has left behind.
-pub data Superseded { number: Int, details: Details, reading: Reading, fate: Fate }
+pub data Superseded { number: Int, id: LineId?, details: Details, reading: Reading, fate: Fate }
 
 // The spoken lines are read first. A ticked line keeps its place among them.
 pub data RunSheet {
@@ -49,10 +50,10 @@ export query of_session(user: User, now: Now, db: State, id: Text) -> RunSheet {
   }
 
   work = schedule.load(db, user, now, access.session(db, user, id).actor_id)
-  sheet_of(work, work.slot(id))
+  sheet_of(db, user, work, work.slot(id))
 }
 
-fn sheet_of(work: Schedule, slot: Slot) -> RunSheet {
+fn sheet_of(db: State, user: User, work: Schedule, slot: Slot) -> RunSheet {
   proved require work.slots.has(slot)
   claim result.shows(work, slot)
   claim shouting_to_read(result.spoken + result.shouted) == shouting_in(slot.planned)
@@ -67,10 +68,10 @@ fn sheet_of(work: Schedule, slot: Slot) -> RunSheet {
     invariant shouting_to_read(lines) == shouting_in(slot.planned)
     invariant has_recordings(lines, superseded, slot.session.recordings[..at], work.lines)
 
-    reading = details.reading()
+    (id, reading) = (access.line_id(db, user, number), details.reading())
     match fate_of(reading, work.lines.get(number)) {
-      some(fate) => superseded.push(Superseded { number, details, reading, fate })
-      none => lines.push(SheetLine { number, details, reading, is_ticked: true })
+      some(fate) => superseded.push(Superseded { number, id, details, reading, fate })
+      none => lines.push(SheetLine { number, id, details, reading, is_ticked: true })
     }
   }
 
@@ -112,9 +113,9 @@ export query other_lines(user: User, now: Now, db: State, id: Text, search: Text
   })
 
   has_row = Set.of((work.slot(id).planned + offered).map(cue => cue.number))
-  found = offered.filter(cue => matches(cue.number, cue.details, search))
+  found = offered.filter(cue => matches(cue.number, work.line(cue.number).id, cue.details, search))
   dropped = left_behind(db, user, work, session)
-    .filter(it => not has_row.has(it.number) and matches(it.number, it.details, search))
+    .filter(it => not has_row.has(it.number) and matches(it.number, it.id, it.details, search))
   shown = found[..min(found.size, most_other_lines)]
   OtherLines {
     lines: shown.map(cue => to_read(work.line(cue.number), cue.number, session, last_heard)),
@@ -134,7 +135,7 @@ fn left_behind(db: State, user: User, work: Schedule, session: Session) -> List<
       for reading, details in versions_for(session, line) {
         fate = fate_of(reading, work.lines.get(number)) else continue
         if not ticked.has((number, reading)) {
-          found.push(Superseded { number, details, reading, fate })
+          found.push(Superseded { number, id: line.id, details, reading, fate })
         }
       }
     }
@@ -143,9 +144,9 @@ fn left_behind(db: State, user: User, work: Schedule, session: Session) -> List<
   found.sorted_by(it => it.number)
 }
 
-fn matches(number: Int, details: Details, search: Str) -> Bool {
+fn matches(number: Int, id: LineId?, details: Details, search: Str) -> Bool {
   Details { scene, character, wording, .. } = details
-  text_search.contains("{number} {scene} {character} {wording}", search.trim())
+  text_search.contains("{id else ""} {number} {scene} {character} {wording}", search.trim())
 }
 
 // `line` is none if it's now another actor's.
@@ -173,6 +174,7 @@ fn to_read(line: Line, number: Int, session: Session, last_heard: Map<Int, Readi
   reading = line.current.details.reading()
   SheetLine {
     number,
+    id: line.id,
     details: line.current.details,
     reading,
     replaced: versions_for(session, line).keys().filter(it => it != reading and it != recorded_as),

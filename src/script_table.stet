@@ -6,12 +6,13 @@ import extra/text_order
 import server/backend { Now, User }
 import ../share/status { Status }
 import ./access
-import ./saved/line { Details }
+import ./saved/line { Details, LineId }
 import ./schedule { Schedule }
 import ./state { State }
 
 pub data ScriptRow {
   key number: Int,
+  id: LineId?,
   scene: Text,
   character: Text,
   wording: Text,
@@ -44,6 +45,7 @@ fn rows_of(work: Schedule) -> List<ScriptRow> {
     Details { scene, character, wording, actor_id, seconds, is_shouted, .. } = line.current.details
     ScriptRow {
       number,
+      id: line.id,
       scene,
       character,
       wording,
@@ -64,7 +66,7 @@ fn keep_matches(edit rows: List<ScriptRow>, query: Query) {
   for word in query.search_words() {
     rows.retain(row => {
       text_search.contains(
-        "#{row.number} {row.scene} {row.character} {row.wording} {row.actor}",
+        "#{row.number} {row.id else ""} {row.scene} {row.character} {row.wording} {row.actor}",
         word,
       )
     })

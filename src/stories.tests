@@ -16,7 +16,7 @@ import ./notebook { NotedSession, Notebook, Refusal, Version, shouting_in, sound
 import ./pasting
 import ./run_sheet { RunSheet }
 import ./saved/actor { Profile }
-import ./saved/line { Details, Reading }
+import ./saved/line { Details, LineId, Reading }
 import ./saved/session { Booking }
 import ./script
 import ./shortfall
@@ -41,6 +41,14 @@ table Saying | wording: Str {
   hide       | "Hide."
 }
 
+table Id   | text: LineId {
+  a1       | "A1"
+  a1_again | "a1"
+  b2       | "B2"
+  c3       | "c3"
+  d4       | "D4"
+}
+
 data Words { who: Who, saying: Saying, is_shouted: Bool, length: Tens }
 
 type Step =
@@ -48,6 +56,7 @@ type Step =
   | paste(Words, Words)
   | rewrite(line: Pick, words: Words)
   | switch_delivery(line: Pick)
+  | set_id(line: Pick, id: Id?)
   | cut(line: Pick)
   | bring_back(line: Pick)
   | book(Who, Away, Span)
@@ -114,6 +123,9 @@ test "a story in which every kind of step is taken, and every refusal is given" 
       :tick(0, 1),
       :start(1),
       :tick(1, 0),
+      :set_id(0, :a1),
+      :set_id(2, :a1_again),
+      :set_id(2, :b2),
       :cut(2),
       :rewrite(2, yelled(:hide, 3)),
       :paste(said(:stay, 1), Words { ..said(:hide, 4), who: :theo }),
@@ -171,6 +183,7 @@ fn Story.take_step(edit self, step: Step) {
       Version { number, details, .. } = @line(line)
       @rewrite(number, Details { ..details, is_shouted: not details.is_shouted })
     }
+    :set_id(line, id) => @set_id(@line(line).number, id?.text)
     :cut(line) => @set_cut(@line(line), true)
     :bring_back(pick) => @set_cut(
       if @notes.cut.is_empty() { @line(pick) } else { @notes.line(picked(@notes.cut, pick)) },
@@ -260,6 +273,13 @@ fn Story.paste(edit self, rows: [Details]) {
 fn Story.rewrite(edit self, number: Int, details: Details) {
   revise(@writer, number, details)
   if details != @notes.line(number).details { @notes.write(number, details) }
+}
+
+fn Story.set_id(edit self, number: Int, id: LineId?) {
+  call = Server.script.set_id(number, Edit.of(@notes.ids.get(number), id))
+  if @attempt(@notes.against_id(number, id), call) is none { return }
+  _ = @notes.ids.swap_remove(number)
+  if id is some(text) { @notes.ids[number] = text }
 }
 
 fn Story.set_cut(edit self, line: Version, is_cut: Bool) {
@@ -417,14 +437,14 @@ fn Story.compare_screens(self) {
   @compare_actors(screens)
 }
 
-// Mara is sent the same as the producer for her own sessions, and nothing of Theo's.
+// Mara is sent her own sessions, and nothing of Theo's.
 fn Story.compare_sessions(self, screens: Screens) {
   for session in @notes.sessions {
     expect @sheet(session.id) == screens.sheet(session)
     expect @producer.send(Server.run_sheet.other_lines(session.id, "")).lines
       == screens.other_lines(session)
     if session.actor_id == @actor_ids[0] {
-      expect @actor.send(Server.run_sheet.of_session(session.id)) == screens.sheet(session)
+      expect @actor.send(Server.run_sheet.of_session(session.id)) == screens.actors_sheet(session)
     } else {
       expect @actor.send(Server.run_sheet.of_session(session.id)) fails e and e.kind is :not_found
     }
@@ -456,9 +476,11 @@ fn Story.compare_script(self, screens: Screens) {
   expect rows.map(row => (row.number, row.wording, row.status, row.session_starts)) == lines.map(
     it => (it.number, Text(it.details.wording), screens.status(it), screens.planned_for(it)?.starts)
   )
+  expect rows.map(row => row.id) == lines.map(it => @notes.ids.get(it.number))
   for line in lines {
     shown = @writer.send(Server.history.of_line(line.number))
     expect (shown.details, shown.status) == (line.details, screens.status(line))
+    expect shown.id == @notes.ids.get(line.number)
     expect (shown.planned_for, shown.takes) == (screens.planned_for(line), screens.takes(line))
     expect shown.versions.reversed().map(it => it.wording)
       == @notes.versions.filter(it => it.number == line.number).map(it => it.details.wording)

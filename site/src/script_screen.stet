@@ -5,7 +5,7 @@ import ../../share/lengths { length_text }
 import ../../share/status { Status }
 import ../../src/cast { CastMember }
 import ../../src/script_table { ScriptRow }
-import ./badges { Delivery, StatusBadge }
+import ./badges { Delivery, IdTag, StatusBadge }
 import ./layout { Shell }
 import ./line_forms { AddLinesDialog }
 import ./paste_dialog { PasteDialog }
@@ -82,6 +82,7 @@ fn script_columns(members: [CastMember]) -> List<data_table.Column> {
   [
     data_table.column("wording", "Line", sortable: false, cell_class: "wrap"),
     data_table.column("number", "No."),
+    data_table.column("id", "ID", sortable: false),
     data_table.column("scene", "Scene", cell_class: "scene"),
     data_table.column("actor", "Actor", options: actors),
     data_table.column("is_shouted", "Delivery", options: deliveries, cell_class: "delivery"),
@@ -100,6 +101,7 @@ view ScriptCell(row: ScriptRow, field: Str) {
       </a>
     </div>
     "number" => "{row.number}"
+    "id" => <IdTag id={row.id}/>
     "scene" => "{row.scene}"
     "actor" => "{row.actor}"
     "is_shouted" => <Delivery is_shouted={row.is_shouted}/>

@@ -2,9 +2,9 @@
 import icons { Icon }
 import ../../share/lengths { length_text }
 import ../../src/run_sheet { SheetLine, Superseded }
-import ../../src/saved/line { Details, Reading }
+import ../../src/saved/line { Details, LineId, Reading }
 import ../../src/ticks { Question }
-import ./badges { ShoutedBadge, StatusBadge }
+import ./badges { IdTag, ShoutedBadge, StatusBadge }
 import ./rewrite { Rewrite }
 import ./ticking
 
@@ -42,7 +42,7 @@ pub view LineRow(line: SheetLine, ticks_in: Text?, is_over_limit: Bool = false, 
         <Icon name={icons.check}/>
       </span>
     }
-    <LineText number={line.number} details={line.details}>
+    <LineText number={line.number} id={line.id} details={line.details}>
       if line.recorded_as is some(was) {
         <Change title="Changed since it was recorded" was={was} now={line.reading}/>
       }
@@ -73,7 +73,7 @@ pub view SupersededList(rows: List<Superseded>, button: view(Superseded)) {
     for row in rows key "{row.number} {row.reading.is_shouted} {row.reading.wording}" {
       <li>
         <span class="tick past" aria-hidden="true"><Icon name={icons.history}/></span>
-        <LineText number={row.number} details={row.details}/>
+        <LineText number={row.number} id={row.id} details={row.details}/>
         <div class="marks">
           <span class="badge fate">"Since {row.fate.name}"</span>
           <Length details={row.details}/>
@@ -84,11 +84,11 @@ pub view SupersededList(rows: List<Superseded>, button: view(Superseded)) {
   </ol>
 }
 
-view LineText(number: Int, details: Details, children: view()) {
+view LineText(number: Int, id: LineId?, details: Details, children: view()) {
   live labels = ["No. {number}", details.character, details.scene].filter(it => not it.is_empty())
 
   <div class="text">
-    <p class="character">{@labels.join(" · ")}</p>
+    <p class="character"><IdTag id={id}/>{@labels.join(" · ")}</p>
     <p class="wording read">{details.wording}</p>
     if not details.direction.is_empty() { <p class="direction">{details.direction}</p> }
     children()
