@@ -114,7 +114,7 @@ export query other_lines(user: User, now: Now, db: State, id: Text, search: Text
 
   has_row = Set.of((work.slot(id).planned + offered).map(cue => cue.number))
   found = offered.filter(cue => matches(cue.number, work.line(cue.number).id, cue.details, search))
-  dropped = left_behind(db, user, work, session)
+  dropped = left_behind(db, user, work, session, with_old_cuts: not search.is_blank())
     .filter(it => not has_row.has(it.number) and matches(it.number, it.id, it.details, search))
   shown = found[..min(found.size, most_other_lines)]
   OtherLines {
@@ -125,13 +125,20 @@ export query other_lines(user: User, now: Now, db: State, id: Text, search: Text
 }
 
 // The versions that were cut, recast or rewritten before anyone ticked them. If one was shouted,
-// it still has to count toward the limit.
-fn left_behind(db: State, user: User, work: Schedule, session: Session) -> List<Superseded> {
+// it still has to count toward the limit. Old cuts would crowd out the rest, so they're on request.
+fn left_behind(
+  db: State,
+  user: User,
+  work: Schedule,
+  session: Session,
+  with_old_cuts: Bool = false,
+) -> List<Superseded> {
   recordings = work.slots.flat_map(slot => slot.session.recordings)
   ticked = Set.of(recordings.map(it => (it.number, it.details.reading())))
   var found = List<Superseded>()
   for actor_id in access.cast(db, user).keys() {
     for number, line in access.lines_of(db, user, actor_id) {
+      if session.is_long_after_cut(line) and not with_old_cuts { continue }
       for reading, details in versions_for(session, line) {
         fate = fate_of(reading, work.lines.get(number)) else continue
         if not ticked.has((number, reading)) {

@@ -1,10 +1,13 @@
-import calls { Edit }
+import calls { Edit, Seen }
 import test_tabs { css }
-import server/scenarios { wait }
+import server/scenarios { TestClient, wait }
 import ./cast
 import ./helpers { Studio, book, cast_actor, cut, revise, shouted, spoken, tick, write }
 import ./main { play }
 import ./saved/actor { Profile }
+import ./saved/line { Revision }
+import ./saved/session { Booking }
+import ./script
 
 with scenarios
 
@@ -217,4 +220,52 @@ test "a cut line that's ticked in one session isn't offered in another" with tes
     expect tab.is_visible("There are no outstanding lines to show.")
     expect not tab.is_visible("No longer needed") and tab.count(css(".others .read")) == 0
   })
+}
+
+// Returns the numbers under "No longer needed", which have to be all that's counted.
+fn not_needed(producer: TestClient, session_id: Str, search: Str = "") -> List<Int> {
+  found = producer.send(Server.run_sheet.other_lines(session_id, search))
+  expect found.total == found.dropped.size
+  found.dropped.map(it => it.number)
+}
+
+test "old cuts don't crowd out today's, and a search still finds them" {
+  play(() => {
+    Studio { producer, writer, mara } = Studio()
+    for _ in 0..31 { cut(writer, write(writer, spoken(mara, "Old.", 10))) }
+    later = book(producer, mara, 25h, 120)
+    wait(2h)
+    cut(writer, write(writer, spoken(mara, "New.", 10)))
+    wait(24h + 10m)  // It's the session's start that counts, and not the time now.
+    expect not_needed(producer, later, search: each("", " ")) == [32]
+    expect not_needed(producer, later, search: "31") == [31]
+    expect tick(producer, later, 31) is :recorded
+  })
+}
+
+test "a cut is as old as the last time that the line left the script" {
+  play(() => {
+    Studio { producer, writer, mara } = Studio()
+    line = spoken(mara, "Hello.", 10)
+    for _ in 0..4 { cut(writer, write(writer, line)) }
+    wait(25h)
+    cut(writer, 1)
+    revise(writer, 2, spoken(mara, "Hi.", 10))
+    for number in [3, 4] {
+      writer.send(Server.script.set_cut(number, Seen.of(line), false))
+    }
+
+    cut(writer, 3)
+    revise(writer, 4, spoken(cast_actor(producer, "Theo"), "Hello.", 10))
+    expect not_needed(producer, book(producer, mara, 0m, 120)) == [3, 4]
+  })
+}
+
+test "a cut is old if it was over a day before the session, or has no time" {
+  session = Session { actor_id: "mara", booking: Booking { starts: Moment.epoch() + 24h } }
+  current = Revision { details: spoken("mara", "Hi.", 5), author_id: "ann", at: Moment.epoch() }
+  cut_line = Line { current, is_cut: true }
+  expect session.is_long_after_cut(cut_line) and not session.is_long_after_cut(Line { current })
+  expect session.is_long_after_cut(Line { ..cut_line, cut_at: Moment.epoch() - 1ms })
+  expect not session.is_long_after_cut(Line { ..cut_line, cut_at: Moment.epoch() })
 }

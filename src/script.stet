@@ -82,14 +82,18 @@ export mutation set_cut(
   claim if succeeds {
     (old db).saved_line(number) is some(was)
       and was.current.details == seen.value
-      and db.saved_line(number) == Line { ..was, is_cut }
+      and db.saved_line(number) == if is_cut == was.is_cut {
+        was
+      } else {
+        Line { ..was, is_cut, cut_at: if is_cut { some(tx.now) } else { none } }
+      }
   }
 
   access.permit(tx.role, :write_script)
   var line = access.line(db, user, number)
   seen.check_unchanged(line.current.details)
   check_actor(db, line.actor_id())
-  line.is_cut = is_cut
+  line.set_cut(is_cut, tx.now)
   db.lines.put(number, Private(line.current.details.actor_id, line))
 }
 

@@ -51,6 +51,7 @@ pub data Line {
   current: Revision,
   earlier: List<Revision> = [],
   is_cut: Bool = false,
+  cut_at: Moment? = none,  // It's also none for a line that was cut before these times were kept.
   id: LineId? = none,
 }
 
@@ -60,3 +61,10 @@ pub fn Line.actor_id(self) -> Str { @current.details.actor_id }
 pub fn Line.revisions(self) -> List<Revision> { @earlier + [@current] }
 
 pub fn Line.revise(edit self, take next: Revision) { @earlier.push(replace(edit @current, next)) }
+
+// Cutting a line that's already cut doesn't make that any more recent.
+pub fn Line.set_cut(edit self, is_cut: Bool, now: Moment) {
+  if is_cut == @is_cut { return }
+  @is_cut = is_cut
+  @cut_at = if is_cut { some(now) } else { none }
+}

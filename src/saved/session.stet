@@ -92,6 +92,12 @@ pub fn Session.has_recorded(self, number: Int, reading: Reading) -> Bool {
 // A list may have been printed or learned the day before.
 const lately = 24h
 
+// Whether the line was cut over a day before the session's start.
+pub fn Session.is_long_after_cut(self, line: Line) -> Bool {
+  cut_at = line.cut_at else return line.is_cut
+  cut_at < @booking.starts - lately
+}
+
 // Whether the line read this way at some time from a day before the session's start to its end.
 pub fn Session.could_have_heard(self, line: Line, reading: Reading) -> Bool {
   claim result == any i, revision in line.earlier + [line.current] {
