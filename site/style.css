@@ -52,6 +52,9 @@ td.wrap > div { padding-block: 0.3rem }
 .line-card .wording { font-size: 1.6rem; line-height: 1.35 }
 :is(.history, .takes) > li > div { display: grid; gap: 0.25rem }
 
+.wording mark { padding: 0; border-radius: 0.15em; color: inherit; background: color-mix(in srgb, var(--primary) 25%, transparent); text-decoration: underline }
+.wording .gap { margin-inline: 0.08em; border-inline-start: 0.2em solid var(--primary) }
+
 /* A line is one paragraph, so the diff's count of changed paragraphs says nothing. */
 .rewrite > :first-child { display: none }
 

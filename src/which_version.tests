@@ -194,6 +194,23 @@ test "an old version's button takes one press, even just after the line has chan
   })
 }
 
+test "each older version is shown in full, with its own words marked" {
+  play(() => {
+    studio = Studio()
+    today = studio.four_lines()
+    for wording in ["Hello, old friend.", "Hello, dear friend."] {
+      revise(studio.writer, 4, spoken(studio.mara, wording, 10))
+    }
+
+    tab = studio.producer.open_tab("/sessions/{today}")
+    press(tab, 4)
+    expect tab.texts(css(".choice .wording"))
+      == ["Hello.", "Hello, old friend.", "Hello, dear friend."]
+    expect tab.texts(css(".choice mark")) == ["old"]
+    expect tab.count(css(".choice .gap")) == 1 and tab.count(css(".choice:first-child .gap")) == 1
+  })
+}
+
 test "the longest wordings fit both questions on a phone" {
   set_time_limit(120s)
   play(() => {

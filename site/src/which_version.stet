@@ -3,6 +3,7 @@ import widgets/dialog
 import ../../src/saved/line { Reading }
 import ../../src/ticks { Question }
 import ./badges { Delivery }
+import ./rewrite { Marked }
 import ./ticking
 
 // `question` doesn't follow the script, or a new version could slip under the producer's finger.
@@ -20,11 +21,11 @@ pub view WhichVersion(session_id: Text, question: Question, on.close) {
     <p class="muted">"It has changed lately, and the actor may have an older copy."</p>
     <div class="stack">
       for i, reading in question.others key i {
-        <Choice reading={reading} on.choose={await choose(reading)}/>
+        <Choice reading={reading} current={question.current} on.choose={await choose(reading)}/>
       }
       <Choice
         reading={question.current}
-        is_current={true}
+        current={question.current}
         on.choose={await choose(question.current)}
       />
     </div>
@@ -32,12 +33,12 @@ pub view WhichVersion(session_id: Text, question: Question, on.close) {
   </dialog.AlertDialog>
 }
 
-view Choice(reading: Reading, is_current: Bool = false, on.choose) {
+view Choice(reading: Reading, current: Reading, on.choose) {
   <button type="button" class="plain card choice" on.click={await on.choose()}>
-    <span class="wording">{reading.wording}</span>
+    <Marked wording={reading.wording} against={current.wording}/>
     <span class="row">
       <Delivery is_shouted={reading.is_shouted}/>
-      if is_current { <span class="badge primary">"Current"</span> }
+      if reading == current { <span class="badge primary">"Current"</span> }
     </span>
   </button>
 }
