@@ -1,11 +1,11 @@
-// Adds many lines at once, from cells that were copied in a spreadsheet. If any row is wrong, none
-// is added.
+// Reads cells that were copied in a spreadsheet, and adds their lines, unless they're a draft. If
+// any row is wrong, none is added.
 import calls
 import unicode
 import server/backend { Tx, User }
+import ../share/copied_cells
 import ./access
-import ./copied_cells
-import ./saved/line { Details, Direction, Label, Reading, Seconds, Wording }
+import ./saved/line { Details, Direction, Label, LineId, Reading, Seconds, Wording, id_key }
 import ./script
 import ./state { State }
 
@@ -74,12 +74,61 @@ fn identity(line: Details) -> Identity {
   Identity { reading: line.reading(), scene: line.scene, character: line.character }
 }
 
-// Shouted is needed too, or a misspelled heading would let shouting past the limit unseen.
-const needed_headings: List<Text> = ["actor", "wording", "seconds", "shouted"]
+// ## Reading the cells
 
 fn read_rows(db: State, cells: Str) -> List<Details> {
   table = copied_cells.read(cells)
-  headings = (table.first() else []).map(cell => unicode.trim(cell).lower_ascii())
+  headings = checked_headings(table)
+  if copied_cells.is_draft(headings) {
+    fail calls.invalid(
+      "That has an ID heading, so it's a draft. Reload the page to preview it.",
+      field: "cells",
+    )
+  }
+
+  read_each(table, headings, "Nothing was added.", row => read_row(db, row))
+}
+
+// A detail that has no column is blank in `details`.
+pub data DraftRow { id: LineId, details: Details }
+
+// No two of its rows have the same ID.
+pub data Sheet { rows: List<DraftRow>, has_scene: Bool, has_character: Bool, has_direction: Bool }
+
+pub fn read_draft(db: State, cells: Str) -> Sheet {
+  table = copied_cells.read(cells)
+  headings = checked_headings(table)
+  if not copied_cells.is_draft(headings) {
+    fail calls.invalid("A draft's first row needs the heading ID.", field: "cells")
+  }
+
+  var row_with = Map<Text, Int>()
+  rows = read_each(table, headings, "Nothing was changed.", row => {
+    id = LineId.of(row.under("id")) else fail Mistake {
+      problem: "the ID has to be 1 to 64 letters, digits, underscores, hyphens and periods, with no accents or spaces.",
+    }
+
+    if row_with.get(id_key(id)) is some(first) {
+      fail Mistake { problem: "row {first} already has the ID “{id}”." }
+    }
+
+    row_with[id_key(id)] = row.number
+    DraftRow { id, details: read_row(db, row) }
+  })
+
+  Sheet {
+    rows,
+    has_scene: headings.has("scene"),
+    has_character: headings.has("character"),
+    has_direction: headings.has("direction"),
+  }
+}
+
+// Shouted is needed too, or a misspelled heading would let shouting past the limit unseen.
+const needed_headings: List<Text> = ["actor", "wording", "seconds", "shouted"]
+
+fn checked_headings(table: [List<Text>]) -> List<Text> {
+  headings = copied_cells.headings(table)
   if not needed_headings.all(heading => headings.has(heading)) {
     fail calls.invalid(
       "The first row needs the headings Actor, Wording, Seconds and Shouted.",
@@ -92,18 +141,28 @@ fn read_rows(db: State, cells: Str) -> List<Details> {
     fail calls.invalid("Put each heading on one line, with no quotation marks.", field: "cells")
   }
 
-  var rows = List<Details>()
+  headings
+}
+
+// Skips blank rows. A mistake's message names its row, and ends with `outcome`.
+fn read_each<T: Owned>(
+  table: [List<Text>],
+  headings: [Text],
+  outcome: Str,
+  read_one: fn(Row) -> T fails Mistake,
+) -> List<T> {
+  var rows = List<T>()
   for i, row in table {
     if i == 0 or row.all(cell => cell.is_blank()) { continue }
-    rows.push(read_row(db, Row { headings, cells: row }) catch mistake {
-      fail calls.invalid("Row {i + 1}: {mistake.problem} Nothing was added.", field: "cells")
+    rows.push(read_one(Row { number: i + 1, headings, cells: row }) catch mistake {
+      fail calls.invalid("Row {i + 1}: {mistake.problem} {outcome}", field: "cells")
     })
   }
 
   rows
 }
 
-type Row { headings: [Text], cells: [Text] }
+type Row { number: Int, headings: [Text], cells: [Text] }
 type Mistake { problem: Text }
 
 fn Row.under(self, heading: Str) -> Text {

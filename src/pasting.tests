@@ -108,6 +108,31 @@ fn wordings_in(rows: Str) -> List<Text> {
   read_rows(cast_of_one(), "{headings}\n{rows}").map(it => it.wording)
 }
 
+// ## Drafts
+
+test "a draft's rows have IDs, and it says which optional columns it has" {
+  sheet = read_draft(cast_of_one(), "{headings}\t id \tDirection\nMara\tHi.\t5\tno\t a.1 \n\t\t\n")
+  expect sheet == Sheet {
+    rows: [DraftRow { id: "a.1", details: spoken("mara", "Hi.", 5) }],
+    has_scene: false,
+    has_character: false,
+    has_direction: true,
+  }
+
+  expect read_draft(cast_of_one(), "{headings}\nMara\tHi.\t5\tno") fails e
+    and e.message == "A draft's first row needs the heading ID."
+}
+
+test "a draft can't be added as a plain paste, which would lose its IDs and repeat its lines" {
+  play(() => {
+    writer = Studio().writer
+    cells = "ID\t{headings}\nA1\tMara\tHi.\t5\tno"
+    expect writer.send(Server.pasting.preview(cells)) fails e and e.message.contains("a draft")
+    expect writer.send(Server.pasting.add(cells)) fails e and e.message.contains("a draft")
+    expect writer.send(Server.history.of_line(1)) fails e and e.kind is :not_found
+  })
+}
+
 // ## Generated sheets
 
 fn cast_of_one() -> State {

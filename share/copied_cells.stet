@@ -3,6 +3,7 @@
 // A spreadsheet puts quotation marks around a cell of several lines, but may leave the writer's own
 // as they are, and a script is full of those. So each cell is judged by itself, and marks that have
 // a tab between them are the writer's.
+import unicode
 
 pub fn read(cells: Str) -> List<List<Text>> {
   text = cells.replace("\r\n", "\n").replace("\r", "\n")
@@ -15,6 +16,14 @@ pub fn read(cells: Str) -> List<List<Text>> {
     rest = rest[size + 1..]
   }
 }
+
+// The first row, in lower case.
+pub fn headings(table: [List<Text>]) -> List<Text> {
+  (table.first() else []).map(cell => unicode.trim(cell).lower_ascii())
+}
+
+// A paste with an ID heading updates lines, where any other only adds them.
+pub fn is_draft(headings: [Text]) -> Bool { headings.has("id") }
 
 const cell_ends = ascii_set("\t\n")
 
