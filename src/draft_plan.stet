@@ -1,0 +1,140 @@
+// Works out what a draft would do to the script. drafts.stet previews that, and saves it.
+import unicode
+import ./pasting { DraftRow, Sheet }
+import ./saved/line { Details, Line, LineId, Reading, id_key }
+
+// `accepted` has the IDs of the held rows that the writer has accepted, as the preview spells them.
+pub data Choices { accepted: Set<Text> = Set(), is_whole_part: Bool = false }
+
+// How a line is to be left.
+pub data Target { id: LineId, details: Details, is_cut: Bool }
+
+// The maps are by the lines' numbers, in that order.
+pub data Plan {
+  targets: Map<Int, Target> = Map(),  // for just the lines that would be different
+  held: Map<Int, Target> = Map(),     // what each row that needs accepting asks, accepted or not
+  added: List<DraftRow> = [],
+  unchanged: Int = 0,
+}
+
+// `script` has every line by its number, in that order.
+pub fn plan(script: Map<Int, Line>, sheet: Sheet, choices: Choices) -> Plan {
+  (row_for, added) = pair(script, sheet)
+  named = Set.of(sheet.rows.map(row => row.details.actor_id))
+  var found = Plan { added }
+  for number, line in script {
+    if row_for.get(number) is some(row) {
+      found.add_row(number, line, asked_of(line, row, sheet), choices)
+    } else if choices.is_whole_part and not line.is_cut and named.has(line.actor_id()) {
+      id = line.id else continue
+      found.targets[number] = Target { id, details: line.current.details, is_cut: true }
+    }
+  }
+
+  found
+}
+
+fn Plan.add_row(edit self, number: Int, line: Line, asked: Target, choices: Choices) {
+  as_it_is = Target { id: asked.id, details: line.current.details, is_cut: line.is_cut }
+  is_held = undoes_work(line, asked.details.reading())
+  target = if is_held and not choices.accepted.has(asked.id) { as_it_is } else { asked }
+  if is_held { @held[number] = asked }
+  if target != as_it_is or line.id is none {
+    @targets[number] = target
+  } else if not is_held {
+    @unchanged += 1
+  }
+}
+
+fn undoes_work(line: Line, asked: Reading) -> Bool {
+  is_rewrite = asked != line.current.details.reading()
+  line.is_cut or (is_rewrite and line.earlier.any(it => it.details.reading() == asked))
+}
+
+fn asked_of(line: Line, row: DraftRow, sheet: Sheet) -> Target {
+  was = line.current.details
+  var details = row.details
+  if not sheet.has_scene { details.scene = was.scene }
+  if not sheet.has_character { details.character = was.character }
+
+  // A direction that was typed by hand keeps the space around it, which a cell loses.
+  if not sheet.has_direction or details.direction == unicode.trim(was.direction) {
+    details.direction = was.direction
+  }
+
+  Target { id: line.id else row.id, details, is_cut: false }
+}
+
+// ## Finding each row's line
+
+// Returns the rows that have a line, by its number, and then the others.
+fn pair(script: Map<Int, Line>, sheet: Sheet) -> (Map<Int, DraftRow>, List<DraftRow>) {
+  var number_with = Map<Text, Int>()
+  for number, line in script {
+    if line.id is some(id) { number_with[id_key(id)] = number }
+  }
+
+  var row_for = Map<Int, DraftRow>(), waiting = List<DraftRow>()
+  for row in sheet.rows {
+    match number_with.get(id_key(row.id)) {
+      some(number) => row_for[number] = row
+      none => waiting.push(row)
+    }
+  }
+
+  for is_current in [true, false] {
+    var free = free_lines(script, row_for, sheet, is_current)
+    for row in replace(edit waiting, []) {
+      match next_free(edit free, likeness(row.details, sheet), row_for) {
+        some(number) => row_for[number] = row
+        none => waiting.push(row)
+      }
+    }
+  }
+
+  (row_for, waiting)
+}
+
+// The numbers of the lines that have no ID or row, lowest first, under either their current version
+// or each of their earlier ones.
+fn free_lines(
+  script: Map<Int, Line>,
+  row_for: Map<Int, DraftRow>,
+  sheet: Sheet,
+  is_current: Bool,
+) -> Map<Likeness, Deque<Int>> {
+  var free = Map<Likeness, Deque<Int>>()
+  for number, line in script {
+    if line.id is not none or row_for.has(number) { continue }
+    versions = if is_current { [line.current].list() } else { line.earlier }
+    for it in versions {
+      free.get_or_insert(likeness(it.details, sheet), Deque()).push_back(number)
+    }
+  }
+
+  free
+}
+
+// A line may be under several of its versions, so this skips any that another row has taken.
+fn next_free(
+  edit free: Map<Likeness, Deque<Int>>,
+  key: Likeness,
+  taken: Map<Int, DraftRow>,
+) -> Int? {
+  edit numbers = try free.get(key)
+  loop {
+    number = try numbers.pop_front()
+    if not taken.has(number) { return number }
+  }
+}
+
+// All that has to match for a row to take over a line.
+data Likeness { reading: Reading, scene: Text, character: Text }
+
+fn likeness(details: Details, sheet: Sheet) -> Likeness {
+  Likeness {
+    reading: details.reading(),
+    scene: if sheet.has_scene { details.scene } else { "" },
+    character: if sheet.has_character { details.character } else { "" },
+  }
+}

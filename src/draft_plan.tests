@@ -1,0 +1,99 @@
+import ./helpers { spoken }
+import ./saved/line { Revision }
+
+fn says(wording: Str, scene: Str = "") -> Details {
+  Details { ..spoken("mara", wording, 10), scene }
+}
+
+// The last version is the current one.
+fn line_of(versions: [Details], id: LineId? = none, is_cut: Bool = false) -> Line {
+  all = versions.map(details => Revision { details, author_id: "wren", at: Moment.epoch() })
+  Line { current: all[all.size - 1], earlier: all[..all.size - 1], id, is_cut }
+}
+
+// The rows' IDs are R1, R2 and so on.
+fn planned(
+  lines: [Line],
+  rows: [Details],
+  has_scene: Bool = true,
+  choices: Choices = Choices {},
+) -> Plan {
+  numbered = List.filled_by(lines.size, i => (i + 1, lines[i]))
+  sheet = Sheet {
+    rows: List.filled_by(rows.size, i => DraftRow { id: "R{i + 1}", details: rows[i] }),
+    has_scene,
+    has_character: false,
+    has_direction: true,
+  }
+
+  plan(Map.of(numbered, it => it), sheet, choices)
+}
+
+fn ids_given(found: Plan) -> List<Text> { found.targets.map((number, it) => "{number} {it.id}") }
+
+test "a match with a current version goes before an earlier row's match with an old one" {
+  found = planned([line_of([says("Old."), says("New.")])], [says("Old."), says("New.")])
+  expect ids_given(found) == ["1 R2"] and found.added.map(it => it.id) == ["R1"]
+}
+
+test "a match with a current version goes before a lower line's old one" {
+  lines = [line_of([says("Ugh!"), says("Oof!")]), line_of([says("Ugh!")])]
+  expect ids_given(planned(lines, [says("Ugh!")])) == ["2 R1"]
+  expect ids_given(planned(lines, [says("Ugh!"), says("Ugh!")])) == ["1 R2", "2 R1"]
+}
+
+test "a line is taken over once, however many of its versions match" {
+  line = line_of([says("One."), says("Two."), says("One."), says("Three.")])
+  found = planned([line], [says("Two."), says("One."), says("One.")])
+  expect ids_given(found) == ["1 R1"] and found.added.size == 2
+}
+
+test "a line that has an ID is never taken over" {
+  found = planned([line_of([says("Ugh!")], id: "A1")], [says("Ugh!")])
+  expect found.targets.is_empty() and found.added.size == 1
+}
+
+test "a blank scene has to match, but a missing column doesn't" {
+  lines = [line_of([says("Ugh!", scene: "Cave")])]
+  expect planned(lines, [says("Ugh!")]).added.size == 1
+  expect planned(lines, [says("Ugh!")], has_scene: false).targets.values()
+    == [Target { id: "R1", details: says("Ugh!", scene: "Cave"), is_cut: false }]
+}
+
+test "a cut line is taken over in its turn, and stays cut unless its row is accepted" {
+  lines = [line_of([says("Ugh!")], is_cut: true), line_of([says("Ugh!")])]
+  is_accepted = each(false, true)
+  accepted: List<Text> = if is_accepted { ["R1"] } else { ["R2"] }
+  found = planned(lines, [says("Ugh!")], choices: Choices { accepted: Set.of(accepted) })
+  expect found.held.keys() == [1] and ids_given(found) == ["1 R1"]
+  expect found.targets[1].is_cut != is_accepted
+}
+
+test "a row is held only if it changes what's heard, back to how it once was" {
+  line = line_of([says("One."), says("Two."), says("Two.", scene: "Cave")], id: "r1")
+  expect planned([line], [Details { ..says("One.", scene: "Inn"), seconds: 5 }]).held.size == 1
+  fresh = each(says("Two."), says("Three."), Details { ..says("One."), is_shouted: true })
+  found = planned([line], [fresh])
+  expect found.held.is_empty() and found.targets[1].details == fresh
+}
+
+test "space around a direction that was typed by hand isn't a change" {
+  line = line_of([Details { ..says("Hi."), direction: "Softly " }], id: "R1")
+  expect planned([line], [Details { ..says("Hi."), direction: "Softly" }]) == Plan { unchanged: 1 }
+}
+
+test "a whole part cuts only its actors' lines that have an ID and no row" {
+  lines = [
+    line_of([says("Kept.")], id: "R1"),
+    line_of([says("Dropped.")], id: "A2"),
+    line_of([says("No ID.")]),
+    line_of([says("Gone.")], id: "A4", is_cut: true),
+    line_of([says("Recast."), spoken("theo", "Recast.", 10)], id: "A5"),
+  ]
+
+  choices = Choices { is_whole_part: true }
+  expect planned(lines, [says("Kept.")]) == Plan { unchanged: 1 }
+  expect planned(lines, [], choices: choices) == Plan {}
+  expect planned(lines, [says("Kept.")], choices: choices).targets.values()
+    == [Target { id: "A2", details: says("Dropped."), is_cut: true }]
+}
