@@ -84,6 +84,17 @@ pub fn lines_of(db: State, user: User, actor_id: Str) -> Map<Int, Line> {
   lines
 }
 
+// Every line by number, in that order.
+pub fn script(db: State, user: User) -> Map<Int, Line> {
+  permit(user.role, :see_everything)
+  var lines = Map<Int, Line>()
+  for row in db.lines.all() {
+    lines[row.key()] = open(db, user, row.value()) else panic("a writer may see every line")
+  }
+
+  lines
+}
+
 pub fn line(db: State, user: User, number: Int) -> Line {
   permit(user.role, :see_everything)
   stored = db.lines.get(number) else fail calls.not_found("There's no line {number}.")

@@ -7,7 +7,11 @@ import server/two_worlds
 import ./account { joined, signed_in }
 import ./bookings
 import ./cast
-import ./helpers { Studio, as_actor, book, cast_actor, cut, revise, set_id, spoken, tick, write }
+import ./draft_plan { Choices }
+import ./drafts
+import ./helpers {
+  Studio, as_actor, book, bring_in, cast_actor, cut, revise, set_id, spoken, tick, write,
+}
 import ./main { play }
 import ./pasting
 import ./people { invited }
@@ -45,6 +49,7 @@ test "only a producer can tell what someone's email address is" with scenarios {
     )
     for outsider in [bo, anonymous()] {
       expect outsider.send(Server.pasting.add(cells_for("Ann", "Hello."))) fails _
+      try_draft(outsider, draft_for("Ann", "Hello."))
     }
   })
 }
@@ -71,6 +76,7 @@ test "an actor can't tell what another says, or what they've yet to be given the
     for outsider in [actor, anonymous()] {
       expect outsider.send(Server.ticks.tick(theirs, 3, guess)) fails _
       expect outsider.send(Server.pasting.add(cells_for("Theo", "The king dies."))) fails _
+      try_draft(outsider, draft_for("Theo", "The king dies."))
     }
   })
 }
@@ -129,12 +135,22 @@ test "an actor can't tell what a line says while it's another's" with scenarios 
 fn guess_at_line(actor: TestClient, number: Int, guess: Details) {
   for outsider in [copy actor, anonymous()] {
     expect outsider.send(Server.pasting.add(cells_for("Theo", guess.wording))) fails _
+    try_draft(outsider, draft_for("Theo", guess.wording))
     expect outsider.send(Server.script.set_cut(number, Seen.of(guess), true)) fails _
   }
 }
 
+fn try_draft(outsider: TestClient, cells: Str) {
+  expect outsider.send(Server.drafts.preview(cells, Choices {})) fails _
+  expect outsider.send(Server.drafts.confirm(cells, Choices {}, Seen.of(""))) fails _
+}
+
 fn cells_for(actor: Str, wording: Str) -> Text {
   "Actor\tWording\tSeconds\tShouted\n{actor}\t{wording}\t5\tyes"
+}
+
+fn draft_for(actor: Str, wording: Str) -> Text {
+  "ID\tActor\tWording\tSeconds\tShouted\nnew-{actor}\t{actor}\t{wording}\t5\tyes"
 }
 
 fn write_for_both(writer: TestClient, mara: Str, theo: Str, wording: Str) -> Reply {
@@ -150,13 +166,14 @@ const not_for_actors = """
 
 const not_for_writers = """
   {not_for_actors} /_calls/cast/list /_calls/history/* /_calls/script/* /_calls/script_table/*
-  /_calls/shortfall/* /_calls/pasting/*
+  /_calls/shortfall/* /_calls/pasting/* /_calls/drafts/*
   """
 
 const for_writers_or_producers: List<Text> = [
   "/_calls/actor_accounts/*",
   "/_calls/bookings/*",
   "/_calls/cast/*",
+  "/_calls/drafts/*",
   "/_calls/history/*",
   "/_calls/pasting/*",
   "/_calls/people/*",
@@ -212,6 +229,7 @@ fn give_work(producer: TestClient, actor_id: Str, name: Str) {
   cells = cells_for(name, "Hey from {name}!")
   _ = producer.send(Server.pasting.preview(cells))
   _ = producer.send(Server.pasting.add(cells))
+  _ = bring_in(producer, draft_for(name, "Ho from {name}!"))
 }
 
 // The search can only replay a call that sends a time if that time is fixed.

@@ -5,6 +5,8 @@ import ./account { mailed_code, signed_in }
 import ./actor_accounts
 import ./bookings
 import ./cast
+import ./draft_plan { Choices }
+import ./drafts { Preview }
 import ./history
 import ./people { invited }
 import ./reset
@@ -63,6 +65,20 @@ pub fn set_id(writer: TestClient, number: Int, id: LineId?) {
 pub fn cut(writer: TestClient, number: Int) {
   seen = writer.send(Server.history.of_line(number)).details
   writer.send(Server.script.set_cut(number, Seen.of(seen), true))
+}
+
+// Previews a draft and confirms it. Returns the preview.
+pub fn bring_in(writer: TestClient, cells: Str, choices: Choices = Choices {}) -> Preview {
+  preview = writer.send(Server.drafts.preview(cells, choices))
+  writer.send(Server.drafts.confirm(cells, choices, Seen.of(preview.fingerprint)))
+  preview
+}
+
+// Takes rows as "ID|Wording|Seconds|Shouted", and then a cell for each heading in `more`. They're
+// all Mara's.
+pub fn draft_of(rows: [Str], more: Str = "") -> Text {
+  headings = "Actor|ID|Wording|Seconds|Shouted{if more.is_empty() { "" } else { "|{more}" }}"
+  (headings + rows.map(row => "\nMara|{row}").join("")).replace("|", "\t")
 }
 
 // Mara's session of two hours is under way. She has the lines A1 to A4, and has recorded all but

@@ -79,7 +79,7 @@ fn versions(db: State, line: Line) -> List<Version> {
   found
 }
 
-fn other_changes(db: State, was: Details, now: Details) -> List<Text> {
+pub fn other_changes(db: State, was: Details, now: Details) -> List<Text> {
   (old_facts, new_facts) = (facts(db, was), facts(db, now))
   var changes = List<Text>()
   for i, (label, value) in new_facts {
@@ -92,7 +92,7 @@ fn other_changes(db: State, was: Details, now: Details) -> List<Text> {
   changes
 }
 
-fn facts(db: State, details: Details) -> List<(Text, Text)> {
+pub fn facts(db: State, details: Details) -> List<(Text, Text)> {
   [
     ("Actor", actor_name(db, details.actor_id)),
     ("Delivery", if details.is_shouted { "shouted" } else { "spoken" }),
@@ -107,4 +107,4 @@ fn or_none(value: Str) -> Text {
   if value.is_empty() { "none" } else { value }
 }
 
-fn actor_name(db: State, id: Str) -> Text { db.actors.get(id)?.profile.name else "a former actor" }
+pub fn actor_name(db: State, id: Str) -> Text { db.actors.get(id)?.profile.name else "a former actor" }

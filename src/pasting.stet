@@ -34,7 +34,7 @@ export mutation add(user: User, edit db: State, edit tx: Tx, cells: Text) -> Cou
       }
     }
 
-    _ = script.append(edit db, tx, details)
+    _ = script.append(edit db, tx.user_id, tx.now, details)
   }
 
   Counts { added: new_rows.size, known: rows.size - new_rows.size }

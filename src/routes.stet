@@ -6,6 +6,7 @@ import ./account_mail
 import ./actor_accounts
 import ./bookings
 import ./cast
+import ./drafts
 import ./history
 import ./overview
 import ./pasting
@@ -26,12 +27,16 @@ pub fn config() -> http.Config {
   }
 }
 
+// In bytes. A draft may be the whole script, which can be over a request's usual 2 MB.
+const largest_draft = 16_000_000
+
 // A file's add_routes serves its queries and mutations.
 pub fn add(edit router: backend.Router) {
   account.add_routes(edit router)
   actor_accounts.add_routes(edit router)
   bookings.add_routes(edit router)
   cast.add_routes(edit router)
+  router.with(http.Options { max_body: largest_draft }, group => drafts.add_routes(edit group))
   history.add_routes(edit router)
   overview.add_routes(edit router)
   pasting.add_routes(edit router)

@@ -15,24 +15,24 @@ export mutation add(edit db: State, edit tx: Tx, details: Details, line_id: Line
 
   access.permit(tx.role, :write_script)
   check_id_is_free(db, line_id)
-  append(edit db, tx, details, id: line_id)
+  append(edit db, tx.user_id, tx.now, details, id: line_id)
 }
 
 // Lines are never removed, so their count gives a number that hasn't been used.
-pub fn append(edit db: State, tx: Tx, details: Details, id: LineId? = none) -> Int {
+pub fn append(edit db: State, author_id: Str, now: Moment, details: Details, id: LineId? = none) -> Int {
   claim succeeds == (old db).actors.has(details.actor_id)
   claim if succeeds {
     (old db).saved_line(result) is none
       and state.changes_only_line(old db, db, result)
       and db.saved_line(result) == Line {
-        current: Revision { details: trimmed(details), author_id: tx.user_id, at: tx.now },
+        current: Revision { details: trimmed(details), author_id, at: now },
         id,
       }
   }
 
   check_actor(db, details.actor_id)
   number = db.lines.size() + 1
-  first = Revision { details: trimmed(details), author_id: tx.user_id, at: tx.now }
+  first = Revision { details: trimmed(details), author_id, at: now }
   db.lines.insert(number, Private(details.actor_id, Line { current: first, id }))
   number
 }
@@ -128,7 +128,7 @@ fn check_id_is_free(db: State, wanted: LineId?, apart_from: Int? = none) {
   }
 }
 
-fn check_actor(db: State, actor_id: Str) {
+pub fn check_actor(db: State, actor_id: Str) {
   if not db.actors.has(actor_id) {
     fail calls.invalid("Choose an actor who is in the cast.", field: "actor_id")
   }

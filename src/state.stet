@@ -83,12 +83,16 @@ pub State is saved_state.Stored {
     kept_history = tx.keeps_rule("a line's history is never lost or changed", only_added_to)
     proved require kept_history
 
+    // Only a draft's accepted row does both at once, and that line has an ID.
     cut_alone = lines.all_changes(before.lines, (_, old_row, new_row) => {
       (some(was), some(now)) = (old_row, new_row) else return true
-      inside(now).is_cut == inside(was).is_cut or inside(now).earlier == inside(was).earlier
+      inside(now).is_cut == inside(was).is_cut
+        or inside(now).earlier == inside(was).earlier
+        or (inside(was).is_cut and inside(now).id is not none)
     })
 
-    kept_cuts = tx.keeps_rule("a rewrite never cuts a line or brings one back", cut_alone)
+    kept_cuts =
+      tx.keeps_rule("a rewrite never cuts a line, or brings back one that has no ID", cut_alone)
     proved require kept_cuts
 
     kept_bookings = tx.keeps_rule(

@@ -88,17 +88,21 @@ test "a line's history is never lost or changed" {
   expect broken_rule(:producer, db => db.lines.remove(1)) == rule
 }
 
-test "a rewrite never cuts a line or brings one back" {
+test "a rewrite never cuts a line, or brings back one that has no ID" {
   first = line_for("mara", "Run!")
   expect broken_rule(:writer, db => db.lines.put(1, Private("mara", Line {
     ..first,
     is_cut: true,
   }))) is none
 
+  rule = "a rewrite never cuts a line, or brings back one that has no ID"
   (number, is_cut) = each((1, true), (3, false))
   revised = Line { ..line_for("mara", "Hide!"), earlier: [first.current], is_cut }
-  expect broken_rule(:writer, db => db.lines.put(number, Private("mara", revised)))
-    == "a rewrite never cuts a line or brings one back"
+  expect broken_rule(:writer, db => db.lines.put(number, Private("mara", revised))) == rule
+
+  with_id = Private("mara", Line { ..revised, id: "A1" })
+  expect broken_rule(:writer, db => db.lines.put(number, with_id))
+    == if is_cut { some(rule) } else { none }
 }
 
 test "only a producer books a session or ticks a line" {
