@@ -58,6 +58,25 @@ td.wrap > div { padding-block: 0.3rem }
 /* A line is one paragraph, so the diff's count of changed paragraphs says nothing. */
 .rewrite > :first-child { display: none }
 
+/* A draft's preview can be long, so its buttons stay in sight. */
+dialog.draft { width: 60rem; padding-bottom: 0 }
+.draft h2 { outline: none }
+.draft > fieldset { min-width: 0; padding: 0; border: 0 }
+.draft > fieldset[aria-busy=true] :is(.stats, section) { opacity: 0.6 }
+.draft > fieldset > small { margin-top: -0.75rem }
+.draft > footer { position: sticky; bottom: 0; z-index: 5; flex-wrap: wrap; padding-block: 1rem; border-top: 1px solid var(--border); background: inherit }
+.draft > footer .alert { flex-basis: 100%; margin: 0 }
+.draft .stats { grid-template-columns: repeat(auto-fit, minmax(5.25rem, 1fr)); gap: 0.75rem }
+.draft td.wrap { width: 75% }
+.draft h3 { margin-bottom: 0.5rem }
+.draft .fits { max-width: 28rem }
+.entry { display: grid; justify-items: start; gap: 0.25rem; font-weight: normal }
+.entry p { margin: 0 }
+.entry > .row { align-items: baseline }
+.entry > .row:empty { display: none }
+.entry :is(.was, .now) { display: grid; grid-template-columns: 2.75rem 1fr; align-items: baseline }
+.entry .was, .entry p > small, .entry .change { color: var(--muted-foreground) }
+
 /* A bar is solid for what's done, and pale for what's planned. */
 .bar, .bar-key { --bar: var(--primary) }
 .loud .bar { --bar: light-dark(#d97706, #ffb961) }

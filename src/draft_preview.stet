@@ -53,8 +53,13 @@ pub fn compare(
   plan: Plan,
 ) -> (Changes, List<Fit>) {
   actor_ids = affected_actors(before, user, plan)
-  (old_work, new_work) = (work_of(before, user, now, actor_ids), work_of(after, user, now, actor_ids))
-  var changes = Changes { added: plan.added.map(row => added(before, row)), unchanged: plan.unchanged }
+  (old_work, new_work) =
+    (work_of(before, user, now, actor_ids), work_of(after, user, now, actor_ids))
+  var changes = Changes {
+    added: plan.added.map(row => added(before, row)),
+    unchanged: plan.unchanged,
+  }
+
   var retakes = Set<Int>()
   for number, target in plan.targets {
     line = access.line(before, user, number)
@@ -63,17 +68,21 @@ pub fn compare(
       retakes.add(number)
     }
 
-    if line.id is none { changes.given_id.push(as_it_is(before, number, line, target.id)) }
+    if line.id is none {
+      changes.given_id.push(as_it_is(before, number, line, target.id))
+    }
+
     if target.is_cut and not line.is_cut {
       changes.cut.push(as_it_is(before, number, line, target.id))
     } else if target.is_cut != line.is_cut or target.details != line.current.details {
-      changes.changed.push(changed(before, number, line, target, retakes))
+      changes.changed.push(changed(before, number, line, target, plan, retakes))
     }
   }
 
   for number, asked in plan.held {
-    entry = changed(before, number, access.line(before, user, number), asked, retakes)
-    changes.held.push(Entry { ..entry, is_accepted: plan.targets.get(number) == asked })
+    changes.held.push(
+      changed(before, number, access.line(before, user, number), asked, plan, retakes)
+    )
   }
 
   var fits = old_work.map((id, work) => Fit {
@@ -122,7 +131,14 @@ fn as_it_is(db: State, number: Int, line: Line, id: Str) -> Entry {
   }
 }
 
-fn changed(db: State, number: Int, line: Line, target: Target, retakes: Set<Int>) -> Entry {
+fn changed(
+  db: State,
+  number: Int,
+  line: Line,
+  target: Target,
+  plan: Plan,
+  retakes: Set<Int>,
+) -> Entry {
   (was, now) = (line.current.details, target.details)
   Entry {
     id: target.id,
@@ -133,5 +149,6 @@ fn changed(db: State, number: Int, line: Line, target: Target, retakes: Set<Int>
     notes: history.other_changes(db, was, now),
     brings_back: line.is_cut,
     becomes_outstanding: retakes.has(number),
+    is_accepted: plan.held.has(number) and plan.targets.get(number) == target,
   }
 }

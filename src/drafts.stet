@@ -46,6 +46,7 @@ fn plan_for(db: State, user: User, cells: Str, choices: Choices) -> Plan {
 // This tries the plan on a copy, so that the statuses and the lists are the ones that will follow.
 fn preview_of(db: State, user: User, now: Moment, plan: Plan) -> Preview {
   var trial = copy db
+
   // allow(lost-edit): a preview saves nothing.
   save(edit trial, user, now, plan)
   (changes, fits) = draft_preview.compare(db, trial, user, now, plan)

@@ -92,7 +92,10 @@ pub fn Studio.four_lines(self) -> Text {
     spoken(@mara, "Hello.", 10),
   ]
 
-  for i, details in lines { _ = @writer.send(Server.script.add(details, line_id: "A{i + 1}")) }
+  for i, details in lines {
+    _ = @writer.send(Server.script.add(details, line_id: "A{i + 1}"))
+  }
+
   for number in 1..=3 { _ = tick(@producer, today, number) }
   today
 }

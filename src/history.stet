@@ -107,4 +107,6 @@ fn or_none(value: Str) -> Text {
   if value.is_empty() { "none" } else { value }
 }
 
-pub fn actor_name(db: State, id: Str) -> Text { db.actors.get(id)?.profile.name else "a former actor" }
+pub fn actor_name(db: State, id: Str) -> Text {
+  db.actors.get(id)?.profile.name else "a former actor"
+}

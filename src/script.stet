@@ -19,15 +19,19 @@ export mutation add(edit db: State, edit tx: Tx, details: Details, line_id: Line
 }
 
 // Lines are never removed, so their count gives a number that hasn't been used.
-pub fn append(edit db: State, author_id: Str, now: Moment, details: Details, id: LineId? = none) -> Int {
+pub fn append(
+  edit db: State,
+  author_id: Str,
+  now: Moment,
+  details: Details,
+  id: LineId? = none,
+) -> Int {
   claim succeeds == (old db).actors.has(details.actor_id)
   claim if succeeds {
     (old db).saved_line(result) is none
       and state.changes_only_line(old db, db, result)
-      and db.saved_line(result) == Line {
-        current: Revision { details: trimmed(details), author_id, at: now },
-        id,
-      }
+      and db.saved_line(result)
+        == Line { current: Revision { details: trimmed(details), author_id, at: now }, id }
   }
 
   check_actor(db, details.actor_id)
@@ -82,11 +86,12 @@ export mutation set_cut(
   claim if succeeds {
     (old db).saved_line(number) is some(was)
       and was.current.details == seen.value
-      and db.saved_line(number) == if is_cut == was.is_cut {
-        was
-      } else {
-        Line { ..was, is_cut, cut_at: if is_cut { some(tx.now) } else { none } }
-      }
+      and db.saved_line(number)
+        == if is_cut == was.is_cut {
+          was
+        } else {
+          Line { ..was, is_cut, cut_at: if is_cut { some(tx.now) } else { none } }
+        }
   }
 
   access.permit(tx.role, :write_script)
@@ -123,9 +128,7 @@ export mutation set_id(
 fn check_id_is_free(db: State, wanted: LineId?, apart_from: Int? = none) {
   id = wanted else return
   (number, _) = db.lines.find(it => it.id, id_key(id)) else return
-  if number != apart_from {
-    fail calls.invalid("Line {number} already has that ID.", field: "line_id")
-  }
+  if number != apart_from { fail calls.invalid("Line {number} already has that ID.") }
 }
 
 pub fn check_actor(db: State, actor_id: Str) {

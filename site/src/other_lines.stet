@@ -45,7 +45,9 @@ view Finder(session_id: Text, on.ask: Question) {
       <p class="muted">"These are the first {shown} of {others.total}. Search for the rest."</p>
     }
     if @search.is_blank() {
-      <p class="muted">"To find a line that was cut over a day before this session, search for it."</p>
+      <p class="muted">
+        "To find a line that was cut over a day before this session, search for it."
+      </p>
     }
   }
 }

@@ -2,11 +2,22 @@
 import calls
 import widgets/dialog
 import widgets/toasts
+import ../../share/copied_cells
+import ../../src/draft_plan { Choices }
+import ../../src/drafts { Preview }
 import ../../src/pasting { Counts }
+import ./draft_dialog { DraftDialog }
 import ./layout { FormButtons }
 
 pub view PasteDialog(on.close) {
+  var draft: (Text, Preview)? = none
+
   fn paste(cells: Text) {
+    if copied_cells.is_draft(copied_cells.headings(copied_cells.read(cells))) {
+      @draft = (cells, await Server.drafts.preview(cells, Choices {}))
+      return
+    }
+
     counts = await Server.pasting.preview(cells)
     if counts.added == 0 {
       fail calls.invalid("There are no new lines in that.", field: "cells")
@@ -27,7 +38,7 @@ pub view PasteDialog(on.close) {
     <form on.submit={await paste(form)}>
       <h2>"Paste from a spreadsheet"</h2>
       <p class="muted">
-        "Copy the cells with their headings: Actor, Wording, Seconds and Shouted (yes or no), and if you like Scene, Character and Direction. This only adds lines, so to rewrite one, open it in the script."
+        "Copy the cells with their headings: Actor, Wording, Seconds and Shouted (yes or no), and if you like Scene, Character and Direction. With an ID column too, it's a new draft, which can update the lines that you have. Without one, it only adds lines."
       </p>
       <div class="field">
         <label>"Cells" <textarea class="cells" name="cells" required></textarea></label>
@@ -35,6 +46,14 @@ pub view PasteDialog(on.close) {
       <FormButtons label="Check them" on.cancel={on.close()}/>
     </form>
   </dialog.Dialog>
+  if @draft is some((cells, preview)) {
+    <DraftDialog
+      cells={cells}
+      first={preview}
+      on.close={@draft = none}
+      on.saved={await on.close()}
+    />
+  }
 }
 
 fn lines(count: Int) -> Text { count.with_noun("line", "lines") }

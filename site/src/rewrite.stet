@@ -17,6 +17,7 @@ pub view Rewrite(was: Str, now: Str) {
 // lacks some, there's a mark between its words, or the two would look the same.
 pub view Marked(wording: Str, against: Str) {
   runs = diff.words(wording, against)
+
   <span class="wording">
     for i, run in runs key i {
       match run.kind {

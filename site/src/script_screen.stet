@@ -82,7 +82,6 @@ fn script_columns(members: [CastMember]) -> List<data_table.Column> {
   [
     data_table.column("wording", "Line", sortable: false, cell_class: "wrap"),
     data_table.column("number", "No."),
-    data_table.column("id", "ID", sortable: false),
     data_table.column("scene", "Scene", cell_class: "scene"),
     data_table.column("actor", "Actor", options: actors),
     data_table.column("is_shouted", "Delivery", options: deliveries, cell_class: "delivery"),
@@ -95,13 +94,14 @@ fn script_columns(members: [CastMember]) -> List<data_table.Column> {
 view ScriptCell(row: ScriptRow, field: Str) {
   match field {
     "wording" => <div>
-      if not row.character.is_empty() { <span class="character">{row.character}</span> }
+      if row.id is not none or not row.character.is_empty() {
+        <span class="character"><IdTag id={row.id}/>{row.character}</span>
+      }
       <a class="row-link wording" class.cut={row.status is :cut} href="/script/{row.number}">
         {row.wording}
       </a>
     </div>
     "number" => "{row.number}"
-    "id" => <IdTag id={row.id}/>
     "scene" => "{row.scene}"
     "actor" => "{row.actor}"
     "is_shouted" => <Delivery is_shouted={row.is_shouted}/>

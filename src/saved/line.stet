@@ -11,7 +11,8 @@ pub type Seconds = Int where 1 <= it <= 3_600, "Enter from 1 to 3,600 seconds."
 
 // The game's own name for a line.
 pub type LineId = Text
-  where 1 <= it.size <= 64 and it.bytes.all(c => c is 'a'..='z' | 'A'..='Z' | '0'..='9' | '_' | '-' | '.'),
+  where 1 <= it.size <= 64
+      and it.bytes.all(c => c is 'a'..='z' | 'A'..='Z' | '0'..='9' | '_' | '-' | '.'),
     "Enter up to 64 letters, digits, underscores, hyphens and periods, with no accents or spaces."
 
 // Two IDs are the same if their keys are.
