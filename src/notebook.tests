@@ -65,15 +65,20 @@ pub fn Notebook.number_with(self, id: Str) -> Int? {
   @ids.keys().first_where(number => same_id(@ids[number], id))
 }
 
+fn is_same_line(a: Version, b: Version) -> Bool {
+  sound_alike(a, b)
+    and (a.details.scene, a.details.character) == (b.details.scene, b.details.character)
+}
+
 // Returns how many rows are added.
 pub fn Notebook.paste(edit self, rows: [Details]) -> Int {
   var matched = Map<Int, Version>()  // by the row's position
   for is_exact in [true, false] {
     for i, row in rows {
       found = @versions.first_where(it => {
-        sound_alike(it, Version { ..it, details: row })
+        is_same_line(it, Version { ..it, details: row })
           and (it.details == row or not is_exact)
-          and not matched.any((_, other) => sound_alike(other, it))
+          and not matched.any((_, other) => is_same_line(other, it))
       })
 
       if found is some(version) and not matched.has(i) { matched[i] = version }
@@ -131,6 +136,8 @@ pub table Refusal | words: Str {
   written_later   | "written this way after the session ended"
   too_loud        | "left in this session"
   id_taken        | "already has that ID"
+  repeated_id     | "already has the ID"
+  old_preview     | "preview was out of date"
 }
 
 // Each function below returns all the reasons to refuse, so an empty list means that it's allowed.

@@ -5,6 +5,9 @@ import extra/data_table { Query }
 import server/scenarios { TestClient, wait }
 import ./bookings
 import ./cast
+import ./draft_plan { Choices }
+import ./draft_preview { Changes }
+import ./drafts
 import ./expected_screens { Screens, reading }
 import ./history
 import ./overview
@@ -12,7 +15,10 @@ import ./script_table
 import ./sessions
 import ./helpers { Studio, as_actor, cast_actor, revise, write }
 import ./main { play }
-import ./notebook { NotedSession, Notebook, Refusal, Version, shouting_in, sound_alike, time_in }
+import ./notebook {
+  NotedSession, Notebook, Refusal, Version, same_id, shouting_in, sound_alike, time_in,
+}
+import ./noted_drafts { Columns, NotedDraft }
 import ./pasting
 import ./run_sheet { RunSheet }
 import ./saved/actor { Profile }
@@ -51,11 +57,20 @@ table Id   | text: LineId {
 
 data Words { who: Who, saying: Saying, is_shouted: Bool, length: Tens }
 
+// A draft's row is a line as it once read, or new words. `labels` says which details aren't blank.
+type Source = version(Pick) | current(line: Pick) | fresh(Words)
+data Row { id: Id, source: Source, labels: Columns?, is_accepted: Bool }
+data Sheet { rows: [Row; 3], columns: Columns, is_whole_part: Bool }
+
 type Step =
   | write(Words)
   | paste(Words, Words)
   | rewrite(line: Pick, words: Words)
   | switch_delivery(line: Pick)
+  | label(line: Pick, labels: Columns)
+  | draft(Sheet)
+  | preview(Sheet)
+  | confirm
   | set_id(line: Pick, id: Id?)
   | cut(line: Pick)
   | bring_back(line: Pick)
@@ -99,6 +114,33 @@ test "whatever happens, the lists hold each outstanding line once, within the li
   play(() => { _ = tell(steps) })
 }
 
+// A draft meets more of its rules if the story is mostly about the script.
+data Round { draft: Sheet, rewritten: Pick, words: Words, ticked: Pick, other: Step, waits: Bool }
+
+test "a draft makes the changes that its preview showed, or none" (rounds: [Round; 5])
+    with scenarios {
+  set_time_limit(120s)
+  steps = rounds.flat_map(it => {
+    around: List<Step> = [:rewrite(it.rewritten, it.words), :tick_from_list(0, it.ticked), it.other]
+    if it.waits {
+      [Step.preview(it.draft)] + around + [Step.confirm]
+    } else {
+      around + [Step.draft(it.draft)]
+    }
+  })
+
+  play(() => { _ = tell(steps) })
+}
+
+fn row_of(id: Id, source: Source) -> Row { Row { id, source, labels: none, is_accepted: true } }
+
+// In the story below, it brings back a cut line, takes one over, adds one and cuts one.
+const whole_part = Sheet {
+  rows: [row_of(:b2, :version(2)), row_of(:c3, :current(1)), row_of(:d4, :fresh(said(:go, 1)))],
+  columns: Columns { scene: true, character: false, direction: false },
+  is_whole_part: true,
+}
+
 // A generated story may miss any of these, so this one is sure to meet them all.
 test "a story in which every kind of step is taken, and every refusal is given" with scenarios {
   set_time_limit(120s)
@@ -137,6 +179,14 @@ test "a story in which every kind of step is taken, and every refusal is given" 
       :resize(1, 3),
       :move(2, 4),
       :cancel(2),
+      :label(1, Columns { scene: true, character: true, direction: true }),
+      :set_id(0, none),
+      :set_id(3, :a1),
+      :preview(whole_part),
+      :cut(2),
+      :confirm,
+      :draft(whole_part),
+      :draft(Sheet { ..whole_part, rows: [row_of(:a1, :version(0)); 3] }),
     ])
 
     expect Refusal.all.filter(refusal => not refusals.has(refusal)) == []
@@ -150,7 +200,10 @@ type Story {
   actor_ids: List<Text>,  // in the order of Who
   notes: Notebook,
   refusals: List<Refusal> = [],
+  open_preview: OpenPreview? = none,
 }
+
+data OpenPreview { draft: NotedDraft, changes: Changes, fingerprint: Text }
 
 // Returns the refusals that were given.
 fn tell(steps: [Step]) -> List<Refusal> {
@@ -183,6 +236,13 @@ fn Story.take_step(edit self, step: Step) {
       Version { number, details, .. } = @line(line)
       @rewrite(number, Details { ..details, is_shouted: not details.is_shouted })
     }
+    :label(line, labels) => @rewrite(@line(line).number, labeled(@line(line).details, labels))
+    :draft(sheet) => {
+      @preview(sheet)
+      @confirm()
+    }
+    :preview(sheet) => @preview(sheet)
+    :confirm => @confirm()
     :set_id(line, id) => @set_id(@line(line).number, id?.text)
     :cut(line) => @set_cut(@line(line), true)
     :bring_back(pick) => @set_cut(
@@ -237,6 +297,29 @@ fn Story.details(self, words: Words) -> Details {
   }
 }
 
+fn labeled(details: Details, labels: Columns) -> Details {
+  Details {
+    ..details,
+    scene: if labels.scene { "Cave" } else { "" },
+    character: if labels.character { "Isa" } else { "" },
+    direction: if labels.direction { "Flat" } else { "" },
+  }
+}
+
+fn Story.row_details(self, row: Row) -> Details {
+  details = match row.source {
+    :version(pick) => picked(@notes.versions, pick).details
+    :current(pick) => @line(pick).details
+    :fresh(words) => @details(words)
+  }
+
+  if row.labels is some(labels) { labeled(details, labels) } else { details }
+}
+
+fn Story.names(self) -> Map<Text, Text> {
+  Map.of(Who.all, who => (@actor_ids[Int(who)], Text(who.called)))
+}
+
 // ## Taking each step in both
 
 // A call has to succeed if there are no reasons against it, and otherwise give one of them.
@@ -268,6 +351,65 @@ fn Story.paste(edit self, rows: [Details]) {
   added = @notes.paste(rows)
   expect @writer.send(Server.pasting.add(cells))
     == pasting.Counts { added, known: rows.size - added }
+}
+
+fn Story.cells(self, draft: NotedDraft) -> Text {
+  var table: List<[Text; 8]> = [
+    ["ID", "Actor", "Wording", "Seconds", "Shouted", "Scene", "Character", "Direction"],
+  ]
+  for (id, it) in draft.rows {
+    name = @names()[it.actor_id]
+    table.push([
+      id,
+      name,
+      it.wording,
+      "{it.seconds}",
+      "{it.is_shouted}",
+      it.scene,
+      it.character,
+      it.direction,
+    ])
+  }
+
+  Columns { scene, character, direction } = draft.columns
+  kept = [0, 1, 2, 3, 4, 5, 6, 7].filter(i => i < 5 or [scene, character, direction][i - 5])
+  table.map(row => kept.map(i => row[i]).join("\t")).join("\n")
+}
+
+// A sheet that repeats an ID is refused, and the writer then tries it without the repeats.
+fn Story.preview(edit self, sheet: Sheet) {
+  accepted =
+    Id.all.filter(id => sheet.rows.any(it => it.is_accepted and same_id(it.id.text, id.text)))
+  choices = Choices {
+    accepted: Set.of(accepted.map(id => Text(id.text))),
+    is_whole_part: sheet.is_whole_part,
+  }
+
+  rows = sheet.rows.map(it => (it.id.text, @row_details(it)))
+  var draft = NotedDraft { rows: [], columns: sheet.columns, choices }
+  for row in rows {
+    if not draft.rows.any(it => same_id(it.0, row.0)) { draft.rows.push(row) }
+  }
+
+  if draft.rows != rows {
+    _ = @attempt(
+      [:repeated_id],
+      Server.drafts.preview(@cells(NotedDraft { ..draft, rows }), choices),
+    )
+  }
+
+  shown = @writer.send(Server.drafts.preview(@cells(draft), choices))
+  expected = noted_drafts.brought_in(@notes, draft, @names())
+  expect (shown.changes, shown.fits) == (expected.changes, expected.fits)
+  @open_preview = OpenPreview { draft, changes: shown.changes, fingerprint: shown.fingerprint }
+}
+
+fn Story.confirm(edit self) {
+  OpenPreview { draft, changes, fingerprint } = @open_preview.take() else return
+  expected = noted_drafts.brought_in(@notes, draft, @names())
+  against: List<Refusal> = if expected.changes == changes { [] } else { [:old_preview] }
+  call = Server.drafts.confirm(@cells(draft), draft.choices, Seen.of(fingerprint))
+  if @attempt(against, call) is not none { @notes = expected.notes }
 }
 
 fn Story.rewrite(edit self, number: Int, details: Details) {
@@ -429,8 +571,7 @@ fn Story.offered_in(self, id: Str) -> List<(Int, Reading)> {
 }
 
 fn Story.compare_screens(self) {
-  names = Map.of(Who.all, who => (@actor_ids[Int(who)], Text(who.called)))
-  screens = Screens { notes: @notes, plan: @notes.plan(), names }
+  screens = Screens { notes: @notes, plan: @notes.plan(), names: @names() }
   @compare_sessions(screens)
   @compare_questions(screens)
   @compare_script(screens)

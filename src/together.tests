@@ -3,15 +3,21 @@ import calls { Edit, Seen }
 import tasks
 import test_tabs { css }
 import time
-import server/scenarios { anonymous, kill, start, wait }
+import extra/data_table { Query }
+import server/scenarios { TestClient, anonymous, kill, start, wait }
 import ./bookings
-import ./helpers { Studio, as_actor, book, cast_actor, revise, shouted, spoken, tick, write }
+import ./draft_plan { Choices }
+import ./drafts
+import ./helpers {
+  Studio, as_actor, book, cast_actor, draft_of, revise, shouted, spoken, tick, write,
+}
 import ./history
 import ./main { play }
 import ./people { invited }
 import ./run_sheet
 import ./saved/session { Booking }
 import ./script
+import ./script_table
 import ./sessions
 import ./ticks
 
@@ -71,6 +77,61 @@ test "writers who add lines at once each get a number of their own" {
       expect numbers.sorted() == [1, 2, 3]
     })
   })
+}
+
+test "two writers confirm one draft at once, and it's saved once" {
+  play(() => {
+    studio = Studio()
+    _ = studio.four_lines()
+    writers = [copy studio.writer, invited("will", :writer).0]
+    confirming = confirmation(studio.writer, draft_of(["A4|Hi.|10", "A5|Goodbye.|10"]))
+    simulate(only: [], () => {
+      replies = tasks.map_index(2, i => writers[i].post_call(confirming))
+      expect replies.count(reply => reply.status() < 300) == 1
+    })
+
+    expect studio.writer.send(Server.history.of_line(4)).versions.size == 2
+    expect script_of(studio.writer)[3..] == ["A4 Hi.", "A5 Goodbye."]
+  })
+}
+
+test "a draft races with a line that's given its new ID, and just one of them has it" {
+  play(() => {
+    Studio { producer, writer, mara } = Studio()
+    confirming = confirmation(writer, draft_of(["A5|Goodbye.|10"]))
+    adding = Server.script.add(spoken(mara, "Hello.", 10), line_id: "a5")
+    simulate(only: [], () => {
+      _ = tasks.map_index(2, i => if i == 0 {
+        writer.post_call(confirming)
+      } else {
+        producer.post_call(adding)
+      })
+    })
+
+    expect script_of(writer) == ["A5 Goodbye."] or script_of(writer) == ["a5 Hello."]
+  })
+}
+
+test "a draft is saved whole or not at all, even if the server crashes or its disk fails" {
+  play(() => {
+    Studio { writer, mara, .. } = Studio()
+    _ = writer.send(Server.script.add(spoken(mara, "Hello.", 10), line_id: "A4"))
+    same_call = writer.with_header("idempotency-key", "first-draft")
+    confirming = confirmation(writer, draft_of(["A4|Hi.|10", "A5|Goodbye.|10"]))
+    _ = simulate(() => same_call.post_call(confirming))
+    expect script_of(writer) == ["A4 Hello."] or script_of(writer) == ["A4 Hi.", "A5 Goodbye."]
+    same_call.send(confirming)
+    expect script_of(writer) == ["A4 Hi.", "A5 Goodbye."]
+  })
+}
+
+fn confirmation(writer: TestClient, cells: Str) -> calls.ExportCall<()> {
+  seen = Seen.of(writer.send(Server.drafts.preview(cells, Choices {})).fingerprint)
+  Server.drafts.confirm(cells, Choices {}, seen)
+}
+
+fn script_of(reader: TestClient) -> List<Text> {
+  reader.send(Server.script_table.page(Query {})).rows.map(it => "{it.id else ""} {it.wording}")
 }
 
 test "a tick is saved once, whatever the network does" with test_tabs {
