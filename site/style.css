@@ -73,7 +73,6 @@ dialog.draft { width: 60rem; padding-bottom: 0 }
 .entry { display: grid; justify-items: start; gap: 0.25rem; font-weight: normal }
 .entry p { margin: 0 }
 .entry > .row { align-items: baseline }
-.entry > .row:empty { display: none }
 .entry :is(.was, .now) { display: grid; grid-template-columns: 2.75rem 1fr; align-items: baseline }
 .entry .was, .entry p > small, .entry .change { color: var(--muted-foreground) }
 

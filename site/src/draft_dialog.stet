@@ -117,22 +117,14 @@ view Count(label: Str, count: Int) {
 }
 
 view Lists(changes: Changes, accepted: Set<Text>, on.accept: (Text, Bool)) {
-  <Entries class="held" title="Held back unless you accept them" entries={changes.held}>
-    view control(entry) {
-      <label>
-        <input
-          type="checkbox"
-          aria-label="Accept {entry.id}"
-          checked={accepted.has(entry.id)}
-          on.change={on.accept((entry.id, checked))}
-        />
-        "Accept"
-      </label>
-      <small class="muted">
-        if entry.brings_back { "This line is cut." } else { "This is an earlier version." }
-      </small>
-    }
-  </Entries>
+  <Entries
+    class="held"
+    title="Held back unless you accept them"
+    entries={changes.held}
+    may_accept={true}
+    accepted={accepted}
+    on.accept={on.accept(value)}
+  />
   <Entries class="to-change" title="Changed" entries={changes.changed}/>
   <Entries class="to-cut" title="Cut" entries={changes.cut}/>
   <Entries class="to-add" title="Added" entries={changes.added}/>

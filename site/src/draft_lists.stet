@@ -18,8 +18,15 @@ pub view FitTable(fits: List<Fit>) {
   </section>
 }
 
-// `control` is drawn under each line.
-pub view Entries(title: Str, entries: List<Entry>, control: view(Entry) = view(_) {}, ...section) {
+// `may_accept` gives each row a box, which is ticked if its ID is in `accepted`.
+pub view Entries(
+  title: Str,
+  entries: List<Entry>,
+  may_accept: Bool = false,
+  accepted: Set<Text> = Set(),
+  on.accept: (Text, Bool),
+  ...section,
+) {
   live columns = [
     data_table.column("wording", "Line", sortable: false, cell_class: "wrap"),
     data_table.column("number", "No.", sortable: false),
@@ -35,7 +42,13 @@ pub view Entries(title: Str, entries: List<Entry>, control: view(Entry) = view(_
           match field {
             "wording" => <div class="entry">
               <EntryText entry={entry}/>
-              <div class="row">control(entry)</div>
+              if may_accept {
+                <Accept
+                  entry={entry}
+                  is_checked={accepted.has(entry.id)}
+                  on.change={on.accept((entry.id, value))}
+                />
+              }
             </div>
             "number" => if entry.number is some(number) { "{number}" } else { "New" }
             else => "{entry.actor}"
@@ -45,6 +58,23 @@ pub view Entries(title: Str, entries: List<Entry>, control: view(Entry) = view(_
       if entries.size > 25 { <data_table.Footer table={@table}/> }
     </section>
   }
+}
+
+view Accept(entry: Entry, is_checked: Bool, on.change: Bool) {
+  <div class="row">
+    <label>
+      <input
+        type="checkbox"
+        aria-label="Accept {entry.id}"
+        checked={is_checked}
+        on.change={on.change(checked)}
+      />
+      "Accept"
+    </label>
+    <small class="muted">
+      if entry.brings_back { "This line is cut." } else { "This is an earlier version." }
+    </small>
+  </div>
 }
 
 view EntryText(entry: Entry) {
