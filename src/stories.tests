@@ -136,7 +136,7 @@ fn row_of(id: Id, source: Source) -> Row { Row { id, source, labels: none, is_ac
 
 // In the story below, it brings back a cut line, takes one over, adds one and cuts one.
 const whole_part = Sheet {
-  rows: [row_of(:b2, :version(2)), row_of(:c3, :current(1)), row_of(:d4, :fresh(said(:go, 1)))],
+  rows: [row_of(:b2, :version(2)), row_of(:c3, :current(1)), row_of(:d4, :fresh(yelled(:hide, 1)))],
   columns: Columns { scene: true, character: false, direction: false },
   is_whole_part: true,
 }
