@@ -3,6 +3,7 @@ import fields
 import json { Json }
 import extra/text_order
 import server/backend { User }
+import ../share/status { Status }
 import ./access
 import ./draft_plan { Plan, Target }
 import ./history
@@ -45,54 +46,50 @@ pub data Fit { key actor: Text, before: Int, after: Int }
 pub Fit is fields.Fields
 
 // `after` is `before` with the plan saved in it.
-pub fn compare(
-  before: State,
-  after: State,
-  user: User,
-  now: Moment,
-  plan: Plan,
-) -> (Changes, List<Fit>) {
-  actor_ids = affected_actors(before, user, plan)
-  (old_work, new_work) =
-    (work_of(before, user, now, actor_ids), work_of(after, user, now, actor_ids))
-  var changes = Changes {
-    added: plan.added.map(row => added(before, row)),
-    unchanged: plan.unchanged,
+pub fn compare(before: State, after: State, user: User, now: Moment, plan: Plan) -> (Changes, List<Fit>) {
+  var fits = List<Fit>(), recorded = Set<Int>(), outstanding = Set<Int>()
+
+  // A schedule has its lines' whole history, so this holds just one at a time.
+  for id in affected_actors(before, user, plan) {
+    fits.push(Fit {
+      actor: history.actor_name(before, id),
+      before: survey(schedule.load(before, user, now, id), edit recorded, it => it is :recorded),
+      after: survey(schedule.load(after, user, now, id), edit outstanding, it => it.is_outstanding()),
+    })
   }
 
-  var retakes = Set<Int>()
+  text_order.sort_by(edit fits, it => it.actor)
+  retakes = Set.of(plan.targets.keys().filter(it => recorded.has(it) and outstanding.has(it)))
+  (changes_in(before, user, plan, retakes), fits)
+}
+
+// Adds the numbers of the lines that have such a status to `found`, and returns how many won't fit.
+fn survey(work: Schedule, edit found: Set<Int>, is_wanted: fn(Status) -> Bool) -> Int {
+  for number, status in work.statuses {
+    if is_wanted(status) { found.add(number) }
+  }
+
+  work.left_over.size
+}
+
+// `retakes` are the recorded lines that would become outstanding.
+fn changes_in(db: State, user: User, plan: Plan, retakes: Set<Int>) -> Changes {
+  var changes = Changes { added: plan.added.map(row => added(db, row)), unchanged: plan.unchanged }
   for number, target in plan.targets {
-    line = access.line(before, user, number)
-    if old_work[line.actor_id()].status(number) is :recorded
-        and new_work[target.details.actor_id].status(number).is_outstanding() {
-      retakes.add(number)
-    }
-
-    if line.id is none {
-      changes.given_id.push(as_it_is(before, number, line, target.id))
-    }
-
+    line = access.line(db, user, number)
+    if line.id is none { changes.given_id.push(as_it_is(db, number, line, target.id)) }
     if target.is_cut and not line.is_cut {
-      changes.cut.push(as_it_is(before, number, line, target.id))
+      changes.cut.push(as_it_is(db, number, line, target.id))
     } else if target.is_cut != line.is_cut or target.details != line.current.details {
-      changes.changed.push(changed(before, number, line, target, plan, retakes))
+      changes.changed.push(changed(db, number, line, target, plan, retakes))
     }
   }
 
   for number, asked in plan.held {
-    changes.held.push(
-      changed(before, number, access.line(before, user, number), asked, plan, retakes)
-    )
+    changes.held.push(changed(db, number, access.line(db, user, number), asked, plan, retakes))
   }
 
-  var fits = old_work.map((id, work) => Fit {
-    actor: work.profile.name,
-    before: work.left_over.size,
-    after: new_work[id].left_over.size,
-  })
-
-  text_order.sort_by(edit fits, it => it.actor)
-  (changes, fits)
+  changes
 }
 
 fn affected_actors(db: State, user: User, plan: Plan) -> Set<Text> {
@@ -103,12 +100,6 @@ fn affected_actors(db: State, user: User, plan: Plan) -> Set<Text> {
   }
 
   ids
-}
-
-fn work_of(db: State, user: User, now: Moment, actor_ids: Set<Text>) -> Map<Text, Schedule> {
-  var work = Map<Text, Schedule>()
-  for id in actor_ids { work[id] = schedule.load(db, user, now, id) }
-  work
 }
 
 fn added(db: State, row: DraftRow) -> Entry {
