@@ -1,8 +1,10 @@
 #!/usr/bin/env python3
 """Runs the built server with a large game's script: 20,000 lines, 20 actors and 200 sessions.
 
-It checks the totals, and prints how long the heaviest calls take.
+It checks the totals, and prints how long the heaviest calls take. To try an upgrade, set
+EARLIER_PROGRAM to an older build, which then saves the script that the drafts start from.
 """
+import contextlib
 import datetime
 import http.client
 import json
@@ -37,7 +39,9 @@ class Client:
     def timed(self, export, **arguments):
         start = time.monotonic()
         result = self.call(export, **arguments)
-        print(f"{export}: {(time.monotonic() - start) * 1000:.0f} ms")
+        seconds = time.monotonic() - start
+        print(f"{export}: {seconds * 1000:.0f} ms")
+        assert seconds < 10, export
         return result
 
 
@@ -52,13 +56,25 @@ def sign_in():
     raise TimeoutError("the server didn't start")
 
 
+@contextlib.contextmanager
+def serving(program):
+    settings = dict(os.environ, ADMIN_EMAIL=EMAIL, ADMIN_PASSWORD=PASSWORD)
+    server = subprocess.Popen([program], env=settings, stderr=subprocess.DEVNULL)
+    try:
+        yield sign_in()
+    finally:
+        server.terminate()
+        server.wait()
+
+
+def first_wording(i):
+    return f"This is line {i} of a long part, of about the usual length."
+
+
 def add_actor(client, name):
     """Gives them 10-second lines, of which one in five is shouted. Returns their last session."""
     actor_id = client.call("cast/add", profile={"name": name, "shouting_limit": 150})
-    rows = [
-        f"{name}\tThis is line {i} of a long part, of about the usual length.\t10\t{i % 5 == 0}"
-        for i in range(LINES_EACH)
-    ]
+    rows = [f"{name}\t{first_wording(i)}\t10\t{i % 5 == 0}" for i in range(LINES_EACH)]
     client.call("pasting/add", cells="\n".join(["Actor\tWording\tSeconds\tShouted"] + rows))
     for day in range(1, SESSIONS_EACH + 1):
         starts = datetime.datetime.now(datetime.timezone.utc) + datetime.timedelta(days=day)
@@ -82,6 +98,7 @@ def check(client):
     found = client.timed("script_table/page", query={"search": "usual 999 #20000", "sort": "actor"})
     assert [row["number"] for row in found["rows"]] == [20_000]
     check_question(client, session_id)
+    record_and_cut(client)
 
 
 def check_question(client, session_id):
@@ -101,10 +118,59 @@ def check_question(client, session_id):
     client.timed("run_sheet/of_session", id=today)
 
 
-settings = dict(os.environ, ADMIN_EMAIL=EMAIL, ADMIN_PASSWORD=PASSWORD)
-server = subprocess.Popen([os.environ["PROGRAM"]], env=settings, stderr=subprocess.DEVNULL)
-try:
-    check(sign_in())
-finally:
-    server.terminate()
-    server.wait()
+def record_and_cut(client):
+    """Records lines 1 to 3, and cuts line 4."""
+    lines = [client.call("history/of_line", number=number)["details"] for number in range(1, 5)]
+    now = datetime.datetime.now(datetime.timezone.utc).strftime("%Y-%m-%dT%H:%M:%SZ")
+    today = client.call("bookings/book", actor_id=lines[0]["actor_id"], booking={"starts": now})
+    for number, details in enumerate(lines[:3], start=1):
+        heard = {key: details[key] for key in ["actor_id", "wording", "is_shouted"]}
+        client.call("ticks/tick", session_id=today, number=number, heard=heard)
+    client.call("script/set_cut", number=4, seen=lines[3], is_cut=True)
+
+
+def second_wording(i):
+    return f"Line {i} has been reworded." if i % 10 == 0 else first_wording(i)
+
+
+def bring_in(client, wording_of):
+    """Confirms a draft of the whole script, which is over 2 MB. Returns what its preview counted."""
+    rows = [
+        f"vo_main_quest_actor_{actor}.line_{i}\tActor {actor}\t{wording_of(i)}\t10\t{i % 5 == 0}"
+        for actor in range(ACTORS)
+        for i in range(LINES_EACH)
+    ]
+    cells = "\n".join(["ID\tActor\tWording\tSeconds\tShouted"] + rows)
+    choices = {"accepted": [], "is_whole_part": True}
+    preview = client.timed("drafts/preview", cells=cells, choices=choices)
+    client.timed("drafts/confirm", cells=cells, choices=choices, seen=preview["fingerprint"])
+    changes = preview["changes"].items()
+    return {name: it if name == "unchanged" else len(it) for name, it in changes if it}
+
+
+def first_lines(client):
+    rows = client.timed("script_table/page", query={})["rows"][:4]
+    return [(row.get("id"), row["status"]) for row in rows]
+
+
+def check_drafts(client):
+    assert first_lines(client) == [(None, "recorded")] * 3 + [(None, "cut")]
+
+    # Line 4 is held back since it's cut, and the last line since it has been rewritten.
+    assert bring_in(client, first_wording) == {"given_id": 20_000, "held": 2}
+    assert bring_in(client, second_wording) == {"changed": 2_000, "held": 2, "unchanged": 17_998}
+
+
+def check_saved(client):
+    ids = [f"vo_main_quest_actor_0.line_{i}" for i in range(4)]
+    assert first_lines(client) == list(zip(ids, ["retake", "recorded", "recorded", "cut"]))
+    assert client.timed("script_table/page", query={"search": "vo_main"})["total"] == 20_000
+    assert bring_in(client, second_wording) == {"held": 2, "unchanged": 19_998}
+
+
+with serving(os.environ.get("EARLIER_PROGRAM", os.environ["PROGRAM"])) as producer:
+    check(producer)
+with serving(os.environ["PROGRAM"]) as producer:
+    check_drafts(producer)
+with serving(os.environ["PROGRAM"]) as producer:
+    check_saved(producer)
