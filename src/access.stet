@@ -86,9 +86,17 @@ pub fn lines_of(db: State, user: User, actor_id: Str) -> Map<Int, Line> {
 
 // Every line by number, in that order.
 pub fn script(db: State, user: User) -> Map<Int, Line> {
+  claim if succeeds {
+    every number: Int { result.get(number) == db.saved_line(number) }
+  }
+
   permit(user.role, :see_everything)
   var lines = Map<Int, Line>()
   for row in db.lines.all() {
+    invariant every number: Int {
+      lines.get(number) == if _rest.rows_left().has(number) { none } else { db.saved_line(number) }
+    }
+
     lines[row.key()] = open(db, user, row.value()) else panic("a writer may see every line")
   }
 

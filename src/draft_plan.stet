@@ -19,6 +19,10 @@ pub data Plan {
 
 // `script` has every line by its number, in that order.
 pub fn plan(script: Map<Int, Line>, sheet: Sheet, choices: Choices) -> Plan {
+  claim every number, target in result.targets {
+    script.get(number) is some(line) and is_allowed(line, target, choices)
+  }
+
   (row_for, added) = pair(script, sheet)
   named = Set.of(sheet.rows.map(row => row.details.actor_id))
   var found = Plan { added }
@@ -137,4 +141,19 @@ fn likeness(details: Details, sheet: Sheet) -> Likeness {
     scene: if sheet.has_scene { details.scene } else { "" },
     character: if sheet.has_character { details.character } else { "" },
   }
+}
+
+// ## What the claims mean
+
+// Whatever the sheet says, a line keeps its ID, and it takes a choice of the writer's to cut it, to
+// touch it while it's cut, or to put back how it once sounded.
+pub spec fn is_allowed(line: Line, target: Target, choices: Choices) -> Bool {
+  (was, now) = (line.current.details, target.details)
+  is_revived = line.is_cut and (not target.is_cut or now != was)
+  is_reverted = now.reading() != was.reading()
+    and any revision in line.earlier { revision.details.reading() == now.reading() }
+  (line.id is none or line.id == target.id)
+    and (now == was or not target.is_cut)
+    and (if target.is_cut and not line.is_cut { choices.is_whole_part and line.id is not none })
+    and (if is_revived or is_reverted { choices.accepted.has(target.id) })
 }

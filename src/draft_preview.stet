@@ -46,7 +46,13 @@ pub data Fit { key actor: Text, before: Int, after: Int }
 pub Fit is fields.Fields
 
 // `after` is `before` with the plan saved in it.
-pub fn compare(before: State, after: State, user: User, now: Moment, plan: Plan) -> (Changes, List<Fit>) {
+pub fn compare(
+  before: State,
+  after: State,
+  user: User,
+  now: Moment,
+  plan: Plan,
+) -> (Changes, List<Fit>) {
   var fits = List<Fit>(), recorded = Set<Int>(), outstanding = Set<Int>()
 
   // A schedule has its lines' whole history, so this holds just one at a time.
@@ -54,7 +60,11 @@ pub fn compare(before: State, after: State, user: User, now: Moment, plan: Plan)
     fits.push(Fit {
       actor: history.actor_name(before, id),
       before: survey(schedule.load(before, user, now, id), edit recorded, it => it is :recorded),
-      after: survey(schedule.load(after, user, now, id), edit outstanding, it => it.is_outstanding()),
+      after: survey(
+        schedule.load(after, user, now, id),
+        edit outstanding,
+        it => it.is_outstanding(),
+      ),
     })
   }
 

@@ -1,4 +1,6 @@
 // Brings in a new draft of the script, once a writer has seen what it would change.
+part drafts_claims
+
 import calls { Seen }
 import codec
 import json
@@ -8,7 +10,7 @@ import server/private_rows { Private }
 import ./access
 import ./draft_plan { Choices, Plan, Target }
 import ./draft_preview { Changes, Fit }
-import ./pasting
+import ./pasting { DraftRow }
 import ./saved/line { Line, Revision }
 import ./script
 import ./state { State }
@@ -30,6 +32,26 @@ export mutation confirm(
   choices: Choices,
   seen: Seen<Text>,
 ) {
+  // It saves one plan, whose preview has the fingerprint that the writer saw.
+  claim if succeeds {
+    plan_for(old db, user, cells, choices) returns plan
+      and preview_of(old db, user, tx.now, plan) returns shown
+      and shown.fingerprint == seen.value
+      and is_saved(old db, db, plan, user.id, tx.now)
+  }
+
+  // An old sheet never quietly undoes work, and no sheet touches a recording.
+  claim if succeeds {
+    every number: Int {
+      if (old db).saved_line(number) is some(was) {
+        db.saved_line(number) is some(now) and is_as_chosen(was, now, choices)
+      }
+    }
+  }
+
+  claim identical(db, State { ..old db, lines: db.lines })
+  claim if succeeds { keeps_owners(old db, db) }
+
   access.permit(tx.role, :write_script)
   plan = plan_for(db, user, cells, choices)
   seen.check_unchanged(
@@ -40,6 +62,12 @@ export mutation confirm(
 }
 
 fn plan_for(db: State, user: User, cells: Str, choices: Choices) -> Plan {
+  claim if succeeds {
+    every number, target in result.targets {
+      db.saved_line(number) is some(line) and draft_plan.is_allowed(line, target, choices)
+    }
+  }
+
   draft_plan.plan(access.script(db, user), pasting.read_draft(db, cells), choices)
 }
 
@@ -54,18 +82,58 @@ fn preview_of(db: State, user: User, now: Moment, plan: Plan) -> Preview {
 }
 
 fn save(edit db: State, user: User, now: Moment, plan: Plan) {
-  for number, target in plan.targets {
+  claim identical(db, State { ..old db, lines: db.lines })
+  claim if succeeds {
+    is_saved(old db, db, plan, user.id, now) and keeps_owners(old db, db)
+  }
+
+  update_lines(edit db, user, now, plan.targets)
+  add_lines(edit db, user.id, now, plan.added)
+}
+
+fn update_lines(edit db: State, user: User, now: Moment, targets: Map<Int, Target>) {
+  claim identical(db, State { ..old db, lines: db.lines })
+  claim if succeeds {
+    db.lines.size() == (old db).lines.size() and keeps_owners(old db, db)
+  }
+
+  claim if succeeds {
+    every number: Int {
+      is_updated(old db, db, number, targets.get(number), user.id, now)
+    }
+  }
+
+  for number, target in targets {
+    invariant identical(db, State { ..old db, lines: db.lines })
+    invariant db.lines.size() == (old db).lines.size() and keeps_owners(old db, db)
+    invariant every it: Int {
+      is_updated(old db, db, it, if _rest.has(it) { none } else { targets.get(it) }, user.id, now)
+    }
+
     script.check_actor(db, target.details.actor_id)
     line = brought_to(access.line(db, user, number), target, user.id, now)
     db.lines.put(number, Private(target.details.actor_id, line))
   }
+}
 
-  for row in plan.added {
-    _ = script.append(edit db, user.id, now, row.details, id: row.id)
+fn add_lines(edit db: State, author_id: Str, now: Moment, rows: [DraftRow]) {
+  claim identical(db, State { ..old db, lines: db.lines })
+  claim if succeeds {
+    are_added(old db, db, rows, author_id, now) and keeps_owners(old db, db)
+  }
+
+  for at, row in rows {
+    invariant identical(db, State { ..old db, lines: db.lines })
+    invariant db.lines.size() == (old db).lines.size() + at and keeps_owners(old db, db)
+    invariant are_added(old db, db, rows[..at], author_id, now)
+
+    _ = script.append(edit db, author_id, now, row.details, id: row.id)
   }
 }
 
 fn brought_to(take line: Line, target: Target, author_id: Str, now: Moment) -> Line {
+  claim is_brought_to(old line, result, target, author_id, now)
+
   line.id = target.id
   line.set_cut(target.is_cut, now)
   if target.details != line.current.details {

@@ -30,8 +30,7 @@ pub fn append(
   claim if succeeds {
     (old db).saved_line(result) is none
       and state.changes_only_line(old db, db, result)
-      and db.saved_line(result)
-        == Line { current: Revision { details: trimmed(details), author_id, at: now }, id }
+      and db.saved_line(result) == new_line(details, id, author_id, now)
   }
 
   check_actor(db, details.actor_id)
@@ -39,6 +38,10 @@ pub fn append(
   first = Revision { details: trimmed(details), author_id, at: now }
   db.lines.insert(number, Private(details.actor_id, Line { current: first, id }))
   number
+}
+
+pub spec fn new_line(details: Details, id: LineId?, author_id: Str, at: Moment) -> Line {
+  Line { current: Revision { details: trimmed(details), author_id, at }, id }
 }
 
 export mutation revise(
