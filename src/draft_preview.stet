@@ -53,6 +53,8 @@ pub fn compare(
   now: Moment,
   plan: Plan,
 ) -> (Changes, List<Fit>) {
+  claim if succeeds { result.0.lists(before, plan) }
+
   var fits = List<Fit>(), recorded = Set<Int>(), outstanding = Set<Int>()
 
   // A schedule has its lines' whole history, so this holds just one at a time.
@@ -84,8 +86,15 @@ fn survey(work: Schedule, edit found: Set<Int>, is_wanted: fn(Status) -> Bool) -
 
 // `retakes` are the recorded lines that would become outstanding.
 fn changes_in(db: State, user: User, plan: Plan, retakes: Set<Int>) -> Changes {
+  claim if succeeds { result.lists(db, plan) }
+
   var changes = Changes { added: plan.added.map(row => added(db, row)), unchanged: plan.unchanged }
   for number, target in plan.targets {
+    invariant changes.lists_added(plan)
+    invariant every it: Int {
+      changes.lists_line(db, it, if _rest.has(it) { none } else { plan.targets.get(it) })
+    }
+
     line = access.line(db, user, number)
     if line.id is none { changes.given_id.push(as_it_is(db, number, line, target.id)) }
     if target.is_cut and not line.is_cut {
@@ -152,4 +161,35 @@ fn changed(
     becomes_outstanding: retakes.has(number),
     is_accepted: plan.held.has(number) and plan.targets.get(number) == target,
   }
+}
+
+// ## What the claims mean
+
+// It has each line that the plan adds, and each other line in just the lists that apply to it.
+pub spec fn Changes.lists(self, db: State, plan: Plan) -> Bool {
+  @lists_added(plan) and every number: Int { @lists_line(db, number, plan.targets.get(number)) }
+}
+
+spec fn Changes.lists_added(self, plan: Plan) -> Bool {
+  @added.size == plan.added.size and every i, row in plan.added {
+    @added[i].id == row.id and @added[i].wording == row.details.wording
+  }
+}
+
+spec fn Changes.lists_line(self, db: State, number: Int, wanted: Target?) -> Bool {
+  found = (times_in(@given_id, number), times_in(@changed, number), times_in(@cut, number))
+  target = wanted else return found == (0, 0, 0)
+  line = db.saved_line(number) else return false
+  is_cut_now = target.is_cut and not line.is_cut
+  is_different = target.details != line.current.details or target.is_cut != line.is_cut
+  found == (once_if(line.id is none), once_if(is_different and not is_cut_now), once_if(is_cut_now))
+    and every it in @changed {
+      if it.number == number { it.wording == target.details.wording }
+    }
+}
+
+spec fn times_in(entries: [Entry], number: Int) -> Int { entries.count(it => it.number == number) }
+
+spec fn once_if(applies: Bool) -> Int {
+  if applies { 1 } else { 0 }
 }

@@ -37,6 +37,7 @@ export mutation confirm(
     plan_for(old db, user, cells, choices) returns plan
       and preview_of(old db, user, tx.now, plan) returns shown
       and shown.fingerprint == seen.value
+      and shown.changes.lists(old db, plan)
       and is_saved(old db, db, plan, user.id, tx.now)
   }
 
@@ -73,6 +74,8 @@ fn plan_for(db: State, user: User, cells: Str, choices: Choices) -> Plan {
 
 // This tries the plan on a copy, so that the statuses and the lists are the ones that will follow.
 fn preview_of(db: State, user: User, now: Moment, plan: Plan) -> Preview {
+  claim if succeeds { result.changes.lists(db, plan) }
+
   var trial = copy db
 
   // allow(lost-edit): a preview saves nothing.
