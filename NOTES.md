@@ -2,6 +2,7 @@
 
 ## Open questions
 - Should a new ID prefer a line that isn't cut? Ties go by number, as the ticket says. So if line 1 is a cut "Ugh!" and line 2 is a live one, a draft's only "Ugh!" gives its ID to line 1 and is held back, and line 2 stays without an ID.
+- Should a cut line that was recorded be marked as becoming outstanding, when an accepted row brings it back with new words? It isn't, since it was cut and not recorded just before. It's marked as brought back, with both wordings, and counts toward what won't fit.
 
 ## Rules that must always hold
 ### Recording
@@ -47,7 +48,7 @@
 - The script, the line's page and session lists show it, and both searches find it. An actor isn't shown the ID of a line that has since gone to someone else.
 
 ### Drafts
-- A paste with an ID heading is a draft. A blank, invalid or repeated ID refuses it and names the row, like any other mistake.
+- A paste with an ID heading is a draft. A blank, invalid or repeated ID refuses it and names the row, like any other mistake. It may be up to 16 MB, where another paste may be 2 MB.
 - A row with a known ID updates that line as an edit by hand would, and the line keeps its own spelling of the ID. A missing Scene, Character or Direction column leaves that detail alone, and a blank cell clears it. A row that changes nothing, or only the space around a detail, saves no version.
 - A row with a new ID takes over a line that has none, cut or not, if some version of it has the row's actor, scene, character, wording and delivery, ignoring missing columns. Matches with current versions are paired first, and ties go in order of rows and numbers. The line gets the ID, and the row then counts as known. Any other row adds a line.
 - A row is held back if its line is cut, or if it would change the wording, actor or delivery so that all three match an earlier version. It only gives its ID, unless the writer accepts it. Then it updates the line, and brings it back if it's cut.

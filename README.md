@@ -2,7 +2,7 @@
 
 A recording planner for a video game whose script keeps changing. It tracks which lines still need recording, and rations each actor's shouting.
 
-- **Writers** enter lines, or paste them from a spreadsheet, and go on rewriting them. A recorded line that's rewritten becomes a retake.
+- **Writers** enter lines, or paste them from a spreadsheet, and go on rewriting them. A recorded line that's rewritten becomes a retake. A sheet with the game's line IDs is a new draft, which updates those lines once its preview is confirmed.
 - **The producer** keeps the cast, books sessions and ticks off lines. Ticking a line that has changed lately asks which version was read, and unticking asks first. Each session fills itself, with shouting last. An actor's page shows what won't fit, why not, and what to book.
 - **Actors** see the list for each of their own sessions, on a phone or on paper, with what has changed marked in it.
 
@@ -39,7 +39,7 @@ The proofs are about calls that return, and not about a panic. They take Stet's 
 - No tick takes a session over the actor's shouting limit.
 - A tick is in a session that has started. It's of a version that the line had, for that actor, during the session or in the day before it. That version isn't ticked in another of their sessions.
 - A recording is never altered. A session loses at most one in a change, and none when its time changes or it's finished. While it has any, it isn't removed and keeps its actor and its start.
-- No saved version of a line is lost or changed, and a rewrite never cuts a line or brings one back.
+- No saved version of a line is lost or changed, and a rewrite never cuts a line, or brings back one that has no ID.
 - Only a producer changes the cast, the sessions or the ticks, and only a writer or a producer changes the script.
 - Each line and session belongs to someone in the cast, and no actor is in two sessions at once, provided that was so before. It is on a new server.
 
@@ -47,7 +47,13 @@ The proofs are about calls that return, and not about a panic. They take Stet's 
 - The server accepts a tick exactly when the rules under "Ticks" in NOTES.md allow it. It adds a recording of the wording that it's given, with the latest estimate for that, and covers nothing else, so it never covers a rewrite.
 - An untick takes back only a recording of the wording, actor and delivery that it's given.
 - Booking, moving, starting, finishing or canceling a session changes no other row, and none of its recordings. The step that saves a new time refuses it only if the session would be over, would overlap another of the actor's, or is for nobody in the cast.
-- Adding, rewriting or cutting a line changes no other row, and a new version is dated when it's saved.
+- Adding, rewriting or cutting a line changes no other row, and a new version or a cut is dated when it's saved. A rewrite by hand keeps the line's ID, and leaves a cut line cut. Changing an ID changes nothing else.
+
+**Of a draft that's confirmed** (src/drafts.stet, draft_plan.stet and draft_preview.stet):
+- It's only saved if its preview, worked out again at that moment, has the fingerprint that the page sent. That's a SHA-256 of the lists and counts, and that it changes whenever they do is only tested.
+- The lines that it adds, gives an ID, changes and cuts are exactly the ones in those four lists, and each changed line gets the wording that's listed. A line gets a new version only if its details change. Nothing else is touched, so no recording is.
+- It never changes or clears an ID. It only cuts a line that has one, and only if it's marked as the whole part. It never rewrites or brings back a cut line, or puts back an earlier wording, actor and delivery, unless that line's ID was accepted.
+- Which line a row belongs to, what its cells ask for, whose lines a whole part cuts and the rest of the preview are only tested.
 
 **Of the questions that the producer is asked** (src/ticks.stet, site/src/ticking.stet and app.stet):
 - Whenever the server says whether a line has changed lately, it's right. Its question then offers the current version, and exactly those others that the actor had in that time and that none of their sessions has ticked.
@@ -58,27 +64,30 @@ The proofs are about calls that return, and not about a panic. They take Stet's 
 Apart from the store's own rules, code can read a saved line or session only for a writer, a producer, or the account of the actor whom it belongs to (src/access.stet).
 
 ## What's checked, or only tested
-The store checks on every change that only a producer sets someone else's name, and that no two actors share a name or an account. When a new release starts, it checks the rows that are already saved for clashing sessions and for work that belongs to nobody. The other rules of the store are about changes, so they say nothing of older rows.
+The store checks on every change that only a producer sets someone else's name, that no two actors share a name or an account, and that no two lines share an ID. When a new release starts, it checks the rows that are already saved for clashing sessions and for work that belongs to nobody. The other rules of the store are about changes, so they say nothing of older rows.
 
 The rest is only tested. That includes:
 - Which lines go in which session, and in what order.
-- All that's sent besides the lines of a session's list: the totals, the script's table, a line's history, the notes on what a line used to say, the reasons why a line won't fit and the advice on what to book. Those screens get the right statuses only if they pass on the schedule's, and give it the right time.
-- That a session's list and "No longer needed" offer every version that the actor may have read, that a tick or an untick carries the wording that was on their screen, and everything else in the page.
+- All that's sent besides the lines of a session's list: their IDs, the totals, the script's table, a line's history, the notes on what a line used to say, the reasons why a line won't fit and the advice on what to book. Those screens get the right statuses only if they pass on the schedule's, and give it the right time.
+- That a session's list and "No longer needed" offer every version that the actor may have read, with old cuts only in a search, that a tick or an untick carries the wording that was on their screen, and everything else in the page.
 - That changes other than a tick are accepted when they're valid, and that an edit saves what was typed.
 - That an actor learns nothing of another's work, or of their own lines that are on no list, from any reply or refusal (src/access.tests). Lines are numbered across the whole script, so the gaps do show roughly how long it is.
 - Pasting and accounts.
-- Races, lost replies, crashes and restarts (src/together.tests), and a script of 20,000 lines (test/large_script.py).
+- Races, lost replies, crashes and restarts (src/together.tests), and a script of 20,000 lines with two drafts of it (test/large_script.py).
 
-src/stories.tests plays generated stories on the real server and in a plain model, src/notebook.tests. They write, paste, rewrite, cut and bring back lines, book, move, start, finish and cancel sessions, tick, untick, change limits and wait. A step has to be refused just when the model refuses it, and for its reason. After each one, the lists, totals, statuses, histories and questions about versions have to match the model's, as a producer, a writer and an actor see them. A story has two actors and lasts well under a day.
+src/stories.tests plays generated stories on the real server and in a plain model, src/notebook.tests and noted_drafts.tests. They write, paste, rewrite, cut and bring back lines, change IDs, preview and confirm drafts, book, move, start, finish and cancel sessions, tick, untick, change limits and wait. A step has to be refused just when the model refuses it, and for its reason. After each one, the lists, totals, statuses, histories and questions about versions have to match the model's, as a producer, a writer and an actor see them, and so does each preview. A story has two actors and lasts well under a day.
 
 The planner takes lines in order, and doesn't search for the tightest packing. So a different arrangement might sometimes fit one more. Nothing tests how a list prints.
 
+A request may use 256 MB of memory. A draft of 100,000 short rows fits in that, and a much larger one is refused, with nothing saved.
+
 ## The code
-Start at src/saved/, which has the three kinds of row, and src/state.stet, which has the rules for saving them. No plan is saved: src/schedule.stet works it out for each query. src/access.stet says who may do what. The two files that end in _claims.stet are only for proofs. The page is in site/src/, and src/sample.tests sets up a production to take pictures of.
+Start at src/saved/, which has the three kinds of row, and src/state.stet, which has the rules for saving them. No plan is saved: src/schedule.stet works it out for each query. src/access.stet says who may do what. The files that end in _claims.stet are only for proofs. The page is in site/src/, and src/sample.tests sets up a production to take pictures of.
 
 The page uses Stet's look, data_table, diff_view, dialog, menus, tabs, toasts, avatar and icons. It leaves these:
 - sortable, since the planner decides the order, and combobox, since a plain select is enough for a cast.
 - data_table's grid, since an edit in place would skip the warning that a rewrite undoes a recording. A session's list isn't a table either, since it's read aloud as a script.
+- diff_view for the question about versions and a draft's preview, since it runs two wordings together, and those show each in full.
 - data_table's clipboard_text, since it takes a script's own quotation marks for a spreadsheet's.
 - uploads, since cells are pasted, and tooltips and shortcuts, since nothing is hidden behind a hover or a key.
 
