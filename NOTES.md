@@ -1,8 +1,8 @@
 # Notes
 
 ## Open questions
-- Should a new ID prefer a line that isn't cut? Ties go by number, as the ticket says. So if line 1 is a cut "Ugh!" and line 2 is a live one, a draft's only "Ugh!" gives its ID to line 1 and is held back, and line 2 stays without an ID.
-- Should a cut line that was recorded be marked as becoming outstanding, when an accepted row brings it back with new words? It isn't, since it was cut and not recorded just before. It's marked as brought back, with both wordings, and counts toward what won't fit.
+- Should "Tick down to here" go on to ask which version was read, for each line that has changed lately? Rule 5 forbids ticking one unasked, so it leaves those lines and gives their numbers, and each takes its own press.
+- Should it leave out a line that joined the list after the list was printed? The app doesn't know what's on the paper, so it takes in every unticked line above the one pressed, and a new line that nobody read would count as recorded.
 
 ## Rules that must always hold
 ### Recording
@@ -31,12 +31,17 @@
 17. Confirming a draft makes exactly the changes that its preview showed, or none at all.
 18. A draft never loses a version or a recording, and a line that it rewrites counts as recorded only if that version was.
 
+### Ticking down to a line
+19. "Tick down to here" never ticks a line below the one that was pressed.
+20. The producer is told just how many lines it ticked.
+
 ## Other rules
 ### Lines
 - Lines are numbered as they're entered, and are planned and read in that order, apart from shouting.
 - A line is cut and never deleted, and can be brought back with its recordings. Rewriting a cut line by hand leaves it cut.
 - New wording calls for a new recording. So does a new actor, and so does a change between spoken and shouted. A new scene, character name, direction or estimate doesn't.
 - Changing a line back to a wording that was recorded makes it recorded again. Space around the wording is ignored.
+- A session's list and a line's page mark a small rewrite within the wording. If most of it, or a whole paragraph, is new or gone, they show both wordings in full, as "From" and "To".
 - A line takes 1 to 3,600 seconds, and is never split between sessions. That's its time in the booth, with all its attempts, so a 30-minute session holds 1,800 of those seconds.
 - A paste with no ID heading adds every row or none. It skips a row whose actor, scene, character, wording and delivery match any version of a line that was there before the paste. Each line accounts for just one such row, so a sheet that says something twice gives two lines.
 - A different direction or estimate doesn't make a pasted row a new line. If the script has "Ugh!", a sheet that has only a second "Ugh!", with another direction, adds nothing. A sheet that has both adds the second.
@@ -50,7 +55,7 @@
 ### Drafts
 - A paste with an ID heading is a draft. A blank, invalid or repeated ID refuses it and names the row, like any other mistake. It may be up to 16 MB, where another paste may be 2 MB.
 - A row with a known ID updates that line as an edit by hand would, and the line keeps its own spelling of the ID. A missing Scene, Character or Direction column leaves that detail alone, and a blank cell clears it. A row that changes nothing, or only the space around a detail, saves no version.
-- A row with a new ID takes over a line that has none, cut or not, if some version of it has the row's actor, scene, character, wording and delivery, ignoring missing columns. Matches with current versions are paired first, and ties go in order of rows and numbers. The line gets the ID, and the row then counts as known. Any other row adds a line.
+- A row with a new ID takes over a line that has none, cut or not, if some version of it has the row's actor, scene, character, wording and delivery, ignoring missing columns. Matches with current versions are paired first. Rows go in order, and ties go to lines that aren't cut, and then by number. The line gets the ID, and the row then counts as known. Any other row adds a line.
 - A row is held back if its line is cut, or if it would change the wording, actor or delivery so that all three match an earlier version. It only gives its ID, unless the writer accepts it. Then it updates the line, and brings it back if it's cut.
 - "This is these actors' whole part" starts off. It cuts each line that has an ID, belongs to an actor who is named in any row, and has no row.
 
@@ -90,6 +95,15 @@
 - In each older version, the words that differ from the current one are marked, and so is any place where it only lacks some.
 - Choosing one ticks it under the rules for ticks, and canceling saves nothing.
 - An open question stays as it was asked, whatever happens to its line. So a version that arrives meanwhile is never ticked by an answer meant for another.
+
+### Tick down to here
+- While a session is under way, a producer has this button on each unticked line of its list. It isn't printed, it's quieter than the line's own tick, and it's at the other side of the row.
+- It's for that line and the unticked ones above it, as the list was shown at the press. So on a shouted line it takes in the spoken ones, and it never takes in a line that arrives while it's asking.
+- It asks first, saying how many lines that is, how long they take, and how much of that is shouting. Canceling saves nothing.
+- Each line gets an ordinary tick, in the list's order, and they're all saved together. That's so even if a line has been cut or has left the list since the press, or the session has ended.
+- It passes over a line that has changed lately, as the script is at the time of saving, and one whose own tick would be refused, such as a shout that no longer fits. It still ticks the rest.
+- Afterward it says how many lines it ticked, which leaves out any that someone else ticked first.
+- It gives the numbers of those asked for that are still to tick, in a notice that stays until it's dismissed. Those are the ones whose current wording the actor hasn't recorded in any session. For a line that has gone to another actor, it's the wording that was shown.
 
 ### Unticking
 - Unticking is for mistakes, so it gives the time and the shouting back.
