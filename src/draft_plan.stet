@@ -99,8 +99,8 @@ fn pair(script: Map<Int, Line>, sheet: Sheet) -> (Map<Int, DraftRow>, List<Draft
   (row_for, waiting)
 }
 
-// The numbers of the lines that have no ID or row, lowest first, under either their current version
-// or each of their earlier ones.
+// The numbers of the lines that have no ID or row, under either their current version or each of
+// their earlier ones. Those that aren't cut come first, and then the lowest.
 fn free_lines(
   script: Map<Int, Line>,
   row_for: Map<Int, DraftRow>,
@@ -108,11 +108,13 @@ fn free_lines(
   is_current: Bool,
 ) -> Map<Likeness, Deque<Int>> {
   var free = Map<Likeness, Deque<Int>>()
-  for number, line in script {
-    if line.id is not none or row_for.has(number) { continue }
-    versions = if is_current { [line.current].list() } else { line.earlier }
-    for it in versions {
-      free.get_or_insert(likeness(it.details, sheet), Deque()).push_back(number)
+  for is_cut in [false, true] {
+    for number, line in script {
+      if line.is_cut != is_cut or line.id is not none or row_for.has(number) { continue }
+      versions = if is_current { [line.current].list() } else { line.earlier }
+      for it in versions {
+        free.get_or_insert(likeness(it.details, sheet), Deque()).push_back(number)
+      }
     }
   }
 

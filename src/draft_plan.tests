@@ -63,10 +63,24 @@ test "a blank scene has to match, but a missing column doesn't" {
 test "a cut line is taken over in its turn, and stays cut unless its row is accepted" {
   lines = [line_of([says("Ugh!")], is_cut: true), line_of([says("Ugh!")])]
   is_accepted = each(false, true)
-  accepted: List<Text> = if is_accepted { ["R1"] } else { ["R2"] }
-  found = planned(lines, [says("Ugh!")], choices: Choices { accepted: Set.of(accepted) })
-  expect found.held.keys() == [1] and ids_given(found) == ["1 R1"]
+  accepted: List<Text> = if is_accepted { ["R2"] } else { ["R1"] }
+  choices = Choices { accepted: Set.of(accepted) }
+  found = planned(lines, [says("Ugh!"), says("Ugh!")], choices: choices)
+  expect found.held.keys() == [1] and ids_given(found) == ["1 R2", "2 R1"]
   expect found.targets[1].is_cut != is_accepted
+}
+
+test "current versions go first, then lines that aren't cut, and then the lowest number" {
+  rewritten = [says("Ugh!"), says("Oof!")]
+  lines = [
+    line_of(rewritten, is_cut: true),
+    line_of(rewritten),
+    line_of([says("Ugh!")], is_cut: true),
+    line_of([says("Ugh!")], is_cut: true),
+    line_of(rewritten),
+  ]
+
+  expect ids_given(planned(lines, [says("Ugh!"); 5])) == ["1 R5", "2 R3", "3 R1", "4 R2", "5 R4"]
 }
 
 test "a row is held only if it changes what's heard, back to how it once was" {

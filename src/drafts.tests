@@ -128,6 +128,23 @@ test "a draft gives its IDs to the lines that have none" {
   })
 }
 
+test "a new ID goes to a line that isn't cut before one that is" {
+  play(() => {
+    Studio { writer, mara, .. } = Studio()
+    for _ in 0..2 { _ = write(writer, spoken(mara, "Ugh!", 10)) }
+    cut(writer, 1)
+    if each(true, false) {
+      expect bring_in(writer, draft_of(["U1|Ugh!|10"])).changes.held == []
+      expect summary(writer, 1) == ("", "Ugh!", :cut, 1)
+    } else {
+      expect ids(bring_in(writer, draft_of(["U1|Ugh!|10", "U2|Ugh!|10"])).changes.held) == ["U2"]
+      expect summary(writer, 1) == ("U2", "Ugh!", :cut, 1)
+    }
+
+    expect summary(writer, 2) == ("U1", "Ugh!", :to_record, 1)
+  })
+}
+
 test "a missing column leaves a detail alone, and a blank cell clears it" {
   play(() => {
     studio = Studio()

@@ -110,7 +110,8 @@ fn left_out(notes: Notebook, actor_id: Str) -> Int {
 
 fn line_for_each_row(notes: Notebook, draft: NotedDraft) -> List<Int?> {
   var numbers = draft.rows.map(it => notes.number_with(it.0))
-  for versions in [notes.lines(), notes.versions.sorted_by(it => it.number)] {
+  for tier in [notes.lines(), notes.versions] {
+    versions = tier.sorted_by(it => (notes.cut.has(it.number), it.number))
     for i, (_, row) in draft.rows {
       if numbers[i] is not none { continue }
       numbers[i] = versions.first_where(it => {
