@@ -54,6 +54,8 @@ td.wrap > div { padding-block: 0.3rem }
 
 .wording mark { padding: 0; border-radius: 0.15em; color: inherit; background: color-mix(in srgb, var(--primary) 25%, transparent); text-decoration: underline }
 .wording .gap { margin-inline: 0.08em; border-inline-start: 0.2em solid var(--primary) }
+.was, .now { display: grid; grid-template-columns: 2.75rem 1fr; align-items: baseline; margin: 0 }
+.was, :is(.was, .now) > small { color: var(--muted-foreground) }
 
 /* A line is one paragraph, so the diff's count of changed paragraphs says nothing. */
 .rewrite > :first-child { display: none }
@@ -73,8 +75,7 @@ dialog.draft { width: 60rem; padding-bottom: 0 }
 .entry { display: grid; justify-items: start; gap: 0.25rem; font-weight: normal }
 .entry p { margin: 0 }
 .entry > .row { align-items: baseline }
-.entry :is(.was, .now) { display: grid; grid-template-columns: 2.75rem 1fr; align-items: baseline }
-.entry .was, .entry p > small, .entry .change { color: var(--muted-foreground) }
+.entry .change { color: var(--muted-foreground) }
 
 /* A bar is solid for what's done, and pale for what's planned. */
 .bar, .bar-key { --bar: var(--primary) }
@@ -129,7 +130,7 @@ li:not(.ticked) > button.tick:is(:hover, :focus-visible) { border-color: var(--p
 .tick.past { color: var(--muted-foreground) }
 .others hgroup { margin-top: 1.5rem }
 .changed { display: grid; justify-items: start; gap: 0.125rem; margin-top: 0.375rem; padding-inline-start: 0.75rem; border-inline-start: 2px solid var(--primary) }
-.changed small { color: var(--primary-text); font-weight: 500 }
+.changed > small { color: var(--primary-text); font-weight: 500 }
 .changed .link { font-size: 0.8125rem }
 .which-version h2 { outline: none }
 .choice { display: grid; justify-content: start; gap: 0.375rem; width: 100%; padding: 0.875rem 1.25rem; border-color: var(--input); border-radius: var(--radius) }

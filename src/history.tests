@@ -1,7 +1,7 @@
 import calls { Seen }
 import test_tabs { css }
 import server/scenarios { wait }
-import ./helpers { Studio, book, cast_actor, cut, revise, shouted, spoken, tick, write }
+import ./helpers { Studio, as_actor, book, cast_actor, cut, revise, shouted, spoken, tick, write }
 import ./main { play }
 import ./script
 
@@ -25,6 +25,25 @@ test "a writer rewrites a line, and its history shows what each version changed"
       == ["Actor: Mara → Theo", "Delivery: spoken → shouted", "Length: 10s → 15s"]
     expect tab.texts(css(".history small")).map(text => Text(text.cut_text(" · Mar").0))
       == ["Version 3 · Producer", "Version 2 · wren", "Version 1 · wren"]
+  })
+}
+
+test "a line that's mostly rewritten is shown as from and to, on its page and on a list"
+    with test_tabs {
+  play(() => {
+    Studio { producer, writer, mara } = Studio()
+    today = book(producer, mara, 0m, 120)
+    long = "Hello, dear friend. I never thought I would see you on this side of the river again."
+    (was, now) = each(("Hello.", long), (long, "Run!"), ("Hello.\nSit.", "Hello.\nWho goes there?"))
+    number = write(writer, spoken(mara, was, 10))
+    if each(false, true) { _ = tick(producer, today, number) }
+    revise(writer, number, spoken(mara, now, 10))
+    list = as_actor(producer, mara, "mara").open_tab("/sessions/{today}")
+    for tab in [list, writer.open_tab("/script/{number}")] {
+      expect tab.texts(css(".was > *")) == ["From", was.replace("\n", " ")]
+      expect tab.texts(css(".now > *")) == ["To", now.replace("\n", " ")]
+      expect not tab.screen().contains("Paragraph")
+    }
   })
 }
 

@@ -1,7 +1,7 @@
 // The tables in a draft's preview.
 import extra/data_table
 import ../../src/draft_preview { Entry, Fit }
-import ./rewrite { Marked }
+import ./rewrite { FromTo }
 
 pub view FitTable(fits: List<Fit>) {
   live columns = [
@@ -80,8 +80,7 @@ view Accept(entry: Entry, is_checked: Bool, on.change: Bool) {
 view EntryText(entry: Entry) {
   <span class="character"><span class="line-id">{entry.id}</span></span>
   if entry.old_wording is some(was) {
-    <p class="was"><small>"From"</small><Marked wording={was} against={entry.wording}/></p>
-    <p class="now"><small>"To"</small><Marked wording={entry.wording} against={was}/></p>
+    <FromTo was={was} now={entry.wording}/>
   } else {
     <p class="wording">{entry.wording}</p>
   }

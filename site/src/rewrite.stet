@@ -1,16 +1,23 @@
-// Two ways to show how a line's wording has changed.
+// The ways to show how a line's wording has changed.
 import diff
 import extra/diff_view
 import extra/prose_diff
 
-// The new wording, with what was added and removed marked in it.
+// The new wording, with what was added and removed marked in it. Where the diff would call a whole
+// paragraph removed or added, which reads as a cut, both wordings are shown instead.
 pub view Rewrite(was: Str, now: Str) {
-  <diff_view.Prose
-    class="wording rewrite"
-    before={prose_diff.from_text(was)}
-    after={prose_diff.from_text(now)}
-    whole_text={true}
-  />
+  live rows = prose_diff.compare(prose_diff.from_text(was), prose_diff.from_text(now))
+
+  if @rows.any(row => row.change is :removed | :added) {
+    <FromTo was={was} now={now}/>
+  } else {
+    <diff_view.ProseRows class="wording rewrite" rows={@rows} whole_text={true}/>
+  }
+}
+
+pub view FromTo(was: Str, now: Str) {
+  <p class="was"><small>"From"</small><Marked wording={was} against={now}/></p>
+  <p class="now"><small>"To"</small><Marked wording={now} against={was}/></p>
 }
 
 // One wording just as it reads, with the words marked that differ from another's. Where it only
