@@ -7,10 +7,11 @@ import server/two_worlds
 import ./account { joined, signed_in }
 import ./bookings
 import ./cast
+import ./catching_up
 import ./draft_plan { Choices }
 import ./drafts
 import ./helpers {
-  Studio, as_actor, book, bring_in, cast_actor, cut, revise, set_id, spoken, tick, write,
+  Studio, as_actor, as_shown, book, bring_in, cast_actor, cut, revise, set_id, spoken, tick, write,
 }
 import ./main { play }
 import ./pasting
@@ -173,6 +174,7 @@ const for_writers_or_producers: List<Text> = [
   "/_calls/actor_accounts/*",
   "/_calls/bookings/*",
   "/_calls/cast/*",
+  "/_calls/catching_up/*",
   "/_calls/drafts/*",
   "/_calls/history/*",
   "/_calls/pasting/*",
@@ -224,7 +226,8 @@ fn give_work(producer: TestClient, actor_id: Str, name: Str) {
   set_id(producer, number, "id-{name}")
   cut(producer, write(producer, line))
   start_and_finish(producer, book(producer, actor_id, 1h, 10))
-  _ = book(producer, actor_id, 0m, 60)
+  today = book(producer, actor_id, 0m, 60)
+  _ = producer.send(Server.catching_up.tick_all(today, as_shown(producer, [write(producer, line)])))
   _ = book(producer, actor_id, 24h, 10)
   cells = cells_for(name, "Hey from {name}!")
   _ = producer.send(Server.pasting.preview(cells))

@@ -5,11 +5,13 @@ import ./account { mailed_code, signed_in }
 import ./actor_accounts
 import ./bookings
 import ./cast
+import ./catching_up { Asked }
 import ./draft_plan { Choices }
 import ./drafts { Preview }
 import ./history
 import ./people { invited }
 import ./reset
+import ./run_sheet
 import ./saved/actor { Profile }
 import ./saved/line { Details, LineId }
 import ./saved/session { Booking }
@@ -100,6 +102,22 @@ pub fn Studio.four_lines(self) -> Text {
   today
 }
 
+// Mara's session of two hours is under way. Its list is lines 1, 3, 4, 2 and 5, and line 6 won't
+// fit. Returns the session's id.
+pub fn Studio.six_lines(self) -> Text {
+  lines = [
+    spoken(@mara, "Go north.", 10),
+    shouted(@mara, "Run!", 20),
+    spoken(@mara, "Wait.", 10),
+    spoken(@mara, "Hello.", 10),
+    shouted(@mara, "Stop!", 10),
+    shouted(@mara, "Charge!", 20),
+  ]
+
+  for details in lines { _ = write(@writer, details) }
+  book(@producer, @mara, 0m, 120)
+}
+
 // Books a session that starts after `delay`, and returns its id.
 pub fn book(producer: TestClient, actor_id: Str, delay: Duration, minutes: Int) -> Text {
   producer.send(Server.bookings.book(actor_id, Booking { starts: Clock.now() + delay, minutes }))
@@ -109,4 +127,19 @@ pub fn book(producer: TestClient, actor_id: Str, delay: Duration, minutes: Int) 
 pub fn tick(producer: TestClient, session_id: Str, number: Int) -> Outcome {
   reading = producer.send(Server.history.of_line(number)).details.reading()
   producer.send(Server.ticks.tick(session_id, number, Seen.of(reading)))
+}
+
+// These lines as an up-to-date screen would send them, to tick them all.
+pub fn as_shown(producer: TestClient, numbers: [Int]) -> List<Asked> {
+  numbers.map(number => Asked {
+    number,
+    heard: producer.send(Server.history.of_line(number)).details.reading(),
+  })
+}
+
+// The number of each of a session's recordings, of old versions too, lowest first.
+pub fn recorded(producer: TestClient, session_id: Str) -> List<Int> {
+  sheet = producer.send(Server.run_sheet.of_session(session_id))
+  ticked = (sheet.spoken + sheet.shouted).filter(it => it.is_ticked)
+  (ticked.map(it => it.number) + sheet.superseded.map(it => it.number)).sorted()
 }

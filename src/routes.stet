@@ -6,6 +6,7 @@ import ./account_mail
 import ./actor_accounts
 import ./bookings
 import ./cast
+import ./catching_up
 import ./drafts
 import ./history
 import ./overview
@@ -27,8 +28,9 @@ pub fn config() -> http.Config {
   }
 }
 
-// In bytes. A draft may be the whole script, which can be over a request's usual 2 MB.
-const largest_draft = 16_000_000
+// A draft may be the whole script, and "Tick down to here" may send a whole list. Either can be
+// over a request's usual 2 MB.
+const for_many_lines = http.Options { max_body: 16_000_000 }
 
 // A file's add_routes serves its queries and mutations.
 pub fn add(edit router: backend.Router) {
@@ -36,7 +38,8 @@ pub fn add(edit router: backend.Router) {
   actor_accounts.add_routes(edit router)
   bookings.add_routes(edit router)
   cast.add_routes(edit router)
-  router.with(http.Options { max_body: largest_draft }, group => drafts.add_routes(edit group))
+  router.with(for_many_lines, group => catching_up.add_routes(edit group))
+  router.with(for_many_lines, group => drafts.add_routes(edit group))
   history.add_routes(edit router)
   overview.add_routes(edit router)
   pasting.add_routes(edit router)

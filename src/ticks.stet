@@ -83,10 +83,7 @@ export mutation tick(
     }
   }
 
-  if session.phase(tx.now) is :upcoming {
-    fail calls.invalid("This session hasn't started yet. Start it now if the actor is early.")
-  }
-
+  check_started(session, tx.now)
   record(edit session, access.actor(db, user, session.actor_id).profile, number, line, heard.value)
   db.sessions.put(session_id, Private(session.actor_id, session))
   if heard.value == line.current.details.reading() { :recorded } else { :outdated }
@@ -114,8 +111,14 @@ export mutation untick(
   db.sessions.put(session_id, Private(session.actor_id, session))
 }
 
+pub fn check_started(session: Session, now: Moment) {
+  if session.phase(now) is :upcoming {
+    fail calls.invalid("This session hasn't started yet. Start it now if the actor is early.")
+  }
+}
+
 // Does nothing if the line is ticked already, as when two producers tick it at once.
-fn record(edit session: Session, actor: Profile, number: Int, line: Line, heard: Reading) {
+pub fn record(edit session: Session, actor: Profile, number: Int, line: Line, heard: Reading) {
   claim succeeds
     == (old session.has_recorded(number, heard) or may_record(old session, actor, line, heard))
   claim if succeeds { session.has_recorded(number, heard) }
