@@ -128,11 +128,17 @@ button.tick { border-color: var(--input) }
 li:not(.ticked) > button.tick:is(:hover, :focus-visible) { border-color: var(--primary) }
 .ticked .tick { border-color: var(--primary); background: var(--primary); color: var(--primary-foreground) }
 .tick.past { color: var(--muted-foreground) }
+
+/* It's across the row from the tick, and adds no height, so no row moves when it goes. */
+.tick-down { order: -1; margin-block: -0.75rem; font-weight: normal; color: var(--muted-foreground); text-decoration: underline dotted }
+
+/* A notice may give hundreds of numbers. */
+.toast { max-height: 30dvh; overflow-y: auto; align-items: safe center }
 .others hgroup { margin-top: 1.5rem }
 .changed { display: grid; justify-items: start; gap: 0.125rem; margin-top: 0.375rem; padding-inline-start: 0.75rem; border-inline-start: 2px solid var(--primary) }
 .changed > small { color: var(--primary-text); font-weight: 500 }
 .changed .link { font-size: 0.8125rem }
-.which-version h2 { outline: none }
+:is(.which-version, .ticking-down) h2 { outline: none }
 .choice { display: grid; justify-content: start; gap: 0.375rem; width: 100%; padding: 0.875rem 1.25rem; border-color: var(--input); border-radius: var(--radius) }
 .choice:hover { border-color: var(--primary) }
 .choice .wording { font-size: 1.3rem; line-height: 1.4 }
@@ -151,4 +157,6 @@ li:not(.ticked) > button.tick:is(:hover, :focus-visible) { border-color: var(--p
   .meter p { display: grid }
   .sheet > li { grid-template-columns: auto 1fr }
   .sheet .marks { grid-column: 2; padding-top: 0 }
+  .tick-down { order: 0; margin-inline-start: auto }
+  .changed .link { margin-bottom: 0.5rem }
 }

@@ -11,6 +11,7 @@ import ./other_lines { OtherLines }
 import ./session_buttons { SessionButtons }
 import ./session_list { counts_of, day_of, hours_of }
 import ./sheet_rows { LineRow, SupersededList }
+import ./tick_down { TickDown, down_to }
 import ./ticking
 import ./which_version { WhichVersion }
 
@@ -26,6 +27,7 @@ view RunSheetScreen(id: Text) at "/sessions/{id}" in Shell {
   // These are kept here since a rewrite can take a line's row away. On a slow network, several
   // presses may be answered at once, and each question waits its turn.
   var questions: List<Question> = []
+  var to_tick: List<SheetLine> = []  // what "Tick down to here" is asking about
 
   <title>"{@summary.actor}'s session"</title>
   <header>
@@ -53,12 +55,16 @@ view RunSheetScreen(id: Text) at "/sessions/{id}" in Shell {
     ticks_in={@ticks_in}
     is_over_limit={@is_over_limit}
     on.ask={@questions.push(value)}
+    on.tick_down={@to_tick = value}
   />
   if not @sheet.superseded.is_empty() {
     <SupersededPart rows={@sheet.superseded} ticks_in={@ticks_in} is_over_limit={@is_over_limit}/>
   }
   if @ticks_in is not none {
     <OtherLines session_id={id} is_over={@is_over} on.ask={@questions.push(value)}/>
+  }
+  if not @to_tick.is_empty() {
+    <TickDown session_id={id} lines={@to_tick} on.close={@to_tick = []}/>
   }
   if @questions.first() is some(question) {
     <WhichVersion
@@ -97,7 +103,7 @@ view Notes(summary: Summary, may_run: Bool) {
 }
 
 // One loop draws both parts, so that a line keeps its row and the focus if it moves between them.
-view Lines(lines: List<SheetLine>, ticks_in: Text?, is_over_limit: Bool, on.ask: Question) {
+view Lines(lines: List<SheetLine>, ticks_in: Text?, is_over_limit: Bool, on.ask: Question, on.tick_down: List<SheetLine>) {
   if not lines.is_empty() {
     <ol class="sheet">
       for i, line in lines key line.number {
@@ -114,7 +120,18 @@ view Lines(lines: List<SheetLine>, ticks_in: Text?, is_over_limit: Bool, on.ask:
           ticks_in={ticks_in}
           is_over_limit={is_over_limit}
           on.ask={await on.ask(value)}
-        />
+        >
+          // Only a session that's under way has both ticks and lines that are still to read.
+          if ticks_in is not none and not line.is_ticked {
+            <button
+              class="ghost small screen-only tick-down"
+              aria-label="Tick down to here, line {line.number}"
+              on.click={on.tick_down(down_to(lines, i))}
+            >
+              "Tick down to here"
+            </button>
+          }
+        </LineRow>
       }
     </ol>
   }

@@ -1,0 +1,63 @@
+// "Tick down to here": which lines it's for, what it asks first and what it says afterward.
+import widgets/dialog
+import widgets/toasts
+import ../../share/lengths { length_text }
+import ../../src/catching_up { Asked, Report }
+import ../../src/run_sheet { SheetLine }
+
+// `shown` is the whole list, in order, and `pressed` is a position in it.
+pub fn down_to(shown: [SheetLine], pressed: Int) -> List<SheetLine> {
+  shown[..=pressed].filter(line => not line.is_ticked)
+}
+
+// `lines` don't follow the script, so the answer is only for those that the question counted. It
+// isn't a dialog.confirm, which is withdrawn if the button goes, as when the session ends.
+pub view TickDown(session_id: Text, lines: List<SheetLine>, on.close) {
+  live title =
+    "Tick {lines.size.with_noun("line", "lines")}, down to line {lines[lines.size - 1].number}?"
+
+  fn agree() {
+    on.close()
+    await tick_all(session_id, lines)
+  }
+
+  <dialog.AlertDialog class="ticking-down" aria-label={@title} on.close={on.close()}>
+    // The focus starts here, so that a stray key ticks nothing.
+    <h2 tabindex="-1" autofocus>{@title}</h2>
+    <p>{how_long(lines)}</p>
+    <footer>
+      <button type="button" class="primary" on.click={await agree()}>
+        if lines.size == 1 { "Tick it" } else { "Tick them" }
+      </button>
+      <button type="button" on.click={on.close()}>"Cancel"</button>
+    </footer>
+  </dialog.AlertDialog>
+}
+
+fn how_long(lines: [SheetLine]) -> Text {
+  time = length_text(lines.sum(line => line.details.seconds))
+  shouting = lines.filter(line => line.details.is_shouted).sum(line => line.details.seconds)
+  if shouting == 0 { return "That's {time}, with no shouting." }
+  "That's {time}, of which {length_text(shouting)} is shouting."
+}
+
+// Any numbers stay up until they're dismissed, since the producer has to work through them.
+fn tick_all(session_id: Text, lines: List<SheetLine>) {
+  asked = lines.map(line => Asked { number: line.number, heard: line.reading })
+  report = await Server.catching_up.tick_all(session_id, asked)
+  if report.still_to_tick.is_empty() {
+    toasts.show(what_was_done(report), kind: :success, duration: 15s)
+  } else {
+    toasts.show(what_was_done(report), kind: :warning, duration: 0s)
+  }
+}
+
+fn what_was_done(report: Report) -> Text {
+  done = "Ticked {report.ticked.with_noun("line", "lines")}."
+  numbers = report.still_to_tick.map(number => "{number}").join(", ")
+  match report.still_to_tick.size {
+    0 => done
+    1 => "{done} Line {numbers} is still to tick, and needs its own press."
+    else => "{done} Lines {numbers} are still to tick, and each needs its own press."
+  }
+}

@@ -1,0 +1,190 @@
+// The button that ticks a session's list down to a line.
+import test_tabs { BrowserTab, css }
+import server/scenarios { wait }
+import ./helpers { Studio, as_actor, book, recorded, revise, shouted, spoken, tick, write }
+import ./main { play }
+import ./run_sheet
+import ./shortfall
+import ./ticks
+
+with scenarios, test_tabs
+
+// Returns the question.
+fn press(tab: BrowserTab, number: Int) -> List<Text> {
+  wait(1s)  // or the page could take it for the second half of a double click
+  tab.click("Tick down to here, line {number}")
+  tab.texts(css("dialog :is(h2, p)"))
+}
+
+fn buttons(tab: BrowserTab) -> Int { tab.count(css("button", text: "Tick down to here")) }
+
+test "it asks about the unticked lines down to that one, and canceling saves nothing" {
+  play(() => {
+    studio = Studio()
+    (producer, today) = (studio.producer, studio.six_lines())
+    _ = tick(producer, today, 1)
+    tab = producer.open_tab("/sessions/{today}")
+    expect buttons(tab) == 4
+    expect press(tab, 4) == ["Tick 2 lines, down to line 4?", "That's 20s, with no shouting."]
+    if each(true, false) { tab.click("Cancel") } else { tab.press("escape") }
+    expect recorded(producer, today) == [1]
+
+    _ = press(tab, 4)
+    tab.click("Tick them")
+    expect tab.is_visible("Ticked 2 lines.") and recorded(producer, today) == [1, 3, 4]
+    expect tab.texts(css("li:not(.ticked) .read")) == ["Run!", "Stop!"] and buttons(tab) == 2
+  })
+}
+
+test "on a shout it takes in the spoken lines, and each can be unticked by itself" {
+  play(() => {
+    studio = Studio()
+    (producer, today) = (studio.producer, studio.six_lines())
+    tab = producer.open_tab("/sessions/{today}")
+    expect press(tab, 2)
+      == ["Tick 4 lines, down to line 2?", "That's 50s, of which 20s is shouting."]
+    tab.click("Tick them")
+    expect recorded(producer, today) == [1, 2, 3, 4]
+
+    tab.click("Line 3 recorded")
+    expect tab.is_visible("Untick line 3?")
+    tab.click("Untick it")
+    expect recorded(producer, today) == [1, 2, 4]
+
+    expect press(tab, 3) == ["Tick 1 line, down to line 3?", "That's 10s, with no shouting."]
+    tab.click("Tick it")
+    expect tab.is_visible("Ticked 1 line.") and recorded(producer, today) == [1, 2, 3, 4]
+  })
+}
+
+test "on the last line it ticks the whole list, and the count is right whatever the network does" {
+  play(() => {
+    studio = Studio()
+    (producer, today) = (studio.producer, studio.six_lines())
+    tab = producer.open_tab("/sessions/{today}")
+    _ = press(tab, 5)
+    tab.set_network(each(:ok, :lost_request(1), :lost_reply(1), :repeat(5s)))
+    tab.click("Tick them")
+    wait(10s)
+    expect tab.is_visible("Ticked 5 lines.") and recorded(producer, today) == [1, 2, 3, 4, 5]
+    summary = producer.send(Server.run_sheet.of_session(today)).summary
+    expect (summary.time.recorded, summary.shouting.recorded) == (60, 30)
+    expect producer.send(Server.shortfall.of_actor(studio.mara)).left_out.map(it => it.number)
+      == [6]
+  })
+}
+
+test "it leaves the lines that have changed lately, and their numbers stay on the screen" {
+  play(() => {
+    studio = Studio()
+    Studio { producer, writer, mara } = studio
+    today = studio.six_lines()
+    revise(writer, 3, spoken(mara, "Wait here.", 10))
+    tab = producer.open_tab("/sessions/{today}")
+    _ = press(tab, 5)
+    revise(writer, 2, shouted(mara, "Run now!", 20))
+    wait(each(0s, 5s))
+    tab.click("Tick them")
+    wait(10m)
+    expect tab.is_visible(
+      "Ticked 3 lines. Lines 3, 2 are still to tick, and each needs its own press."
+    )
+    expect recorded(producer, today) == [1, 4, 5]
+
+    _ = press(tab, 3)
+    tab.click("Tick it")
+    expect tab.is_visible("Ticked 0 lines. Line 3 is still to tick, and needs its own press.")
+    tab.click("Line 3 recorded")
+    expect tab.is_visible("Which version of line 3 was read?")
+  })
+}
+
+test "an answer is only for the lines that were asked about, however the list moves meanwhile" {
+  play(() => {
+    studio = Studio()
+    Studio { producer, writer, mara } = studio
+    today = studio.six_lines()
+    _ = tick(producer, today, 1)
+    tab = producer.open_tab("/sessions/{today}")
+    expect press(tab, 2)[0] == "Tick 3 lines, down to line 2?"
+
+    // Lines 1 and 7 are now unticked and above line 2, which someone else has ticked.
+    _ = write(writer, spoken(mara, "New.", 10))
+    producer.send(Server.ticks.untick(today, 1, spoken(mara, "Go north.", 10).reading()))
+    _ = tick(producer, today, 2)
+    wait(5s)
+    tab.click("Tick them")
+    expect tab.is_visible("Ticked 2 lines.") and recorded(producer, today) == [2, 3, 4]
+  })
+}
+
+test "an answer still counts if the session ends while it's being asked" {
+  play(() => {
+    studio = Studio()
+    (producer, today) = (studio.producer, studio.six_lines())
+    wait(119m)
+    tab = producer.open_tab("/sessions/{today}")
+    _ = press(tab, 4)
+    wait(2m)
+    _ = write(studio.writer, spoken(studio.mara, "Late.", 10))
+    wait(5s)
+    expect tab.count(css(".read")) == 0
+    tab.click("Tick them")
+    expect tab.is_visible("Ticked 3 lines.") and recorded(producer, today) == [1, 3, 4]
+  })
+}
+
+test "a stray key or a double click ticks nothing, and the question stays with its session" {
+  play(() => {
+    studio = Studio()
+    today = studio.six_lines()
+    tab = studio.producer.open_tab("/sessions")
+    tab.click(css("a.session"))
+    tab.double_click("Tick down to here, line 4")
+    tab.press("enter")
+    expect tab.is_visible("Tick them")
+    tab.back()
+    tab.forward()
+    expect not tab.is_visible("Tick them") and recorded(studio.producer, today) == []
+  })
+}
+
+test "only a producer has the button, and only on the list of a session that's under way" {
+  play(() => {
+    studio = Studio()
+    Studio { producer, writer, mara } = studio
+    today = studio.six_lines()
+    for reader in [writer, as_actor(producer, mara, "mara")] {
+      theirs = reader.open_tab("/sessions/{today}")
+      expect theirs.count(css(".read")) == 5 and buttons(theirs) == 0
+    }
+
+    tab = producer.open_tab("/sessions/{today}")
+    tab.click("Tick a line that isn't on this list")
+    expect tab.texts(css(".others .read")) == ["Charge!"] and buttons(tab) == 5
+    tab.visit("/sessions/{book(producer, mara, 24h, 120)}")
+    expect tab.texts(css(".read")) == ["Charge!"] and buttons(tab) == 0
+  })
+}
+
+test "on a phone it's far from every tick and leaves no gap behind, and it isn't printed" {
+  set_time_limit(120s)
+  play(() => {
+    studio = Studio()
+    tab = studio.producer.open_tab("/sessions/{studio.six_lines()}")
+    tab.resize(360, 740)
+    ticks = tab.bounding_boxes(css("button.tick"))
+    boxes = tab.bounding_boxes(css("button", text: "Tick down to here"))
+    expect boxes.size == 5
+    expect boxes.all(box => ticks.all(it => box.x > it.x + it.width + 100.0))
+
+    // Otherwise each tick would move the next one from under the producer's finger.
+    heights = tab.bounding_boxes(css(".sheet > li")).map(it => it.height)
+    tab.click("Line 1 recorded")
+    expect buttons(tab) == 4
+    expect tab.bounding_boxes(css(".sheet > li")).map(it => it.height) == heights
+
+    tab.set_printing(true)
+    expect tab.is_visible("Wait.") and buttons(tab) == 0
+  })
+}
