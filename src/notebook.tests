@@ -121,6 +121,35 @@ pub fn Notebook.plan(self) -> Map<Text, List<Version>> {
   lists
 }
 
+// ## Ticking down to a line
+
+// Every version in a story is recent, if it came before the session's end.
+fn Notebook.has_changed_lately(self, session: NotedSession, number: Int) -> Bool {
+  @versions.any(it => {
+    it.number == number
+      and it.at <= session.ends()
+      and it.details.actor_id == session.actor_id
+      and not sound_alike(it, @line(number))
+  })
+}
+
+// Returns the session as it is once the producer has agreed to tick these lines.
+pub fn Notebook.ticked_down(self, was: NotedSession, asked: [Version]) -> NotedSession {
+  var session = copy was
+  for line in asked {
+    if session.has_heard(line) or @has_changed_lately(session, line.number) { continue }
+    if @against_tick(session, line).is_empty() { session.ticks.push(@as_ticked(line)) }
+  }
+
+  session
+}
+
+pub fn Notebook.is_still_to_tick(self, shown: Version) -> Bool {
+  line = @line(shown.number)
+  wanted = if line.details.actor_id == shown.details.actor_id { line } else { shown }
+  not @sessions.any(it => it.has_heard(wanted))
+}
+
 // ## What's refused
 
 // Each has some words from the server's message.

@@ -5,6 +5,7 @@ import extra/data_table { Query }
 import server/scenarios { TestClient, wait }
 import ./bookings
 import ./cast
+import ./catching_up { Asked, Report }
 import ./draft_plan { Choices }
 import ./draft_preview { Changes }
 import ./drafts
@@ -82,6 +83,8 @@ type Step =
   | cancel(session: Pick)
   | tick(session: Pick, version: Pick)
   | tick_from_list(session: Pick, line: Pick)
+  | press_tick_down(session: Pick, line: Pick)
+  | agree_to_tick_down
   | untick(session: Pick, tick: Pick)
   | set_limit(Who, Limit)
   | wait(Span)
@@ -128,6 +131,26 @@ test "a draft makes the changes that its preview showed, or none" (rounds: [Roun
       around + [Step.draft(it.draft)]
     }
   })
+
+  play(() => { _ = tell(steps) })
+}
+
+// Something happens while each question is open, as it may while an old screen is.
+data Break { session: Pick, line: Pick, rewritten: Pick, words: Words, other: Step }
+
+test "ticking down to a line ticks just those asked for that one press would, and counts them" (
+  breaks: [Break; 5],
+) with scenarios {
+  set_time_limit(120s)
+  steps = breaks.flat_map(
+    it => [
+      Step.write(it.words),
+      Step.press_tick_down(it.session, it.line),
+      Step.rewrite(it.rewritten, it.words),
+      it.other,
+      Step.agree_to_tick_down,
+    ].list()
+  )
 
   play(() => { _ = tell(steps) })
 }
@@ -187,6 +210,9 @@ test "a story in which every kind of step is taken, and every refusal is given" 
       :confirm,
       :draft(whole_part),
       :draft(Sheet { ..whole_part, rows: [row_of(:a1, :version(0)); 3] }),
+      :write(said(:hide, 1)),
+      :press_tick_down(1, 11),
+      :agree_to_tick_down,
     ])
 
     expect Refusal.all.filter(refusal => not refusals.has(refusal)) == []
@@ -201,6 +227,7 @@ type Story {
   notes: Notebook,
   refusals: List<Refusal> = [],
   open_preview: OpenPreview? = none,
+  open_question: (Text, List<Version>)? = none,  // the session and the lines to tick down
 }
 
 data OpenPreview { draft: NotedDraft, changes: Changes, fingerprint: Text }
@@ -267,6 +294,8 @@ fn Story.take_step(edit self, step: Step) {
       list = @notes.plan()[it.id]
       if not list.is_empty() { @tick(it, picked(list, line)) }
     }
+    :press_tick_down(pick, line) => if @session(pick) is some(it) { @press_tick_down(it, line) }
+    :agree_to_tick_down => @agree_to_tick_down()
     // One pick in each round is of a version that may never have been ticked here.
     :untick(pick, tick) => if @session(pick) is some(it) {
       @untick(it, picked(it.ticks + [@line(tick)], tick))
@@ -497,6 +526,32 @@ fn Story.tick(edit self, was: NotedSession, version: Version) {
   expect (outcome is :recorded) == sound_alike(version, @notes.line(version.number))
   if not was.has_heard(version) {
     @note(NotedSession { ..was, ticks: was.ticks + [@notes.as_ticked(version)] })
+  }
+}
+
+fn Story.press_tick_down(edit self, session: NotedSession, pick: Pick) {
+  list = @notes.plan()[session.id].sorted_by(it => (it.details.is_shouted, it.number))
+  if not list.is_empty() {
+    @open_question = (session.id, list[..=pick % list.size].list())
+  }
+}
+
+fn Story.agree_to_tick_down(edit self) {
+  (id, asked) = @open_question.take() else return
+  lines = asked.map(it => Asked { number: it.number, heard: reading(it) })
+  call = Server.catching_up.tick_all(id, lines)
+  was = @notes.sessions.first_where(it => it.id == id) else {
+    expect @producer.send(call) fails e and e.kind is :not_found
+    return
+  }
+
+  against: List<Refusal> = if @notes.now < was.booking.starts { [:not_started] } else { [] }
+  report = @attempt(against, call) else return
+  next = @notes.ticked_down(was, asked)
+  @note(next)
+  expect report == Report {
+    ticked: next.ticks.size - was.ticks.size,
+    still_to_tick: asked.filter(it => @notes.is_still_to_tick(it)).map(it => it.number),
   }
 }
 

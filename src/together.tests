@@ -6,10 +6,12 @@ import time
 import extra/data_table { Query }
 import server/scenarios { TestClient, anonymous, kill, start, wait }
 import ./bookings
+import ./catching_up { Report }
 import ./draft_plan { Choices }
 import ./drafts
 import ./helpers {
-  Studio, as_actor, book, cast_actor, draft_of, revise, shouted, spoken, tick, write,
+  Studio, as_actor, as_shown, book, cast_actor, draft_of, recorded, revise, shouted, spoken, tick,
+  write,
 }
 import ./history
 import ./main { play }
@@ -56,6 +58,53 @@ test "a tick and a rewrite race, and the line is a retake whichever wins" {
     })
 
     expect writer.send(Server.history.of_line(number)).status is :retake
+  })
+}
+
+test "two producers tick down to one line at once, and each line is recorded and counted once" {
+  play(() => {
+    studio = Studio()
+    (producer, today) = (studio.producer, studio.six_lines())
+    producers = [copy producer, invited("pat", :producer).0]
+    ticking = Server.catching_up.tick_all(today, as_shown(producer, [1, 3, 4, 2, 5]))
+    simulate(only: [], () => {
+      reports = tasks.map_index(2, i => producers[i].send(ticking))
+      expect reports.sorted_by(it => it.ticked)
+        == [Report { ticked: 0, still_to_tick: [] }, Report { ticked: 5, still_to_tick: [] }]
+    })
+
+    expect recorded(producer, today) == [1, 2, 3, 4, 5]
+  })
+}
+
+test "ticking down races with a rewrite, and never covers it" {
+  play(() => {
+    studio = Studio()
+    Studio { producer, writer, mara } = studio
+    today = studio.six_lines()
+    ticking = Server.catching_up.tick_all(today, as_shown(producer, [1, 3, 4]))
+    change = Edit.of(spoken(mara, "Wait.", 10), spoken(mara, "Wait here.", 10))
+    simulate(only: [], () => {
+      _ = tasks.map_index(2, i => if i == 0 {
+        expect producer.send(ticking).ticked == recorded(producer, today).size
+      } else {
+        _ = writer.send(Server.script.revise(3, change))
+      })
+    })
+
+    expect writer.send(Server.history.of_line(3)).status.is_outstanding()
+  })
+}
+
+test "ticking down is saved whole and counted right, even if the server crashes or its disk fails" {
+  play(() => {
+    studio = Studio()
+    (producer, today) = (studio.producer, studio.six_lines())
+    same_call = producer.with_header("idempotency-key", "first-break")
+    ticking = Server.catching_up.tick_all(today, as_shown(producer, [1, 3, 4]))
+    _ = simulate(() => same_call.post_call(ticking))
+    expect recorded(producer, today) == [] or recorded(producer, today) == [1, 3, 4]
+    expect same_call.send(ticking).ticked == 3 and recorded(producer, today) == [1, 3, 4]
   })
 }
 
