@@ -248,9 +248,19 @@ fn State.is_ticked_elsewhere(self, id: Str, actor_id: Str, recording: Recording)
       and other.has_recorded(recording.number, recording.details.reading())
   }
 
-  @sessions.all_with_key(it => it.actor, actor_id).to_list().any(((other_id, other)) => {
-    other_id != id and inside(other).has_recorded(recording.number, recording.details.reading())
-  })
+  // This runs for each of a change's recordings, which may be thousands, so it copies no session.
+  (number, reading) = (recording.number, recording.details.reading())
+  for row in @sessions.all_with_key(it => it.actor, actor_id) {
+    invariant every other_id: Text {
+      other_id == id
+        or _rest.rows_left().has(other_id)
+        or @session_of(actor_id, other_id)?.has_recorded(number, reading) != true
+    }
+
+    if row.key() != id and row.read(it => inside(it).has_recorded(number, reading)) { return true }
+  }
+
+  false
 }
 
 pub fn State.has_work_for(self, actor_id: Str) -> Bool {

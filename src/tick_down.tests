@@ -1,11 +1,12 @@
 // The button that ticks a session's list down to a line.
 import test_tabs { BrowserTab, css }
-import server/scenarios { wait }
+import server/scenarios { kill, start, wait }
 import ./helpers { Studio, as_actor, book, recorded, revise, shouted, spoken, tick, write }
 import ./main { play }
 import ./run_sheet
 import ./shortfall
 import ./ticks
+import ./pasting
 
 with scenarios, test_tabs
 
@@ -71,6 +72,24 @@ test "on the last line it ticks the whole list, and the count is right whatever 
     expect (summary.time.recorded, summary.shouting.recorded) == (60, 30)
     expect producer.send(Server.shortfall.of_actor(studio.mara)).left_out.map(it => it.number)
       == [6]
+  })
+}
+
+test "it ticks a list of 700 lines, which are still recorded after a restart" {
+  set_time_limit(120s)
+  play(() => {
+    Studio { producer, writer, mara } = Studio()
+    rows = List.filled_by(700, i => "\nMara\tLine {i}.\t10\tno")
+    _ = writer.send(Server.pasting.add("Actor\tWording\tSeconds\tShouted{rows.join("")}"))
+    today = book(producer, mara, 0m, 120)
+    tab = producer.open_tab("/sessions/{today}")
+    expect press(tab, 700)
+      == ["Tick 700 lines, down to line 700?", "That's 1h 56m 40s, with no shouting."]
+    tab.click("Tick them")
+    expect tab.is_visible("Ticked 700 lines.") and buttons(tab) == 0
+    kill()
+    start([])
+    expect recorded(producer, today) == List.filled_by(700, i => i + 1)
   })
 }
 

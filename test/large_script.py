@@ -168,9 +168,44 @@ def check_saved(client):
     assert bring_in(client, second_wording) == {"held": 2, "unchanged": 19_998}
 
 
+def tick_whole_list(client, name, wordings, seconds):
+    """Gives a new actor these lines, and ticks down to the last. Returns their session."""
+    actor_id = client.call("cast/add", profile={"name": name, "shouting_limit": 30})
+    rows = [f"{name}\t{wording}\t{seconds}\tno" for wording in wordings]
+    for at in range(0, len(rows), 100):
+        cells = "\n".join(["Actor\tWording\tSeconds\tShouted"] + rows[at : at + 100])
+        client.call("pasting/add", cells=cells)
+    now = datetime.datetime.now(datetime.timezone.utc).strftime("%Y-%m-%dT%H:%M:%SZ")
+    booking = {"starts": now, "minutes": len(rows) * seconds // 60 + 1}
+    session_id = client.call("bookings/book", actor_id=actor_id, booking=booking)
+    shown = client.call("run_sheet/of_session", id=session_id)["spoken"]
+    lines = [{"number": line["number"], "heard": line["reading"]} for line in shown]
+    report = client.timed("catching_up/tick_all", session_id=session_id, lines=lines)
+    assert report == {"ticked": len(rows), "still_to_tick": []}
+    return session_id
+
+
+def tick_long_lists(client):
+    """The first is over 2 MB, and the second lasts nearly 12 hours. Returns each one's size."""
+    longest = [f"{i} ".ljust(2_000, "é") for i in range(700)]
+    return {
+        tick_whole_list(client, "Mara", longest, 10): 700,
+        tick_whole_list(client, "Theo", map(first_wording, range(14_000)), 3): 14_000,
+    }
+
+
+def check_ticked(client, sizes):
+    for session_id, size in sizes.items():
+        shown = client.timed("run_sheet/of_session", id=session_id)["spoken"]
+        assert [line["is_ticked"] for line in shown] == [True] * size
+
+
 with serving(os.environ.get("EARLIER_PROGRAM", os.environ["PROGRAM"])) as producer:
     check(producer)
 with serving(os.environ["PROGRAM"]) as producer:
     check_drafts(producer)
 with serving(os.environ["PROGRAM"]) as producer:
     check_saved(producer)
+    ticked = tick_long_lists(producer)
+with serving(os.environ["PROGRAM"]) as producer:
+    check_ticked(producer, ticked)
