@@ -121,7 +121,7 @@ pub fn check_started(session: Session, now: Moment) {
 pub fn record(edit session: Session, actor: Profile, number: Int, line: Line, heard: Reading) {
   claim succeeds
     == (old session.has_recorded(number, heard) or may_record(old session, actor, line, heard))
-  claim if succeeds { session.has_recorded(number, heard) }
+  claim if succeeds { session.has_recorded(number, heard) } else { session == old session }
   claim if succeeds { is_tick(old session, session, number, line, heard) }
   claim session.shouted_seconds() <= max(old session.shouted_seconds(), actor.shouting_limit)
 
@@ -192,14 +192,21 @@ spec fn is_question_for(found: Question?, db: State, id: Str, number: Int) -> Bo
     and offers_the_unticked
 }
 
-spec fn is_other_version(session: Session, line: Line, other: Reading) -> Bool {
+pub spec fn is_other_version(session: Session, line: Line, other: Reading) -> Bool {
   other.actor_id == session.actor_id
     and other != line.current.details.reading()
     and session.could_have_heard(line, other)
 }
 
 // These are the notes' rules for ticks.
-spec fn may_tick(db: State, rank: Int, now: Moment, id: Str, number: Int, heard: Reading) -> Bool {
+pub spec fn may_tick(
+  db: State,
+  rank: Int,
+  now: Moment,
+  id: Str,
+  number: Int,
+  heard: Reading,
+) -> Bool {
   session = db.saved_session(id) else return false
   line = db.saved_line(number) else return false
   actor = db.actors.row(session.actor_id) else return false
@@ -214,7 +221,7 @@ spec fn may_tick(db: State, rank: Int, now: Moment, id: Str, number: Int, heard:
     and (session.has_recorded(number, heard) or may_record(session, actor.profile, line, heard))
 }
 
-spec fn may_record(session: Session, actor: Profile, line: Line, heard: Reading) -> Bool {
+pub spec fn may_record(session: Session, actor: Profile, line: Line, heard: Reading) -> Bool {
   details = latest_like(line, heard) else return false
   heard.actor_id == session.actor_id
     and session.could_have_heard(line, heard)

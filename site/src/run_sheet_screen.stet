@@ -103,7 +103,13 @@ view Notes(summary: Summary, may_run: Bool) {
 }
 
 // One loop draws both parts, so that a line keeps its row and the focus if it moves between them.
-view Lines(lines: List<SheetLine>, ticks_in: Text?, is_over_limit: Bool, on.ask: Question, on.tick_down: List<SheetLine>) {
+view Lines(
+  lines: List<SheetLine>,
+  ticks_in: Text?,
+  is_over_limit: Bool,
+  on.ask: Question,
+  on.tick_down: List<SheetLine>,
+) {
   if not lines.is_empty() {
     <ol class="sheet">
       for i, line in lines key line.number {

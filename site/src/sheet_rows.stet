@@ -9,7 +9,13 @@ import ./rewrite { Rewrite }
 import ./ticking
 
 // `ticks_in` is the session's id, if the viewer may tick its lines now. `children` end the row.
-pub view LineRow(line: SheetLine, ticks_in: Text?, is_over_limit: Bool = false, on.ask: Question, children: view()) {
+pub view LineRow(
+  line: SheetLine,
+  ticks_in: Text?,
+  is_over_limit: Bool = false,
+  on.ask: Question,
+  children: view(),
+) {
   fn tick(session_id: Str) {
     question = await ticking.tick_line(session_id, line.number, line.reading) else return
     await on.ask(question)

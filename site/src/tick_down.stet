@@ -7,6 +7,13 @@ import ../../src/run_sheet { SheetLine }
 
 // `shown` is the whole list, in order, and `pressed` is a position in it.
 pub fn down_to(shown: [SheetLine], pressed: Int) -> List<SheetLine> {
+  require 0 <= pressed < shown.size
+
+  // It has no line from below the one that was pressed, and misses no unticked one down to there.
+  claim every line: SheetLine {
+    result.has(line) == (not line.is_ticked and any i in 0..pressed + 1 { shown[i] == line })
+  }
+
   shown[..=pressed].filter(line => not line.is_ticked)
 }
 
@@ -41,23 +48,32 @@ fn how_long(lines: [SheetLine]) -> Text {
   "That's {time}, of which {length_text(shouting)} is shouting."
 }
 
-// Any numbers stay up until they're dismissed, since the producer has to work through them.
 fn tick_all(session_id: Text, lines: List<SheetLine>) {
+  claim before Server.catching_up.tick_all(ticked_in, sent) {
+    ticked_in == session_id and sent.size == lines.size and every i, it in sent {
+      it.number == lines[i].number and it.heard == lines[i].reading
+    }
+  }
+
   asked = lines.map(line => Asked { number: line.number, heard: line.reading })
-  report = await Server.catching_up.tick_all(session_id, asked)
+  tell(await Server.catching_up.tick_all(session_id, asked))
+}
+
+// Any numbers stay up until they're dismissed, since the producer has to work through them.
+fn tell(report: Report) {
+  done = "Ticked {report.ticked.with_noun("line", "lines")}."
   if report.still_to_tick.is_empty() {
-    toasts.show(what_was_done(report), kind: :success, duration: 15s)
+    toasts.show(done, kind: :success, duration: 15s)
   } else {
-    toasts.show(what_was_done(report), kind: :warning, duration: 0s)
+    toasts.show("{done} {what_is_left(report.still_to_tick)}", kind: :warning, duration: 0s)
   }
 }
 
-fn what_was_done(report: Report) -> Text {
-  done = "Ticked {report.ticked.with_noun("line", "lines")}."
-  numbers = report.still_to_tick.map(number => "{number}").join(", ")
-  match report.still_to_tick.size {
-    0 => done
-    1 => "{done} Line {numbers} is still to tick, and needs its own press."
-    else => "{done} Lines {numbers} are still to tick, and each needs its own press."
+fn what_is_left(numbers: [Int]) -> Text {
+  listed = numbers.map(number => "{number}").join(", ")
+  if numbers.size == 1 {
+    return "Line {listed} is still to tick, and needs its own press."
   }
+
+  "Lines {listed} are still to tick, and each needs its own press."
 }
