@@ -41,7 +41,7 @@
 - A line is cut and never deleted, and can be brought back with its recordings. Rewriting a cut line by hand leaves it cut.
 - New wording calls for a new recording. So does a new actor, and so does a change between spoken and shouted. A new scene, character name, direction or estimate doesn't.
 - Changing a line back to a wording that was recorded makes it recorded again. Space around the wording is ignored.
-- A session's list and a line's page mark a small rewrite within the wording. If most of it, or a whole paragraph, is new or gone, they show both wordings in full, as "From" and "To".
+- A session's list and a line's page mark a rewrite within the wording. If that would call a paragraph removed or added, as when most of a line is rewritten, they show both wordings in full, as "From" and "To".
 - A line takes 1 to 3,600 seconds, and is never split between sessions. That's its time in the booth, with all its attempts, so a 30-minute session holds 1,800 of those seconds.
 - A paste with no ID heading adds every row or none. It skips a row whose actor, scene, character, wording and delivery match any version of a line that was there before the paste. Each line accounts for just one such row, so a sheet that says something twice gives two lines.
 - A different direction or estimate doesn't make a pasted row a new line. If the script has "Ugh!", a sheet that has only a second "Ugh!", with another direction, adds nothing. A sheet that has both adds the second.
@@ -102,6 +102,7 @@
 - It asks first, saying how many lines that is, how long they take, and how much of that is shouting. Canceling saves nothing.
 - Each line gets an ordinary tick, in the list's order, and they're all saved together. That's so even if a line has been cut or has left the list since the press, or the session has ended.
 - It passes over a line that has changed lately, as the script is at the time of saving, and one whose own tick would be refused, such as a shout that no longer fits. It still ticks the rest.
+- The lines that it sends may come to 16 MB, as a draft may.
 - Afterward it says how many lines it ticked, which leaves out any that someone else ticked first.
 - It gives the numbers of those asked for that are still to tick, in a notice that stays until it's dismissed. Those are the ones whose current wording the actor hasn't recorded in any session. For a line that has gone to another actor, it's the wording that was shown.
 

@@ -3,7 +3,7 @@
 A recording planner for a video game whose script keeps changing. It tracks which lines still need recording, and rations each actor's shouting.
 
 - **Writers** enter lines, or paste them from a spreadsheet, and go on rewriting them. A recorded line that's rewritten becomes a retake. A sheet with the game's line IDs is a new draft, which updates those lines once its preview is confirmed.
-- **The producer** keeps the cast, books sessions and ticks off lines. Ticking a line that has changed lately asks which version was read, and unticking asks first. Each session fills itself, with shouting last. An actor's page shows what won't fit, why not, and what to book.
+- **The producer** keeps the cast, books sessions and ticks off lines. Ticking a line that has changed lately asks which version was read, and unticking asks first. "Tick down to here" catches up on a list in one go, and names any lines that need their own press. Each session fills itself, with shouting last. An actor's page shows what won't fit, why not, and what to book.
 - **Actors** see the list for each of their own sessions, on a phone or on paper, with what has changed marked in it.
 
 [NOTES.md](NOTES.md) has the rules.
@@ -49,6 +49,12 @@ The proofs are about calls that return, and not about a panic. They take Stet's 
 - Booking, moving, starting, finishing or canceling a session changes no other row, and none of its recordings. The step that saves a new time refuses it only if the session would be over, would overlap another of the actor's, or is for nobody in the cast.
 - Adding, rewriting or cutting a line changes no other row, and a new version or a cut is dated when it's saved. A rewrite by hand keeps the line's ID, and leaves a cut line cut. Changing an ID changes nothing else.
 
+**Of "Tick down to here"** (src/catching_up.stet and site/src/tick_down.stet):
+- The function behind the button picks exactly the unticked lines from the top of the list that it's given down to the one pressed. The function behind the answer sends just the lines that it's given. That the page passes the list as it's shown from one to the other, and only after a yes, is only tested.
+- The server adds only recordings of the lines that it's sent, once each and as they read now, and changes nothing else. None is of a line that has changed lately.
+- It passes over a line only if that has changed lately, or if its own tick would be refused. It accepts any such call from a producer, for lines that exist, once the session has started.
+- Its reply has the number of recordings that it added, and the numbers of just those lines sent that the actor has yet to record. What the question and the notice say is only tested.
+
 **Of a draft that's confirmed** (src/drafts.stet, draft_plan.stet and draft_preview.stet):
 - It's only saved if its preview, worked out again at that moment, has the fingerprint that the page sent. That's a SHA-256 of the lists and counts, and that it changes whenever they do is only tested.
 - The lines that it adds, gives an ID, changes and cuts are exactly the ones in those four lists, and each changed line gets the wording that's listed. A line gets a new version only if its details change. Nothing else is touched, so no recording is.
@@ -73,11 +79,11 @@ The rest is only tested. That includes:
 - That changes other than a tick are accepted when they're valid, and that an edit saves what was typed.
 - That an actor learns nothing of another's work, or of their own lines that are on no list, from any reply or refusal (src/access.tests). Lines are numbered across the whole script, so the gaps do show roughly how long it is.
 - Pasting and accounts.
-- Races, lost replies, crashes and restarts (src/together.tests), and a script of 20,000 lines with two drafts of it (test/large_script.py).
+- Races, lost replies, crashes and restarts (src/together.tests), and a script of 20,000 lines with two drafts of it, and a list of 14,000 that's ticked at once (test/large_script.py).
 
-src/stories.tests plays generated stories on the real server and in a plain model, src/notebook.tests and noted_drafts.tests. They write, paste, rewrite, cut and bring back lines, change IDs, preview and confirm drafts, book, move, start, finish and cancel sessions, tick, untick, change limits and wait. A step has to be refused just when the model refuses it, and for its reason. After each one, the lists, totals, statuses, histories and questions about versions have to match the model's, as a producer, a writer and an actor see them, and so does each preview. A story has two actors and lasts well under a day.
+src/stories.tests plays generated stories on the real server and in a plain model, src/notebook.tests and noted_drafts.tests. They write, paste, rewrite, cut and bring back lines, change IDs, preview and confirm drafts, book, move, start, finish and cancel sessions, tick, tick down to a line, untick, change limits and wait. A step has to be refused just when the model refuses it, and for its reason. After each one, the lists, totals, statuses, histories and questions about versions have to match the model's, as a producer, a writer and an actor see them, and so does each preview. A story has two actors and lasts well under a day.
 
-The planner takes lines in order, and doesn't search for the tightest packing. So a different arrangement might sometimes fit one more. Nothing tests how a list prints.
+The planner takes lines in order, and doesn't search for the tightest packing. So a different arrangement might sometimes fit one more. Nothing tests how a list prints, except that "Tick down to here" doesn't.
 
 A request may use 256 MB of memory. A draft of 100,000 short rows fits in that, and a much larger one is refused, with nothing saved.
 
@@ -87,7 +93,8 @@ Start at src/saved/, which has the three kinds of row, and src/state.stet, which
 The page uses Stet's look, data_table, diff_view, dialog, menus, tabs, toasts, avatar and icons. It leaves these:
 - sortable, since the planner decides the order, and combobox, since a plain select is enough for a cast.
 - data_table's grid, since an edit in place would skip the warning that a rewrite undoes a recording. A session's list isn't a table either, since it's read aloud as a script.
-- diff_view for the question about versions and a draft's preview, since it runs two wordings together, and those show each in full.
+- diff_view for the question about versions and a draft's preview, since it runs two wordings together, and those show each in full. It's also left for a line that's mostly rewritten, which it would label as a paragraph removed.
+- dialog's ready-made `confirm` for "Tick down to here", since it's withdrawn if the button goes, as when the session ends.
 - data_table's clipboard_text, since it takes a script's own quotation marks for a spreadsheet's.
 - uploads, since cells are pasted, and tooltips and shortcuts, since nothing is hidden behind a hover or a key.
 
