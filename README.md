@@ -20,54 +20,58 @@ Nobody can join uninvited, so a server that has never had those two settings sta
     stet accept   # records the saved types, after they change
 
 ## What's proved
-The proofs are about calls that return, and not about a panic. They take Stet's store, its sign-in and the way it runs a page on trust. They go by the writers' estimates and the producer's ticks, so a shout that nobody ticks isn't counted.
+The proofs are about calls that return, and not about a panic. They take Stet's store, its sign-in and the way it runs a page on trust. They go by the writers' estimates and the producer's ticks. So a shout that nobody ticks isn't counted, and a line that's ticked counts as recorded even if nobody read it.
+
+A line has *changed lately* if its wording, actor or delivery is now different from a version that the session's actor had during the session, or in the day before it. A line that's only new to the list doesn't count, and nor does one that was last rewritten before that day. So the proofs don't say that a tick matches a printed list.
 
 **Of the schedule that every screen is drawn from** (src/schedule.stet, progress.stet and planner.stet):
 - It's made from the actor's saved limit and all of their saved lines and sessions, at the time that it's given.
 - A line that isn't cut counts as recorded exactly when one of those sessions has a recording of its current wording, by its current actor, spoken or shouted as it's now marked. Otherwise it's a retake exactly when they have some other recording of it.
 - Each outstanding line is in exactly one session's list or else among those that won't fit, and no other line is in either.
-- A list never takes a session past its length or the shouting limit, counting what's been recorded there, and no talk follows a shout in it.
+- A list never takes a session past its length or the shouting limit, counting what's been recorded there. Its shouted lines come last.
 - A session that's over gets no lines, and a line is left out only if none of the actor's other sessions has room for it.
 
 **Of a session's list, as the server sends it** (src/run_sheet.stet):
 - It's sent to a writer, a producer or that actor's own account, and to nobody else.
-- Its unticked lines are that session's share of the schedule at the time of the call, with the shouted ones in a part of their own. Reading them all won't take the actor over their limit.
+- Its unticked lines are the ones that the schedule gives that session at that moment, with the shouted ones in a part of their own. Reading them all won't take the actor over their limit.
 - Each of the session's recordings is on it, and shows as ticked only if the line isn't cut and still has that wording, actor and delivery. It has no other lines.
 - Two lists that one person reads at one moment never ask for the same line.
 
 **Of every change that the server can make,** including any that's added later (src/state.stet):
 - No tick takes a session over the actor's shouting limit.
 - A tick is in a session that has started. It's of a version that the line had, for that actor, during the session or in the day before it. That version isn't ticked in another of their sessions.
-- A recording is never altered. A session loses at most one in a change, and none when its time changes or it's finished. While it has any, it isn't removed and keeps its actor and its start.
+- A recording is never altered. Recordings are taken back one at a time, and never by changing a session's time or finishing it. A session that has any can't be canceled, and keeps its actor and its start.
 - No saved version of a line is lost or changed, and a rewrite never cuts a line, or brings back one that has no ID.
 - Only a producer changes the cast, the sessions or the ticks, and only a writer or a producer changes the script.
-- Each line and session belongs to someone in the cast, and no actor is in two sessions at once, provided that was so before. It is on a new server.
+- Each line and session belongs to someone in the cast, and no actor is in two sessions at once. That's true of a new server, and no change can make it false.
 
 **Of particular changes** (src/ticks.stet, bookings.stet and script.stet):
-- The server accepts a tick exactly when the rules under "Ticks" in NOTES.md allow it. It adds a recording of the wording that it's given, with the latest estimate for that, and covers nothing else, so it never covers a rewrite.
+- The server accepts a tick exactly when the rules under "Ticks" in NOTES.md allow it. It records only the wording that it's sent, with the latest estimate for that. So a tick of an old wording never covers a rewrite.
 - An untick takes back only a recording of the wording, actor and delivery that it's given.
-- Booking, moving, starting, finishing or canceling a session changes no other row, and none of its recordings. The step that saves a new time refuses it only if the session would be over, would overlap another of the actor's, or is for nobody in the cast.
+- Booking, moving, starting, finishing or canceling a session changes no other row, and none of its recordings. The check of a new time refuses it only if the session would be over, would overlap another of the actor's, or is for nobody in the cast.
 - Adding, rewriting or cutting a line changes no other row, and a new version or a cut is dated when it's saved. A rewrite by hand keeps the line's ID, and leaves a cut line cut. Changing an ID changes nothing else.
 
 **Of "Tick down to here"** (src/catching_up.stet and site/src/tick_down.stet):
-- The function behind the button picks exactly the unticked lines from the top of the list that it's given down to the one pressed. The function behind the answer sends just the lines that it's given. That the page passes the list as it's shown from one to the other, and only after a yes, is only tested.
+- Given a list and a line on it, the page picks exactly the unticked lines from the top down to that one. That it starts from the list on the screen and the line that was pressed, and that those are the lines sent after a yes, is only tested.
 - The server adds only recordings of the lines that it's sent, once each and as they read now, and changes nothing else. None is of a line that has changed lately.
-- It passes over a line only if that has changed lately, or if its own tick would be refused. It accepts any such call from a producer, for lines that exist, once the session has started.
-- Its reply has the number of recordings that it added, and the numbers of just those lines sent that the actor has yet to record. What the question and the notice say is only tested.
+- It leaves a line unticked only if that has changed lately, or if its own tick would be refused. Once the session has started, it accepts any request from a producer for lines that exist, within the limits on size.
+- Its reply says just how many recordings it added, and which of the lines sent the actor has yet to record. What the question and the notice say is only tested.
 
 **Of a draft that's confirmed** (src/drafts.stet, draft_plan.stet and draft_preview.stet):
-- It's only saved if its preview, worked out again at that moment, has the fingerprint that the page sent. That's a SHA-256 of the lists and counts, and that it changes whenever they do is only tested.
-- The lines that it adds, gives an ID, changes and cuts are exactly the ones in those four lists, and each changed line gets the wording that's listed. A line gets a new version only if its details change. Nothing else is touched, so no recording is.
-- It never changes or clears an ID. It only cuts a line that has one, and only if it's marked as the whole part. It never rewrites or brings back a cut line, or puts back an earlier wording, actor and delivery, unless that line's ID was accepted.
-- Which line a row belongs to, what its cells ask for, whose lines a whole part cuts and the rest of the preview are only tested.
+- The server works out the preview again, and saves the draft only if that has the same fingerprint (a SHA-256) as the one that the page sent. That any difference in the lists or counts changes the fingerprint is only tested.
+- The lines that it adds, gives an ID, changes and cuts are exactly the ones that this preview lists for each, and each changed line gets the wording that's listed. A line gets a new version only if its details change. Nothing else is touched, so no recording is.
+- It never changes or clears an ID. It only cuts a line that has one, and only if the draft is marked as the whole part.
+- Unless the writer accepts the row, it never rewrites or brings back a cut line, or returns a line to an earlier version. That means the same wording, actor and delivery, all three.
+- Which line a row belongs to, what its cells ask for and whose lines a whole part cuts are only tested. So is the rest of the preview, such as the actors, the lengths and which recorded lines would become outstanding.
 
 **Of the questions that the producer is asked** (src/ticks.stet, site/src/ticking.stet and app.stet):
-- Whenever the server says whether a line has changed lately, it's right. Its question then offers the current version, and exactly those others that the actor had in that time and that none of their sessions has ticked.
+- Whenever the server says whether a line has changed lately, it's right. Its question then offers the current version, and each other one that the actor had in that time and hasn't recorded.
 - No version that could be newly ticked is left out, so a line only takes one press if its current version is the only such one.
-- The function behind a line's tick saves nothing until the server has said that the line hasn't changed lately. That the button calls it, and that an answer ticks the version that was chosen, are only tested.
+- The page's code for a one-press tick saves nothing until the server has said that the line hasn't changed lately. That a line's button uses that code, and that an answer ticks the version that was chosen, are only tested.
 - No code in the page unticks anything until a question has been answered with yes. What the question says is only tested.
 
-Apart from the store's own rules, code can read a saved line or session only for a writer, a producer, or the account of the actor whom it belongs to (src/access.stet).
+**Of who can read a saved line or session** (src/access.stet):
+- The function that opens one does so only for a writer, a producer or that actor's own account. The store's rules and its indexes can also read them. The index of IDs does, and the proof wouldn't notice if new code read a line that way.
 
 ## What's checked, or only tested
 The store checks on every change that only a producer sets someone else's name, that no two actors share a name or an account, and that no two lines share an ID. When a new release starts, it checks the rows that are already saved for clashing sessions and for work that belongs to nobody. The other rules of the store are about changes, so they say nothing of older rows.
