@@ -1,20 +1,12 @@
 // A draft's preview, as the writer sees it.
 import test_tabs { BrowserTab, css }
 import server/scenarios { TestClient, wait }
-import ./helpers { Studio, book, cast_actor, cut, draft_of, revise, spoken, tick, write }
+import ./helpers { Studio, book, cast_actor, cut, draft_of, previewing, revise, spoken, tick, write }
 import ./history
 import ./main { play }
 import ./saved/line { Details }
 
 with scenarios, test_tabs
-
-fn previewing(writer: TestClient, cells: Str) -> BrowserTab {
-  tab = writer.open_tab("/script")
-  tab.click("Paste from a spreadsheet")
-  tab.type("Cells", cells)
-  tab.click("Check them")
-  tab
-}
 
 // Those that aren't 0.
 fn counts(tab: BrowserTab) -> List<Text> {

@@ -1,5 +1,6 @@
 // What the scenes share.
 import calls { Edit, Seen }
+import test_tabs { BrowserTab }
 import server/scenarios { TestClient, anonymous, checkpoint }
 import ./account { mailed_code, signed_in }
 import ./actor_accounts
@@ -74,6 +75,15 @@ pub fn bring_in(writer: TestClient, cells: Str, choices: Choices = Choices {}) -
   preview = writer.send(Server.drafts.preview(cells, choices))
   writer.send(Server.drafts.confirm(cells, choices, Seen.of(preview.fingerprint)))
   preview
+}
+
+// Opens a draft's preview in a new tab.
+pub fn previewing(writer: TestClient, cells: Str) -> BrowserTab {
+  tab = writer.open_tab("/script")
+  tab.click("Paste from a spreadsheet")
+  tab.type("Cells", cells)
+  tab.click("Check them")
+  tab
 }
 
 // Takes rows as "ID|Wording|Seconds|Shouted", and then a cell for each heading in `more`. They're
