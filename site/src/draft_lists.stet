@@ -1,6 +1,7 @@
 // The tables in a draft's preview.
 import extra/data_table
 import ../../src/draft_preview { Entry, Fit }
+import ./paging { Paging }
 import ./rewrite { FromTo }
 
 pub view FitTable(fits: List<Fit>) {
@@ -14,7 +15,7 @@ pub view FitTable(fits: List<Fit>) {
   <section class="fits">
     <h3>"Lines that won't fit"</h3>
     <data_table.Table table={@table} label="Lines that won't fit" cards={false}/>
-    if fits.size > 25 { <data_table.Footer table={@table}/> }
+    <Paging table={@table}/>
   </section>
 }
 
@@ -55,7 +56,7 @@ pub view Entries(
           }
         }
       </data_table.Table>
-      if entries.size > 25 { <data_table.Footer table={@table}/> }
+      <Paging table={@table}/>
     </section>
   }
 }

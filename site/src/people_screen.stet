@@ -8,6 +8,7 @@ import widgets/toasts
 import ../../src/people { Person }
 import ../../src/roles { Role }
 import ./layout { Field, FormButtons, Shell }
+import ./paging { Paging }
 
 table role_title(role: Role) -> Str {
   :actor    => "Actor"
@@ -40,7 +41,7 @@ view PeopleScreen() at "/people" in Shell {
       }
     }
   </data_table.Table>
-  if @everyone.size > 25 { <data_table.Footer table={@table}/> }
+  <Paging table={@table}/>
   if @is_inviting { <InviteDialog on.close={@is_inviting = false}/> }
 }
 

@@ -3,6 +3,7 @@ import extra/data_table
 import ../../share/lengths { length_text }
 import ../../src/shortfall { LeftOut, Reason, Remedy }
 import ./badges { Delivery }
+import ./paging { Paging }
 
 table reason_text(reason: Reason) -> Str {
   :over_limit       => "Longer than the shouting limit"
@@ -33,7 +34,7 @@ pub view WontFit(lines: List<LeftOut>, remedy: Remedy) {
     <data_table.Table table={@table} label="Lines that won't fit">
       view cell(line, field) { <Cell line={line} field={field}/> }
     </data_table.Table>
-    if lines.size > 25 { <data_table.Footer table={@table}/> }
+    <Paging table={@table}/>
   </section>
 }
 
