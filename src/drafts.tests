@@ -145,6 +145,52 @@ test "a new ID goes to a line that isn't cut before one that is" {
   })
 }
 
+// Lines 1 and 2 both say "Ugh!", and the first is recorded.
+fn two_grunts(studio: Studio) {
+  for direction in ["punched", "falling"] {
+    _ = write(studio.writer, Details { ..spoken(studio.mara, "Ugh!", 10), direction })
+  }
+
+  _ = tick(studio.producer, book(studio.producer, studio.mara, 0m, 120), 1)
+}
+
+test "a new ID goes to the line that has its direction, so the right one counts as recorded" {
+  play(() => {
+    studio = Studio()
+    two_grunts(studio)
+    (id, direction, versions) = each(("FALL", "falling", 1), ("KICK", "kicked", 2))
+    rows: [Str] = ["{id}|Ugh!|10||{direction}", "PUNCH|Ugh!|10||punched"]
+    changes = bring_in(studio.writer, draft_of(rows, more: "Direction")).changes
+    expect changes.given_id.size == 2 and changes.changed.size == versions - 1
+    expect summary(studio.writer, 1) == ("PUNCH", "Ugh!", :recorded, 1)
+    expect summary(studio.writer, 2) == (id, "Ugh!", :to_record, versions)
+    expect studio.writer.send(Server.history.of_line(2)).details.direction == direction
+  })
+}
+
+test "with no Direction column, the first row takes the first line" {
+  play(() => {
+    studio = Studio()
+    two_grunts(studio)
+    _ = bring_in(studio.writer, draft_of(["FALL|Ugh!|10", "PUNCH|Ugh!|10"]))
+    expect summary(studio.writer, 1) == ("FALL", "Ugh!", :recorded, 1)
+    expect summary(studio.writer, 2) == ("PUNCH", "Ugh!", :to_record, 1)
+  })
+}
+
+test "a cut line that has a row's direction gets its ID before a line that has another" {
+  play(() => {
+    studio = Studio()
+    two_grunts(studio)
+    cut(studio.writer, 2)
+    changes =
+      bring_in(studio.writer, draft_of(["FALL|Ugh!|10||falling"], more: "Direction")).changes
+    expect ids(changes.held) == ["FALL"]
+    expect summary(studio.writer, 1) == ("", "Ugh!", :recorded, 1)
+    expect summary(studio.writer, 2) == ("FALL", "Ugh!", :cut, 1)
+  })
+}
+
 test "a missing column leaves a detail alone, and a blank cell clears it" {
   play(() => {
     studio = Studio()
