@@ -55,7 +55,8 @@
 ### Drafts
 - A paste with an ID heading is a draft. A blank, invalid or repeated ID refuses it and names the row, like any other mistake. It may be up to 16 MB, where another paste may be 2 MB.
 - A row with a known ID updates that line as an edit by hand would, and the line keeps its own spelling of the ID. A missing Scene, Character or Direction column leaves that detail alone, and a blank cell clears it. A row that changes nothing, or only the space around a detail, saves no version.
-- A row with a new ID takes over a line that has none, cut or not, if some version of it has the row's actor, scene, character, wording and delivery, ignoring missing columns. Matches with current versions are paired first. Rows go in order, and ties go to lines that aren't cut, and then by number. The line gets the ID, and the row then counts as known. Any other row adds a line.
+- A row with a new ID takes over a line that has none, cut or not, if some version of it has the row's actor, scene, character, wording and delivery, ignoring missing columns. The line gets the ID, and the row then counts as known. Any other row adds a line.
+- Matches with current versions are paired first. Among those, and again among earlier versions, rows and lines whose directions match too go first, if there's a Direction column. Space around a direction is ignored. After that, rows go in order, and ties go to lines that aren't cut, and then by number.
 - A row is held back if its line is cut, or if it would change the wording, actor or delivery so that all three match an earlier version. It only gives its ID, unless the writer accepts it. Then it updates the line, and brings it back if it's cut.
 - "This is these actors' whole part" starts off. It cuts each line that has an ID, belongs to an actor who is named in any row, and has no row.
 

@@ -111,3 +111,42 @@ test "a whole part cuts only its actors' lines that have an ID and no row" {
   expect planned(lines, [says("Kept.")], choices: choices).targets.values()
     == [Target { id: "A2", details: says("Dropped."), is_cut: true }]
 }
+
+// ## Lines that only their directions tell apart
+
+table Manner | direction: Str {
+  punched    | "punched"
+  falling    | "falling"
+  plain      | ""
+}
+
+// `place` orders the sheet's rows, and is none if the sheet leaves this line out.
+data Grunt { manner: Manner, is_cut: Bool, has_space: Bool, place: u8? }
+
+fn directed(direction: Str) -> Details { Details { ..says("Ugh!"), direction } }
+
+// Otherwise a recording would end up under an ID that the game uses for something else.
+test "a row never gets a line of another direction while the script has one of its own" (
+  grunts: [Grunt; 6],
+  kicks: [u8; 2],
+  are_rewritten: Bool,
+) {
+  lines = grunts.map(it => {
+    first = directed(if it.has_space { " {it.manner.direction} " } else { it.manner.direction })
+    line_of(if are_rewritten { [first, says("Oof!")] } else { [first] }, is_cut: it.is_cut)
+  })
+
+  listed = grunts.filter_map(it => (try it.place, directed(it.manner.direction)))
+  rows = (kicks.map(place => (place, directed("kicked"))) + listed).sorted_by(it => it.0)
+  found = planned(lines, rows.map(it => it.1))
+  for i, (_, row) in rows {
+    if row.direction == "kicked" { continue }
+    taken = found.targets.keys().filter(number => found.targets[number].id == "R{i + 1}")
+    expect taken.map(number => Text(grunts[number - 1].manner.direction)) == [row.direction]
+  }
+}
+
+test "a current version of another direction goes before an earlier one of the row's own" {
+  lines = [line_of([directed("falling"), says("Oof!")]), line_of([directed("punched")])]
+  expect ids_given(planned(lines, [directed("falling")])) == ["2 R1"]
+}

@@ -112,15 +112,17 @@ fn line_for_each_row(notes: Notebook, draft: NotedDraft) -> List<Int?> {
   var numbers = draft.rows.map(it => notes.number_with(it.0))
   for tier in [notes.lines(), notes.versions] {
     versions = tier.sorted_by(it => (notes.cut.has(it.number), it.number))
-    for i, (_, row) in draft.rows {
-      if numbers[i] is not none { continue }
-      numbers[i] = versions.first_where(it => {
-        filled = filled_in(row, it.details, draft.columns)
-        not notes.ids.has(it.number)
-          and not numbers.has(some(it.number))
-          and it.details
-            == Details { ..filled, seconds: it.details.seconds, direction: it.details.direction }
-      })?.number
+    for by_direction in [true, false] {
+      for i, (_, row) in draft.rows {
+        if numbers[i] is not none { continue }
+        numbers[i] = versions.first_where(it => {
+          filled = filled_in(row, it.details, draft.columns)
+          direction = if by_direction { filled.direction } else { it.details.direction }
+          not notes.ids.has(it.number)
+            and not numbers.has(some(it.number))
+            and it.details == Details { ..filled, seconds: it.details.seconds, direction }
+        })?.number
+      }
     }
   }
 
