@@ -87,11 +87,14 @@ fn pair(script: Map<Int, Line>, sheet: Sheet) -> (Map<Int, DraftRow>, List<Draft
   }
 
   for is_current in [true, false] {
-    var free = free_lines(script, row_for, sheet, is_current)
-    for row in replace(edit waiting, []) {
-      match next_free(edit free, likeness(row.details, sheet), row_for) {
-        some(number) => row_for[number] = row
-        none => waiting.push(row)
+    for by_direction in [true, false] {
+      if by_direction and not sheet.has_direction { continue }
+      var free = free_lines(script, row_for, sheet, is_current, by_direction)
+      for row in replace(edit waiting, []) {
+        match next_free(edit free, likeness(row.details, sheet, by_direction), row_for) {
+          some(number) => row_for[number] = row
+          none => waiting.push(row)
+        }
       }
     }
   }
@@ -106,6 +109,7 @@ fn free_lines(
   row_for: Map<Int, DraftRow>,
   sheet: Sheet,
   is_current: Bool,
+  by_direction: Bool,
 ) -> Map<Likeness, Deque<Int>> {
   var free = Map<Likeness, Deque<Int>>()
   for is_cut in [false, true] {
@@ -113,7 +117,7 @@ fn free_lines(
       if line.is_cut != is_cut or line.id is not none or row_for.has(number) { continue }
       versions = if is_current { [line.current].list() } else { line.earlier }
       for it in versions {
-        free.get_or_insert(likeness(it.details, sheet), Deque()).push_back(number)
+        free.get_or_insert(likeness(it.details, sheet, by_direction), Deque()).push_back(number)
       }
     }
   }
@@ -135,13 +139,14 @@ fn next_free(
 }
 
 // All that has to match for a row to take over a line.
-data Likeness { reading: Reading, scene: Text, character: Text }
+data Likeness { reading: Reading, scene: Text, character: Text, direction: Text }
 
-fn likeness(details: Details, sheet: Sheet) -> Likeness {
+fn likeness(details: Details, sheet: Sheet, by_direction: Bool) -> Likeness {
   Likeness {
     reading: details.reading(),
     scene: if sheet.has_scene { details.scene } else { "" },
     character: if sheet.has_character { details.character } else { "" },
+    direction: if by_direction { unicode.trim(details.direction) } else { "" },
   }
 }
 
