@@ -1,6 +1,6 @@
 import test_tabs { css }
 import server/scenarios { TestClient }
-import ./helpers { Studio, revise, spoken }
+import ./helpers { Studio, cast_actor, revise, spoken, write }
 import ./history
 import ./main { play }
 import ./saved/actor { Actor, Profile }
@@ -74,6 +74,31 @@ test "pasting a sheet again adds only its new rows, even after a rewrite" {
     longer = "{sheet}\nMara\tThree.\t5\tno"
     expect writer.send(Server.pasting.preview(longer)) == Counts { added: 1, known: 2 }
     expect writer.send(Server.pasting.add(longer)) == Counts { added: 1, known: 2 }
+  })
+}
+
+test "a line that has been rewritten accounts for one row, and not one for each wording" {
+  play(() => {
+    Studio { writer, mara, .. } = Studio()
+    revise(writer, write(writer, spoken(mara, "Ugh!", 10)), spoken(mara, "Argh!", 10))
+    (ugh, argh) = ("\nMara\tUgh!\t10\tno", "\nMara\tArgh!\t10\tno")
+    expect writer.send(Server.pasting.add(headings + ugh)) == Counts { added: 0, known: 1 }
+
+    both = headings + each(ugh + argh, argh + ugh)
+    expect writer.send(Server.pasting.add(both)) == Counts { added: 1, known: 1 }
+    expect writer.send(Server.history.of_line(2)).details.wording == "Ugh!"
+    expect writer.send(Server.pasting.add(both)) == Counts { added: 0, known: 2 }
+  })
+}
+
+test "a line that has been recast accounts for its new actor's row, and not the old one's too" {
+  play(() => {
+    Studio { producer, writer, mara } = Studio()
+    theo = cast_actor(producer, "Theo")
+    revise(writer, write(writer, spoken(mara, "Halt!", 10)), spoken(theo, "Halt!", 10))
+    cells = "{headings}\nMara\tHalt!\t10\tno\nTheo\tHalt!\t10\tno"
+    expect writer.send(Server.pasting.add(cells)) == Counts { added: 1, known: 1 }
+    expect writer.send(Server.history.of_line(2)).actor == "Mara"
   })
 }
 
