@@ -35,6 +35,9 @@
 19. "Tick down to here" never ticks a line below the one that was pressed.
 20. The producer is told just how many lines it ticked.
 
+### Pasting
+21. No line accounts for more than one row of a paste, whichever of its versions match.
+
 ## Other rules
 ### Lines
 - Lines are numbered as they're entered, and are planned and read in that order, apart from shouting.
@@ -43,7 +46,8 @@
 - Changing a line back to a wording that was recorded makes it recorded again. Space around the wording is ignored.
 - A session's list and a line's page mark a rewrite within the wording. If that would call a paragraph removed or added, as when most of a line is rewritten, they show both wordings in full, as "From" and "To".
 - A line takes 1 to 3,600 seconds, and is never split between sessions. That's its time in the booth, with all its attempts, so a 30-minute session holds 1,800 of those seconds.
-- A paste with no ID heading adds every row or none. It skips a row whose actor, scene, character, wording and delivery match any version of a line that was there before the paste. Each line accounts for just one such row, so a sheet that says something twice gives two lines.
+- A paste with no ID heading adds every row or none. It skips a row whose actor, scene, character, wording and delivery match any version of a line that was there before the paste. A sheet that says something twice gives two lines.
+- A paste's rows are paired with current versions first, and then with earlier ones. Each time, a row that the line has matched in every detail goes first. After that, rows go in order, and ties go to lines that aren't cut, and then by number.
 - A different direction or estimate doesn't make a pasted row a new line. If the script has "Ugh!", a sheet that has only a second "Ugh!", with another direction, adds nothing. A sheet that has both adds the second.
 - Quotation marks around the whole of a pasted cell are dropped, and others are kept. A cell can't hold a tab, and a row with more cells than there are headings is refused.
 

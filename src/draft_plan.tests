@@ -6,7 +6,7 @@ fn says(wording: Str, scene: Str = "") -> Details {
 }
 
 // The last version is the current one.
-fn line_of(versions: [Details], id: LineId? = none, is_cut: Bool = false) -> Line {
+pub fn line_of(versions: [Details], id: LineId? = none, is_cut: Bool = false) -> Line {
   all = versions.map(details => Revision { details, author_id: "wren", at: Moment.epoch() })
   Line { current: all[all.size - 1], earlier: all[..all.size - 1], id, is_cut }
 }

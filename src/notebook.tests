@@ -72,16 +72,19 @@ fn is_same_line(a: Version, b: Version) -> Bool {
 
 // Returns how many rows are added.
 pub fn Notebook.paste(edit self, rows: [Details]) -> Int {
-  var matched = Map<Int, Version>()  // by the row's position
-  for is_exact in [true, false] {
-    for i, row in rows {
-      found = @versions.first_where(it => {
-        is_same_line(it, Version { ..it, details: row })
-          and (it.details == row or not is_exact)
-          and not matched.any((_, other) => is_same_line(other, it))
-      })
+  var matched = Map<Int, Int>()  // each line's number, by its row's position
+  for tier in [@lines(), @versions] {
+    in_order = tier.sorted_by(it => (@cut.has(it.number), it.number))
+    for exactly_in in [some(tier), some(@versions), none] {
+      for i, row in rows {
+        found = in_order.first_where(it => {
+          is_same_line(it, Version { ..it, details: row })
+            and exactly_in?.any(other => other.number == it.number and other.details == row) != false
+            and not matched.values().has(it.number)
+        })
 
-      if found is some(version) and not matched.has(i) { matched[i] = version }
+        if found is some(version) and not matched.has(i) { matched[i] = version.number }
+      }
     }
   }
 

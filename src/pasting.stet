@@ -5,7 +5,7 @@ import unicode
 import server/backend { Tx, User }
 import ../share/copied_cells
 import ./access
-import ./saved/line { Details, Direction, Label, LineId, Reading, Seconds, Wording, id_key }
+import ./saved/line { Details, Direction, Label, Line, LineId, Reading, Seconds, Wording, id_key }
 import ./script
 import ./state { State }
 
@@ -16,14 +16,14 @@ pub data Counts { added: Int, known: Int }
 export query preview(user: User, db: State, cells: Text) -> Counts {
   access.permit(user.role, :write_script)
   rows = read_rows(db, cells)
-  added = only_new(db, user, rows).size
+  added = only_new(access.script(db, user), rows).size
   Counts { added, known: rows.size - added }
 }
 
 export mutation add(user: User, edit db: State, edit tx: Tx, cells: Text) -> Counts {
   access.permit(tx.role, :write_script)
   rows = read_rows(db, cells)
-  new_rows = only_new(db, user, rows)
+  new_rows = only_new(access.script(db, user), rows)
   for details in new_rows {
     // Each line is as it was, or else it's new and belongs to its actor.
     invariant every number: Int {
@@ -42,15 +42,13 @@ export mutation add(user: User, edit db: State, edit tx: Tx, cells: Text) -> Cou
 
 // A script says some things many times, so a line accounts for just one of the rows that are like
 // it. Rows that match in every detail go first, so that it's the new ones that are left.
-fn only_new(db: State, user: User, rows: [Details]) -> List<Details> {
+fn only_new(lines: Map<Int, Line>, rows: [Details]) -> List<Details> {
   var exact = Map<Details, Int>(), alike = Map<Identity, Int>()
-  for actor_id in access.cast(db, user).keys() {
-    for _, line in access.lines_of(db, user, actor_id) {
-      // Earlier versions count too, so that an old sheet doesn't bring back what was rewritten.
-      versions = line.revisions().map(it => it.details)
-      for details in Set.of(versions) { exact.get_or_insert(details, 0) += 1 }
-      for key in Set.of(versions.map(identity)) { alike.get_or_insert(key, 0) += 1 }
-    }
+  for _, line in lines {
+    // Earlier versions count too, so that an old sheet doesn't bring back what was rewritten.
+    versions = line.revisions().map(it => it.details)
+    for details in Set.of(versions) { exact.get_or_insert(details, 0) += 1 }
+    for key in Set.of(versions.map(identity)) { alike.get_or_insert(key, 0) += 1 }
   }
 
   rows

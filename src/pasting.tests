@@ -1,5 +1,6 @@
 import test_tabs { css }
 import server/scenarios { TestClient }
+import ./draft_plan { line_of }
 import ./helpers { Studio, cast_actor, revise, spoken, write }
 import ./history
 import ./main { play }
@@ -232,4 +233,53 @@ test "a sheet that's pasted as it grows leaves the script with one line for each
       expect lines.count(it => it == row) == sheet.count(it => it == row)
     }
   })
+}
+
+// ## Pasting over lines that have been rewritten
+
+// The last version of each line is the current one.
+fn script_of(lines: [List<Details>]) -> Map<Int, Line> {
+  Map.of(List.filled_by(lines.size, i => (i + 1, line_of(lines[i]))), it => it)
+}
+
+fn sounds_like(a: Details, b: Details) -> Bool {
+  (a.wording, a.is_shouted) == (b.wording, b.is_shouted)
+}
+
+// Tries every way to give each row a line of its own that has read like it.
+fn have_own_lines(rows: [Details], lines: [List<Details>]) -> Bool {
+  row = rows.first() else return true
+  for i, versions in lines {
+    is_like = versions.any(it => sounds_like(it, row))
+    if is_like and have_own_lines(rows[1..], lines[..i] + lines[i + 1..]) { return true }
+  }
+
+  false
+}
+
+test "each row that's skipped has a line of its own, and current versions are paired first" (
+  histories: [(Bark?, Bark?, Bark); 3],
+  sheet: [Bark?; 6],
+) {
+  lines = histories.map(it => [it.0, it.1, some(it.2)].filter_map(bark => bark?.details("mara")))
+  rows = sheet.filter_map(bark => bark?.details("mara"))
+  added = only_new(script_of(lines), rows)
+  var skipped = copy rows
+  for row in added {
+    _ = skipped.remove(skipped.find(row) else panic("it's one of the rows"))
+  }
+
+  expect have_own_lines(skipped, lines)
+  for row in added {
+    expect skipped.count(it => sounds_like(it, row))
+      >= histories.count(it => sounds_like(it.2.details("mara"), row))
+  }
+}
+
+test "of two rows that are like a line, the one that it has matched in every detail is skipped" {
+  (plain, other) = (spoken("mara", "Ugh!", 10), spoken("mara", "Oof!", 10))
+  (punched, falling) =
+    (Details { ..plain, direction: "punched" }, Details { ..plain, direction: "falling" })
+  versions = each([punched].list(), [punched, plain].list(), [punched, other].list())
+  expect only_new(script_of([versions]), [falling, punched]) == [falling]
 }
