@@ -8,6 +8,9 @@ A recording planner for a video game whose script keeps changing. It tracks whic
 
 [NOTES.md](NOTES.md) has the rules.
 
+## Limits
+**A paste with no IDs** pairs its rows with the lines' current versions first, and then with earlier ones, and doesn't search for the pairing that skips the most. So it may add a row that another pairing would skip. If line 1 went from "Ugh!" to "Argh!", and line 2 from "Argh!" to "Oof!", the old sheet adds "Ugh!" again.
+
 ## Starting it
     ADMIN_EMAIL=you@example.com ADMIN_PASSWORD=a-long-password stet run --watch
 

@@ -1,5 +1,6 @@
 // Works out what a draft would do to the script. drafts.stet previews that, and saves it.
 import unicode
+import ./pairing { Pairing }
 import ./pasting { DraftRow, Sheet }
 import ./saved/line { Details, Line, LineId, Reading, id_key }
 
@@ -23,9 +24,9 @@ pub fn plan(script: Map<Int, Line>, sheet: Sheet, choices: Choices) -> Plan {
     script.get(number) is some(line) and is_allowed(line, target, choices)
   }
 
-  (row_for, added) = pair(script, sheet)
+  Pairing { row_for, waiting } = pair(script, sheet)
   named = Set.of(sheet.rows.map(row => row.details.actor_id))
-  var found = Plan { added }
+  var found = Plan { added: waiting }
   for number, line in script {
     if row_for.get(number) is some(row) {
       found.add_row(number, line, asked_of(line, row, sheet), choices)
@@ -71,71 +72,21 @@ fn asked_of(line: Line, row: DraftRow, sheet: Sheet) -> Target {
 
 // ## Finding each row's line
 
-// Returns the rows that have a line, by its number, and then the others.
-fn pair(script: Map<Int, Line>, sheet: Sheet) -> (Map<Int, DraftRow>, List<DraftRow>) {
-  var number_with = Map<Text, Int>()
-  for number, line in script {
-    if line.id is some(id) { number_with[id_key(id)] = number }
-  }
-
-  var row_for = Map<Int, DraftRow>(), waiting = List<DraftRow>()
-  for row in sheet.rows {
-    match number_with.get(id_key(row.id)) {
-      some(number) => row_for[number] = row
-      none => waiting.push(row)
-    }
-  }
-
+fn pair(script: Map<Int, Line>, sheet: Sheet) -> Pairing<DraftRow> {
+  var found = Pairing<DraftRow> { waiting: sheet.rows }
+  found.pair_by(script, row => id_key(row.id), line => [line.id].filter_map(id => id_key(try id)))
   for is_current in [true, false] {
     for by_direction in [true, false] {
       if by_direction and not sheet.has_direction { continue }
-      var free = free_lines(script, row_for, sheet, is_current, by_direction)
-      for row in replace(edit waiting, []) {
-        match next_free(edit free, likeness(row.details, sheet, by_direction), row_for) {
-          some(number) => row_for[number] = row
-          none => waiting.push(row)
-        }
-      }
+      found.pair_by(script, row => likeness(row.details, sheet, by_direction), line => {
+        if line.id is not none { return [] }
+        versions = if is_current { [line.current].list() } else { line.earlier }
+        versions.map(it => likeness(it.details, sheet, by_direction))
+      })
     }
   }
 
-  (row_for, waiting)
-}
-
-// The numbers of the lines that have no ID or row, under either their current version or each of
-// their earlier ones. Those that aren't cut come first, and then the lowest.
-fn free_lines(
-  script: Map<Int, Line>,
-  row_for: Map<Int, DraftRow>,
-  sheet: Sheet,
-  is_current: Bool,
-  by_direction: Bool,
-) -> Map<Likeness, Deque<Int>> {
-  var free = Map<Likeness, Deque<Int>>()
-  for is_cut in [false, true] {
-    for number, line in script {
-      if line.is_cut != is_cut or line.id is not none or row_for.has(number) { continue }
-      versions = if is_current { [line.current].list() } else { line.earlier }
-      for it in versions {
-        free.get_or_insert(likeness(it.details, sheet, by_direction), Deque()).push_back(number)
-      }
-    }
-  }
-
-  free
-}
-
-// A line may be under several of its versions, so this skips any that another row has taken.
-fn next_free(
-  edit free: Map<Likeness, Deque<Int>>,
-  key: Likeness,
-  taken: Map<Int, DraftRow>,
-) -> Int? {
-  edit numbers = try free.get(key)
-  loop {
-    number = try numbers.pop_front()
-    if not taken.has(number) { return number }
-  }
+  found
 }
 
 // All that has to match for a row to take over a line.

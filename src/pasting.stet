@@ -5,6 +5,7 @@ import unicode
 import server/backend { Tx, User }
 import ../share/copied_cells
 import ./access
+import ./pairing { Pairing }
 import ./saved/line { Details, Direction, Label, Line, LineId, Reading, Seconds, Wording, id_key }
 import ./script
 import ./state { State }
@@ -43,27 +44,21 @@ export mutation add(user: User, edit db: State, edit tx: Tx, cells: Text) -> Cou
 // A script says some things many times, so a line accounts for just one of the rows that are like
 // it. Rows that match in every detail go first, so that it's the new ones that are left.
 fn only_new(lines: Map<Int, Line>, rows: [Details]) -> List<Details> {
-  var exact = Map<Details, Int>(), alike = Map<Identity, Int>()
-  for _, line in lines {
-    // Earlier versions count too, so that an old sheet doesn't bring back what was rewritten.
-    versions = line.revisions().map(it => it.details)
-    for details in Set.of(versions) { exact.get_or_insert(details, 0) += 1 }
-    for key in Set.of(versions.map(identity)) { alike.get_or_insert(key, 0) += 1 }
-  }
+  var found = Pairing<Details> { waiting: rows }
+  found.pair_by(lines, row => row, line => [line.current.details])
+  found.pair_by(lines, row => row, earlier_like_current)
+  found.pair_by(lines, identity, line => [identity(line.current.details)])
 
-  rows
-    .filter(row => not (use_one(edit exact, row) and use_one(edit alike, identity(row))))
-    .filter(row => not use_one(edit alike, identity(row)))
+  // Earlier versions count too, so that an old sheet doesn't bring back what was rewritten.
+  found.pair_by(lines, row => row, line => line.earlier.map(it => it.details))
+  found.pair_by(lines, identity, line => line.earlier.map(it => identity(it.details)))
+  found.waiting
 }
 
-// Returns false if there are none left.
-fn use_one<K: Key>(edit counts: Map<K, Int>, key: K) -> Bool {
-  if edit counts.get(key) is some(count) and count > 0 {
-    count -= 1
-    return true
-  }
-
-  false
+// The line's earlier versions that differ from its current one only in direction or estimate.
+fn earlier_like_current(line: Line) -> List<Details> {
+  now = identity(line.current.details)
+  line.earlier.map(it => it.details).filter(it => identity(it) == now)
 }
 
 data Identity { reading: Reading, scene: Text, character: Text }
