@@ -10,12 +10,17 @@ import ./pasting
 
 with scenarios, test_tabs
 
+fn question(tab: BrowserTab) -> List<Text> { tab.texts(css("dialog :is(h2, p)")) }
+
 // Returns the question.
 fn press(tab: BrowserTab, number: Int) -> List<Text> {
   wait(1s)  // or the page could take it for the second half of a double click
   tab.click("Tick down to here, line {number}")
-  tab.texts(css("dialog :is(h2, p)"))
+  question(tab)
 }
+
+// The lines in the question, each as "No. 1 Go north.".
+fn asked(tab: BrowserTab) -> List<Text> { tab.texts(css("dialog label")) }
 
 fn buttons(tab: BrowserTab) -> Int { tab.count(css("button", text: "Tick down to here")) }
 
@@ -34,6 +39,45 @@ test "it asks about the unticked lines down to that one, and canceling saves not
     tab.click("Tick them")
     expect tab.is_visible("Ticked 2 lines.") and recorded(producer, today) == [1, 3, 4]
     expect tab.texts(css("li:not(.ticked) .read")) == ["Run!", "Stop!"] and buttons(tab) == 2
+  })
+}
+
+test "it stays in its own part of the list, so a new spoken line isn't ticked with the shouts" {
+  play(() => {
+    studio = Studio()
+    (producer, today) = (studio.producer, studio.six_lines())
+    _ = write(studio.writer, spoken(studio.mara, "New.", 10))
+    tab = producer.open_tab("/sessions/{today}")
+    expect press(tab, 5)
+      == ["Tick 2 lines, down to line 5?", "That's 30s, of which 30s is shouting."]
+    expect asked(tab) == ["No. 2 Run!", "No. 5 Stop!"]
+    tab.click("Tick them")
+    expect recorded(producer, today) == [2, 5]
+
+    _ = press(tab, 4)
+    expect asked(tab) == ["No. 1 Go north.", "No. 3 Wait.", "No. 4 Hello."]
+    tab.click("Tick them")
+    expect tab.texts(css("li:not(.ticked) .read")) == ["New."]
+  })
+}
+
+test "a line that's left out is neither counted, ticked nor named, and all start chosen each time" {
+  play(() => {
+    studio = Studio()
+    (producer, today) = (studio.producer, studio.six_lines())
+    tab = producer.open_tab("/sessions/{today}")
+    expect press(tab, 4) == ["Tick 3 lines, down to line 4?", "That's 30s, with no shouting."]
+    for line in asked(tab) { tab.click(line) }
+    expect tab.is_disabled("Tick them")
+    if each(true, false) { tab.click("Cancel") } else { tab.reload() }
+
+    _ = press(tab, 4)
+    expect asked(tab).map(line => tab.is_checked(line)) == [true, true, true]
+    tab.click("No. 3 Wait.")
+    expect question(tab) == ["Tick 2 lines, down to line 4?", "That's 20s, with no shouting."]
+    tab.click("Tick them")
+    expect tab.is_visible("Ticked 2 lines.") and recorded(producer, today) == [1, 4]
+    expect tab.texts(css("li:not(.ticked) .read")) == ["Wait.", "Run!", "Stop!"]
   })
 }
 
