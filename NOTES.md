@@ -1,9 +1,5 @@
 # Notes
 
-## Open questions
-- Should "Tick down to here" go on to ask which version was read, for each line that has changed lately? Rule 5 forbids ticking one unasked, so it leaves those lines and gives their numbers, and each takes its own press.
-- Should it leave out a line that joined the list after the list was printed? The app doesn't know what's on the paper, so it takes in every unticked line above the one pressed, and a new line that nobody read would count as recorded.
-
 ## Rules that must always hold
 ### Recording
 1. A line counts as recorded only if its current wording was recorded, by its current actor, and spoken or shouted as it's now marked.
@@ -32,7 +28,7 @@
 18. A draft never loses a version or a recording, and a line that it rewrites counts as recorded only if that version was.
 
 ### Ticking down to a line
-19. "Tick down to here" never ticks a line below the one that was pressed.
+19. "Tick down to here" ticks only lines that its question showed and the producer left chosen, and never one below the line that was pressed.
 20. The producer is told just how many lines it ticked.
 
 ### Pasting
@@ -103,13 +99,14 @@
 
 ### Tick down to here
 - While a session is under way, a producer has this button on each unticked line of its list. It isn't printed, it's quieter than the line's own tick, and it's at the other side of the row.
-- It's for that line and the unticked ones above it, as the list was shown at the press. So on a shouted line it takes in the spoken ones, and it never takes in a line that arrives while it's asking.
-- It asks first, saying how many lines that is, how long they take, and how much of that is shouting. Canceling saves nothing.
-- Each line gets an ordinary tick, in the list's order, and they're all saved together. That's so even if a line has been cut or has left the list since the press, or the session has ended.
-- It passes over a line that has changed lately, as the script is at the time of saving, and one whose own tick would be refused, such as a shout that no longer fits. It still ticks the rest.
+- It's for that line and the unticked ones above it in the same part of the list, as that was shown at the press. So on a shouted line it takes in no spoken one, and it never takes in a line that arrives while it's asking.
+- It asks first, showing each line's number and wording in the list's order. All start chosen each time, and the producer can leave any out. Its buttons stay in sight, however many lines there are.
+- The question says how many lines are chosen, how long they take, and how much of that is shouting. With none chosen it can't be agreed to. Canceling saves nothing.
+- Each chosen line gets an ordinary tick, in the list's order, and they're all saved together. That's so even if a line has been cut or has left the list since the press, or the session has ended.
+- It passes over a line that has changed lately, as the script is at the time of saving, and one whose own tick would be refused, such as a shout that no longer fits. It still ticks the rest, and doesn't go on to ask about those.
 - The lines that it sends may come to 16 MB, as a draft may.
 - Afterward it says how many lines it ticked, which leaves out any that someone else ticked first.
-- It gives the numbers of those asked for that are still to tick, in a notice that stays until it's dismissed. Those are the ones whose current wording the actor hasn't recorded in any session. For a line that has gone to another actor, it's the wording that was shown.
+- It gives the numbers of the chosen lines that are still to tick, in a notice that stays until it's dismissed. Those are the ones whose current wording the actor hasn't recorded in any session. For a line that has gone to another actor, it's the wording that was shown.
 
 ### Unticking
 - Unticking is for mistakes, so it gives the time and the shouting back.

@@ -531,9 +531,10 @@ fn Story.tick(edit self, was: NotedSession, version: Version) {
 
 fn Story.press_tick_down(edit self, session: NotedSession, pick: Pick) {
   list = @notes.plan()[session.id].sorted_by(it => (it.details.is_shouted, it.number))
-  if not list.is_empty() {
-    @open_question = (session.id, list[..=pick % list.size].list())
-  }
+  if list.is_empty() { return }
+  is_shouted = picked(list, pick).details.is_shouted
+  @open_question =
+    (session.id, list[..=pick % list.size].filter(it => it.details.is_shouted == is_shouted))
 }
 
 fn Story.agree_to_tick_down(edit self) {

@@ -1,9 +1,10 @@
 // The button that ticks a session's list down to a line.
 import test_tabs { BrowserTab, css }
-import server/scenarios { kill, start, wait }
+import server/scenarios { TestClient, kill, start, wait }
 import ./helpers { Studio, as_actor, book, recorded, revise, shouted, spoken, tick, write }
 import ./main { play }
 import ./run_sheet
+import ./saved/line { Details }
 import ./shortfall
 import ./ticks
 import ./pasting
@@ -79,6 +80,56 @@ test "a line that's left out is neither counted, ticked nor named, and all start
     expect tab.is_visible("Ticked 2 lines.") and recorded(producer, today) == [1, 4]
     expect tab.texts(css("li:not(.ticked) .read")) == ["Wait.", "Run!", "Stop!"]
   })
+}
+
+type Pick = Int where 0 <= it <= 9
+
+// `joins` adds a line while the question is open, and says whether it's shouted.
+data Press { line: Pick, left_out: [Pick?; 3], joins: Bool? }
+
+test "whatever the list, it ticks just the lines that it showed and that were left chosen" (
+  are_shouted: [Bool; 10],
+  presses: [Press; 4],
+) {
+  set_time_limit(120s)
+  play(() => {
+    Studio { producer, writer, mara } = Studio()
+    var script = List<Details>(), ticked = List<Int>()
+    for is_shouted in are_shouted { add_line(writer, mara, is_shouted, edit script) }
+    today = book(producer, mara, 0m, 120)
+    tab = producer.open_tab("/sessions/{today}")
+    for it in presses {
+      unticked = List.filled_by(script.size, i => i + 1).filter(number => not ticked.has(number))
+      if unticked.is_empty() { return }
+      pressed = unticked[it.line % unticked.size]
+      is_shouted = script[pressed - 1].is_shouted
+      shown = unticked.filter(n => n <= pressed and script[n - 1].is_shouted == is_shouted)
+      _ = press(tab, pressed)
+      labels = asked(tab)
+      expect labels == shown.map(number => "No. {number} {script[number - 1].wording}")
+
+      var chosen = Set.of(shown)
+      for position in it.left_out.filter_map(pick => (try pick) % shown.size) {
+        tab.click(labels[position])
+        if not chosen.swap_remove(shown[position]) { chosen.add(shown[position]) }
+      }
+
+      if it.joins is some(as_shout) { add_line(writer, mara, as_shout, edit script) }
+      wait(5s)
+      agree = css("dialog .primary")
+      expect tab.is_disabled(agree) == chosen.is_empty()
+      tab.click(if chosen.is_empty() { "Cancel" } else { agree })
+      for number in chosen { ticked.push(number) }
+      expect recorded(producer, today) == ticked.sorted()
+    }
+  })
+}
+
+// It's so short that every shout fits.
+fn add_line(writer: TestClient, actor_id: Str, is_shouted: Bool, edit script: List<Details>) {
+  details = Details { ..spoken(actor_id, "Words {100 - script.size}.", 2), is_shouted }
+  _ = write(writer, details)
+  script.push(details)
 }
 
 test "on a shout it takes in the spoken lines, and each can be unticked by itself" {

@@ -9,9 +9,12 @@ import ../../src/run_sheet { SheetLine }
 pub fn down_to(shown: [SheetLine], pressed: Int) -> List<SheetLine> {
   require 0 <= pressed < shown.size
 
-  // It has no line from below the one that was pressed, and misses no unticked one down to there.
+  // It has no line from below the one that was pressed, or from the list's other part, and misses
+  // no unticked one down to there.
   claim every line: SheetLine {
-    result.has(line) == (not line.is_ticked and any i in 0..pressed + 1 { shown[i] == line })
+    is_in_part = line.details.is_shouted == shown[pressed].details.is_shouted
+    is_reached = any i in 0..pressed + 1 { shown[i] == line }
+    result.has(line) == (is_in_part and is_reached and not line.is_ticked)
   }
 
   shown[..=pressed].filter(line => not line.is_ticked)
