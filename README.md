@@ -3,12 +3,17 @@
 A recording planner for a video game whose script keeps changing. It tracks which lines still need recording, and rations each actor's shouting.
 
 - **Writers** enter lines, or paste them from a spreadsheet, and go on rewriting them. A recorded line that's rewritten becomes a retake. A sheet with the game's line IDs is a new draft, which updates those lines once its preview is confirmed.
-- **The producer** keeps the cast, books sessions and ticks off lines. Ticking a line that has changed lately asks which version was read, and unticking asks first. "Tick down to here" catches up on a list in one go, and names any lines that need their own press. Each session fills itself, with shouting last. An actor's page shows what won't fit, why not, and what to book.
+- **The producer** keeps the cast, books sessions and ticks off lines. Ticking a line that has changed lately asks which version was read, and unticking asks first. "Tick down to here" catches up on the spoken or the shouted part of a list in one go. It shows those lines first, so that any can be left out, and afterward names any that need their own press. Each session fills itself, with shouting last. An actor's page shows what won't fit, why not, and what to book.
 - **Actors** see the list for each of their own sessions, on a phone or on paper, with what has changed marked in it.
 
 [NOTES.md](NOTES.md) has the rules.
 
 ## Limits
+**"Tick down to here"** goes by the list on the screen, and the app can't know what's on paper. So it's for the producer to check its question against the paper, for three things:
+- Lines that have joined the list. Leave those out, or they count as recorded and are never planned again.
+- Shouts that have left it. Tick those from below the list, or they don't count toward the actor's limit.
+- Rewrites from over a day before the session. Those aren't marked or passed over, so leave a line out if its wording isn't the paper's.
+
 **A paste with no IDs** pairs its rows with the lines' current versions first, and then with earlier ones, and doesn't search for the pairing that skips the most. So it may add a row that another pairing would skip. If line 1 went from "Ugh!" to "Argh!", and line 2 from "Argh!" to "Oof!", the old sheet adds "Ugh!" again.
 
 ## Starting it
@@ -55,7 +60,7 @@ A line has *changed lately* if its wording, actor or delivery is now different f
 - Adding, rewriting or cutting a line changes no other row, and a new version or a cut is dated when it's saved. A rewrite by hand keeps the line's ID, and leaves a cut line cut. Changing an ID changes nothing else.
 
 **Of "Tick down to here"** (src/catching_up.stet and site/src/tick_down.stet):
-- Given a list and a line on it, the page picks exactly the unticked lines from the top down to that one. That it starts from the list on the screen and the line that was pressed, and that those are the lines sent after a yes, is only tested.
+- Given a list and a line on it, the page picks exactly the unticked lines from the top of that line's part down to it. That it starts from the list on the screen and the line that was pressed, that the question shows those lines, and that a yes sends just the ones left chosen, is only tested.
 - The server adds only recordings of the lines that it's sent, once each and as they read now, and changes nothing else. None is of a line that has changed lately.
 - It leaves a line unticked only if that has changed lately, or if its own tick would be refused. Once the session has started, it accepts any request from a producer for lines that exist, within the limits on size.
 - Its reply says just how many recordings it added, and which of the lines sent the actor has yet to record. What the question and the notice say is only tested.
@@ -99,7 +104,7 @@ Start at src/saved/, which has the three kinds of row, and src/state.stet, which
 
 The page uses Stet's look, data_table, diff_view, dialog, menus, tabs, toasts, avatar and icons. It leaves these:
 - sortable, since the planner decides the order, and combobox, since a plain select is enough for a cast.
-- data_table's grid, since an edit in place would skip the warning that a rewrite undoes a recording. A session's list isn't a table either, since it's read aloud as a script.
+- data_table's grid, since an edit in place would skip the warning that a rewrite undoes a recording. A session's list isn't a table either, since it's read aloud as a script. Nor are the lines in the question that "Tick down to here" asks, which all have to be there to check, and not in pages.
 - diff_view for the question about versions and a draft's preview, since it runs two wordings together, and those show each in full. It's also left for a line that's mostly rewritten, which it would label as a paragraph removed.
 - dialog's ready-made `confirm` for "Tick down to here", since it's withdrawn if the button goes, as when the session ends.
 - data_table's clipboard_text, since it takes a script's own quotation marks for a spreadsheet's.

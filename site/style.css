@@ -132,6 +132,11 @@ li:not(.ticked) > button.tick:is(:hover, :focus-visible) { border-color: var(--p
 /* It's across the row from the tick, and adds no height, so no row moves when it goes. */
 .tick-down { order: -1; margin-block: -0.75rem; font-weight: normal; color: var(--muted-foreground); text-decoration: underline dotted }
 
+/* Only the question's lines scroll, so its count and its buttons stay in sight. */
+.ticking-down[open] { display: flex; flex-direction: column }
+.asked { overflow-y: auto; border-block: 1px solid var(--border) }
+.asked label { display: grid; grid-template-columns: auto minmax(3.25rem, auto) 1fr; align-items: baseline; padding: 0.5rem 0.25rem; font-weight: normal }
+
 /* A notice may give hundreds of numbers. */
 .toast { max-height: 30dvh; overflow-y: auto; align-items: safe center }
 .others hgroup { margin-top: 1.5rem }

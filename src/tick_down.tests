@@ -132,14 +132,16 @@ fn add_line(writer: TestClient, actor_id: Str, is_shouted: Bool, edit script: Li
   script.push(details)
 }
 
-test "on a shout it takes in the spoken lines, and each can be unticked by itself" {
+test "each line that it ticks can be unticked by itself" {
   play(() => {
     studio = Studio()
     (producer, today) = (studio.producer, studio.six_lines())
     tab = producer.open_tab("/sessions/{today}")
-    expect press(tab, 2)
-      == ["Tick 4 lines, down to line 2?", "That's 50s, of which 20s is shouting."]
+    _ = press(tab, 4)
     tab.click("Tick them")
+    expect press(tab, 2)
+      == ["Tick 1 line, down to line 2?", "That's 20s, of which 20s is shouting."]
+    tab.click("Tick it")
     expect recorded(producer, today) == [1, 2, 3, 4]
 
     tab.click("Line 3 recorded")
@@ -153,16 +155,20 @@ test "on a shout it takes in the spoken lines, and each can be unticked by itsel
   })
 }
 
-test "on the last line it ticks the whole list, and the count is right whatever the network does" {
+test "a press in each part ticks the whole list, and the counts are right whatever the network does" {
   play(() => {
     studio = Studio()
     (producer, today) = (studio.producer, studio.six_lines())
     tab = producer.open_tab("/sessions/{today}")
-    _ = press(tab, 5)
-    tab.set_network(each(:ok, :lost_request(1), :lost_reply(1), :repeat(5s)))
-    tab.click("Tick them")
-    wait(10s)
-    expect tab.is_visible("Ticked 5 lines.") and recorded(producer, today) == [1, 2, 3, 4, 5]
+    for (last, count) in [(4, 3), (5, 2)] {
+      _ = press(tab, last)
+      tab.set_network(each(:ok, :lost_request(1), :lost_reply(1), :repeat(5s)))
+      tab.click("Tick them")
+      wait(10s)
+      expect tab.is_visible("Ticked {count} lines.")
+    }
+
+    expect recorded(producer, today) == [1, 2, 3, 4, 5]
     summary = producer.send(Server.run_sheet.of_session(today)).summary
     expect (summary.time.recorded, summary.shouting.recorded) == (60, 30)
     expect producer.send(Server.shortfall.of_actor(studio.mara)).left_out.map(it => it.number)
@@ -170,7 +176,7 @@ test "on the last line it ticks the whole list, and the count is right whatever 
   })
 }
 
-test "it ticks a list of 700 lines, which are still recorded after a restart" {
+test "on a phone it ticks 700 lines with no scrolling, and they're recorded after a restart" {
   set_time_limit(120s)
   play(() => {
     Studio { producer, writer, mara } = Studio()
@@ -178,8 +184,17 @@ test "it ticks a list of 700 lines, which are still recorded after a restart" {
     _ = writer.send(Server.pasting.add("Actor\tWording\tSeconds\tShouted{rows.join("")}"))
     today = book(producer, mara, 0m, 120)
     tab = producer.open_tab("/sessions/{today}")
+    tab.resize(360, 740)
     expect press(tab, 700)
       == ["Tick 700 lines, down to line 700?", "That's 1h 56m 40s, with no shouting."]
+    expect asked(tab).size == 700
+    for distance in [0.0, 5_000.0] {
+      tab.scroll_by(css(".asked"), 0.0, distance)
+      for box in tab.bounding_boxes(css("dialog :is(h2, p, button)")) {
+        expect 0.0 <= box.y and box.y + box.height <= 740.0
+      }
+    }
+
     tab.click("Tick them")
     expect tab.is_visible("Ticked 700 lines.") and buttons(tab) == 0
     kill()
@@ -195,17 +210,23 @@ test "it leaves the lines that have changed lately, and their numbers stay on th
     today = studio.six_lines()
     revise(writer, 3, spoken(mara, "Wait here.", 10))
     tab = producer.open_tab("/sessions/{today}")
-    _ = press(tab, 5)
-    revise(writer, 2, shouted(mara, "Run now!", 20))
+    _ = press(tab, 4)
+    revise(writer, 1, spoken(mara, "Go south.", 10))
     wait(each(0s, 5s))
     tab.click("Tick them")
     wait(10m)
     expect tab.is_visible(
-      "Ticked 3 lines. Lines 3, 2 are still to tick, and each needs its own press."
+      "Ticked 1 line. Lines 1, 3 are still to tick, and each needs its own press."
     )
-    expect recorded(producer, today) == [1, 4, 5]
+
+    _ = press(tab, 5)
+    revise(writer, 2, shouted(mara, "Run now!", 20))
+    tab.click("Tick them")
+    expect tab.is_visible("Ticked 1 line. Line 2 is still to tick, and needs its own press.")
+    expect recorded(producer, today) == [4, 5]
 
     _ = press(tab, 3)
+    tab.click("No. 1 Go south.")
     tab.click("Tick it")
     expect tab.is_visible("Ticked 0 lines. Line 3 is still to tick, and needs its own press.")
     tab.click("Line 3 recorded")
@@ -220,15 +241,16 @@ test "an answer is only for the lines that were asked about, however the list mo
     today = studio.six_lines()
     _ = tick(producer, today, 1)
     tab = producer.open_tab("/sessions/{today}")
-    expect press(tab, 2)[0] == "Tick 3 lines, down to line 2?"
+    expect press(tab, 4)[0] == "Tick 2 lines, down to line 4?"
 
-    // Lines 1 and 7 are now unticked and above line 2, which someone else has ticked.
+    // Line 1 is now unticked and above line 4, which someone else has ticked.
     _ = write(writer, spoken(mara, "New.", 10))
     producer.send(Server.ticks.untick(today, 1, spoken(mara, "Go north.", 10).reading()))
-    _ = tick(producer, today, 2)
+    _ = tick(producer, today, 4)
     wait(5s)
+    expect asked(tab) == ["No. 3 Wait.", "No. 4 Hello."]
     tab.click("Tick them")
-    expect tab.is_visible("Ticked 2 lines.") and recorded(producer, today) == [2, 3, 4]
+    expect tab.is_visible("Ticked 1 line.") and recorded(producer, today) == [3, 4]
   })
 }
 

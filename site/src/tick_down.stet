@@ -17,27 +17,49 @@ pub fn down_to(shown: [SheetLine], pressed: Int) -> List<SheetLine> {
     result.has(line) == (is_in_part and is_reached and not line.is_ticked)
   }
 
-  shown[..=pressed].filter(line => not line.is_ticked)
+  is_shouted = shown[pressed].details.is_shouted
+  shown[..=pressed].filter(line => line.details.is_shouted == is_shouted and not line.is_ticked)
 }
 
-// `lines` don't follow the script, so the answer is only for those that the question counted. It
+// `lines` don't follow the script, so the answer is only for those that the question showed. It
 // isn't a dialog.confirm, which is withdrawn if the button goes, as when the session ends.
 pub view TickDown(session_id: Text, lines: List<SheetLine>, on.close) {
+  var left_out = Set<Int>()  // by number
+  live chosen = lines.filter(line => not @left_out.has(line.number))
   live title =
-    "Tick {lines.size.with_noun("line", "lines")}, down to line {lines[lines.size - 1].number}?"
+    "Tick {@chosen.size.with_noun("line", "lines")}, down to line {lines[lines.size - 1].number}?"
 
-  fn agree() {
-    on.close()
-    await tick_all(session_id, lines)
+  fn choose(number: Int, is_chosen: Bool) {
+    if is_chosen { _ = @left_out.swap_remove(number) } else { @left_out.add(number) }
   }
 
-  <dialog.AlertDialog class="ticking-down" aria-label={@title} on.close={on.close()}>
+  fn agree() {
+    agreed = copy @chosen
+    on.close()
+    await tick_all(session_id, agreed)
+  }
+
+  <dialog.AlertDialog class="roomy ticking-down" aria-label={@title} on.close={on.close()}>
     // The focus starts here, so that a stray key ticks nothing.
     <h2 tabindex="-1" autofocus>{@title}</h2>
-    <p>{how_long(lines)}</p>
+    <p role="status">{how_long(@chosen)}</p>
+    <small id="leave-out">"Leave out any that weren't read."</small>
+    <div class="asked" role="group" aria-labelledby="leave-out">
+      for line in lines {
+        <label>
+          <input
+            type="checkbox"
+            checked={not @left_out.has(line.number)}
+            on.change={choose(line.number, checked)}
+          />
+          <small class="muted">"No. {line.number} "</small>
+          <span class="wording">{line.details.wording}</span>
+        </label>
+      }
+    </div>
     <footer>
-      <button type="button" class="primary" on.click={await agree()}>
-        if lines.size == 1 { "Tick it" } else { "Tick them" }
+      <button type="button" class="primary" disabled={@chosen.is_empty()} on.click={await agree()}>
+        if @chosen.size == 1 { "Tick it" } else { "Tick them" }
       </button>
       <button type="button" on.click={on.close()}>"Cancel"</button>
     </footer>
