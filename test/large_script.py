@@ -4,67 +4,12 @@
 It checks the totals, and prints how long the heaviest calls take. To try an upgrade, set
 EARLIER_PROGRAM to an older build, which then saves the script that the drafts start from.
 """
-import contextlib
 import datetime
-import http.client
-import json
 import os
-import subprocess
-import time
-import uuid
+
+from built_server import serving
 
 ACTORS, LINES_EACH, SESSIONS_EACH = 20, 1_000, 10
-EMAIL, PASSWORD = "producer@example.com", "a-long-test-password"
-PORT = int(os.environ["PORT"])
-
-
-class Client:
-    cookie = ""
-
-    def call(self, export, **arguments):
-        connection = http.client.HTTPConnection("127.0.0.1", PORT, timeout=60)
-        headers = {
-            "content-type": "application/json",
-            "cookie": self.cookie,
-            "idempotency-key": str(uuid.uuid4()),
-            "origin": f"http://127.0.0.1:{PORT}",
-        }
-        connection.request("POST", f"/_calls/{export}", json.dumps(arguments), headers)
-        reply = connection.getresponse()
-        body = reply.read()
-        assert reply.status < 300, (export, reply.status, body)
-        self.cookie = (reply.getheader("set-cookie") or self.cookie).split(";")[0]
-        return json.loads(body) if body else None
-
-    def timed(self, export, **arguments):
-        start = time.monotonic()
-        result = self.call(export, **arguments)
-        seconds = time.monotonic() - start
-        print(f"{export}: {seconds * 1000:.0f} ms")
-        assert seconds < 10, export
-        return result
-
-
-def sign_in():
-    client = Client()
-    for _ in range(300):
-        try:
-            client.call("account/sign_in", email=EMAIL, password=PASSWORD)
-            return client
-        except ConnectionError:
-            time.sleep(0.1)
-    raise TimeoutError("the server didn't start")
-
-
-@contextlib.contextmanager
-def serving(program):
-    settings = dict(os.environ, ADMIN_EMAIL=EMAIL, ADMIN_PASSWORD=PASSWORD)
-    server = subprocess.Popen([program], env=settings, stderr=subprocess.DEVNULL)
-    try:
-        yield sign_in()
-    finally:
-        server.terminate()
-        server.wait()
 
 
 def first_wording(i):
