@@ -34,6 +34,9 @@
 ### Pasting
 21. No line accounts for more than one row of a paste, whichever of its versions match.
 
+### Size
+22. Nothing that the app accepts stops Overview, Script or Sessions from opening. A change that would pass one of the limits in README.md is refused, with nothing saved and a message that names the limit.
+
 ## Other rules
 ### Lines
 - Lines are numbered as they're entered, and are planned and read in that order, apart from shouting.

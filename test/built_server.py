@@ -26,7 +26,8 @@ class Client:
             "idempotency-key": str(uuid.uuid4()),
             "origin": f"http://127.0.0.1:{PORT}",
         }
-        connection.request("POST", f"/_calls/{export}", json.dumps(arguments), headers)
+        body = json.dumps(arguments, ensure_ascii=False).encode()
+        connection.request("POST", f"/_calls/{export}", body, headers)
         reply = connection.getresponse()
         body = reply.read()
         if reply.status >= 300:
@@ -53,7 +54,7 @@ class Client:
 
 def sign_in():
     client = Client()
-    for _ in range(300):
+    for _ in range(1_200):
         try:
             client.call("account/sign_in", email=EMAIL, password=PASSWORD)
             return client
