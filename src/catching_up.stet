@@ -163,7 +163,7 @@ spec fn only_adds_asked(db: State, was: Session, now: Session, lines: [Asked]) -
 // It's of the line just as it is now, which hasn't changed lately and wasn't yet recorded.
 spec fn is_plain_tick(db: State, session: Session, added: Recording) -> Bool {
   line = db.saved_line(added.number) else return false
-  added.details == line.current.details
+  added.details.value == line.current.details
     and added.details.actor_id == session.actor_id
     and session.could_have_heard(line, added.details.reading())
     and not is_changed(session, line)

@@ -78,11 +78,15 @@ fn pair(script: Map<Int, Line>, sheet: Sheet) -> Pairing<DraftRow> {
   for is_current in [true, false] {
     for by_direction in [true, false] {
       if by_direction and not sheet.has_direction { continue }
-      found.pair_by(script, row => likeness(row.details, sheet, by_direction), line => {
-        if line.id is not none { return [] }
-        versions = if is_current { [line.current].list() } else { line.earlier }
-        versions.map(it => likeness(it.details, sheet, by_direction))
-      })
+      found.pair_by(
+        script,
+        row => likeness(row.details, sheet, by_direction),
+        line => {
+          if line.id is not none { return [] }
+          if is_current { return [likeness(line.current.details, sheet, by_direction)] }
+          line.earlier.map(it => likeness(it.details, sheet, by_direction))
+        },
+      )
     }
   }
 

@@ -8,7 +8,12 @@ fn says(wording: Str, scene: Str = "") -> Details {
 // The last version is the current one.
 pub fn line_of(versions: [Details], id: LineId? = none, is_cut: Bool = false) -> Line {
   all = versions.map(details => Revision { details, author_id: "wren", at: Moment.epoch() })
-  Line { current: all[all.size - 1], earlier: all[..all.size - 1], id, is_cut }
+  Line {
+    current: Frozen.of(all[all.size - 1]),
+    earlier: Frozen.of(all[..all.size - 1].list()),
+    id,
+    is_cut,
+  }
 }
 
 // The rows' IDs are R1, R2 and so on.

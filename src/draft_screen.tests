@@ -1,7 +1,9 @@
 // A draft's preview, as the writer sees it.
 import test_tabs { BrowserTab, css }
 import server/scenarios { TestClient, wait }
-import ./helpers { Studio, book, cast_actor, cut, draft_of, previewing, revise, spoken, tick, write }
+import ./helpers {
+  Studio, book, cast_actor, cut, draft_of, previewing, revise, spoken, tick, write,
+}
 import ./history
 import ./main { play }
 import ./saved/line { Details }

@@ -66,8 +66,8 @@ spec fn is_brought_to(was: Line, now: Line, target: Target, author_id: Str, at: 
     and if target.details == was.current.details {
       now.current == was.current and now.earlier == was.earlier
     } else {
-      now.current == Revision { details: target.details, author_id, at }
-        and now.earlier == was.earlier + [was.current]
+      now.current.value == Revision { details: target.details, author_id, at }
+        and now.earlier.value == was.earlier.value + [was.current.value]
     }
 }
 

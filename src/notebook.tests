@@ -79,7 +79,8 @@ pub fn Notebook.paste(edit self, rows: [Details]) -> Int {
       for i, row in rows {
         found = in_order.first_where(it => {
           is_same_line(it, Version { ..it, details: row })
-            and exactly_in?.any(other => other.number == it.number and other.details == row) != false
+            and exactly_in?.any(other => other.number == it.number and other.details == row)
+              != false
             and not matched.values().has(it.number)
         })
 

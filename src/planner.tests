@@ -20,7 +20,7 @@ fn one_minute(done: [Cue] = []) -> Session {
   Session {
     actor_id: "mara",
     booking: Booking { starts: Moment.epoch(), minutes: 1 },
-    recordings: done.map(cue => Recording { number: cue.number, details: cue.details }),
+    recordings: done.map(cue => Recording { number: cue.number, details: Frozen.of(cue.details) }),
   }
 }
 

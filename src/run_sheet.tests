@@ -263,7 +263,8 @@ test "a cut is as old as the last time that the line left the script" {
 
 test "a cut is old if it was over a day before the session, or has no time" {
   session = Session { actor_id: "mara", booking: Booking { starts: Moment.epoch() + 24h } }
-  current = Revision { details: spoken("mara", "Hi.", 5), author_id: "ann", at: Moment.epoch() }
+  current =
+    Frozen.of(Revision { details: spoken("mara", "Hi.", 5), author_id: "ann", at: Moment.epoch() })
   cut_line = Line { current, is_cut: true }
   expect session.is_long_after_cut(cut_line) and not session.is_long_after_cut(Line { current })
   expect session.is_long_after_cut(Line { ..cut_line, cut_at: Moment.epoch() - 1ms })

@@ -62,12 +62,12 @@ spec fn shouting_to_read(lines: [SheetLine]) -> Int {
 
 spec fn ticked_in(lines: [SheetLine], recording: Recording) -> Int {
   lines.count(
-    it => it.is_ticked and it.number == recording.number and it.details == recording.details
+    it => it.is_ticked and it.number == recording.number and it.details == recording.details.value
   )
 }
 
 spec fn superseded_in(rows: [Superseded], recording: Recording) -> Int {
-  rows.count(it => it.number == recording.number and it.details == recording.details)
+  rows.count(it => it.number == recording.number and it.details == recording.details.value)
 }
 
 spec fn RunSheet.asks_for(self, number: Int) -> Bool {

@@ -36,12 +36,12 @@ pub fn append(
   check_actor(db, details.actor_id)
   number = db.lines.size() + 1
   first = Revision { details: trimmed(details), author_id, at: now }
-  db.lines.insert(number, Private(details.actor_id, Line { current: first, id }))
+  db.lines.insert(number, Private(details.actor_id, Line { current: Frozen.of(first), id }))
   number
 }
 
 pub spec fn new_line(details: Details, id: LineId?, author_id: Str, at: Moment) -> Line {
-  Line { current: Revision { details: trimmed(details), author_id, at }, id }
+  Line { current: Frozen.of(Revision { details: trimmed(details), author_id, at }), id }
 }
 
 export mutation revise(
@@ -61,7 +61,7 @@ export mutation revise(
       and if result == was.current.details {
         now == was
       } else {
-        now.current == Revision { details: result, author_id: tx.user_id, at: tx.now }
+        now.current.value == Revision { details: result, author_id: tx.user_id, at: tx.now }
       }
   }
 

@@ -152,7 +152,7 @@ pub State is saved_state.Stored {
         session.phase(tx.now) is not :upcoming
           and recording.details.actor_id == session.actor_id
           and lines.get(recording.number) is some(row)
-          and inside(row).revisions().any(it => it.details == recording.details)
+          and inside(row).revisions().any(it => it.details == recording.details.value)
           and session.could_have_heard(inside(row), recording.details.reading())
       }),
     )
@@ -208,7 +208,8 @@ pub State is saved_state.Stored {
 }
 
 fn keeps_history(was: Line, now: Line) -> Bool {
-  (now.earlier == was.earlier and now.current == was.current) or now.earlier == was.revisions()
+  (now.earlier == was.earlier and now.current == was.current)
+    or now.earlier.value == was.revisions()
 }
 
 // Either `now` begins with all of `was`, or it's `was` with one left out.

@@ -21,14 +21,17 @@ fn session_after(delay: Duration) -> Session {
 
 fn with_shouts(lengths: [Int]) -> Private<Session> {
   details = line_for("mara", "Run!").current.details
-  recordings =
-    lengths.map(seconds => Recording { number: 1, details: Details { ..details, seconds } })
+  recordings = lengths.map(seconds => Recording {
+    number: 1,
+    details: Frozen.of(Details { ..details, seconds }),
+  })
+
   Private("mara", Session { ..session_after(24h), recordings })
 }
 
 fn line_for(actor_id: Str, wording: Wording) -> Line {
   details = Details { actor_id, wording, seconds: 20, is_shouted: true }
-  Line { current: Revision { details, author_id: "ann", at: Moment.epoch() } }
+  Line { current: Frozen.of(Revision { details, author_id: "ann", at: Moment.epoch() }) }
 }
 
 fn actor_called(name: Name, shouting_limit: Int) -> Actor {
@@ -80,7 +83,7 @@ test "no two lines share an ID, whatever its case, and even if one is cut" {
 
 test "a line's history is never lost or changed" {
   (first, rewrite) = (line_for("mara", "Run!"), line_for("mara", "Hide!"))
-  revised = Line { ..rewrite, earlier: [first.current] }
+  revised = Line { ..rewrite, earlier: Frozen.of(first.revisions()) }
   expect broken_rule(:writer, db => db.lines.put(1, Private("mara", revised))) is none
 
   rule = "a line's history is never lost or changed"
@@ -97,7 +100,7 @@ test "a rewrite never cuts a line, or brings back one that has no ID" {
 
   rule = "a rewrite never cuts a line, or brings back one that has no ID"
   (number, is_cut) = each((1, true), (3, false))
-  revised = Line { ..line_for("mara", "Hide!"), earlier: [first.current], is_cut }
+  revised = Line { ..line_for("mara", "Hide!"), earlier: Frozen.of(first.revisions()), is_cut }
   expect broken_rule(:writer, db => db.lines.put(number, Private("mara", revised))) == rule
 
   with_id = Private("mara", Line { ..revised, id: "A1" })
@@ -164,7 +167,9 @@ test "recordings are never altered, and are taken back one at a time" {
 
   rule = "recordings are never altered, and are taken back one at a time"
   expect rule_against(it => it.recordings.clear()) == rule
-  expect rule_against(it => { it.recordings[each(0..3)].details.seconds = 1 }) == rule
+  expect rule_against(it => it.recordings[each(0..3)].details.edit_value(was => {
+    was.seconds = 1
+  })) == rule
 }
 
 test "a session that has recordings keeps its actor and its start" {
@@ -177,7 +182,11 @@ test "a session that has recordings keeps its actor and its start" {
 
 // Ticks a line in a new session, which starts after `delay`.
 fn rule_against_tick(delay: Duration, number: Int, details: Details) -> Text? {
-  session = Session { ..session_after(delay), recordings: [Recording { number, details }] }
+  session = Session {
+    ..session_after(delay),
+    recordings: [Recording { number, details: Frozen.of(details) }],
+  }
+
   broken_rule(:producer, db => {
     db.sessions.remove("first")
     db.lines.put(2, Private("mara", line_for("mara", "Hide!")))

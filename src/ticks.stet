@@ -147,7 +147,7 @@ pub fn record(edit session: Session, actor: Profile, number: Int, line: Line, he
 // The line's history gives the length, so that a screen can't understate it.
 fn recording_of(session: Session, number: Int, line: Line, heard: Reading) -> Recording {
   claim if succeeds {
-    result.is_of(number, heard) and result.details == latest_like(line, heard)
+    result.is_of(number, heard) and result.details.value == latest_like(line, heard)
   }
 
   latest = line.revisions().last_where(revision => revision.details.reading() == heard)
@@ -167,7 +167,7 @@ fn recording_of(session: Session, number: Int, line: Line, heard: Reading) -> Re
     )
   }
 
-  Recording { number, details: latest.details }
+  Recording { number, details: Frozen.of(latest.details) }
 }
 
 // ## What the claims mean
@@ -235,12 +235,14 @@ spec fn is_tick(was: Session, now: Session, number: Int, line: Line, heard: Read
   if was.has_recorded(number, heard) { return now == was }
   details = latest_like(line, heard) else return false
   now == Session { ..was, recordings: now.recordings }
-    and now.recordings == was.recordings + [Recording { number, details }]
+    and now.recordings == was.recordings + [Recording { number, details: Frozen.of(details) }]
 }
 
 // The line's last version that reads this way, which has the latest estimate for it.
 spec fn latest_like(line: Line, heard: Reading) -> Details? {
-  (line.earlier + [line.current]).last_where(it => it.details.reading() == heard)?.details
+  (line.earlier.value + [line.current.value]).last_where(
+    it => it.details.reading() == heard
+  )?.details
 }
 
 // A recording of that very reading has gone, if there was one. Nothing else has changed.

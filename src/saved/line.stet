@@ -48,9 +48,12 @@ pub data Revision { details: Details, author_id: Text, at: Moment }
 
 // A line is cut and never removed, since it may have been recorded and may come back. Its ID
 // is no part of any version, so changing that saves none.
+//
+// Its versions are Frozen, so a copy shares them with the store. A request can then hold every
+// line, however long their history is.
 pub data Line {
-  current: Revision,
-  earlier: List<Revision> = [],
+  current: Frozen<Revision>,
+  earlier: Frozen<List<Revision>> = Frozen.of([]),
   is_cut: Bool = false,
   cut_at: Moment? = none,  // It's also none for a line that was cut before these times were kept.
   id: LineId? = none,
@@ -59,9 +62,12 @@ pub data Line {
 pub fn Line.actor_id(self) -> Str { @current.details.actor_id }
 
 // Oldest first.
-pub fn Line.revisions(self) -> List<Revision> { @earlier + [@current] }
+pub fn Line.revisions(self) -> List<Revision> { @earlier.value + [@current.value] }
 
-pub fn Line.revise(edit self, take next: Revision) { @earlier.push(replace(edit @current, next)) }
+pub fn Line.revise(edit self, take next: Revision) {
+  @earlier = Frozen.of(@revisions())
+  @current = Frozen.of(next)
+}
 
 // Cutting a line that's already cut doesn't make that any more recent.
 pub fn Line.set_cut(edit self, is_cut: Bool, now: Moment) {

@@ -18,8 +18,8 @@ pub fn Booking.ends(self) -> Moment {
 }
 
 // A tick. It has a copy of the line as it was read, so a rewrite can't change what it stands for,
-// or how much of the session's shouting it used.
-pub data Recording { number: Int, details: Details }
+// or how much of the session's shouting it used. That's Frozen, as a line's versions are.
+pub data Recording { number: Int, details: Frozen<Details> }
 
 pub fn Recording.is_of(self, number: Int, reading: Reading) -> Bool {
   claim result
@@ -100,10 +100,10 @@ pub fn Session.is_long_after_cut(self, line: Line) -> Bool {
 
 // Whether the line read this way at some time from a day before the session's start to its end.
 pub fn Session.could_have_heard(self, line: Line, reading: Reading) -> Bool {
-  claim result == any i, revision in line.earlier + [line.current] {
+  claim result == any i, revision in line.earlier.value + [line.current.value] {
     revision.details.reading() == reading
       and revision.at <= @ends()
-      and if (line.earlier + [line.current]).get(i + 1) is some(next) {
+      and if (line.earlier.value + [line.current.value]).get(i + 1) is some(next) {
         next.at > @booking.starts - 24h
       }
   }
