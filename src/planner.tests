@@ -7,20 +7,22 @@ type SmallLimit = Int where 0 <= it <= 90
 fn cues_of(lines: [(Length, Bool)]) -> List<Cue> {
   List.filled_by(lines.size, i => Cue {
     number: i + 1,
-    details: Details {
-      actor_id: "mara",
-      wording: "Hey",
-      seconds: lines[i].0,
-      is_shouted: lines[i].1,
-    },
+    seconds: lines[i].0,
+    is_shouted: lines[i].1,
   })
+}
+
+fn recording_of(cue: Cue) -> Recording {
+  Cue { number, seconds, is_shouted } = cue
+  details = Details { actor_id: "mara", wording: "Hey", seconds, is_shouted }
+  Recording { number, details: Frozen.of(details) }
 }
 
 fn one_minute(done: [Cue] = []) -> Session {
   Session {
     actor_id: "mara",
     booking: Booking { starts: Moment.epoch(), minutes: 1 },
-    recordings: done.map(cue => Recording { number: cue.number, details: Frozen.of(cue.details) }),
+    recordings: done.map(recording_of),
   }
 }
 

@@ -1,16 +1,17 @@
 // Which of an actor's lines have been recorded. That's never saved, but worked out from the ticks
 // each time, so a rewrite has no flag to forget to clear.
 import ../share/status { Status }
-import ./saved/line { Line, Reading }
-import ./saved/session { Session }
+import ./saved/line { Line }
+import ./saved/session { Recording, Session }
 
 // Returns each line's status, by its number.
 pub fn statuses(lines: Map<Int, Line>, sessions: [Session]) -> Map<Int, Status> {
   claim are_true(result, lines, sessions)
 
+  // These have only numbers, since the recordings' words may be as long as the whole script.
   recordings = sessions.flat_map(session => session.recordings)
-  heard = Set.of(recordings.map(it => (it.number, it.details.reading())))
   tried = Set.of(recordings.map(it => it.number))
+  heard = Set.of(recordings.filter(it => is_current(it, lines)).map(it => it.number))
   var found = Map<Int, Status>()
   for number, line in lines {
     invariant every other, _ in found { lines.has(other) }
@@ -19,13 +20,18 @@ pub fn statuses(lines: Map<Int, Line>, sessions: [Session]) -> Map<Int, Status> 
         or (found.get(other) is some(status) and is_true(status, other, done, sessions))
     }
 
-    is_heard = heard.has((number, line.current.details.reading()))
+    is_heard = heard.has(number)
     prove is_heard == was_recorded(number, line, sessions)
     prove tried.has(number) == was_tried(number, sessions)
     found[number] = status_for(line.is_cut, is_heard, is_tried: tried.has(number))
   }
 
   found
+}
+
+fn is_current(recording: Recording, lines: Map<Int, Line>) -> Bool {
+  line = lines.get(recording.number) else return false
+  recording.details.reading() == line.current.details.reading()
 }
 
 table status_for(is_cut: Bool, is_heard: Bool, is_tried: Bool) -> Status {

@@ -58,13 +58,17 @@ fn sheet_of(db: State, user: User, work: Schedule, slot: Slot) -> RunSheet {
   claim result.shows(work, slot)
   claim shouting_to_read(result.spoken + result.shouted) == shouting_in(slot.planned)
 
-  prove every cue in slot.planned { work.lines.get(cue.number)?.current.details == cue.details }
+  prove every cue in slot.planned {
+    work.lines.get(cue.number) is some(line) and cue == Cue(cue.number, line.current.details)
+  }
+
   last_heard = last_heard(work)
   var lines =
     slot.planned.map(cue => to_read(work.line(cue.number), cue.number, slot.session, last_heard))
   var superseded = List<Superseded>()
   for at, Recording { number, details } in slot.session.recordings {
     invariant has_plan(lines, slot.planned) and sends_what_it_shows(lines, superseded)
+    invariant are_current(lines, work.lines)
     invariant shouting_to_read(lines) == shouting_in(slot.planned)
     invariant has_recordings(lines, superseded, slot.session.recordings[..at], work.lines)
 
@@ -108,17 +112,17 @@ export query other_lines(user: User, now: Now, db: State, id: Text, search: Text
   (session, last_heard) = (work.slot(id).session, last_heard(work))
   elsewhere =
     work.slots.filter(slot => slot.id != id).flat_map(slot => slot.planned) + work.left_over
-  offered = elsewhere.sorted_by(cue => cue.number).filter(cue => {
-    session.could_have_heard(work.line(cue.number), cue.details.reading())
+  offered = elsewhere.map(cue => cue.number).sorted().filter(number => {
+    session.could_have_heard(work.line(number), work.line(number).current.details.reading())
   })
 
-  has_row = Set.of((work.slot(id).planned + offered).map(cue => cue.number))
-  found = offered.filter(cue => matches(cue.number, work.line(cue.number).id, cue.details, search))
+  has_row = Set.of(work.slot(id).planned.map(cue => cue.number) + offered)
+  found = offered.filter(it => matches(it, work.line(it).id, work.line(it).current.details, search))
   dropped = left_behind(db, user, work, session, with_old_cuts: not search.is_blank())
     .filter(it => not has_row.has(it.number) and matches(it.number, it.id, it.details, search))
   shown = found[..min(found.size, most_other_lines)]
   OtherLines {
-    lines: shown.map(cue => to_read(work.line(cue.number), cue.number, session, last_heard)),
+    lines: shown.map(number => to_read(work.line(number), number, session, last_heard)),
     dropped: dropped[..min(dropped.size, most_other_lines)],
     total: found.size + dropped.size,
   }

@@ -16,6 +16,7 @@ spec fn loaded(db: State, user: User, now: Moment, actor_id: Str) -> Schedule? {
 
 spec fn RunSheet.shows(self, work: Schedule, slot: Slot) -> Bool {
   has_plan(@spoken + @shouted, slot.planned)
+    and are_current(@spoken + @shouted, work.lines)
     and has_recordings(@spoken + @shouted, @superseded, slot.session.recordings, work.lines)
     and sends_what_it_shows(@spoken + @shouted, @superseded)
     and @spoken.all(line => not line.details.is_shouted)
@@ -25,6 +26,11 @@ spec fn RunSheet.shows(self, work: Schedule, slot: Slot) -> Bool {
 // The lines that aren't ticked are the ones that are planned.
 spec fn has_plan(lines: [SheetLine], planned: [Cue]) -> Bool {
   every cue: Cue { to_read_in(lines, cue) == copies(planned, cue) }
+}
+
+// They're shown as the script has them now.
+spec fn are_current(lines: [SheetLine], script: Map<Int, Line>) -> Bool {
+  lines.all(it => it.is_ticked or script.get(it.number)?.current.details == it.details)
 }
 
 // Each recording is shown once, and as a ticked line only if the script still reads that way.
@@ -53,7 +59,7 @@ spec fn still_reads_as(line: Line?, reading: Reading) -> Bool {
 }
 
 spec fn to_read_in(lines: [SheetLine], cue: Cue) -> Int {
-  lines.count(it => not it.is_ticked and it.number == cue.number and it.details == cue.details)
+  lines.count(it => not it.is_ticked and Cue(it.number, it.details) == cue)
 }
 
 spec fn shouting_to_read(lines: [SheetLine]) -> Int {
@@ -113,7 +119,7 @@ proof fn asked_line_is_planned(
   slot = work.slots.first_where(it => it.id == id and sheet.shows(work, it)) else return
   line = (sheet.spoken + sheet.shouted).first_where(it => it.number == number and not it.is_ticked)
     else return
-  cue = Cue { number, details: line.details }
+  cue = Cue(number, line.details)
   prove to_read_in(sheet.spoken + sheet.shouted, cue) >= 1
   prove copies(slot.planned, cue) >= 1
   prove work.slots.sum(it => copies(it.planned, cue)) == 1
@@ -124,6 +130,6 @@ proof fn asked_line_is_planned(
 spec fn planned_in(db: State, user: User, now: Moment, number: Int) -> Text? {
   row = try db.lines.row(number)
   work = try loaded(db, user, now, row.owner)
-  cue = Cue { number, details: (try work.lines.get(number)).current.details }
+  cue = Cue(number, (try work.lines.get(number)).current.details)
   work.slots.first_where(slot => copies(slot.planned, cue) > 0)?.id
 }

@@ -28,7 +28,7 @@ pub type Schedule {
   // A line that's outstanding is in exactly one place, as it reads now. No other line is in any.
   claim every cue: Cue {
     is_outstanding = @lines.get(cue.number) is some(line)
-      and line.current.details == cue.details
+      and cue == Cue(cue.number, line.current.details)
       and not line.is_cut
       and not was_recorded(cue.number, line, sessions_in(@slots))
     places = @slots.sum(slot => copies(slot.planned, cue)) + copies(@left_over, cue)
@@ -137,7 +137,7 @@ fn outstanding(lines: Map<Int, Line>, statuses: Map<Int, Status>) -> List<Cue> {
     }
 
     if statuses.get(number) is some(status) and status.is_outstanding() {
-      cues.push(Cue { number, details: line.current.details })
+      cues.push(Cue(number, line.current.details))
     }
   }
 
@@ -145,6 +145,7 @@ fn outstanding(lines: Map<Int, Line>, statuses: Map<Int, Status>) -> List<Cue> {
 }
 
 spec fn is_wanted(cue: Cue, lines: Map<Int, Line>, statuses: Map<Int, Status>) -> Bool {
-  lines.get(cue.number)?.current.details == cue.details
+  lines.get(cue.number) is some(line)
+    and cue == Cue(cue.number, line.current.details)
     and statuses.get(cue.number)?.is_outstanding() == true
 }

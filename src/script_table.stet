@@ -6,7 +6,7 @@ import extra/text_order
 import server/backend { Now, User }
 import ../share/status { Status }
 import ./access
-import ./saved/line { Details, LineId }
+import ./saved/line { Details, Line, LineId }
 import ./schedule { Schedule }
 import ./state { State }
 
@@ -26,70 +26,83 @@ pub data ScriptRow {
 
 pub ScriptRow is fields.Fields
 
+// A line and where it stands. It shares the line's words, which are only copied for one page's
+// rows.
+data Entry { number: Int, line: Line, actor: Frozen<Text>, status: Status, session_starts: Moment? }
+
+fn Entry.details(self) -> read Details { @line.current.details }
+
 export query page(user: User, now: Now, db: State, query: Query) -> ServerPage<ScriptRow> {
   access.permit(user.role, :see_everything)
-  var rows = List<ScriptRow>()
-  for _, work in schedule.load_all(db, user, now) { rows.append(rows_of(work)) }
-  keep_matches(edit rows, query)
-  put_in_order(edit rows, query.order("number"))
-  query.page_of(rows)
+  var entries = List<Entry>()
+  for _, work in schedule.load_all(db, user, now) { entries.append(entries_of(work)) }
+  keep_matches(edit entries, query)
+  put_in_order(edit entries, query.order("number"))
+  found = query.page_of(entries)
+  ServerPage { rows: found.rows.map(it => row_of(it)), total: found.total, query: found.query }
 }
 
-fn rows_of(work: Schedule) -> List<ScriptRow> {
+fn entries_of(work: Schedule) -> List<Entry> {
   var starts = Map<Int, Moment>()
   for slot in work.slots {
     for cue in slot.planned { starts[cue.number] = slot.session.booking.starts }
   }
 
+  actor = Frozen.of(Text(work.profile.name))
   work.lines.map((number, line) => {
-    Details { scene, character, wording, actor_id, seconds, is_shouted, .. } = line.current.details
-    ScriptRow {
-      number,
-      id: line.id,
-      scene,
-      character,
-      wording,
-      actor_id,
-      actor: work.profile.name,
-      seconds,
-      is_shouted,
-      status: work.status(number),
-      session_starts: starts.get(number),
-    }
+    Entry { number, line, actor, status: work.status(number), session_starts: starts.get(number) }
   })
 }
 
-fn keep_matches(edit rows: List<ScriptRow>, query: Query) {
-  keep_chosen(edit rows, query.filter_values("actor"), row => row.actor_id)
-  keep_chosen(edit rows, query.filter_values("is_shouted"), row => "{row.is_shouted}")
-  keep_chosen(edit rows, query.filter_values("status"), row => row.status.name)
-  for word in query.search_words() {
-    rows.retain(row => {
-      text_search.contains(
-        "#{row.number} {row.id else ""} {row.scene} {row.character} {row.wording} {row.actor}",
-        word,
-      )
-    })
+fn row_of(entry: Entry) -> ScriptRow {
+  Details { scene, character, wording, actor_id, seconds, is_shouted, .. } = entry.details()
+  ScriptRow {
+    number: entry.number,
+    id: entry.line.id,
+    scene,
+    character,
+    wording,
+    actor_id,
+    actor: entry.actor,
+    seconds,
+    is_shouted,
+    status: entry.status,
+    session_starts: entry.session_starts,
   }
+}
+
+fn keep_matches(edit entries: List<Entry>, query: Query) {
+  keep_chosen(edit entries, query.filter_values("actor"), it => it.line.actor_id())
+  keep_chosen(edit entries, query.filter_values("is_shouted"), it => "{it.details().is_shouted}")
+  keep_chosen(edit entries, query.filter_values("status"), it => it.status.name)
+  words = query.search_words()
+  if words.is_empty() { return }
+  entries.retain(it => {
+    row = row_of(it)
+    text = text_search.fold(
+      "#{row.number} {row.id else ""} {row.scene} {row.character} {row.wording} {row.actor}"
+    )
+    words.all(word => text.contains(word))
+  })
 }
 
 // A filter in which nothing is chosen lets every row through.
-fn keep_chosen(edit rows: List<ScriptRow>, chosen: [Text], value_of: fn(ScriptRow) -> Text) {
-  if not chosen.is_empty() { rows.retain(row => chosen.has(value_of(row))) }
+fn keep_chosen(edit entries: List<Entry>, chosen: [Text], value_of: fn(Entry) -> Text) {
+  if not chosen.is_empty() { entries.retain(it => chosen.has(value_of(it))) }
 }
 
 // Rows that tie stay in the order of their numbers.
-fn put_in_order(edit rows: List<ScriptRow>, order: data_table.Sort) {
-  rows.sort_by(row => row.number)
-  if order.is_descending { rows.reverse() }  // so that the last step turns the ties back
+fn put_in_order(edit entries: List<Entry>, order: data_table.Sort) {
+  entries.sort_by(it => it.number)
+  if order.is_descending { entries.reverse() }  // so that the last step turns the ties back
   match order.field {
-    "scene" => text_order.sort_by(edit rows, row => row.scene)
-    "actor" => text_order.sort_by(edit rows, row => row.actor)
-    "seconds" => rows.sort_by(row => row.seconds)
-    "is_shouted" => rows.sort_by(row => row.is_shouted)
-    "status" => rows.sort_by(row => Int(row.status))
-    else => rows.sort_by(row => row.number)
+    "scene" => text_order.sort_by(edit entries, it => it.details().scene)
+    "actor" => text_order.sort_by(edit entries, it => it.actor)
+    "seconds" => entries.sort_by(it => it.details().seconds)
+    "is_shouted" => entries.sort_by(it => it.details().is_shouted)
+    "status" => entries.sort_by(it => Int(it.status))
+    else => entries.sort_by(it => it.number)
   }
 
-  if order.is_descending { rows.reverse() }
+  if order.is_descending { entries.reverse() }
 }

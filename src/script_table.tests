@@ -29,18 +29,18 @@ fn numbers(reader: TestClient, query: Query) -> List<Int> {
 }
 
 test "rows that tie are in the order of their numbers, however they're sorted" (
-  kinds: [ScriptRow; 2],
+  kinds: [Entry; 2],
   picks: List<Bool>,
 ) {
-  var rows = List<ScriptRow>()
+  var rows = List<Entry>()
   for number, is_first in reverse picks {
-    rows.push(ScriptRow { ..kinds[if is_first { 0 } else { 1 }], number })
+    rows.push(Entry { ..kinds[if is_first { 0 } else { 1 }], number })
   }
 
   sort = "{each("", "-")}{each("scene", "actor", "seconds", "is_shouted", "status")}"
   put_in_order(edit rows, Query { sort }.order("number"))
   for kind in kinds {
-    tied = rows.filter(it => it == ScriptRow { ..kind, number: it.number }).map(it => it.number)
+    tied = rows.filter(it => it == Entry { ..kind, number: it.number }).map(it => it.number)
     expect tied == tied.sorted()
   }
 }

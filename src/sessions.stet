@@ -53,12 +53,12 @@ pub fn summarize(slot: Slot, actor: Profile, now: Moment) -> Summary {
     planned_count: planned.size,
     time: Load {
       recorded: session.recorded_seconds(),
-      planned: planned.sum(cue => cue.details.seconds),
+      planned: planned.sum(cue => cue.seconds),
       most: session.booking.minutes * 60,
     },
     shouting: Load {
       recorded: session.shouted_seconds(),
-      planned: planned.sum(cue => cue.details.shouted_seconds()),
+      planned: planned.filter(cue => cue.is_shouted).sum(cue => cue.seconds),
       most: actor.shouting_limit,
     },
   }

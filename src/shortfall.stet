@@ -41,8 +41,9 @@ export query of_actor(user: User, now: Now, db: State, id: Text) -> Outlook {
     .map(slot => sessions.summarize(slot, work.profile, now))
     .filter(summary => summary.phase is not :over)
   left_out = work.left_over.map(cue => {
-    Details { wording, character, seconds, is_shouted, .. } = cue.details
-    reason = reason_for(cue.details, limit, upcoming)
+    details = work.line(cue.number).current.details
+    Details { wording, character, seconds, is_shouted, .. } = details
+    reason = reason_for(details, limit, upcoming)
     LeftOut { number: cue.number, wording, character, seconds, is_shouted, reason }
   })
 
