@@ -9,6 +9,22 @@ A recording planner for a video game whose script keeps changing. It tracks whic
 [NOTES.md](NOTES.md) has the rules.
 
 ## Limits
+A change that would pass one of these is refused, with nothing saved and a message that names the limit. A paste or a draft is refused at its preview.
+
+| What | At most |
+|-|-|
+| The script's lines, counting cut ones | 250,000 |
+| Its history, counting every version of every line | 300 MB |
+| One draft | 150,000 rows, and 16 MB of cells |
+| The lines that one draft adds, changes, cuts, holds back or gives an ID, with all their versions | 80 MB |
+| A paste with no ID column | 2 MB of cells |
+| The cast | 2,000 actors |
+| Sessions, counting past ones | 20,000, and 1,000 for one actor |
+
+A version counts as the bytes of its wording, scene, character and direction, plus 100. So 20,000 lines of the usual length have room for some 70 rewrites each, and can be brought in as one draft for about the first 18. After that, bring in a few parts at a time. History is never removed, so a script that reaches 300 MB takes no more lines or rewrites, though its lines can still be cut and recorded. Data that an earlier release saved opens even if it's past a limit.
+
+The server holds all of this in memory. It needs about 400 MB for 20,000 lines of 32 versions each, and should have 4 GB to reach the limits. The limits keep Overview, Script and Sessions open. An actor's page and a session's page send their lists whole, so those could still be too large to open if most of a script at the limits were one actor's.
+
 **"Tick down to here"** goes by the list on the screen, and the app can't know what's on paper. So it's for the producer to check its question against the paper, for three things:
 - Lines that have joined the list. Leave those out, or they count as recorded and are never planned again.
 - Shouts that have left it. Tick those from below the list, or they don't count toward the actor's limit.
@@ -82,7 +98,7 @@ A line has *changed lately* if its wording, actor or delivery is now different f
 - The function that opens one does so only for a writer, a producer or that actor's own account. The store's rules and its indexes can also read them. The index of IDs does, and the proof wouldn't notice if new code read a line that way.
 
 ## What's checked, or only tested
-The store checks on every change that only a producer sets someone else's name, that no two actors share a name or an account, and that no two lines share an ID. When a new release starts, it checks the rows that are already saved for clashing sessions and for work that belongs to nobody. The other rules of the store are about changes, so they say nothing of older rows.
+The store checks on every change that only a producer sets someone else's name, that no two actors share a name or an account, that no two lines share an ID, and that the script, the cast and the sessions don't grow past their limits. When a new release starts, it checks the rows that are already saved for clashing sessions and for work that belongs to nobody. The other rules of the store are about changes, so they say nothing of older rows.
 
 The rest is only tested. That includes:
 - Which lines go in which session, and in what order.
@@ -90,17 +106,17 @@ The rest is only tested. That includes:
 - That a session's list and "No longer needed" offer every version that the actor may have read, with old cuts only in a search, that a tick or an untick carries the wording that was on their screen, and everything else in the page.
 - That changes other than a tick are accepted when they're valid, and that an edit saves what was typed.
 - That an actor learns nothing of another's work, or of their own lines that are on no list, from any reply or refusal (src/access.tests). Lines are numbered across the whole script, so the gaps do show roughly how long it is.
-- Pasting and accounts.
+- Accounts, and which rows a paste skips. A row that's paired is proved to have a line of its own (src/pairing.stet), but not that it's the right line.
+- That every row of a table can be reached (src/tables.tests).
+- That Overview, Script and Sessions open after 32 drafts of 20,000 lines (test/long_history.py), and at each limit, in the worst shapes that we could think of (slow/at_the_limits.py, which `stet test` doesn't run).
 - Races, lost replies, crashes and restarts (src/together.tests), and a script of 20,000 lines with two drafts of it, and a list of 14,000 that's ticked at once (test/large_script.py).
 
 src/stories.tests plays generated stories on the real server and in a plain model, src/notebook.tests and noted_drafts.tests. They write, paste, rewrite, cut and bring back lines, change IDs, preview and confirm drafts, book, move, start, finish and cancel sessions, tick, tick down to a line, untick, change limits and wait. A step has to be refused just when the model refuses it, and for its reason. After each one, the lists, totals, statuses, histories and questions about versions have to match the model's, as a producer, a writer and an actor see them, and so does each preview. A story has two actors and lasts well under a day.
 
 The planner takes lines in order, and doesn't search for the tightest packing. So a different arrangement might sometimes fit one more. Nothing tests how a list prints, except that "Tick down to here" doesn't.
 
-A request may use 256 MB of memory. A draft of 100,000 short rows fits in that, and a much larger one is refused, with nothing saved.
-
 ## The code
-Start at src/saved/, which has the three kinds of row, and src/state.stet, which has the rules for saving them. No plan is saved: src/schedule.stet works it out for each query. src/access.stet says who may do what. The files that end in _claims.stet are only for proofs. The page is in site/src/, and src/sample.tests sets up a production to take pictures of.
+Start at src/saved/, which has the three kinds of row, and src/state.stet, which has the rules for saving them, with the limits in src/limits.stet. No plan is saved: src/schedule.stet works it out for each query. src/access.stet says who may do what. The files that end in _claims.stet are only for proofs. The page is in site/src/, and src/sample.tests sets up a production to take pictures of.
 
 The page uses Stet's look, data_table, diff_view, dialog, menus, tabs, toasts, avatar and icons. It leaves these:
 - sortable, since the planner decides the order, and combobox, since a plain select is enough for a cast.

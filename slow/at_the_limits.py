@@ -126,16 +126,11 @@ def whole_drafts_of_long_lines(client):
 
 def ever_more_rows(client):
     client.add_actor("M")
-    for size in [100_000, 900_000]:
-        client.bring_in([f"ID\t{SHORT_HEADINGS}"] + [f"{i}\tM\tA\t1" for i in range(size)])
-        yield size
-
-
-def ever_more_blank_rows(client):
-    client.add_actor("M")
-    for size in [1_000_000, 1_990_000, 7_900_000]:
-        client.bring_in([f"ID\t{SHORT_HEADINGS}", f"{size}\tM\tA\t1"] + [""] * size)
-        yield 1
+    for rows, blanks in [(100_000, 0), (1, 7_900_000), (900_000, 0)]:
+        client.bring_in(
+            [f"ID\t{SHORT_HEADINGS}"] + [f"{i}\tM\tA\t1" for i in range(rows)] + [""] * blanks
+        )
+        yield rows if blanks == 0 else 0
 
 
 def actors(client):
@@ -162,8 +157,7 @@ def sessions_of_one_actor(client):
 WAYS = [
     drafts_of_each_part, plain_pastes, one_part_that_never_fits, shortest_rows,
     longest_lines_all_recorded, shortest_versions, whole_drafts_of_many_lines,
-    whole_drafts_of_long_lines, ever_more_rows, ever_more_blank_rows, actors, sessions,
-    sessions_of_one_actor,
+    whole_drafts_of_long_lines, ever_more_rows, actors, sessions, sessions_of_one_actor,
 ]
 
 

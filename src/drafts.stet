@@ -10,6 +10,7 @@ import server/private_rows { Private }
 import ./access
 import ./draft_plan { Choices, Plan, Target }
 import ./draft_preview { Changes, Fit }
+import ./limits { Limit }
 import ./pasting { DraftRow }
 import ./saved/line { Line, Revision }
 import ./script
@@ -69,7 +70,23 @@ fn plan_for(db: State, user: User, cells: Str, choices: Choices) -> Plan {
     }
   }
 
-  draft_plan.plan(access.script(db, user), pasting.read_draft(db, cells), choices)
+  lines = access.script(db, user)
+  plan = draft_plan.plan(lines, pasting.read_draft(db, cells), choices)
+  check_size(db, lines, plan)
+  plan
+}
+
+// Saving a line writes all of its versions again, so those count toward the limit for one draft.
+fn check_size(db: State, lines: Map<Int, Line>, plan: Plan) {
+  var new_bytes = plan.added.sum(row => row.details.size()), old_bytes = 0
+  for number, line in lines {
+    target = plan.targets.get(number)
+    if target is not none or plan.held.has(number) { old_bytes += line.size() }
+    if target is some(it) and it.details != line.current.details { new_bytes += it.details.size() }
+  }
+
+  script.check_room(db, plan.added.size, new_bytes)
+  Limit.draft_history.check(old_bytes + new_bytes)
 }
 
 // This tries the plan on a copy, so that the statuses and the lists are the ones that will follow.

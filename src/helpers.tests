@@ -81,7 +81,7 @@ pub fn bring_in(writer: TestClient, cells: Str, choices: Choices = Choices {}) -
 pub fn previewing(writer: TestClient, cells: Str) -> BrowserTab {
   tab = writer.open_tab("/script")
   tab.click("Paste from a spreadsheet")
-  tab.type("Cells", cells)
+  tab.paste("Cells", cells)
   tab.click("Check them")
   tab
 }

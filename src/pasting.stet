@@ -5,6 +5,7 @@ import unicode
 import server/backend { Tx, User }
 import ../share/copied_cells
 import ./access
+import ./limits { Limit }
 import ./pairing { Pairing }
 import ./saved/line { Details, Direction, Label, Line, LineId, Reading, Seconds, Wording, id_key }
 import ./script
@@ -17,14 +18,14 @@ pub data Counts { added: Int, known: Int }
 export query preview(user: User, db: State, cells: Text) -> Counts {
   access.permit(user.role, :write_script)
   rows = read_rows(db, cells)
-  added = only_new(access.script(db, user), rows).size
+  added = to_add(db, user, rows).size
   Counts { added, known: rows.size - added }
 }
 
 export mutation add(user: User, edit db: State, edit tx: Tx, cells: Text) -> Counts {
   access.permit(tx.role, :write_script)
   rows = read_rows(db, cells)
-  new_rows = only_new(access.script(db, user), rows)
+  new_rows = to_add(db, user, rows)
   for details in new_rows {
     // Each line is as it was, or else it's new and belongs to its actor.
     invariant every number: Int {
@@ -39,6 +40,12 @@ export mutation add(user: User, edit db: State, edit tx: Tx, cells: Text) -> Cou
   }
 
   Counts { added: new_rows.size, known: rows.size - new_rows.size }
+}
+
+fn to_add(db: State, user: User, rows: [Details]) -> List<Details> {
+  new_rows = only_new(access.script(db, user), rows)
+  script.check_room(db, new_rows.size, new_rows.sum(it => it.size()))
+  new_rows
 }
 
 // A script says some things many times, so a line accounts for just one of the rows that are like
@@ -95,6 +102,7 @@ pub fn read_draft(db: State, cells: Str) -> Sheet {
     fail calls.invalid("A draft's first row needs the heading ID.", field: "cells")
   }
 
+  Limit.draft_rows.check(table[1..].count(row => not is_blank(row)))
   var row_with = Map<Text, Int>()
   rows = read_each(table, headings, "Nothing was changed.", row => {
     id = LineId.of(row.under("id")) else fail Mistake {
@@ -146,7 +154,7 @@ fn read_each<T: Owned>(
 ) -> List<T> {
   var rows = List<T>()
   for i, row in table {
-    if i == 0 or row.all(cell => cell.is_blank()) { continue }
+    if i == 0 or is_blank(row) { continue }
     rows.push(read_one(Row { number: i + 1, headings, cells: row }) catch mistake {
       fail calls.invalid("Row {i + 1}: {mistake.problem} {outcome}", field: "cells")
     })
@@ -154,6 +162,8 @@ fn read_each<T: Owned>(
 
   rows
 }
+
+fn is_blank(row: [Text]) -> Bool { row.all(cell => cell.is_blank()) }
 
 type Row { number: Int, headings: [Text], cells: [Text] }
 type Mistake { problem: Text }

@@ -32,6 +32,9 @@ pub fn config() -> http.Config {
 // over a request's usual 2 MB.
 const for_many_lines = http.Options { max_body: 16_000_000 }
 
+// At the limits in limits.stet, these can need more than a request's usual 256 MB.
+const for_whole_script = http.Options { memory: 1 << 30 }
+
 // A file's add_routes serves its queries and mutations.
 pub fn add(edit router: backend.Router) {
   account.add_routes(edit router)
@@ -39,18 +42,21 @@ pub fn add(edit router: backend.Router) {
   bookings.add_routes(edit router)
   cast.add_routes(edit router)
   router.with(for_many_lines, group => catching_up.add_routes(edit group))
-  router.with(for_many_lines, group => drafts.add_routes(edit group))
   history.add_routes(edit router)
-  overview.add_routes(edit router)
-  pasting.add_routes(edit router)
   people.add_routes(edit router)
   reset.add_routes(edit router)
   run_sheet.add_routes(edit router)
   script.add_routes(edit router)
-  script_table.add_routes(edit router)
-  sessions.add_routes(edit router)
-  shortfall.add_routes(edit router)
   ticks.add_routes(edit router)
+  router.with(for_whole_script, group => {
+    group.with(for_many_lines, inner => drafts.add_routes(edit inner))
+    overview.add_routes(edit group)
+    pasting.add_routes(edit group)
+    script_table.add_routes(edit group)
+    sessions.add_routes(edit group)
+    shortfall.add_routes(edit group)
+  })
+
   backend.add_sign_out(edit router, database)
   router.background(() => account_mail.send_codes(database))
   router.background(() => account_mail.send_links(database))

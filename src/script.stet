@@ -4,6 +4,7 @@ import unicode
 import server/backend { Tx, User }
 import server/private_rows { Private }
 import ./access
+import ./limits { Limit }
 import ./saved/line { Details, Line, LineId, Revision, Wording, id_key }
 import ./state { State }
 
@@ -132,6 +133,12 @@ fn check_id_is_free(db: State, wanted: LineId?, apart_from: Int? = none) {
   id = wanted else return
   (number, _) = db.lines.find(it => it.id, id_key(id)) else return
   if number != apart_from { fail calls.invalid("Line {number} already has that ID.") }
+}
+
+// The store's rules would refuse the same, but only once the writer had confirmed.
+pub fn check_room(db: State, new_lines: Int, new_bytes: Int) {
+  Limit.lines.check(new_lines, to: db.lines.size())
+  Limit.history.check(new_bytes, to: db.history_size())
 }
 
 pub fn check_actor(db: State, actor_id: Str) {

@@ -6,6 +6,7 @@ import server/members
 import server/private_rows { Private }
 import server/saved_state
 import server/store
+import ./limits { Limit }
 import ./roles { Role }
 import ./saved/actor { Actor, ActorIndexes, Name }
 import ./saved/line { Line, id_key }
@@ -20,13 +21,14 @@ pub type State {
   pub sessions: store.Table<Text, Private<Session>, store.InMemory, ByActor> = store.Table(),
 }
 
-pub data LineIndexes { actor: store.Index<Text>, id: store.Index<Text> }
+pub data LineIndexes { actor: store.Index<Text>, id: store.Index<Text>, size: store.Index<Text> }
 
 // The store refuses any change that would leave two lines with one ID.
 pub LineIndexes is store.Indexes<Int, Private<Line>> {
   fn add_keys(edit self, _number: Int, row: Private<Line>) {
     @actor.add(row.owner)
     if row.read_for_index(@id).id is some(id) { @id.add_unique(id_key(id)) }
+    @size.add_amount("", row.read_for_index(@size).size())  // One key has the whole total.
   }
 }
 
@@ -38,6 +40,8 @@ pub ByActor is store.Indexes<Text, Private<Session>> {
 
 pub State is store.Tables
 
+pub fn State.history_size(self) -> Int { @lines.sum_by(it => it.size, "") }
+
 pub const database = saved_state.Database<State>.new()
 
 // People sign in with an email address that they've shown is theirs. Their session is in a cookie.
@@ -47,6 +51,7 @@ pub const store_options: saved_state.Options = saved_state.Options {
     names: :confirmed_emails,
     top_role: Role.producer.rank(),  // so that a producer who leaves can be removed by another
   },
+  max_change_bytes: 128 << 20,  // enough for a draft that's at its limit
 }
 
 pub State is saved_state.Stored {
@@ -165,6 +170,28 @@ pub State is saved_state.Stored {
       }),
     )
     proved require kept_once
+
+    // An honest change can break these, so each has a message for the person who made it.
+    for (limit, was, now) in [
+      (Limit.lines, before.lines.size(), lines.size()),
+      (Limit.history, before.history_size(), after.history_size()),
+      (Limit.cast, before.actors.size(), actors.size()),
+      (Limit.sessions, before.sessions.size(), sessions.size()),
+    ] {
+      tx.guard_rule("nothing grows past its limit", limit.allows(was, now), message: limit.refusal)
+    }
+
+    tx.guard_rule(
+      "no actor's sessions grow past their limit",
+      sessions.all_new_values(
+        before.sessions,
+        row => row.owner,
+        id => {
+          sessions.count_by(it => it.actor, id) <= Limit.own_sessions.most
+        },
+      ),
+      message: Limit.own_sessions.refusal,
+    )
 
     // No mutation relies on the guards in `invariants` to keep the rows valid.
     if not tx.skips_proof {

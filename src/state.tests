@@ -40,7 +40,10 @@ fn actor_called(name: Name, shouting_limit: Int) -> Actor {
 
 // Returns the rule that stops someone with this role from making the edit, if any does.
 fn broken_rule(role: Role, make_edit: fn(edit State)) -> Text? {
-  before = sample_state()
+  broken_rule_in(sample_state(), role, make_edit)
+}
+
+fn broken_rule_in(before: State, role: Role, make_edit: fn(edit State)) -> Text? {
   var after = copy before, tx = saved_state.fake_tx("ann", Moment.epoch(), role.rank())
   make_edit(edit after)
   saved_state.run_rules(before, after, edit tx)
@@ -215,4 +218,64 @@ test "one wording of a line is ticked in at most one session" {
 test "an actor who has lines or sessions stays in the cast" {
   expect broken_rule(:producer, db => db.actors.remove("mara"))
     == "an actor who has lines or sessions stays in the cast"
+}
+
+// ## Limits
+
+test "the script grows to 250,000 lines, and no further" {
+  set_time_limit(120s)
+  line = Private("mara", line_for("mara", "Hide!"))
+  var db = sample_state()
+  for number in 4..=250_000 { db.lines.put(number, line) }
+  expect broken_rule_in(db, :writer, it => it.lines.put(2, line)) is none
+  db.lines.put(2, line)
+  expect broken_rule_in(db, :writer, it => it.lines.put(250_001, line)) == Limit.lines.refusal
+}
+
+// Each of its versions counts as 2,000 bytes, since "é" takes two.
+fn line_of_a_megabyte() -> Line {
+  first = line_for("mara", "é".repeat(950))
+  Line { ..first, earlier: Frozen.of(List.filled(499, first.current.value)) }
+}
+
+test "history grows to 300 MB, and a script that's past that can still be cut, but not rewritten" {
+  set_time_limit(120s)
+  line = line_of_a_megabyte()
+  var db = State {}
+  db.actors.insert("mara", actor_called("Mara", 30))
+  for number in 1..300 { db.lines.put(number, Private("mara", line)) }
+  expect broken_rule_in(db, :writer, it => it.lines.put(300, Private("mara", line))) is none
+
+  for number in 300..=each(300, 301) { db.lines.put(number, Private("mara", line)) }
+  var rewritten = copy line
+  rewritten.revise(line_for("mara", "Hide!").current)
+  expect broken_rule_in(db, :writer, it => it.lines.put(1, Private("mara", rewritten)))
+    == Limit.history.refusal
+  cut = Line { ..line, is_cut: true }
+  expect broken_rule_in(db, :writer, it => it.lines.put(1, Private("mara", cut))) is none
+}
+
+test "the cast grows to 2,000 actors and their sessions to 20,000, and no further" {
+  set_time_limit(120s)
+  var db = State {}
+  for i in 0..1_999 { db.actors.put("{i}", actor_called("Actor {i}", 30)) }
+  for i in 0..19_999 {
+    actor_id = "{i % 1_999}"
+    db.sessions.put("{i}", Private(actor_id, Session { ..session_after(1h * i), actor_id }))
+  }
+
+  expect broken_rule_in(db, :producer, it => {
+    it.actors.put("mara", actor_called("Mara", 30))
+    it.sessions.put("first", Private("mara", session_after(0m)))
+  }) is none
+
+  db.actors.put("mara", actor_called("Mara", 30))
+  db.sessions.put("first", Private("mara", session_after(0m)))
+  expect broken_rule_in(db, :producer, it => it.actors.put("theo", actor_called("Theo", 30)))
+    == Limit.cast.refusal
+  expect broken_rule_in(
+    db,
+    :producer,
+    it => it.sessions.put("next", Private("mara", session_after(2h))),
+  ) == Limit.sessions.refusal
 }

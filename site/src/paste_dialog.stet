@@ -1,5 +1,5 @@
 // Where a writer pastes lines from a spreadsheet.
-import calls
+import calls { CallError }
 import widgets/dialog
 import widgets/toasts
 import ../../share/copied_cells
@@ -14,11 +14,16 @@ pub view PasteDialog(on.close) {
 
   fn paste(cells: Text) {
     if copied_cells.is_draft(copied_cells.headings(copied_cells.read(cells))) {
-      @draft = (cells, await Server.drafts.preview(cells, Choices {}))
+      @draft = (cells, await Server.drafts.preview(cells, Choices {}) catch error {
+        fail worded(error, limit: "16 MB for one draft")
+      })
       return
     }
 
-    counts = await Server.pasting.preview(cells)
+    counts = await Server.pasting.preview(cells) catch error {
+      fail worded(error, limit: "2 MB for a paste with no ID column")
+    }
+
     if counts.added == 0 {
       fail calls.invalid("There are no new lines in that.", field: "cells")
     }
@@ -54,6 +59,15 @@ pub view PasteDialog(on.close) {
       on.saved={await on.close()}
     />
   }
+}
+
+// The server turns away a request that's too long before it knows that it's a paste.
+fn worded(error: CallError, limit: Str) -> CallError {
+  if error.status != 413 { return error }
+  calls.invalid(
+    "That's past the limit of {limit}. Bring in fewer rows at a time. Nothing was saved.",
+    field: "cells",
+  )
 }
 
 fn lines(count: Int) -> Text { count.with_noun("line", "lines") }

@@ -44,6 +44,11 @@ pub fn Details.shouted_seconds(self) -> Int {
   if @is_shouted { @seconds } else { 0 }
 }
 
+// About how many bytes it takes to save this as a version. The 100 are for all that isn't words.
+pub fn Details.size(self) -> Int {
+  @wording.size + @scene.size + @character.size + @direction.size + 100
+}
+
 pub data Revision { details: Details, author_id: Text, at: Moment }
 
 // A line is cut and never removed, since it may have been recorded and may come back. Its ID
@@ -63,6 +68,11 @@ pub fn Line.actor_id(self) -> Str { @current.details.actor_id }
 
 // Oldest first.
 pub fn Line.revisions(self) -> List<Revision> { @earlier.value + [@current.value] }
+
+// Of all its versions.
+pub fn Line.size(self) -> Int {
+  @earlier.sum(it => it.details.size()) + @current.details.size()
+}
 
 pub fn Line.revise(edit self, take next: Revision) {
   @earlier = Frozen.of(@revisions())
