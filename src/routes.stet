@@ -45,13 +45,13 @@ pub fn add(edit router: backend.Router) {
   history.add_routes(edit router)
   people.add_routes(edit router)
   reset.add_routes(edit router)
-  run_sheet.add_routes(edit router)
   script.add_routes(edit router)
   ticks.add_routes(edit router)
   router.with(for_whole_script, group => {
     group.with(for_many_lines, inner => drafts.add_routes(edit inner))
     overview.add_routes(edit group)
     pasting.add_routes(edit group)
+    run_sheet.add_routes(edit group)
     script_table.add_routes(edit group)
     sessions.add_routes(edit group)
     shortfall.add_routes(edit group)
