@@ -126,7 +126,7 @@ def whole_drafts_of_long_lines(client):
 
 def ever_more_rows(client):
     client.add_actor("M")
-    for rows, blanks in [(100_000, 0), (1, 7_900_000), (900_000, 0)]:
+    for rows, blanks in [(150_000, 0), (1, 7_900_000), (900_000, 0)]:
         client.bring_in(
             [f"ID\t{SHORT_HEADINGS}"] + [f"{i}\tM\tA\t1" for i in range(rows)] + [""] * blanks
         )
@@ -154,25 +154,35 @@ def sessions_of_one_actor(client):
         yield 0
 
 
-WAYS = [
-    drafts_of_each_part, plain_pastes, one_part_that_never_fits, shortest_rows,
-    longest_lines_all_recorded, shortest_versions, whole_drafts_of_many_lines,
-    whole_drafts_of_long_lines, ever_more_rows, actors, sessions, sessions_of_one_actor,
-]
+# How many changes each way has to get saved, by the limits in README.md.
+WAYS = {
+    drafts_of_each_part: 1_349,
+    plain_pastes: 25,
+    one_part_that_never_fits: 100,
+    shortest_rows: 1,
+    longest_lines_all_recorded: 23,
+    shortest_versions: 118,
+    whole_drafts_of_many_lines: 2,
+    whole_drafts_of_long_lines: 5,
+    ever_more_rows: 2,
+    actors: 2_000,
+    sessions: 20_000,
+    sessions_of_one_actor: 1_000,
+}
 
 
 def grow(client, way):
     """Returns how many lines the script had before the change that was refused."""
-    line_count = 0
+    added = []
     try:
-        for added in way(client):
-            line_count += added
+        for count in way(client):
+            added.append(count)
     except Refused as refusal:
         _, status, body = refusal.args
         print(body)
         assert status in [400, 409] and "limit" in body and "Nothing was saved." in body
-        return line_count
-    raise AssertionError("it was never refused")
+    assert len(added) == WAYS[way], len(added)
+    return sum(added)
 
 
 for way in [it for it in WAYS if it.__name__ in sys.argv or len(sys.argv) == 1]:

@@ -279,3 +279,18 @@ test "the cast grows to 2,000 actors and their sessions to 20,000, and no furthe
     it => it.sessions.put("next", Private("mara", session_after(2h))),
   ) == Limit.sessions.refusal
 }
+
+test "an actor who is past the limit on sessions gets no more, but theirs can still be changed" {
+  set_time_limit(120s)
+  var db = sample_state()
+  for i in 0..1_000 {
+    db.sessions.put("{i}", Private("mara", session_after(48h + 1h * i)))
+  }
+
+  expect broken_rule_in(
+    db,
+    :producer,
+    it => it.sessions.put("next", Private("mara", session_after(2h))),
+  ) == Limit.own_sessions.refusal
+  expect broken_rule_in(db, :producer, it => it.sessions.put("loud", with_shouts([20, 15]))) is none
+}
