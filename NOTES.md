@@ -1,5 +1,8 @@
 # Notes
 
+## Open questions
+- Are the limits on the cast and on sessions acceptable? The ticket only speaks of limits on the script and on a draft, but rule 22 can't hold if those two grow without end. They're set far above any production that we know of.
+
 ## Rules that must always hold
 ### Recording
 1. A line counts as recorded only if its current wording was recorded, by its current actor, and spoken or shouted as it's now marked.

@@ -23,7 +23,7 @@ A change that would pass one of these is refused, with nothing saved and a messa
 
 A version counts as the bytes of its wording, scene, character and direction, plus 100. So 20,000 lines of the usual length have room for some 70 rewrites each, and can be brought in as one draft for about the first 18. After that, bring in a few parts at a time. History is never removed, so a script that reaches 300 MB takes no more lines or rewrites, though its lines can still be cut and recorded. Data that an earlier release saved opens even if it's past a limit.
 
-The server holds all of this in memory. It needs about 400 MB for 20,000 lines of 32 versions each, and should have 4 GB to reach the limits. The limits keep Overview, Script and Sessions open. An actor's page and a session's page send their lists whole, so those could still be too large to open if most of a script at the limits were one actor's.
+The server holds all of this in memory. It needs about 400 MB for 20,000 lines of 32 versions each, and should have 4 GB to reach the limits. The limits keep Overview, Script and Sessions open. An actor's page and a session's page copy more, so their lists could still be too large to fetch if most of a script at the limits were one actor's.
 
 **"Tick down to here"** goes by the list on the screen, and the app can't know what's on paper. So it's for the producer to check its question against the paper, for three things:
 - Lines that have joined the list. Leave those out, or they count as recorded and are never planned again.
@@ -95,7 +95,7 @@ A line has *changed lately* if its wording, actor or delivery is now different f
 - No code in the page unticks anything until a question has been answered with yes. What the question says is only tested.
 
 **Of who can read a saved line or session** (src/access.stet):
-- The function that opens one does so only for a writer, a producer or that actor's own account. The store's rules and its indexes can also read them. The index of IDs does, and the proof wouldn't notice if new code read a line that way.
+- The function that opens one does so only for a writer, a producer or that actor's own account. The store's rules and its indexes can also read them. The indexes of IDs and of sizes do, and the proof wouldn't notice if new code read a line that way.
 
 ## What's checked, or only tested
 The store checks on every change that only a producer sets someone else's name, that no two actors share a name or an account, that no two lines share an ID, and that the script, the cast and the sessions don't grow past their limits. When a new release starts, it checks the rows that are already saved for clashing sessions and for work that belongs to nobody. The other rules of the store are about changes, so they say nothing of older rows.
@@ -108,7 +108,7 @@ The rest is only tested. That includes:
 - That an actor learns nothing of another's work, or of their own lines that are on no list, from any reply or refusal (src/access.tests). Lines are numbered across the whole script, so the gaps do show roughly how long it is.
 - Accounts, and which rows a paste skips. A row that's paired is proved to have a line of its own (src/pairing.stet), but not that it's the right line.
 - That every row of a table can be reached (src/tables.tests).
-- That Overview, Script and Sessions open after 32 drafts of 20,000 lines (test/long_history.py), and at each limit, in the worst shapes that we could think of (slow/at_the_limits.py, which `stet test` doesn't run).
+- That Overview, Script and Sessions open after 32 drafts of 20,000 lines (test/long_history.py), with 250,000 lines (test/full_script.py), and at each limit, in the worst shapes that we could think of (slow/at_the_limits.py, which `stet test` doesn't run).
 - Races, lost replies, crashes and restarts (src/together.tests), and a script of 20,000 lines with two drafts of it, and a list of 14,000 that's ticked at once (test/large_script.py).
 
 src/stories.tests plays generated stories on the real server and in a plain model, src/notebook.tests and noted_drafts.tests. They write, paste, rewrite, cut and bring back lines, change IDs, preview and confirm drafts, book, move, start, finish and cancel sessions, tick, tick down to a line, untick, change limits and wait. A step has to be refused just when the model refuses it, and for its reason. After each one, the lists, totals, statuses, histories and questions about versions have to match the model's, as a producer, a writer and an actor see them, and so does each preview. A story has two actors and lasts well under a day.
