@@ -171,27 +171,9 @@ pub State is saved_state.Stored {
     )
     proved require kept_once
 
-    // An honest change can break these, so each has a message for the person who made it.
-    for (limit, was, now) in [
-      (Limit.lines, before.lines.size(), lines.size()),
-      (Limit.history, before.history_size(), after.history_size()),
-      (Limit.cast, before.actors.size(), actors.size()),
-      (Limit.sessions, before.sessions.size(), sessions.size()),
-    ] {
-      tx.guard_rule("nothing grows past its limit", limit.allows(was, now), message: limit.refusal)
-    }
-
-    tx.guard_rule(
-      "no actor's sessions grow past their limit",
-      sessions.all_new_values(
-        before.sessions,
-        row => row.owner,
-        id => {
-          sessions.count_by(it => it.actor, id) <= Limit.own_sessions.most
-        },
-      ),
-      message: Limit.own_sessions.refusal,
-    )
+    // An honest change can break this one, so it has a message for the person who made it.
+    passed = limit_passed(before, after)
+    tx.guard_rule("nothing grows past its limit", passed is none, message: passed?.refusal)
 
     // No mutation relies on the guards in `invariants` to keep the rows valid.
     if not tx.skips_proof {
@@ -232,6 +214,20 @@ pub State is saved_state.Stored {
 
     checks.guard_rule("an actor is never in two sessions at once", no_clashes)
   }
+}
+
+fn limit_passed(before: State, after: State) -> Limit? {
+  if not Limit.lines.allows(before.lines.size(), after.lines.size()) { return :lines }
+  if not Limit.history.allows(before.history_size(), after.history_size()) { return :history }
+  if not Limit.cast.allows(before.actors.size(), after.actors.size()) { return :cast }
+  if not Limit.sessions.allows(before.sessions.size(), after.sessions.size()) { return :sessions }
+  has_room = after.sessions.all_new_values(
+    before.sessions,
+    row => row.owner,
+    id => after.sessions.count_by(it => it.actor, id) <= Limit.own_sessions.most,
+  )
+
+  if has_room { none } else { :own_sessions }
 }
 
 fn keeps_history(was: Line, now: Line) -> Bool {
