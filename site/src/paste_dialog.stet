@@ -14,12 +14,11 @@ pub view PasteDialog(on.close) {
 
   fn paste(cells: Text) {
     if copied_cells.is_draft(copied_cells.headings(copied_cells.read(cells))) {
-      @draft = (
-        cells,
-        await Server.drafts.preview(cells, Choices {}) catch error {
-          fail worded(error, limit: "16 MB for one draft")
-        },
-      )
+      first = await Server.drafts.preview(cells, Choices {}) catch error {
+        fail worded(error, limit: "16 MB for one draft")
+      }
+
+      @draft = (cells, first)
       return
     }
 
