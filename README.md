@@ -18,6 +18,7 @@ A change that would pass one of these is refused, with nothing saved and a messa
 | One draft | 150,000 rows, and 16 MB of cells |
 | The lines that one draft adds, changes, cuts, holds back or gives an ID, with all their versions | 80 MB |
 | A paste with no ID column | 2 MB of cells |
+| The lines that one "Tick down to here" sends | 16 MB |
 | The cast | 2,000 actors |
 | Sessions, counting past ones | 20,000, and 1,000 for one actor |
 
