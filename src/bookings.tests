@@ -1,5 +1,5 @@
 import server/scenarios { TestClient, wait }
-import ./helpers { Studio, book, cast_actor }
+import ./helpers { Studio, book, cast_actor, spoken, write }
 import ./main { play }
 import ./run_sheet
 import ./sessions { Summary }
@@ -78,4 +78,19 @@ test "a session can be started and finished early, each only once" {
     producer.send(Server.bookings.finish(id, as_started))
     expect finished.phase is :over and summary(producer, id) == finished
   })
+}
+
+test "a later session that's started now takes the lines of the one that was first" {
+  play(() => {
+    Studio { producer, writer, mara } = Studio()
+    for wording in ["One.", "Two."] { _ = write(writer, spoken(mara, wording, 60)) }
+    both = [book(producer, mara, 24h, 1), book(producer, mara, 48h, 1)]
+    expect both.map(id => listed(producer, id)) == [[1], [2]]
+    producer.send(Server.bookings.start_now(both[1], Seen.of(summary(producer, both[1]).booking)))
+    expect both.map(id => listed(producer, id)) == [[2], [1]]
+  })
+}
+
+fn listed(reader: TestClient, id: Str) -> List<Int> {
+  reader.send(Server.run_sheet.of_session(id)).spoken.map(it => it.number)
 }

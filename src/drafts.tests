@@ -98,6 +98,21 @@ test "a whole part cuts the lines that it leaves out, which a later session only
   })
 }
 
+test "a whole part also cuts the lines of an actor who is only given one" {
+  play(() => {
+    Studio { producer, writer, mara } = Studio()
+    theo = cast_actor(producer, "Theo")
+    for (id, actor_id) in [("M1", copy mara), ("M2", mara), ("T1", theo)] {
+      _ = writer.send(Server.script.add(spoken(actor_id, "Hi.", 10), line_id: id))
+    }
+
+    cells = draft_of(["M1|Hi.|10"]) + "\nTheo\tM2\tHi.\t10"
+    changes = bring_in(writer, cells, choices: Choices { is_whole_part: true }).changes
+    expect (ids(changes.changed), ids(changes.cut), changes.unchanged) == (["M2"], ["T1"], 1)
+    expect writer.send(Server.history.of_line(2)).actor == "Theo" and summary(writer, 3).2 is :cut
+  })
+}
+
 fn not_needed(producer: TestClient, session_id: Str, search: Str) -> List<Text> {
   producer.send(Server.run_sheet.other_lines(session_id, search)).dropped
     .map(it => it.reading.wording)

@@ -1,10 +1,12 @@
 import test_tabs { css }
 import server/scenarios { TestClient }
-import ./draft_plan { line_of }
-import ./helpers { Studio, cast_actor, revise, spoken, write }
+import ./draft_plan { Choices, line_of }
+import ./drafts
+import ./helpers { Studio, bring_in, cast_actor, draft_of, revise, spoken, write }
 import ./history
 import ./main { play }
 import ./saved/actor { Actor, Profile }
+import ./script
 
 with scenarios
 
@@ -63,6 +65,81 @@ test "a mistake names its row, and nothing is added" {
       Server.pasting.add(each("", "Actor\tWording\tSeconds\tShout\nMara\tHi!\t5\tyes"))
     ) fails e and e.message.starts_with("The first row needs the headings")
     expect writer.send(Server.history.of_line(1)) fails e and e.kind is :not_found
+  })
+}
+
+test "Shouted can be written in several ways, and a row that stops short of it is spoken" {
+  play(() => {
+    writer = Studio().writer
+    endings = ["\tY", "\tx", "\tTRUE", "\tn", "\tFalse", ""]
+    rows = List.filled_by(6, i => "\nMara\tLine {i}.\t10{endings[i]}")
+    expect writer.send(Server.pasting.add(headings + rows.join(""))).added == 6
+    expect List.filled_by(6, i => writer.send(Server.history.of_line(i + 1)).details.is_shouted)
+      == [true, true, true, false, false, false]
+  })
+}
+
+test "a heading that isn't known is ignored, and so is a second one of the same name" {
+  play(() => {
+    Studio { writer, mara, .. } = Studio()
+    _ = writer.send(Server.script.add(spoken(mara, "Hi.", 10), line_id: "A1"))
+    first = writer.send(Server.history.of_line(1))
+    cells = "Line ID\t{headings}\tWording\nA1\tMara\tHello.\t10\tno\tHey."
+    expect writer.send(Server.pasting.add(cells)) == Counts { added: 1, known: 0 }
+    second = writer.send(Server.history.of_line(2))
+    expect second.details.wording == "Hello." and second.id is none
+    expect writer.send(Server.history.of_line(1)) == first
+  })
+}
+
+test "a label or a direction that's too long is named by its row, counting blank ones" {
+  play(() => {
+    writer = Studio().writer
+    above = "{headings}\tScene\tCharacter\tDirection\nMara\tFine.\t10\tno\n\nMara\tHi.\t10\tno"
+    (label, direction) = ("é".repeat(100), "é".repeat(500))
+    mistakes: List<(Text, Text)> = [
+      ("{label}é", "the scene is over 100 characters."),
+      ("\t{label}é", "the character's name is over 100 characters."),
+      ("\t\t{direction}é", "the direction is over 500 characters."),
+    ]
+
+    for (cells, problem) in mistakes {
+      expect writer.send(Server.pasting.add("{above}\t{cells}")) fails e
+        and e.message == "Row 4: {problem} Nothing was added."
+      with_ids = "ID\t{above}\t{cells}"
+        .replace("Mara\tFine", "A1\tMara\tFine")
+        .replace("Mara\tHi", "A2\tMara\tHi")
+      expect writer.send(Server.drafts.preview(with_ids, Choices {})) fails e
+        and e.message == "Row 4: {problem} Nothing was changed."
+    }
+
+    expect writer.send(Server.pasting.add("{above}\t{label}\t{label}\t{direction}")).added == 2
+  })
+}
+
+test "a paste takes a missing Scene column as blank, where a draft ignores it" {
+  play(() => {
+    Studio { writer, mara, .. } = Studio()
+    at_gate = Details { ..spoken(mara, "Halt!", 10), scene: "Gate" }
+    _ = write(writer, at_gate)
+    expect writer.send(Server.pasting.add("{headings}\nMara\tHalt!\t10\tno")).added == 1
+    _ = bring_in(writer, draft_of(["H1|Halt!|10"]))
+    first = writer.send(Server.history.of_line(1))
+    expect first.id == "H1" and first.details == at_gate
+    expect writer.send(Server.history.of_line(2)).id is none
+  })
+}
+
+test "current versions are paired first, even if another pairing would skip more" {
+  play(() => {
+    Studio { writer, mara, .. } = Studio()
+    adding = Server.pasting.add("{headings}\nMara\tUgh!\t10\tno\nMara\tArgh!\t10\tno")
+    expect writer.send(adding) == Counts { added: 2, known: 0 }
+    revise(writer, 1, spoken(mara, "Argh!", 10))
+    revise(writer, 2, spoken(mara, "Oof!", 10))
+    expect writer.send(adding) == Counts { added: 1, known: 1 }
+    expect writer.send(Server.history.of_line(3)).details.wording == "Ugh!"
+    expect writer.send(adding) == Counts { added: 0, known: 2 }
   })
 }
 

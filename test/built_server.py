@@ -74,6 +74,16 @@ def serving(program):
         server.wait()
 
 
+def check_refused(words, action, *arguments, **named):
+    """Runs a call that the server has to refuse, with these words in its message."""
+    try:
+        action(*arguments, **named)
+    except Refused as refusal:
+        assert words in refusal.args[2], refusal
+        return
+    raise AssertionError(f"it wasn't refused with {words!r}")
+
+
 def open_main_screens(client, line_count):
     """Makes the calls that Overview, Script and Sessions do, and checks that each has every line."""
     tallies = [it["tally"] for it in client.timed("overview/standings")]

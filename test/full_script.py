@@ -2,7 +2,9 @@
 """Pastes lines until the script is full, and opens the main screens."""
 import os
 
-from built_server import Refused, open_main_screens, serving
+from built_server import check_refused, open_main_screens, serving
+
+FULL = "past its limit of 250,000 lines"
 
 
 def cells_for(actor):
@@ -14,27 +16,18 @@ def cells_for(actor):
     return "\n".join(["Actor\tScene\tCharacter\tDirection\tWording\tSeconds\tShouted"] + rows)
 
 
-def check_refused(client, export, **arguments):
-    try:
-        client.call(export, **arguments)
-    except Refused as refusal:
-        assert "past its limit of 250,000 lines" in refusal.args[2], refusal
-        return
-    raise AssertionError(f"{export} wasn't refused")
-
-
 with serving(os.environ["PROGRAM"]) as producer:
     for actor in range(26):
         producer.add_actor(f"Actor {actor}")
     for actor in range(25):
         assert producer.call("pasting/add", cells=cells_for(actor))["added"] == 10_000
 
-    check_refused(producer, "pasting/preview", cells=cells_for(25))
-    check_refused(producer, "pasting/add", cells=cells_for(25))
+    check_refused(FULL, producer.call, "pasting/preview", cells=cells_for(25))
+    check_refused(FULL, producer.call, "pasting/add", cells=cells_for(25))
     draft = "ID\tActor\tWording\tSeconds\tShouted\nA1\tActor 25\tOne more.\t10\tno"
-    check_refused(producer, "drafts/preview", cells=draft, choices={})
+    check_refused(FULL, producer.call, "drafts/preview", cells=draft, choices={})
     details = producer.call("history/of_line", number=1)["details"]
-    check_refused(producer, "script/add", details=details)
+    check_refused(FULL, producer.call, "script/add", details=details)
 
     # A full script's lines can still be rewritten.
     change = {"was": details, "now": dict(details, wording="Rewritten.")}
