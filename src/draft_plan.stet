@@ -1,8 +1,8 @@
 // Works out what a draft would do to the script. drafts.stet previews that, and saves it.
 import unicode
 import ./pairing { Pairing }
-import ./pasting { DraftRow, Sheet }
 import ./saved/line { Details, Line, LineId, Reading, id_key }
+import ./spreadsheet { Columns, DraftRow, PastedDraft }
 
 // `accepted` has the IDs of the held rows that the writer has accepted, as the preview spells them.
 pub data Choices { accepted: Set<Text> = Set(), is_whole_part: Bool = false }
@@ -19,17 +19,17 @@ pub data Plan {
 }
 
 // `script` has every line by its number, in that order.
-pub fn plan(script: Map<Int, Line>, sheet: Sheet, choices: Choices) -> Plan {
+pub fn plan(script: Map<Int, Line>, draft: PastedDraft, choices: Choices) -> Plan {
   claim every number, target in result.targets {
     script.get(number) is some(line) and is_allowed(line, target, choices)
   }
 
-  Pairing { row_for, waiting } = pair(script, sheet)
-  named = Set.of(sheet.rows.map(row => row.details.actor_id))
+  Pairing { row_for, waiting } = pair(script, draft)
+  named = Set.of(draft.rows.map(row => row.details.actor_id))
   var found = Plan { added: waiting }
   for number, line in script {
     if row_for.get(number) is some(row) {
-      found.add_row(number, line, asked_of(line, row, sheet), choices)
+      found.add_row(number, line, asked_of(line, row, draft.columns), choices)
     } else if choices.is_whole_part and not line.is_cut and named.has(line.actor_id()) {
       id = line.id else continue
       found.targets[number] = Target { id, details: line.current.details, is_cut: true }
@@ -56,14 +56,14 @@ fn undoes_work(line: Line, asked: Reading) -> Bool {
   line.is_cut or (is_rewrite and line.earlier.any(it => it.details.reading() == asked))
 }
 
-fn asked_of(line: Line, row: DraftRow, sheet: Sheet) -> Target {
+fn asked_of(line: Line, row: DraftRow, columns: Columns) -> Target {
   was = line.current.details
   var details = row.details
-  if not sheet.has_scene { details.scene = was.scene }
-  if not sheet.has_character { details.character = was.character }
+  if not columns.has_scene { details.scene = was.scene }
+  if not columns.has_character { details.character = was.character }
 
   // A direction that was typed by hand keeps the space around it, which a cell loses.
-  if not sheet.has_direction or details.direction == unicode.trim(was.direction) {
+  if not columns.has_direction or details.direction == unicode.trim(was.direction) {
     details.direction = was.direction
   }
 
@@ -72,19 +72,19 @@ fn asked_of(line: Line, row: DraftRow, sheet: Sheet) -> Target {
 
 // ## Finding each row's line
 
-fn pair(script: Map<Int, Line>, sheet: Sheet) -> Pairing<DraftRow> {
-  var found = Pairing<DraftRow> { waiting: sheet.rows }
+fn pair(script: Map<Int, Line>, draft: PastedDraft) -> Pairing<DraftRow> {
+  var found = Pairing<DraftRow> { waiting: draft.rows }
   found.pair_by(script, row => id_key(row.id), line => [line.id].filter_map(id => id_key(try id)))
   for is_current in [true, false] {
     for by_direction in [true, false] {
-      if by_direction and not sheet.has_direction { continue }
+      if by_direction and not draft.columns.has_direction { continue }
       found.pair_by(
         script,
-        row => likeness(row.details, sheet, by_direction),
+        row => likeness(row.details, draft, by_direction),
         line => {
           if line.id is not none { return [] }
-          if is_current { return [likeness(line.current.details, sheet, by_direction)] }
-          line.earlier.map(it => likeness(it.details, sheet, by_direction))
+          if is_current { return [likeness(line.current.details, draft, by_direction)] }
+          line.earlier.map(it => likeness(it.details, draft, by_direction))
         },
       )
     }
@@ -96,18 +96,18 @@ fn pair(script: Map<Int, Line>, sheet: Sheet) -> Pairing<DraftRow> {
 // All that has to match for a row to take over a line.
 data Likeness { reading: Reading, scene: Text, character: Text, direction: Text }
 
-fn likeness(details: Details, sheet: Sheet, by_direction: Bool) -> Likeness {
+fn likeness(details: Details, draft: PastedDraft, by_direction: Bool) -> Likeness {
   Likeness {
     reading: details.reading(),
-    scene: if sheet.has_scene { details.scene } else { "" },
-    character: if sheet.has_character { details.character } else { "" },
+    scene: if draft.columns.has_scene { details.scene } else { "" },
+    character: if draft.columns.has_character { details.character } else { "" },
     direction: if by_direction { unicode.trim(details.direction) } else { "" },
   }
 }
 
 // ## What the claims mean
 
-// Whatever the sheet says, a line keeps its ID, and it takes a choice of the writer's to cut it, to
+// Whatever the draft says, a line keeps its ID, and it takes a choice of the writer's to cut it, to
 // touch it while it's cut, or to put back how it once sounded.
 pub spec fn is_allowed(line: Line, target: Target, choices: Choices) -> Bool {
   (was, now) = (line.current.details, target.details)

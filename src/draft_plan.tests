@@ -24,14 +24,12 @@ fn planned(
   choices: Choices = Choices {},
 ) -> Plan {
   numbered = List.filled_by(lines.size, i => (i + 1, lines[i]))
-  sheet = Sheet {
+  draft = PastedDraft {
     rows: List.filled_by(rows.size, i => DraftRow { id: "R{i + 1}", details: rows[i] }),
-    has_scene,
-    has_character: false,
-    has_direction: true,
+    columns: Columns { has_scene, has_character: false, has_direction: true },
   }
 
-  plan(Map.of(numbered, it => it), sheet, choices)
+  plan(Map.of(numbered, it => it), draft, choices)
 }
 
 fn ids_given(found: Plan) -> List<Text> { found.targets.map((number, it) => "{number} {it.id}") }

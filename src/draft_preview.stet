@@ -7,9 +7,9 @@ import ../share/status { Status }
 import ./access
 import ./draft_plan { Plan, Target }
 import ./history
-import ./pasting { DraftRow }
 import ./saved/line { Line }
 import ./schedule { Schedule }
+import ./spreadsheet { DraftRow }
 import ./state { State }
 
 // A line in one of the preview's lists. A change to any of this stops a draft from being confirmed,

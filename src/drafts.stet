@@ -11,9 +11,9 @@ import ./access
 import ./draft_plan { Choices, Plan, Target }
 import ./draft_preview { Changes, Fit }
 import ./limits { Limit }
-import ./pasting { DraftRow }
 import ./saved/line { Line, Revision }
 import ./script
+import ./spreadsheet { DraftRow }
 import ./state { State }
 
 // `fingerprint` stands for `changes`, which can be far too long to send back.
@@ -71,7 +71,7 @@ fn plan_for(db: State, user: User, cells: Str, choices: Choices) -> Plan {
   }
 
   lines = access.script(db, user)
-  plan = draft_plan.plan(lines, pasting.read_draft(db, cells), choices)
+  plan = draft_plan.plan(lines, spreadsheet.read_draft(db, cells), choices)
   check_size(db, lines, plan)
   plan
 }

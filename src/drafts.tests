@@ -9,6 +9,7 @@ import ./main { play }
 import ./run_sheet
 import ./saved/line { Details }
 import ./ticks
+import ./pasting
 
 with scenarios
 
