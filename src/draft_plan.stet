@@ -1,7 +1,7 @@
 // Works out what a draft would do to the script. drafts.stet previews that, and saves it.
 import unicode
 import ./pairing { Pairing }
-import ./saved/line { Details, Line, LineId, Reading, id_key }
+import ./saved/line { Details, Line, LineId, Reading }
 import ./spreadsheet { Columns, DraftRow, PastedDraft }
 
 // `accepted` has the IDs of the held rows that the writer has accepted, as the preview spells them.
@@ -24,7 +24,7 @@ pub fn plan(script: Map<Int, Line>, draft: PastedDraft, choices: Choices) -> Pla
     script.get(number) is some(line) and is_allowed(line, target, choices)
   }
 
-  Pairing { row_for, waiting } = pair(script, draft)
+  Pairing { row_for, waiting } = pairing.of_draft(script, draft)
   named = Set.of(draft.rows.map(row => row.details.actor_id))
   var found = Plan { added: waiting }
   for number, line in script {
@@ -68,41 +68,6 @@ fn asked_of(line: Line, row: DraftRow, columns: Columns) -> Target {
   }
 
   Target { id: line.id else row.id, details, is_cut: false }
-}
-
-// ## Finding each row's line
-
-fn pair(script: Map<Int, Line>, draft: PastedDraft) -> Pairing<DraftRow> {
-  var found = Pairing<DraftRow> { waiting: draft.rows }
-  found.pair_by(script, row => id_key(row.id), line => [line.id].filter_map(id => id_key(try id)))
-  for is_current in [true, false] {
-    for by_direction in [true, false] {
-      if by_direction and not draft.columns.has_direction { continue }
-      found.pair_by(
-        script,
-        row => likeness(row.details, draft, by_direction),
-        line => {
-          if line.id is not none { return [] }
-          if is_current { return [likeness(line.current.details, draft, by_direction)] }
-          line.earlier.map(it => likeness(it.details, draft, by_direction))
-        },
-      )
-    }
-  }
-
-  found
-}
-
-// All that has to match for a row to take over a line.
-data Likeness { reading: Reading, scene: Text, character: Text, direction: Text }
-
-fn likeness(details: Details, draft: PastedDraft, by_direction: Bool) -> Likeness {
-  Likeness {
-    reading: details.reading(),
-    scene: if draft.columns.has_scene { details.scene } else { "" },
-    character: if draft.columns.has_character { details.character } else { "" },
-    direction: if by_direction { unicode.trim(details.direction) } else { "" },
-  }
 }
 
 // ## What the claims mean

@@ -1,8 +1,8 @@
 // A plain paste, which has no IDs. It adds the rows that the script doesn't have yet.
 import server/backend { Tx, User }
 import ./access
-import ./pairing { Pairing }
-import ./saved/line { Details, Line, Reading }
+import ./pairing
+import ./saved/line { Details }
 import ./script
 import ./spreadsheet
 import ./state { State }
@@ -39,33 +39,7 @@ export mutation add(user: User, edit db: State, edit tx: Tx, cells: Text) -> Cou
 }
 
 fn to_add(db: State, user: User, rows: [Details]) -> List<Details> {
-  new_rows = only_new(access.script(db, user), rows)
+  new_rows = pairing.of_paste(access.script(db, user), rows).waiting
   script.check_room(db, new_rows.size, new_rows.sum(it => it.size()))
   new_rows
-}
-
-// A script says some things many times, so a line accounts for just one of the rows that are like
-// it. Rows that match in every detail go first, so that it's the new ones that are left.
-fn only_new(lines: Map<Int, Line>, rows: [Details]) -> List<Details> {
-  var found = Pairing<Details> { waiting: rows }
-  found.pair_by(lines, row => row, line => [line.current.details])
-  found.pair_by(lines, row => row, earlier_like_current)
-  found.pair_by(lines, identity, line => [identity(line.current.details)])
-
-  // Earlier versions count too, so that an old sheet doesn't bring back what was rewritten.
-  found.pair_by(lines, row => row, line => line.earlier.map(it => it.details))
-  found.pair_by(lines, identity, line => line.earlier.map(it => identity(it.details)))
-  found.waiting
-}
-
-// The line's earlier versions that differ from its current one only in direction or estimate.
-fn earlier_like_current(line: Line) -> List<Details> {
-  now = identity(line.current.details)
-  line.earlier.map(it => it.details).filter(it => identity(it) == now)
-}
-
-data Identity { reading: Reading, scene: Text, character: Text }
-
-fn identity(line: Details) -> Identity {
-  Identity { reading: line.reading(), scene: line.scene, character: line.character }
 }

@@ -238,8 +238,9 @@ test "a sheet that's pasted as it grows leaves the script with one line for each
 // ## Pasting over lines that have been rewritten
 
 // The last version of each line is the current one.
-fn script_of(lines: [List<Details>]) -> Map<Int, Line> {
-  Map.of(List.filled_by(lines.size, i => (i + 1, line_of(lines[i]))), it => it)
+fn added_to(lines: [List<Details>], rows: [Details]) -> List<Details> {
+  numbered = List.filled_by(lines.size, i => (i + 1, line_of(lines[i])))
+  pairing.of_paste(Map.of(numbered, it => it), rows).waiting
 }
 
 fn sounds_like(a: Details, b: Details) -> Bool {
@@ -263,7 +264,7 @@ test "each row that's skipped has a line of its own, and current versions are pa
 ) {
   lines = histories.map(it => [it.0, it.1, some(it.2)].filter_map(bark => bark?.details("mara")))
   rows = sheet.filter_map(bark => bark?.details("mara"))
-  added = only_new(script_of(lines), rows)
+  added = added_to(lines, rows)
   var skipped = copy rows
   for row in added {
     _ = skipped.remove(skipped.find(row) else panic("it's one of the rows"))
@@ -281,5 +282,5 @@ test "of two rows that are like a line, the one that it has matched in every det
   (punched, falling) =
     (Details { ..plain, direction: "punched" }, Details { ..plain, direction: "falling" })
   versions = each([punched].list(), [punched, plain].list(), [punched, other].list())
-  expect only_new(script_of([versions]), [falling, punched]) == [falling]
+  expect added_to([versions], [falling, punched]) == [falling]
 }
