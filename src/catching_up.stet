@@ -3,11 +3,10 @@ import server/backend { Tx, User }
 import server/private_rows { Private }
 import ./access
 import ./roles { Role }
-import ./run_sheet
-import ./saved/line { Line, Reading }
+import ./saved/line { Reading }
 import ./saved/session { Recording, Session }
 import ./state { State }
-import ./ticks
+import ./tick_rules { has_changed_lately, is_changed, is_ticked, may_record, may_tick }
 
 // A line as the producer's screen had it.
 pub data Asked { number: Int, heard: Reading }
@@ -42,7 +41,7 @@ export mutation tick_all(
       db.saved_line(it.number) is some(line)
         and (now.has_recorded(it.number, it.heard)
           or is_changed(now, line)
-          or not ticks.may_tick(db, tx.role, tx.now, session_id, it.number, it.heard))
+          or not may_tick(db, tx.role, tx.now, session_id, it.number, it.heard))
     }
   }
 
@@ -58,7 +57,7 @@ export mutation tick_all(
 
   access.permit(tx.role, :run_sessions)
   var session = access.session(db, user, session_id)
-  ticks.check_started(session, tx.now)
+  tick_rules.check_started(session, tx.now)
   count_before = session.recordings.size
   spec was = session
   prove identical(db.saved_session(session_id), some(was))
@@ -72,7 +71,7 @@ export mutation tick_all(
     is_elsewhere = is_recorded(before, was.actor_id, it.number, it.heard)
       and not session.has_recorded(it.number, it.heard)
     if is_elsewhere {
-      not ticks.may_tick(db, tx.role, tx.now, session_id, it.number, it.heard)
+      not may_tick(db, tx.role, tx.now, session_id, it.number, it.heard)
     }
   }
 
@@ -93,18 +92,8 @@ fn record_all(db: State, user: User, edit session: Session, lines: [Asked]) {
 
     line = access.line(db, user, number)
     if has_changed_lately(session, line) or is_ticked(booked, number, heard) { continue }
-    ticks.record(edit session, actor, number, line, heard) catch _ { continue }
+    tick_rules.record(edit session, actor, number, line, heard) catch _ { continue }
   }
-}
-
-fn has_changed_lately(session: Session, line: Line) -> Bool {
-  claim result == is_changed(session, line)
-
-  run_sheet.versions_for(session, line).any((it, _) => it != line.current.details.reading())
-}
-
-fn is_ticked(booked: Map<Text, Session>, number: Int, reading: Reading) -> Bool {
-  booked.any((_, session) => session.has_recorded(number, reading))
 }
 
 // A line is wanted as it reads now, or as it was shown if it has gone to another actor.
@@ -137,11 +126,6 @@ spec fn may_tick_all(db: State, rank: Int, now: Moment, id: Str, lines: [Asked])
 
 spec fn all_exist(db: State, lines: [Asked]) -> Bool {
   every it in lines { db.saved_line(it.number) is not none }
-}
-
-// The line has changed lately, so its own tick would ask which version was read.
-spec fn is_changed(session: Session, line: Line) -> Bool {
-  any other: Reading { ticks.is_other_version(session, line, other) }
 }
 
 // The session has gained only recordings of lines that were asked for, and is otherwise as it was.
@@ -187,7 +171,7 @@ spec fn has_gone_through(db: State, was: Session, now: Session, lines: [Asked]) 
         and (now.has_recorded(it.number, it.heard)
           or is_changed(was, line)
           or is_recorded(db, was.actor_id, it.number, it.heard)
-          or not ticks.may_record(now, actor.profile, line, it.heard))
+          or not may_record(now, actor.profile, line, it.heard))
     }
 }
 

@@ -7,6 +7,7 @@ import ./helpers {
 }
 import ./main { play }
 import ./saved/actor { Profile }
+import ./run_sheet
 
 with scenarios
 

@@ -10,6 +10,7 @@ import ./saved/session { Recording, Session }
 import ./schedule { Schedule, Slot }
 import ./sessions { Summary }
 import ./state { State }
+import ./tick_rules
 
 // A line as it reads now.
 pub data SheetLine {
@@ -143,7 +144,7 @@ fn left_behind(
   for actor_id in access.cast(db, user).keys() {
     for number, line in access.lines_of(db, user, actor_id) {
       if session.is_long_after_cut(line) and not with_old_cuts { continue }
-      for reading, details in versions_for(session, line) {
+      for reading, details in tick_rules.versions_for(session, line) {
         fate = fate_of(reading, work.lines.get(number)) else continue
         if not ticked.has((number, reading)) {
           found.push(Superseded { number, id: line.id, details, reading, fate })
@@ -182,24 +183,12 @@ fn to_read(line: Line, number: Int, session: Session, last_heard: Map<Int, Readi
   claim result.reading == line.current.details.reading() and not result.is_ticked
 
   recorded_as = last_heard.get(number)
-  reading = line.current.details.reading()
   SheetLine {
     number,
     id: line.id,
     details: line.current.details,
-    reading,
-    replaced: versions_for(session, line).keys().filter(it => it != reading and it != recorded_as),
+    reading: line.current.details.reading(),
+    replaced: tick_rules.other_versions(session, line).filter(it => it != recorded_as),
     recorded_as,
   }
-}
-
-// The versions that a session's actor may have learned, oldest first, each with its latest details.
-pub fn versions_for(session: Session, line: Line) -> Map<Reading, Details> {
-  claim every it: Reading {
-    result.has(it) == (it.actor_id == session.actor_id and session.could_have_heard(line, it))
-  }
-
-  var versions = Map.of(line.revisions(), it => (it.details.reading(), it.details))
-  versions.retain((it, _) => it.actor_id == session.actor_id and session.could_have_heard(line, it))
-  versions
 }

@@ -274,13 +274,18 @@ test "every change that can be heard is asked about, wherever the line is shown"
 
     // After 55 seconds there's no room for the next line, so it's found among the other lines.
     _ = tick(producer, today, write(writer, spoken(mara, "Well.", each(5, 55))))
-    was = Details { ..spoken(mara, "Go north.", 10), is_shouted: each(false, true) }
+    was = line.Details { ..spoken(mara, "Go north.", 10), is_shouted: each(false, true) }
     number = write(writer, was)
     tab = producer.open_tab("/sessions/{today}")
     tab.click("Tick a line that isn't on this list")
 
     (wording, is_switched) = each(("Go south.", false), ("Go south.", true), ("Go north.", true))
-    revise(writer, number, Details { ..was, wording, is_shouted: was.is_shouted != is_switched })
+    revise(writer, number, line.Details {
+      ..was,
+      wording,
+      is_shouted: was.is_shouted != is_switched,
+    })
+
     for is_recorded in [false, true] {
       wait(5s)
       tab.click("Line {number} recorded")
