@@ -6,6 +6,7 @@ import ./helpers { Studio, book, cast_actor, cut, revise, shouted, spoken, tick,
 import ./history
 import ./main { play }
 import ./run_sheet
+import ./saved/line { Details }
 import ./saved/session { Booking }
 
 with scenarios
@@ -274,17 +275,13 @@ test "every change that can be heard is asked about, wherever the line is shown"
 
     // After 55 seconds there's no room for the next line, so it's found among the other lines.
     _ = tick(producer, today, write(writer, spoken(mara, "Well.", each(5, 55))))
-    was = line.Details { ..spoken(mara, "Go north.", 10), is_shouted: each(false, true) }
+    was = Details { ..spoken(mara, "Go north.", 10), is_shouted: each(false, true) }
     number = write(writer, was)
     tab = producer.open_tab("/sessions/{today}")
     tab.click("Tick a line that isn't on this list")
 
     (wording, is_switched) = each(("Go south.", false), ("Go south.", true), ("Go north.", true))
-    revise(writer, number, line.Details {
-      ..was,
-      wording,
-      is_shouted: was.is_shouted != is_switched,
-    })
+    revise(writer, number, Details { ..was, wording, is_shouted: was.is_shouted != is_switched })
 
     for is_recorded in [false, true] {
       wait(5s)
@@ -354,6 +351,10 @@ test "the morning after, the producer is offered only what could have been recor
     expect tab.texts(css(".others .fate")) == ["Since rewritten"]
     tab.click("Line 1 recorded")
     expect tab.is_visible("1 line recorded")
+
+    // Its row already says that it's no longer needed, so no warning follows.
+    tab.click("Tick line 2 as “Bye.”")
+    expect tab.texts(css(".superseded .read")) == ["Bye."] and tab.count(css(".toast")) == 0
   })
 }
 

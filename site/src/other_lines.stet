@@ -3,6 +3,7 @@ import calls
 import ../../src/run_sheet { Superseded }
 import ../../src/ticks { Question }
 import ./sheet_rows { LineRow, SupersededList }
+import ./ticking
 
 pub view OtherLines(session_id: Text, is_over: Bool, on.ask: Question) {
   var is_open = false
@@ -58,17 +59,17 @@ view Dropped(session_id: Text, rows: List<Superseded>) {
     <p>"Tick one if it was recorded anyway, so that its time and shouting are counted."</p>
   </hgroup>
   <SupersededList rows={rows}>
-    view button(row) { <TickDropped session_id={session_id} row={row}/> }
+    view button(row) { <TickSuperseded session_id={session_id} row={row}/> }
   </SupersededList>
 }
 
-view TickDropped(session_id: Text, row: Superseded) {
+view TickSuperseded(session_id: Text, row: Superseded) {
   live decision = calls.deciding_on(row.reading)
 
   <button
     class="small"
     aria-label="Tick line {row.number} as “{row.reading.wording}”"
-    on.click={_ = await Server.ticks.tick(session_id, row.number, @decision.seen)}
+    on.click={await ticking.tick_superseded(session_id, row.number, @decision.seen)}
   >
     "Tick"
   </button>

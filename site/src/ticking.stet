@@ -28,6 +28,12 @@ pub fn tick_version(session_id: Text, number: Int, heard: Reading) {
   }
 }
 
+// For a row under "No longer needed". Unlike `tick_version`, this gives no warning of an old
+// version, since the row has already said so.
+pub fn tick_superseded(session_id: Text, number: Int, heard: Seen<Reading>) {
+  _ = await Server.ticks.tick(session_id, number, heard)
+}
+
 // `is_over_limit` says that more has been shouted in the session than the actor's limit now allows.
 pub fn untick(session_id: Text, number: Int, recorded: Reading, seconds: Int, is_over_limit: Bool) {
   if await dialog.confirm(
