@@ -117,7 +117,7 @@ src/stories.tests plays generated stories on the real server and in a plain mode
 The planner takes lines in order, and doesn't search for the tightest packing. So a different arrangement might sometimes fit one more. Nothing tests how a list prints, except that "Tick down to here" doesn't.
 
 ## The code
-Start at src/saved/, which has the three kinds of row, and src/state.stet, which has the rules for saving them, with the limits in src/limits.stet. No plan is saved: src/schedule.stet works it out for each query. src/access.stet says who may do what. The files that end in _claims.stet are only for proofs. The page is in site/src/, and src/sample.tests sets up a production to take pictures of.
+Start at src/saved/, which has the three kinds of row, and src/state.stet, which has the rules for saving them, with the limits in share/limits.stet. No plan is saved: src/schedule.stet works it out for each query. src/access.stet says who may do what. The files that end in _claims.stet are only for proofs. The page is in site/src/, and src/sample.tests sets up a production to take pictures of.
 
 The page uses Stet's look, data_table, diff_view, dialog, menus, tabs, toasts, avatar and icons. It leaves these:
 - sortable, since the planner decides the order, and combobox, since a plain select is enough for a cast.

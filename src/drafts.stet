@@ -7,10 +7,10 @@ import json
 import sha256
 import server/backend { Now, Tx, User }
 import server/private_rows { Private }
+import ../share/limits { Limit }
 import ./access
 import ./draft_plan { Choices, Plan, Target }
 import ./draft_preview { Changes, Fit }
-import ./limits { Limit }
 import ./saved/line { Line, Revision }
 import ./script
 import ./spreadsheet { DraftRow }
@@ -86,7 +86,7 @@ fn check_size(db: State, lines: Map<Int, Line>, plan: Plan) {
   }
 
   script.check_room(db, plan.added.size, new_bytes)
-  Limit.draft_history.check(old_bytes + new_bytes)
+  Limit.draft_history_bytes.check(old_bytes + new_bytes)
 }
 
 // This tries the plan on a copy, so that the statuses and the lists are the ones that will follow.

@@ -1,6 +1,7 @@
 // The server's routes.
 import server/backend
 import server/http
+import ../share/limits { Limit }
 import ./account
 import ./account_mail
 import ./actor_accounts
@@ -28,12 +29,12 @@ pub fn config() -> http.Config {
   }
 }
 
-// A draft may be the whole script, and "Tick down to here" may send a whole list. Either can be
-// over a request's usual 2 MB.
-const for_many_lines = http.Options { max_body: 16_000_000 }
+const for_a_paste = http.Options { max_body: Limit.paste_cell_bytes.most }
 
-// At the limits in limits.stet, these can need more than a request's usual 256 MB.
-const for_whole_script = http.Options { memory: 1 << 30 }
+// A draft may be the whole script, and "Tick down to here" may send a whole list.
+const for_many_lines = http.Options { max_body: Limit.draft_cell_bytes.most }
+
+const for_whole_script = http.Options { memory: limits.whole_script_memory }
 
 // A file's add_routes serves its queries and mutations.
 pub fn add(edit router: backend.Router) {
@@ -50,7 +51,7 @@ pub fn add(edit router: backend.Router) {
   router.with(for_whole_script, group => {
     group.with(for_many_lines, inner => drafts.add_routes(edit inner))
     overview.add_routes(edit group)
-    pasting.add_routes(edit group)
+    group.with(for_a_paste, inner => pasting.add_routes(edit inner))
     run_sheet.add_routes(edit group)
     script_table.add_routes(edit group)
     sessions.add_routes(edit group)

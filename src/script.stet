@@ -3,8 +3,8 @@ import calls { Edit, Seen }
 import unicode
 import server/backend { Tx, User }
 import server/private_rows { Private }
+import ../share/limits { Limit }
 import ./access
-import ./limits { Limit }
 import ./saved/line { Details, Line, LineId, Revision, Wording, id_key }
 import ./state { State }
 
@@ -137,8 +137,9 @@ fn check_id_is_free(db: State, wanted: LineId?, apart_from: Int? = none) {
 
 // The store's rules would refuse the same, but only once the writer had confirmed.
 pub fn check_room(db: State, new_lines: Int, new_bytes: Int) {
-  Limit.lines.check(new_lines, to: db.lines.size())
-  Limit.history.check(new_bytes, to: db.history_size())
+  (lines, bytes) = (db.lines.size(), db.history_size())
+  Limit.lines.check(lines + new_lines, was: lines)
+  Limit.history_bytes.check(bytes + new_bytes, was: bytes)
 }
 
 pub fn check_actor(db: State, actor_id: Str) {

@@ -3,7 +3,7 @@
 import calls
 import unicode
 import ../share/copied_cells
-import ./limits { Limit }
+import ../share/limits { Limit }
 import ./saved/line { Details, Direction, Label, LineId, Seconds, Wording, id_key }
 import ./state { State }
 

@@ -6,7 +6,7 @@ import server/members
 import server/private_rows { Private }
 import server/saved_state
 import server/store
-import ./limits { Limit }
+import ../share/limits { Limit }
 import ./roles { Role }
 import ./saved/actor { Actor, ActorIndexes, Name }
 import ./saved/line { Line, id_key }
@@ -51,7 +51,7 @@ pub const store_options: saved_state.Options = saved_state.Options {
     names: :confirmed_emails,
     top_role: Role.producer.rank(),  // so that a producer who leaves can be removed by another
   },
-  max_change_bytes: 128 << 20,  // enough for a draft that's at its limit
+  max_change_bytes: limits.largest_change,
 }
 
 pub State is saved_state.Stored {
@@ -216,15 +216,24 @@ pub State is saved_state.Stored {
   }
 }
 
+// Keep this out of `rules`. With a loop over the limits in there, the prover could no longer show
+// that a paste keeps the other rules.
 fn limit_passed(before: State, after: State) -> Limit? {
-  if not Limit.lines.allows(before.lines.size(), after.lines.size()) { return :lines }
-  if not Limit.history.allows(before.history_size(), after.history_size()) { return :history }
-  if not Limit.cast.allows(before.actors.size(), after.actors.size()) { return :cast }
-  if not Limit.sessions.allows(before.sessions.size(), after.sessions.size()) { return :sessions }
+  if not Limit.lines.allows(after.lines.size(), was: before.lines.size()) { return :lines }
+  if not Limit.history_bytes.allows(after.history_size(), was: before.history_size()) {
+    return :history_bytes
+  }
+
+  if not Limit.cast.allows(after.actors.size(), was: before.actors.size()) { return :cast }
+  if not Limit.sessions.allows(after.sessions.size(), was: before.sessions.size()) {
+    return :sessions
+  }
+
+  // This tests only the actors who have a new session, so it needs no `was`.
   has_room = after.sessions.all_new_values(
     before.sessions,
     row => row.owner,
-    id => after.sessions.count_by(it => it.actor, id) <= Limit.own_sessions.most,
+    id => Limit.own_sessions.allows(after.sessions.count_by(it => it.actor, id)),
   )
 
   if has_room { none } else { :own_sessions }

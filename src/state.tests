@@ -250,7 +250,7 @@ test "history grows to 300 MB, and a script that's past that can still be cut, b
   var rewritten = copy line
   rewritten.revise(line_for("mara", "Hide!").current)
   expect broken_rule_in(db, :writer, it => it.lines.put(1, Private("mara", rewritten)))
-    == Limit.history.refusal
+    == Limit.history_bytes.refusal
   cut = Line { ..line, is_cut: true }
   expect broken_rule_in(db, :writer, it => it.lines.put(1, Private("mara", cut))) is none
 }

@@ -3,6 +3,7 @@ import calls { CallError }
 import widgets/dialog
 import widgets/toasts
 import ../../share/copied_cells
+import ../../share/limits { Limit }
 import ../../src/draft_plan { Choices }
 import ../../src/drafts { Preview }
 import ../../src/pasting { Counts }
@@ -15,7 +16,7 @@ pub view PasteDialog(on.close) {
   fn paste(cells: Text) {
     if copied_cells.is_draft(copied_cells.headings(copied_cells.read(cells))) {
       first = await Server.drafts.preview(cells, Choices {}) catch error {
-        fail worded(error, limit: "16 MB for one draft")
+        fail worded(error, Limit.draft_cell_bytes)
       }
 
       @draft = (cells, first)
@@ -23,7 +24,7 @@ pub view PasteDialog(on.close) {
     }
 
     counts = await Server.pasting.preview(cells) catch error {
-      fail worded(error, limit: "2 MB for a paste with no ID column")
+      fail worded(error, Limit.paste_cell_bytes)
     }
 
     if counts.added == 0 {
@@ -64,12 +65,8 @@ pub view PasteDialog(on.close) {
 }
 
 // The server turns away a request that's too long before it knows that it's a paste.
-fn worded(error: CallError, limit: Str) -> CallError {
-  if error.status != 413 { return error }
-  calls.invalid(
-    "That's past the limit of {limit}. Bring in fewer rows at a time. Nothing was saved.",
-    field: "cells",
-  )
+fn worded(error: CallError, limit: Limit) -> CallError {
+  if error.status == 413 { limit.error() } else { error }
 }
 
 fn lines(count: Int) -> Text { count.with_noun("line", "lines") }
