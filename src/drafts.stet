@@ -78,11 +78,13 @@ fn plan_for(db: State, user: User, cells: Str, choices: Choices) -> Plan {
 
 // Saving a line writes all of its versions again, so those count toward the limit for one draft.
 fn check_size(db: State, lines: Map<Int, Line>, plan: Plan) {
-  var new_bytes = plan.added.sum(row => row.details.size()), old_bytes = 0
+  var new_bytes = plan.added.sum(row => row.details.saved_bytes()), old_bytes = 0
   for number, line in lines {
     target = plan.targets.get(number)
-    if target is not none or plan.held.has(number) { old_bytes += line.size() }
-    if target is some(it) and it.details != line.current.details { new_bytes += it.details.size() }
+    if target is not none or plan.held.has(number) { old_bytes += line.saved_bytes() }
+    if target is some(it) and it.details != line.current.details {
+      new_bytes += it.details.saved_bytes()
+    }
   }
 
   script.check_room(db, plan.added.size, new_bytes)

@@ -40,6 +40,6 @@ export mutation add(user: User, edit db: State, edit tx: Tx, cells: Text) -> Cou
 
 fn to_add(db: State, user: User, rows: [Details]) -> List<Details> {
   new_rows = pairing.of_paste(access.script(db, user), rows).waiting
-  script.check_room(db, new_rows.size, new_rows.sum(it => it.size()))
+  script.check_room(db, new_rows.size, new_rows.sum(it => it.saved_bytes()))
   new_rows
 }

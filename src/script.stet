@@ -137,7 +137,7 @@ fn check_id_is_free(db: State, wanted: LineId?, apart_from: Int? = none) {
 
 // The store's rules would refuse the same, but only once the writer had confirmed.
 pub fn check_room(db: State, new_lines: Int, new_bytes: Int) {
-  (lines, bytes) = (db.lines.size(), db.history_size())
+  (lines, bytes) = (db.lines.size(), db.history_bytes())
   Limit.lines.check(lines + new_lines, was: lines)
   Limit.history_bytes.check(bytes + new_bytes, was: bytes)
 }

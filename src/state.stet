@@ -21,14 +21,14 @@ pub type State {
   pub sessions: store.Table<Text, Private<Session>, store.InMemory, ByActor> = store.Table(),
 }
 
-pub data LineIndexes { actor: store.Index<Text>, id: store.Index<Text>, size: store.Index<Text> }
+pub data LineIndexes { actor: store.Index<Text>, id: store.Index<Text>, bytes: store.Index<Text> }
 
 // The store refuses any change that would leave two lines with one ID.
 pub LineIndexes is store.Indexes<Int, Private<Line>> {
   fn add_keys(edit self, _number: Int, row: Private<Line>) {
     @actor.add(row.owner)
     if row.read_for_index(@id).id is some(id) { @id.add_unique(id_key(id)) }
-    @size.add_amount("", row.read_for_index(@size).size())  // One key has the whole total.
+    @bytes.add_amount("", row.read_for_index(@bytes).saved_bytes())  // One key has the whole total.
   }
 }
 
@@ -40,7 +40,7 @@ pub ByActor is store.Indexes<Text, Private<Session>> {
 
 pub State is store.Tables
 
-pub fn State.history_size(self) -> Int { @lines.sum_by(it => it.size, "") }
+pub fn State.history_bytes(self) -> Int { @lines.sum_by(it => it.bytes, "") }
 
 pub const database = saved_state.Database<State>.new()
 
@@ -220,7 +220,7 @@ pub State is saved_state.Stored {
 // that a paste keeps the other rules.
 fn limit_passed(before: State, after: State) -> Limit? {
   if not Limit.lines.allows(after.lines.size(), was: before.lines.size()) { return :lines }
-  if not Limit.history_bytes.allows(after.history_size(), was: before.history_size()) {
+  if not Limit.history_bytes.allows(after.history_bytes(), was: before.history_bytes()) {
     return :history_bytes
   }
 

@@ -45,7 +45,7 @@ pub fn Details.shouted_seconds(self) -> Int {
 }
 
 // About how many bytes it takes to save this as a version. The 100 are for all that isn't words.
-pub fn Details.size(self) -> Int {
+pub fn Details.saved_bytes(self) -> Int {
   @wording.size + @scene.size + @character.size + @direction.size + 100
 }
 
@@ -70,8 +70,8 @@ pub fn Line.actor_id(self) -> Str { @current.details.actor_id }
 pub fn Line.revisions(self) -> List<Revision> { @earlier.value + [@current.value] }
 
 // Of all its versions.
-pub fn Line.size(self) -> Int {
-  @earlier.sum(it => it.details.size()) + @current.details.size()
+pub fn Line.saved_bytes(self) -> Int {
+  @earlier.sum(it => it.details.saved_bytes()) + @current.details.saved_bytes()
 }
 
 pub fn Line.revise(edit self, take next: Revision) {
