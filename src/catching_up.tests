@@ -1,12 +1,11 @@
-import calls { Edit, Seen }
+import calls { Seen }
 import server/scenarios { TestClient, anonymous, wait }
 import ./bookings
-import ./cast
 import ./helpers {
-  Studio, as_actor, as_shown, book, cast_actor, cut, recorded, revise, shouted, spoken, tick, write,
+  Studio, as_actor, as_shown, book, cast_actor, cut, recorded, revise, set_limit, shouted, spoken,
+  tick, write,
 }
 import ./main { play }
-import ./saved/actor { Profile }
 import ./run_sheet
 
 with scenarios
@@ -71,9 +70,7 @@ test "a shout that no longer fits is passed over, and a shorter one after it is 
     studio = Studio()
     (producer, today) = (studio.producer, studio.six_lines())
     if each(true, false) {
-      was = Profile { name: "Mara", shouting_limit: 30 }
-      lower = Edit.of(was, Profile { ..was, shouting_limit: 10 })
-      _ = producer.send(Server.cast.change(studio.mara, lower))
+      set_limit(producer, studio.mara, 10)
     } else {
       _ = tick(producer, today, 6)
     }

@@ -1,19 +1,7 @@
-import ./helpers { spoken }
-import ./saved/line { Revision }
+import ./helpers { line_of, spoken }
 
 fn says(wording: Str, scene: Str = "") -> Details {
   Details { ..spoken("mara", wording, 10), scene }
-}
-
-// The last version is the current one.
-pub fn line_of(versions: [Details], id: LineId? = none, is_cut: Bool = false) -> Line {
-  all = versions.map(details => Revision { details, author_id: "wren", at: Moment.epoch() })
-  Line {
-    current: Frozen.of(all[all.size - 1]),
-    earlier: Frozen.of(all[..all.size - 1].list()),
-    id,
-    is_cut,
-  }
 }
 
 // The rows' IDs are R1, R2 and so on.

@@ -27,7 +27,7 @@ test "a writer previews a draft, confirms it, and is told that a second time cha
   play(() => {
     studio = Studio()
     _ = studio.four_lines()
-    rows = [
+    rows: List<Text> = [
       "a1|Go south.|10", "A2|Wait.|10||Softly", "A3|Run now!|20|yes", "A4|Hello.|10",
       "A5|Goodbye.|10",
     ]
@@ -160,7 +160,7 @@ test "a long list is paged, and a row can be accepted on any page" {
     Studio { writer, mara, .. } = Studio()
     for _ in 0..27 { cut(writer, write(writer, spoken(mara, "Ugh!", 10))) }
     rows = List.filled_by(27, i => "U{i + 1}|Ugh!|10")
-    tab = previewing(writer, draft_of(rows.map(it => it[..])))
+    tab = previewing(writer, draft_of(rows))
     expect counts(tab) == ["Given an ID 27", "Held back 27"] and ids_in(tab, ".held").size == 25
     tab.click(css(".held [aria-label='Next page']"))
     tab.click("Accept U27")
@@ -187,7 +187,7 @@ test "the longest ID and wording fit a phone, in the preview and afterward" {
     studio = Studio()
     today = studio.four_lines()
     rows = ["A1|{"A".repeat(2_000)}|10", "{"W".repeat(64)}|Hi.|10"]
-    tab = previewing(studio.writer, draft_of(rows.map(it => it[..])))
+    tab = previewing(studio.writer, draft_of(rows))
     tab.resize(360, 740)
     expect marked(tab) == ["A1"] and not tab.overflows_horizontally(css("dialog.draft"))
     tab.click("Confirm")

@@ -2,7 +2,8 @@ import server/scenarios { TestClient, wait }
 import ../share/status { Status }
 import ./draft_preview { Entry }
 import ./helpers {
-  Studio, as_actor, book, bring_in, cast_actor, cut, draft_of, revise, spoken, tick, write,
+  Studio, as_actor, book, bring_in, cast_actor, cut, draft_of, not_needed, revise, spoken, tick,
+  write,
 }
 import ./history
 import ./main { play }
@@ -90,12 +91,12 @@ test "a whole part cuts the lines that it leaves out, which a later session only
       == ["A3", "A4"]
     expect [1, 2, 3, 4, 5, 6].filter(number => summary(writer, number).2 is :cut) == [3, 4]
     expect producer.send(Server.run_sheet.of_session(today)).summary.shouting.recorded == 20
-    expect not_needed(producer, today, "") == ["Hello."]
+    expect not_needed(producer, today) == [(4, "Hello.")]
 
     later = book(producer, mara, 25h, 120)
     wait(25h + 1m)
-    expect not_needed(producer, later, "") == []
-    expect not_needed(producer, later, each("Hello", "a4")) == ["Hello."]
+    expect not_needed(producer, later) == []
+    expect not_needed(producer, later, each("Hello", "a4")) == [(4, "Hello.")]
   })
 }
 
@@ -114,11 +115,6 @@ test "a whole part also cuts the lines of an actor who is only given one" {
   })
 }
 
-fn not_needed(producer: TestClient, session_id: Str, search: Str) -> List<Text> {
-  producer.send(Server.run_sheet.other_lines(session_id, search)).dropped
-    .map(it => it.reading.wording)
-}
-
 test "a draft gives its IDs to the lines that have none" {
   play(() => {
     Studio { producer, writer, mara } = Studio()
@@ -128,7 +124,12 @@ test "a draft gives its IDs to the lines that have none" {
 
     _ = tick(producer, book(producer, mara, 0m, 120), 1)
     revise(writer, 3, Details { ..spoken(mara, "Go south.", 10), scene: "Cave" })
-    rows = ["U1|Ugh!|10||Cave", "U2|Ugh!|10||Cave", "U3|Ugh!|10||Cave", "G1|Go north.|10||Cave"]
+    rows: List<Text> = [
+      "U1|Ugh!|10||Cave",
+      "U2|Ugh!|10||Cave",
+      "U3|Ugh!|10||Cave",
+      "G1|Go north.|10||Cave",
+    ]
     changes = bring_in(writer, draft_of(rows, more: "Scene")).changes
     expect (ids(changes.given_id), ids(changes.held), changes.unchanged)
       == (["U1", "U2", "G1"], ["G1"], 0)
@@ -175,7 +176,7 @@ test "a new ID goes to the line that has its direction, so the right one counts 
     studio = Studio()
     two_grunts(studio)
     (id, direction, versions) = each(("FALL", "falling", 1), ("KICK", "kicked", 2))
-    rows: [Str] = ["{id}|Ugh!|10||{direction}", "PUNCH|Ugh!|10||punched"]
+    rows: List<Text> = ["{id}|Ugh!|10||{direction}", "PUNCH|Ugh!|10||punched"]
     changes = bring_in(studio.writer, draft_of(rows, more: "Direction")).changes
     expect changes.given_id.size == 2 and changes.changed.size == versions - 1
     expect summary(studio.writer, 1) == ("PUNCH", "Ugh!", :recorded, 1)

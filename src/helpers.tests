@@ -1,7 +1,7 @@
 // What the scenes share.
 import calls { Edit, Seen }
-import test_tabs { BrowserTab }
-import server/scenarios { TestClient, anonymous, checkpoint }
+import test_tabs { BrowserTab, css }
+import server/scenarios { TestClient, anonymous, checkpoint, wait }
 import ./account { mailed_code, signed_in }
 import ./actor_accounts
 import ./bookings
@@ -14,10 +14,12 @@ import ./people { invited }
 import ./reset
 import ./run_sheet
 import ./saved/actor { Profile }
-import ./saved/line { Details, LineId }
+import ./saved/line { Details, Line, LineId, Revision }
 import ./saved/session { Booking }
 import ./script
 import ./ticks { Outcome }
+
+// ## The cast
 
 // Most scenes begin with a producer, a writer called Wren, and Mara, who shouts for up to 30
 // seconds.
@@ -33,6 +35,13 @@ pub fn cast_actor(producer: TestClient, name: Str, shouting_limit: Int = 30) -> 
   producer.send(Server.cast.add(Profile { name, shouting_limit }))
 }
 
+// Changes an actor's shouting limit, from an up-to-date screen.
+pub fn set_limit(producer: TestClient, actor_id: Str, shouting_limit: Int) {
+  member = producer.send(Server.cast.list()).first_where(it => it.id == actor_id)
+  was = member?.profile else panic("they're in the cast")
+  _ = producer.send(Server.cast.change(actor_id, Edit.of(was, Profile { ..was, shouting_limit })))
+}
+
 // Invites an actor, who accepts and signs in.
 pub fn as_actor(producer: TestClient, actor_id: Str, name: Str) -> TestClient {
   since = checkpoint()
@@ -41,12 +50,25 @@ pub fn as_actor(producer: TestClient, actor_id: Str, name: Str) -> TestClient {
   signed_in(name)
 }
 
+// ## The script
+
 pub fn spoken(actor_id: Str, wording: Str, seconds: Int) -> Details {
   Details { actor_id, wording, seconds }
 }
 
 pub fn shouted(actor_id: Str, wording: Str, seconds: Int) -> Details {
   Details { actor_id, wording, seconds, is_shouted: true }
+}
+
+// The last version is the current one.
+pub fn line_of(versions: [Details], id: LineId? = none, is_cut: Bool = false) -> Line {
+  all = versions.map(details => Revision { details, author_id: "wren", at: Moment.epoch() })
+  Line {
+    current: Frozen.of(all[all.size - 1]),
+    earlier: Frozen.of(all[..all.size - 1].list()),
+    id,
+    is_cut,
+  }
 }
 
 // Returns the line's number.
@@ -77,21 +99,14 @@ pub fn bring_in(writer: TestClient, cells: Str, choices: Choices = Choices {}) -
   preview
 }
 
-// Opens a draft's preview in a new tab.
-pub fn previewing(writer: TestClient, cells: Str) -> BrowserTab {
-  tab = writer.open_tab("/script")
-  tab.click("Paste from a spreadsheet")
-  tab.paste("Cells", cells)
-  tab.click("Check them")
-  tab
-}
-
 // Takes rows as "ID|Wording|Seconds|Shouted", and then a cell for each heading in `more`. They're
 // all Mara's.
-pub fn draft_of(rows: [Str], more: Str = "") -> Text {
+pub fn draft_of(rows: [Text], more: Str = "") -> Text {
   headings = "Actor|ID|Wording|Seconds|Shouted{if more.is_empty() { "" } else { "|{more}" }}"
   (headings + rows.map(row => "\nMara|{row}").join("")).replace("|", "\t")
 }
+
+// ## Sessions
 
 // Mara's session of two hours is under way. She has the lines A1 to A4, and has recorded all but
 // the last. Returns the session's id.
@@ -147,9 +162,50 @@ pub fn as_shown(producer: TestClient, numbers: [Int]) -> List<Asked> {
   })
 }
 
-// The number of each of a session's recordings, of old versions too, lowest first.
-pub fn recorded(producer: TestClient, session_id: Str) -> List<Int> {
+// ## Reading a session back
+
+// The number and the wording of each of a session's recordings, with the old versions last.
+fn recordings(producer: TestClient, session_id: Str) -> List<(Int, Text)> {
   sheet = producer.send(Server.run_sheet.of_session(session_id))
   ticked = (sheet.spoken + sheet.shouted).filter(it => it.is_ticked)
-  (ticked.map(it => it.number) + sheet.superseded.map(it => it.number)).sorted()
+  expect sheet.summary.recorded_count == ticked.size + sheet.superseded.size
+  ticked.map(it => (it.number, it.reading.wording))
+    + sheet.superseded.map(it => (it.number, it.reading.wording))
 }
+
+// Their numbers, lowest first.
+pub fn recorded(producer: TestClient, session_id: Str) -> List<Int> {
+  recordings(producer, session_id).map(((number, _)) => number).sorted()
+}
+
+pub fn recorded_wordings(producer: TestClient, session_id: Str) -> List<Text> {
+  recordings(producer, session_id).map(((_, wording)) => wording)
+}
+
+// The number and the wording of each row under "No longer needed", which have to be all that's
+// counted.
+pub fn not_needed(producer: TestClient, session_id: Str, search: Str = "") -> List<(Int, Text)> {
+  found = producer.send(Server.run_sheet.other_lines(session_id, search))
+  expect found.total == found.dropped.size
+  found.dropped.map(it => (it.number, it.reading.wording))
+}
+
+// ## In the page
+
+// Opens a draft's preview in a new tab.
+pub fn previewing(writer: TestClient, cells: Str) -> BrowserTab {
+  tab = writer.open_tab("/script")
+  tab.click("Paste from a spreadsheet")
+  tab.paste("Cells", cells)
+  tab.click("Check them")
+  tab
+}
+
+// Waits first, or the page could take it for the second half of a double click.
+pub fn press(tab: BrowserTab, button: Str) {
+  wait(1s)
+  tab.click(button)
+}
+
+// The title and the paragraphs of the dialog that's open.
+pub fn question(tab: BrowserTab) -> List<Text> { tab.texts(css("dialog :is(h2, p)")) }

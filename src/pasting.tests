@@ -1,8 +1,8 @@
 import test_tabs { css }
 import server/scenarios { TestClient }
-import ./draft_plan { Choices, line_of }
+import ./draft_plan { Choices }
 import ./drafts
-import ./helpers { Studio, bring_in, cast_actor, draft_of, revise, spoken, write }
+import ./helpers { Studio, bring_in, cast_actor, draft_of, line_of, revise, spoken, write }
 import ./history
 import ./main { play }
 import ./script

@@ -1,10 +1,10 @@
-import calls { Edit, Seen }
+import calls { Seen }
 import test_tabs { css }
-import server/scenarios { TestClient, wait }
-import ./cast
-import ./helpers { Studio, book, cast_actor, cut, revise, shouted, spoken, tick, write }
+import server/scenarios { wait }
+import ./helpers {
+  Studio, book, cast_actor, cut, not_needed, revise, set_limit, shouted, spoken, tick, write,
+}
 import ./main { play }
-import ./saved/actor { Profile }
 import ./saved/line { Revision }
 import ./saved/session { Booking }
 import ./script
@@ -149,8 +149,7 @@ test "a lower limit takes shouting off the list at once, even partway through a 
     tab = writer.open_tab("/sessions/{today}")
     expect tab.texts(css(".read")) == ["One!", "Two!"]
 
-    was = Profile { name: "Mara", shouting_limit: 30 }
-    _ = producer.send(Server.cast.change(mara, Edit.of(was, Profile { ..was, shouting_limit: 10 })))
+    set_limit(producer, mara, 10)
     wait(3s)
     expect tab.texts(css(".read")) == ["One!"]
       and tab.has_text(css(".alert"), "The limit was lowered")
@@ -222,13 +221,6 @@ test "a cut line that's ticked in one session isn't offered in another" with tes
   })
 }
 
-// Returns the numbers under "No longer needed", which have to be all that's counted.
-fn not_needed(producer: TestClient, session_id: Str, search: Str = "") -> List<Int> {
-  found = producer.send(Server.run_sheet.other_lines(session_id, search))
-  expect found.total == found.dropped.size
-  found.dropped.map(it => it.number)
-}
-
 test "old cuts don't crowd out today's, and a search still finds them" {
   play(() => {
     Studio { producer, writer, mara } = Studio()
@@ -237,8 +229,8 @@ test "old cuts don't crowd out today's, and a search still finds them" {
     wait(2h)
     cut(writer, write(writer, spoken(mara, "New.", 10)))
     wait(24h + 10m)  // It's the session's start that counts, and not the time now.
-    expect not_needed(producer, later, search: each("", " ")) == [32]
-    expect not_needed(producer, later, search: "31") == [31]
+    expect not_needed(producer, later, search: each("", " ")) == [(32, "New.")]
+    expect not_needed(producer, later, search: "31") == [(31, "Old.")]
     expect tick(producer, later, 31) is :recorded
   })
 }
@@ -257,7 +249,7 @@ test "a cut is as old as the last time that the line left the script" {
 
     cut(writer, 3)
     revise(writer, 4, spoken(cast_actor(producer, "Theo"), "Hello.", 10))
-    expect not_needed(producer, book(producer, mara, 0m, 120)) == [3, 4]
+    expect not_needed(producer, book(producer, mara, 0m, 120)) == [(3, "Hello."), (4, "Hello.")]
   })
 }
 

@@ -2,7 +2,9 @@
 import test_tabs { BrowserTab, css }
 import server/scenarios { wait }
 import ./account { signed_in }
-import ./helpers { Studio, book, bring_in, cast_actor, cut, draft_of, previewing, spoken, write }
+import ./helpers {
+  Studio, book, bring_in, cast_actor, cut, draft_of, press, previewing, spoken, write,
+}
 import ./main { play }
 import ./people
 
@@ -12,8 +14,7 @@ with scenarios, test_tabs
 fn turn(tab: BrowserTab, section: Str, label: Str) -> Bool {
   button = css("{section} [aria-label='{label}']")
   if tab.count(button) == 0 or tab.is_disabled(button) { return false }
-  wait(1s)  // or the page could take it for the second half of a double click
-  tab.click(button)
+  press(tab, button)
   true
 }
 
@@ -46,9 +47,9 @@ test "at 10 rows a page, a draft's 25 changes can all be reached once a 26th is 
   play(() => {
     writer = Studio().writer
     ids = numbered("A", 1, 26)
-    _ = bring_in(writer, draft_of(ids.map(id => "{id}|Old.|10").map(it => it[..])))
+    _ = bring_in(writer, draft_of(ids.map(id => "{id}|Old.|10")))
     cut(writer, 26)
-    tab = previewing(writer, draft_of(ids.map(id => "{id}|New.|10").map(it => it[..])))
+    tab = previewing(writer, draft_of(ids.map(id => "{id}|New.|10")))
     tab.click("Accept A26")
     tab.type(css(".to-change select"), "10")
     expect within_reach(tab, ".to-change", ".line-id") == ids

@@ -1,7 +1,9 @@
 // The button that ticks a session's list down to a line.
 import test_tabs { BrowserTab, css }
 import server/scenarios { TestClient, kill, start, wait }
-import ./helpers { Studio, as_actor, book, recorded, revise, shouted, spoken, tick, write }
+import ./helpers {
+  Studio, as_actor, book, press, question, recorded, revise, shouted, spoken, tick, write,
+}
 import ./main { play }
 import ./run_sheet
 import ./saved/line { Details }
@@ -11,12 +13,9 @@ import ./pasting
 
 with scenarios, test_tabs
 
-fn question(tab: BrowserTab) -> List<Text> { tab.texts(css("dialog :is(h2, p)")) }
-
-// Returns the question.
-fn press(tab: BrowserTab, number: Int) -> List<Text> {
-  wait(1s)  // or the page could take it for the second half of a double click
-  tab.click("Tick down to here, line {number}")
+// Presses the button on that line, and returns its question.
+fn tick_down_to(tab: BrowserTab, number: Int) -> List<Text> {
+  press(tab, "Tick down to here, line {number}")
   question(tab)
 }
 
@@ -32,11 +31,12 @@ test "it asks about the unticked lines down to that one, and canceling saves not
     _ = tick(producer, today, 1)
     tab = producer.open_tab("/sessions/{today}")
     expect buttons(tab) == 4
-    expect press(tab, 4) == ["Tick 2 lines, down to line 4?", "That's 20s, with no shouting."]
+    expect tick_down_to(tab, 4)
+      == ["Tick 2 lines, down to line 4?", "That's 20s, with no shouting."]
     if each(true, false) { tab.click("Cancel") } else { tab.press("escape") }
     expect recorded(producer, today) == [1]
 
-    _ = press(tab, 4)
+    _ = tick_down_to(tab, 4)
     tab.click("Tick them")
     expect tab.is_visible("Ticked 2 lines.") and recorded(producer, today) == [1, 3, 4]
     expect tab.texts(css("li:not(.ticked) .read")) == ["Run!", "Stop!"] and buttons(tab) == 2
@@ -49,13 +49,13 @@ test "it stays in its own part of the list, so a new spoken line isn't ticked wi
     (producer, today) = (studio.producer, studio.six_lines())
     _ = write(studio.writer, spoken(studio.mara, "New.", 10))
     tab = producer.open_tab("/sessions/{today}")
-    expect press(tab, 5)
+    expect tick_down_to(tab, 5)
       == ["Tick 2 lines, down to line 5?", "That's 30s, of which 30s is shouting."]
     expect asked(tab) == ["No. 2 Run!", "No. 5 Stop!"]
     tab.click("Tick them")
     expect recorded(producer, today) == [2, 5]
 
-    _ = press(tab, 4)
+    _ = tick_down_to(tab, 4)
     expect asked(tab) == ["No. 1 Go north.", "No. 3 Wait.", "No. 4 Hello."]
     tab.click("Tick them")
     expect tab.texts(css("li:not(.ticked) .read")) == ["New."]
@@ -67,12 +67,13 @@ test "a line that's left out is neither counted, ticked nor named, and all start
     studio = Studio()
     (producer, today) = (studio.producer, studio.six_lines())
     tab = producer.open_tab("/sessions/{today}")
-    expect press(tab, 4) == ["Tick 3 lines, down to line 4?", "That's 30s, with no shouting."]
+    expect tick_down_to(tab, 4)
+      == ["Tick 3 lines, down to line 4?", "That's 30s, with no shouting."]
     for line in asked(tab) { tab.click(line) }
     expect tab.is_disabled("Tick them")
     if each(true, false) { tab.click("Cancel") } else { tab.reload() }
 
-    _ = press(tab, 4)
+    _ = tick_down_to(tab, 4)
     expect asked(tab).map(line => tab.is_checked(line)) == [true, true, true]
     tab.click("No. 3 Wait.")
     expect question(tab) == ["Tick 2 lines, down to line 4?", "That's 20s, with no shouting."]
@@ -104,7 +105,7 @@ test "whatever the list, it ticks just the lines that it showed and that were le
       pressed = unticked[it.line % unticked.size]
       is_shouted = script[pressed - 1].is_shouted
       shown = unticked.filter(n => n <= pressed and script[n - 1].is_shouted == is_shouted)
-      _ = press(tab, pressed)
+      _ = tick_down_to(tab, pressed)
       labels = asked(tab)
       expect labels == shown.map(number => "No. {number} {script[number - 1].wording}")
 
@@ -137,9 +138,9 @@ test "each line that it ticks can be unticked by itself" {
     studio = Studio()
     (producer, today) = (studio.producer, studio.six_lines())
     tab = producer.open_tab("/sessions/{today}")
-    _ = press(tab, 4)
+    _ = tick_down_to(tab, 4)
     tab.click("Tick them")
-    expect press(tab, 2)
+    expect tick_down_to(tab, 2)
       == ["Tick 1 line, down to line 2?", "That's 20s, of which 20s is shouting."]
     tab.click("Tick it")
     expect recorded(producer, today) == [1, 2, 3, 4]
@@ -149,7 +150,7 @@ test "each line that it ticks can be unticked by itself" {
     tab.click("Untick it")
     expect recorded(producer, today) == [1, 2, 4]
 
-    expect press(tab, 3) == ["Tick 1 line, down to line 3?", "That's 10s, with no shouting."]
+    expect tick_down_to(tab, 3) == ["Tick 1 line, down to line 3?", "That's 10s, with no shouting."]
     tab.click("Tick it")
     expect tab.is_visible("Ticked 1 line.") and recorded(producer, today) == [1, 2, 3, 4]
   })
@@ -161,7 +162,7 @@ test "a press in each part ticks the whole list, and the counts are right whatev
     (producer, today) = (studio.producer, studio.six_lines())
     tab = producer.open_tab("/sessions/{today}")
     for (last, count) in [(4, 3), (5, 2)] {
-      _ = press(tab, last)
+      _ = tick_down_to(tab, last)
       tab.set_network(each(:ok, :lost_request(1), :lost_reply(1), :repeat(5s)))
       tab.click("Tick them")
       wait(10s)
@@ -185,7 +186,7 @@ test "on a phone it ticks 700 lines with no scrolling, and they're recorded afte
     today = book(producer, mara, 0m, 120)
     tab = producer.open_tab("/sessions/{today}")
     tab.resize(360, 740)
-    expect press(tab, 700)
+    expect tick_down_to(tab, 700)
       == ["Tick 700 lines, down to line 700?", "That's 1h 56m 40s, with no shouting."]
     expect asked(tab).size == 700
     for distance in [0.0, 5_000.0] {
@@ -210,7 +211,7 @@ test "it leaves the lines that have changed lately, and their numbers stay on th
     today = studio.six_lines()
     revise(writer, 3, spoken(mara, "Wait here.", 10))
     tab = producer.open_tab("/sessions/{today}")
-    _ = press(tab, 4)
+    _ = tick_down_to(tab, 4)
     revise(writer, 1, spoken(mara, "Go south.", 10))
     wait(each(0s, 5s))
     tab.click("Tick them")
@@ -219,13 +220,13 @@ test "it leaves the lines that have changed lately, and their numbers stay on th
       "Ticked 1 line. Lines 1, 3 are still to tick, and each needs its own press."
     )
 
-    _ = press(tab, 5)
+    _ = tick_down_to(tab, 5)
     revise(writer, 2, shouted(mara, "Run now!", 20))
     tab.click("Tick them")
     expect tab.is_visible("Ticked 1 line. Line 2 is still to tick, and needs its own press.")
     expect recorded(producer, today) == [4, 5]
 
-    _ = press(tab, 3)
+    _ = tick_down_to(tab, 3)
     tab.click("No. 1 Go south.")
     tab.click("Tick it")
     expect tab.is_visible("Ticked 0 lines. Line 3 is still to tick, and needs its own press.")
@@ -241,7 +242,7 @@ test "an answer is only for the lines that were asked about, however the list mo
     today = studio.six_lines()
     _ = tick(producer, today, 1)
     tab = producer.open_tab("/sessions/{today}")
-    expect press(tab, 4)[0] == "Tick 2 lines, down to line 4?"
+    expect tick_down_to(tab, 4)[0] == "Tick 2 lines, down to line 4?"
 
     // Line 1 is now unticked and above line 4, which someone else has ticked.
     _ = write(writer, spoken(mara, "New.", 10))
@@ -260,7 +261,7 @@ test "an answer still counts if the session ends while it's being asked" {
     (producer, today) = (studio.producer, studio.six_lines())
     wait(119m)
     tab = producer.open_tab("/sessions/{today}")
-    _ = press(tab, 4)
+    _ = tick_down_to(tab, 4)
     wait(2m)
     _ = write(studio.writer, spoken(studio.mara, "Late.", 10))
     wait(5s)

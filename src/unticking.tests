@@ -1,27 +1,13 @@
 // The question that the page asks before it removes a recording.
-import calls { Edit }
-import test_tabs { BrowserTab, css }
-import server/scenarios { TestClient, wait }
-import ./cast
-import ./helpers { Studio, book, revise, shouted, spoken, tick, write }
+import test_tabs { css }
+import server/scenarios { wait }
+import ./helpers {
+  Studio, book, press, question, recorded, revise, set_limit, shouted, spoken, tick, write,
+}
 import ./main { play }
 import ./people { invited }
-import ./run_sheet
-import ./saved/actor { Profile }
 
 with scenarios, test_tabs
-
-fn question(tab: BrowserTab) -> List<Text> { tab.texts(css("dialog :is(h2, p)")) }
-
-fn lower_limit(producer: TestClient, mara: Str, shouting_limit: Int) {
-  was = Profile { name: "Mara", shouting_limit: 30 }
-  _ = producer.send(Server.cast.change(mara, Edit.of(was, Profile { ..was, shouting_limit })))
-  wait(3s)
-}
-
-fn recorded_count(producer: TestClient, session_id: Str) -> Int {
-  producer.send(Server.run_sheet.of_session(session_id)).summary.recorded_count
-}
 
 test "unticking a shout says what's given back, and warns if it may not fit again" {
   play(() => {
@@ -33,16 +19,17 @@ test "unticking a shout says what's given back, and warns if it may not fit agai
     refund = "This removes the recording of “Run!”, and gives back 30s of shouting."
     expect question(tab) == ["Untick line 1?", refund]
     if each(true, false) { tab.click("Cancel") } else { tab.press("escape") }
-    expect tab.texts(css(".ticked .read")) == ["Run!"] and recorded_count(producer, today) == 1
+    expect tab.texts(css(".ticked .read")) == ["Run!"] and recorded(producer, today) == [1]
 
-    lower_limit(producer, mara, 10)
+    set_limit(producer, mara, 10)
+    wait(3s)
     tab.click("Line 1 recorded")
     expect question(tab) == [
       "Untick line 1?",
       "{refund} The session is over the actor's present limit, so the shout may not fit again.",
     ]
     tab.click("Untick it")
-    expect recorded_count(producer, today) == 0 and tab.count(css(".read")) == 0
+    expect recorded(producer, today) == [] and tab.count(css(".read")) == 0
     tab.visit("/cast/{mara}")
     expect tab.texts(css("td.reason")) == ["Longer than the shouting limit"]
   })
@@ -59,17 +46,16 @@ test "unticking an old version asks too, and goes by what was recorded" {
     revise(writer, 2, spoken(mara, "Walk.", 5))
 
     // The shout would fit by itself, but the session as a whole is over the limit.
-    lower_limit(producer, mara, 24)
+    set_limit(producer, mara, 24)
     tab = producer.open_tab("/sessions/{today}")
     for (answer, left) in [("Cancel", 2), ("Untick it", 1)] {
-      wait(1s)
-      tab.click("Untick the old version of line 2")
+      press(tab, "Untick the old version of line 2")
       expect question(tab) == [
         "Untick line 2?",
         "This removes the recording of “Run!”, and gives back 15s of shouting. The session is over the actor's present limit, so the shout may not fit again.",
       ]
       tab.click(answer)
-      expect recorded_count(producer, today) == left
+      expect recorded(producer, today).size == left
     }
 
     expect tab.texts(css(".ticked .read")) == ["Go!"]
@@ -84,7 +70,7 @@ test "unticking a spoken line says nothing of shouting, even in a session that's
       _ = tick(producer, today, write(writer, line))
     }
 
-    lower_limit(producer, mara, 10)
+    set_limit(producer, mara, 10)
     tab = producer.open_tab("/sessions/{today}")
     tab.click("Line 2 recorded")
     expect question(tab) == ["Untick line 2?", "This removes the recording of “Phew.”."]
@@ -101,12 +87,12 @@ test "a second producer who presses the same tick doesn't take back the first's"
     first.click("Line 1 recorded")
     wait(3s)
     second.click("Line 1 recorded")
-    expect second.is_visible("Untick line 1?") and recorded_count(producer, today) == 1
+    expect second.is_visible("Untick line 1?") and recorded(producer, today) == [1]
 
     // Nor does a stray key, which lands on Cancel.
     wait(1s)
     second.press("enter")
-    expect question(second) == [] and recorded_count(producer, today) == 1
+    expect question(second) == [] and recorded(producer, today) == [1]
   })
 }
 
@@ -121,6 +107,6 @@ test "a yes removes the recording that was named, and not one that was made mean
     _ = tick(producer, today, 1)
     wait(3s)
     tab.click("Untick it")
-    expect tab.texts(css(".ticked .read")) == ["Go south."] and recorded_count(producer, today) == 1
+    expect tab.texts(css(".ticked .read")) == ["Go south."] and recorded(producer, today) == [1]
   })
 }

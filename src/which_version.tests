@@ -1,29 +1,16 @@
 // The question that the page asks before it ticks a line that has changed lately.
 import test_tabs { BrowserTab, css }
-import server/scenarios { TestClient, wait }
-import ./helpers { Studio, book, revise, shouted, spoken, tick, write }
+import server/scenarios { wait }
+import ./helpers { Studio, book, press, recorded_wordings, revise, shouted, spoken, tick, write }
 import ./history
 import ./main { play }
-import ./run_sheet
 import ./saved/line { Details }
 
 with scenarios, test_tabs
 
-fn press(tab: BrowserTab, number: Int) {
-  wait(1s)  // or the page could take it for the second half of a double click
-  tab.click("Line {number} recorded")
-}
-
 fn offered(tab: BrowserTab) -> List<Text> { tab.texts(css("dialog .choice")) }
 
 fn choose(tab: BrowserTab, words: Str) { tab.click(css("dialog .choice", showing: words)) }
-
-// The wordings that the server has recordings of, with the old versions last.
-fn saved(producer: TestClient, session_id: Str) -> List<Text> {
-  sheet = producer.send(Server.run_sheet.of_session(session_id))
-  ticked = (sheet.spoken + sheet.shouted).filter(it => it.is_ticked)
-  ticked.map(it => it.reading.wording) + sheet.superseded.map(it => it.reading.wording)
-}
 
 test "a rewritten line asks at every press, however long ago, and after a reload" {
   set_time_limit(120s)
@@ -36,15 +23,15 @@ test "a rewritten line asks at every press, however long ago, and after a reload
     wait(11m)
     reloads = each(false, true)
     if reloads { tab.reload() }
-    press(tab, 1)
-    expect offered(tab) == [] and saved(producer, today) == ["One."]
+    press(tab, "Line 1 recorded")
+    expect offered(tab) == [] and recorded_wordings(producer, today) == ["One."]
 
     for is_canceled in [true, false] {
       if reloads { tab.reload() }
-      press(tab, 3)
+      press(tab, "Line 3 recorded")
       expect offered(tab) == ["Go north. Spoken", "Go south. Spoken Current"]
       if is_canceled { tab.click("Cancel") }
-      expect saved(producer, today) == ["One."]
+      expect recorded_wordings(producer, today) == ["One."]
     }
 
     choose(tab, "Go north.")
@@ -52,9 +39,9 @@ test "a rewritten line asks at every press, however long ago, and after a reload
     expect tab.texts(css(".talk:not(.ticked) .read")) == ["Two.", "Go south."]
 
     if reloads { tab.reload() }
-    press(tab, 3)
+    press(tab, "Line 3 recorded")
     expect offered(tab) == ["Go south. Spoken Current"]
-    expect saved(producer, today) == ["One.", "Go north."]
+    expect recorded_wordings(producer, today) == ["One.", "Go north."]
     choose(tab, "Go south.")
     expect offered(tab) == [] and tab.texts(css(".ticked .read")) == ["One.", "Go south."]
   })
@@ -74,10 +61,10 @@ test "only a change that can be heard, from the day before the session on, is as
     revise(writer, 3, Details { ..spoken(mara, "Three.", 15), direction: "Slowly" })
     wait(1m)
 
-    for number in [1, 3] { press(tab, number) }
-    press(tab, 2)
+    for number in [1, 3] { press(tab, "Line {number} recorded") }
+    press(tab, "Line 2 recorded")
     expect offered(tab) == ["Two. Spoken", "Two. Shouted Current"]
-    expect saved(producer, today) == ["First.", "Three."]
+    expect recorded_wordings(producer, today) == ["First.", "Three."]
     choose(tab, "Shouted")
     expect tab.texts(css(".loud.ticked .read")) == ["Two."]
   })
@@ -89,7 +76,7 @@ test "an answer never ticks a version that arrived while the question was open" 
     (number, today) = (write(writer, spoken(mara, "Go north.", 10)), book(producer, mara, 0m, 120))
     revise(writer, number, spoken(mara, "Go south.", 10))
     tab = producer.open_tab("/sessions/{today}")
-    press(tab, number)
+    press(tab, "Line {number} recorded")
 
     // The line keeps its place, moves among the shouts, or is too loud to stay on the list.
     revise(
@@ -103,7 +90,7 @@ test "an answer never ticks a version that arrived while the question was open" 
     )
     wait(5s)
     choose(tab, "Go south.")
-    expect saved(producer, today) == ["Go south."]
+    expect recorded_wordings(producer, today) == ["Go south."]
     expect writer.send(Server.history.of_line(number)).status.is_outstanding()
     expect tab.is_visible("That was an old version of line 1, so it doesn't count as recorded.")
   })
@@ -116,12 +103,12 @@ test "a line asks even if its change hasn't reached the page" {
     tab = producer.open_tab("/sessions/{today}")
     tab.set_network(:offline)
     revise(writer, number, spoken(mara, "Go south.", 10))
-    press(tab, number)
+    press(tab, "Line {number} recorded")
     expect tab.texts(css(".read")) == ["Go north."]
     tab.set_network(:ok)
     wait(20s)
     expect offered(tab) == ["Go north. Spoken", "Go south. Spoken Current"]
-    expect saved(producer, today) == []
+    expect recorded_wordings(producer, today) == []
   })
 }
 
@@ -135,14 +122,14 @@ test "two lines that are pressed before either is answered are asked about in tu
     today = book(producer, mara, 0m, 120)
     tab = producer.open_tab("/sessions/{today}")
     tab.set_network(:offline)
-    for number in [1, 2] { press(tab, number) }
+    for number in [1, 2] { press(tab, "Line {number} recorded") }
     tab.set_network(:ok)
     for _ in 0..2 {
       wait(20s)
       choose(tab, "Current")
     }
 
-    expect offered(tab) == [] and saved(producer, today) == ["One?", "Two?"]
+    expect offered(tab) == [] and recorded_wordings(producer, today) == ["One?", "Two?"]
   })
 }
 
@@ -163,7 +150,7 @@ test "a stray key or a double click chooses nothing, and the question stays with
       tab.forward()
     }
 
-    expect offered(tab) == [] and saved(producer, today) == []
+    expect offered(tab) == [] and recorded_wordings(producer, today) == []
   })
 }
 
@@ -174,10 +161,10 @@ test "a version that's chosen still has to fit the shouting limit" {
     _ = tick(producer, today, write(writer, shouted(mara, "Hey!", 25)))
     revise(writer, write(writer, shouted(mara, "Run!", 10)), spoken(mara, "Walk.", 10))
     tab = producer.open_tab("/sessions/{today}")
-    press(tab, 2)
+    press(tab, "Line 2 recorded")
     choose(tab, "Run!")
     expect tab.is_visible("That's 10s of shouting, and Mara has 5s left in this session.")
-    expect saved(producer, today) == ["Hey!"]
+    expect recorded_wordings(producer, today) == ["Hey!"]
   })
 }
 
@@ -190,7 +177,7 @@ test "an old version's button takes one press, even just after the line has chan
     revise(writer, 1, first)
     wait(5s)
     tab.click("Tick the old version of line 1")
-    expect offered(tab) == [] and saved(producer, today) == ["Go south."]
+    expect offered(tab) == [] and recorded_wordings(producer, today) == ["Go south."]
   })
 }
 
@@ -203,7 +190,7 @@ test "each older version is shown in full, with its own words marked" {
     }
 
     tab = studio.producer.open_tab("/sessions/{today}")
-    press(tab, 4)
+    press(tab, "Line 4 recorded")
     expect tab.texts(css(".choice .wording"))
       == ["Hello.", "Hello, old friend.", "Hello, dear friend."]
     expect tab.texts(css(".choice mark")) == ["old"]
@@ -219,11 +206,11 @@ test "the longest wordings fit both questions on a phone" {
     revise(writer, write(writer, spoken(mara, first, 10)), shouted(mara, second, 10))
     tab = producer.open_tab("/sessions/{book(producer, mara, 0m, 120)}")
     tab.resize(360, 740)
-    press(tab, 1)
+    press(tab, "Line 1 recorded")
     expect offered(tab) == ["{first} Spoken", "{second} Shouted Current"]
     expect not tab.overflows_horizontally(css("dialog"))
     choose(tab, "Current")
-    press(tab, 1)
+    press(tab, "Line 1 recorded")
     expect tab.has_text(css("dialog"), second) and not tab.overflows_horizontally(css("dialog"))
   })
 }
