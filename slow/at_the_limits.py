@@ -5,43 +5,31 @@ The refusal has to name a limit and save nothing. This takes some minutes and a 
 doesn't run it. After `stet build`, run `PROGRAM=tmp/main PORT=8090 slow/at_the_limits.py`, with
 the names of any ways to try only those.
 """
-import datetime
 import itertools
 import os
 import sys
 import tempfile
 
 sys.path.append(os.path.join(os.path.dirname(__file__), "../test"))
-from built_server import Refused, open_main_screens, serving
+from built_server import (
+    HEADINGS,
+    SHORT_HEADINGS,
+    Refused,
+    open_main_screens,
+    serving,
+    usual_draft,
+    usual_paste,
+)
 
-HEADINGS = "Actor\tScene\tCharacter\tDirection\tWording\tSeconds\tShouted"
-SHORT_HEADINGS = "Actor\tWording\tSeconds\tShouted"
 LONGEST_NAME = "😀" * 100
-
-
-def usual_row(actor, i, draft):
-    return (
-        f"Actor {actor}\tThe old harbor at night\tCaptain of the guard\tQuietly, looking away"
-        f"\tThis is line {i} of a long part, in draft {draft} of the script.\t10\tno"
-    )
 
 
 def longest(i, length):
     return f"{i}".rjust(length, "😀")
 
 
-def paste(client, rows):
-    client.call("pasting/add", cells="\n".join(rows))
-
-
-def book(client, actor_id, days_away, minutes=1):
-    starts = datetime.datetime.now(datetime.timezone.utc) + datetime.timedelta(days=days_away)
-    booking = {"starts": starts.strftime("%Y-%m-%dT%H:%M:%S.%fZ"), "minutes": minutes}
-    return client.call("bookings/book", actor_id=actor_id, booking=booking)
-
-
 def record_a_session(client, actor_id, minutes):
-    session_id = book(client, actor_id, 0, minutes)
+    session_id = client.book(actor_id, minutes=minutes)
     sheet = client.call("run_sheet/of_session", id=session_id)
     lines = [{"number": it["number"], "heard": it["reading"]} for it in sheet["spoken"]]
     assert client.call("catching_up/tick_all", session_id=session_id, lines=lines)["ticked"] > 0
@@ -56,15 +44,14 @@ def drafts_of_each_part(client):
         client.add_actor(f"Actor {actor}")
     for draft in itertools.count(1):
         for actor in range(100):
-            rows = [f"L{actor}_{i}\t{usual_row(actor, i, draft)}" for i in range(1_000)]
-            client.bring_in([f"ID\t{HEADINGS}"] + rows)
+            client.bring_in(usual_draft(actor, draft))
             yield 1_000 if draft == 1 else 0
 
 
 def plain_pastes(client):
     for actor in itertools.count():
         client.add_actor(f"Actor {actor}")
-        paste(client, [HEADINGS] + [usual_row(actor, i, 1) for i in range(10_000)])
+        client.paste(usual_paste(actor))
         yield 10_000
 
 
@@ -72,17 +59,17 @@ def one_part_that_never_fits(client):
     """Every session has to pass over every line, and no two scenes are alike."""
     actor_id = client.add_actor("M")
     for day in range(1, 1_001):
-        book(client, actor_id, day)
+        client.book(actor_id, days_away=day, minutes=1)
     for batch in itertools.count():
         rows = [f"M\t{longest(f'{batch}.{i}', 100)}\t\t\tA\t61\t{i % 2 == 0}" for i in range(2_500)]
-        paste(client, [HEADINGS] + rows)
+        client.paste([HEADINGS] + rows)
         yield 2_500
 
 
 def shortest_rows(client):
     client.add_actor("M")
     for wording in "ABCDEFGH":
-        paste(client, [SHORT_HEADINGS] + [f"M\t{wording}\t1"] * 199_000)
+        client.paste([SHORT_HEADINGS] + [f"M\t{wording}\t1"] * 199_000)
         yield 199_000
 
 
@@ -143,14 +130,14 @@ def sessions(client):
     for i in itertools.count():
         actor_id = client.add_actor(longest(i, 100))
         for day in range(1, 101):
-            book(client, actor_id, day)
+            client.book(actor_id, days_away=day, minutes=1)
             yield 0
 
 
 def sessions_of_one_actor(client):
     actor_id = client.add_actor("M")
     for day in itertools.count(1):
-        book(client, actor_id, day)
+        client.book(actor_id, days_away=day, minutes=1)
         yield 0
 
 

@@ -1,5 +1,6 @@
 """What the scripts share: starting the built server, and calling it as its first producer."""
 import contextlib
+import datetime
 import http.client
 import json
 import os
@@ -9,6 +10,27 @@ import uuid
 
 EMAIL, PASSWORD = "producer@example.com", "a-long-test-password"
 PORT = int(os.environ["PORT"])
+HEADINGS = "Actor\tScene\tCharacter\tDirection\tWording\tSeconds\tShouted"
+SHORT_HEADINGS = "Actor\tWording\tSeconds\tShouted"
+
+
+def usual_row(actor, i, draft):
+    """A line of about the usual length, with a cell for each of HEADINGS."""
+    return (
+        f"Actor {actor}\tThe old harbor at night\tCaptain of the guard\tQuietly, looking away"
+        f"\tThis is line {i} of a long part, in draft {draft} of the script.\t10\tno"
+    )
+
+
+def usual_paste(actor):
+    """The headings and 10,000 usual rows, which is nearly all that one paste may have."""
+    return [HEADINGS] + [usual_row(actor, i, 1) for i in range(10_000)]
+
+
+def usual_draft(actor, draft):
+    """The headings and an actor's 1,000 usual rows. Each draft rewords them all."""
+    rows = [f"L{actor}_{i}\t{usual_row(actor, i, draft)}" for i in range(1_000)]
+    return [f"ID\t{HEADINGS}"] + rows
 
 
 class Refused(Exception):
@@ -43,13 +65,26 @@ class Client:
         assert seconds < 10, export
         return result
 
-    def add_actor(self, name):
-        return self.call("cast/add", profile={"name": name, "shouting_limit": 30})
+    def add_actor(self, name, shouting_limit=30):
+        return self.call("cast/add", profile={"name": name, "shouting_limit": shouting_limit})
 
-    def bring_in(self, rows):
-        """Previews and confirms a draft, whose first row is its headings."""
-        draft = {"cells": "\n".join(rows), "choices": {"accepted": [], "is_whole_part": False}}
-        self.call("drafts/confirm", **draft, seen=self.call("drafts/preview", **draft)["fingerprint"])
+    def book(self, actor_id, days_away=0, minutes=60):
+        starts = datetime.datetime.now(datetime.timezone.utc) + datetime.timedelta(days=days_away)
+        booking = {"starts": starts.strftime("%Y-%m-%dT%H:%M:%S.%fZ"), "minutes": minutes}
+        return self.call("bookings/book", actor_id=actor_id, booking=booking)
+
+    def paste(self, rows):
+        """Adds a plain paste, whose first row is its headings. Returns how many lines it added."""
+        return self.call("pasting/add", cells="\n".join(rows))["added"]
+
+    def bring_in(self, rows, is_whole_part=False, is_timed=False):
+        """Previews and confirms a draft, whose first row is its headings. Returns the preview."""
+        call = self.timed if is_timed else self.call
+        choices = {"accepted": [], "is_whole_part": is_whole_part}
+        draft = {"cells": "\n".join(rows), "choices": choices}
+        preview = call("drafts/preview", **draft)
+        call("drafts/confirm", **draft, seen=preview["fingerprint"])
+        return preview
 
 
 def sign_in():

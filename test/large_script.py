@@ -4,10 +4,9 @@
 It checks the totals, and prints how long the heaviest calls take. To try an upgrade, set
 EARLIER_PROGRAM to an older build, which then saves the script that the drafts start from.
 """
-import datetime
 import os
 
-from built_server import serving
+from built_server import SHORT_HEADINGS, serving
 
 ACTORS, LINES_EACH, SESSIONS_EACH = 20, 1_000, 10
 
@@ -16,21 +15,19 @@ def first_wording(i):
     return f"This is line {i} of a long part, of about the usual length."
 
 
-def add_actor(client, name):
-    """Gives them 10-second lines, of which one in five is shouted. Returns their last session."""
-    actor_id = client.call("cast/add", profile={"name": name, "shouting_limit": 150})
+def add_part(client, name):
+    """Adds an actor with 10-second lines, one in five shouted. Returns their last session."""
+    actor_id = client.add_actor(name, shouting_limit=150)
     rows = [f"{name}\t{first_wording(i)}\t10\t{i % 5 == 0}" for i in range(LINES_EACH)]
-    client.call("pasting/add", cells="\n".join(["Actor\tWording\tSeconds\tShouted"] + rows))
+    client.paste([SHORT_HEADINGS] + rows)
     for day in range(1, SESSIONS_EACH + 1):
-        starts = datetime.datetime.now(datetime.timezone.utc) + datetime.timedelta(days=day)
-        booking = {"starts": starts.strftime("%Y-%m-%dT%H:%M:%SZ"), "minutes": 20}
-        session_id = client.call("bookings/book", actor_id=actor_id, booking=booking)
+        session_id = client.book(actor_id, days_away=day, minutes=20)
     return session_id
 
 
 def check(client):
     for i in range(ACTORS):
-        session_id = add_actor(client, f"Actor {i}")
+        session_id = add_part(client, f"Actor {i}")
 
     # Ten sessions hold 15 shouts each, which leaves 50 of the 200. All the talk fits in the first eight.
     for standing in client.timed("overview/standings"):
@@ -51,8 +48,7 @@ def check_question(client, session_id):
     number = ACTORS * LINES_EACH
     assert client.timed("ticks/question", session_id=session_id, number=number) is None
     details = client.call("history/of_line", number=number)["details"]
-    now = datetime.datetime.now(datetime.timezone.utc).strftime("%Y-%m-%dT%H:%M:%SZ")
-    today = client.call("bookings/book", actor_id=details["actor_id"], booking={"starts": now})
+    today = client.book(details["actor_id"])
     wordings = [details["wording"]]
     for i in range(200):
         wordings.append(f"Draft {i}".ljust(2_000, "!"))
@@ -66,8 +62,7 @@ def check_question(client, session_id):
 def record_and_cut(client):
     """Records lines 1 to 3, and cuts line 4."""
     lines = [client.call("history/of_line", number=number)["details"] for number in range(1, 5)]
-    now = datetime.datetime.now(datetime.timezone.utc).strftime("%Y-%m-%dT%H:%M:%SZ")
-    today = client.call("bookings/book", actor_id=lines[0]["actor_id"], booking={"starts": now})
+    today = client.book(lines[0]["actor_id"])
     for number, details in enumerate(lines[:3], start=1):
         heard = {key: details[key] for key in ["actor_id", "wording", "is_shouted"]}
         client.call("ticks/tick", session_id=today, number=number, heard=heard)
@@ -78,17 +73,14 @@ def second_wording(i):
     return f"Line {i} has been reworded." if i % 10 == 0 else first_wording(i)
 
 
-def bring_in(client, wording_of):
+def redraft(client, wording_of):
     """Confirms a draft of the whole script, which is over 2 MB. Returns what its preview counted."""
     rows = [
         f"vo_main_quest_actor_{actor}.line_{i}\tActor {actor}\t{wording_of(i)}\t10\t{i % 5 == 0}"
         for actor in range(ACTORS)
         for i in range(LINES_EACH)
     ]
-    cells = "\n".join(["ID\tActor\tWording\tSeconds\tShouted"] + rows)
-    choices = {"accepted": [], "is_whole_part": True}
-    preview = client.timed("drafts/preview", cells=cells, choices=choices)
-    client.timed("drafts/confirm", cells=cells, choices=choices, seen=preview["fingerprint"])
+    preview = client.bring_in([f"ID\t{SHORT_HEADINGS}"] + rows, is_whole_part=True, is_timed=True)
     changes = preview["changes"].items()
     return {name: it if name == "unchanged" else len(it) for name, it in changes if it}
 
@@ -102,27 +94,24 @@ def check_drafts(client):
     assert first_lines(client) == [(None, "recorded")] * 3 + [(None, "cut")]
 
     # Line 4 is held back since it's cut, and the last line since it has been rewritten.
-    assert bring_in(client, first_wording) == {"given_id": 20_000, "held": 2}
-    assert bring_in(client, second_wording) == {"changed": 2_000, "held": 2, "unchanged": 17_998}
+    assert redraft(client, first_wording) == {"given_id": 20_000, "held": 2}
+    assert redraft(client, second_wording) == {"changed": 2_000, "held": 2, "unchanged": 17_998}
 
 
 def check_saved(client):
     ids = [f"vo_main_quest_actor_0.line_{i}" for i in range(4)]
     assert first_lines(client) == list(zip(ids, ["retake", "recorded", "recorded", "cut"]))
     assert client.timed("script_table/page", query={"search": "vo_main"})["total"] == 20_000
-    assert bring_in(client, second_wording) == {"held": 2, "unchanged": 19_998}
+    assert redraft(client, second_wording) == {"held": 2, "unchanged": 19_998}
 
 
 def tick_whole_list(client, name, wordings, seconds):
     """Gives a new actor these lines, and ticks down to the last. Returns their session."""
-    actor_id = client.call("cast/add", profile={"name": name, "shouting_limit": 30})
+    actor_id = client.add_actor(name)
     rows = [f"{name}\t{wording}\t{seconds}\tno" for wording in wordings]
     for at in range(0, len(rows), 100):
-        cells = "\n".join(["Actor\tWording\tSeconds\tShouted"] + rows[at : at + 100])
-        client.call("pasting/add", cells=cells)
-    now = datetime.datetime.now(datetime.timezone.utc).strftime("%Y-%m-%dT%H:%M:%SZ")
-    booking = {"starts": now, "minutes": len(rows) * seconds // 60 + 1}
-    session_id = client.call("bookings/book", actor_id=actor_id, booking=booking)
+        client.paste([SHORT_HEADINGS] + rows[at : at + 100])
+    session_id = client.book(actor_id, minutes=len(rows) * seconds // 60 + 1)
     shown = client.call("run_sheet/of_session", id=session_id)["spoken"]
     lines = [{"number": line["number"], "heard": line["reading"]} for line in shown]
     report = client.timed("catching_up/tick_all", session_id=session_id, lines=lines)

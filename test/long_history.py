@@ -5,21 +5,10 @@ To try an upgrade, set EARLIER_PROGRAM to an older build, which then saves all t
 """
 import os
 
-from built_server import Refused, open_main_screens, serving
+from built_server import Refused, open_main_screens, serving, usual_draft
 
 ACTORS, LINES_EACH, ROUNDS = 20, 1_000, 32
 DRAFTS = [(actor, draft) for draft in range(1, ROUNDS + 1) for actor in range(ACTORS)]
-
-
-def bring_in(client, actor, draft):
-    rows = [
-        f"L{actor}_{i}\tActor {actor}\tThe old harbor at night\tCaptain of the guard"
-        f"\tQuietly, looking away\tThis is line {i} of a long part, in draft {draft} of the script."
-        "\t10\tno"
-        for i in range(LINES_EACH)
-    ]
-    client.bring_in(["ID\tActor\tScene\tCharacter\tDirection\tWording\tSeconds\tShouted"] + rows)
-
 
 saved = 0
 with serving(os.environ.get("EARLIER_PROGRAM", os.environ["PROGRAM"])) as producer:
@@ -27,7 +16,7 @@ with serving(os.environ.get("EARLIER_PROGRAM", os.environ["PROGRAM"])) as produc
         producer.add_actor(f"Actor {actor}")
     try:
         for actor, draft in DRAFTS:
-            bring_in(producer, actor, draft)
+            producer.bring_in(usual_draft(actor, draft))
             saved += 1
     except Refused:
         if "EARLIER_PROGRAM" not in os.environ:
@@ -36,5 +25,5 @@ with serving(os.environ.get("EARLIER_PROGRAM", os.environ["PROGRAM"])) as produc
 with serving(os.environ["PROGRAM"]) as producer:
     open_main_screens(producer, ACTORS * LINES_EACH)
     for actor, draft in DRAFTS[saved:]:
-        bring_in(producer, actor, draft)
+        producer.bring_in(usual_draft(actor, draft))
     assert len(producer.timed("history/of_line", number=ACTORS * LINES_EACH)["versions"]) == ROUNDS
