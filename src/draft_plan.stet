@@ -11,7 +11,7 @@ pub data Choices { accepted: Set<Text> = Set(), is_whole_part: Bool = false }
 pub data Target { id: LineId, details: Details, is_cut: Bool }
 
 // The maps are by the lines' numbers, in that order.
-pub data Plan {
+pub data DraftPlan {
   targets: Map<Int, Target> = Map(),  // for just the lines that would be different
   held: Map<Int, Target> = Map(),     // what each row that needs accepting asks, accepted or not
   added: List<DraftRow> = [],
@@ -19,14 +19,14 @@ pub data Plan {
 }
 
 // `script` has every line by its number, in that order.
-pub fn plan(script: Map<Int, Line>, draft: PastedDraft, choices: Choices) -> Plan {
+pub fn plan(script: Map<Int, Line>, draft: PastedDraft, choices: Choices) -> DraftPlan {
   claim every number, target in result.targets {
     script.get(number) is some(line) and is_allowed(line, target, choices)
   }
 
   Pairing { row_for, waiting } = pairing.of_draft(script, draft)
   named = Set.of(draft.rows.map(row => row.details.actor_id))
-  var found = Plan { added: waiting }
+  var found = DraftPlan { added: waiting }
   for number, line in script {
     if row_for.get(number) is some(row) {
       found.add_row(number, line, asked_of(line, row, draft.columns), choices)
@@ -39,7 +39,7 @@ pub fn plan(script: Map<Int, Line>, draft: PastedDraft, choices: Choices) -> Pla
   found
 }
 
-fn Plan.add_row(edit self, number: Int, line: Line, asked: Target, choices: Choices) {
+fn DraftPlan.add_row(edit self, number: Int, line: Line, asked: Target, choices: Choices) {
   as_it_is = Target { id: asked.id, details: line.current.details, is_cut: line.is_cut }
   is_held = undoes_work(line, asked.details.reading())
   target = if is_held and not choices.accepted.has(asked.id) { as_it_is } else { asked }

@@ -10,7 +10,7 @@ fn planned(
   rows: [Details],
   has_scene: Bool = true,
   choices: Choices = Choices {},
-) -> Plan {
+) -> DraftPlan {
   numbered = List.filled_by(lines.size, i => (i + 1, lines[i]))
   draft = PastedDraft {
     rows: List.filled_by(rows.size, i => DraftRow { id: "R{i + 1}", details: rows[i] }),
@@ -20,7 +20,9 @@ fn planned(
   plan(Map.of(numbered, it => it), draft, choices)
 }
 
-fn ids_given(found: Plan) -> List<Text> { found.targets.map((number, it) => "{number} {it.id}") }
+fn ids_given(found: DraftPlan) -> List<Text> {
+  found.targets.map((number, it) => "{number} {it.id}")
+}
 
 test "a match with a current version goes before an earlier row's match with an old one" {
   found = planned([line_of([says("Old."), says("New.")])], [says("Old."), says("New.")])
@@ -84,7 +86,8 @@ test "a row is held only if it changes what's heard, back to how it once was" {
 
 test "space around a direction that was typed by hand isn't a change" {
   line = line_of([Details { ..says("Hi."), direction: "Softly " }], id: "R1")
-  expect planned([line], [Details { ..says("Hi."), direction: "Softly" }]) == Plan { unchanged: 1 }
+  expect planned([line], [Details { ..says("Hi."), direction: "Softly" }])
+    == DraftPlan { unchanged: 1 }
 }
 
 test "a whole part cuts only its actors' lines that have an ID and no row" {
@@ -97,8 +100,8 @@ test "a whole part cuts only its actors' lines that have an ID and no row" {
   ]
 
   choices = Choices { is_whole_part: true }
-  expect planned(lines, [says("Kept.")]) == Plan { unchanged: 1 }
-  expect planned(lines, [], choices: choices) == Plan {}
+  expect planned(lines, [says("Kept.")]) == DraftPlan { unchanged: 1 }
+  expect planned(lines, [], choices: choices) == DraftPlan {}
   expect planned(lines, [says("Kept.")], choices: choices).targets.values()
     == [Target { id: "A2", details: says("Dropped."), is_cut: true }]
 }
@@ -111,7 +114,7 @@ table Manner | direction: Str {
   plain      | ""
 }
 
-// `place` orders the sheet's rows, and is none if the sheet leaves this line out.
+// `place` orders the draft's rows, and is none if the draft leaves this line out.
 data Grunt { manner: Manner, is_cut: Bool, has_space: Bool, place: u8? }
 
 fn directed(direction: Str) -> Details { Details { ..says("Ugh!"), direction } }

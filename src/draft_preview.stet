@@ -5,7 +5,7 @@ import extra/text_order
 import server/backend { User }
 import ../share/status { Status }
 import ./access
-import ./draft_plan { Plan, Target }
+import ./draft_plan { DraftPlan, Target }
 import ./history
 import ./saved/line { Line }
 import ./schedule { Schedule }
@@ -51,7 +51,7 @@ pub fn compare(
   after: State,
   user: User,
   now: Moment,
-  plan: Plan,
+  plan: DraftPlan,
 ) -> (Changes, List<Fit>) {
   claim if succeeds { result.0.lists(before, plan) }
 
@@ -85,7 +85,7 @@ fn survey(work: Schedule, edit found: Set<Int>, is_wanted: fn(Status) -> Bool) -
 }
 
 // `retakes` are the recorded lines that would become outstanding.
-fn changes_in(db: State, user: User, plan: Plan, retakes: Set<Int>) -> Changes {
+fn changes_in(db: State, user: User, plan: DraftPlan, retakes: Set<Int>) -> Changes {
   claim if succeeds { result.lists(db, plan) }
 
   var changes = Changes { added: plan.added.map(row => added(db, row)), unchanged: plan.unchanged }
@@ -111,7 +111,7 @@ fn changes_in(db: State, user: User, plan: Plan, retakes: Set<Int>) -> Changes {
   changes
 }
 
-fn affected_actors(db: State, user: User, plan: Plan) -> Set<Text> {
+fn affected_actors(db: State, user: User, plan: DraftPlan) -> Set<Text> {
   var ids = Set.of(plan.added.map(row => row.details.actor_id))
   for number, target in plan.targets {
     ids.add(access.line(db, user, number).actor_id())
@@ -146,7 +146,7 @@ fn changed(
   number: Int,
   line: Line,
   target: Target,
-  plan: Plan,
+  plan: DraftPlan,
   retakes: Set<Int>,
 ) -> Entry {
   (was, now) = (line.current.details, target.details)
@@ -166,11 +166,11 @@ fn changed(
 // ## What the claims mean
 
 // It has each line that the plan adds, and each other line in just the lists that apply to it.
-pub spec fn Changes.lists(self, db: State, plan: Plan) -> Bool {
+pub spec fn Changes.lists(self, db: State, plan: DraftPlan) -> Bool {
   @lists_added(plan) and every number: Int { @lists_line(db, number, plan.targets.get(number)) }
 }
 
-spec fn Changes.lists_added(self, plan: Plan) -> Bool {
+spec fn Changes.lists_added(self, plan: DraftPlan) -> Bool {
   @added.size == plan.added.size and every i, row in plan.added {
     @added[i].id == row.id and @added[i].wording == row.details.wording
   }

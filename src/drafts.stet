@@ -9,7 +9,7 @@ import server/backend { Now, Tx, User }
 import server/private_rows { Private }
 import ../share/limits { Limit }
 import ./access
-import ./draft_plan { Choices, Plan, Target }
+import ./draft_plan { Choices, DraftPlan, Target }
 import ./draft_preview { Changes, Fit }
 import ./saved/line { Line, Revision }
 import ./script
@@ -42,7 +42,7 @@ export mutation confirm(
       and is_saved(old db, db, plan, user.id, tx.now)
   }
 
-  // An old sheet never quietly undoes work, and no sheet touches a recording.
+  // An old draft never quietly undoes work, and no draft touches a recording.
   claim if succeeds {
     every number: Int {
       if (old db).saved_line(number) is some(was) {
@@ -63,7 +63,7 @@ export mutation confirm(
   save(edit db, user, tx.now, plan)
 }
 
-fn plan_for(db: State, user: User, cells: Str, choices: Choices) -> Plan {
+fn plan_for(db: State, user: User, cells: Str, choices: Choices) -> DraftPlan {
   claim if succeeds {
     every number, target in result.targets {
       db.saved_line(number) is some(line) and draft_plan.is_allowed(line, target, choices)
@@ -77,7 +77,7 @@ fn plan_for(db: State, user: User, cells: Str, choices: Choices) -> Plan {
 }
 
 // Saving a line writes all of its versions again, so those count toward the limit for one draft.
-fn check_size(db: State, lines: Map<Int, Line>, plan: Plan) {
+fn check_size(db: State, lines: Map<Int, Line>, plan: DraftPlan) {
   var new_bytes = plan.added.sum(row => row.details.saved_bytes()), old_bytes = 0
   for number, line in lines {
     target = plan.targets.get(number)
@@ -92,7 +92,7 @@ fn check_size(db: State, lines: Map<Int, Line>, plan: Plan) {
 }
 
 // This tries the plan on a copy, so that the statuses and the lists are the ones that will follow.
-fn preview_of(db: State, user: User, now: Moment, plan: Plan) -> Preview {
+fn preview_of(db: State, user: User, now: Moment, plan: DraftPlan) -> Preview {
   claim if succeeds { result.changes.lists(db, plan) }
 
   var trial = copy db
@@ -103,7 +103,7 @@ fn preview_of(db: State, user: User, now: Moment, plan: Plan) -> Preview {
   Preview { fingerprint: codec.hex(sha256.sha256(json.encode(changes))), changes, fits }
 }
 
-fn save(edit db: State, user: User, now: Moment, plan: Plan) {
+fn save(edit db: State, user: User, now: Moment, plan: DraftPlan) {
   claim identical(db, State { ..old db, lines: db.lines })
   claim if succeeds {
     is_saved(old db, db, plan, user.id, now) and keeps_owners(old db, db)

@@ -53,7 +53,7 @@ test "a draft updates the lines that it knows, adds the rest, and has nothing to
   })
 }
 
-test "an old sheet's rows are held back until each is accepted" {
+test "an old draft's rows are held back until each is accepted" {
   play(() => {
     studio = Studio()
     Studio { producer, writer, mara } = studio

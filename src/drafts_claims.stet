@@ -2,7 +2,13 @@
 part of drafts
 
 // Each line is as the plan says, or else as it was. The plan's new lines follow, and no others.
-spec fn is_saved(before: State, after: State, plan: Plan, author_id: Str, now: Moment) -> Bool {
+spec fn is_saved(
+  before: State,
+  after: State,
+  plan: DraftPlan,
+  author_id: Str,
+  now: Moment,
+) -> Bool {
   every number: Int {
     if before.lines.has(number) {
       is_updated(before, after, number, plan.targets.get(number), author_id, now)

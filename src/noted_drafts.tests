@@ -5,9 +5,9 @@ import ./draft_preview { Changes, Entry, Fit }
 import ./notebook { Notebook, Version, sound_alike }
 import ./saved/line { Details, LineId }
 
-pub data Columns { scene: Bool, character: Bool, direction: Bool }
+pub data NotedColumns { scene: Bool, character: Bool, direction: Bool }
 
-pub data NotedDraft { rows: List<(LineId, Details)>, columns: Columns, choices: Choices }
+pub data NotedDraft { rows: List<(LineId, Details)>, columns: NotedColumns, choices: Choices }
 
 pub data Result { notes: Notebook, changes: Changes, fits: List<Fit> }
 
@@ -129,8 +129,8 @@ fn line_for_each_row(notes: Notebook, draft: NotedDraft) -> List<Int?> {
   numbers
 }
 
-// The row, with the line's own details in place of the columns that the sheet lacks.
-fn filled_in(row: Details, line: Details, columns: Columns) -> Details {
+// The row, with the line's own details in place of the columns that the draft lacks.
+fn filled_in(row: Details, line: Details, columns: NotedColumns) -> Details {
   Details {
     ..row,
     scene: if columns.scene { row.scene } else { line.scene },

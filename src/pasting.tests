@@ -142,13 +142,13 @@ test "current versions are paired first, even if another pairing would skip more
   })
 }
 
-test "pasting a sheet again adds only its new rows, even after a rewrite" {
+test "pasting a spreadsheet again adds only its new rows, even after a rewrite" {
   play(() => {
     Studio { writer, mara, .. } = Studio()
-    sheet = "{headings}\nMara\tOne.\t5\tno\nMara\tTwo.\t5\tno"
-    expect writer.send(Server.pasting.add(sheet)) == Counts { added: 2, known: 0 }
+    cells = "{headings}\nMara\tOne.\t5\tno\nMara\tTwo.\t5\tno"
+    expect writer.send(Server.pasting.add(cells)) == Counts { added: 2, known: 0 }
     revise(writer, 1, spoken(mara, "Uno.", 5))
-    longer = "{sheet}\nMara\tThree.\t5\tno"
+    longer = "{cells}\nMara\tThree.\t5\tno"
     expect writer.send(Server.pasting.preview(longer)) == Counts { added: 1, known: 2 }
     expect writer.send(Server.pasting.add(longer)) == Counts { added: 1, known: 2 }
   })
@@ -179,12 +179,12 @@ test "a line that has been recast accounts for its new actor's row, and not the 
   })
 }
 
-test "a sheet that now says a line again, or shouts it too, gets the new line" {
+test "a spreadsheet that now says a line again, or shouts it too, gets the new line" {
   play(() => {
     writer = Studio().writer
-    sheet = "{headings}\nMara\tYes.\t5\tno"
-    _ = writer.send(Server.pasting.add(sheet))
-    longer = "{sheet}\nMara\tYes.\t5\t{each("no", "yes")}"
+    cells = "{headings}\nMara\tYes.\t5\tno"
+    _ = writer.send(Server.pasting.add(cells))
+    longer = "{cells}\nMara\tYes.\t5\t{each("no", "yes")}"
     expect writer.send(Server.pasting.add(longer)) == Counts { added: 1, known: 1 }
   })
 }
@@ -201,7 +201,7 @@ test "a draft can't be added as a plain paste, which would lose its IDs and repe
 
 // ## Generated pastes
 
-// There are so few of these that most sheets say something twice.
+// There are so few of these that most spreadsheets say something twice.
 data Bark { is_yes: Bool, is_shouted: Bool, is_long: Bool, is_angry: Bool }
 
 fn Bark.details(self, actor_id: Str) -> Details {
@@ -219,18 +219,18 @@ fn paste(writer: TestClient, rows: [Details]) -> Int {
   writer.send(Server.pasting.add("{headings}\tDirection{cells.join("")}")).added
 }
 
-test "a sheet that's pasted as it grows leaves the script with one line for each row" (
+test "a spreadsheet that's pasted as it grows leaves the script with one line for each row" (
   rows: [(Bark, Bool); 6],
 ) {
   play(() => {
     Studio { writer, mara, .. } = Studio()
-    draft = rows.filter(((_, is_in_draft)) => is_in_draft).map(((bark, _)) => bark.details(mara))
-    sheet = rows.map(((bark, _)) => bark.details(mara))
-    expect paste(writer, draft) + paste(writer, sheet) == sheet.size
-    expect paste(writer, draft) + paste(writer, sheet) == 0
-    lines = List.filled_by(sheet.size, i => writer.send(Server.history.of_line(i + 1)).details)
-    for row in sheet {
-      expect lines.count(it => it == row) == sheet.count(it => it == row)
+    early = rows.filter(((_, is_early)) => is_early).map(((bark, _)) => bark.details(mara))
+    whole = rows.map(((bark, _)) => bark.details(mara))
+    expect paste(writer, early) + paste(writer, whole) == whole.size
+    expect paste(writer, early) + paste(writer, whole) == 0
+    lines = List.filled_by(whole.size, i => writer.send(Server.history.of_line(i + 1)).details)
+    for row in whole {
+      expect lines.count(it => it == row) == whole.count(it => it == row)
     }
   })
 }
@@ -260,10 +260,10 @@ fn have_own_lines(rows: [Details], lines: [List<Details>]) -> Bool {
 
 test "each row that's skipped has a line of its own, and current versions are paired first" (
   histories: [(Bark?, Bark?, Bark); 3],
-  sheet: [Bark?; 6],
+  pasted: [Bark?; 6],
 ) {
   lines = histories.map(it => [it.0, it.1, some(it.2)].filter_map(bark => bark?.details("mara")))
-  rows = sheet.filter_map(bark => bark?.details("mara"))
+  rows = pasted.filter_map(bark => bark?.details("mara"))
   added = added_to(lines, rows)
   var skipped = copy rows
   for row in added {

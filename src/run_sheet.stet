@@ -1,4 +1,5 @@
-// The list for one session, which the actor reads from and the producer ticks.
+// The list for one session, which the actor reads from and the producer ticks. A "sheet" is always
+// this run sheet, and never the spreadsheet that lines are pasted from.
 part run_sheet_claims
 
 import text_search

@@ -22,7 +22,7 @@ pub data Sample {
   next: Text,
 }
 
-const sheet = """
+const cells = """
   Scene|Character|Actor|Wording|Seconds|Shouted|Direction
   Harbor|Captain Isa|Mara Quinn|We sail at dawn, with or without the charts.|60|no|Flat. She has decided.
   Harbor|Captain Isa|Mara Quinn|Cast off! Now, before they close the chain!|40|yes|
@@ -48,7 +48,7 @@ pub fn Sample.new() -> Sample {
   mara = cast_actor(producer, "Mara Quinn", shouting_limit: 90)
   theo = cast_actor(producer, "Theo Okafor", shouting_limit: 120)
   _ = cast_actor(producer, "Ingrid Sandoval-Whitcombe", shouting_limit: 0)
-  _ = writer.send(Server.pasting.add(sheet.replace("|", "\t")))
+  _ = writer.send(Server.pasting.add(cells.replace("|", "\t")))
 
   past = book_at(producer, mara, 0m, "Studio B")
   for number in [1, 2, 3] { _ = tick(producer, past, number) }

@@ -28,21 +28,27 @@ pub ScriptRow is fields.Fields
 
 // A line and where it stands. It shares the line's words, which are only copied for one page's
 // rows.
-data Entry { number: Int, line: Line, actor: Frozen<Text>, status: Status, session_starts: Moment? }
+data PlacedLine {
+  number: Int,
+  line: Line,
+  actor: Frozen<Text>,
+  status: Status,
+  session_starts: Moment?,
+}
 
-fn Entry.details(self) -> read Details { @line.current.details }
+fn PlacedLine.details(self) -> read Details { @line.current.details }
 
 export query page(user: User, now: Now, db: State, query: Query) -> ServerPage<ScriptRow> {
   access.permit(user.role, :see_everything)
-  var entries = List<Entry>()
-  for _, work in schedule.load_all(db, user, now) { entries.append(entries_of(work)) }
-  keep_matches(edit entries, query)
-  put_in_order(edit entries, query.order("number"))
-  found = query.page_of(entries)
+  var lines = List<PlacedLine>()
+  for _, work in schedule.load_all(db, user, now) { lines.append(placed_in(work)) }
+  keep_matches(edit lines, query)
+  put_in_order(edit lines, query.order("number"))
+  found = query.page_of(lines)
   ServerPage { rows: found.rows.map(it => row_of(it)), total: found.total, query: found.query }
 }
 
-fn entries_of(work: Schedule) -> List<Entry> {
+fn placed_in(work: Schedule) -> List<PlacedLine> {
   var starts = Map<Int, Moment>()
   for slot in work.slots {
     for cue in slot.planned { starts[cue.number] = slot.session.booking.starts }
@@ -50,34 +56,40 @@ fn entries_of(work: Schedule) -> List<Entry> {
 
   actor = Frozen.of(Text(work.profile.name))
   work.lines.map((number, line) => {
-    Entry { number, line, actor, status: work.status(number), session_starts: starts.get(number) }
+    PlacedLine {
+      number,
+      line,
+      actor,
+      status: work.status(number),
+      session_starts: starts.get(number),
+    }
   })
 }
 
-fn row_of(entry: Entry) -> ScriptRow {
-  Details { scene, character, wording, actor_id, seconds, is_shouted, .. } = entry.details()
+fn row_of(placed: PlacedLine) -> ScriptRow {
+  Details { scene, character, wording, actor_id, seconds, is_shouted, .. } = placed.details()
   ScriptRow {
-    number: entry.number,
-    id: entry.line.id,
+    number: placed.number,
+    id: placed.line.id,
     scene,
     character,
     wording,
     actor_id,
-    actor: entry.actor,
+    actor: placed.actor,
     seconds,
     is_shouted,
-    status: entry.status,
-    session_starts: entry.session_starts,
+    status: placed.status,
+    session_starts: placed.session_starts,
   }
 }
 
-fn keep_matches(edit entries: List<Entry>, query: Query) {
-  keep_chosen(edit entries, query.filter_values("actor"), it => it.line.actor_id())
-  keep_chosen(edit entries, query.filter_values("is_shouted"), it => "{it.details().is_shouted}")
-  keep_chosen(edit entries, query.filter_values("status"), it => it.status.name)
+fn keep_matches(edit lines: List<PlacedLine>, query: Query) {
+  keep_chosen(edit lines, query.filter_values("actor"), it => it.line.actor_id())
+  keep_chosen(edit lines, query.filter_values("is_shouted"), it => "{it.details().is_shouted}")
+  keep_chosen(edit lines, query.filter_values("status"), it => it.status.name)
   words = query.search_words()
   if words.is_empty() { return }
-  entries.retain(it => {
+  lines.retain(it => {
     row = row_of(it)
     text = text_search.fold(
       "#{row.number} {row.id else ""} {row.scene} {row.character} {row.wording} {row.actor}"
@@ -87,22 +99,22 @@ fn keep_matches(edit entries: List<Entry>, query: Query) {
 }
 
 // A filter in which nothing is chosen lets every row through.
-fn keep_chosen(edit entries: List<Entry>, chosen: [Text], value_of: fn(Entry) -> Text) {
-  if not chosen.is_empty() { entries.retain(it => chosen.has(value_of(it))) }
+fn keep_chosen(edit lines: List<PlacedLine>, chosen: [Text], value_of: fn(PlacedLine) -> Text) {
+  if not chosen.is_empty() { lines.retain(it => chosen.has(value_of(it))) }
 }
 
 // Rows that tie stay in the order of their numbers.
-fn put_in_order(edit entries: List<Entry>, order: data_table.Sort) {
-  entries.sort_by(it => it.number)
-  if order.is_descending { entries.reverse() }  // so that the last step turns the ties back
+fn put_in_order(edit lines: List<PlacedLine>, order: data_table.Sort) {
+  lines.sort_by(it => it.number)
+  if order.is_descending { lines.reverse() }  // so that the last step turns the ties back
   match order.field {
-    "scene" => text_order.sort_by(edit entries, it => it.details().scene)
-    "actor" => text_order.sort_by(edit entries, it => it.actor)
-    "seconds" => entries.sort_by(it => it.details().seconds)
-    "is_shouted" => entries.sort_by(it => it.details().is_shouted)
-    "status" => entries.sort_by(it => Int(it.status))
-    else => entries.sort_by(it => it.number)
+    "scene" => text_order.sort_by(edit lines, it => it.details().scene)
+    "actor" => text_order.sort_by(edit lines, it => it.actor)
+    "seconds" => lines.sort_by(it => it.details().seconds)
+    "is_shouted" => lines.sort_by(it => it.details().is_shouted)
+    "status" => lines.sort_by(it => Int(it.status))
+    else => lines.sort_by(it => it.number)
   }
 
-  if order.is_descending { entries.reverse() }
+  if order.is_descending { lines.reverse() }
 }

@@ -29,18 +29,18 @@ fn numbers(reader: TestClient, query: Query) -> List<Int> {
 }
 
 test "rows that tie are in the order of their numbers, however they're sorted" (
-  kinds: [Entry; 2],
+  kinds: [PlacedLine; 2],
   picks: List<Bool>,
 ) {
-  var rows = List<Entry>()
+  var rows = List<PlacedLine>()
   for number, is_first in reverse picks {
-    rows.push(Entry { ..kinds[if is_first { 0 } else { 1 }], number })
+    rows.push(PlacedLine { ..kinds[if is_first { 0 } else { 1 }], number })
   }
 
   sort = "{each("", "-")}{each("scene", "actor", "seconds", "is_shouted", "status")}"
   put_in_order(edit rows, Query { sort }.order("number"))
   for kind in kinds {
-    tied = rows.filter(it => it == Entry { ..kind, number: it.number }).map(it => it.number)
+    tied = rows.filter(it => it == PlacedLine { ..kind, number: it.number }).map(it => it.number)
     expect tied == tied.sorted()
   }
 }

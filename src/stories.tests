@@ -19,7 +19,7 @@ import ./main { play }
 import ./notebook {
   NotedSession, Notebook, Refusal, Version, same_id, shouting_in, sound_alike, time_in,
 }
-import ./noted_drafts { Columns, NotedDraft }
+import ./noted_drafts { NotedColumns, NotedDraft }
 import ./pasting
 import ./run_sheet { RunSheet }
 import ./saved/actor { Profile }
@@ -32,10 +32,10 @@ import ./ticks
 // There are few choices of each thing, so that stories often come back to the same line or words,
 // and lengths often add up to a limit exactly. A Pick wraps around the list that it picks from.
 type Pick = Int where 0 <= it <= 11
-type Away = Int where -2 <= it <= 5  // minutes from the start of this one
-type Span = Int where 1 <= it <= 3   // minutes
-type Tens = Int where 1 <= it <= 4   // of seconds
-type Limit = Int where 0 <= it <= 5  // tens of seconds
+type Away = Int where -2 <= it <= 5      // minutes from the start of this one
+type Span = Int where 1 <= it <= 3       // minutes
+type Tens = Int where 1 <= it <= 4       // of seconds
+type Allowance = Int where 0 <= it <= 5  // tens of seconds of shouting
 
 table Who | called: Str {
   mara    | "Mara"
@@ -60,17 +60,17 @@ data Words { who: Who, saying: Saying, is_shouted: Bool, length: Tens }
 
 // A draft's row is a line as it once read, or new words. `labels` says which details aren't blank.
 type Source = version(Pick) | current(line: Pick) | fresh(Words)
-data Row { id: Id, source: Source, labels: Columns?, is_accepted: Bool }
-data Sheet { rows: [Row; 3], columns: Columns, is_whole_part: Bool }
+data Row { id: Id, source: Source, labels: NotedColumns?, is_accepted: Bool }
+data Draft { rows: [Row; 3], columns: NotedColumns, is_whole_part: Bool }
 
 type Step =
   | write(Words)
   | paste(Words, Words)
   | rewrite(line: Pick, words: Words)
   | switch_delivery(line: Pick)
-  | label(line: Pick, labels: Columns)
-  | draft(Sheet)
-  | preview(Sheet)
+  | label(line: Pick, labels: NotedColumns)
+  | draft(Draft)
+  | preview(Draft)
   | confirm
   | set_id(line: Pick, id: Id?)
   | cut(line: Pick)
@@ -86,7 +86,7 @@ type Step =
   | press_tick_down(session: Pick, line: Pick)
   | agree_to_tick_down
   | untick(session: Pick, tick: Pick)
-  | set_limit(Who, Limit)
+  | set_limit(Who, Allowance)
   | wait(Span)
 
 fn said(saying: Saying, length: Tens) -> Words {
@@ -118,7 +118,7 @@ test "whatever happens, the lists hold each outstanding line once, within the li
 }
 
 // A draft meets more of its rules if the story is mostly about the script.
-data Round { draft: Sheet, rewritten: Pick, words: Words, ticked: Pick, other: Step, waits: Bool }
+data Round { draft: Draft, rewritten: Pick, words: Words, ticked: Pick, other: Step, waits: Bool }
 
 test "a draft makes the changes that its preview showed, or none" (rounds: [Round; 5])
     with scenarios {
@@ -158,9 +158,9 @@ test "ticking down to a line ticks just those asked for that one press would, an
 fn row_of(id: Id, source: Source) -> Row { Row { id, source, labels: none, is_accepted: true } }
 
 // In the story below, it brings back a cut line, takes one over, adds one and cuts one.
-const whole_part = Sheet {
+const whole_part = Draft {
   rows: [row_of(:b2, :version(2)), row_of(:c3, :current(1)), row_of(:d4, :fresh(yelled(:hide, 1)))],
-  columns: Columns { scene: true, character: false, direction: false },
+  columns: NotedColumns { scene: true, character: false, direction: false },
   is_whole_part: true,
 }
 
@@ -202,14 +202,14 @@ test "a story in which every kind of step is taken, and every refusal is given" 
       :resize(1, 3),
       :move(2, 4),
       :cancel(2),
-      :label(1, Columns { scene: true, character: true, direction: true }),
+      :label(1, NotedColumns { scene: true, character: true, direction: true }),
       :set_id(0, none),
       :set_id(3, :a1),
       :preview(whole_part),
       :cut(2),
       :confirm,
       :draft(whole_part),
-      :draft(Sheet { ..whole_part, rows: [row_of(:a1, :version(0)); 3] }),
+      :draft(Draft { ..whole_part, rows: [row_of(:a1, :version(0)); 3] }),
       :write(said(:hide, 1)),
       :press_tick_down(1, 11),
       :agree_to_tick_down,
@@ -264,11 +264,11 @@ fn Story.take_step(edit self, step: Step) {
       @rewrite(number, Details { ..details, is_shouted: not details.is_shouted })
     }
     :label(line, labels) => @rewrite(@line(line).number, labeled(@line(line).details, labels))
-    :draft(sheet) => {
-      @preview(sheet)
+    :draft(drawn) => {
+      @preview(drawn)
       @confirm()
     }
-    :preview(sheet) => @preview(sheet)
+    :preview(drawn) => @preview(drawn)
     :confirm => @confirm()
     :set_id(line, id) => @set_id(@line(line).number, id?.text)
     :cut(line) => @set_cut(@line(line), true)
@@ -326,7 +326,7 @@ fn Story.details(self, words: Words) -> Details {
   }
 }
 
-fn labeled(details: Details, labels: Columns) -> Details {
+fn labeled(details: Details, labels: NotedColumns) -> Details {
   Details {
     ..details,
     scene: if labels.scene { "Cave" } else { "" },
@@ -400,22 +400,22 @@ fn Story.cells(self, draft: NotedDraft) -> Text {
     ])
   }
 
-  Columns { scene, character, direction } = draft.columns
+  NotedColumns { scene, character, direction } = draft.columns
   kept = [0, 1, 2, 3, 4, 5, 6, 7].filter(i => i < 5 or [scene, character, direction][i - 5])
   table.map(row => kept.map(i => row[i]).join("\t")).join("\n")
 }
 
-// A sheet that repeats an ID is refused, and the writer then tries it without the repeats.
-fn Story.preview(edit self, sheet: Sheet) {
+// A draft that repeats an ID is refused, and the writer then tries it without the repeats.
+fn Story.preview(edit self, drawn: Draft) {
   accepted =
-    Id.all.filter(id => sheet.rows.any(it => it.is_accepted and same_id(it.id.text, id.text)))
+    Id.all.filter(id => drawn.rows.any(it => it.is_accepted and same_id(it.id.text, id.text)))
   choices = Choices {
     accepted: Set.of(accepted.map(id => Text(id.text))),
-    is_whole_part: sheet.is_whole_part,
+    is_whole_part: drawn.is_whole_part,
   }
 
-  rows = sheet.rows.map(it => (it.id.text, @row_details(it)))
-  var draft = NotedDraft { rows: [], columns: sheet.columns, choices }
+  rows = drawn.rows.map(it => (it.id.text, @row_details(it)))
+  var draft = NotedDraft { rows: [], columns: drawn.columns, choices }
   for row in rows {
     if not draft.rows.any(it => same_id(it.0, row.0)) { draft.rows.push(row) }
   }
