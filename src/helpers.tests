@@ -186,8 +186,8 @@ pub fn recorded_wordings(producer: TestClient, session_id: Str) -> List<Text> {
 // counted.
 pub fn not_needed(producer: TestClient, session_id: Str, search: Str = "") -> List<(Int, Text)> {
   found = producer.send(Server.run_sheet.other_lines(session_id, search))
-  expect found.total == found.dropped.size
-  found.dropped.map(it => (it.number, it.reading.wording))
+  expect found.total == found.superseded.size
+  found.superseded.map(it => (it.number, it.reading.wording))
 }
 
 // ## In the page

@@ -2,6 +2,7 @@
 // this run sheet, and never the spreadsheet that lines are pasted from.
 part run_sheet_claims
 
+import json { Json }
 import text_search
 import server/backend { Now, User }
 import ./access
@@ -26,7 +27,7 @@ pub data SheetLine {
 
 pub type Fate = rewritten | recast | cut
 
-// A version of a line that the script has left behind.
+// A version of a line that's no longer needed, since the line has been rewritten, recast or cut.
 pub data Superseded { number: Int, id: LineId?, details: Details, reading: Reading, fate: Fate }
 
 // The spoken lines are read first. A ticked line keeps its place among them.
@@ -99,9 +100,12 @@ fn sheet_of(db: State, user: User, work: Schedule, slot: Slot) -> RunSheet {
   }
 }
 
-// `lines` are outstanding, and `dropped` are no longer wanted. `total` counts all of both that
-// match, of which each list has the first.
-pub data OtherLines { lines: List<SheetLine>, dropped: List<Superseded>, total: Int }
+// `lines` are outstanding. `total` counts all of both kinds that match, of which each list has the
+// first.
+pub data OtherLines { lines: List<SheetLine>, superseded: List<Superseded>, total: Int }
+
+// The field keeps its first name in a reply, since a page that's already open reads it by that.
+pub OtherLines is Json { superseded as "dropped" }
 
 const most_other_lines = 30
 
@@ -120,19 +124,19 @@ export query other_lines(user: User, now: Now, db: State, id: Text, search: Text
 
   has_row = Set.of(work.slot(id).planned.map(cue => cue.number) + offered)
   found = offered.filter(it => matches(it, work.line(it).id, work.line(it).current.details, search))
-  dropped = left_behind(db, user, work, session, with_old_cuts: not search.is_blank())
+  superseded = unticked_superseded(db, user, work, session, with_old_cuts: not search.is_blank())
     .filter(it => not has_row.has(it.number) and matches(it.number, it.id, it.details, search))
   shown = found[..min(found.size, most_other_lines)]
   OtherLines {
     lines: shown.map(number => to_read(work.line(number), number, session, last_heard)),
-    dropped: dropped[..min(dropped.size, most_other_lines)],
-    total: found.size + dropped.size,
+    superseded: superseded[..min(superseded.size, most_other_lines)],
+    total: found.size + superseded.size,
   }
 }
 
 // The versions that were cut, recast or rewritten before anyone ticked them. If one was shouted,
 // it still has to count toward the limit. Old cuts would crowd out the rest, so they're on request.
-fn left_behind(
+fn unticked_superseded(
   db: State,
   user: User,
   work: Schedule,

@@ -618,7 +618,7 @@ fn Story.check_versions(self) {
 
 fn Story.offered_in(self, id: Str) -> List<(Int, Reading)> {
   (sheet, others) = (@sheet(id), @producer.send(Server.run_sheet.other_lines(id, "")))
-  var offered = others.dropped.map(it => (it.number, it.reading))
+  var offered = others.superseded.map(it => (it.number, it.reading))
   for row in sheet.spoken + sheet.shouted + others.lines {
     for it in row.replaced + [row.reading] { offered.push((row.number, it)) }
   }

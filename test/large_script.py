@@ -35,7 +35,8 @@ def check(client):
     assert len(client.timed("sessions/upcoming")) == ACTORS * SESSIONS_EACH
     sheet = client.timed("run_sheet/of_session", id=session_id)
     assert (len(sheet["spoken"]), len(sheet["shouted"])) == (0, 15)
-    assert client.timed("run_sheet/other_lines", id=session_id, search="")["total"] == 985
+    others = client.timed("run_sheet/other_lines", id=session_id, search="")
+    assert (len(others["lines"]), others["dropped"], others["total"]) == (30, [], 985)
     assert client.timed("script_table/page", query={})["total"] == ACTORS * LINES_EACH
     found = client.timed("script_table/page", query={"search": "usual 999 #20000", "sort": "actor"})
     assert [row["number"] for row in found["rows"]] == [20_000]

@@ -40,8 +40,10 @@ view Finder(session_id: Text, on.ask: Question) {
         <LineRow line={line} ticks_in={some(session_id)} on.ask={await on.ask(value)}/>
       }
     </ol>
-    if not others.dropped.is_empty() { <Dropped session_id={session_id} rows={others.dropped}/> }
-    shown = others.lines.size + others.dropped.size
+    if not others.superseded.is_empty() {
+      <NoLongerNeeded session_id={session_id} rows={others.superseded}/>
+    }
+    shown = others.lines.size + others.superseded.size
     if others.total > shown {
       <p class="muted">"These are the first {shown} of {others.total}. Search for the rest."</p>
     }
@@ -53,7 +55,7 @@ view Finder(session_id: Text, on.ask: Question) {
   }
 }
 
-view Dropped(session_id: Text, rows: List<Superseded>) {
+view NoLongerNeeded(session_id: Text, rows: List<Superseded>) {
   <hgroup>
     <h3>"No longer needed"</h3>
     <p>"Tick one if it was recorded anyway, so that its time and shouting are counted."</p>
