@@ -3,12 +3,11 @@ import fields
 import json { Json }
 import extra/text_order
 import server/backend { User }
-import ../share/status { Status }
 import ./access
 import ./draft_plan { DraftPlan, Target }
 import ./history
 import ./saved/line { Line }
-import ./schedule { Schedule }
+import ./schedule
 import ./spreadsheet { DraftRow }
 import ./state { State }
 
@@ -55,33 +54,25 @@ pub fn compare(
 ) -> (Changes, List<Fit>) {
   claim if succeeds { result.0.lists(before, plan) }
 
-  var fits = List<Fit>(), recorded = Set<Int>(), outstanding = Set<Int>()
-
-  // A schedule has its lines' whole history, so this holds just one at a time.
+  // These are for all the actors, since a recast line is recorded by one and then owed by another.
+  var recorded = Set<Int>(), outstanding = Set<Int>(), fits = List<Fit>()
   for id in affected_actors(before, user, plan) {
-    fits.push(Fit {
-      actor: history.actor_name(before, id),
-      before: survey(schedule.load(before, user, now, id), edit recorded, it => it is :recorded),
-      after: survey(
-        schedule.load(after, user, now, id),
-        edit outstanding,
-        it => it.is_outstanding(),
-      ),
-    })
+    (was, next) = (schedule.load(before, user, now, id), schedule.load(after, user, now, id))
+    for number, status in was.statuses {
+      if status is :recorded { recorded.add(number) }
+    }
+
+    for number, status in next.statuses {
+      if status.is_outstanding() { outstanding.add(number) }
+    }
+
+    actor = history.actor_name(before, id)
+    fits.push(Fit { actor, before: was.left_over.size, after: next.left_over.size })
   }
 
   text_order.sort_by(edit fits, it => it.actor)
   retakes = Set.of(plan.targets.keys().filter(it => recorded.has(it) and outstanding.has(it)))
   (changes_in(before, user, plan, retakes), fits)
-}
-
-// Adds the numbers of the lines that have such a status to `found`, and returns how many won't fit.
-fn survey(work: Schedule, edit found: Set<Int>, is_wanted: fn(Status) -> Bool) -> Int {
-  for number, status in work.statuses {
-    if is_wanted(status) { found.add(number) }
-  }
-
-  work.left_over.size
 }
 
 // `retakes` are the recorded lines that would become outstanding.
