@@ -21,7 +21,6 @@
 .sign-in-again[open] { display: grid; gap: 1rem }
 .sign-in-again > .row { order: -1 }
 .sign-in-again::backdrop { background: var(--background) }
-fieldset[name=code] { display: contents }
 a.card { color: inherit; text-decoration: none }
 a.card:hover { border-color: var(--primary) }
 .alert { max-width: none }

@@ -4,7 +4,7 @@ import server/access_test { Customer }
 import server/request_search
 import server/scenarios { Reply, TestClient, anonymous, wait }
 import server/two_worlds
-import ./account { joined, signed_in }
+import ./account { signed_in }
 import ./bookings
 import ./cast
 import ./catching_up
@@ -188,7 +188,7 @@ const for_writers_or_producers: List<Text> = [
 
 // This is called for each of two actors, on one server.
 fn set_up_users(name: Str) -> Customer {
-  (signed_out, producer) = (joined("old-{name}"), signed_in("producer"))
+  (signed_out, producer) = (invited("old-{name}").0, signed_in("producer"))
   expect signed_out.post("/_calls/sign_out", "").status() == 204
   ((writer, _), (leaver, leaver_id)) =
     (invited("writer-{name}", :writer), invited("left-{name}", :writer))

@@ -1,9 +1,7 @@
-// Joining, signing in, and a user's own account.
+// Signing in, and a user's own account.
 import calls { Edit }
 import server/backend { Password, Session, User }
-import ../share/joining { anyone_may_join }
 import ./access { Action }
-import ./account_mail
 import ./roles { Role }
 import ./saved/actor { Name }
 import ./state { database, State }
@@ -27,10 +25,9 @@ export mutation rename(user: User, edit db: State, name: Edit<Name>) -> Name {
   new_name
 }
 
-// The page calls this twice: the first call mails a code, and the second brings it. Without that, a
-// stranger could take someone's address, and be given their sessions by a producer who goes by it.
-// The function that's passed last runs in the transaction that adds the user. It can refuse them or
-// save rows.
+// An unreleased script is a secret, so a producer invites everyone. The page never calls this, and
+// it's only here to tell any other caller so.
+// allow(unread): the parameters say what a request has to look like to get this answer.
 export mutation join(
   edit session: Session,
   name: Name,
@@ -40,11 +37,7 @@ export mutation join(
 ) by anyone {
   safe to repeat
 
-  if not anyone_may_join { fail calls.forbidden("You need an invitation to join.") }
-  account_mail.check_can_send()
-  backend.sign_up_with_code(edit session, email, password, code, database, (draft, user) => {
-    draft.state.names.insert(user.id, name)
-  })
+  fail calls.forbidden("You need an invitation to join.")
 }
 
 export mutation sign_in(edit session: Session, email: Text, password: Password) by anyone {
