@@ -4,7 +4,7 @@
 ### Recording
 1. A line counts as recorded only if its current *reading* was: its wording, its actor, and whether it's spoken or shouted. So a change to any of those three calls for a new recording, by hand or by a draft, and changing back to a recorded reading makes the line recorded again. A new scene, character name, direction, estimate or ID calls for none.
 2. Ticking a line from an old screen never covers a rewrite.
-3. No line, and no earlier version of one, is ever lost or changed. A line that's cut can be brought back with its recordings.
+3. A line's earlier versions are never lost or changed. A line is cut and never deleted, and can be brought back with its recordings.
 4. A recording stays as it was ticked until that very reading is unticked. No draft touches it, and nor does finishing, reopening or resizing its session.
 5. A line that has *changed lately* (see Ticks) is never ticked from the page until the producer has said which version was read.
 6. No recording is removed from the page without the producer confirming it.
@@ -51,7 +51,7 @@
 - A plain paste skips each row that's paired, and adds the rest. So two rows that say the same give two lines. But if the script has "Ugh!", a paste of only a second "Ugh!", with another direction or estimate, adds nothing.
 
 ### What a draft does
-- A row with a known ID updates that line as an edit by hand would, and the line keeps its own spelling of the ID. A missing Scene, Character or Direction column leaves that detail alone, and a blank cell clears it. A row that changes nothing, or only the space around a detail, saves no version.
+- A row with a known ID, in any case, updates that line as an edit by hand would, and the line keeps its own spelling of the ID. A missing Scene, Character or Direction column leaves that detail alone, and a blank cell clears it. A row that changes nothing, or only the space around a detail, saves no version.
 - A row with a new ID is paired only with a line that has none, cut or not. That line gets the ID, and the row then counts as known. Any other row adds a line.
 - A row is held back if its line is cut, or if it would change the line back to an earlier reading. It only gives its ID, unless the writer accepts it. Then it updates the line, and brings it back if it's cut.
 - "This is these actors' whole part" starts off. It cuts each line that has an ID, belongs to an actor who is named in any row, and has no row.
@@ -92,6 +92,7 @@
 - Its question shows each line's number and wording in the list's order. All start chosen each time, and the producer can leave any out. It says how many are chosen, how long they take, and how much of that is shouting. Its buttons stay in sight, however many lines there are. With none chosen it can't be agreed to, and canceling saves nothing.
 - Each chosen line gets an ordinary tick, in the list's order, and they're all saved together. That's so even if a line has been cut or has left the list since the press, or the session has ended.
 - It passes over a line that has changed lately, as the script is at the time of saving, and one whose own tick would be refused, such as a shout that no longer fits. It still ticks the rest, and doesn't go on to ask about those.
+- The lines that it sends may come to 16 MB.
 - Its count of the lines that it ticked leaves out any that someone else ticked first.
 - It gives the numbers of the chosen lines that are still to tick, in a notice that stays until it's dismissed. Those are the ones whose current reading the actor hasn't recorded in any session. For a line that has gone to another actor, it's the reading that was shown.
 

@@ -1,12 +1,63 @@
 # Voice Sessions
 
-A recording planner for a video game whose script keeps changing. It tracks which lines still need recording, and rations each actor's shouting.
+Voice Sessions plans the voice recording for a video game whose script keeps changing. It tracks which lines still need recording, and keeps each actor's shouting within their limit.
 
-- **Writers** enter lines, or paste them from a spreadsheet, and go on rewriting them. A recorded line that's rewritten becomes a retake. A sheet with the game's line IDs is a new draft, which updates those lines once its preview is confirmed.
-- **The producer** keeps the cast, books sessions and ticks off lines. Ticking a line that has changed lately asks which version was read, and unticking asks first. "Tick down to here" catches up on the spoken or the shouted part of a list in one go. It shows those lines first, so that any can be left out, and afterward names any that need their own press. Each session fills itself, with shouting last. An actor's page shows what won't fit, why not, and what to book.
-- **Actors** see the list for each of their own sessions, on a phone or on paper, with what has changed marked in it.
+Writers enter lines, or paste them from a spreadsheet, and go on rewriting them. A recorded line that's rewritten becomes a retake. The producer keeps the cast, books sessions and ticks off lines as they're recorded. Each session fills itself with its actor's outstanding lines, with shouting last, and the actor's page says what won't fit and what to book. Actors see the list for each of their own sessions, on a phone or on paper, with recent changes marked.
 
-[NOTES.md](NOTES.md) has the rules.
+## Starting it
+You need Stet, and Node 22.15 or later. Run this in the project's folder:
+
+    ADMIN_EMAIL=you@example.com ADMIN_PASSWORD=a-long-password stet run --watch
+
+Open http://127.0.0.1:8081 and sign in with that address and password, as the first producer. Nobody can join uninvited, so a server that has never had those two settings has nobody to let in.
+
+Invite writers under People, and each actor from their own page. With no mail settings, the invitations are printed. Any producer can demote or disable another.
+
+## An example
+This takes an empty server as far as its first retake.
+
+1. Under **Overview**, press **Add an actor**. Enter the name Mara and a shouting limit of 30, and press **Add to the cast**.
+2. Under **Script**, press **Paste from a spreadsheet**, and paste these rows, which have tabs between their cells. Press **Check them**, and then **Add them**.
+
+```
+Actor	Wording	Seconds	Shouted
+Mara	Run!	20	yes
+Mara	Go north.	10	no
+Mara	Charge!	20	yes
+```
+
+3. Under **Sessions**, press **Book a session**. Choose Mara, any time tomorrow and 30 minutes, and press **Book it**.
+4. Open that session. It lists "Go north." and then "Run!", since shouting comes last. "Charge!" won't fit, since it would take Mara to 40 seconds of shouting.
+5. Press **Start now**, and then **Start it**. Tick the circle beside "Go north." The session now says "1 recorded, 1 to go".
+6. Under **Script**, open "Go north." and press **Edit**. Change its wording to "Go south." and press **Save**. The line is now marked **Retake**.
+7. Open the session again. "Go south." is on its list as a retake, with the changed word marked, and "Go north." is under "Recorded, but changed since".
+
+A paste may also have the columns Scene, Character and Direction, and its columns can be in any order. Shouted is yes, y, true or x for a shout, and otherwise no, n, false or blank, in any case. A plain paste only adds the lines that the script doesn't have yet. With an ID column for the game's own line IDs, it's a *draft*, which updates those lines once a writer has confirmed its preview.
+
+To catch up on many lines at once, the producer presses **Tick down to here** on the last one that was read. [NOTES.md](NOTES.md) has the rest of the rules.
+
+## Where you could lose work
+**In the booth.** The app can't know what's on paper, so check the question that "Tick down to here" asks against the actor's copy.
+- Leave out any line that has joined the list, or it counts as recorded and is never planned again.
+- Leave out any line whose wording isn't the paper's. A rewrite from over a day before the session isn't marked or asked about, even for a single tick.
+- Tick any shout that has left the list from below it, or it doesn't count toward the actor's limit. Search for it by its number, since a line that's been rewritten may not be found by its old wording.
+
+**In a draft.** Read the preview before you confirm it.
+- "This is these actors' whole part" covers every actor who has a row. So if it gives Theo just one line, it cuts all his others that have IDs.
+- An ID that's renamed in the game adds a new line, which has to be recorded again, and a whole part cuts the old one without saying that it was recorded. Change the ID on the line's page first.
+- With no Direction column, lines that say the same thing get their IDs in order, so a recording can end up under the wrong ID.
+- Any change within a wording calls for a retake, even one that nobody can hear, such as a space that becomes a no-break space.
+
+**In any paste.** A line that's added by mistake can be cut, but never removed.
+- A heading that isn't known is ignored without a word, and so is a second one of the same name. So with "Line ID" in place of "ID", each rewritten row is added beside its old line.
+- A row that stops before its Shouted cell is taken as spoken.
+- A plain paste with no Scene or Character column adds again the lines that have a scene or a character.
+- A plain paste doesn't search for the pairing that skips the most rows. If line 1 went from "Ugh!" to "Argh!", and line 2 from "Argh!" to "Oof!", the old spreadsheet adds "Ugh!" again.
+
+**Elsewhere.**
+- A click beside a dialog closes it, and throws away what was typed there.
+- "Start now" on a later session gives it the first session's lines, which may not be the ones that the actor prepared.
+- Saving "Change time" reopens a session that someone has just finished, even if only its place was edited.
 
 ## Limits
 A change that would pass one of these is refused, with nothing saved and a message that names the limit. A paste or a draft is refused at its preview.
@@ -18,106 +69,45 @@ A change that would pass one of these is refused, with nothing saved and a messa
 | One draft | 150,000 rows, and 16 MB of cells |
 | The lines that one draft adds, changes, cuts, holds back or gives an ID, with all their versions | 80 MB |
 | A paste with no ID column | 2 MB of cells |
-| The lines that one "Tick down to here" sends | 16 MB |
 | The cast | 2,000 actors |
 | Sessions, counting past ones | 20,000, and 1,000 for one actor |
 
 A version counts as the bytes of its wording, scene, character and direction, plus 100. So 20,000 lines of the usual length have room for some 70 rewrites each, and can be brought in as one draft for about the first 18. After that, bring in a few parts at a time. History is never removed, so a script that reaches 300 MB takes no more lines or rewrites, though its lines can still be cut and recorded. Data that an earlier release saved opens even if it's past a limit.
 
-The server holds all of this in memory. It needs about 400 MB for 20,000 lines of 32 versions each, and should have 4 GB to reach the limits. The limits keep Overview, Script and Sessions open. An actor's page and a session's page copy more, so their lists could still be too large to fetch if most of a script at the limits were one actor's.
+The server holds all of this in memory. It needs about 400 MB for 20,000 lines of 32 versions each, and should have 4 GB to reach the limits. The limits keep Overview, Script and Sessions open. An actor's page and a session's page could still be too large to fetch if most of a script at the limits were one actor's.
 
-**"Tick down to here"** goes by the list on the screen, and the app can't know what's on paper. So it's for the producer to check its question against the paper, for three things:
-- Lines that have joined the list. Leave those out, or they count as recorded and are never planned again.
-- Shouts that have left it. Tick those from below the list, or they don't count toward the actor's limit.
-- Rewrites from over a day before the session. Those aren't marked or passed over, so leave a line out if its wording isn't the paper's.
+## What's proved
+`stet prove` shows that the following is true of every call that returns. It takes Stet's store, its sign-in and the way it runs a page on trust. It goes by the writers' estimates and the producer's ticks, so it can't tell what was really read or shouted. What it says of changes doesn't cover rows that an earlier release saved.
 
-**A paste with no IDs** pairs its rows with the lines' current versions first, and then with earlier ones, and doesn't search for the pairing that skips the most. So it may add a row that another pairing would skip. If line 1 went from "Ugh!" to "Argh!", and line 2 from "Argh!" to "Oof!", the old sheet adds "Ugh!" again.
+- **A line that isn't cut counts as recorded** exactly when its current wording was ticked for its current actor, spoken or shouted as it's now marked. A tick records only the version that it's sent, so a tick of an old wording never covers a rewrite.
+- **Each outstanding line is in exactly one place,** which is a session that isn't over or the list of what won't fit. It's left out only if none of those sessions has room for it.
+- **No list takes a session past its length or the shouting limit,** counting what's been recorded there, and its shouting comes last. No tick takes a session past the shouting limit either.
+- **A session's list is sent as it was planned,** with each of its recordings, and only to a writer, a producer or that actor.
+- **A new tick is accepted exactly when** a producer makes it, the session has started, its actor had that version during it or in the day before, no other session has recorded that version, and any shouting fits.
+- **The page asks first.** Its code for a line's own tick saves nothing unless the server says that the actor had no other version in that time, and the server is right about that. Nothing is unticked until a question has been answered with yes.
+- **"Tick down to here" ticks only the lines that the server is sent,** passes one over only if its own tick would ask a question or be refused, and counts them correctly.
+- **A draft adds, changes, cuts and gives IDs to just the lines that its preview lists,** and is saved only if a fingerprint of that preview still matches the page's. It cuts lines only as a whole part, and undoes a cut or a rewrite only if the writer accepts the row.
+- **No change loses or alters a line's versions, or alters a recording.** A session's recordings can only go one at a time, and an untick takes back only the one that it names. No change books an actor in two sessions at once.
+- **Only a producer changes the cast, the sessions or the ticks,** and only a writer or a producer changes the script.
 
-## Starting it
-    ADMIN_EMAIL=you@example.com ADMIN_PASSWORD=a-long-password stet run --watch
+## What's only tested
+The store checks on every change that no two lines share an ID, that no two actors share a name or an account, that only a producer sets someone else's name, and that the script, the cast and the sessions stay within their limits. The rest is only tested, by `stet test`. That includes:
+- Which lines go in which session. The planner takes them in order, so another arrangement might sometimes fit one more.
+- How cells are read, which line a row belongs to, whose lines a whole part cuts, and that any difference in a preview changes its fingerprint.
+- That the other screens show the statuses and the plan as they were worked out, the rest of what a question or a preview says, and that each button sends what was on the screen.
+- Accounts, that valid changes other than ticks are accepted, and that an actor learns nothing of anyone else's work. The gaps in their lines' numbers do show roughly how long the script is.
+- Races, lost replies, crashes and restarts, and that the main screens open at each limit.
 
-Open http://127.0.0.1:8081 and sign in with those, as the first producer. Add an actor, add some lines under Script, and book a session. Invite writers under People, and each actor from their own page. With no mail settings, the invitations are printed. It needs Node 22.15 or later.
+Many of those tests play generated stories, each shorter than a day, on both the server and a plain model of the rules. Nothing tests how a list prints, except that "Tick down to here" doesn't.
 
-Nobody can join uninvited, so a server that has never had those two settings starts, but has nobody to let in. Any producer can demote or disable another.
+## The code
+The server is in src/, the page is in site/src/, and share/ has what both use, such as the limits. Start at src/saved/, which has the three kinds of row, and src/state.stet, which has the rules for saving them. No plan is saved, since src/schedule.stet works it out for each query. src/access.stet says who may do what, and src/tick_rules.stet says what may be ticked. Pastes and drafts are both read by src/spreadsheet.stet, and matched to lines by src/pairing.stet. The files that end in _claims.stet are only for proofs.
 
-    stet test     # runs the tests, and with --scripts also the built server
+    stet test     # runs the tests, and with --scripts also those of the built server in test/
     stet prove    # proves the claims
     stet accept   # records the saved types, after they change
 
-## What's proved
-The proofs are about calls that return, and not about a panic. They take Stet's store, its sign-in and the way it runs a page on trust. They go by the writers' estimates and the producer's ticks. So a shout that nobody ticks isn't counted, and a line that's ticked counts as recorded even if nobody read it.
-
-A line has *changed lately* if its wording, actor or delivery is now different from a version that the session's actor had during the session, or in the day before it. A line that's only new to the list doesn't count, and nor does one that was last rewritten before that day. So the proofs don't say that a tick matches a printed list.
-
-**Of the schedule that every screen is drawn from** (src/schedule.stet, progress.stet and planner.stet):
-- It's made from the actor's saved limit and all of their saved lines and sessions, at the time that it's given.
-- A line that isn't cut counts as recorded exactly when one of those sessions has a recording of its current wording, by its current actor, spoken or shouted as it's now marked. Otherwise it's a retake exactly when they have some other recording of it.
-- Each outstanding line is in exactly one session's list or else among those that won't fit, and no other line is in either.
-- A list never takes a session past its length or the shouting limit, counting what's been recorded there. Its shouted lines come last.
-- A session that's over gets no lines, and a line is left out only if none of the actor's other sessions has room for it.
-
-**Of a session's list, as the server sends it** (src/run_sheet.stet):
-- It's sent to a writer, a producer or that actor's own account, and to nobody else.
-- Its unticked lines are the ones that the schedule gives that session at that moment, with the shouted ones in a part of their own. Reading them all won't take the actor over their limit.
-- Each of the session's recordings is on it, and shows as ticked only if the line isn't cut and still has that wording, actor and delivery. It has no other lines.
-- Two lists that one person reads at one moment never ask for the same line.
-
-**Of every change that the server can make,** including any that's added later (src/state.stet):
-- No tick takes a session over the actor's shouting limit.
-- A tick is in a session that has started. It's of a version that the line had, for that actor, during the session or in the day before it. That version isn't ticked in another of their sessions.
-- A recording is never altered. Recordings are taken back one at a time, and never by changing a session's time or finishing it. A session that has any can't be canceled, and keeps its actor and its start.
-- No saved version of a line is lost or changed, and a rewrite never cuts a line, or brings back one that has no ID.
-- Only a producer changes the cast, the sessions or the ticks, and only a writer or a producer changes the script.
-- Each line and session belongs to someone in the cast, and no actor is in two sessions at once. That's true of a new server, and no change can make it false.
-
-**Of particular changes** (src/ticks.stet, bookings.stet and script.stet):
-- The server accepts a tick exactly when the rules under "Ticks" in NOTES.md allow it. It records only the wording that it's sent, with the latest estimate for that. So a tick of an old wording never covers a rewrite.
-- An untick takes back only a recording of the wording, actor and delivery that it's given.
-- Booking, moving, starting, finishing or canceling a session changes no other row, and none of its recordings. The check of a new time refuses it only if the session would be over, would overlap another of the actor's, or is for nobody in the cast.
-- Adding, rewriting or cutting a line changes no other row, and a new version or a cut is dated when it's saved. A rewrite by hand keeps the line's ID, and leaves a cut line cut. Changing an ID changes nothing else.
-
-**Of "Tick down to here"** (src/catching_up.stet and site/src/tick_down.stet):
-- Given a list and a line on it, the page picks exactly the unticked lines from the top of that line's part down to it. That it starts from the list on the screen and the line that was pressed, that the question shows those lines, and that a yes sends just the ones left chosen, is only tested.
-- The server adds only recordings of the lines that it's sent, once each and as they read now, and changes nothing else. None is of a line that has changed lately.
-- It leaves a line unticked only if that has changed lately, or if its own tick would be refused. Once the session has started, it accepts any request from a producer for lines that exist, within the limits on size.
-- Its reply says just how many recordings it added, and which of the lines sent the actor has yet to record. What the question and the notice say is only tested.
-
-**Of a draft that's confirmed** (src/drafts.stet, draft_plan.stet and draft_preview.stet):
-- The server works out the preview again, and saves the draft only if that has the same fingerprint (a SHA-256) as the one that the page sent. That any difference in the lists or counts changes the fingerprint is only tested.
-- The lines that it adds, gives an ID, changes and cuts are exactly the ones that this preview lists for each, and each changed line gets the wording that's listed. A line gets a new version only if its details change. Nothing else is touched, so no recording is.
-- It never changes or clears an ID. It only cuts a line that has one, and only if the draft is marked as the whole part.
-- Unless the writer accepts the row, it never rewrites or brings back a cut line, or returns a line to an earlier version. That means the same wording, actor and delivery, all three.
-- Which line a row belongs to, what its cells ask for and whose lines a whole part cuts are only tested. So is the rest of the preview, such as the actors, the lengths and which recorded lines would become outstanding.
-
-**Of the questions that the producer is asked** (src/ticks.stet, site/src/ticking.stet and app.stet):
-- Whenever the server says whether a line has changed lately, it's right. Its question then offers the current version, and each other one that the actor had in that time and hasn't recorded.
-- No version that could be newly ticked is left out, so a line only takes one press if its current version is the only such one.
-- The page's code for a one-press tick saves nothing until the server has said that the line hasn't changed lately. That a line's button uses that code, and that an answer ticks the version that was chosen, are only tested.
-- No code in the page unticks anything until a question has been answered with yes. What the question says is only tested.
-
-**Of who can read a saved line or session** (src/access.stet):
-- The function that opens one does so only for a writer, a producer or that actor's own account. The store's rules and its indexes can also read them. The indexes of IDs and of sizes do, and the proof wouldn't notice if new code read a line that way.
-
-## What's checked, or only tested
-The store checks on every change that only a producer sets someone else's name, that no two actors share a name or an account, that no two lines share an ID, and that the script, the cast and the sessions don't grow past their limits. When a new release starts, it checks the rows that are already saved for clashing sessions and for work that belongs to nobody. The other rules of the store are about changes, so they say nothing of older rows.
-
-The rest is only tested. That includes:
-- Which lines go in which session, and in what order.
-- All that's sent besides the lines of a session's list: their IDs, the totals, the script's table, a line's history, the notes on what a line used to say, the reasons why a line won't fit and the advice on what to book. Those screens get the right statuses only if they pass on the schedule's, and give it the right time.
-- That a session's list and "No longer needed" offer every version that the actor may have read, with old cuts only in a search, that a tick or an untick carries the wording that was on their screen, and everything else in the page.
-- That changes other than a tick are accepted when they're valid, and that an edit saves what was typed.
-- That an actor learns nothing of another's work, or of their own lines that are on no list, from any reply or refusal (src/access.tests). Lines are numbered across the whole script, so the gaps do show roughly how long it is.
-- Accounts, and which rows a paste skips. A row that's paired is proved to have a line of its own (src/pairing.stet), but not that it's the right line.
-- That every row of a table can be reached (src/tables.tests).
-- That Overview, Script and Sessions open after 32 drafts of 20,000 lines (test/long_history.py), with 250,000 lines (test/full_script.py), and at each limit, in the worst shapes that we could think of (slow/at_the_limits.py, which `stet test` doesn't run).
-- Races, lost replies, crashes and restarts (src/together.tests), and a script of 20,000 lines with two drafts of it, and a list of 14,000 that's ticked at once (test/large_script.py).
-
-src/stories.tests plays generated stories on the real server and in a plain model, src/notebook.tests and noted_drafts.tests. They write, paste, rewrite, cut and bring back lines, change IDs, preview and confirm drafts, book, move, start, finish and cancel sessions, tick, tick down to a line, untick, change limits and wait. A step has to be refused just when the model refuses it, and for its reason. After each one, the lists, totals, statuses, histories and questions about versions have to match the model's, as a producer, a writer and an actor see them, and so does each preview. A story has two actors and lasts well under a day.
-
-The planner takes lines in order, and doesn't search for the tightest packing. So a different arrangement might sometimes fit one more. Nothing tests how a list prints, except that "Tick down to here" doesn't.
-
-## The code
-Start at src/saved/, which has the three kinds of row, and src/state.stet, which has the rules for saving them, with the limits in share/limits.stet. No plan is saved: src/schedule.stet works it out for each query. src/access.stet says who may do what. The files that end in _claims.stet are only for proofs. The page is in site/src/, and src/sample.tests sets up a production to take pictures of.
+slow/at_the_limits.py reaches each limit on the built server, and has to be run by hand. src/sample.tests sets up a production to take pictures of.
 
 The page uses Stet's look, data_table, diff_view, dialog, menus, tabs, toasts, avatar and icons. It leaves these:
 - sortable, since the planner decides the order, and combobox, since a plain select is enough for a cast.
